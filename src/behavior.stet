@@ -1,0 +1,21 @@
+// A behavior is one way of calculating a function. It's written as ROUND@2, which is the second
+// revision of ROUND. Revisions give different answers, so none can stand in for another.
+
+// Each has one spelling, so that two installations can't disagree about the same behavior.
+pub type Behavior = Text
+  where is_behavior(it), "must be a function's name in capitals and a revision, such as XLOOKUP@1"
+
+fn is_behavior(text: Str) -> Bool {
+  (name, rest) = text.cut('@')
+  rest is some(digits) and is_function_name(name) and is_revision(digits)
+}
+
+fn is_function_name(name: Str) -> Bool {
+  1 <= name.size <= 64
+    and name[0] is 'A'..='Z'
+    and name.bytes.all(byte => byte is 'A'..='Z' | '0'..='9' | '.' | '_')
+}
+
+fn is_revision(digits: Str) -> Bool {
+  1 <= digits.size <= 6 and digits[0] != '0' and digits.bytes.all(byte => byte.is_digit())
+}

@@ -1,0 +1,11 @@
+test "a behavior is a function and a revision" {
+  expect is_behavior(each("SUM@1", "NORM.S.INV@12", "LOG10@999999", "{"A".repeat(64)}@1"))
+}
+
+test "a behavior has only one spelling" {
+  text = each("", "SUM", "SUM@", "@1", "sum@1", "SUM@0", "SUM@01", "SUM@+1", "SUM@1@1", " SUM@1")
+  expect not is_behavior(text)
+}
+
+expect not is_behavior("SUM@1000000")
+expect not is_behavior("{"A".repeat(65)}@1")

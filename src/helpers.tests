@@ -1,0 +1,21 @@
+// Steps for scenes, which run the real server on a simulated network, disk and clock.
+import json
+import server/scenarios { Reply, TestClient, as_user }
+import ./main
+
+const team_token = "the-formula-teams-test-token"
+
+pub fn with_server(scene: fn()) {
+  scenarios.run(main.main, settings: ["TEAM_TOKENS=fran:{team_token}"], scene)
+}
+
+pub fn team() -> TestClient {
+  as_user("fran").with_header("authorization", "Bearer {team_token}")
+}
+
+// Scenes write a list as one string, such as "SUM@1 ROUND@2".
+pub fn list(words: Str) -> List<Text> { words.words().map(word => "{word}") }
+
+pub fn publish(behaviors: Str) -> Reply {
+  team().post("/behaviors", json.object().put("behaviors", list(behaviors)).finish())
+}
