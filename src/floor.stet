@@ -1,0 +1,102 @@
+// The rules of one workspace, on plain values: who may edit it, and what they may write.
+import json { Json }
+
+// The behaviors that an installation can calculate. Those on the same build share one.
+pub type Profile = Frozen<Set<Text>>
+
+// What an installation says that it does in a workspace.
+pub type Role = editor | viewer
+
+pub type ReadOnlyReason = lacks_behaviors | retired | viewer
+
+pub type Workspace {
+  pub readonly floor: List<Text>,       // the behaviors that its workbooks use
+  pub readonly editors: List<Profile>,  // its active editors' profiles
+}
+  // Every active editor can calculate every workbook.
+  claim every editor in @editors { supports_all(editor, @floor) }
+
+pub spec fn supports_all(profile: Profile, behaviors: [Text]) -> Bool {
+  every behavior in behaviors { profile.has(behavior) }
+}
+
+pub fn lacking(profile: Profile, wanted: [Text]) -> List<Text> {
+  claim every behavior in wanted { profile.has(behavior) or result.has(behavior) }
+  claim every behavior in result { wanted.has(behavior) and not profile.has(behavior) }
+  claim result.is_empty() == supports_all(profile, wanted)
+
+  wanted.filter(behavior => not profile.has(behavior))
+}
+
+// `candidates` are those who ask to edit and aren't retired. One that's below the floor is
+// read-only, so it has no say in what the others may write.
+pub fn Workspace.new(take floor: List<Text>, candidates: [Profile]) -> Workspace {
+  claim result.floor == old floor
+  claim every profile in candidates {
+    if supports_all(profile, result.floor) { result.editors.has(profile) }
+  }
+
+  claim every editor in result.editors { candidates.has(editor) }
+
+  editors = candidates.filter(profile => floor.all(behavior => profile.has(behavior)))
+  Workspace { floor, editors }
+}
+
+// A workspace with no active editor has nothing enabled.
+pub fn Workspace.is_enabled(self, behavior: Str) -> Bool {
+  claim result == (@editors.size > 0 and every editor in @editors { editor.has(behavior) })
+
+  not @editors.is_empty() and @editors.all(editor => editor.has(behavior))
+}
+
+pub fn Workspace.enabled(self, published: [Text]) -> List<Text> {
+  claim every behavior in result { published.has(behavior) and @is_enabled(behavior) }
+  claim every behavior in published {
+    if @is_enabled(behavior) { result.has(behavior) }
+  }
+
+  published.filter(behavior => @is_enabled(behavior))
+}
+
+// What one installation is told about one workspace.
+pub data Instructions {
+  read_only: Bool,
+  reason: ReadOnlyReason?,
+  lacks: List<Text>,
+  writable: List<Text>,
+}
+
+pub Instructions is Json
+
+pub fn Workspace.instructions(
+  self,
+  published: [Text],
+  profile: Profile,
+  role: Role,
+  is_retired: Bool,
+) -> Instructions {
+  claim result.read_only == (is_retired or role == :viewer or not supports_all(profile, @floor))
+  claim result.lacks == lacking(profile, @floor)
+  claim if result.read_only {
+    result.writable.is_empty()
+  } else {
+    result.writable == @enabled(published)
+  }
+
+  // Nobody is told to write what an active editor can't calculate.
+  claim every behavior in result.writable {
+    every editor in @editors { editor.has(behavior) }
+  }
+
+  lacks = lacking(profile, @floor)
+  reason = read_only_reason(is_retired, role, not lacks.is_empty())
+  writable: List<Text> = if reason is none { @enabled(published) } else { [] }
+  Instructions { read_only: reason is not none, reason, lacks, writable }
+}
+
+table read_only_reason(is_retired: Bool, role: Role, falls_short: Bool) -> ReadOnlyReason? {
+  true  | _       | _     => :retired
+  false | :viewer | _     => :viewer
+  false | :editor | true  => :lacks_behaviors
+  false | :editor | false => none
+}
