@@ -19,3 +19,9 @@ pub fn list(words: Str) -> List<Text> { words.words().map(word => "{word}") }
 pub fn publish(behaviors: Str) -> Reply {
   team().post("/behaviors", json.object().put("behaviors", list(behaviors)).finish())
 }
+
+pub fn administrator(customer: Str) -> TestClient {
+  name = "{customer}-administrator"
+  body = json.object().put("name", name).finish()
+  as_user(name).with_login(team().post("/customers/{customer}/administrators", body), "key")
+}

@@ -9,10 +9,12 @@ import server/http
 import server/saved_state
 import ./access
 import ./catalog
+import ./administrators
 import ./state { database, team_role }
 
 fn add_routes(edit router: http.Router<Text>) {
   catalog.add_routes(edit router)
+  administrators.add_routes(edit router)
   router.health("/healthz", () => true)
 }
 

@@ -1,23 +1,60 @@
 // The stored data, and the rules that every change to it has to follow.
+import error
 import server/saved_state { Tx }
 import server/store
 
-// A caller's rank, as the server library knows it.
-pub const team_role = 2
+// The formula team's rank, as the server library knows it. Everyone else has 0.
+pub const team_role = 1
+
+pub type Kind = administrator | installation
+
+// Someone who signs in on a customer's side.
+pub data Account { customer: Text, kind: Kind, name: Text, key_hash: Text }
+
+pub data AccountIndexes { key_hash: store.Index<Text>, administrator_of: store.Index<Text> }
+
+pub AccountIndexes is store.Indexes<Text, Account> {
+  fn add_keys(edit self, _id: Text, account: Account) {
+    @key_hash.add_unique(account.key_hash)
+    if account.kind is :administrator { @administrator_of.add(account.customer) }
+  }
+}
 
 pub type State {
   // The behaviors that the formula team has published, and when.
   pub catalog: store.Table<Text, Moment> = store.Table(),
+
+  pub accounts: store.Table<Text, Account, store.InMemory, AccountIndexes> = store.Table(),
 }
 
 pub State is store.Tables
 
 pub const database = saved_state.Database<State>.new()
 
+// Returns none unless `id` is an account of that kind.
+pub fn State.customer_of(self, id: Str, kind: Kind) -> Text? {
+  // The rules and the routes both call this, so only this claim would notice a mistake in it.
+  claim if @accounts.row(id) is some(account) and account.kind == kind {
+    result == account.customer
+  } else {
+    result is none
+  }
+
+  account = try @accounts.get(id)
+  if account.kind == kind { account.customer } else { none }
+}
+
 pub State is saved_state.Stored {
+  // A key may be revoked while a request that used it is still running.
+  fn check_caller(self, user: saved_state.AppUser, _now: Moment) {
+    if user.role != team_role and not @accounts.has(user.id) {
+      fail error.new(401, code: "key_revoked")
+    }
+  }
+
   fn rules(before: State, after: State, edit tx: Tx) {
     // A new table won't compile until it's listed here, as a reminder to give it rules.
-    State { catalog } = after
+    State { catalog, accounts } = after
 
     catalog_only_grows = tx.keeps_rule(
       "a published behavior stays published",
@@ -28,6 +65,19 @@ pub State is saved_state.Stored {
     tx.guard_rule(
       "only the formula team publishes",
       catalog.all_changes(before.catalog, (_, _, _) => tx.role == team_role),
+    )
+
+    accounts_are_fixed = tx.keeps_rule(
+      "an account never moves to another customer or kind",
+      accounts.all_changes(before.accounts, (_, was, now) => was is none or now is none),
+    )
+    proved require accounts_are_fixed
+
+    tx.guard_rule(
+      "only the formula team appoints and dismisses administrators",
+      accounts.all_changes(before.accounts, (_, was, now) => {
+        (was else now)?.kind != :administrator or tx.role == team_role
+      }),
     )
   }
 }

@@ -4,9 +4,14 @@
 const sum = "SUM@1"
 const round = "ROUND@1"
 
+fn account(customer: Str, kind: Kind, name: Str) -> Account {
+  Account { customer, kind, name, key_hash: name }
+}
+
 fn sample() -> State {
   var state = State {}
   state.catalog.insert(sum, Moment.epoch())
+  state.accounts.insert("ann", account("acme", :administrator, "ann"))
   state
 }
 
@@ -24,4 +29,14 @@ test "only the team publishes, and nobody unpublishes" {
   expect is_allowed("team:fran", state => state.catalog.insert(round, Moment.epoch()))
   expect not is_allowed("ann", state => state.catalog.insert(round, Moment.epoch()))
   expect not is_allowed("team:fran", state => state.catalog.remove(sum))
+}
+
+test "only the team appoints and dismisses administrators, and nobody moves one" {
+  bo = account("acme", :administrator, "bo")
+  expect is_allowed("team:fran", state => state.accounts.insert("bo", bo))
+  expect not is_allowed("ann", state => state.accounts.insert("bo", bo))
+  expect not is_allowed("ann", state => state.accounts.remove("ann"))
+
+  moved = account("globex", :administrator, "ann")
+  expect not is_allowed("team:fran", state => state.accounts.put("ann", moved))
 }
