@@ -1,9 +1,10 @@
 // Who is calling, and what they may do.
 import codec
+import error
 import server/auth
 import server/config
 import server/http
-import ./state { database, team_role }
+import ./state { Kind, State, database, team_role }
 
 // A member of the vendor's formula team.
 pub type Team = http.Staff<Text>
@@ -19,4 +20,11 @@ pub fn sign_in(team: config.Tokens, request: http.SignInRequest) -> auth.SignIn<
       database.state().accounts.find(it => it.key_hash, codec.hex(hash)) else return :unknown
     :found(id, 0)
   })
+}
+
+// Returns the customer whose rows the caller works with. It always comes from their account, and
+// never from the request. In a change, pass `tx.user_id`, so that a proof of the rules knows it
+// too.
+pub fn customer_of(state: State, caller_id: Str, kind: Kind) -> Text {
+  state.customer_of(caller_id, kind) else fail error.forbidden("this takes an {kind}'s key")
 }

@@ -25,3 +25,12 @@ pub fn administrator(customer: Str) -> TestClient {
   body = json.object().put("name", name).finish()
   as_user(name).with_login(team().post("/customers/{customer}/administrators", body), "key")
 }
+
+pub data Machine { id: Text, client: TestClient }
+
+pub fn enrolled(admin: TestClient, name: Str) -> Machine {
+  reply = admin.post("/installations", json.object().put("name", name).finish())
+  Machine { id: reply.text_at("id"), client: as_user(name).with_login(reply, "key") }
+}
+
+pub fn Machine.path(self) -> Text { "/installations/{@id}" }

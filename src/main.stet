@@ -10,11 +10,13 @@ import server/saved_state
 import ./access
 import ./catalog
 import ./administrators
+import ./installations
 import ./state { database, team_role }
 
 fn add_routes(edit router: http.Router<Text>) {
   catalog.add_routes(edit router)
   administrators.add_routes(edit router)
+  installations.add_routes(edit router)
   router.health("/healthz", () => true)
 }
 

@@ -20,11 +20,17 @@ pub AccountIndexes is store.Indexes<Text, Account> {
   }
 }
 
+// Its id is its account's.
+pub data Installation { name: Text }
+
 pub type State {
   // The behaviors that the formula team has published, and when.
   pub catalog: store.Table<Text, Moment> = store.Table(),
 
   pub accounts: store.Table<Text, Account, store.InMemory, AccountIndexes> = store.Table(),
+
+  // By customer and id.
+  pub installations: store.Table<(Text, Text), Installation> = store.Table(),
 }
 
 pub State is store.Tables
@@ -54,7 +60,8 @@ pub State is saved_state.Stored {
 
   fn rules(before: State, after: State, edit tx: Tx) {
     // A new table won't compile until it's listed here, as a reminder to give it rules.
-    State { catalog, accounts } = after
+    State { catalog, accounts, installations } = after
+    administers = before.customer_of(tx.user_id, :administrator)
 
     catalog_only_grows = tx.keeps_rule(
       "a published behavior stays published",
@@ -79,5 +86,14 @@ pub State is saved_state.Stored {
         (was else now)?.kind != :administrator or tx.role == team_role
       }),
     )
+
+    own_installations = tx.keeps_rule(
+      "only its customer's administrators change an installation",
+      installations.all_changes(
+        before.installations,
+        ((customer, _), _, _) => administers == customer,
+      ),
+    )
+    proved require own_installations
   }
 }

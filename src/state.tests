@@ -12,6 +12,9 @@ fn sample() -> State {
   var state = State {}
   state.catalog.insert(sum, Moment.epoch())
   state.accounts.insert("ann", account("acme", :administrator, "ann"))
+  state.accounts.insert("gus", account("globex", :administrator, "gus"))
+  state.accounts.insert("laptop", account("acme", :installation, "laptop"))
+  state.installations.insert(("acme", "laptop"), Installation { name: "laptop" })
   state
 }
 
@@ -39,4 +42,10 @@ test "only the team appoints and dismisses administrators, and nobody moves one"
 
   moved = account("globex", :administrator, "ann")
   expect not is_allowed("team:fran", state => state.accounts.put("ann", moved))
+}
+
+test "only its customer's administrators remove an installation" {
+  caller = each("ann", "gus", "laptop", "team:fran")
+  expect is_allowed(caller, state => state.installations.remove(("acme", "laptop")))
+    == (caller == "ann")
 }

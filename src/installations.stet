@@ -1,0 +1,75 @@
+// An administrator's routes for the customer's installations.
+import codec
+import error
+import json { Json }
+import server/auth
+import server/http { Request, Response, SignedIn }
+import server/verbs { Verbs }
+import ./access
+import ./names { Name }
+import ./paging { Listing, Paging, listing }
+import ./state { Account, Installation, State, database }
+
+const max_installations = 100_000
+
+pub fn add_routes(edit router: http.Router<Text>) {
+  router.write("POST /installations", enroll)
+  router.read("GET /installations", list_installations)
+  router.write("DELETE /installations/:id", remove)
+}
+
+data NewInstallation is Json { name: Name }
+
+data InstallationView { id: Text, name: Text }
+InstallationView is Json { writes_null = true }
+
+fn view(id: Str, installation: Installation) -> InstallationView {
+  InstallationView { id, name: installation.name }
+}
+
+fn enroll(caller: SignedIn<Text>, request: Request, new: NewInstallation) -> Response {
+  key = auth.new_token()
+  response = database.write(request, caller, (state, tx) => {
+    customer = access.customer_of(state, tx.user_id, :administrator)
+    if state.installations.count_under(customer) >= max_installations {
+      fail error.conflict("a customer has at most {max_installations} installations", code: "quota")
+    }
+
+    id = tx.new_id()
+    installation = Installation { name: new.name }
+    state.accounts.insert(id, Account {
+      customer,
+      kind: :installation,
+      name: new.name,
+      key_hash: codec.hex(key.hash),
+    })
+
+    state.installations.insert((customer, id), installation)
+    http.json_of(201, view(id, installation))
+  })
+
+  response.with_token("key", key)
+}
+
+fn list_installations(
+  caller: SignedIn<Text>,
+  request: Request,
+  wanted: Paging,
+) -> Listing<InstallationView> {
+  database.read(request, state => {
+    customer = access.customer_of(state, caller.id, :administrator)
+    rows = state.installations.all().under(customer)
+    listing(rows.page(wanted.from, wanted.limit, ((_, id), row) => some(view(id, row))))
+  })
+}
+
+// This is for a machine that's gone for good, or whose key has leaked.
+fn remove(caller: SignedIn<Text>, request: Request, id: Str) -> Response {
+  database.write(request, caller, (state, tx) => {
+    customer = access.customer_of(state, tx.user_id, :administrator)
+    if state.customer_of(id, :installation) != customer { fail error.not_found() }
+    state.accounts.remove(id)
+    state.installations.remove((customer, id))
+    http.empty(204)
+  })
+}
