@@ -6,6 +6,7 @@ pub type Profile = Frozen<Set<Text>>
 
 // What an installation says that it does in a workspace.
 pub type Role = editor | viewer
+pub Role is Json
 
 pub type ReadOnlyReason = lacks_behaviors | retired | viewer
 

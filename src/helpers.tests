@@ -34,3 +34,11 @@ pub fn enrolled(admin: TestClient, name: Str) -> Machine {
 }
 
 pub fn Machine.path(self) -> Text { "/installations/{@id}" }
+
+pub fn Machine.check_in(self, supports: Str, edits: Str = "", views: Str = "") -> Reply {
+  var workspaces = json.object()
+  for workspace in edits.words() { workspaces = workspaces.put(workspace, "editor") }
+  for workspace in views.words() { workspaces = workspaces.put(workspace, "viewer") }
+  body = json.object().put("supports", list(supports)).object("workspaces", workspaces)
+  @client.post("/check-in", body.finish())
+}

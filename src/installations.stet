@@ -6,8 +6,10 @@ import server/auth
 import server/http { Request, Response, SignedIn }
 import server/verbs { Verbs }
 import ./access
+import ./floor { Role }
 import ./names { Name }
 import ./paging { Listing, Paging, listing }
+import ./profiles
 import ./state { Account, Installation, State, database }
 
 const max_installations = 100_000
@@ -20,11 +22,16 @@ pub fn add_routes(edit router: http.Router<Text>) {
 
 data NewInstallation is Json { name: Name }
 
-data InstallationView { id: Text, name: Text }
+data InstallationView { id: Text, name: Text, workspaces: Map<Text, Role>, last_check_in: Moment? }
 InstallationView is Json { writes_null = true }
 
 fn view(id: Str, installation: Installation) -> InstallationView {
-  InstallationView { id, name: installation.name }
+  InstallationView {
+    id,
+    name: installation.name,
+    workspaces: installation.workspaces,
+    last_check_in: installation.last_check_in,
+  }
 }
 
 fn enroll(caller: SignedIn<Text>, request: Request, new: NewInstallation) -> Response {
@@ -67,9 +74,10 @@ fn list_installations(
 fn remove(caller: SignedIn<Text>, request: Request, id: Str) -> Response {
   database.write(request, caller, (state, tx) => {
     customer = access.customer_of(state, tx.user_id, :administrator)
-    if state.customer_of(id, :installation) != customer { fail error.not_found() }
+    installation = state.installation(customer, id)
     state.accounts.remove(id)
     state.installations.remove((customer, id))
+    profiles.remove_if_unused(edit state, customer, installation.profile_id)
     http.empty(204)
   })
 }

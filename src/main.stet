@@ -11,12 +11,14 @@ import ./access
 import ./catalog
 import ./administrators
 import ./installations
+import ./check_ins
 import ./state { database, team_role }
 
 fn add_routes(edit router: http.Router<Text>) {
   catalog.add_routes(edit router)
   administrators.add_routes(edit router)
   installations.add_routes(edit router)
+  check_ins.add_routes(edit router)
   router.health("/healthz", () => true)
 }
 

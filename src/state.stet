@@ -2,6 +2,7 @@
 import error
 import server/saved_state { Tx }
 import server/store
+import ./floor { Profile, Role }
 
 // The formula team's rank, as the server library knows it. Everyone else has 0.
 pub const team_role = 1
@@ -21,7 +22,23 @@ pub AccountIndexes is store.Indexes<Text, Account> {
 }
 
 // Its id is its account's.
-pub data Installation { name: Text }
+pub data Installation {
+  name: Text,
+  profile_id: Text? = none,
+  workspaces: Map<Text, Role> = Map(),
+  last_check_in: Moment? = none,
+}
+
+pub data InstallationIndexes {
+  profile: store.Index<(Text, Text)>,  // by customer and profile
+}
+
+pub InstallationIndexes is store.Indexes<(Text, Text), Installation> {
+  fn add_keys(edit self, key: (Text, Text), installation: Installation) {
+    profile_id = installation.profile_id else return
+    @profile.add((key.0, profile_id))
+  }
+}
 
 pub type State {
   // The behaviors that the formula team has published, and when.
@@ -30,7 +47,9 @@ pub type State {
   pub accounts: store.Table<Text, Account, store.InMemory, AccountIndexes> = store.Table(),
 
   // By customer and id.
-  pub installations: store.Table<(Text, Text), Installation> = store.Table(),
+  pub installations: store.Table<(Text, Text), Installation, store.InMemory, InstallationIndexes> =
+    store.Table(),
+  pub profiles: store.Table<(Text, Text), Profile> = store.Table(),
 }
 
 pub State is store.Tables
@@ -50,6 +69,11 @@ pub fn State.customer_of(self, id: Str, kind: Kind) -> Text? {
   if account.kind == kind { account.customer } else { none }
 }
 
+// Fails with 404 if the customer has no such installation.
+pub fn State.installation(self, customer: Str, id: Str) -> Installation {
+  error.found(@installations.get((customer, id)))
+}
+
 pub State is saved_state.Stored {
   // A key may be revoked while a request that used it is still running.
   fn check_caller(self, user: saved_state.AppUser, _now: Moment) {
@@ -60,8 +84,9 @@ pub State is saved_state.Stored {
 
   fn rules(before: State, after: State, edit tx: Tx) {
     // A new table won't compile until it's listed here, as a reminder to give it rules.
-    State { catalog, accounts, installations } = after
+    State { catalog, accounts, installations, profiles } = after
     administers = before.customer_of(tx.user_id, :administrator)
+    installed_at = before.customer_of(tx.user_id, :installation)
 
     catalog_only_grows = tx.keeps_rule(
       "a published behavior stays published",
@@ -88,12 +113,26 @@ pub State is saved_state.Stored {
     )
 
     own_installations = tx.keeps_rule(
-      "only its customer's administrators change an installation",
-      installations.all_changes(
-        before.installations,
-        ((customer, _), _, _) => administers == customer,
-      ),
+      "an installation is changed only by itself and its customer's administrators",
+      installations.all_changes(before.installations, ((customer, id), _, _) => {
+        administers == customer or (installed_at == customer and id == tx.user_id)
+      }),
     )
     proved require own_installations
+
+    profiles_are_fixed = tx.keeps_rule(
+      "a profile is never edited, and is only added or removed by its own customer",
+      profiles.all_changes(before.profiles, ((customer, _), was, now) => {
+        (was is none or now is none) and (administers == customer or installed_at == customer)
+      }),
+    )
+    proved require profiles_are_fixed
+
+    tx.guard_rule(
+      "a profile is kept while an installation has it",
+      profiles.all_changes(before.profiles, (key, _, now) => {
+        now is not none or installations.count_by(it => it.profile, key) == 0
+      }),
+    )
   }
 }

@@ -14,7 +14,9 @@ fn sample() -> State {
   state.accounts.insert("ann", account("acme", :administrator, "ann"))
   state.accounts.insert("gus", account("globex", :administrator, "gus"))
   state.accounts.insert("laptop", account("acme", :installation, "laptop"))
-  state.installations.insert(("acme", "laptop"), Installation { name: "laptop" })
+  state.accounts.insert("phone", account("acme", :installation, "phone"))
+  state.installations.insert(("acme", "laptop"), Installation { name: "laptop", profile_id: "p" })
+  state.profiles.insert(("acme", "p"), Frozen.of(Set.of<Text>([sum])))
   state
 }
 
@@ -44,8 +46,19 @@ test "only the team appoints and dismisses administrators, and nobody moves one"
   expect not is_allowed("team:fran", state => state.accounts.put("ann", moved))
 }
 
-test "only its customer's administrators remove an installation" {
-  caller = each("ann", "gus", "laptop", "team:fran")
-  expect is_allowed(caller, state => state.installations.remove(("acme", "laptop")))
-    == (caller == "ann")
+test "an installation is changed only by itself and its customer's administrators" {
+  caller = each("ann", "laptop", "gus", "phone", "team:fran")
+  is_changed = is_allowed(caller, state => {
+    _ = state.installations.update(("acme", "laptop"), row => { row.workspaces["sales"] = :editor })
+  })
+
+  expect is_changed == (caller is "ann" | "laptop")
+}
+
+test "a profile stays as it is while an installation has it" {
+  empty = Frozen.of(Set<Text>())
+  expect is_allowed("phone", state => state.profiles.insert(("acme", "q"), empty))
+  expect not is_allowed("gus", state => state.profiles.insert(("acme", "q"), empty))
+  expect not is_allowed("laptop", state => state.profiles.put(("acme", "p"), empty))
+  expect not is_allowed("laptop", state => state.profiles.remove(("acme", "p")))
 }

@@ -1,0 +1,50 @@
+// An installation says what it supports and which workspaces it uses.
+import error
+import json { Json }
+import server/http { Request, Response, SignedIn }
+import server/rules
+import server/saved_state { Tx }
+import server/verbs { Verbs }
+import ./access
+import ./catalog { Behaviors }
+import ./floor { Role }
+import ./names { Id }
+import ./profiles { max_profiles }
+import ./state { State, database }
+
+pub fn add_routes(edit router: http.Router<Text>) { router.write("POST /check-in", check_in) }
+
+type Workspaces = Map<Id, Role> where it.size <= 100, "must have at most 100 workspaces"
+
+// It replaces the last one, so an installation leaves a workspace by leaving it out.
+data CheckIn is Json { supports: Behaviors, workspaces: Workspaces }
+
+fn check_in(caller: SignedIn<Text>, request: Request, report: CheckIn) -> Response {
+  database.write(request, rules.caller(caller).ignore_idempotency_key(), (state, tx) => {
+    save(edit state, edit tx, report)
+    http.empty(204)
+  })
+}
+
+fn save(edit state: State, edit tx: Tx, report: CheckIn) {
+  customer = access.customer_of(state, tx.user_id, :installation)
+  var installation = state.installation(customer, tx.user_id)
+  previous_profile_id = copy installation.profile_id
+
+  var supports = Set<Text>()
+  for behavior in report.supports { supports.add(behavior) }
+  if installation.profile_id is none
+      or profiles.profile_of(state, customer, installation).value != supports {
+    installation.profile_id = profiles.find_or_add(edit state, edit tx, customer, supports)
+  }
+
+  installation.workspaces.clear()
+  for workspace, role in report.workspaces { installation.workspaces[workspace] = role }
+  installation.last_check_in = tx.now
+  state.installations.put((customer, tx.user_id), installation)
+
+  profiles.remove_if_unused(edit state, customer, previous_profile_id)
+  if state.profiles.count_under(customer) > max_profiles {
+    fail error.conflict("a customer has at most {max_profiles} different builds", code: "quota")
+  }
+}

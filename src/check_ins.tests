@@ -1,0 +1,52 @@
+import server/scenarios { stored_rows }
+import ./helpers { administrator, enrolled, with_server }
+
+with scenarios
+
+test "a check-in replaces the last one" {
+  with_server(() => {
+    ann = administrator("acme")
+    laptop = enrolled(ann, "laptop")
+    expect ann.get("/installations").json_at("items.0.last_check_in") == "null"
+
+    _ = laptop.check_in("SUM@1", edits: "budget", views: "sales")
+    _ = laptop.check_in("SUM@1", edits: "sales")
+    listed = ann.get("/installations")
+    expect listed.json_at("items.0.workspaces") == `{"sales":"editor"}`
+    expect listed.is_time_near("items.0.last_check_in", 0s)
+  })
+}
+
+test "a malformed check-in is refused" {
+  with_server(() => {
+    ann = administrator("acme")
+    laptop = enrolled(ann, "laptop")
+    for body in [
+      `{"supports":["SUM@1"]}`,
+      `{"supports":["sum@1"],"workspaces":{}}`,
+      `{"supports":[],"workspaces":{"a/b":"editor"}}`,
+      `{"supports":[],"workspaces":{"budget":"owner"}}`,
+      `{"supports":[],"workspaces":{"budget":"editor","budget":"viewer"}}`,
+    ] {
+      expect laptop.client.post("/check-in", body).status() == 400
+    }
+
+    expect ann.post("/check-in", `{"supports":[],"workspaces":{}}`).status() == 403
+  })
+}
+
+test "a profile is shared, and is kept only while an installation has it" {
+  with_server(() => {
+    ann = administrator("acme")
+    (laptop, desktop) = (enrolled(ann, "laptop"), enrolled(ann, "desktop"))
+    _ = laptop.check_in("SUM@1 LET@1")
+    _ = desktop.check_in("LET@1 SUM@1 SUM@1")
+    expect stored_rows("profiles").size == 1
+
+    _ = laptop.check_in("SUM@1")
+    _ = laptop.check_in("LET@1")
+    expect stored_rows("profiles").size == 2
+    _ = ann.delete(desktop.path())
+    expect stored_rows("profiles").size == 1
+  })
+}

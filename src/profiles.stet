@@ -1,0 +1,32 @@
+// Installations that support the same behaviors share one stored profile. That saves memory, and
+// lets a workspace be worked out from a few builds and not from thousands of installations.
+import server/saved_state { Tx }
+import ./floor { Profile }
+import ./state { Installation, State }
+
+pub const max_profiles = 500
+
+// An installation that has never checked in supports nothing.
+pub fn profile_of(state: State, customer: Str, installation: Installation) -> Profile {
+  id = installation.profile_id else return Frozen.of(Set<Text>())
+  state.profiles.get((customer, id)) else panic("a profile is kept while an installation has it")
+}
+
+// Returns the id of the customer's profile with just these behaviors, which it adds if there's
+// none.
+pub fn find_or_add(edit state: State, edit tx: Tx, customer: Str, behaviors: Set<Text>) -> Text {
+  for row in state.profiles.all().under(customer) {
+    if row.value().value == behaviors { return row.key().1 }
+  }
+
+  id = tx.new_id()
+  state.profiles.insert((customer, id), Frozen.of(behaviors))
+  id
+}
+
+pub fn remove_if_unused(edit state: State, customer: Str, profile_id: Text?) {
+  id = profile_id else return
+  if state.installations.count_by(it => it.profile, (customer, id)) == 0 {
+    state.profiles.remove((customer, id))
+  }
+}
