@@ -1,16 +1,17 @@
 // An installation says what it supports and which workspaces it uses.
 import error
+import format
 import json { Json }
-import server/http { Request, Response, SignedIn }
-import server/rules
+import server/http { Request, SignedIn }
 import server/saved_state { Tx }
 import server/verbs { Verbs }
 import ./access
 import ./catalog { Behaviors }
-import ./floor { Role }
+import ./floor { Instructions, Role }
 import ./names { Id }
 import ./profiles { max_profiles }
 import ./state { State, database }
+import ./workspaces
 
 pub fn add_routes(edit router: http.Router<Text>) { router.write("POST /check-in", check_in) }
 
@@ -19,11 +20,14 @@ type Workspaces = Map<Id, Role> where it.size <= 100, "must have at most 100 wor
 // It replaces the last one, so an installation leaves a workspace by leaving it out.
 data CheckIn is Json { supports: Behaviors, workspaces: Workspaces }
 
-fn check_in(caller: SignedIn<Text>, request: Request, report: CheckIn) -> Response {
-  database.write(request, rules.caller(caller).ignore_idempotency_key(), (state, tx) => {
-    save(edit state, edit tx, report)
-    http.empty(204)
-  })
+data Standing is Json { instructions: format.Flat<Instructions> }
+data Answer is Json { workspaces: Map<Text, Standing> }
+
+// The answer is worked out after the change, so that other writers don't wait for it. It's never
+// stored for a repeat, which could then be told to write something that's no longer enabled.
+fn check_in(caller: SignedIn<Text>, request: Request, report: CheckIn) -> Answer {
+  database.change(caller, (state, tx) => save(edit state, edit tx, report))
+  database.read(request, state => answer(state, caller.id))
 }
 
 fn save(edit state: State, edit tx: Tx, report: CheckIn) {
@@ -47,4 +51,20 @@ fn save(edit state: State, edit tx: Tx, report: CheckIn) {
   if state.profiles.count_under(customer) > max_profiles {
     fail error.conflict("a customer has at most {max_profiles} different builds", code: "quota")
   }
+}
+
+fn answer(state: State, id: Str) -> Answer {
+  customer = access.customer_of(state, id, :installation)
+  installation = state.installation(customer, id)
+  profile = profiles.profile_of(state, customer, installation)
+  published = state.catalog.all().keys()
+
+  var standings = Map<Text, Standing>()
+  for name, role in installation.workspaces {
+    workspace = workspaces.load(state, customer, name)
+    instructions = workspace.instructions(published, profile, role, false)
+    standings[name] = Standing { instructions: format.Flat { value: instructions } }
+  }
+
+  Answer { workspaces: standings }
 }

@@ -1,5 +1,5 @@
 import server/scenarios { stored_rows }
-import ./helpers { administrator, enrolled, with_server }
+import ./helpers { administrator, enrolled, publish, with_server, words_at }
 
 with scenarios
 
@@ -48,5 +48,36 @@ test "a profile is shared, and is kept only while an installation has it" {
     expect stored_rows("profiles").size == 2
     _ = ann.delete(desktop.path())
     expect stored_rows("profiles").size == 1
+  })
+}
+
+test "each workspace enables what all of its own editors support" {
+  with_server(() => {
+    _ = publish("LET@1 SUM@1")
+    ann = administrator("acme")
+    (modern, dated) = (enrolled(ann, "modern"), enrolled(ann, "dated"))
+    _ = enrolled(administrator("globex"), "stranger").check_in("", edits: "budget sales")
+
+    viewing = dated.check_in("SUM@1", edits: "budget", views: "sales")
+    expect viewing.text_at("workspaces.sales.reason") == "viewer"
+
+    reply = modern.check_in("LET@1 SUM@1", edits: "budget sales")
+    expect reply.json_at("workspaces.budget.read_only") == "false"
+    expect words_at(reply, "workspaces.budget.writable") == "SUM@1"
+    expect words_at(reply, "workspaces.sales.writable") == "LET@1 SUM@1"
+
+    upgraded = dated.check_in("LET@1 SUM@1", edits: "budget")
+    expect words_at(upgraded, "workspaces.budget.writable") == "LET@1 SUM@1"
+  })
+}
+
+test "a repeated check-in gets a fresh answer" {
+  with_server(() => {
+    var laptop = enrolled(administrator("acme"), "laptop")
+    laptop.client = laptop.client.with_header("idempotency-key", "k")
+    expect words_at(laptop.check_in("LET@1", edits: "budget"), "workspaces.budget.writable") == ""
+    _ = publish("LET@1")
+    expect words_at(laptop.check_in("LET@1", edits: "budget"), "workspaces.budget.writable")
+      == "LET@1"
   })
 }

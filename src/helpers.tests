@@ -42,3 +42,8 @@ pub fn Machine.check_in(self, supports: Str, edits: Str = "", views: Str = "") -
   body = json.object().put("supports", list(supports)).object("workspaces", workspaces)
   @client.post("/check-in", body.finish())
 }
+
+// The list of texts at this path in a reply, written as one string.
+pub fn words_at(reply: Reply, path: Str) -> Text {
+  json.decode<List<Text>>(reply.json_at(path)).join(" ")
+}

@@ -31,12 +31,18 @@ pub data Installation {
 
 pub data InstallationIndexes {
   profile: store.Index<(Text, Text)>,  // by customer and profile
+
+  // Those who ask to edit, by customer, workspace and profile.
+  editing: store.Index<(Text, Text, Text)>,
 }
 
 pub InstallationIndexes is store.Indexes<(Text, Text), Installation> {
   fn add_keys(edit self, key: (Text, Text), installation: Installation) {
     profile_id = installation.profile_id else return
     @profile.add((key.0, profile_id))
+    for workspace, role in installation.workspaces {
+      if role is :editor { @editing.add((key.0, workspace, profile_id)) }
+    }
   }
 }
 
