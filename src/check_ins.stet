@@ -63,7 +63,7 @@ fn answer(state: State, id: Str) -> Answer {
   for name, role in installation.workspaces {
     workspace = workspaces.load(state, customer, name)
     instructions = workspace.instructions(published, profile, role, false)
-    standings[name] = Standing { instructions: format.Flat { value: instructions } }
+    standings[name] = Standing { instructions: format.Flat(instructions) }
   }
 
   Answer { workspaces: standings }

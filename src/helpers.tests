@@ -47,3 +47,8 @@ pub fn Machine.check_in(self, supports: Str, edits: Str = "", views: Str = "") -
 pub fn words_at(reply: Reply, path: Str) -> Text {
   json.decode<List<Text>>(reply.json_at(path)).join(" ")
 }
+
+pub fn Machine.use(self, workspace: Str, workbook: Str, behaviors: Str) -> Reply {
+  body = json.object().put("behaviors", list(behaviors)).finish()
+  @client.post("/workspaces/{workspace}/workbooks/{workbook}/uses", body)
+}

@@ -12,6 +12,7 @@ import ./catalog
 import ./administrators
 import ./installations
 import ./check_ins
+import ./usage
 import ./state { database, team_role }
 
 fn add_routes(edit router: http.Router<Text>) {
@@ -19,6 +20,7 @@ fn add_routes(edit router: http.Router<Text>) {
   administrators.add_routes(edit router)
   installations.add_routes(edit router)
   check_ins.add_routes(edit router)
+  usage.add_routes(edit router)
   router.health("/healthz", () => true)
 }
 

@@ -46,6 +46,12 @@ pub InstallationIndexes is store.Indexes<(Text, Text), Installation> {
   }
 }
 
+// A customer, a workspace, a behavior and a workbook.
+pub type UseKey = (Text, Text, Text, Text)
+
+// Which installation first wrote the behavior in the workbook, and when.
+pub data Use { by: Text, at: Moment }
+
 pub type State {
   // The behaviors that the formula team has published, and when.
   pub catalog: store.Table<Text, Moment> = store.Table(),
@@ -56,6 +62,8 @@ pub type State {
   pub installations: store.Table<(Text, Text), Installation, store.InMemory, InstallationIndexes> =
     store.Table(),
   pub profiles: store.Table<(Text, Text), Profile> = store.Table(),
+
+  pub uses: store.Table<UseKey, Use> = store.Table(),
 }
 
 pub State is store.Tables
@@ -90,7 +98,7 @@ pub State is saved_state.Stored {
 
   fn rules(before: State, after: State, edit tx: Tx) {
     // A new table won't compile until it's listed here, as a reminder to give it rules.
-    State { catalog, accounts, installations, profiles } = after
+    State { catalog, accounts, installations, profiles, uses } = after
     administers = before.customer_of(tx.user_id, :administrator)
     installed_at = before.customer_of(tx.user_id, :installation)
 
@@ -140,5 +148,17 @@ pub State is saved_state.Stored {
         now is not none or installations.count_by(it => it.profile, key) == 0
       }),
     )
+
+    own_uses = tx.keeps_rule(
+      "a use is of a published behavior, and is recorded by one of its customer's installations",
+      uses.all_changes(before.uses, ((customer, _, behavior, _), _, now) => {
+        now is none or (installed_at == customer and catalog.has(behavior))
+      }),
+    )
+    proved require own_uses
+
+    floor_holds =
+      tx.keeps_rule("a requirement is never lowered", uses.all_old_rows(before.uses, _ => false))
+    proved require floor_holds
   }
 }

@@ -4,6 +4,9 @@
 const sum = "SUM@1"
 const round = "ROUND@1"
 
+const used: UseKey = ("acme", "budget", sum, "q1")
+const first_use = Use { by: "laptop", at: Moment.epoch() }
+
 fn account(customer: Str, kind: Kind, name: Str) -> Account {
   Account { customer, kind, name, key_hash: name }
 }
@@ -17,6 +20,7 @@ fn sample() -> State {
   state.accounts.insert("phone", account("acme", :installation, "phone"))
   state.installations.insert(("acme", "laptop"), Installation { name: "laptop", profile_id: "p" })
   state.profiles.insert(("acme", "p"), Frozen.of(Set.of<Text>([sum])))
+  state.uses.insert(used, first_use)
   state
 }
 
@@ -61,4 +65,20 @@ test "a profile stays as it is while an installation has it" {
   expect not is_allowed("gus", state => state.profiles.insert(("acme", "q"), empty))
   expect not is_allowed("laptop", state => state.profiles.put(("acme", "p"), empty))
   expect not is_allowed("laptop", state => state.profiles.remove(("acme", "p")))
+}
+
+test "a use is of a published behavior, by the customer's own installation" {
+  expect is_allowed("laptop", state => state.uses.insert(("acme", "budget", sum, "q2"), first_use))
+  expect not is_allowed(
+    "laptop",
+    state => state.uses.insert(("acme", "budget", round, "q2"), first_use),
+  )
+  expect not is_allowed(
+    "laptop",
+    state => state.uses.insert(("globex", "budget", sum, "q2"), first_use),
+  )
+}
+
+test "a requirement is never lowered" {
+  expect not is_allowed(each("ann", "laptop", "team:fran"), state => state.uses.remove(used))
 }

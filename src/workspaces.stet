@@ -4,7 +4,14 @@ import ./floor { Profile, Workspace }
 import ./state { State }
 
 pub fn load(state: State, customer: Str, workspace: Str) -> Workspace {
-  Workspace([], candidates(state, customer, workspace))
+  Workspace(floor_of(state, customer, workspace), candidates(state, customer, workspace))
+}
+
+// Only a published behavior can be used, and it stays published, so this misses none.
+fn floor_of(state: State, customer: Str, workspace: Str) -> List<Text> {
+  state.catalog.all()
+    .keys()
+    .filter(behavior => state.uses.count_under((customer, workspace, behavior)) > 0)
 }
 
 // The profiles of those who ask to edit the workspace.
