@@ -28,3 +28,15 @@ pub fn sign_in(team: config.Tokens, request: http.SignInRequest) -> auth.SignIn<
 pub fn customer_of(state: State, caller_id: Str, kind: Kind) -> Text {
   state.customer_of(caller_id, kind) else fail error.forbidden("this takes an {kind}'s key")
 }
+
+// The same for a workspace, which its own installations may see as well as administrators.
+pub fn customer_for_workspace(state: State, caller_id: Str, workspace: Str) -> Text {
+  customer = state.customer_of(caller_id, :installation)
+    else return customer_of(state, caller_id, :administrator)
+
+  if not state.installation(customer, caller_id).workspaces.has(workspace) {
+    fail error.not_found()
+  }
+
+  customer
+}

@@ -5,6 +5,23 @@
 pub type Behavior = Text
   where is_behavior(it), "must be a function's name in capitals and a revision, such as XLOOKUP@1"
 
+pub fn function_of(behavior: Str) -> Str { behavior.cut('@').0 }
+
+pub fn revision_of(behavior: Str) -> Int {
+  behavior.cut('@').1?.to_int() else panic("a behavior is checked when it comes in")
+}
+
+// The newest of these for each function, in the order given.
+pub fn newest(behaviors: [Text]) -> List<Text> {
+  var revisions = Map<Text, Int>()
+  for behavior in behaviors {
+    edit highest = revisions.get_or_insert(function_of(behavior), 0)
+    highest = max(highest, revision_of(behavior))
+  }
+
+  behaviors.filter(behavior => revisions.get(function_of(behavior)) == revision_of(behavior))
+}
+
 fn is_behavior(text: Str) -> Bool {
   (name, rest) = text.cut('@')
   rest is some(digits) and is_function_name(name) and is_revision(digits)

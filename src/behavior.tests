@@ -9,3 +9,5 @@ test "a behavior has only one spelling" {
 
 expect not is_behavior("SUM@1000000")
 expect not is_behavior("{"A".repeat(65)}@1")
+
+expect newest(["A@1", "A@10", "A@9", "AB@2"]) == ["A@10", "AB@2"]

@@ -8,6 +8,7 @@ import server/verbs { Verbs }
 import ./access
 import ./catalog { Behaviors }
 import ./floor { Instructions, Role }
+import ./holdouts
 import ./names { Id }
 import ./profiles { max_profiles }
 import ./state { State, database }
@@ -20,7 +21,11 @@ type Workspaces = Map<Id, Role> where it.size <= 100, "must have at most 100 wor
 // It replaces the last one, so an installation leaves a workspace by leaving it out.
 data CheckIn is Json { supports: Behaviors, workspaces: Workspaces }
 
-data Standing is Json { instructions: format.Flat<Instructions> }
+data Standing is Json {
+  instructions: format.Flat<Instructions>,
+  summary: format.Flat<holdouts.Summary>,
+}
+
 data Answer is Json { workspaces: Map<Text, Standing> }
 
 // The answer is worked out after the change, so that other writers don't wait for it. It's never
@@ -63,7 +68,11 @@ fn answer(state: State, id: Str) -> Answer {
   for name, role in installation.workspaces {
     workspace = workspaces.load(state, customer, name)
     instructions = workspace.instructions(published, profile, role, false)
-    standings[name] = Standing { instructions: format.Flat(instructions) }
+    summary = holdouts.summary(state, customer, name, workspace, published)
+    standings[name] = Standing {
+      instructions: format.Flat(instructions),
+      summary: format.Flat(summary),
+    }
   }
 
   Answer { workspaces: standings }

@@ -1,5 +1,6 @@
 // The rules of one workspace, on plain values: who may edit it, and what they may write.
 import json { Json }
+import ./behavior { newest }
 
 // The behaviors that an installation can calculate. Those on the same build share one.
 pub type Profile = Frozen<Set<Text>>
@@ -21,6 +22,10 @@ pub spec fn supports_all(profile: Profile, behaviors: [Text]) -> Bool {
   every behavior in behaviors { profile.has(behavior) }
 }
 
+fn has_all(profile: Profile, behaviors: [Text]) -> Bool {
+  behaviors.all(behavior => profile.has(behavior))
+}
+
 pub fn lacking(profile: Profile, wanted: [Text]) -> List<Text> {
   claim every behavior in wanted { profile.has(behavior) or result.has(behavior) }
   claim every behavior in result { wanted.has(behavior) and not profile.has(behavior) }
@@ -39,7 +44,7 @@ pub fn Workspace.new(take floor: List<Text>, candidates: [Profile]) -> Workspace
 
   claim every editor in result.editors { candidates.has(editor) }
 
-  editors = candidates.filter(profile => floor.all(behavior => profile.has(behavior)))
+  editors = candidates.filter(profile => has_all(profile, floor))
   Workspace { floor, editors }
 }
 
@@ -57,6 +62,22 @@ pub fn Workspace.enabled(self, published: [Text]) -> List<Text> {
   }
 
   published.filter(behavior => @is_enabled(behavior))
+}
+
+// For each function, the newest behavior that any active editor has, unless they all have it. So
+// nobody is blamed for dropping an old behavior, or for one that's too new for anyone to have.
+pub fn Workspace.held_back(self, published: [Text]) -> List<Text> {
+  claim every behavior in result { not @is_enabled(behavior) }
+
+  wanted = newest(published.filter(behavior => @editors.any(editor => editor.has(behavior))))
+  wanted.filter(behavior => not @is_enabled(behavior))
+}
+
+// `profile` is a candidate's.
+pub fn Workspace.is_holdout(self, profile: Profile, held_back: [Text]) -> Bool {
+  claim result == (supports_all(profile, @floor) and not supports_all(profile, held_back))
+
+  not has_all(profile, held_back) and has_all(profile, @floor)
 }
 
 // What one installation is told about one workspace.

@@ -38,3 +38,10 @@ test "viewers and the retired are read-only even if they lack nothing" {
   expect workspace.instructions(catalog, profile, :viewer, false).reason == :viewer
   expect workspace.instructions(catalog, profile, :editor, true).reason == :retired
 }
+
+test "what's held back is the newest behavior that some editors have and others don't" {
+  expect workspace_of("", ["ROUND@1", "ROUND@2", "ROUND@10"]).held_back(catalog) == list("ROUND@10")
+  expect workspace_of("", ["ROUND@1 ROUND@2", "ROUND@1"]).held_back(catalog) == list("ROUND@2")
+  expect workspace_of("", ["ROUND@1 ROUND@2", "ROUND@2"]).held_back(catalog).is_empty()
+  expect workspace_of("", ["SUM@1 BETA@1", "SUM@1"]).held_back(catalog).is_empty()
+}

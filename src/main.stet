@@ -13,6 +13,7 @@ import ./administrators
 import ./installations
 import ./check_ins
 import ./usage
+import ./holdouts
 import ./state { database, team_role }
 
 fn add_routes(edit router: http.Router<Text>) {
@@ -21,6 +22,7 @@ fn add_routes(edit router: http.Router<Text>) {
   installations.add_routes(edit router)
   check_ins.add_routes(edit router)
   usage.add_routes(edit router)
+  holdouts.add_routes(edit router)
   router.health("/healthz", () => true)
 }
 

@@ -4,7 +4,8 @@ import ./floor { Profile, Workspace }
 import ./state { State }
 
 pub fn load(state: State, customer: Str, workspace: Str) -> Workspace {
-  Workspace(floor_of(state, customer, workspace), candidates(state, customer, workspace))
+  profiles = candidates(state, customer, workspace).map(((_, profile)) => copy profile)
+  Workspace(floor_of(state, customer, workspace), profiles)
 }
 
 // Only a published behavior can be used, and it stays published, so this misses none.
@@ -14,10 +15,14 @@ fn floor_of(state: State, customer: Str, workspace: Str) -> List<Text> {
     .filter(behavior => state.uses.count_under((customer, workspace, behavior)) > 0)
 }
 
-// The profiles of those who ask to edit the workspace.
-fn candidates(state: State, customer: Str, workspace: Str) -> List<Profile> {
-  state.profiles.all().under(customer).to_list().filter_map((((_, id), profile)) => {
-    is_used = state.installations.count_by(it => it.editing, (customer, workspace, id)) > 0
-    if is_used { some(copy profile) } else { none }
-  })
+// The profiles of those who ask to edit the workspace, each with its id.
+pub fn candidates(state: State, customer: Str, workspace: Str) -> List<(Text, Profile)> {
+  var found = List<(Text, Profile)>()
+  for ((_, id), profile) in state.profiles.all().under(customer).to_list() {
+    if state.installations.count_by(it => it.editing, (customer, workspace, id)) > 0 {
+      found.push((id, profile))
+    }
+  }
+
+  found
 }

@@ -1,0 +1,56 @@
+import server/scenarios
+import ./helpers { administrator, enrolled, publish, with_server, words_at }
+
+with scenarios
+
+test "the holdouts are the active editors who lack something, and nobody else" {
+  with_server(() => {
+    _ = publish("LET@1 ROUND@1 ROUND@2 SUM@1")
+    ann = administrator("acme")
+    (modern, dated) = (enrolled(ann, "modern"), enrolled(ann, "dated"))
+    _ = modern.check_in("LET@1 ROUND@2 SUM@1", edits: "budget")
+    _ = modern.use("budget", "q1", "SUM@1")
+    _ = dated.check_in("ROUND@1 SUM@1", edits: "budget")
+    _ = enrolled(ann, "viewer").check_in("SUM@1", views: "budget")
+    _ = enrolled(ann, "below the floor").check_in("", edits: "budget")
+    _ = enrolled(ann, "elsewhere").check_in("ROUND@1 SUM@1", edits: "sales")
+
+    reply = modern.check_in("LET@1 ROUND@2 SUM@1", edits: "budget")
+    expect words_at(reply, "workspaces.budget.held_back") == "LET@1 ROUND@2"
+    expect reply.int_at("workspaces.budget.holdout_count") == 1
+    expect reply.text_at("workspaces.budget.holdouts.0.name") == "dated"
+
+    shown = ann.get("/workspaces/budget")
+    expect words_at(shown, "requires") == "SUM@1" and words_at(shown, "enabled") == "SUM@1"
+
+    listed = modern.client.get("/workspaces/budget/holdouts")
+    expect listed.int_at("items.size") == 1 and listed.text_at("items.0.id") == dated.id
+    expect words_at(listed, "items.0.lacks") == "LET@1 ROUND@2"
+  })
+}
+
+test "a summary names ten holdouts, and the list has them all" {
+  with_server(() => {
+    _ = publish("LET@1 SUM@1")
+    ann = administrator("acme")
+    for i in 0..12 {
+      _ = enrolled(ann, "pc{i}").check_in(if i < 6 { "SUM@1" } else { "LET@1" }, edits: "budget")
+    }
+
+    shown = ann.get("/workspaces/budget")
+    expect shown.int_at("holdout_count") == 12 and shown.int_at("holdouts.size") == 10
+
+    next = ann.get("/workspaces/budget/holdouts?limit=8").text_at("next")
+    expect ann.get("/workspaces/budget/holdouts?limit=8&from={next}").int_at("items.size") == 4
+  })
+}
+
+test "an installation sees only the workspaces that it uses" {
+  with_server(() => {
+    laptop = enrolled(administrator("acme"), "laptop")
+    _ = laptop.check_in("", views: "sales")
+    expect laptop.client.get("/workspaces/sales").status() == 200
+    expect laptop.client.get("/workspaces/budget").status() == 404
+    expect laptop.client.get("/workspaces/budget/holdouts").status() == 404
+  })
+}
