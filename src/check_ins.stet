@@ -42,8 +42,12 @@ fn save(edit state: State, edit tx: Tx, report: CheckIn) {
 
   var supports = Set<Text>()
   for behavior in report.supports { supports.add(behavior) }
-  if installation.profile_id is none
-      or profiles.profile_of(state, customer, installation).value != supports {
+  supported = profiles.profile_of(state, customer, installation)
+
+  // Only an upgrade ends retirement, or a straggler would undo it just by running.
+  if not supported.has_all(supports) { installation.is_retired = false }
+
+  if installation.profile_id is none or supported.value != supports {
     installation.profile_id = profiles.find_or_add(edit state, edit tx, customer, supports)
   }
 
@@ -67,7 +71,7 @@ fn answer(state: State, id: Str) -> Answer {
   var standings = Map<Text, Standing>()
   for name, role in installation.workspaces {
     workspace = workspaces.load(state, customer, name)
-    instructions = workspace.instructions(published, profile, role, false)
+    instructions = workspace.instructions(published, profile, role, installation.is_retired)
     summary = holdouts.summary(state, customer, name, workspace, published)
     standings[name] = Standing {
       instructions: format.Flat(instructions),

@@ -18,17 +18,27 @@ pub fn add_routes(edit router: http.Router<Text>) {
   router.write("POST /installations", enroll)
   router.read("GET /installations", list_installations)
   router.write("DELETE /installations/:id", remove)
+  router.write("POST /installations/:id/retire", retire)
+  router.write("POST /installations/:id/reinstate", reinstate)
 }
 
 data NewInstallation is Json { name: Name }
 
-data InstallationView { id: Text, name: Text, workspaces: Map<Text, Role>, last_check_in: Moment? }
+data InstallationView {
+  id: Text,
+  name: Text,
+  retired: Bool,
+  workspaces: Map<Text, Role>,
+  last_check_in: Moment?,
+}
+
 InstallationView is Json { writes_null = true }
 
 fn view(id: Str, installation: Installation) -> InstallationView {
   InstallationView {
     id,
     name: installation.name,
+    retired: installation.is_retired,
     workspaces: installation.workspaces,
     last_check_in: installation.last_check_in,
   }
@@ -67,6 +77,23 @@ fn list_installations(
     customer = access.customer_of(state, caller.id, :administrator)
     rows = state.installations.all().under(customer)
     listing(rows.page(wanted.from, wanted.limit, ((_, id), row) => some(view(id, row))))
+  })
+}
+
+fn retire(caller: SignedIn<Text>, request: Request, id: Str) -> Response {
+  set_retired(caller, request, id, true)
+}
+
+fn reinstate(caller: SignedIn<Text>, request: Request, id: Str) -> Response {
+  set_retired(caller, request, id, false)
+}
+
+fn set_retired(caller: SignedIn<Text>, request: Request, id: Str, is_retired: Bool) -> Response {
+  database.write(request, caller, (state, tx) => {
+    customer = access.customer_of(state, tx.user_id, :administrator)
+    installation = Installation { ..state.installation(customer, id), is_retired }
+    state.installations.put((customer, id), installation)
+    http.json_of(200, view(id, installation))
   })
 }
 

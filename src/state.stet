@@ -27,12 +27,13 @@ pub data Installation {
   profile_id: Text? = none,
   workspaces: Map<Text, Role> = Map(),
   last_check_in: Moment? = none,
+  is_retired: Bool = false,
 }
 
 pub data InstallationIndexes {
   profile: store.Index<(Text, Text)>,  // by customer and profile
 
-  // Those who ask to edit, by customer, workspace and profile.
+  // Those who ask to edit and aren't retired, by customer, workspace and profile.
   editing: store.Index<(Text, Text, Text)>,
 }
 
@@ -40,6 +41,7 @@ pub InstallationIndexes is store.Indexes<(Text, Text), Installation> {
   fn add_keys(edit self, key: (Text, Text), installation: Installation) {
     profile_id = installation.profile_id else return
     @profile.add((key.0, profile_id))
+    if installation.is_retired { return }
     for workspace, role in installation.workspaces {
       if role is :editor { @editing.add((key.0, workspace, profile_id)) }
     }

@@ -58,7 +58,7 @@ fn record(
 
   profile = profiles.profile_of(state, customer, installation)
   instructions = workspaces.load(state, customer, workspace)
-    .instructions(state.catalog.all().keys(), profile, role, false)
+    .instructions(state.catalog.all().keys(), profile, role, installation.is_retired)
   refused = behaviors.filter(behavior => not instructions.writable.has(behavior))
   if instructions.read_only or not refused.is_empty() {
     return Refusal { refused, instructions: format.Flat(instructions) }
