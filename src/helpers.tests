@@ -52,3 +52,8 @@ pub fn Machine.use(self, workspace: Str, workbook: Str, behaviors: Str) -> Reply
   body = json.object().put("behaviors", list(behaviors)).finish()
   @client.post("/workspaces/{workspace}/workbooks/{workbook}/uses", body)
 }
+
+pub fn release(admin: TestClient, workspace: Str, workbook: Str, behaviors: Str) -> Reply {
+  body = json.object().put("behaviors", list(behaviors)).put("reason", "rewritten").finish()
+  admin.post("/workspaces/{workspace}/workbooks/{workbook}/releases", body)
+}

@@ -14,6 +14,7 @@ import ./installations
 import ./check_ins
 import ./usage
 import ./holdouts
+import ./releases
 import ./state { database, team_role }
 
 fn add_routes(edit router: http.Router<Text>) {
@@ -23,6 +24,7 @@ fn add_routes(edit router: http.Router<Text>) {
   check_ins.add_routes(edit router)
   usage.add_routes(edit router)
   holdouts.add_routes(edit router)
+  releases.add_routes(edit router)
   router.health("/healthz", () => true)
 }
 

@@ -54,6 +54,9 @@ pub type UseKey = (Text, Text, Text, Text)
 // Which installation first wrote the behavior in the workbook, and when.
 pub data Use { by: Text, at: Moment }
 
+// It keeps the administrator's name, since their account may be removed.
+pub data Release { by: Text, by_name: Text, at: Moment, reason: Text }
+
 pub type State {
   // The behaviors that the formula team has published, and when.
   pub catalog: store.Table<Text, Moment> = store.Table(),
@@ -66,6 +69,9 @@ pub type State {
   pub profiles: store.Table<(Text, Text), Profile> = store.Table(),
 
   pub uses: store.Table<UseKey, Use> = store.Table(),
+
+  // By the key of the use that ended, and then an id, since a use can begin again.
+  pub releases: store.Table<(Text, Text, Text, Text, Text), Release> = store.Table(),
 }
 
 pub State is store.Tables
@@ -100,7 +106,7 @@ pub State is saved_state.Stored {
 
   fn rules(before: State, after: State, edit tx: Tx) {
     // A new table won't compile until it's listed here, as a reminder to give it rules.
-    State { catalog, accounts, installations, profiles, uses } = after
+    State { catalog, accounts, installations, profiles, uses, releases } = after
     administers = before.customer_of(tx.user_id, :administrator)
     installed_at = before.customer_of(tx.user_id, :installation)
 
@@ -159,8 +165,21 @@ pub State is saved_state.Stored {
     )
     proved require own_uses
 
-    floor_holds =
-      tx.keeps_rule("a requirement is never lowered", uses.all_old_rows(before.uses, _ => false))
+    floor_holds = tx.keeps_rule(
+      "a use ends only with a release",
+      uses.all_changes(before.uses, (key, was, now) => {
+        was is none
+          or (now is none and releases.count_under(key) > before.releases.count_under(key))
+      }),
+    )
     proved require floor_holds
+
+    releases_are_fixed = tx.keeps_rule(
+      "a release names the customer's administrator who made it, and is never changed",
+      releases.all_changes(before.releases, ((customer, _, _, _, _), was, now) => {
+        was is none and administers == customer and now?.by == tx.user_id
+      }),
+    )
+    proved require releases_are_fixed
   }
 }

@@ -11,6 +11,10 @@ fn account(customer: Str, kind: Kind, name: Str) -> Account {
   Account { customer, kind, name, key_hash: name }
 }
 
+fn released_by(by: Str) -> Release {
+  Release { by, by_name: by, at: Moment.epoch(), reason: "deleted" }
+}
+
 fn sample() -> State {
   var state = State {}
   state.catalog.insert(sum, Moment.epoch())
@@ -21,6 +25,7 @@ fn sample() -> State {
   state.installations.insert(("acme", "laptop"), Installation { name: "laptop", profile_id: "p" })
   state.profiles.insert(("acme", "p"), Frozen.of(Set.of<Text>([sum])))
   state.uses.insert(used, first_use)
+  state.releases.insert(("acme", "budget", sum, "q1", "1"), released_by("ann"))
   state
 }
 
@@ -79,6 +84,20 @@ test "a use is of a published behavior, by the customer's own installation" {
   )
 }
 
-test "a requirement is never lowered" {
+test "a use never ends without a release" {
   expect not is_allowed(each("ann", "laptop", "team:fran"), state => state.uses.remove(used))
+}
+
+test "a release is by the customer's administrator, in their own name" {
+  (caller, named) = (each("ann", "gus", "laptop"), each("ann", "gus", "laptop"))
+  is_released = is_allowed(caller, state => {
+    state.uses.remove(used)
+    state.releases.insert(("acme", "budget", sum, "q1", "2"), released_by(named))
+  })
+
+  expect is_released == (caller == "ann" and named == "ann")
+}
+
+test "a release is never erased" {
+  expect not is_allowed("ann", state => state.releases.remove(("acme", "budget", sum, "q1", "1")))
 }

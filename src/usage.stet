@@ -14,6 +14,7 @@ import ./profiles
 import ./state { State, Use, database }
 import ./workspaces
 
+// Released uses count too. They're kept for good, and a release is never refused for lack of room.
 const max_uses = 1_000_000
 
 pub fn add_routes(edit router: http.Router<Text>) {
@@ -73,7 +74,7 @@ fn record(
     }
   }
 
-  if state.uses.count_under(customer) > max_uses {
+  if state.uses.count_under(customer) + state.releases.count_under(customer) > max_uses {
     fail error.conflict("a customer's workbooks have at most {max_uses} uses", code: "quota")
   }
 

@@ -1,0 +1,75 @@
+// The one way to lower a floor. An administrator says that a workbook no longer uses some
+// behaviors, as when it has been deleted or moved to a correction, and the record of that is kept.
+import error
+import json { Json }
+import server/http { Request, Response, SignedIn }
+import server/verbs { Verbs }
+import ./access
+import ./catalog { Behaviors }
+import ./names { Id }
+import ./paging { Listing, Paging, listing }
+import ./state { Release, database }
+import ./usage { InWorkspace }
+
+pub fn add_routes(edit router: http.Router<Text>) {
+  router.write("POST /workspaces/:workspace/workbooks/:workbook/releases", release_uses)
+  router.read("GET /releases", list_releases)
+}
+
+type Reason = Text where not it.is_blank() and it.size <= 500, "must be 1 to 500 bytes"
+
+data NewRelease is Json { behaviors: Behaviors, reason: Reason }
+
+fn release_uses(
+  caller: SignedIn<Text>,
+  request: Request,
+  workspace: Id,
+  workbook: Id,
+  new: NewRelease,
+) -> Response {
+  database.write(request, caller, (state, tx) => {
+    customer = access.customer_of(state, tx.user_id, :administrator)
+    by_name = state.accounts.get(tx.user_id)?.name else panic("the caller has an account")
+    release = Release { by: tx.user_id, by_name, at: tx.now, reason: new.reason }
+    id = tx.new_id()
+    for behavior in Set.of(new.behaviors) {
+      if not state.uses.has((customer, workspace, behavior, workbook)) {
+        fail error.conflict("the workbook doesn't use all of those behaviors", code: "not_used")
+      }
+
+      state.uses.remove((customer, workspace, behavior, workbook))
+      state.releases.insert((customer, workspace, behavior, workbook, id), release)
+    }
+
+    http.empty(204)
+  })
+}
+
+data ReleaseView is Json {
+  workspace: Text,
+  workbook: Text,
+  behavior: Text,
+  by: Text,
+  by_name: Text,
+  at: Moment,
+  reason: Text,
+}
+
+fn list_releases(
+  caller: SignedIn<Text>,
+  request: Request,
+  filter: InWorkspace,
+  wanted: Paging,
+) -> Listing<ReleaseView> {
+  database.read(request, state => {
+    customer = access.customer_of(state, caller.id, :administrator)
+    var rows = state.releases.all().under(customer)
+    if filter.workspace is some(workspace) { rows = rows.under((customer, workspace)) }
+    listing(
+      rows.page(wanted.from, wanted.limit, ((_, workspace, behavior, workbook, _), release) => {
+        Release { by, by_name, at, reason } = release
+        some(ReleaseView { workspace, workbook, behavior, by, by_name, at, reason })
+      })
+    )
+  })
+}
