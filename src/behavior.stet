@@ -5,10 +5,14 @@
 pub type Behavior = Text
   where is_behavior(it), "must be a function's name in capitals and a revision, such as XLOOKUP@1"
 
-pub fn function_of(behavior: Str) -> Str { behavior.cut('@').0 }
+fn function_of(behavior: Str) -> Str { behavior.cut('@').0 }
 
-pub fn revision_of(behavior: Str) -> Int {
+fn revision_of(behavior: Str) -> Int {
   behavior.cut('@').1?.to_int() else panic("a behavior is checked when it comes in")
+}
+
+pub fn is_newer(behavior: Str, than: Str) -> Bool {
+  function_of(behavior) == function_of(than) and revision_of(behavior) > revision_of(than)
 }
 
 // The newest of these for each function, in the order given.

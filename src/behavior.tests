@@ -11,3 +11,4 @@ expect not is_behavior("SUM@1000000")
 expect not is_behavior("{"A".repeat(65)}@1")
 
 expect newest(["A@1", "A@10", "A@9", "AB@2"]) == ["A@10", "AB@2"]
+expect is_newer("A@10", "A@9") and not is_newer("A@9", "A@9") and not is_newer("AB@2", "A@1")

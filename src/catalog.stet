@@ -1,17 +1,23 @@
 // The formula team's routes for the behaviors that it has shipped.
 import error
+import format
 import json { Json }
 import server/http { Request, Response }
 import server/verbs { Verbs }
 import ./access { Team }
-import ./behavior { Behavior }
-import ./state { database }
+import ./behavior { Behavior, is_newer }
+import ./demand { Build, Demand, Positive }
+import ./paging { Listing, Paging, listing }
+import ./state { State, database }
 
 pub const max_behaviors = 2_000
 
 pub type Behaviors = List<Behavior> where it.size <= max_behaviors
 
-pub fn add_routes(edit router: http.Router<Text>) { router.write("POST /behaviors", add_behaviors) }
+pub fn add_routes(edit router: http.Router<Text>) {
+  router.write("POST /behaviors", add_behaviors)
+  router.read("GET /behaviors", list_behaviors)
+}
 
 data Catalog is Json { behaviors: Behaviors }
 
@@ -26,5 +32,35 @@ fn add_behaviors(team: Team, request: Request, new: Catalog) -> Response {
     }
 
     http.empty(204)
+  })
+}
+
+data Wanted is http.Query { status: demand.Status? }
+
+data BehaviorView is Json { behavior: Text, published_at: Moment, demand: format.Flat<Demand> }
+
+// This counts across all customers, and names none.
+fn list_behaviors(
+  _: Team,
+  request: Request,
+  filter: Wanted,
+  wanted: Paging,
+) -> Listing<BehaviorView> {
+  database.read(request, state => {
+    (published, builds) = (state.catalog.all().keys(), builds_in_service(state))
+    listing(state.catalog.all().page(wanted.from, wanted.limit, (behavior, published_at) => {
+      newer = published.filter(other => is_newer(other, behavior))
+      workbooks = state.uses.count_by(it => it.behavior, behavior)
+      found = demand.assess(behavior, newer, workbooks, builds)
+      if filter.status is some(status) and status != found.status { return none }
+      BehaviorView { behavior, published_at, demand: format.Flat(found) }
+    }))
+  })
+}
+
+fn builds_in_service(state: State) -> List<Build> {
+  state.profiles.all().to_list().filter_map(((key, profile)) => {
+    count = state.installations.count_by(it => it.unretired, key)
+    Build { profile, installations: try Positive.of(count) }
   })
 }

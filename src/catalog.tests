@@ -1,5 +1,5 @@
 import server/scenarios { anonymous, stored_rows }
-import ./helpers { publish, with_server }
+import ./helpers { administrator, enrolled, publish, release, team, with_server }
 
 with scenarios
 
@@ -18,5 +18,30 @@ test "a batch that overfills the catalog is refused whole" {
     expect publish(List.filled_by(1_999, i => "F{i}@1").join(" ")).status() == 204
     expect publish("A@1 B@1").text_at("error") == "quota"
     expect publish("C@1").status() == 204
+  })
+}
+
+test "an old behavior is needed until no customer's workbooks or installations depend on it" {
+  with_server(() => {
+    _ = publish("ROUND@1 ROUND@2")
+    (ann, gus) = (administrator("acme"), administrator("globex"))
+    (modern, dated) = (enrolled(ann, "modern"), enrolled(gus, "dated"))
+    _ = modern.check_in("ROUND@1 ROUND@2", edits: "budget")
+    _ = modern.use("budget", "q1", "ROUND@1")
+    _ = dated.check_in("ROUND@1")
+
+    listed = team().get("/behaviors")
+    expect listed.text_at("items.0.status") == "needed"
+    expect listed.int_at("items.0.workbooks") == 1 and listed.int_at("items.0.waiting") == 1
+    expect listed.text_at("items.1.status") == "current"
+
+    unneeded = "/behaviors?status=no_longer_needed"
+    _ = gus.post("{dated.path()}/retire", "")
+    expect team().get(unneeded).int_at("items.size") == 0
+    _ = release(ann, "budget", "q1", "ROUND@1")
+    expect team().get(unneeded).text_at("items.0.behavior") == "ROUND@1"
+    _ = gus.post("{dated.path()}/reinstate", "")
+    expect team().get(unneeded).int_at("items.size") == 0
+    expect ann.get("/behaviors").status() == 403
   })
 }

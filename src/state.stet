@@ -31,7 +31,8 @@ pub data Installation {
 }
 
 pub data InstallationIndexes {
-  profile: store.Index<(Text, Text)>,  // by customer and profile
+  profile: store.Index<(Text, Text)>,    // by customer and profile
+  unretired: store.Index<(Text, Text)>,  // the same, without the retired
 
   // Those who ask to edit and aren't retired, by customer, workspace and profile.
   editing: store.Index<(Text, Text, Text)>,
@@ -42,6 +43,7 @@ pub InstallationIndexes is store.Indexes<(Text, Text), Installation> {
     profile_id = installation.profile_id else return
     @profile.add((key.0, profile_id))
     if installation.is_retired { return }
+    @unretired.add((key.0, profile_id))
     for workspace, role in installation.workspaces {
       if role is :editor { @editing.add((key.0, workspace, profile_id)) }
     }
@@ -53,6 +55,12 @@ pub type UseKey = (Text, Text, Text, Text)
 
 // Which installation first wrote the behavior in the workbook, and when.
 pub data Use { by: Text, at: Moment }
+
+pub data UseIndexes { behavior: store.Index<Text> }
+
+pub UseIndexes is store.Indexes<UseKey, Use> {
+  fn add_keys(edit self, key: UseKey, _use: Use) { @behavior.add(key.2) }
+}
 
 // It keeps the administrator's name, since their account may be removed.
 pub data Release { by: Text, by_name: Text, at: Moment, reason: Text }
@@ -68,7 +76,7 @@ pub type State {
     store.Table(),
   pub profiles: store.Table<(Text, Text), Profile> = store.Table(),
 
-  pub uses: store.Table<UseKey, Use> = store.Table(),
+  pub uses: store.Table<UseKey, Use, store.InMemory, UseIndexes> = store.Table(),
 
   // By the key of the use that ended, and then an id, since a use can begin again.
   pub releases: store.Table<(Text, Text, Text, Text, Text), Release> = store.Table(),

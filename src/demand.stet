@@ -1,0 +1,52 @@
+// Whether an old behavior is still needed, on plain values.
+import json { Json }
+import ./floor { Profile }
+
+pub type Positive = Int where it >= 1
+
+// A profile, and how many installations that aren't retired have it.
+pub data Build { profile: Profile, installations: Positive }
+
+pub type Status = current | needed | no_longer_needed
+
+// `successor` is the newer behavior that the fewest are waiting for, and `waiting` is how many
+// installations have this one and not that.
+pub data Demand { status: Status, workbooks: Int, successor: Text? = none, waiting: Int? = none }
+pub Demand is Json
+
+// It isn't enough that each installation has some newer behavior. Two with different ones could
+// only agree on the old one, so they all have to have the same.
+pub fn assess(behavior: Str, newer: [Text], workbooks: Int, builds: [Build]) -> Demand {
+  claim (result.status == :current) == newer.is_empty()
+  claim (result.status == :no_longer_needed)
+    == (workbooks == 0 and any next in newer { can_replace(next, behavior, builds) })
+
+  // Dropping it would leave nobody who shares it today without a behavior to share.
+  claim if result.status == :no_longer_needed {
+    result.successor is some(next) and newer.has(next) and can_replace(next, behavior, builds)
+  }
+
+  successor = newer.min_by(next => count_waiting(next, behavior, builds))
+    else return Demand { status: :current, workbooks }
+
+  waiting = count_waiting(successor, behavior, builds)
+  status: Status = if workbooks == 0 and waiting == 0 { :no_longer_needed } else { :needed }
+  Demand { status, workbooks, successor, waiting }
+}
+
+spec fn can_replace(next: Str, behavior: Str, builds: [Build]) -> Bool {
+  every build in builds {
+    if build.profile.has(behavior) { build.profile.has(next) }
+  }
+}
+
+fn count_waiting(next: Str, behavior: Str, builds: [Build]) -> Int {
+  claim result >= 0 and (result == 0) == can_replace(next, behavior, builds)
+
+  var count = 0
+  for build in builds {
+    if build.profile.has(behavior) and not build.profile.has(next) { count += build.installations }
+  }
+
+  count
+}

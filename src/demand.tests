@@ -1,0 +1,14 @@
+fn build(words: Str, installations: Positive) -> Build {
+  Build { profile: Frozen.of(Set.of(words.words().map(word => "{word}"))), installations }
+}
+
+test "an old behavior is needed until its installations share one newer behavior" {
+  newer: List<Text> = ["R@2", "R@3"]
+  expect assess("R@1", newer, 0, [build("R@1 R@2", 5), build("R@1 R@3", 7)])
+    == Demand { status: :needed, workbooks: 0, successor: "R@3", waiting: 5 }
+  expect assess("R@1", newer, 0, [build("R@1 R@2", 5), build("R@1 R@2 R@3", 7), build("SUM@1", 1)])
+    == Demand { status: :no_longer_needed, workbooks: 0, successor: "R@2", waiting: 0 }
+}
+
+expect assess("R@1", ["R@2"], 1, []).status == :needed
+expect assess("R@1", [], 0, []).status == :current
