@@ -26,6 +26,8 @@ fn set_up_customer(name: Str) -> Customer {
   _ = dated.check_in("ROUND@1 ROUND@2", edits: workspace)
   _ = modern.use(workspace, workbook, "ROUND@1 ROUND@2")
   _ = release(admin, workspace, workbook, "ROUND@1")
+  _ = admin.get("/workspaces/{workspace}")
+  _ = admin.get("/workspaces/{workspace}/holdouts")
 
   installations_routes = "/* except /check-in /workspaces/* /healthz"
   releases_route = "POST /workspaces/:workspace/workbooks/:workbook/releases"
