@@ -61,7 +61,12 @@ pub fn Workspace.enabled(self, published: [Text]) -> List<Text> {
     if @is_enabled(behavior) { result.has(behavior) }
   }
 
-  published.filter(behavior => @is_enabled(behavior))
+  if @editors.is_empty() { return [] }
+
+  // One profile at a time stays in the processor's cache, which asking `is_enabled` wouldn't.
+  var common = copy published
+  for editor in @editors { common.retain(behavior => editor.has(behavior)) }
+  common
 }
 
 // For each function, the newest behavior that any active editor has, unless they all have it. So
@@ -70,7 +75,8 @@ pub fn Workspace.held_back(self, published: [Text]) -> List<Text> {
   claim every behavior in result { not @is_enabled(behavior) }
 
   wanted = newest(published.filter(behavior => @editors.any(editor => editor.has(behavior))))
-  wanted.filter(behavior => not @is_enabled(behavior))
+  enabled = Set.of(@enabled(wanted))
+  wanted.filter(behavior => not enabled.has(behavior))
 }
 
 // `profile` is a candidate's.
