@@ -31,14 +31,14 @@ fn release_uses(
     customer = access.customer_of(state, tx.user_id, :administrator)
     by_name = state.accounts.get(tx.user_id)?.name else panic("the caller has an account")
     release = Release { by: tx.user_id, by_name, at: tx.now, reason: new.reason }
-    id = tx.new_id()
     for behavior in Set.of(new.behaviors) {
-      if not state.uses.has((customer, workspace, behavior, workbook)) {
-        fail error.conflict("the workbook doesn't use all of those behaviors", code: "not_used")
-      }
+      ended = state.uses.get((customer, workspace, behavior, workbook)) else fail error.conflict(
+        "the workbook doesn't use all of those behaviors",
+        code: "not_used",
+      )
 
       state.uses.remove((customer, workspace, behavior, workbook))
-      state.releases.insert((customer, workspace, behavior, workbook, id), release)
+      state.releases.insert((customer, workspace, behavior, workbook, ended.id), release)
     }
 
     http.empty(204)

@@ -40,6 +40,14 @@ pub data InstallationIndexes {
 
 pub InstallationIndexes is store.Indexes<(Text, Text), Installation> {
   fn add_keys(edit self, key: (Text, Text), installation: Installation) {
+    claim every workspace: Text {
+      if installation.profile_id is some(id)
+          and not installation.is_retired
+          and installation.workspaces.get(workspace) == :editor {
+        @editing.has((key.0, workspace, id))
+      }
+    }
+
     profile_id = installation.profile_id else return
     @profile.add((key.0, profile_id))
     if installation.is_retired { return }
@@ -54,7 +62,7 @@ pub InstallationIndexes is store.Indexes<(Text, Text), Installation> {
 pub type UseKey = (Text, Text, Text, Text)
 
 // Which installation first wrote the behavior in the workbook, and when.
-pub data Use { by: Text, at: Moment }
+pub data Use { id: Text, by: Text, at: Moment }
 
 pub data UseIndexes { behavior: store.Index<Text> }
 
@@ -78,7 +86,7 @@ pub type State {
 
   pub uses: store.Table<UseKey, Use, store.InMemory, UseIndexes> = store.Table(),
 
-  // By the key of the use that ended, and then an id, since a use can begin again.
+  // By the key of the use that ended, and then its id, since the same use can begin again.
   pub releases: store.Table<(Text, Text, Text, Text, Text), Release> = store.Table(),
 }
 
@@ -175,9 +183,11 @@ pub State is saved_state.Stored {
 
     floor_holds = tx.keeps_rule(
       "a use ends only with a release",
-      uses.all_changes(before.uses, (key, was, now) => {
-        was is none
-          or (now is none and releases.count_under(key) > before.releases.count_under(key))
+      uses.all_changes(before.uses, ((customer, workspace, behavior, workbook), was, now) => {
+        ended = was else return true
+        now is none
+          and releases.has((customer, workspace, behavior, workbook, ended.id))
+          and not before.releases.has((customer, workspace, behavior, workbook, ended.id))
       }),
     )
     proved require floor_holds

@@ -5,7 +5,7 @@ const sum = "SUM@1"
 const round = "ROUND@1"
 
 const used: UseKey = ("acme", "budget", sum, "q1")
-const first_use = Use { by: "laptop", at: Moment.epoch() }
+const first_use = Use { id: "2", by: "laptop", at: Moment.epoch() }
 
 fn account(customer: Str, kind: Kind, name: Str) -> Account {
   Account { customer, kind, name, key_hash: name }

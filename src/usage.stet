@@ -3,7 +3,6 @@ import error
 import format
 import json { Json }
 import server/http { Request, Response, SignedIn }
-import server/saved_state { Tx }
 import server/verbs { Verbs }
 import ./access
 import ./catalog { Behaviors }
@@ -33,27 +32,45 @@ data Refusal is Json {
 }
 
 // An installation sends this before it saves a workbook. Repeating it is harmless, so a repeat is
-// judged afresh, and isn't sent a stored answer.
+// judged afresh, and isn't sent a stored answer. The check and the record are one change, so no
+// editor can join between them.
 fn add_uses(caller: SignedIn<Text>, workspace: Id, workbook: Id, new: NewUses) -> Response {
-  refusal = database.change(caller, (state, tx) => {
+  behaviors: List<Text> = new.behaviors.map(it => "{it}")
+  database.change(caller, (state, tx) => {
     customer = access.customer_of(state, tx.user_id, :installation)
-    record(edit state, tx, customer, workspace, workbook, new.behaviors.map(it => "{it}"))
-  })
+    check_writable(state, customer, tx.user_id, workspace, behaviors)
+    first = Use { id: tx.new_id(), by: tx.user_id, at: tx.now }
+    for behavior in behaviors {
+      if not state.uses.has((customer, workspace, behavior, workbook)) {
+        state.uses.insert((customer, workspace, behavior, workbook), first)
+      }
+    }
 
-  if refusal is some(body) { http.json(409, json.encode(body)) } else { http.empty(204) }
+    if state.uses.count_under(customer) + state.releases.count_under(customer) > max_uses {
+      fail error.conflict("a customer's workbooks have at most {max_uses} uses", code: "quota")
+    }
+  }) catch Refusal(refusal) {
+    return http.json(409, json.encode(refusal))
+  }
+
+  http.empty(204)
 }
 
-// Records all of the behaviors or none. The check and the record are one change, so no editor can
-// join between them.
-fn record(
-  edit state: State,
-  tx: Tx,
-  customer: Str,
-  workspace: Str,
-  workbook: Str,
-  behaviors: [Text],
-) -> Refusal? {
-  installation = state.installation(customer, tx.user_id)
+fn check_writable(state: State, customer: Str, id: Str, workspace: Str, behaviors: [Text]) {
+  claim if succeeds {
+    every behavior in behaviors { state.catalog.has(behavior) }
+  }
+
+  // Starting to use a behavior never locks an active editor out.
+  claim if succeeds {
+    every other: Text {
+      if workspaces.active_profile(state, customer, workspace, other) is some(supported) {
+        every behavior in behaviors { supported.has(behavior) }
+      }
+    }
+  }
+
+  installation = state.installation(customer, id)
   role = installation.workspaces.get(workspace)
     else fail error.conflict("check in with this workspace first", code: "not_joined")
 
@@ -62,23 +79,8 @@ fn record(
     .instructions(state.catalog.all().keys(), profile, role, installation.is_retired)
   refused = behaviors.filter(behavior => not instructions.writable.has(behavior))
   if instructions.read_only or not refused.is_empty() {
-    return Refusal { refused, instructions: format.Flat(instructions) }
+    fail Refusal { refused, instructions: format.Flat(instructions) }
   }
-
-  for behavior in behaviors {
-    if not state.uses.has((customer, workspace, behavior, workbook)) {
-      state.uses.insert((customer, workspace, behavior, workbook), Use {
-        by: tx.user_id,
-        at: tx.now,
-      })
-    }
-  }
-
-  if state.uses.count_under(customer) + state.releases.count_under(customer) > max_uses {
-    fail error.conflict("a customer's workbooks have at most {max_uses} uses", code: "quota")
-  }
-
-  none
 }
 
 pub data InWorkspace is http.Query { workspace: Id? }
