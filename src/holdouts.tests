@@ -54,3 +54,20 @@ test "an installation sees only the workspaces that it uses" {
     expect laptop.client.get("/workspaces/budget/holdouts").status() == 404
   })
 }
+
+test "two customers' workspaces with the same name have nothing to do with each other" {
+  with_server(() => {
+    _ = publish("LET@1 SUM@1")
+    (ann, gus) = (administrator("acme"), administrator("globex"))
+    modern = enrolled(ann, "modern")
+    _ = modern.check_in("LET@1 SUM@1", edits: "budget")
+    _ = enrolled(ann, "dated").check_in("SUM@1", edits: "budget")
+    _ = modern.use("budget", "q1", "SUM@1")
+    expect ann.get("/workspaces/budget/holdouts").int_at("items.size") == 1
+
+    expect gus.get("/workspaces/budget").body
+      == `{"requires":[],"enabled":[],"held_back":[],"holdout_count":0,"holdouts":[]}`
+    expect gus.get("/workspaces/budget/holdouts").int_at("items.size") == 0
+    expect gus.get("/uses?workspace=budget").int_at("items.size") == 0
+  })
+}

@@ -21,7 +21,10 @@ fn set_up_customer(name: Str) -> Customer {
   administrators = "/customers/{name}/administrators"
   appointed = team().post(administrators, json.object().put("name", "{name}-spare").finish())
   spare = as_user("{name}-spare").with_login(appointed, "key")
-  (workspace, workbook) = ("{name}-budget", "{name}-q1")
+
+  // Every customer has a workspace of this name, so a key that left the customer out would mix
+  // them.
+  (workspace, workbook) = ("budget", "{name}-q1")
   _ = modern.check_in("LET@1 ROUND@1 ROUND@2", edits: workspace)
   _ = dated.check_in("ROUND@1 ROUND@2", edits: workspace)
   _ = modern.use(workspace, workbook, "ROUND@1 ROUND@2")
