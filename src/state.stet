@@ -144,9 +144,13 @@ pub State is saved_state.Stored {
     proved require accounts_are_fixed
 
     tx.guard_rule(
-      "only the formula team appoints and dismisses administrators",
+      "the team gives out administrators' keys, and they give out their own installations'",
       accounts.all_changes(before.accounts, (_, was, now) => {
-        (was else now)?.kind != :administrator or tx.role == team_role
+        account = was else now else return true
+        match account.kind {
+          :administrator => tx.role == team_role
+          :installation => administers == account.customer
+        }
       }),
     )
 
@@ -170,7 +174,11 @@ pub State is saved_state.Stored {
       "a profile is kept while an installation has it",
       profiles.all_changes(before.profiles, (key, _, now) => {
         now is not none or installations.count_by(it => it.profile, key) == 0
-      }),
+      })
+        and installations.all_changes(before.installations, ((customer, _), _, now) => {
+          id = now?.profile_id else return true
+          profiles.has((customer, id))
+        }),
     )
 
     own_uses = tx.keeps_rule(

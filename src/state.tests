@@ -55,6 +55,11 @@ test "only the team appoints and dismisses administrators, and nobody moves one"
   expect not is_allowed("team:fran", state => state.accounts.put("ann", moved))
 }
 
+test "only its customer's administrators revoke an installation's key" {
+  caller = each("ann", "gus", "laptop", "team:fran")
+  expect is_allowed(caller, state => state.accounts.remove("phone")) == (caller == "ann")
+}
+
 test "an installation is changed only by itself and its customer's administrators" {
   caller = each("ann", "laptop", "gus", "phone", "team:fran")
   is_changed = is_allowed(caller, state => {
@@ -70,6 +75,9 @@ test "a profile stays as it is while an installation has it" {
   expect not is_allowed("gus", state => state.profiles.insert(("acme", "q"), empty))
   expect not is_allowed("laptop", state => state.profiles.put(("acme", "p"), empty))
   expect not is_allowed("laptop", state => state.profiles.remove(("acme", "p")))
+
+  dangling = Installation { name: "laptop", profile_id: "q" }
+  expect not is_allowed("laptop", state => state.installations.put(("acme", "laptop"), dangling))
 }
 
 test "a use is of a published behavior, by the customer's own installation" {
