@@ -49,10 +49,8 @@ pub fn Workspace.new(take floor: List<Text>, candidates: [Profile]) -> Workspace
 }
 
 // A workspace with no active editor has nothing enabled.
-pub fn Workspace.is_enabled(self, behavior: Str) -> Bool {
-  claim result == (@editors.size > 0 and every editor in @editors { editor.has(behavior) })
-
-  not @editors.is_empty() and @editors.all(editor => editor.has(behavior))
+spec fn Workspace.is_enabled(self, behavior: Str) -> Bool {
+  @editors.size > 0 and every editor in @editors { editor.has(behavior) }
 }
 
 pub fn Workspace.enabled(self, published: [Text]) -> List<Text> {
@@ -63,7 +61,7 @@ pub fn Workspace.enabled(self, published: [Text]) -> List<Text> {
 
   if @editors.is_empty() { return [] }
 
-  // One profile at a time stays in the processor's cache, which asking `is_enabled` wouldn't.
+  // Going by profile, and not by behavior, keeps each one in the processor's cache.
   var common = copy published
   for editor in @editors { common.retain(behavior => editor.has(behavior)) }
   common

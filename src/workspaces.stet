@@ -1,10 +1,10 @@
 // Works a workspace out from the stored rows. Nothing about one is stored apart from those, so
 // there's nothing to go stale, and a workspace that nobody has mentioned is just empty.
-import ./floor { Profile, Workspace, supports_all }
+import ./floor { Profile, Workspace }
 import ./state { Installation, State }
 
 // Whether a workbook in the workspace uses the behavior.
-pub spec fn is_required(state: State, customer: Str, workspace: Str, behavior: Str) -> Bool {
+spec fn is_required(state: State, customer: Str, workspace: Str, behavior: Str) -> Bool {
   state.catalog.row(behavior) is not none
     and state.uses.count_in(:under((customer, workspace, behavior))) > 0
 }
