@@ -26,3 +26,30 @@
 6. The formula team is never told that a behavior is no longer needed while a workbook uses it, or
    while installations have no newer one to agree on.
 7. No customer sees or changes another's data, and no installation speaks for another.
+
+## Other rules
+
+- A behavior is a name of up to 64 capitals, digits, dots and underscores that begins with a letter,
+  then `@`, then a revision from 1 to 999999. A higher revision is newer.
+- Only a published behavior is enabled. One that's reported earlier is remembered, and counts from
+  when it's published. Nothing is ever unpublished.
+- Every revision that all active editors share is writable, so an old workbook can keep its own.
+- A workspace with no active editor has nothing enabled, and keeps its floor.
+- An editor that meets the floor may join at any time, and so disable what no workbook uses yet.
+- What's held back is, for each function, the newest published behavior that any active editor has,
+  unless they all have it.
+- A check-in or a workspace's summary names at most 10 holdouts, and counts them all.
+- A check-in replaces the last one, so leaving a workspace out leaves it.
+- Workspaces and workbooks need no creating, and belong to one customer. Any of its installations
+  may join any workspace, since sharing is decided elsewhere.
+- Ids of customers, workspaces and workbooks have 1 to 100 letters, digits, dashes, dots and
+  underscores, don't begin with a dot, and are compared exactly. A name has up to 200 bytes, and a
+  release's reason up to 500.
+- A list of uses or releases is saved whole or not at all. Releasing what isn't in use gets 409.
+- The team's report counts viewers, and installations in no workspace, but not the retired. It's as
+  of now, so a behavior can become needed again. It names no customer.
+- A check-in and a use ignore `idempotency-key`, and are judged afresh each time.
+- A request has at most 2,000 behaviors, and a check-in 100 workspaces, or it gets 400.
+- The catalog holds 2,000 behaviors. A customer has up to 100,000 installations, 500 different sets
+  of supported behaviors among them, and 1,000,000 uses, counting released ones. Past those, a write
+  gets 409 `quota`.
