@@ -116,6 +116,13 @@ try:
     if INSTALLATIONS == 100_000:
         call(admin, "POST", "/installations", {"name": "one more"}, 409)
 
+        room = 1_000_000 - len(WORKSPACES) * len(FLOOR) - len(writable)
+        for book in range(room // len(FLOOR)):
+            call(modern["key"], "POST", f"{path}/workbooks/{book}/uses", {"behaviors": FLOOR}, 204)
+        refusal = call(modern["key"], "POST", f"{path}/workbooks/last/uses", {"behaviors": FLOOR}, 409)
+        assert refusal["error"] == "quota"
+        call(admin, "POST", f"{path}/workbooks/0/releases", {"behaviors": FLOOR, "reason": "gone"}, 204)
+
     server.terminate()
     assert server.wait(30) == 0, "the server didn't stop cleanly"
 finally:
