@@ -10,7 +10,8 @@ import ./catalog { Behaviors }
 import ./floor { Instructions, Role }
 import ./holdouts
 import ./names { Id }
-import ./profiles { max_profiles }
+import ./profiles
+import ./quotas
 import ./state { State, database }
 import ./workspaces
 
@@ -31,11 +32,11 @@ data Answer is Json { workspaces: Map<Text, Standing> }
 // The answer is worked out after the change, so that other writers don't wait for it. It's never
 // stored for a repeat, which could then be told to write something that's no longer enabled.
 fn check_in(caller: SignedIn<Text>, request: Request, report: CheckIn) -> Answer {
-  database.change(caller, (state, tx) => save(edit state, edit tx, report))
+  database.change(caller, (state, tx) => save(edit state, edit tx, report, quotas.given().builds))
   database.read(request, state => answer(state, caller.id))
 }
 
-fn save(edit state: State, edit tx: Tx, report: CheckIn) {
+fn save(edit state: State, edit tx: Tx, report: CheckIn, max_profiles: Int) {
   customer = access.customer_of(state, tx.user_id, :installation)
   var installation = state.installation(customer, tx.user_id)
   previous_profile_id = copy installation.profile_id

@@ -2,11 +2,21 @@
 import json
 import server/scenarios { Reply, TestClient, as_user }
 import ./main
+import ./quotas { Quotas }
 
 const team_token = "the-formula-teams-test-token"
 
 pub fn with_server(scene: fn()) {
   scenarios.run(main.main, settings: ["TEAM_TOKENS=fran:{team_token}"], scene)
+}
+
+fn serve(quotas: Quotas) -> u8 {
+  main.serve(quotas)
+  0
+}
+
+pub fn with_quotas(quotas: Quotas, scene: fn()) {
+  scenarios.run(() => serve(quotas), settings: ["TEAM_TOKENS=fran:{team_token}"], scene)
 }
 
 pub fn team() -> TestClient {

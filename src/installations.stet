@@ -10,9 +10,8 @@ import ./floor { Role }
 import ./names { Name }
 import ./paging { Listing, Paging, listing }
 import ./profiles
+import ./quotas
 import ./state { Account, Installation, State, database }
-
-const max_installations = 100_000
 
 pub fn add_routes(edit router: http.Router<Text>) {
   router.write("POST /installations", enroll)
@@ -46,6 +45,7 @@ fn view(id: Str, installation: Installation) -> InstallationView {
 
 fn enroll(caller: SignedIn<Text>, request: Request, new: NewInstallation) -> Response {
   key = auth.new_token()
+  max_installations = quotas.given().installations
   response = database.write(request, caller, (state, tx) => {
     customer = access.customer_of(state, tx.user_id, :administrator)
     if state.installations.count_under(customer) >= max_installations {

@@ -15,6 +15,7 @@ import ./check_ins
 import ./usage
 import ./holdouts
 import ./releases
+import ./quotas { Quotas }
 import ./state { database, team_role }
 
 fn add_routes(edit router: http.Router<Text>) {
@@ -28,7 +29,9 @@ fn add_routes(edit router: http.Router<Text>) {
   router.health("/healthz", () => true)
 }
 
-fn main() {
+fn main() { serve(Quotas {}) }
+
+pub fn serve(quotas: Quotas) {
   system.private_file_modes()  // so that this machine's other users can't read what it saves
   host = settings.host("HOST") else "127.0.0.1"
   port = settings.port("PORT") else 8080
@@ -37,7 +40,7 @@ fn main() {
 
   // Check the settings first, since opening the data may upgrade it, and that can't be undone.
   http_config.validate(host)
-  with saved_state.Store = database.open() {
+  with saved_state.Store = database.open(), settings.Given = settings.give(quotas) {
     cores.each(config.core_count(port), _ => {
       http.serve(
         host,

@@ -4,8 +4,6 @@ import server/saved_state { Tx }
 import ./floor { Profile }
 import ./state { Installation, State }
 
-pub const max_profiles = 500
-
 // An installation that has never checked in supports nothing.
 pub fn profile_of(state: State, customer: Str, installation: Installation) -> Profile {
   id = installation.profile_id else return Frozen.of(Set<Text>())

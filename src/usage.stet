@@ -10,11 +10,9 @@ import ./floor { Instructions }
 import ./names { Id }
 import ./paging { Listing, Paging, listing }
 import ./profiles
+import ./quotas
 import ./state { State, Use, database }
 import ./workspaces
-
-// Released uses count too. They're kept for good, and a release is never refused for lack of room.
-const max_uses = 1_000_000
 
 pub fn add_routes(edit router: http.Router<Text>) {
   router.write("POST /workspaces/:workspace/workbooks/:workbook/uses", add_uses)
@@ -36,6 +34,7 @@ data Refusal is Json {
 // editor can join between them.
 fn add_uses(caller: SignedIn<Text>, workspace: Id, workbook: Id, new: NewUses) -> Response {
   behaviors: List<Text> = new.behaviors.map(it => "{it}")
+  max_uses = quotas.given().uses
   database.change(caller, (state, tx) => {
     customer = access.customer_of(state, tx.user_id, :installation)
     check_writable(state, customer, tx.user_id, workspace, behaviors)

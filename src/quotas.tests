@@ -1,0 +1,95 @@
+import tasks
+import server/scenarios { Reply, stored_rows, wait }
+import ./helpers { administrator, enrolled, publish, release, with_quotas, words_at }
+
+with scenarios
+
+// These are the numbers that NOTES.md promises. slow/limits.sh reaches them.
+expect Quotas {} == Quotas { installations: 100_000, builds: 500, uses: 1_000_000 }
+
+fn is_over_quota(reply: Reply) -> Bool {
+  reply.status() == 409 and reply.text_at("error") == "quota"
+}
+
+test "each customer has its own quota of installations, and only removing one makes room" {
+  with_quotas(Quotas { installations: 2 }, () => {
+    (ann, gus) = (administrator("acme"), administrator("globex"))
+    (laptop, _) = (enrolled(ann, "laptop"), enrolled(ann, "desktop"))
+    spare = `{"name":"spare"}`
+    expect is_over_quota(ann.post("/installations", spare))
+    expect gus.post("/installations", spare).status() == 201
+
+    _ = ann.post("{laptop.path()}/retire", "")
+    expect is_over_quota(ann.post("/installations", spare))
+    _ = ann.delete(laptop.path())
+    expect ann.post("/installations", spare).status() == 201
+  })
+}
+
+test "of several who enroll at once, only one gets the last place" {
+  with_quotas(Quotas { installations: 1 }, () => {
+    ann = administrator("acme")
+    replies = simulate(only: [], () => {
+      tasks.map([1, 2, 3], _ => ann.post("/installations", `{"name":"laptop"}`))
+    })
+
+    expect replies.map(reply => reply.status()).sorted() == [201, 409, 409]
+  })
+}
+
+test "each customer has its own quota of builds, and one that's given up makes room" {
+  with_quotas(Quotas { builds: 2 }, () => {
+    ann = administrator("acme")
+    (laptop, desktop, phone) = (enrolled(ann, "a"), enrolled(ann, "b"), enrolled(ann, "c"))
+    expect laptop.check_in("LET@1").status() == 200
+    expect desktop.check_in("SUM@1").status() == 200
+    expect is_over_quota(phone.check_in("ROUND@1"))
+    expect enrolled(administrator("globex"), "d").check_in("ROUND@1").status() == 200
+
+    expect phone.check_in("SUM@1").status() == 200
+    expect laptop.check_in("ROUND@1").status() == 200
+  })
+}
+
+test "a refused check-in leaves the last one as it was" {
+  with_quotas(Quotas { builds: 2 }, () => {
+    _ = publish("LET@1 ROUND@1 SUM@1")
+    ann = administrator("acme")
+    (modern, dated, twin) = (enrolled(ann, "modern"), enrolled(ann, "dated"), enrolled(ann, "twin"))
+    _ = modern.check_in("LET@1 SUM@1", edits: "budget")
+    _ = dated.check_in("SUM@1", edits: "budget")
+    _ = twin.check_in("SUM@1", edits: "budget")
+    _ = ann.post("{twin.path()}/retire", "")
+    before = stored_rows()
+    wait(60s)
+
+    // If one were saved, it would leave the workspace, change its build, and end any retirement.
+    machine = if each(false, true) { twin } else { dated }
+    expect is_over_quota(machine.check_in("LET@1 ROUND@1 SUM@1", edits: "sales"))
+    expect machine.check_in("LET@1 SUM@1 round@1", edits: "sales").status() == 400
+    expect machine.check_in("LET@1 SUM@1", edits: "sales a/b").status() == 400
+    expect stored_rows() == before
+
+    shown = ann.get("/workspaces/budget")
+    expect words_at(shown, "held_back") == "LET@1" and shown.int_at("holdout_count") == 1
+  })
+}
+
+test "each customer has its own quota of uses, which stops neither a repeat nor a release" {
+  with_quotas(Quotas { uses: 2 }, () => {
+    _ = publish("LET@1 SUM@1")
+    ann = administrator("acme")
+    (laptop, stranger) = (enrolled(ann, "laptop"), enrolled(administrator("globex"), "stranger"))
+    for machine in [laptop, stranger] { _ = machine.check_in("LET@1 SUM@1", edits: "budget sales") }
+
+    expect laptop.use("budget", "q1", "SUM@1").status() == 204
+    expect is_over_quota(laptop.use("sales", "q1", "LET@1 SUM@1"))
+    expect words_at(ann.get("/workspaces/sales"), "requires") == ""
+    expect laptop.use("sales", "q1", "LET@1").status() == 204
+    expect laptop.use("sales", "q1", "LET@1").status() == 204
+    expect stranger.use("budget", "q1", "LET@1 SUM@1").status() == 204
+
+    expect release(ann, "budget", "q1", "SUM@1").status() == 204
+    expect is_over_quota(laptop.use("budget", "q1", "SUM@1"))
+  })
+}
