@@ -7,6 +7,7 @@ import server/auth
 import server/http { Request, Response }
 import server/verbs { Verbs }
 import ./access { Team }
+import ./ids
 import ./names { Id, Name }
 import ./paging { Listing, Paging, listing }
 import ./state { Account, database }
@@ -24,7 +25,7 @@ fn appoint(team: Team, request: Request, customer: Id, new: NewAdministrator) ->
   key = auth.new_token()
   database
     .write(request, team, (state, tx) => {
-      id = tx.new_id()
+      id = ids.new(tx.now)
       key_hash = codec.hex(key.hash)
       state.accounts.insert(id, Account {
         customer,

@@ -49,7 +49,7 @@ fn save(edit state: State, edit tx: Tx, report: CheckIn, max_profiles: Int) {
   if not supported.has_all(supports) { installation.is_retired = false }
 
   if installation.profile_id is none or supported.value != supports {
-    installation.profile_id = profiles.find_or_add(edit state, edit tx, customer, supports)
+    installation.profile_id = profiles.find_or_add(edit state, tx.now, customer, supports)
   }
 
   installation.workspaces.clear()

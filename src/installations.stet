@@ -7,6 +7,7 @@ import server/http { Request, Response, SignedIn }
 import server/verbs { Verbs }
 import ./access
 import ./floor { Role }
+import ./ids
 import ./names { Name }
 import ./paging { Listing, Paging, listing }
 import ./profiles
@@ -52,7 +53,7 @@ fn enroll(caller: SignedIn<Text>, request: Request, new: NewInstallation) -> Res
       fail error.conflict("a customer has at most {max_installations} installations", code: "quota")
     }
 
-    id = tx.new_id()
+    id = ids.new(tx.now)
     installation = Installation { name: new.name }
     state.accounts.insert(id, Account {
       customer,

@@ -1,7 +1,7 @@
 // Installations that support the same behaviors share one stored profile. That saves memory, and
 // lets a workspace be worked out from a few builds and not from thousands of installations.
-import server/saved_state { Tx }
 import ./floor { Profile }
+import ./ids
 import ./state { Installation, State }
 
 // An installation that has never checked in supports nothing.
@@ -12,12 +12,12 @@ pub fn profile_of(state: State, customer: Str, installation: Installation) -> Pr
 
 // Returns the id of the customer's profile with just these behaviors, which it adds if there's
 // none.
-pub fn find_or_add(edit state: State, edit tx: Tx, customer: Str, behaviors: Set<Text>) -> Text {
+pub fn find_or_add(edit state: State, now: Moment, customer: Str, behaviors: Set<Text>) -> Text {
   for row in state.profiles.all().under(customer) {
     if row.value().value == behaviors { return row.key().1 }
   }
 
-  id = tx.new_id()
+  id = ids.new(now)
   state.profiles.insert((customer, id), Frozen.of(behaviors))
   id
 }

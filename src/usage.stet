@@ -7,6 +7,7 @@ import server/verbs { Verbs }
 import ./access
 import ./catalog { Behaviors }
 import ./floor { Instructions }
+import ./ids
 import ./names { Id }
 import ./paging { Listing, Paging, listing }
 import ./profiles
@@ -38,7 +39,7 @@ fn add_uses(caller: SignedIn<Text>, workspace: Id, workbook: Id, new: NewUses) -
   database.change(caller, (state, tx) => {
     customer = access.customer_of(state, tx.user_id, :installation)
     check_writable(state, customer, tx.user_id, workspace, behaviors)
-    first = Use { id: tx.new_id(), by: tx.user_id, at: tx.now }
+    first = Use { id: ids.new(tx.now), by: tx.user_id, at: tx.now }
     for behavior in behaviors {
       if not state.uses.has((customer, workspace, behavior, workbook)) {
         state.uses.insert((customer, workspace, behavior, workbook), first)
