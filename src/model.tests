@@ -1,6 +1,7 @@
 // Compares the server with a slow, plain model of the rules, which calls none of its code.
-import server/scenarios { Reply, kill, start }
-import ./helpers { administrator, enrolled, publish, release, team, with_server, words_at }
+import json { Json }
+import server/scenarios { TestClient, kill, start }
+import ./helpers { Machine, administrator, enrolled, publish, release, team, with_server, words_at }
 
 with scenarios
 
@@ -17,6 +18,8 @@ type Book = q1 | q2
 type Seat = editing | viewing | absent
 
 data Report { supports: [Bool; 4], seats: [Seat; 2] }
+
+const silent = Report { supports: [false; 4], seats: [:absent; 2] }
 
 type Step =
   | check_in(Who, Report)
@@ -35,7 +38,8 @@ data Model {
   used: List<(Place, Book, Feature)> = [],
 }
 
-fn written(features: [Feature]) -> Text { features.map(feature => "{feature.text}").join(" ") }
+fn texts(features: [Feature]) -> List<Text> { features.map(feature => "{feature.text}") }
+fn written(features: [Feature]) -> Text { texts(features).join(" ") }
 
 fn Feature.corrects(self, other: Feature) -> Bool {
   @function == other.function and @revision > other.revision
@@ -70,108 +74,195 @@ fn Model.held_back(self, place: Place) -> List<Feature> {
   })
 }
 
+fn Model.lacking(self, who: Who, features: [Feature]) -> List<Feature> {
+  features.filter(feature => not @has(who, feature))
+}
+
+fn Model.holdouts(self, place: Place) -> List<Who> {
+  @editors(place).filter(who => not @lacking(who, @held_back(place)).is_empty())
+}
+
+fn Model.reason(self, who: Who, place: Place) -> Text? {
+  if @retired[Int(who)] { return "retired" }
+  if @seat(who, place) == :viewing { return "viewer" }
+  if @editors(place).has(who) { none } else { "lacks_behaviors" }
+}
+
+fn Model.waiting(self, feature: Feature, next: Feature) -> Int {
+  Who.all.count(who => not @retired[Int(who)] and @has(who, feature) and not @has(who, next))
+}
+
 fn Model.is_unneeded(self, feature: Feature) -> Bool {
   users = Who.all.filter(who => not @retired[Int(who)] and @has(who, feature))
   not @used.any(use => use.2 == feature)
     and Feature.all.any(next => next.corrects(feature) and users.all(who => @has(who, next)))
 }
 
-// Returns whether the use is allowed.
-fn Model.use(edit self, who: Who, place: Place, book: Book, features: [Feature]) -> Bool {
-  writable = @writable(who, place)
-  if not @editors(place).has(who) or not features.all(it => writable.has(it)) { return false }
-  for feature in features { _ = @used.push_unique((place, book, feature)) }
-  true
+// What the server sends. These aren't its own types, so a field that it renamed would be noticed.
+data Told is Json { read_only: Bool, reason: Text?, lacks: List<Text>, writable: List<Text> }
+data Named is Json { id: Text, name: Text }
+data Summary is Json { held_back: List<Text>, holdout_count: Int, holdouts: List<Named> }
+data Holdout is Json { id: Text, name: Text, lacks: List<Text> }
+
+data Demand is Json {
+  behavior: Text,
+  status: Text,
+  workbooks: Int,
+  successor: Text?,
+  waiting: Int?,
 }
 
-fn send(machine: helpers.Machine, report: Report) -> Reply {
-  machine.check_in(
-    written(Feature.all.filter(feature => report.supports[Int(feature)])),
-    edits: places_with(report, :editing),
-    views: places_with(report, :viewing),
-  )
+fn Model.told(self, who: Who, place: Place) -> Told {
+  Told {
+    read_only: not @editors(place).has(who),
+    reason: @reason(who, place),
+    lacks: texts(@lacking(who, @required(place))),
+    writable: texts(@writable(who, place)),
+  }
+}
+
+fn Model.demand(self, feature: Feature) -> Demand {
+  successor = Feature.all.filter(it => it.corrects(feature)).min_by(it => @waiting(feature, it))
+  Demand {
+    behavior: feature.text,
+    status: if successor is none {
+      "current"
+    } else if @is_unneeded(feature) {
+      "no_longer_needed"
+    } else {
+      "needed"
+    },
+    workbooks: @used.count(use => use.2 == feature),
+    successor: successor.map(next => "{next.text}"),
+    waiting: successor.map(next => @waiting(feature, next)),
+  }
 }
 
 fn places_with(report: Report, seat: Seat) -> Text {
   Place.all.filter(place => report.seats[Int(place)] == seat).map(place => "{place}").join(" ")
 }
 
-fn expect_answer(model: Model, who: Who, reply: Reply) {
-  for place in Place.all {
-    if model.seat(who, place) == :absent { continue }
-    at = "workspaces.{place}"
-    editors = model.editors(place)
-    expect reply.json_at("{at}.read_only") == "{not editors.has(who)}"
-    expect words_at(reply, "{at}.writable") == written(model.writable(who, place))
-    expect words_at(reply, "{at}.lacks")
-      == written(model.required(place).filter(it => not model.has(who, it)))
-
-    held_back = model.held_back(place)
-    holdouts = editors.filter(editor => held_back.any(it => not model.has(editor, it)))
-    named = List.filled_by(
-      reply.int_at("{at}.holdouts.size"),
-      i => reply.text_at("{at}.holdouts.{i}.name"),
-    )
-    expect words_at(reply, "{at}.held_back") == written(held_back)
-    expect named.sorted() == holdouts.map(holdout => "{holdout}")
-    expect reply.int_at("{at}.holdout_count") == holdouts.size
+// Reads a list two rows at a time. `path` ends with ? or &.
+fn all_pages<T: Json + Owned>(client: TestClient, path: Str) -> List<T> {
+  var items = List<T>(), from = ""
+  loop {
+    page = client.get("{path}limit=2&from={from}")
+    items.append(json.decode<List<T>>(page.json_at("items")))
+    if page.json_at("next") == "null" { return items }
+    from = page.text_at("next")
   }
+}
+
+// The server's clients, and the model. Each method takes a step in both, or compares the two.
+type Pair { admin: TestClient, machines: List<Machine>, model: Model }
+
+fn Pair.new(first: [Report; 3]) -> Pair {
+  _ = publish(written(Feature.all))
+  admin = administrator("acme")
+  machines = Who.all.map(who => enrolled(admin, who.name))
+  var pair = Pair { admin, machines, model: Model { reports: [silent; 3] } }
+  for who in Who.all { pair.check_in(who, first[Int(who)]) }
+  pair
+}
+
+fn Pair.check_in(edit self, who: Who, report: Report) {
+  supports = Feature.all.filter(feature => report.supports[Int(feature)])
+  if not @model.lacking(who, supports).is_empty() { @model.retired[Int(who)] = false }
+  @model.reports[Int(who)] = report
+
+  reply = @machines[Int(who)].check_in(
+    written(supports),
+    edits: places_with(report, :editing),
+    views: places_with(report, :viewing),
+  )
+  standings = json.decode<Map<Text, json.RawJson>>(reply.json_at("workspaces"))
+  expect standings.size == report.seats.count(seat => seat != :absent)
+  for place in Place.all {
+    if @model.seat(who, place) == :absent { continue }
+    standing = reply.json_at("workspaces.{place}")
+    expect json.decode<Told>(standing) == @model.told(who, place)
+    @compare_summary(place, standing)
+  }
+}
+
+fn Pair.use(edit self, who: Who, place: Place, book: Book, features: [Feature]) {
+  reply = @machines[Int(who)].use(place.name, book.name, written(features))
+  refused = features.filter(feature => not @model.writable(who, place).has(feature))
+  if @model.seat(who, place) == :absent {
+    expect reply.status() == 409 and reply.text_at("error") == "not_joined"
+  } else if @model.editors(place).has(who) and refused.is_empty() {
+    expect reply.status() == 204
+    for feature in features { _ = @model.used.push_unique((place, book, feature)) }
+  } else {
+    expect reply.status() == 409 and reply.text_at("error") == "not_writable"
+    expect words_at(reply, "refused") == written(refused)
+    expect json.decode<Told>(reply.body) == @model.told(who, place)
+  }
+}
+
+fn Pair.set_retired(edit self, who: Who, is_retired: Bool) {
+  @model.retired[Int(who)] = is_retired
+  verb = if is_retired { "retire" } else { "reinstate" }
+  expect @admin.post("{@machines[Int(who)].path()}/{verb}", "").status() == 200
+}
+
+fn Pair.take_step(edit self, step: Step) {
+  match step {
+    :check_in(who, report) => @check_in(who, report)
+    :use(who, place, book, feature) => @use(who, place, book, [feature])
+    :use_all(who, place, book) => @use(who, place, book, @model.writable(who, place))
+    :release_oldest => if not @model.used.is_empty() {
+      (place, book, feature) = @model.used.remove(0)
+      expect release(@admin, place.name, book.name, feature.text).status() == 204
+    }
+    :retire(who) => @set_retired(who, true)
+    :reinstate(who) => @set_retired(who, false)
+    :crash => {
+      kill()
+      start([])
+    }
+  }
+
+  for place in Place.all { @compare_workspace(place) }
+  @compare_demand()
+}
+
+fn Pair.compare_summary(self, place: Place, sent: Str) {
+  summary = json.decode<Summary>(sent)
+  holdouts = @model.holdouts(place)
+  expect summary.held_back == texts(@model.held_back(place))
+  expect summary.holdout_count == holdouts.size
+  expect summary.holdouts.sorted_by(it => it.name[..])
+    == holdouts.map(who => Named { id: @machines[Int(who)].id, name: who.name })
+}
+
+fn Pair.compare_workspace(self, place: Place) {
+  shown = @admin.get("/workspaces/{place}")
+  enabled = @model.editors(place).first().map(who => @model.writable(who, place)) else []
+  expect words_at(shown, "requires") == written(@model.required(place))
+  expect words_at(shown, "enabled") == written(enabled)
+  @compare_summary(place, shown.body)
+
+  listed = all_pages<Holdout>(@admin, "/workspaces/{place}/holdouts?")
+  expect listed.sorted_by(it => it.name[..]) == @model.holdouts(place).map(who => Holdout {
+    id: @machines[Int(who)].id,
+    name: who.name,
+    lacks: texts(@model.lacking(who, @model.held_back(place))),
+  })
+}
+
+fn Pair.compare_demand(self) {
+  demands = Feature.all.map(feature => @model.demand(feature))
+  expect all_pages<Demand>(team(), "/behaviors?") == demands
+  expect all_pages<Demand>(team(), "/behaviors?status=no_longer_needed&")
+    == demands.filter(demand => demand.status == "no_longer_needed")
 }
 
 test "the server agrees with a plain model" (first: [Report; 3], steps: Steps) {
   set_time_limit(120s)
   with_server(() => {
-    _ = publish(written(Feature.all))
-    ann = administrator("acme")
-    machines = Who.all.map(who => enrolled(ann, who.name))
-    for i, machine in machines { _ = send(machine, first[i]) }
-
-    var model = Model { reports: first }
-    for step in steps {
-      match step {
-        :check_in(who, report) => {
-          if Feature.all.any(it => report.supports[Int(it)] and not model.has(who, it)) {
-            model.retired[Int(who)] = false
-          }
-
-          model.reports[Int(who)] = report
-          expect_answer(model, who, send(machines[Int(who)], report))
-        }
-        :use(who, place, book, feature) => {
-          status = machines[Int(who)].use(place.name, book.name, feature.text).status()
-          expect status == if model.use(who, place, book, [feature]) { 204 } else { 409 }
-        }
-        :use_all(who, place, book) => {
-          features = model.writable(who, place)
-          status = machines[Int(who)].use(place.name, book.name, written(features)).status()
-          expect status == if model.use(who, place, book, features) { 204 } else { 409 }
-        }
-        :release_oldest => if not model.used.is_empty() {
-          (place, book, feature) = model.used.remove(0)
-          expect release(ann, place.name, book.name, feature.text).status() == 204
-        }
-        :retire(who) => {
-          model.retired[Int(who)] = true
-          expect ann.post("{machines[Int(who)].path()}/retire", "").status() == 200
-        }
-        :reinstate(who) => {
-          model.retired[Int(who)] = false
-          expect ann.post("{machines[Int(who)].path()}/reinstate", "").status() == 200
-        }
-        :crash => {
-          kill()
-          start([])
-        }
-      }
-
-      unneeded = team().get("/behaviors?status=no_longer_needed")
-      for feature in Feature.all {
-        expect unneeded.body.contains(`"behavior":"` + feature.text) == model.is_unneeded(feature)
-      }
-    }
-
-    for who in Who.all {
-      expect_answer(model, who, send(machines[Int(who)], model.reports[Int(who)]))
-    }
+    var pair = Pair(first)
+    for step in steps { pair.take_step(step) }
+    for who in Who.all { pair.check_in(who, pair.model.reports[Int(who)]) }
   })
 }
