@@ -1,5 +1,6 @@
 // Compares the server with a slow, plain model of the rules, which calls none of its code.
 import json { Json }
+import random
 import server/scenarios { TestClient, kill, start }
 import ./helpers { Machine, administrator, enrolled, publish, release, team, with_server, words_at }
 
@@ -12,7 +13,8 @@ table Feature | text: Str | function: Str | revision: Int {
   round_3     | "ROUND@3" | "ROUND"       | 3
 }
 
-type Who = a | b | c
+type Customer = acme | globex
+type Who = a | b | c | d
 type Place = budget | sales
 type Book = q1 | q2
 type Seat = editing | viewing | absent
@@ -21,20 +23,23 @@ data Report { supports: [Bool; 4], seats: [Seat; 2] }
 
 const silent = Report { supports: [false; 4], seats: [:absent; 2] }
 
-type Step =
+type Action =
   | check_in(Who, Report)
   | use(Who, Place, Book, Feature)
   | use_all(Who, Place, Book)  // everything that the installation may write
   | release_oldest
   | retire(Who)
   | reinstate(Who)
-  | crash
+  | replace(Who)  // removes it, and enrolls another
 
+type Step = act(Customer, Action) | publish(Feature) | crash
 type Steps = List<Step> where it.size <= 16
 
+// One customer. Nothing but the catalog can affect it.
 data Model {
-  reports: [Report; 3],
-  retired: [Bool; 3] = [false; 3],
+  published: List<Feature> = [],
+  reports: [Report; 4] = [silent; 4],
+  retired: [Bool; 4] = [false; 4],
   used: List<(Place, Book, Feature)> = [],
 }
 
@@ -62,12 +67,12 @@ fn Model.editors(self, place: Place) -> List<Who> {
 
 fn Model.writable(self, who: Who, place: Place) -> List<Feature> {
   editors = @editors(place)
-  Feature.all.filter(feature => editors.has(who) and editors.all(editor => @has(editor, feature)))
+  @published.filter(feature => editors.has(who) and editors.all(editor => @has(editor, feature)))
 }
 
 fn Model.held_back(self, place: Place) -> List<Feature> {
   editors = @editors(place)
-  offered = Feature.all.filter(feature => editors.any(editor => @has(editor, feature)))
+  offered = @published.filter(feature => editors.any(editor => @has(editor, feature)))
   offered.filter(feature => {
     not offered.any(other => other.corrects(feature))
       and editors.any(editor => not @has(editor, feature))
@@ -90,12 +95,6 @@ fn Model.reason(self, who: Who, place: Place) -> Text? {
 
 fn Model.waiting(self, feature: Feature, next: Feature) -> Int {
   Who.all.count(who => not @retired[Int(who)] and @has(who, feature) and not @has(who, next))
-}
-
-fn Model.is_unneeded(self, feature: Feature) -> Bool {
-  users = Who.all.filter(who => not @retired[Int(who)] and @has(who, feature))
-  not @used.any(use => use.2 == feature)
-    and Feature.all.any(next => next.corrects(feature) and users.all(who => @has(who, next)))
 }
 
 // What the server sends. These aren't its own types, so a field that it renamed would be noticed.
@@ -121,21 +120,21 @@ fn Model.told(self, who: Who, place: Place) -> Told {
   }
 }
 
-fn Model.demand(self, feature: Feature) -> Demand {
-  successor = Feature.all.filter(it => it.corrects(feature)).min_by(it => @waiting(feature, it))
-  Demand {
+fn demand(models: [Model], published: [Feature], feature: Feature) -> Demand {
+  workbooks = models.sum(model => model.used.count(use => use.2 == feature))
+  choices = published
+    .filter(next => next.corrects(feature))
+    .map(next => (next, models.sum(model => model.waiting(feature, next))))
+  (next, waiting) = choices.min_by(choice => choice.1) else return Demand {
     behavior: feature.text,
-    status: if successor is none {
-      "current"
-    } else if @is_unneeded(feature) {
-      "no_longer_needed"
-    } else {
-      "needed"
-    },
-    workbooks: @used.count(use => use.2 == feature),
-    successor: successor.map(next => "{next.text}"),
-    waiting: successor.map(next => @waiting(feature, next)),
+    status: "current",
+    workbooks,
+    successor: none,
+    waiting: none,
   }
+
+  status = if workbooks == 0 and waiting == 0 { "no_longer_needed" } else { "needed" }
+  Demand { behavior: feature.text, status, workbooks, successor: next.text, waiting }
 }
 
 fn places_with(report: Report, seat: Seat) -> Text {
@@ -153,16 +152,12 @@ fn all_pages<T: Json + Owned>(client: TestClient, path: Str) -> List<T> {
   }
 }
 
-// The server's clients, and the model. Each method takes a step in both, or compares the two.
-type Pair { admin: TestClient, machines: List<Machine>, model: Model }
+// A customer's clients, and its model. Each method takes a step in both, or compares the two.
+type Pair { admin: TestClient, machines: List<Machine>, model: Model = Model {} }
 
-fn Pair.new(first: [Report; 3]) -> Pair {
-  _ = publish(written(Feature.all))
-  admin = administrator("acme")
-  machines = Who.all.map(who => enrolled(admin, who.name))
-  var pair = Pair { admin, machines, model: Model { reports: [silent; 3] } }
-  for who in Who.all { pair.check_in(who, first[Int(who)]) }
-  pair
+fn Pair.new(customer: Customer) -> Pair {
+  admin = administrator(customer.name)
+  Pair { admin, machines: Who.all.map(who => enrolled(admin, who.name)) }
 }
 
 fn Pair.check_in(edit self, who: Who, report: Report) {
@@ -206,8 +201,16 @@ fn Pair.set_retired(edit self, who: Who, is_retired: Bool) {
   expect @admin.post("{@machines[Int(who)].path()}/{verb}", "").status() == 200
 }
 
-fn Pair.take_step(edit self, step: Step) {
-  match step {
+fn Pair.replace(edit self, who: Who) {
+  removed = replace(edit @machines[Int(who)], enrolled(@admin, who.name))
+  expect @admin.delete(removed.path()).status() == 204
+  expect removed.check_in("", edits: "budget").status() == 401
+  @model.reports[Int(who)] = silent
+  @model.retired[Int(who)] = false
+}
+
+fn Pair.act(edit self, action: Action) {
+  match action {
     :check_in(who, report) => @check_in(who, report)
     :use(who, place, book, feature) => @use(who, place, book, [feature])
     :use_all(who, place, book) => @use(who, place, book, @model.writable(who, place))
@@ -217,14 +220,8 @@ fn Pair.take_step(edit self, step: Step) {
     }
     :retire(who) => @set_retired(who, true)
     :reinstate(who) => @set_retired(who, false)
-    :crash => {
-      kill()
-      start([])
-    }
+    :replace(who) => @replace(who)
   }
-
-  for place in Place.all { @compare_workspace(place) }
-  @compare_demand()
 }
 
 fn Pair.compare_summary(self, place: Place, sent: Str) {
@@ -251,18 +248,94 @@ fn Pair.compare_workspace(self, place: Place) {
   })
 }
 
-fn Pair.compare_demand(self) {
-  demands = Feature.all.map(feature => @model.demand(feature))
-  expect all_pages<Demand>(team(), "/behaviors?") == demands
-  expect all_pages<Demand>(team(), "/behaviors?status=no_longer_needed&")
-    == demands.filter(demand => demand.status == "no_longer_needed")
+type World { pairs: List<Pair>, published: List<Feature> = [] }
+
+fn World.new() -> World {
+  World { pairs: Customer.all.map(customer => Pair(customer)) }
 }
 
-test "the server agrees with a plain model" (first: [Report; 3], steps: Steps) {
+fn World.publish(edit self, features: [Feature]) {
+  expect publish(written(features)).status() == 204
+  @published = Feature.all.filter(feature => features.has(feature) or @published.has(feature))
+  for edit pair in @pairs { pair.model.published = @published }
+}
+
+fn World.take_step(edit self, step: Step) {
+  match step {
+    :act(customer, action) => @pairs[Int(customer)].act(action)
+    :publish(feature) => @publish([feature])
+    :crash => {
+      kill()
+      start([])
+    }
+  }
+
+  for pair in @pairs {
+    for place in Place.all { pair.compare_workspace(place) }
+  }
+
+  models = @pairs.map(pair => copy pair.model)
+  demands = @published.map(feature => demand(models, @published, feature))
+  expect all_pages<Demand>(team(), "/behaviors?") == demands
+  expect all_pages<Demand>(team(), "/behaviors?status=no_longer_needed&")
+    == demands.filter(it => it.status == "no_longer_needed")
+}
+
+test "the server agrees with a plain model" (
+  late: [Bool; 4],
+  first: [[Report; 4]; 2],
+  steps: Steps,
+) {
   set_time_limit(120s)
   with_server(() => {
-    var pair = Pair(first)
-    for step in steps { pair.take_step(step) }
-    for who in Who.all { pair.check_in(who, pair.model.reports[Int(who)]) }
+    var world = World()
+    world.publish(Feature.all.filter(feature => not late[Int(feature)]))
+    for i, edit pair in world.pairs {
+      for who in Who.all { pair.check_in(who, first[i][Int(who)]) }
+    }
+
+    for step in steps { world.take_step(step) }
+    world.publish(Feature.all)
+    for edit pair in world.pairs {
+      for who in Who.all { pair.check_in(who, pair.model.reports[Int(who)]) }
+    }
+  })
+}
+
+fn pick<T: Copy>(edit rng: random.Rng, choices: [T]) -> T { choices[rng.below(choices.size)] }
+
+// Most installations edit, and have most behaviors, so that floors get raised.
+fn likely_step(edit rng: random.Rng) -> Step {
+  (who, feature) = (pick(edit rng, Who.all), pick(edit rng, Feature.all))
+  (place, book) = (pick(edit rng, Place.all), pick(edit rng, Book.all))
+  var report = silent
+  for edit supports in report.supports { supports = rng.below(4) > 0 }
+  for edit seat in report.seats {
+    seat = pick(edit rng, [Seat.editing, :editing, :viewing, :absent])
+  }
+
+  action: Action = match rng.below(20) {
+    0..=6 => :check_in(who, report)
+    7..=9 => :use(who, place, book, feature)
+    10 => :use_all(who, place, book)
+    11..=13 => :release_oldest
+    14 | 15 => :retire(who)
+    16 => :reinstate(who)
+    17 => :replace(who)
+    18 => return :publish(feature)
+    else => return :crash
+  }
+
+  :act(pick(edit rng, Customer.all), action)
+}
+
+// A short list of steps seldom raises a floor, lowers it and brings a straggler back.
+test "the server agrees with the model through a long history" {
+  set_time_limit(120s)
+  var rng = random.new(each(1..=12))
+  with_server(() => {
+    var world = World()
+    world.publish([:round_1])
+    for _ in 0..150 { world.take_step(likely_step(edit rng)) }
   })
 }
