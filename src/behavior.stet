@@ -8,19 +8,44 @@ pub type Behavior = Text
 fn function_of(behavior: Str) -> Str { behavior.cut('@').0 }
 
 fn revision_of(behavior: Str) -> Int {
+  claim result == revision_in(behavior)
+
   behavior.cut('@').1?.to_int() else panic("a behavior is checked when it comes in")
 }
 
+// Whether it's a later revision of the same function.
+pub spec fn corrects(behavior: Str, older: Str) -> Bool {
+  behavior.cut('@').0 == older.cut('@').0 and revision_in(behavior) > revision_in(older)
+}
+
+spec fn revision_in(behavior: Str) -> Int { behavior.cut('@').1?.to_int() else 0 }
+
 pub fn is_newer(behavior: Str, than: Str) -> Bool {
+  claim result == corrects(behavior, than)
+
   function_of(behavior) == function_of(than) and revision_of(behavior) > revision_of(than)
 }
 
 // The newest of these for each function, in the order given.
 pub fn newest(behaviors: [Text]) -> List<Text> {
+  claim every behavior in result { behaviors.has(behavior) }
+  claim every behavior in behaviors {
+    result.has(behavior) == not any other in behaviors { corrects(other, behavior) }
+  }
+
   var revisions = Map<Text, Int>()
-  for behavior in behaviors {
-    edit highest = revisions.get_or_insert(function_of(behavior), 0)
-    highest = max(highest, revision_of(behavior))
+  for at, behavior in behaviors {
+    invariant every seen in behaviors[..at] {
+      revisions.get(function_of(seen)) is some(top) and revision_in(seen) <= top
+    }
+
+    invariant every function, top in revisions {
+      any seen in behaviors[..at] { function_of(seen) == function and revision_in(seen) == top }
+    }
+
+    revision = revision_of(behavior)
+    edit highest = revisions.get_or_insert(function_of(behavior), revision)
+    highest = max(highest, revision)
   }
 
   behaviors.filter(behavior => revisions.get(function_of(behavior)) == revision_of(behavior))

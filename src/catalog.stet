@@ -47,7 +47,7 @@ fn list_behaviors(
   wanted: Paging,
 ) -> Listing<BehaviorView> {
   database.read(request, state => {
-    (published, builds) = (state.catalog.all().keys(), builds_in_service(state))
+    (published, builds) = (state.published(), builds_in_service(state))
     listing(state.catalog.all().page(wanted.from, wanted.limit, (behavior, published_at) => {
       newer = published.filter(other => is_newer(other, behavior))
       workbooks = state.uses.count_by(it => it.behavior, behavior)

@@ -67,7 +67,7 @@ fn answer(state: State, id: Str) -> Answer {
   customer = access.customer_of(state, id, :installation)
   installation = state.installation(customer, id)
   profile = profiles.profile_of(state, customer, installation)
-  published = state.catalog.all().keys()
+  published = state.published()
 
   var standings = Map<Text, Standing>()
   for name, role in installation.workspaces {

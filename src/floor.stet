@@ -1,6 +1,6 @@
 // The rules of one workspace, on plain values: who may edit it, and what they may write.
 import json { Json }
-import ./behavior { newest }
+import ./behavior { corrects, newest }
 
 // The behaviors that an installation can calculate. Those on the same build share one.
 pub type Profile = Frozen<Set<Text>>
@@ -39,17 +39,21 @@ pub fn lacking(profile: Profile, wanted: [Text]) -> List<Text> {
 pub fn Workspace.new(take floor: List<Text>, candidates: [Profile]) -> Workspace {
   claim result.floor == old floor
   claim every profile in candidates {
-    if supports_all(profile, result.floor) { result.editors.has(profile) }
+    if supports_all(profile, result.floor) {
+      any editor in result.editors { identical(editor, profile) }
+    }
   }
 
-  claim every editor in result.editors { candidates.has(editor) }
+  claim every editor in result.editors {
+    any profile in candidates { identical(editor, profile) }
+  }
 
   editors = candidates.filter(profile => has_all(profile, floor))
   Workspace { floor, editors }
 }
 
 // A workspace with no active editor has nothing enabled.
-spec fn Workspace.is_enabled(self, behavior: Str) -> Bool {
+pub spec fn Workspace.is_enabled(self, behavior: Str) -> Bool {
   @editors.size > 0 and every editor in @editors { editor.has(behavior) }
 }
 
@@ -67,14 +71,39 @@ pub fn Workspace.enabled(self, published: [Text]) -> List<Text> {
   common
 }
 
+pub spec fn Workspace.is_offered(self, behavior: Str) -> Bool {
+  any editor in @editors { editor.has(behavior) }
+}
+
+pub spec fn Workspace.is_wanted(self, behavior: Str, published: [Text]) -> Bool {
+  published.has(behavior)
+    and @is_offered(behavior)
+    and not any other in published { @is_offered(other) and corrects(other, behavior) }
+}
+
 // For each function, the newest behavior that any active editor has, unless they all have it. So
 // nobody is blamed for dropping an old behavior, or for one that's too new for anyone to have.
 pub fn Workspace.held_back(self, published: [Text]) -> List<Text> {
   claim every behavior in result { not @is_enabled(behavior) }
+  claim every behavior: Text {
+    result.has(behavior) == (@is_wanted(behavior, published) and not @is_enabled(behavior))
+  }
 
-  wanted = newest(published.filter(behavior => @editors.any(editor => editor.has(behavior))))
+  wanted = @wanted(published)
   enabled = Set.of(@enabled(wanted))
   wanted.filter(behavior => not enabled.has(behavior))
+}
+
+fn Workspace.wanted(self, published: [Text]) -> List<Text> {
+  claim every behavior: Text { result.has(behavior) == @is_wanted(behavior, published) }
+
+  offered = published.filter(behavior => @editors.any(editor => editor.has(behavior)))
+  prove every behavior in offered { published.has(behavior) and @is_offered(behavior) }
+  prove every behavior in published {
+    if @is_offered(behavior) { offered.has(behavior) }
+  }
+
+  newest(offered)
 }
 
 // `profile` is a candidate's.

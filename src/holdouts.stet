@@ -70,7 +70,7 @@ fn show_workspace(caller: SignedIn<Text>, request: Request, workspace: Id) -> Wo
   database.read(request, state => {
     customer = access.customer_for_workspace(state, caller.id, workspace)
     loaded = workspaces.load(state, customer, workspace)
-    published = state.catalog.all().keys()
+    published = state.published()
     WorkspaceView {
       requires: loaded.floor,
       enabled: loaded.enabled(published),
@@ -90,7 +90,7 @@ fn list_holdouts(
   database.read(request, state => {
     customer = access.customer_for_workspace(state, caller.id, workspace)
     loaded = workspaces.load(state, customer, workspace)
-    held_back = loaded.held_back(state.catalog.all().keys())
+    held_back = loaded.held_back(state.published())
     profile_ids = holdout_profiles(state, customer, workspace, loaded, held_back)
     editors = state.installations.all_by(it => it.editing).under((customer, workspace))
     listing(editors.page(wanted.from, wanted.limit, ((_, id), editor) => {

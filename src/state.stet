@@ -40,12 +40,13 @@ pub data InstallationIndexes {
 
 pub InstallationIndexes is store.Indexes<(Text, Text), Installation> {
   fn add_keys(edit self, key: (Text, Text), installation: Installation) {
-    claim every workspace: Text {
-      if installation.profile_id is some(id)
-          and not installation.is_retired
-          and installation.workspaces.get(workspace) == :editor {
-        @editing.has((key.0, workspace, id))
-      }
+    claim every customer: Text, workspace: Text, id: Text {
+      @editing.has((customer, workspace, id))
+        == ((old @editing).has((customer, workspace, id))
+          or (key.0 == customer
+            and installation.profile_id == id
+            and not installation.is_retired
+            and installation.workspaces.get(workspace) == :editor))
     }
 
     profile_id = installation.profile_id else return
@@ -53,6 +54,15 @@ pub InstallationIndexes is store.Indexes<(Text, Text), Installation> {
     if installation.is_retired { return }
     @unretired.add((key.0, profile_id))
     for workspace, role in installation.workspaces {
+      invariant every customer: Text, name: Text, id: Text {
+        @editing.has((customer, name, id))
+          == ((old @editing).has((customer, name, id))
+            or (key.0 == customer
+              and profile_id == id
+              and not _rest.has(name)
+              and installation.workspaces.get(name) == :editor))
+      }
+
       if role is :editor { @editing.add((key.0, workspace, profile_id)) }
     }
   }
@@ -105,6 +115,18 @@ pub fn State.customer_of(self, id: Str, kind: Kind) -> Text? {
 
   account = try @accounts.get(id)
   if account.kind == kind { account.customer } else { none }
+}
+
+pub spec fn State.is_catalog(self, behaviors: [Text]) -> Bool {
+  every behavior: Text {
+    behaviors.has(behavior) == (@catalog.row(behavior) is not none)
+  }
+}
+
+pub fn State.published(self) -> List<Text> {
+  claim @is_catalog(result)
+
+  @catalog.all().keys()
 }
 
 // Fails with 404 if the customer has no such installation.

@@ -76,7 +76,7 @@ fn check_writable(state: State, customer: Str, id: Str, workspace: Str, behavior
 
   profile = profiles.profile_of(state, customer, installation)
   instructions = workspaces.load(state, customer, workspace)
-    .instructions(state.catalog.all().keys(), profile, role, installation.is_retired)
+    .instructions(state.published(), profile, role, installation.is_retired)
   refused = behaviors.filter(behavior => not instructions.writable.has(behavior))
   if instructions.read_only or not refused.is_empty() {
     fail Refusal { refused, instructions: format.Flat(instructions) }

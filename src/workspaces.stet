@@ -1,10 +1,11 @@
 // Works a workspace out from the stored rows. Nothing about one is stored apart from those, so
 // there's nothing to go stale, and a workspace that nobody has mentioned is just empty.
-import ./floor { Profile, Workspace }
+import ./behavior { corrects }
+import ./floor { Profile, Workspace, supports_all }
 import ./state { Installation, State }
 
 // Whether a workbook in the workspace uses the behavior.
-spec fn is_required(state: State, customer: Str, workspace: Str, behavior: Str) -> Bool {
+pub spec fn is_required(state: State, customer: Str, workspace: Str, behavior: Str) -> Bool {
   state.catalog.row(behavior) is not none
     and state.uses.count_in(:under((customer, workspace, behavior))) > 0
 }
@@ -22,35 +23,131 @@ pub proof fn a_use_is_required(
   claim is_required(state, customer, workspace, behavior)
 }
 
-spec fn asks_to_edit(installation: Installation, workspace: Str) -> Bool {
+pub fn asks_to_edit(installation: Installation, workspace: Str) -> Bool {
   not installation.is_retired and installation.workspaces.get(workspace) == :editor
+}
+
+pub spec fn edits_with(
+  state: State,
+  customer: Str,
+  workspace: Str,
+  id: Str,
+  profile_id: Str,
+) -> Bool {
+  state.installations.row((customer, id)) is some(installation)
+    and asks_to_edit(installation, workspace)
+    and installation.profile_id == profile_id
+}
+
+pub spec fn meets_floor(state: State, customer: Str, workspace: Str, profile: Profile) -> Bool {
+  every behavior: Text {
+    if is_required(state, customer, workspace, behavior) { profile.has(behavior) }
+  }
 }
 
 // What an installation supports, or none unless it's an active editor of the workspace.
 pub spec fn active_profile(state: State, customer: Str, workspace: Str, id: Str) -> Profile? {
+  opaque
   installation = try state.installations.row((customer, id))
   profile = try state.profiles.row((customer, try installation.profile_id))
-  meets_floor = every behavior: Text {
-    if is_required(state, customer, workspace, behavior) { profile.has(behavior) }
+  if asks_to_edit(installation, workspace) and meets_floor(state, customer, workspace, profile) {
+    profile
+  } else {
+    none
   }
-
-  if asks_to_edit(installation, workspace) and meets_floor { profile } else { none }
 }
 
-pub fn load(state: State, customer: Str, workspace: Str) -> Workspace {
-  claim every behavior: Text {
-    result.floor.has(behavior) == is_required(state, customer, workspace, behavior)
+// Whether it's published, and some active editor supports it.
+pub spec fn is_offered(state: State, customer: Str, workspace: Str, behavior: Str) -> Bool {
+  state.catalog.row(behavior) is not none and any id: Text {
+    active_profile(state, customer, workspace, id) is some(profile) and profile.has(behavior)
+  }
+}
+
+pub spec fn is_enabled(state: State, customer: Str, workspace: Str, behavior: Str) -> Bool {
+  is_offered(state, customer, workspace, behavior) and every id: Text {
+    if active_profile(state, customer, workspace, id) is some(profile) { profile.has(behavior) }
+  }
+}
+
+pub spec fn is_held_back(state: State, customer: Str, workspace: Str, behavior: Str) -> Bool {
+  is_offered(state, customer, workspace, behavior)
+    and not is_enabled(state, customer, workspace, behavior)
+    and not any other: Text {
+      is_offered(state, customer, workspace, other) and corrects(other, behavior)
+    }
+}
+
+// Whether `loaded` has just the workspace's floor, and just its active editors' profiles.
+pub spec fn is_loaded(loaded: Workspace, state: State, customer: Str, workspace: Str) -> Bool {
+  has_floor = every behavior: Text {
+    loaded.floor.has(behavior) == is_required(state, customer, workspace, behavior)
   }
 
-  // No active editor is overlooked.
-  claim every id: Text {
+  overlooks_nobody = every id: Text {
     if active_profile(state, customer, workspace, id) is some(profile) {
-      result.editors.has(profile)
+      any editor in loaded.editors { identical(editor, profile) }
     }
   }
 
+  counts_nobody_else = every editor in loaded.editors {
+    any id: Text {
+      identical(active_profile(state, customer, workspace, id), some(editor))
+    }
+  }
+
+  has_floor and overlooks_nobody and counts_nobody_else
+}
+
+// A Workspace's answers are the ones that the stored rows call for.
+pub proof fn agrees_with_rows(
+  loaded: Workspace,
+  state: State,
+  customer: Str,
+  workspace: Str,
+  published: [Text],
+) {
+  require is_loaded(loaded, state, customer, workspace) and state.is_catalog(published)
+  claim every behavior: Text {
+    is_enabled(state, customer, workspace, behavior)
+      == (published.has(behavior) and loaded.is_enabled(behavior))
+  }
+
+  claim every behavior: Text {
+    is_held_back(state, customer, workspace, behavior)
+      == (loaded.is_wanted(behavior, published) and not loaded.is_enabled(behavior))
+  }
+
+  prove every behavior: Text {
+    is_offered(state, customer, workspace, behavior)
+      == (published.has(behavior) and loaded.is_offered(behavior))
+  }
+}
+
+pub fn load(state: State, customer: Str, workspace: Str) -> Workspace {
+  claim is_loaded(result, state, customer, workspace)
+
+  floor = floor_of(state, customer, workspace)
   profiles = candidates(state, customer, workspace).map(((_, profile)) => copy profile)
-  Workspace(floor_of(state, customer, workspace), profiles)
+  prove every profile: Profile {
+    supports_all(profile, floor) == meets_floor(state, customer, workspace, profile)
+  }
+
+  prove every id: Text {
+    if active_profile(state, customer, workspace, id) is some(profile) {
+      any found in profiles { identical(found, profile) }
+    }
+  }
+
+  prove every profile in profiles {
+    if supports_all(profile, floor) {
+      any id: Text {
+        identical(active_profile(state, customer, workspace, id), some(profile))
+      }
+    }
+  }
+
+  Workspace(floor, profiles)
 }
 
 // Only a published behavior can be used, and it stays published, so this misses none.
@@ -71,25 +168,36 @@ pub fn candidates(state: State, customer: Str, workspace: Str) -> List<(Text, Pr
         and asks_to_edit(installation, workspace)
         and installation.profile_id is some(profile_id)
         and state.profiles.row((customer, profile_id)) is some(profile) {
-      result.has((profile_id, profile))
+      any found in result { identical(found, (profile_id, profile)) }
     }
   }
 
-  state.profiles.all()
-    .under(customer)
-    .to_list()
-    .map((((_, id), profile)) => (copy id, copy profile))
-    .filter(((id, _)) => is_candidate(state, customer, workspace, id))
+  claim every (profile_id, profile) in result {
+    identical(state.profiles.row((customer, profile_id)), some(profile))
+      and any id: Text { edits_with(state, customer, workspace, id, profile_id) }
+  }
+
+  profiles_of(state, customer).filter(((id, _)) => is_candidate(state, customer, workspace, id))
+}
+
+fn profiles_of(state: State, customer: Str) -> List<(Text, Profile)> {
+  claim every (id, profile) in result {
+    identical(state.profiles.row((customer, id)), some(profile))
+  }
+
+  claim every id: Text {
+    if state.profiles.row((customer, id)) is some(profile) {
+      any found in result { identical(found, (id, profile)) }
+    }
+  }
+
+  rows = state.profiles.all().under(customer).to_list()
+  prove every row in rows { row.0.0 == customer }
+  rows.map((((_, id), profile)) => (copy id, copy profile))
 }
 
 fn is_candidate(state: State, customer: Str, workspace: Str, profile_id: Str) -> Bool {
-  claim every id: Text {
-    if state.installations.row((customer, id)) is some(installation)
-        and asks_to_edit(installation, workspace)
-        and installation.profile_id == profile_id {
-      result
-    }
-  }
+  claim result == any id: Text { edits_with(state, customer, workspace, id, profile_id) }
 
   state.installations.count_by(it => it.editing, (customer, workspace, profile_id)) > 0
 }
