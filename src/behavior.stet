@@ -18,7 +18,10 @@ pub spec fn corrects(behavior: Str, older: Str) -> Bool {
   behavior.cut('@').0 == older.cut('@').0 and revision_in(behavior) > revision_in(older)
 }
 
-spec fn revision_in(behavior: Str) -> Int { behavior.cut('@').1?.to_int() else 0 }
+spec fn revision_in(behavior: Str) -> Int {
+  digits = behavior.cut('@').1 else return 0
+  parsed_int(digits) else 0
+}
 
 pub fn is_newer(behavior: Str, than: Str) -> Bool {
   claim result == corrects(behavior, than)

@@ -23,7 +23,7 @@ pub proof fn a_use_is_required(
   claim is_required(state, customer, workspace, behavior)
 }
 
-pub fn asks_to_edit(installation: Installation, workspace: Str) -> Bool {
+pub spec fn asks_to_edit(installation: Installation, workspace: Str) -> Bool {
   not installation.is_retired and installation.workspaces.get(workspace) == :editor
 }
 
