@@ -4,22 +4,18 @@ import json { Json }
 import server/http { Request, SignedIn }
 import server/verbs { Verbs }
 import ./access
+import ./editors { Named, count_editors, edits_with_any, name_editors }
 import ./floor { Profile, Workspace, lacking, supports_all }
 import ./names { Id }
 import ./paging { Listing, Paging, listing }
 import ./profiles
 import ./state { Installation, State, database }
-import ./workspaces { active_profile, asks_to_edit, edits_with, is_held_back, is_loaded }
+import ./workspaces { active_profile, is_held_back, is_loaded }
 
 pub fn add_routes(edit router: http.Router<Text>) {
   router.read("GET /workspaces/:workspace", show_workspace)
   router.read("GET /workspaces/:workspace/holdouts", list_holdouts)
 }
-
-// A workspace may have thousands, so a summary names a few, and the list has them all.
-const max_named = 10
-
-pub data Named is Json { id: Text, name: Text }
 
 pub data Summary { held_back: List<Text>, holdout_count: Int, holdouts: List<Named> }
 pub Summary is Json
@@ -43,13 +39,24 @@ pub spec fn Summary.is_right(self, state: State, customer: Str, name: Str) -> Bo
       and state.installations.row((customer, named.id))?.name == named.name
   }
 
+  names_each_once = @holdouts.size <= 10 and @holdouts.all_distinct(named => named.id)
   names_all_if_room = @holdouts.size == 10 or every id: Text {
     if is_holdout(state, customer, name, id) {
       any named in @holdouts { named.id == id }
     }
   }
 
-  is_all_held_back(@held_back, state, customer, name) and names_only_holdouts and names_all_if_room
+  // The store's counts stop at 2^50.
+  rows = state.installations.entries()
+  counts_all = rows.size > 1 << 50
+    or @holdout_count
+      == rows.count(row => row.0.0 == customer and is_holdout(state, customer, name, row.0.1))
+
+  is_all_held_back(@held_back, state, customer, name)
+    and names_only_holdouts
+    and names_each_once
+    and names_all_if_room
+    and counts_all
 }
 
 pub fn summary(
@@ -77,19 +84,6 @@ spec fn picks_holdouts(profile_ids: Set<Text>, state: State, customer: Str, name
   every id: Text {
     is_holdout(state, customer, name, id) == edits_with_any(state, customer, name, id, profile_ids)
   }
-}
-
-spec fn edits_with_any(
-  state: State,
-  customer: Str,
-  name: Str,
-  id: Str,
-  profile_ids: Set<Text>,
-) -> Bool {
-  state.installations.row((customer, id)) is some(editor)
-    and asks_to_edit(editor, name)
-    and editor.profile_id is some(profile_id)
-    and profile_ids.has(profile_id)
 }
 
 // The ids of the holdouts' profiles.
@@ -129,73 +123,6 @@ fn holdout_profiles(
   }
 
   ids
-}
-
-fn count_editors(state: State, customer: Str, name: Str, profile_ids: Set<Text>) -> Int {
-  var count = 0
-  for id in profile_ids {
-    count += state.installations.count_by(it => it.editing, (customer, name, id))
-  }
-
-  count
-}
-
-fn name_editors(state: State, customer: Str, name: Str, profile_ids: Set<Text>) -> List<Named> {
-  claim every named in result {
-    edits_with_any(state, customer, name, named.id, profile_ids)
-      and state.installations.row((customer, named.id))?.name == named.name
-  }
-
-  claim result.size <= max_named
-  claim result.size == max_named or every id: Text {
-    if edits_with_any(state, customer, name, id, profile_ids) {
-      any named in result { named.id == id }
-    }
-  }
-
-  var editors = List<Named>()
-  for profile_id in profile_ids {
-    invariant editors.size <= max_named
-    invariant every named in editors {
-      edits_with_any(state, customer, name, named.id, profile_ids)
-        and state.installations.row((customer, named.id))?.name == named.name
-    }
-
-    invariant editors.size == max_named or every id: Text, done: Text {
-      if edits_with(state, customer, name, id, done)
-          and profile_ids.has(done)
-          and not _rest.has(done) {
-        any named in editors { named.id == id }
-      }
-    }
-
-    editors.append(first_editors(state, customer, name, profile_id, max_named - editors.size))
-  }
-
-  editors
-}
-
-fn first_editors(
-  state: State,
-  customer: Str,
-  name: Str,
-  profile_id: Str,
-  limit: Size,
-) -> List<Named> {
-  claim result.size <= limit
-  claim every named in result {
-    edits_with(state, customer, name, named.id, profile_id)
-      and state.installations.row((customer, named.id))?.name == named.name
-  }
-
-  claim result.size == limit or every id: Text {
-    if edits_with(state, customer, name, id, profile_id) {
-      any named in result { named.id == id }
-    }
-  }
-
-  rows = state.installations.all_with_key(it => it.editing, (customer, name, profile_id))
-  rows.limit(limit).to_list().map((((_, id), editor)) => Named { id, name: editor.name })
 }
 
 data WorkspaceView is Json {
@@ -267,16 +194,14 @@ fn page_of_holdouts(state: State, customer: Str, name: Str, wanted: Paging) -> L
   proof workspaces.agrees_with_rows(loaded, state, customer, name, published)
   held_back = loaded.held_back(published)
   profile_ids = holdout_profiles(state, customer, name, loaded, held_back)
-  editors = state.installations.all_by(it => it.editing).under((customer, name))
+  rows = state.installations.all_by(it => it.editing).under((customer, name))
   prove every key: (Text, Text) {
-    if editors.plan.rows.get(key) is some(row) {
-      identical(state.installations.row(key), some(row))
-    }
+    if rows.plan.rows.get(key) is some(row) { identical(state.installations.row(key), some(row)) }
   }
 
   prove picks_holdouts(profile_ids, state, customer, name)
     and is_all_held_back(held_back, state, customer, name)
-  page = editors.page(wanted.from, wanted.limit, ((owner, id), editor) => {
+  page = rows.page(wanted.from, wanted.limit, ((owner, id), editor) => {
     // The walk has no others, but a proof doesn't know which rows an index's range has.
     if owner != customer { return none }
     as_holdout(state, customer, name, id, editor, profile_ids, held_back)
