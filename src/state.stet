@@ -3,6 +3,7 @@ import error
 import server/saved_state { Tx }
 import server/store
 import ./floor { Profile, Role }
+import ./standing
 
 // The formula team's rank, as the server library knows it. Everyone else has 0.
 pub const team_role = 1
@@ -204,12 +205,25 @@ pub State is saved_state.Stored {
     )
 
     own_uses = tx.keeps_rule(
-      "a use is of a published behavior, and is recorded by one of its customer's installations",
+      "a use is of a published behavior, and names the customer's installation that recorded it",
       uses.all_changes(before.uses, ((customer, _, behavior, _), _, now) => {
-        now is none or (installed_at == customer and catalog.has(behavior))
+        now is none
+          or (installed_at == customer and now?.by == tx.user_id and catalog.has(behavior))
       }),
     )
     proved require own_uses
+
+    writable_uses = tx.keeps_rule(
+      "a use is recorded by an active editor, and every active editor supports it",
+      standing.adds_only_writable(before, after, installed_at else "", tx.user_id),
+    )
+    proved require writable_uses
+
+    // That rule again as the proofs word it, and the harm that it prevents. These never run.
+    if not tx.skips_proof {
+      proved require standing.could_write_all(before, after, installed_at else "", tx.user_id)
+      proved require identical(uses, before.uses) or standing.locks_nobody_out(before, after)
+    }
 
     floor_holds = tx.keeps_rule(
       "a use ends only with a release",

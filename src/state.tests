@@ -15,6 +15,10 @@ fn released_by(by: Str) -> Release {
   Release { by, by_name: by, at: Moment.epoch(), reason: "deleted" }
 }
 
+fn joined(name: Str, profile_id: Str, workspace: Text, role: Role) -> Installation {
+  Installation { name, profile_id, workspaces: Map.of_pairs([(workspace, role)]) }
+}
+
 fn sample() -> State {
   var state = State {}
   state.catalog.insert(sum, Moment.epoch())
@@ -22,7 +26,7 @@ fn sample() -> State {
   state.accounts.insert("gus", account("globex", :administrator, "gus"))
   state.accounts.insert("laptop", account("acme", :installation, "laptop"))
   state.accounts.insert("phone", account("acme", :installation, "phone"))
-  state.installations.insert(("acme", "laptop"), Installation { name: "laptop", profile_id: "p" })
+  state.installations.insert(("acme", "laptop"), joined("laptop", "p", "budget", :editor))
   state.profiles.insert(("acme", "p"), Frozen.of(Set.of<Text>([sum])))
   state.uses.insert(used, first_use)
   state.releases.insert(("acme", "budget", sum, "q1", "1"), released_by("ann"))
@@ -31,7 +35,10 @@ fn sample() -> State {
 
 // Returns whether the rules let this caller make this edit to the sample.
 fn is_allowed(caller: Str, make_edit: fn(edit State)) -> Bool {
-  before = sample()
+  is_allowed_from(sample(), caller, make_edit)
+}
+
+fn is_allowed_from(before: State, caller: Str, make_edit: fn(edit State)) -> Bool {
   role = if caller == "team:fran" { team_role } else { 0 }
   var after = copy before, tx = saved_state.fake_tx(caller, Moment.epoch(), role)
   make_edit(edit after)
@@ -90,6 +97,46 @@ test "a use is of a published behavior, by the customer's own installation" {
     "laptop",
     state => state.uses.insert(("globex", "budget", sum, "q2"), first_use),
   )
+}
+
+test "a use names the installation that recorded it" {
+  forged = Use { ..first_use, by: "phone" }
+  expect not is_allowed("laptop", state => state.uses.insert(("acme", "budget", sum, "q2"), forged))
+}
+
+// Budget's floor is SUM@1. The laptop has that and ROUND@1, and the phone is as given.
+fn with_phone(take phone: Installation) -> State {
+  var state = sample()
+  state.catalog.insert(round, Moment.epoch())
+  state.profiles.insert(("acme", "both"), Frozen.of(Set.of<Text>([sum, round])))
+  state.profiles.insert(("acme", "round"), Frozen.of(Set.of<Text>([round])))
+  state.installations.put(("acme", "laptop"), joined("laptop", "both", "budget", :editor))
+  state.installations.insert(("acme", "phone"), phone)
+  state
+}
+
+fn may_use_round(caller: Str, take phone: Installation) -> Bool {
+  is_allowed_from(with_phone(phone), caller, state => {
+    state.uses.insert(("acme", "budget", round, "q1"), Use { ..first_use, by: caller })
+  })
+}
+
+test "a use is refused if an active editor can't calculate it, and not for anyone else's sake" {
+  dated = joined("phone", "p", "budget", :editor)
+  expect not may_use_round("laptop", dated)
+  expect may_use_round("laptop", Installation { ..dated, is_retired: true })
+  expect may_use_round("laptop", joined("phone", "p", "budget", :viewer))
+  expect may_use_round("laptop", joined("phone", "p", "sales", :editor))
+}
+
+test "only an active editor of the workspace records a use" {
+  modern = joined("phone", "both", "budget", :editor)
+  expect may_use_round("phone", modern)
+  expect not may_use_round("phone", Installation { ..modern, is_retired: true })
+  expect not may_use_round("phone", joined("phone", "both", "budget", :viewer))
+  expect not may_use_round("phone", joined("phone", "both", "sales", :editor))
+  expect not may_use_round("phone", joined("phone", "round", "budget", :editor))
+  expect not may_use_round("phone", Installation { name: "phone" })
 }
 
 test "a use never ends without a release" {

@@ -10,9 +10,9 @@ import ./floor { Instructions }
 import ./ids
 import ./names { Id }
 import ./paging { Listing, Paging, listing }
-import ./profiles
 import ./quotas
-import ./state { State, Use, database }
+import ./standing
+import ./state { State, Use, UseKey, database }
 import ./workspaces
 
 pub fn add_routes(edit router: http.Router<Text>) {
@@ -38,14 +38,8 @@ fn add_uses(caller: SignedIn<Text>, workspace: Id, workbook: Id, new: NewUses) -
   max_uses = quotas.given().uses
   database.change(caller, (state, tx) => {
     customer = access.customer_of(state, tx.user_id, :installation)
-    check_writable(state, customer, tx.user_id, workspace, behaviors)
     first = Use { id: ids.new(tx.now), by: tx.user_id, at: tx.now }
-    for behavior in behaviors {
-      if not state.uses.has((customer, workspace, behavior, workbook)) {
-        state.uses.insert((customer, workspace, behavior, workbook), first)
-      }
-    }
-
+    record(edit state, customer, workspace, workbook, behaviors, first)
     if state.uses.count_under(customer) + state.releases.count_under(customer) > max_uses {
       fail error.conflict("a customer's workbooks have at most {max_uses} uses", code: "quota")
     }
@@ -54,6 +48,37 @@ fn add_uses(caller: SignedIn<Text>, workspace: Id, workbook: Id, new: NewUses) -
   }
 
   http.empty(204)
+}
+
+fn record(
+  edit state: State,
+  customer: Str,
+  workspace: Str,
+  workbook: Str,
+  behaviors: [Text],
+  first: Use,
+) {
+  claim standing.could_write_all(old state, state, customer, first.by)
+  claim if succeeds {
+    every behavior in behaviors {
+      state.uses.row((customer, workspace, behavior, workbook)) is not none
+    }
+  }
+
+  claim every key: UseKey {
+    identical(state.uses.row(key), (old state).uses.row(key))
+      or ((old state).uses.row(key) is none
+        and state.uses.row(key) == first
+        and (key.0, key.1, key.3) == (customer, workspace, workbook)
+        and behaviors.has(key.2))
+  }
+
+  check_writable(state, customer, first.by, workspace, behaviors)
+  for behavior in behaviors {
+    if not state.uses.has((customer, workspace, behavior, workbook)) {
+      state.uses.insert((customer, workspace, behavior, workbook), first)
+    }
+  }
 }
 
 fn check_writable(state: State, customer: Str, id: Str, workspace: Str, behaviors: [Text]) {
@@ -70,17 +95,22 @@ fn check_writable(state: State, customer: Str, id: Str, workspace: Str, behavior
     }
   }
 
-  installation = state.installation(customer, id)
-  role = installation.workspaces.get(workspace)
+  // Nothing else is refused.
+  claim succeeds
+    == (workspaces.active_profile(state, customer, workspace, id) is not none
+      and every behavior in behaviors {
+        workspaces.is_enabled(state, customer, workspace, behavior)
+      })
+
+  loaded = workspaces.load(state, customer, workspace)
+  if standing.may_write_all(state, customer, workspace, id, loaded, behaviors) { return }
+
+  instructions = standing.instructions(state, customer, workspace, id, loaded, state.published())
     else fail error.conflict("check in with this workspace first", code: "not_joined")
 
-  profile = profiles.profile_of(state, customer, installation)
-  instructions = workspaces.load(state, customer, workspace)
-    .instructions(state.published(), profile, role, installation.is_retired)
-  refused = behaviors.filter(behavior => not instructions.writable.has(behavior))
-  if instructions.read_only or not refused.is_empty() {
-    fail Refusal { refused, instructions: format.Flat(instructions) }
-  }
+  writable = Set.of(instructions.writable)
+  refused = behaviors.filter(behavior => not writable.has(behavior))
+  fail Refusal { refused, instructions: format.Flat(instructions) }
 }
 
 pub data InWorkspace is http.Query { workspace: Id? }
