@@ -12,6 +12,7 @@ import ./holdouts
 import ./names { Id }
 import ./profiles
 import ./quotas
+import ./standing
 import ./state { State, database }
 import ./workspaces
 
@@ -22,9 +23,54 @@ type Workspaces = Map<Id, Role> where it.size <= 100, "must have at most 100 wor
 // It replaces the last one, so an installation leaves a workspace by leaving it out.
 data CheckIn is Json { supports: Behaviors, workspaces: Workspaces }
 
+spec fn CheckIn.supports_just(self, behaviors: Set<Text>) -> Bool {
+  every behavior: Text {
+    behaviors.has(behavior) == any sent in @supports { sent == behavior }
+  }
+}
+
+fn CheckIn.behaviors(self) -> Set<Text> {
+  claim @supports_just(result)
+
+  var behaviors = Set<Text>()
+  for behavior in @supports { behaviors.add(behavior) }
+  behaviors
+}
+
+spec fn CheckIn.joins_just(self, roles: Map<Text, Role>) -> Bool {
+  (every name, role in @workspaces { roles.get(name) == role }) and every name, _ in roles {
+    any sent, _ in @workspaces { sent == name }
+  }
+}
+
+fn CheckIn.roles(self) -> Map<Text, Role> {
+  claim @joins_just(result)
+
+  var roles = Map<Text, Role>()
+  for name, role in @workspaces { roles[name] = role }
+  roles
+}
+
+// Whether it's retired, and reports nothing that it didn't have at its last check-in.
+spec fn stays_retired(state: State, customer: Str, id: Str, report: CheckIn) -> Bool {
+  state.installations.row((customer, id)) is some(installation)
+    and installation.is_retired
+    and every behavior in report.supports {
+      installation.profile_id is some(profile_id)
+        and state.profiles.row((customer, profile_id)) is some(profile)
+        and profile.has(behavior)
+    }
+}
+
 data Standing is Json {
   instructions: format.Flat<Instructions>,
   summary: format.Flat<holdouts.Summary>,
+}
+
+spec fn Standing.is_right(self, state: State, customer: Str, name: Str, id: Str) -> Bool {
+  opaque
+  standing.is_told_right(@instructions.value, state, customer, name, id)
+    and @summary.value.is_right(state, customer, name)
 }
 
 data Answer is Json { workspaces: Map<Text, Standing> }
@@ -37,23 +83,34 @@ fn check_in(caller: SignedIn<Text>, request: Request, report: CheckIn) -> Answer
 }
 
 fn save(edit state: State, edit tx: Tx, report: CheckIn, max_profiles: Int) {
+  claim if succeeds {
+    (old state).customer_of(tx.user_id, :installation) is some(customer)
+      and state.installations.row((customer, tx.user_id)) is some(saved)
+      and saved.profile_id is some(profile_id)
+      and state.profiles.row((customer, profile_id)) is some(profile)
+      and report.supports_just(profile.value)
+      and report.joins_just(saved.workspaces)
+      and saved.is_retired == stays_retired(old state, customer, tx.user_id, report)
+  }
+
   customer = access.customer_of(state, tx.user_id, :installation)
   var installation = state.installation(customer, tx.user_id)
   previous_profile_id = copy installation.profile_id
-
-  var supports = Set<Text>()
-  for behavior in report.supports { supports.add(behavior) }
+  supports = report.behaviors()
   supported = profiles.profile_of(state, customer, installation)
 
   // Only an upgrade ends retirement, or a straggler would undo it just by running.
   if not supported.has_all(supports) { installation.is_retired = false }
+  prove installation.is_retired == stays_retired(state, customer, tx.user_id, report)
 
   if installation.profile_id is none or supported.value != supports {
     installation.profile_id = profiles.find_or_add(edit state, tx.now, customer, supports)
   }
 
-  installation.workspaces.clear()
-  for workspace, role in report.workspaces { installation.workspaces[workspace] = role }
+  prove installation.profile_id is some(id)
+    and state.profiles.row((customer, id)) is some(profile)
+    and report.supports_just(profile.value)
+  installation.workspaces = report.roles()
   installation.last_check_in = tx.now
   state.installations.put((customer, tx.user_id), installation)
 
@@ -64,21 +121,34 @@ fn save(edit state: State, edit tx: Tx, report: CheckIn, max_profiles: Int) {
 }
 
 fn answer(state: State, id: Str) -> Answer {
+  claim if succeeds {
+    state.customer_of(id, :installation) is some(customer)
+      and state.installations.row((customer, id)) is some(installation)
+      and (every name: Text {
+        result.workspaces.has(name) == installation.workspaces.has(name)
+      })
+      and every name, found in result.workspaces { found.is_right(state, customer, name, id) }
+  }
+
   customer = access.customer_of(state, id, :installation)
   installation = state.installation(customer, id)
-  profile = profiles.profile_of(state, customer, installation)
   published = state.published()
-
   var standings = Map<Text, Standing>()
-  for name, role in installation.workspaces {
-    workspace = workspaces.load(state, customer, name)
-    instructions = workspace.instructions(published, profile, role, installation.is_retired)
-    summary = holdouts.summary(state, customer, name, workspace, published)
-    standings[name] = Standing {
-      instructions: format.Flat(instructions),
-      summary: format.Flat(summary),
-    }
+  for name, _ in installation.workspaces {
+    standings[name] = standing_in(state, customer, name, id, published)
   }
 
   Answer { workspaces: standings }
+}
+
+fn standing_in(state: State, customer: Str, name: Str, id: Str, published: [Text]) -> Standing {
+  proved require state.is_catalog(published)
+  claim result.is_right(state, customer, name, id)
+
+  workspace = workspaces.load(state, customer, name)
+  instructions = standing.instructions(state, customer, name, id, workspace, published)
+    else panic("an installation has a profile once it has checked in")
+
+  summary = holdouts.summary(state, customer, name, workspace, published)
+  Standing { instructions: format.Flat(instructions), summary: format.Flat(summary) }
 }

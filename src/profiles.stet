@@ -13,6 +13,9 @@ pub fn profile_of(state: State, customer: Str, installation: Installation) -> Pr
 // Returns the id of the customer's profile with just these behaviors, which it adds if there's
 // none.
 pub fn find_or_add(edit state: State, now: Moment, customer: Str, behaviors: Set<Text>) -> Text {
+  claim state.profiles.row((customer, result)) is some(profile)
+    and every behavior: Text { profile.has(behavior) == behaviors.has(behavior) }
+
   for row in state.profiles.all().under(customer) {
     if row.value().value == behaviors { return row.key().1 }
   }

@@ -41,6 +41,7 @@ pub data InstallationIndexes {
 
 pub InstallationIndexes is store.Indexes<(Text, Text), Installation> {
   fn add_keys(edit self, key: (Text, Text), installation: Installation) {
+    claim if installation.profile_id is some(id) { @profile.has((key.0, id)) }
     claim every customer: Text, workspace: Text, id: Text {
       @editing.has((customer, workspace, id))
         == ((old @editing).has((customer, workspace, id))
