@@ -5,8 +5,9 @@ import json { Json }
 import server/http { Request, Response }
 import server/verbs { Verbs }
 import ./access { Team }
-import ./behavior { Behavior, is_newer }
-import ./demand { Build, Demand, Positive }
+import ./behavior { Behavior }
+import ./census { builds_in_service, demand_for, is_right }
+import ./demand { Build, Demand }
 import ./paging { Listing, Paging, listing }
 import ./state { State, database }
 
@@ -46,21 +47,28 @@ fn list_behaviors(
   filter: Wanted,
   wanted: Paging,
 ) -> Listing<BehaviorView> {
-  database.read(request, state => {
-    (published, builds) = (state.published(), builds_in_service(state))
-    listing(state.catalog.all().page(wanted.from, wanted.limit, (behavior, published_at) => {
-      newer = published.filter(other => is_newer(other, behavior))
-      workbooks = state.uses.count_by(it => it.behavior, behavior)
-      found = demand.assess(behavior, newer, workbooks, builds)
-      if filter.status is some(status) and status != found.status { return none }
-      BehaviorView { behavior, published_at, demand: format.Flat(found) }
-    }))
-  })
+  database.read(request, state => report(state, filter.status, wanted))
 }
 
-fn builds_in_service(state: State) -> List<Build> {
-  state.profiles.all().to_list().filter_map(((key, profile)) => {
-    count = state.installations.count_by(it => it.unretired, key)
-    Build { profile, installations: try Positive.of(count) }
-  })
+fn report(state: State, status: demand.Status?, wanted: Paging) -> Listing<BehaviorView> {
+  claim every item in result.items { is_right(item.demand.value, state, item.behavior) }
+
+  (published, builds) = (state.published(), builds_in_service(state))
+  listing(state.catalog.all().page(wanted.from, wanted.limit, (behavior, published_at) => {
+    view(state, behavior, published_at, published, builds, status)
+  }))
+}
+
+// Returns none if only another status is wanted.
+fn view(
+  state: State,
+  behavior: Str,
+  published_at: Moment,
+  published: [Text],
+  builds: [Build],
+  status: demand.Status?,
+) -> BehaviorView? {
+  found = demand_for(state, behavior, published, builds)
+  if status is some(only) and only != found.status { return none }
+  BehaviorView { behavior, published_at, demand: format.Flat(found) }
 }

@@ -34,7 +34,7 @@ pub fn assess(behavior: Str, newer: [Text], workbooks: Int, builds: [Build]) -> 
   Demand { status, workbooks, successor, waiting }
 }
 
-spec fn can_replace(next: Str, behavior: Str, builds: [Build]) -> Bool {
+pub spec fn can_replace(next: Str, behavior: Str, builds: [Build]) -> Bool {
   every build in builds {
     if build.profile.has(behavior) { build.profile.has(next) }
   }

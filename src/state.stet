@@ -42,6 +42,12 @@ pub data InstallationIndexes {
 pub InstallationIndexes is store.Indexes<(Text, Text), Installation> {
   fn add_keys(edit self, key: (Text, Text), installation: Installation) {
     claim if installation.profile_id is some(id) { @profile.has((key.0, id)) }
+    claim every customer: Text, id: Text {
+      @unretired.has((customer, id))
+        == ((old @unretired).has((customer, id))
+          or (key.0 == customer and installation.profile_id == id and not installation.is_retired))
+    }
+
     claim every customer: Text, workspace: Text, id: Text {
       @editing.has((customer, workspace, id))
         == ((old @editing).has((customer, workspace, id))

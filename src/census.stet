@@ -1,0 +1,118 @@
+// Gathers what demand.stet needs to know from every customer's rows.
+import ./behavior { corrects, is_newer }
+import ./demand { Build, Demand, Positive }
+import ./floor { Profile }
+import ./state { State, UseKey }
+
+// Whether any customer's workbook uses it.
+spec fn is_used(state: State, behavior: Str) -> Bool {
+  any key: UseKey { key.2 == behavior and state.uses.row(key) is not none }
+}
+
+// What an installation supports, or none if it's retired or has never checked in.
+spec fn profile_in_service(state: State, customer: Str, id: Str) -> Profile? {
+  installation = try state.installations.row((customer, id))
+  profile = try state.profiles.row((customer, try installation.profile_id))
+  if installation.is_retired { none } else { profile }
+}
+
+// Whether `next` is a published correction that every installation with `behavior` also has.
+spec fn is_agreed_on(state: State, next: Str, behavior: Str) -> Bool {
+  state.catalog.row(next) is not none
+    and corrects(next, behavior)
+    and every customer: Text, id: Text {
+      if profile_in_service(state, customer, id) is some(profile) and profile.has(behavior) {
+        profile.has(next)
+      }
+    }
+}
+
+pub spec fn is_right(found: Demand, state: State, behavior: Str) -> Bool {
+  opaque
+  is_corrected = any next: Text {
+    state.catalog.row(next) is not none and corrects(next, behavior)
+  }
+
+  is_unneeded = not is_used(state, behavior)
+    and any next: Text { is_agreed_on(state, next, behavior) }
+  (found.status == :current) == not is_corrected
+    and (found.status == :no_longer_needed) == is_unneeded
+    and (not is_unneeded or (found.successor is some(next) and is_agreed_on(state, next, behavior)))
+}
+
+pub fn demand_for(state: State, behavior: Str, published: [Text], builds: [Build]) -> Demand {
+  claim if state.is_catalog(published) and are_in_service(builds, state) {
+    is_right(result, state, behavior)
+  }
+
+  newer = published.filter(other => is_newer(other, behavior))
+  prove every next: Text {
+    newer.has(next) == (published.has(next) and corrects(next, behavior))
+  }
+
+  workbooks = state.uses.count_by(it => it.behavior, behavior)
+  prove (workbooks == 0) == not is_used(state, behavior)
+  prove if state.is_catalog(published) and are_in_service(builds, state) {
+    every next: Text {
+      is_agreed_on(state, next, behavior)
+        == (newer.has(next) and demand.can_replace(next, behavior, builds))
+    }
+  }
+
+  demand.assess(behavior, newer, workbooks, builds)
+}
+
+// Whether they have the profile of each installation that isn't retired, and no other.
+pub spec fn are_in_service(builds: [Build], state: State) -> Bool {
+  overlooks_nobody = every customer: Text, id: Text {
+    if profile_in_service(state, customer, id) is some(profile) {
+      any build in builds { identical(build.profile, profile) }
+    }
+  }
+
+  overlooks_nobody and every build in builds {
+    any customer: Text, id: Text {
+      identical(profile_in_service(state, customer, id), some(build.profile))
+    }
+  }
+}
+
+pub fn builds_in_service(state: State) -> List<Build> {
+  claim are_in_service(result, state)
+
+  rows = state.profiles.all().to_list()
+  var builds = List<Build>()
+  for at, (key, profile) in rows {
+    invariant every row in rows[..at] {
+      if is_in_service(state, row.0) {
+        any build in builds { identical(build.profile, row.1) }
+      }
+    }
+
+    invariant every build in builds {
+      any customer: Text, id: Text {
+        identical(profile_in_service(state, customer, id), some(build.profile))
+      }
+    }
+
+    if Positive.of(count_in_service(state, key)) is some(installations) {
+      builds.push(Build { profile, installations })
+    }
+  }
+
+  builds
+}
+
+spec fn is_in_service(state: State, profile_key: (Text, Text)) -> Bool {
+  any id: Text {
+    state.installations.row((profile_key.0, id)) is some(installation)
+      and not installation.is_retired
+      and installation.profile_id == profile_key.1
+  }
+}
+
+fn count_in_service(state: State, profile_key: (Text, Text)) -> Int {
+  claim (result > 0) == is_in_service(state, profile_key)
+
+  state.installations.count_by(it => it.unretired, profile_key)
+}
