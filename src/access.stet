@@ -31,6 +31,14 @@ pub fn customer_of(state: State, caller_id: Str, kind: Kind) -> Text {
 
 // The same for a workspace, which its own installations may see as well as administrators.
 pub fn customer_for_workspace(state: State, caller_id: Str, workspace: Str) -> Text {
+  claim if succeeds { state.accounts.row(caller_id)?.customer == result }
+  claim if state.accounts.row(caller_id) is some(account) {
+    succeeds
+      == (account.kind == :administrator
+        or (state.installations.row((account.customer, caller_id)) is some(installation)
+          and installation.workspaces.has(workspace)))
+  }
+
   customer = state.customer_of(caller_id, :installation)
     else return customer_of(state, caller_id, :administrator)
 

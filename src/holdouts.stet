@@ -21,7 +21,7 @@ pub data Summary { held_back: List<Text>, holdout_count: Int, holdouts: List<Nam
 pub Summary is Json
 
 // An active editor who lacks something that's held back.
-spec fn is_holdout(state: State, customer: Str, name: Str, id: Str) -> Bool {
+pub spec fn is_holdout(state: State, customer: Str, name: Str, id: Str) -> Bool {
   active_profile(state, customer, name, id) is some(profile) and any behavior: Text {
     is_held_back(state, customer, name, behavior) and not profile.has(behavior)
   }

@@ -74,11 +74,24 @@ fn list_installations(
   request: Request,
   wanted: Paging,
 ) -> Listing<InstallationView> {
-  database.read(request, state => {
-    customer = access.customer_of(state, caller.id, :administrator)
-    rows = state.installations.all().under(customer)
-    listing(rows.page(wanted.from, wanted.limit, ((_, id), row) => some(view(id, row))))
-  })
+  database.read(request, state => page_of_installations(state, caller.id, wanted))
+}
+
+fn page_of_installations(
+  state: State,
+  caller_id: Str,
+  wanted: Paging,
+) -> Listing<InstallationView> {
+  claim if succeeds {
+    state.customer_of(caller_id, :administrator) is some(customer) and every item in result.items {
+      state.installations.row((customer, item.id)) is some(row)
+        and identical(item, view(item.id, row))
+    }
+  }
+
+  customer = access.customer_of(state, caller_id, :administrator)
+  rows = state.installations.all().under(customer)
+  listing(rows.page(wanted.from, wanted.limit, ((_, id), row) => some(view(id, row))))
 }
 
 fn retire(caller: SignedIn<Text>, request: Request, id: Str) -> Response {

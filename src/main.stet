@@ -15,6 +15,7 @@ import ./check_ins
 import ./usage
 import ./holdouts
 import ./releases
+import ./privacy
 import ./quotas { Quotas }
 import ./state { database, team_role }
 

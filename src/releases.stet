@@ -8,7 +8,7 @@ import ./access
 import ./catalog { Behaviors }
 import ./names { Id }
 import ./paging { Listing, Paging, listing }
-import ./state { Release, database }
+import ./state { Release, State, database }
 import ./usage { InWorkspace }
 
 pub fn add_routes(edit router: http.Router<Text>) {
@@ -61,15 +61,31 @@ fn list_releases(
   filter: InWorkspace,
   wanted: Paging,
 ) -> Listing<ReleaseView> {
-  database.read(request, state => {
-    customer = access.customer_of(state, caller.id, :administrator)
-    var rows = state.releases.all().under(customer)
-    if filter.workspace is some(workspace) { rows = rows.under((customer, workspace)) }
-    listing(
-      rows.page(wanted.from, wanted.limit, ((_, workspace, behavior, workbook, _), release) => {
-        Release { by, by_name, at, reason } = release
-        some(ReleaseView { workspace, workbook, behavior, by, by_name, at, reason })
-      })
-    )
-  })
+  database.read(request, state => page_of_releases(state, caller.id, filter, wanted))
+}
+
+fn page_of_releases(
+  state: State,
+  caller_id: Str,
+  filter: InWorkspace,
+  wanted: Paging,
+) -> Listing<ReleaseView> {
+  claim if succeeds {
+    state.customer_of(caller_id, :administrator) is some(customer) and every item in result.items {
+      any key: (Text, Text, Text, Text, Text) {
+        (key.0, key.1, key.2, key.3) == (customer, item.workspace, item.behavior, item.workbook)
+          and state.releases.row(key) is some(release)
+          and (release.by, release.by_name, release.at, release.reason)
+            == (item.by, item.by_name, item.at, item.reason)
+      }
+    }
+  }
+
+  customer = access.customer_of(state, caller_id, :administrator)
+  var rows = state.releases.all().under(customer)
+  if filter.workspace is some(workspace) { rows = rows.under((customer, workspace)) }
+  listing(rows.page(wanted.from, wanted.limit, ((_, workspace, behavior, workbook, _), release) => {
+    Release { by, by_name, at, reason } = release
+    some(ReleaseView { workspace, workbook, behavior, by, by_name, at, reason })
+  }))
 }

@@ -123,12 +123,26 @@ fn list_uses(
   filter: InWorkspace,
   wanted: Paging,
 ) -> Listing<UseView> {
-  database.read(request, state => {
-    customer = access.customer_of(state, caller.id, :administrator)
-    var rows = state.uses.all().under(customer)
-    if filter.workspace is some(workspace) { rows = rows.under((customer, workspace)) }
-    listing(rows.page(wanted.from, wanted.limit, ((_, workspace, behavior, workbook), first) => {
-      some(UseView { workspace, behavior, workbook, by: first.by, at: first.at })
-    }))
-  })
+  database.read(request, state => page_of_uses(state, caller.id, filter, wanted))
+}
+
+fn page_of_uses(
+  state: State,
+  caller_id: Str,
+  filter: InWorkspace,
+  wanted: Paging,
+) -> Listing<UseView> {
+  claim if succeeds {
+    state.customer_of(caller_id, :administrator) is some(customer) and every item in result.items {
+      state.uses.row((customer, item.workspace, item.behavior, item.workbook)) is some(first)
+        and (first.by, first.at) == (item.by, item.at)
+    }
+  }
+
+  customer = access.customer_of(state, caller_id, :administrator)
+  var rows = state.uses.all().under(customer)
+  if filter.workspace is some(workspace) { rows = rows.under((customer, workspace)) }
+  listing(rows.page(wanted.from, wanted.limit, ((_, workspace, behavior, workbook), first) => {
+    some(UseView { workspace, behavior, workbook, by: first.by, at: first.at })
+  }))
 }

@@ -1,0 +1,73 @@
+// Proves that one customer's rows make no difference to what another is told about a workspace.
+// Nothing calls this code.
+import error
+import ./access
+import ./holdouts { is_holdout }
+import ./state { State, UseKey }
+import ./workspaces { active_profile, is_enabled, is_held_back, is_offered, is_required }
+
+// The two have the same catalog, and the same rows of this customer. Any others may differ.
+spec fn look_alike(a: State, b: State, customer: Str) -> Bool {
+  (every behavior: Text { a.catalog.row(behavior) == b.catalog.row(behavior) })
+    and (every id: Text {
+      identical(a.installations.row((customer, id)), b.installations.row((customer, id)))
+        and identical(a.profiles.row((customer, id)), b.profiles.row((customer, id)))
+    })
+    and every key: UseKey { key.0 != customer or a.uses.row(key) == b.uses.row(key) }
+}
+
+// The claims on instructions, summaries and the check on a use say what they are in these terms.
+pub proof fn others_change_no_workspace(a: State, b: State, customer: Str, name: Str) {
+  require look_alike(a, b, customer)
+  claim every behavior: Text {
+    is_required(a, customer, name, behavior) == is_required(b, customer, name, behavior)
+      and is_enabled(a, customer, name, behavior) == is_enabled(b, customer, name, behavior)
+      and is_held_back(a, customer, name, behavior) == is_held_back(b, customer, name, behavior)
+  }
+
+  claim every id: Text {
+    identical(active_profile(a, customer, name, id), active_profile(b, customer, name, id))
+      and is_holdout(a, customer, name, id) == is_holdout(b, customer, name, id)
+  }
+
+  prove every behavior: Text {
+    is_required(a, customer, name, behavior) == is_required(b, customer, name, behavior)
+  }
+
+  prove every id: Text {
+    identical(active_profile(a, customer, name, id), active_profile(b, customer, name, id))
+  }
+
+  prove every behavior: Text {
+    is_offered(a, customer, name, behavior) == is_offered(b, customer, name, behavior)
+  }
+
+  prove every behavior: Text {
+    is_enabled(a, customer, name, behavior) == is_enabled(b, customer, name, behavior)
+  }
+
+  prove every behavior: Text {
+    is_held_back(a, customer, name, behavior) == is_held_back(b, customer, name, behavior)
+  }
+}
+
+type Outcome = admitted(Text) | refused(error.Error)
+
+fn outcome_of(state: State, caller_id: Str, name: Str) -> Outcome {
+  :admitted(access.customer_for_workspace(state, caller_id, name) catch refusal {
+    return :refused(refusal)
+  })
+}
+
+// Nor do they change whether a caller may see a workspace, or the words of a refusal.
+pub fn others_change_no_refusal(a: State, b: State, caller_id: Str, name: Str) -> ProofOnly<Bool>
+    fails nothing {
+  claim result
+
+  account = a.accounts.get(caller_id) else return proof_only(true)
+  (first, second) = (outcome_of(a, caller_id, name), outcome_of(b, caller_id, name))
+  proof_only(
+    not (look_alike(a, b, account.customer) and identical(b.accounts.row(caller_id), some(account)))
+      or identical(first, second)
+  )
+}
