@@ -244,9 +244,14 @@ pub State is saved_state.Stored {
     proved require floor_holds
 
     releases_are_fixed = tx.keeps_rule(
-      "a release names the customer's administrator who made it, and is never changed",
+      "a release names the customer's administrator who made it and why, and is never changed",
       releases.all_changes(before.releases, ((customer, _, _, _, _), was, now) => {
-        was is none and administers == customer and now?.by == tx.user_id
+        release = now else return false
+        was is none
+          and administers == customer
+          and release.by == tx.user_id
+          and before.accounts.get(tx.user_id)?.name == release.by_name
+          and not release.reason.is_blank()
       }),
     )
     proved require releases_are_fixed

@@ -153,6 +153,15 @@ test "a release is by the customer's administrator, in their own name" {
   expect is_released == (caller == "ann" and named == "ann")
 }
 
+test "a release has its maker's name, and a reason" {
+  honest = released_by("ann")
+  release = each(Release { ..honest, by_name: "gus" }, Release { ..honest, reason: " " })
+  expect not is_allowed("ann", state => {
+    state.uses.remove(used)
+    state.releases.insert(("acme", "budget", sum, "q1", "2"), release)
+  })
+}
+
 test "a release is never erased" {
   expect not is_allowed("ann", state => state.releases.remove(("acme", "budget", sum, "q1", "1")))
 }
