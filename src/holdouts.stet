@@ -5,11 +5,10 @@ import server/http { Request, SignedIn }
 import server/verbs { Verbs }
 import ./access
 import ./editors { Named, count_editors, edits_with_any, name_editors }
-import ./floor { Profile, Workspace, lacking, supports_all }
+import ./floor { Profile, Workspace, supports_all }
 import ./names { Id }
 import ./paging { Listing, Paging, listing }
-import ./profiles
-import ./state { Installation, State, database }
+import ./state { State, database }
 import ./workspaces { active_profile, is_held_back, is_loaded }
 
 pub fn add_routes(edit router: http.Router<Text>) {
@@ -28,6 +27,7 @@ pub spec fn is_holdout(state: State, customer: Str, name: Str, id: Str) -> Bool 
 }
 
 spec fn is_all_held_back(behaviors: [Text], state: State, customer: Str, name: Str) -> Bool {
+  opaque
   every behavior: Text {
     behaviors.has(behavior) == is_held_back(state, customer, name, behavior)
   }
@@ -81,6 +81,7 @@ pub fn summary(
 
 // Whether an installation that asks to edit is a holdout exactly if it has one of these profiles.
 spec fn picks_holdouts(profile_ids: Set<Text>, state: State, customer: Str, name: Str) -> Bool {
+  opaque
   every id: Text {
     is_holdout(state, customer, name, id) == edits_with_any(state, customer, name, id, profile_ids)
   }
@@ -194,53 +195,40 @@ fn page_of_holdouts(state: State, customer: Str, name: Str, wanted: Paging) -> L
   proof workspaces.agrees_with_rows(loaded, state, customer, name, published)
   held_back = loaded.held_back(published)
   profile_ids = holdout_profiles(state, customer, name, loaded, held_back)
-  rows = state.installations.all_by(it => it.editing).under((customer, name))
-  prove every key: (Text, Text) {
-    if rows.plan.rows.get(key) is some(row) { identical(state.installations.row(key), some(row)) }
-  }
-
-  prove picks_holdouts(profile_ids, state, customer, name)
-    and is_all_held_back(held_back, state, customer, name)
-  page = rows.page(wanted.from, wanted.limit, ((owner, id), editor) => {
-    // The walk has no others, but a proof doesn't know which rows an index's range has.
-    if owner != customer { return none }
-    as_holdout(state, customer, name, id, editor, profile_ids, held_back)
-  })
-
-  prove every holdout in page.items {
-    any id: Text {
-      state.installations.row((customer, id)) is some(editor)
-        and identical(
-          as_holdout(state, customer, name, id, editor, profile_ids, held_back),
-          some(holdout),
-        )
-    }
-  }
-
-  listing(page)
+  page_of_editors(state, customer, name, wanted, profile_ids, held_back)
 }
 
-fn as_holdout(
+// Those who ask to edit with one of these profiles.
+fn page_of_editors(
   state: State,
   customer: Str,
   name: Str,
-  id: Str,
-  editor: Installation,
+  wanted: Paging,
   profile_ids: Set<Text>,
   held_back: [Text],
-) -> Holdout? {
-  claim if identical(state.installations.row((customer, id)), some(editor))
-      and picks_holdouts(profile_ids, state, customer, name)
-      and is_all_held_back(held_back, state, customer, name) {
-    if result is some(holdout) {
-      holdout.id == id and holdout.is_right(state, customer, name)
-    } else {
-      not is_holdout(state, customer, name, id)
-    }
+) -> Listing<Holdout> {
+  claim every holdout in result.items {
+    state.installations.row((customer, holdout.id)) is some(editor)
+      and (editor.name, editor.last_check_in) == (holdout.name, holdout.last_check_in)
+      and edits_with_any(state, customer, name, holdout.id, profile_ids)
+      and editor.profile_id is some(profile_id)
+      and state.profiles.row((customer, profile_id)) is some(profile)
+      and every behavior: Text {
+        holdout.lacks.has(behavior) == (held_back.has(behavior) and not profile.has(behavior))
+      }
   }
 
-  if editor.is_retired or editor.workspaces.get(name) != :editor { return none }
-  if not profile_ids.has(try editor.profile_id) { return none }
-  lacks = lacking(profiles.profile_of(state, customer, editor), held_back)
-  Holdout { id, name: editor.name, last_check_in: editor.last_check_in, lacks }
+  rows = state.installations.all_by(it => it.editing).under((customer, name))
+  listing(rows.page(wanted.from, wanted.limit, ((owner, id), editor) => {
+    // The walk has none of these, but a proof doesn't know which rows an index's range has.
+    if owner != customer or editor.is_retired or editor.workspaces.get(name) != :editor {
+      return none
+    }
+
+    profile_id = try editor.profile_id
+    if not profile_ids.has(profile_id) { return none }
+    profile = try state.profiles.get((customer, profile_id))
+    lacks = held_back.filter(behavior => not profile.has(behavior))
+    Holdout { id, name: editor.name, last_check_in: editor.last_check_in, lacks }
+  }))
 }
