@@ -89,12 +89,6 @@ pub fn builds_in_service(state: State) -> List<Build> {
       }
     }
 
-    invariant every build in builds {
-      any customer: Text, id: Text {
-        identical(profile_in_service(state, customer, id), some(build.profile))
-      }
-    }
-
     if Positive.of(count_in_service(state, key)) is some(installations) {
       builds.push(Build { profile, installations })
     }

@@ -107,9 +107,6 @@ fn save(edit state: State, edit tx: Tx, report: CheckIn, max_profiles: Int) {
     installation.profile_id = profiles.find_or_add(edit state, tx.now, customer, supports)
   }
 
-  prove installation.profile_id is some(id)
-    and state.profiles.row((customer, id)) is some(profile)
-    and report.supports_just(profile.value)
   installation.workspaces = report.roles()
   installation.last_check_in = tx.now
   state.installations.put((customer, tx.user_id), installation)

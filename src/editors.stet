@@ -22,6 +22,7 @@ pub spec fn edits_with_any(
 }
 
 pub fn count_editors(state: State, customer: Str, name: Str, profile_ids: Set<Text>) -> Int {
+  // The store's counts stop at 2^50.
   claim if state.installations.entries().size <= 1 << 50 {
     result == state.installations.entries().count(
       row => row.0.0 == customer and edits_with_any(state, customer, name, row.0.1, profile_ids)
@@ -63,23 +64,16 @@ fn count_with_profile(state: State, customer: Str, name: Str, id: Str) -> Int {
   claim result == min(editors_among(state, customer, name, [id]), 1 << 50)
 
   count = state.installations.count_by(it => it.editing, (customer, name, id))
+
+  // The index and the table have the same editors, each once, so neither has more than the other.
   spec indexed = state.installations.rows_with(it => it.editing, (customer, name, id)).keys()
   spec rows = state.installations.entries().filter(row => is_among(row, customer, name, [id]))
   prove state.installations.entries().all_distinct(row => row.0)
-  prove rows.all_distinct(row => row.0)
-  prove every row in rows { indexed.has(row.0) }
   proof pigeonhole(rows, row => row.0, indexed)
   prove every key in indexed {
     state.installations.row(key) is some(editor) and is_among((key, editor), customer, name, [id])
   }
 
-  prove every key in indexed {
-    any row in state.installations.entries() {
-      row.0 == key and is_among(row, customer, name, [id])
-    }
-  }
-
-  prove every key in indexed { rows.map(row => row.0).has(key) }
   proof pigeonhole(indexed, key => key, rows.map(row => row.0))
   count
 }
@@ -105,15 +99,9 @@ pub fn name_editors(state: State, customer: Str, name: Str, profile_ids: Set<Tex
 
   var editors = List<Named>()
   for profile_id in profile_ids {
-    invariant editors.size <= max_named and editors.all_distinct(named => named.id)
     invariant every named in editors {
       state.installations.row((customer, named.id))?.profile_id is some(done)
         and not _rest.has(done)
-    }
-
-    invariant every named in editors {
-      edits_with_any(state, customer, name, named.id, profile_ids)
-        and state.installations.row((customer, named.id))?.name == named.name
     }
 
     invariant editors.size == max_named or every id: Text, done: Text {

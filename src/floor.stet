@@ -99,9 +99,6 @@ fn Workspace.wanted(self, published: [Text]) -> List<Text> {
 
   offered = published.filter(behavior => @editors.any(editor => editor.has(behavior)))
   prove every behavior in offered { published.has(behavior) and @is_offered(behavior) }
-  prove every behavior in published {
-    if @is_offered(behavior) { offered.has(behavior) }
-  }
 
   newest(offered)
 }

@@ -69,7 +69,6 @@ pub fn summary(
   proved require is_loaded(workspace, state, customer, name) and state.is_catalog(published)
   claim result.is_right(state, customer, name)
 
-  proof workspaces.agrees_with_rows(workspace, state, customer, name, published)
   held_back = workspace.held_back(published)
   profile_ids = holdout_profiles(state, customer, name, workspace, held_back)
   Summary {

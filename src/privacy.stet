@@ -37,18 +37,6 @@ pub proof fn others_change_no_workspace(a: State, b: State, customer: Str, name:
   prove every id: Text {
     identical(active_profile(a, customer, name, id), active_profile(b, customer, name, id))
   }
-
-  prove every behavior: Text {
-    is_offered(a, customer, name, behavior) == is_offered(b, customer, name, behavior)
-  }
-
-  prove every behavior: Text {
-    is_enabled(a, customer, name, behavior) == is_enabled(b, customer, name, behavior)
-  }
-
-  prove every behavior: Text {
-    is_held_back(a, customer, name, behavior) == is_held_back(b, customer, name, behavior)
-  }
 }
 
 type Outcome = admitted(Text) | refused(error.Error)

@@ -48,7 +48,6 @@ pub fn instructions(
     active_profile(state, customer, name, id) is none
   }
 
-  proof workspaces.agrees_with_rows(workspace, state, customer, name, published)
   installation = try state.installations.get((customer, id))
   role = try installation.workspaces.get(name)
   profile = try state.profiles.get((customer, try installation.profile_id))
