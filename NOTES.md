@@ -5,8 +5,9 @@
 - **Does silence end "active"?** The spec gives no time limit, so it doesn't. A laptop that's offline
   may still be editing, and counts until an administrator retires or removes it.
 - **Does checking in undo retirement?** Only if the installation has been upgraded, which means that
-  it reports a behavior that it didn't have before. Otherwise a straggler that's still running would
-  undo its own retirement. An administrator can also reinstate it.
+  it reports a behavior that its last check-in didn't. Otherwise a straggler that's still running
+  would undo its own retirement. An administrator can also reinstate it. Only the last check-in is
+  kept, so dropping a behavior and reporting it again counts as an upgrade too.
 - **May a requirement be lowered at all?** "Never silently" is taken to allow it in the open: an
   administrator releases a workbook's use and gives a reason, which is kept. Without that, no old
   behavior could ever stop being needed.

@@ -69,29 +69,66 @@ The service never sees a workbook, so it relies on each installation to do these
 
 ## What's proved
 
-These hold for all data, taking the store library at its word.
+The numbers are those of the rules in NOTES.md. The proofs take the store library at its word, and
+say nothing of a request that panics or runs out of time.
 
-- A workspace's floor is exactly the published behaviors that its workbooks have on record.
-- Given a workspace and an installation, the instructions are read-only exactly if it's retired, is a
-  viewer or is below the floor, and `lacks` is exactly what it's missing from the floor. All that's
-  `writable` is supported by every active editor, and no stored active editor is overlooked.
-- The check on a new use passes only if every active editor supports it, so it locks nobody out.
-- No route ends a use without saving a release that names one of the customer's administrators, and
-  no route changes or erases a release.
-- An installation's row is changed only by itself or by its customer's administrators, and a
-  customer's uses are recorded only by its own installations.
-- Given the counts, the builds and a list of newer behaviors, one is `no_longer_needed` exactly if no
-  workbook uses it and all the builds that have it share one of those.
+**Of every change that any route saves,** including a route that's added later:
 
-Who may publish, and who may give out or revoke keys, is checked on every change.
+- A new use is of a published behavior that every active editor of the workspace supports. It's
+  recorded by one of those editors, in its own name (1). No change to the uses locks an active
+  editor out (4).
+- No use ends without a release that has the id and name of the customer's administrator who made
+  it, and a reason. No release is changed or erased, and nothing is unpublished (2).
+- An installation's row is changed only by itself or by its customer's administrators. A customer's
+  builds are never edited, and only it adds or removes them. No account moves to another customer
+  (7).
+
+**Of the functions that today's routes call,** for any stored rows:
+
+- A workspace's floor is exactly the published behaviors that its workbooks have on record (2).
+- A check-in that's accepted is saved as it was sent, and ends retirement exactly if it reports a
+  behavior that the last one didn't.
+- Its answer covers just the workspaces that the installation has joined. In each, it's read-only
+  exactly if it isn't an active editor, and `lacks` is exactly what it's missing from the floor (3).
+  An active editor's `writable` is exactly the published behaviors that all active editors support,
+  and anyone else's is empty (1).
+- A list of uses passes its check exactly if it comes from an active editor and all of it is
+  enabled. Each is then recorded, and no other use is. A quota may still refuse the whole change.
+- What's held back is exactly each function's newest published behavior that some active editors
+  have, unless they all do. A holdout is an active editor who lacks one of those. A summary counts
+  exactly the holdouts, and names them all, or ten different ones. Each row in the list of holdouts
+  is one, with exactly what it lacks (5).
+- A row of the team's report says `no_longer_needed` exactly if no customer's workbook uses the
+  behavior, and there's one published correction that every unretired installation with it also
+  has. Its `successor` is then such a correction. It says `current` exactly if no correction is
+  published (6).
+- Each row in a list of installations, uses, releases or holdouts is one of the customer's own.
+  Other customers' rows make no difference to what a workspace requires, enables or holds back, to
+  who its holdouts are, or to whether and in what words a caller is refused a look at it (7).
+
+## What's checked on every change
+
+These aren't proved, but the store refuses a change that breaks one:
+
+- Only the formula team publishes, and gives out or revokes administrators' keys. Only a customer's
+  administrators do so for its installations.
+- A build is kept while an installation has it.
 
 ## What's only tested
 
-- That the routes pass those functions the right values and send their answers, that a check-in is
-  saved as it was sent, and that nothing is refused or held back without cause.
-- Which behaviors are held back, who is named for it, how retirement ends, and gathering the counts
-  and newer behaviors for the team. These and the above are compared with a plain model.
-- That no customer can read another's data.
+- That a key signs in the right caller, and that the routes pass those functions the right values
+  and send their answers.
+- That a list's pages leave nobody out, and the order of everything.
+- An answer's `reason`, a refused use's body, and the team's `workbooks`, `waiting` and other
+  `successor`s.
+- That retiring, reinstating, removing and releasing do what was asked. src/model.tests compares
+  these and the answers with a plain model of two customers, through late publishing and crashes.
+- That nothing else gives away another customer's data, such as an id, a cursor, a quota or a
+  write's refusal. src/access.tests compares every byte that a customer is sent, with and without
+  another's action. Nothing checks how long a reply takes, or what the shared disk and memory show
+  when they fill.
+- The quotas, at small sizes by src/quotas.tests and at their real ones by slow/limits.sh, and that
+  a refused check-in saves nothing.
 - That an acknowledged use survives crashes and disk faults, and a race with an older editor.
 - Speed, by test/sizes.py and slow/limits.sh. On four cores, a check-in with 2,000 behaviors and 100
   workspaces took about 8 s when each workspace had 498 different builds among its editors.
