@@ -71,3 +71,34 @@ test "checking in ends retirement only after an upgrade" {
     expect words_at(upgraded, "workspaces.budget.writable") == "LET@1 SUM@1"
   })
 }
+
+test "a straggler doesn't end its own retirement by going back and forth, or by a rollback" {
+  with_server(() => {
+    _ = publish("LET@1 ROUND@1 ROUND@2 SUM@1")
+    ann = administrator("acme")
+    (modern, dated) = (enrolled(ann, "modern"), enrolled(ann, "dated"))
+    _ = modern.check_in("LET@1 ROUND@2 SUM@1", edits: "budget")
+    _ = dated.check_in("ROUND@2 SUM@1", edits: "budget")
+    _ = ann.post("{dated.path()}/retire", "")
+
+    _ = dated.check_in(each("SUM@1", "ROUND@1 SUM@1"), edits: "budget")
+    expect ann.post("{dated.path()}/retire", "").status() == 200  // Repeating it changes nothing.
+    _ = dated.check_in("ROUND@2 SUM@1", edits: "budget")
+    expect modern.use("budget", "q1", "LET@1").status() == 204
+
+    expect dated.check_in("ROUND@1 SUM@1", edits: "budget").text_at("workspaces.budget.reason")
+      == "retired"
+  })
+}
+
+test "an installation that's retired before its first check-in stays retired through it" {
+  with_server(() => {
+    _ = publish("LET@1 SUM@1")
+    ann = administrator("acme")
+    spare = enrolled(ann, "spare")
+    _ = ann.post("{spare.path()}/retire", "")
+    expect spare.check_in("SUM@1", edits: "budget").json_at("workspaces.budget.read_only") == "true"
+    expect spare.check_in("LET@1", edits: "budget").json_at("workspaces.budget.read_only")
+      == "false"
+  })
+}
