@@ -40,6 +40,9 @@ data Model {
   published: List<Feature> = [],
   reports: [Report; 4] = [silent; 4],
   retired: [Bool; 4] = [false; 4],
+
+  // Each one's last check-in while it was in service, or its first if it never has been.
+  served_with: [Report?; 4] = [none; 4],
   used: List<(Place, Book, Feature)> = [],
 }
 
@@ -52,6 +55,12 @@ fn Feature.corrects(self, other: Feature) -> Bool {
 
 fn Model.has(self, who: Who, feature: Feature) -> Bool { @reports[Int(who)].supports[Int(feature)] }
 fn Model.seat(self, who: Who, place: Place) -> Seat { @reports[Int(who)].seats[Int(place)] }
+
+fn Model.is_upgrade(self, who: Who, supports: [Feature]) -> Bool {
+  before = @served_with[Int(who)] else return false
+  had = Feature.all.filter(feature => before.supports[Int(feature)])
+  supports.any(feature => not had.any(known => known == feature or known.corrects(feature)))
+}
 
 fn Model.required(self, place: Place) -> List<Feature> {
   Feature.all.filter(feature => @used.any(use => use.0 == place and use.2 == feature))
@@ -162,7 +171,11 @@ fn Pair.new(customer: Customer) -> Pair {
 
 fn Pair.check_in(edit self, who: Who, report: Report) {
   supports = Feature.all.filter(feature => report.supports[Int(feature)])
-  if not @model.lacking(who, supports).is_empty() { @model.retired[Int(who)] = false }
+  if @model.is_upgrade(who, supports) { @model.retired[Int(who)] = false }
+  if not @model.retired[Int(who)] or @model.served_with[Int(who)] is none {
+    @model.served_with[Int(who)] = report
+  }
+
   @model.reports[Int(who)] = report
 
   reply = @machines[Int(who)].check_in(
@@ -197,6 +210,10 @@ fn Pair.use(edit self, who: Who, place: Place, book: Book, features: [Feature]) 
 
 fn Pair.set_retired(edit self, who: Who, is_retired: Bool) {
   @model.retired[Int(who)] = is_retired
+  if not is_retired and @model.served_with[Int(who)] is not none {
+    @model.served_with[Int(who)] = @model.reports[Int(who)]
+  }
+
   verb = if is_retired { "retire" } else { "reinstate" }
   expect @admin.post("{@machines[Int(who)].path()}/{verb}", "").status() == 200
 }
@@ -207,6 +224,7 @@ fn Pair.replace(edit self, who: Who) {
   expect removed.check_in("", edits: "budget").status() == 401
   @model.reports[Int(who)] = silent
   @model.retired[Int(who)] = false
+  @model.served_with[Int(who)] = none
 }
 
 fn Pair.act(edit self, action: Action) {
@@ -337,5 +355,21 @@ test "the server agrees with the model through a long history" {
     var world = World()
     world.publish([:round_1])
     for _ in 0..150 { world.take_step(likely_step(edit rng)) }
+  })
+}
+
+test "whatever a retired installation reports, only an upgrade brings it back" (
+  first: Report?,
+  later: [Report; 5],
+) {
+  set_time_limit(120s)
+  with_server(() => {
+    var world = World()
+    world.publish(Feature.all)
+    if first is some(report) { world.take_step(:act(:acme, :check_in(:a, report))) }
+    for report in later {
+      world.take_step(:act(:acme, :retire(:a)))
+      world.take_step(:act(:acme, :check_in(:a, report)))
+    }
   })
 }
