@@ -5,9 +5,10 @@
 - **Does silence end "active"?** The spec gives no time limit, so it doesn't. A laptop that's offline
   may still be editing, and counts until an administrator retires or removes it.
 - **Does checking in undo retirement?** Only if the installation has been upgraded, which means that
-  it reports a behavior that its last check-in didn't. Otherwise a straggler that's still running
-  would undo its own retirement. An administrator can also reinstate it. Only the last check-in is
-  kept, so dropping a behavior and reporting it again counts as an upgrade too.
+  it reports a function that it didn't have when it was retired, or a later revision than it had
+  then, published or not. Otherwise a straggler that's still running would undo its own retirement.
+  One that had never checked in is compared with its first check-in. An upgraded one may still hold
+  something back. An administrator can also reinstate it.
 - **May a requirement be lowered at all?** "Never silently" is taken to allow it in the open: an
   administrator releases a workbook's use and gives a reason, which is kept. Without that, no old
   behavior could ever stop being needed.
@@ -54,4 +55,4 @@
 - A request has at most 2,000 behaviors, and a check-in 100 workspaces, or it gets 400.
 - The catalog holds 2,000 behaviors. A customer has up to 100,000 installations, 500 different sets
   of supported behaviors among them, and 1,000,000 uses, counting released ones. Past those, a write
-  gets 409 `quota`.
+  gets 409 `quota`. The set that a retired installation had when it was retired counts too.

@@ -86,8 +86,8 @@ say nothing of a request that panics or runs out of time.
 **Of the functions that today's routes call,** for any stored rows:
 
 - A workspace's floor is exactly the published behaviors that its workbooks have on record (2).
-- A check-in that's accepted is saved as it was sent, and ends retirement exactly if it reports a
-  behavior that the last one didn't.
+- A check-in that's accepted is saved as it was sent, and ends retirement exactly if it has a
+  function or a revision that's newer than any that the installation was retired with.
 - Its answer covers just the workspaces that the installation has joined. In each, it's read-only
   exactly if it isn't an active editor, and `lacks` is exactly what it's missing from the floor (3).
   An active editor's `writable` is exactly the published behaviors that all active editors support,

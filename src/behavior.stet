@@ -36,6 +36,37 @@ pub fn newest(behaviors: [Text]) -> List<Text> {
     result.has(behavior) == not any other in behaviors { corrects(other, behavior) }
   }
 
+  revisions = highest_revisions(behaviors)
+  behaviors.filter(behavior => revisions.get(function_of(behavior)) == revision_of(behavior))
+}
+
+// Whether `known` is the same function, and at least as new.
+pub spec fn is_as_new(known: Str, behavior: Str) -> Bool {
+  known.cut('@').0 == behavior.cut('@').0 and revision_in(known) >= revision_in(behavior)
+}
+
+// Whether these have a function that `had` doesn't, or a later revision than any of its.
+pub fn is_upgrade(behaviors: [Text], had: [Text]) -> Bool {
+  claim result == any behavior in behaviors {
+    not any known in had { is_as_new(known, behavior) }
+  }
+
+  revisions = highest_revisions(had)
+  not behaviors.all(behavior => {
+    revisions.get(function_of(behavior)) is some(top) and revision_of(behavior) <= top
+  })
+}
+
+// By function.
+fn highest_revisions(behaviors: [Text]) -> Map<Text, Int> {
+  claim every seen in behaviors {
+    result.get(function_of(seen)) is some(top) and revision_in(seen) <= top
+  }
+
+  claim every function, top in result {
+    any seen in behaviors { function_of(seen) == function and revision_in(seen) == top }
+  }
+
   var revisions = Map<Text, Int>()
   for at, behavior in behaviors {
     invariant every seen in behaviors[..at] {
@@ -51,7 +82,7 @@ pub fn newest(behaviors: [Text]) -> List<Text> {
     highest = max(highest, revision)
   }
 
-  behaviors.filter(behavior => revisions.get(function_of(behavior)) == revision_of(behavior))
+  revisions
 }
 
 fn is_behavior(text: Str) -> Bool {

@@ -6,6 +6,7 @@ import server/http { Request, SignedIn }
 import server/saved_state { Tx }
 import server/verbs { Verbs }
 import ./access
+import ./behavior { is_as_new, is_upgrade }
 import ./catalog { Behaviors }
 import ./floor { Instructions, Role }
 import ./holdouts
@@ -13,7 +14,7 @@ import ./names { Id }
 import ./profiles
 import ./quotas
 import ./standing
-import ./state { State, database }
+import ./state { Installation, State, database }
 import ./workspaces
 
 pub fn add_routes(edit router: http.Router<Text>) { router.write("POST /check-in", check_in) }
@@ -51,15 +52,28 @@ fn CheckIn.roles(self) -> Map<Text, Role> {
   roles
 }
 
-// Whether it's retired, and reports nothing that it didn't have at its last check-in.
+// Whether it's retired, and reports nothing newer than it had then. One that had never checked in
+// has nothing to compare with.
 spec fn stays_retired(state: State, customer: Str, id: Str, report: CheckIn) -> Bool {
-  state.installations.row((customer, id)) is some(installation)
-    and installation.is_retired
+  installation = state.installations.row((customer, id)) else return false
+  profile_id = installation.baseline() else return installation.is_retired
+  installation.is_retired
+    and state.profiles.row((customer, profile_id)) is some(profile)
     and every behavior in report.supports {
-      installation.profile_id is some(profile_id)
-        and state.profiles.row((customer, profile_id)) is some(profile)
-        and profile.has(behavior)
+      any known: Text { profile.has(known) and is_as_new(known, behavior) }
     }
+}
+
+// Only an upgrade ends retirement, or a straggler would undo it just by running.
+fn retirement_holds(state: State, customer: Str, id: Str, report: CheckIn) -> Bool {
+  claim if succeeds { result == stays_retired(state, customer, id, report) }
+
+  installation = state.installation(customer, id)
+  if not installation.is_retired { return false }
+  profile_id = installation.baseline() else return true
+  had = profiles.get(state, customer, profile_id)
+  prove every known: Text { had.keys().has(known) == had.has(known) }
+  not is_upgrade(report.supports.map(it => "{it}"), had.keys())
 }
 
 data Standing is Json {
@@ -91,27 +105,31 @@ fn save(edit state: State, edit tx: Tx, report: CheckIn, max_profiles: Int) {
       and report.supports_just(profile.value)
       and report.joins_just(saved.workspaces)
       and saved.is_retired == stays_retired(old state, customer, tx.user_id, report)
+      and (old state).installations.row((customer, tx.user_id)) is some(was)
+      and (not saved.is_retired or saved.retired_with == was.baseline())
   }
 
   customer = access.customer_of(state, tx.user_id, :installation)
-  var installation = state.installation(customer, tx.user_id)
-  previous_profile_id = copy installation.profile_id
+  previous = state.installation(customer, tx.user_id)
+  is_retired = retirement_holds(state, customer, tx.user_id, report)
   supports = report.behaviors()
-  supported = profiles.profile_of(state, customer, installation)
-
-  // Only an upgrade ends retirement, or a straggler would undo it just by running.
-  if not supported.has_all(supports) { installation.is_retired = false }
-  prove installation.is_retired == stays_retired(state, customer, tx.user_id, report)
-
-  if installation.profile_id is none or supported.value != supports {
-    installation.profile_id = profiles.find_or_add(edit state, tx.now, customer, supports)
+  profile_id = if previous.profile_id is some(id)
+      and profiles.get(state, customer, id).value == supports {
+    copy id
+  } else {
+    profiles.find_or_add(edit state, tx.now, customer, supports)
   }
 
-  installation.workspaces = report.roles()
-  installation.last_check_in = tx.now
-  state.installations.put((customer, tx.user_id), installation)
+  state.installations.put((customer, tx.user_id), Installation {
+    ..previous,
+    profile_id,
+    workspaces: report.roles(),
+    last_check_in: tx.now,
+    is_retired,
+    retired_with: if is_retired { previous.baseline() } else { none },
+  })
 
-  profiles.remove_if_unused(edit state, customer, previous_profile_id)
+  profiles.remove_unused(edit state, customer, previous)
   if state.profiles.count_under(customer) > max_profiles {
     fail error.conflict("a customer has at most {max_profiles} different builds", code: "quota")
   }

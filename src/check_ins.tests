@@ -51,6 +51,25 @@ test "a profile is shared, and is kept only while an installation has it" {
   })
 }
 
+test "the profile that an installation was retired with is kept just until it's back or gone" {
+  with_server(() => {
+    ann = administrator("acme")
+    laptop = enrolled(ann, "laptop")
+    _ = laptop.check_in("LET@1 SUM@1")
+    _ = ann.post("{laptop.path()}/retire", "")
+    for supports in ["LET@1 SUM@1", "SUM@1", "LET@1"] { _ = laptop.check_in(supports) }
+    expect stored_rows("profiles").size == 2
+
+    (reply, left) = match each(0..3) {
+      0 => (laptop.check_in("SUM@2"), 1)
+      1 => (ann.post("{laptop.path()}/reinstate", ""), 1)
+      else => (ann.delete(laptop.path()), 0)
+    }
+
+    expect reply.status() < 300 and stored_rows("profiles").size == left
+  })
+}
+
 test "each workspace enables what all of its own editors support" {
   with_server(() => {
     _ = publish("LET@1 SUM@1")

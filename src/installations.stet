@@ -105,8 +105,15 @@ fn reinstate(caller: SignedIn<Text>, request: Request, id: Str) -> Response {
 fn set_retired(caller: SignedIn<Text>, request: Request, id: Str, is_retired: Bool) -> Response {
   database.write(request, caller, (state, tx) => {
     customer = access.customer_of(state, tx.user_id, :administrator)
-    installation = Installation { ..state.installation(customer, id), is_retired }
+    previous = state.installation(customer, id)
+    installation = if is_retired {
+      Installation { ..previous, is_retired }
+    } else {
+      previous.reinstated()
+    }
+
     state.installations.put((customer, id), installation)
+    profiles.remove_unused(edit state, customer, previous)
     http.json_of(200, view(id, installation))
   })
 }
@@ -118,7 +125,7 @@ fn remove(caller: SignedIn<Text>, request: Request, id: Str) -> Response {
     installation = state.installation(customer, id)
     state.accounts.remove(id)
     state.installations.remove((customer, id))
-    profiles.remove_if_unused(edit state, customer, installation.profile_id)
+    profiles.remove_unused(edit state, customer, installation)
     http.empty(204)
   })
 }

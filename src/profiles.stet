@@ -4,9 +4,8 @@ import ./floor { Profile }
 import ./ids
 import ./state { Installation, State }
 
-// An installation that has never checked in supports nothing.
-pub fn profile_of(state: State, customer: Str, installation: Installation) -> Profile {
-  id = installation.profile_id else return Frozen.of(Set<Text>())
+// `id` comes from one of the customer's installations.
+pub fn get(state: State, customer: Str, id: Str) -> Profile {
   state.profiles.get((customer, id)) else panic("a profile is kept while an installation has it")
 }
 
@@ -25,7 +24,13 @@ pub fn find_or_add(edit state: State, now: Moment, customer: Str, behaviors: Set
   id
 }
 
-pub fn remove_if_unused(edit state: State, customer: Str, profile_id: Text?) {
+// Call it with an installation's old row, once that has been replaced or removed.
+pub fn remove_unused(edit state: State, customer: Str, previous: Installation) {
+  remove_if_unused(edit state, customer, previous.profile_id)
+  remove_if_unused(edit state, customer, previous.retired_with)
+}
+
+fn remove_if_unused(edit state: State, customer: Str, profile_id: Text?) {
   id = profile_id else return
   if state.installations.count_by(it => it.profile, (customer, id)) == 0 {
     state.profiles.remove((customer, id))

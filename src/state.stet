@@ -29,11 +29,26 @@ pub data Installation {
   workspaces: Map<Text, Role> = Map(),
   last_check_in: Moment? = none,
   is_retired: Bool = false,
+
+  // The profile that it was retired with, which its next check-in copies here from `profile_id`.
+  retired_with: Text? = none,
+} where is_retired or retired_with is none
+
+// The profile that a retired installation has to improve on, or none if it has never checked in.
+pub fn Installation.baseline(self) -> Text? {
+  // Other claims call this, so only this one would notice a mistake in it.
+  claim result == if @retired_with is none { @profile_id } else { @retired_with }
+
+  @retired_with else @profile_id
+}
+
+pub fn Installation.reinstated(self) -> Installation {
+  Installation { ..self, is_retired: false, retired_with: none }
 }
 
 pub data InstallationIndexes {
-  profile: store.Index<(Text, Text)>,    // by customer and profile
-  unretired: store.Index<(Text, Text)>,  // the same, without the retired
+  profile: store.Index<(Text, Text)>,    // by customer, and each profile that it refers to
+  unretired: store.Index<(Text, Text)>,  // by customer and profile, without the retired
 
   // Those who ask to edit and aren't retired, by customer, workspace and profile.
   editing: store.Index<(Text, Text, Text)>,
@@ -57,6 +72,7 @@ pub InstallationIndexes is store.Indexes<(Text, Text), Installation> {
             and installation.workspaces.get(workspace) == :editor))
     }
 
+    if installation.retired_with is some(id) { @profile.add((key.0, id)) }
     profile_id = installation.profile_id else return
     @profile.add((key.0, profile_id))
     if installation.is_retired { return }
@@ -206,8 +222,8 @@ pub State is saved_state.Stored {
         now is not none or installations.count_by(it => it.profile, key) == 0
       })
         and installations.all_changes(before.installations, ((customer, _), _, now) => {
-          id = now?.profile_id else return true
-          profiles.has((customer, id))
+          (now?.profile_id is not some(id) or profiles.has((customer, id)))
+            and (now?.retired_with is not some(kept) or profiles.has((customer, kept)))
         }),
     )
 

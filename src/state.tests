@@ -85,6 +85,9 @@ test "a profile stays as it is while an installation has it" {
 
   dangling = Installation { name: "laptop", profile_id: "q" }
   expect not is_allowed("laptop", state => state.installations.put(("acme", "laptop"), dangling))
+
+  retired = Installation { name: "laptop", profile_id: "p", is_retired: true, retired_with: "q" }
+  expect not is_allowed("laptop", state => state.installations.put(("acme", "laptop"), retired))
 }
 
 test "a use is of a published behavior, by the customer's own installation" {
