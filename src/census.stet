@@ -62,6 +62,13 @@ pub fn demand_for(state: State, behavior: Str, published: [Text], builds: [Build
   demand.assess(behavior, newer, workbooks, builds)
 }
 
+// Whether they have the same published behaviors.
+spec fn are_alike(state: State, a: Profile, b: Profile) -> Bool {
+  every behavior: Text {
+    if state.catalog.row(behavior) is not none { a.has(behavior) == b.has(behavior) }
+  }
+}
+
 // Whether they have the profile of each installation that isn't retired, and no other.
 pub spec fn are_in_service(builds: [Build], state: State) -> Bool {
   overlooks_nobody = every customer: Text, id: Text {
@@ -79,6 +86,11 @@ pub spec fn are_in_service(builds: [Build], state: State) -> Bool {
 
 pub fn builds_in_service(state: State) -> List<Build> {
   claim are_in_service(result, state)
+
+  // Each row of a report goes through them all, so more customers on a build mustn't add to them.
+  claim every i in 0..result.size {
+    every j in 0..i { not are_alike(state, result[i].profile, result[j].profile) }
+  }
 
   rows = state.profiles.all().to_list()
   var builds = List<Build>()
