@@ -53,7 +53,8 @@ fn list_behaviors(
 fn report(state: State, status: demand.Status?, wanted: Paging) -> Listing<BehaviorView> {
   claim every item in result.items { is_right(item.demand.value, state, item.behavior) }
 
-  (published, builds) = (state.published(), builds_in_service(state))
+  published = state.published()
+  builds = builds_in_service(state, published)
   listing(state.catalog.all().page(wanted.from, wanted.limit, (behavior, published_at) => {
     view(state, behavior, published_at, published, builds, status)
   }))

@@ -41,7 +41,9 @@ pub spec fn is_right(found: Demand, state: State, behavior: Str) -> Bool {
 }
 
 pub fn demand_for(state: State, behavior: Str, published: [Text], builds: [Build]) -> Demand {
-  claim if state.is_catalog(published) and are_in_service(builds, state) {
+  claim if state.is_catalog(published)
+      and published.has(behavior)
+      and are_in_service(builds, state) {
     is_right(result, state, behavior)
   }
 
@@ -52,7 +54,9 @@ pub fn demand_for(state: State, behavior: Str, published: [Text], builds: [Build
 
   workbooks = state.uses.count_by(it => it.behavior, behavior)
   prove (workbooks == 0) == not is_used(state, behavior)
-  prove if state.is_catalog(published) and are_in_service(builds, state) {
+  prove if state.is_catalog(published)
+      and published.has(behavior)
+      and are_in_service(builds, state) {
     every next: Text {
       is_agreed_on(state, next, behavior)
         == (newer.has(next) and demand.can_replace(next, behavior, builds))
@@ -69,11 +73,11 @@ spec fn are_alike(state: State, a: Profile, b: Profile) -> Bool {
   }
 }
 
-// Whether they have the profile of each installation that isn't retired, and no other.
+// Whether there's one like each installation that isn't retired, and no other.
 pub spec fn are_in_service(builds: [Build], state: State) -> Bool {
   overlooks_nobody = every customer: Text, id: Text {
     if profile_in_service(state, customer, id) is some(profile) {
-      any build in builds { identical(build.profile, profile) }
+      any build in builds { are_alike(state, build.profile, profile) }
     }
   }
 
@@ -84,13 +88,20 @@ pub spec fn are_in_service(builds: [Build], state: State) -> Bool {
   }
 }
 
-pub fn builds_in_service(state: State) -> List<Build> {
+pub fn builds_in_service(state: State, published: [Text]) -> List<Build> {
+  proved require state.is_catalog(published)
   claim are_in_service(result, state)
 
   // Each row of a report goes through them all, so more customers on a build mustn't add to them.
   claim every i in 0..result.size {
     every j in 0..i { not are_alike(state, result[i].profile, result[j].profile) }
   }
+
+  demand.merge_alike(customers_builds(state), published)
+}
+
+fn customers_builds(state: State) -> List<Build> {
+  claim are_in_service(result, state)
 
   rows = state.profiles.all().to_list()
   var builds = List<Build>()

@@ -7,6 +7,62 @@ pub type Positive = Int where it >= 1
 // A profile, and how many installations that aren't retired have it.
 pub data Build { profile: Profile, installations: Positive }
 
+pub spec fn agree_on(a: Profile, b: Profile, behaviors: [Text]) -> Bool {
+  every behavior in behaviors { a.has(behavior) == b.has(behavior) }
+}
+
+// Makes one build of those that have the same published behaviors, with all their installations.
+pub fn merge_alike(builds: [Build], published: [Text]) -> List<Build> {
+  claim every build in builds {
+    any merged in result { agree_on(merged.profile, build.profile, published) }
+  }
+
+  claim every merged in result {
+    any build in builds { identical(build.profile, merged.profile) }
+  }
+
+  claim every i in 0..result.size {
+    every j in 0..i {
+      not agree_on(result[i].profile, result[j].profile, published)
+    }
+  }
+
+  var merged = Map<List<Bool>, Build>()
+  for at, build in builds {
+    invariant every key, found in merged {
+      key == checklist(found.profile, published)
+        and any seen in builds { identical(seen.profile, found.profile) }
+    }
+
+    invariant every seen in builds[..at] { merged.has(checklist(seen.profile, published)) }
+
+    key = checklist(build.profile, published)
+    if edit merged.get(key) is some(found) {
+      found.installations += build.installations
+    } else {
+      merged[key] = build
+    }
+  }
+
+  prove every i in 0..merged.size {
+    every j in 0..i {
+      not agree_on(merged.values()[i].profile, merged.values()[j].profile, published)
+    }
+  } by {
+    same_checklist(merged.values()[i].profile, merged.values()[j].profile, published)
+  }
+
+  merged.values()
+}
+
+fn checklist(profile: Profile, behaviors: [Text]) -> List<Bool> {
+  behaviors.map(behavior => profile.has(behavior))
+}
+
+proof fn same_checklist(a: Profile, b: Profile, behaviors: [Text]) {
+  claim if agree_on(a, b, behaviors) { checklist(a, behaviors) == checklist(b, behaviors) }
+}
+
 pub type Status = current | needed | no_longer_needed
 
 // `successor` is the newer behavior that the fewest are waiting for, and `waiting` is how many

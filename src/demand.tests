@@ -12,3 +12,8 @@ test "an old behavior is needed until its installations share one newer behavior
 
 expect assess("R@1", ["R@2"], 1, []).status == :needed
 expect assess("R@1", [], 0, []).status == :current
+
+test "builds are merged if they differ only in order or in what isn't published" {
+  builds = [build("R@1 R@2", 5), build("R@1", 1), build("BETA@1 R@2 R@1", 7)]
+  expect merge_alike(builds, ["R@1", "R@2"]) == [build("R@1 R@2", 12), build("R@1", 1)]
+}
