@@ -71,3 +71,19 @@ test "two customers' workspaces with the same name have nothing to do with each 
     expect gus.get("/uses?workspace=budget").int_at("items.size") == 0
   })
 }
+
+test "a holdout that's partly upgraded between two pages is still listed" {
+  with_server(() => {
+    _ = publish("LET@1 ROUND@1 SUM@1")
+    ann = administrator("acme")
+    _ = enrolled(ann, "modern").check_in("LET@1 ROUND@1 SUM@1", edits: "budget")
+    (first, second, third) = (enrolled(ann, "a"), enrolled(ann, "b"), enrolled(ann, "c"))
+    _ = third.check_in("ROUND@1 SUM@1", edits: "budget")
+    for machine in [first, second] { _ = machine.check_in("SUM@1", edits: "budget") }
+
+    page = ann.get("/workspaces/budget/holdouts?limit=2")
+    _ = second.check_in("ROUND@1 SUM@1", edits: "budget")
+    rest = ann.get("/workspaces/budget/holdouts?from={page.text_at("next")}")
+    expect [first, second, third].all(it => page.contains(it.id) != rest.contains(it.id))
+  })
+}
