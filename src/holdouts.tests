@@ -1,3 +1,4 @@
+import json { Json }
 import server/scenarios
 import ./helpers { administrator, enrolled, publish, with_server, words_at }
 
@@ -85,5 +86,42 @@ test "a holdout that's partly upgraded between two pages is still listed" {
     _ = second.check_in("ROUND@1 SUM@1", edits: "budget")
     rest = ann.get("/workspaces/budget/holdouts?from={page.text_at("next")}")
     expect [first, second, third].all(it => page.contains(it.id) != rest.contains(it.id))
+  })
+}
+
+// Each of these lacks XLOOKUP@1, so an installation is a holdout whichever it has.
+table OldBuild | supports: Str {
+  bare         | ""
+  basic        | "SUM@1"
+  better       | "LET@1 SUM@1"
+}
+
+type Five = Int where 0 <= it < 5
+data Listed is Json { id: Text }
+
+test "whatever is reported between pages, whoever stays in a list is on just one of them" (
+  first: [OldBuild; 5],
+  changes: [(Five, OldBuild); 4],
+) {
+  with_server(() => {
+    _ = publish("LET@1 SUM@1 XLOOKUP@1")
+    ann = administrator("acme")
+    machines = List.filled_by(5, i => enrolled(ann, "pc{i}"))
+    for i, machine in machines { _ = machine.check_in(first[i].supports, edits: "budget") }
+    _ = enrolled(ann, "modern").check_in("LET@1 SUM@1 XLOOKUP@1", edits: "budget")
+
+    list = each("/installations", "/workspaces/budget/holdouts")
+    var listed = List<Listed>(), page = ann.get("{list}?limit=1")
+    loop {
+      listed.append(json.decode<List<Listed>>(page.json_at("items")))
+      if page.json_at("next") == "null" { break }
+      if changes.get(listed.size - 1) is some((who, build)) {
+        _ = machines[who].check_in(build.supports, edits: "budget")
+      }
+
+      page = ann.get("{list}?limit=1&from={page.text_at("next")}")
+    }
+
+    expect machines.all(machine => listed.count(row => row.id == machine.id) == 1)
   })
 }
