@@ -217,7 +217,7 @@ fn page_of_editors(
       }
   }
 
-  rows = state.installations.all_by(it => it.editing).under((customer, name))
+  rows = state.installations.all_with_key(it => it.editor_of, (customer, name))
   listing(rows.page(wanted.from, wanted.limit, ((owner, id), editor) => {
     // The walk has none of these, but a proof doesn't know which rows an index's range has.
     if owner != customer or editor.is_retired or editor.workspaces.get(name) != :editor {

@@ -52,6 +52,9 @@ pub data InstallationIndexes {
 
   // Those who ask to edit and aren't retired, by customer, workspace and profile.
   editing: store.Index<(Text, Text, Text)>,
+
+  // The same without the profile, for a list in which a new build mustn't move a row.
+  editor_of: store.Index<(Text, Text)>,
 }
 
 pub InstallationIndexes is store.Indexes<(Text, Text), Installation> {
@@ -87,7 +90,10 @@ pub InstallationIndexes is store.Indexes<(Text, Text), Installation> {
               and installation.workspaces.get(name) == :editor))
       }
 
-      if role is :editor { @editing.add((key.0, workspace, profile_id)) }
+      if role is :editor {
+        @editing.add((key.0, workspace, profile_id))
+        @editor_of.add((key.0, workspace))
+      }
     }
   }
 }
