@@ -102,3 +102,18 @@ test "an installation that's retired before its first check-in stays retired thr
       == "false"
   })
 }
+
+test "installations that are enrolled within one millisecond are listed in that order" {
+  with_server(() => {
+    ann = administrator("acme")
+    machines = List.filled_by(20, i => {
+      began = Clock.monotonic()
+      machine = enrolled(ann, "pc{i}")
+      move_clock(began - Clock.monotonic())  // This holds the server's clock still.
+      machine
+    })
+
+    listed = ann.get("/installations")
+    for i, machine in machines { expect listed.text_at("items.{i}.id") == machine.id }
+  })
+}
