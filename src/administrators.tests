@@ -1,4 +1,4 @@
-import server/scenarios { anonymous }
+import server/scenarios { anonymous, move_clock }
 import ./helpers { administrator, team, with_server }
 
 with scenarios
@@ -18,5 +18,28 @@ test "an administrator's key works until they're dismissed, and not on the team'
     expect team().delete("/customers/globex/administrators/{id}").status() == 404
     expect team().delete("{path}/{id}").status() == 204
     expect ann.get(path).status() == 401
+  })
+}
+
+type Tick = Int where -50 <= it <= 50
+
+test "whatever the clock does, administrators and installations are listed as they were added" (
+  ticks: [Tick; 6],
+) {
+  with_server(() => {
+    ann = administrator("acme")
+    (client, path) = if each(false, true) {
+      (ann, "/installations")
+    } else {
+      (team(), "/customers/globex/administrators")
+    }
+
+    added = ticks.map(tick => {
+      move_clock(1ms * tick)
+      client.post(path, `{"name":"new"}`).text_at("id")
+    })
+
+    listed = client.get(path)
+    for i, id in added { expect listed.text_at("items.{i}.id") == id }
   })
 }
