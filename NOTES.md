@@ -47,8 +47,8 @@
 - Ids of customers, workspaces and workbooks have 1 to 100 letters, digits, dashes, dots and
   underscores, don't begin with a dot, and are compared exactly. A name has up to 200 bytes, and a
   release's reason up to 500.
-- Installations and administrators are listed in the order they were added, by the server's clock.
-  So is the list of holdouts, where a change of build between two pages moves nobody.
+- Installations and administrators are listed in the order they were added. So is the list of
+  holdouts, where a change of build between two pages moves nobody.
 - A list of uses or releases is saved whole or not at all. Releasing what isn't in use gets 409.
 - The team's report counts viewers, and installations in no workspace, but not the retired. It's as
   of now, so a behavior can become needed again. It names no customer.

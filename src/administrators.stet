@@ -25,7 +25,8 @@ fn appoint(team: Team, request: Request, customer: Id, new: NewAdministrator) ->
   key = auth.new_token()
   database
     .write(request, team, (state, tx) => {
-      id = ids.new(tx.now)
+      others = state.accounts.all_with_key(it => it.administrator_of, customer)
+      id = ids.after(others.reversed().limit(1).keys().first(), tx.now)
       key_hash = codec.hex(key.hash)
       state.accounts.insert(id, Account {
         customer,

@@ -53,7 +53,8 @@ fn enroll(caller: SignedIn<Text>, request: Request, new: NewInstallation) -> Res
       fail error.conflict("a customer has at most {max_installations} installations", code: "quota")
     }
 
-    id = ids.new(tx.now)
+    last = state.installations.all().under(customer).reversed().limit(1).keys()
+    id = ids.after(last.first()?.1, tx.now)
     installation = Installation { name: new.name }
     state.accounts.insert(id, Account {
       customer,
