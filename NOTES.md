@@ -2,13 +2,22 @@
 
 ## Open questions about the spec
 
+- **What should a customer do once its 1,000,000 uses are spent?** Today it can do nothing. Released
+  uses count, so no workbook of its can start to use a formula again until the quota is raised in
+  the code. 50,000 workbooks with 20 functions each get there, and one installation's key can in ten
+  seconds. If a release made room, a customer could recover, but nothing would bound the releases,
+  which are kept for good in memory that all customers share.
 - **Does silence end "active"?** The spec gives no time limit, so it doesn't. A laptop that's offline
   may still be editing, and counts until an administrator retires or removes it.
 - **Does checking in undo retirement?** Only if the installation has been upgraded, which means that
   it reports a function that it didn't have when it was retired, or a later revision than it had
   then, published or not. Otherwise a straggler that's still running would undo its own retirement.
   One that had never checked in is compared with its first check-in. An upgraded one may still hold
-  something back. An administrator can also reinstate it.
+  something back, and one that lies about its build has to be removed. An administrator can also
+  reinstate it.
+- **Which of two check-ins is the later?** The one that arrives last. If an installation gives up on
+  a check-in, is rolled back and sends another, the first could still arrive and overstate what it
+  supports until its next. A sequence number in the request would settle that.
 - **May a requirement be lowered at all?** "Never silently" is taken to allow it in the open: an
   administrator releases a workbook's use and gives a reason, which is kept. Without that, no old
   behavior could ever stop being needed.

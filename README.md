@@ -7,7 +7,8 @@ A **behavior** is one revision of a function, such as `ROUND@2`. The vendor's fo
 them. Installations check in with the behaviors that they support and the workspaces that they use.
 A behavior may be written in a workspace once every **active editor** there supports it. When a
 workbook uses it, it becomes part of the workspace's **floor**, and an installation that lacks it is
-read-only there. An active editor is one that asks to edit, isn't retired, and meets the floor.
+read-only there. An active editor is one that asks to edit, isn't retired, and meets the floor. A
+**build** is the set of behaviors that an installation supports.
 
 ## Running it
 
@@ -86,8 +87,9 @@ say nothing of a request that panics or runs out of time.
 **Of the functions that today's routes call,** for any stored rows:
 
 - A workspace's floor is exactly the published behaviors that its workbooks have on record (2).
-- A check-in that's accepted is saved as it was sent, and ends retirement exactly if it has a
-  function or a revision that's newer than any that the installation was retired with.
+- A check-in that's accepted is saved as it was sent. It ends retirement exactly if it has a
+  function that the build on record from the retirement doesn't, or a later revision of one. While
+  the installation stays retired, no check-in changes that record.
 - Its answer covers just the workspaces that the installation has joined. In each, it's read-only
   exactly if it isn't an active editor, and `lacks` is exactly what it's missing from the floor (3).
   An active editor's `writable` is exactly the published behaviors that all active editors support,
@@ -118,7 +120,9 @@ These aren't proved, but the store refuses a change that breaks one:
 
 - That a key signs in the right caller, and that the routes pass those functions the right values
   and send their answers.
-- That a list's pages leave nobody out, and the order of everything.
+- That a valid check-in is accepted.
+- That a list's pages leave nobody out, even if builds change between them, that its filter is
+  followed, and the order of everything.
 - An answer's `reason`, a refused use's body, and the team's `workbooks`, `waiting` and other
   `successor`s.
 - That retiring, reinstating, removing and releasing do what was asked. src/model.tests compares
@@ -130,5 +134,7 @@ These aren't proved, but the store refuses a change that breaks one:
 - The quotas, at small sizes by src/quotas.tests and at their real ones by slow/limits.sh, and that
   a refused check-in saves nothing.
 - That an acknowledged use survives crashes and disk faults, and a race with an older editor.
-- Speed, by test/sizes.py and slow/limits.sh. On four cores, a check-in with 2,000 behaviors and 100
-  workspaces took about 8 s when each workspace had 498 different builds among its editors.
+- Speed, by the scripts in test/ and slow/. On four cores, a check-in with 2,000 behaviors and 100
+  workspaces took 8 to 13 s when each workspace had about 500 different builds among its editors.
+  With 16 of those at once, most were saved but then got 500. A page of the team's report took about
+  2 s with 10,000 customers who shared ten builds. It grows with the number of different builds.
