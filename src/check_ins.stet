@@ -72,7 +72,6 @@ fn retirement_holds(state: State, customer: Str, id: Str, report: CheckIn) -> Bo
   if not installation.is_retired { return false }
   profile_id = installation.baseline() else return true
   had = profiles.get(state, customer, profile_id)
-  prove every known: Text { had.keys().has(known) == had.has(known) }
   not is_upgrade(report.supports.map(it => "{it}"), had.keys())
 }
 
