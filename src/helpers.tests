@@ -67,3 +67,14 @@ pub fn release(admin: TestClient, workspace: Str, workbook: Str, behaviors: Str)
   body = json.object().put("behaviors", list(behaviors)).put("reason", "rewritten").finish()
   admin.post("/workspaces/{workspace}/workbooks/{workbook}/releases", body)
 }
+
+pub fn set_quota(customer: Str, uses: Int) -> Reply {
+  team().put("/customers/{customer}/quota", json.object().put("uses", uses).finish())
+}
+
+// Publishes these, and returns acme's administrator and two installations that haven't checked in.
+pub fn acme_with(behaviors: Str) -> (TestClient, Machine, Machine) {
+  _ = publish(behaviors)
+  admin = administrator("acme")
+  (admin, enrolled(admin, "Old"), enrolled(admin, "New"))
+}

@@ -1,6 +1,9 @@
 import tasks
-import server/scenarios { Reply, stored_rows, wait }
-import ./helpers { administrator, enrolled, publish, release, with_quotas, words_at }
+import server/scenarios { Reply, power_loss, start, stored_rows, wait }
+import ./helpers {
+  acme_with, administrator, enrolled, publish, release, set_quota, team, with_quotas, with_server,
+  words_at,
+}
 
 with scenarios
 
@@ -91,5 +94,46 @@ test "each customer has its own quota of uses, which stops neither a repeat nor 
 
     expect release(ann, "budget", "q1", "SUM@1").status() == 204
     expect is_over_quota(laptop.use("budget", "q1", "SUM@1"))
+  })
+}
+
+test "the team can give a customer more room for uses, or less than it has spent" {
+  with_server(() => {
+    (ann, _, modern) = acme_with("ROUND@1 ROUND@2 SUM@1 XLOOKUP@1")
+    expect ann.get("/quota").body == `{"uses":1000000,"spent":0}`
+    expect set_quota("acme", 2).status() == 200
+    _ = modern.check_in("ROUND@1 ROUND@2 SUM@1 XLOOKUP@1", edits: "budget")
+    expect modern.use("budget", "q1", "SUM@1 ROUND@1").status() == 204
+    expect is_over_quota(modern.use("budget", "q1", "XLOOKUP@1"))
+    expect release(ann, "budget", "q1", "ROUND@1").status() == 204
+    refusal = modern.use("budget", "q1", "XLOOKUP@1")
+    expect is_over_quota(refusal) and refusal.text_at("message").contains("vendor can raise")
+
+    expect set_quota("acme", 3).body == `{"uses":3,"spent":2}`
+    power_loss()
+    start([])
+    expect modern.use("budget", "q1", "XLOOKUP@1").status() == 204
+    expect administrator("globex").get("/quota").body == `{"uses":1000000,"spent":0}`
+
+    expect set_quota("acme", 1).body == `{"uses":1,"spent":3}`
+    expect modern.use("budget", "q1", "SUM@1").status() == 204
+    expect is_over_quota(modern.use("budget", "q2", "SUM@1"))
+    expect release(ann, "budget", "q1", "XLOOKUP@1").status() == 204
+    expect ann.get("/quota").body == `{"uses":1,"spent":3}`
+  })
+}
+
+test "only the team sets a quota, from 1 to 10,000,000, and no installation sees it" {
+  with_server(() => {
+    (ann, _, modern) = acme_with("SUM@1")
+    for uses in [0, 10_000_001] { expect set_quota("acme", uses).status() == 400 }
+    expect set_quota("acme", 10_000_000).status() == 200
+    for client in [ann, modern.client] {
+      expect client.put("/customers/acme/quota", `{"uses":5}`).status() == 403
+      expect client.get("/customers/acme/quota").status() == 403
+    }
+
+    expect modern.client.get("/quota").status() == 403
+    expect team().get("/customers/acme/quota").body == `{"uses":10000000,"spent":0}`
   })
 }
