@@ -1,8 +1,10 @@
 // Compares the server with a slow, plain model of the rules, which calls none of its code.
 import json { Json }
 import random
-import server/scenarios { TestClient, kill, start }
-import ./helpers { Machine, administrator, enrolled, publish, release, team, with_server, words_at }
+import server/scenarios { Reply, TestClient, kill, start }
+import ./helpers {
+  Machine, administrator, enrolled, publish, release, set_quota, team, with_server, words_at,
+}
 
 with scenarios
 
@@ -18,6 +20,7 @@ type Who = a | b | c | d
 type Place = budget | sales
 type Book = q1 | q2
 type Seat = editing | viewing | absent
+type Small = Int where 1 <= it <= 6
 
 data Report { supports: [Bool; 4], seats: [Seat; 2] }
 
@@ -31,6 +34,7 @@ type Action =
   | retire(Who)
   | reinstate(Who)
   | replace(Who)  // removes it, and enrolls another
+  | set_quota(Small)
 
 type Step = act(Customer, Action) | publish(Feature) | crash
 type Steps = List<Step> where it.size <= 16
@@ -44,6 +48,8 @@ data Model {
   // Each one's last check-in while it was in service, or its first if it never has been.
   served_with: [Report?; 4] = [none; 4],
   used: List<(Place, Book, Feature)> = [],
+  quota: Int = 1_000_000,
+  spent: Int = 0,  // how many uses have ever begun
 }
 
 fn texts(features: [Feature]) -> List<Text> { features.map(feature => "{feature.text}") }
@@ -111,6 +117,7 @@ data Told is Json { read_only: Bool, reason: Text?, lacks: List<Text>, writable:
 data Named is Json { id: Text, name: Text }
 data Summary is Json { held_back: List<Text>, holdout_count: Int, holdouts: List<Named> }
 data Holdout is Json { id: Text, name: Text, lacks: List<Text> }
+data Quota is Json { uses: Int, spent: Int }
 
 data Demand is Json {
   behavior: Text,
@@ -162,11 +169,16 @@ fn all_pages<T: Json + Owned>(client: TestClient, path: Str) -> List<T> {
 }
 
 // A customer's clients, and its model. Each method takes a step in both, or compares the two.
-type Pair { admin: TestClient, machines: List<Machine>, model: Model = Model {} }
+type Pair {
+  customer: Customer,
+  admin: TestClient,
+  machines: List<Machine>,
+  model: Model = Model {},
+}
 
 fn Pair.new(customer: Customer) -> Pair {
   admin = administrator(customer.name)
-  Pair { admin, machines: Who.all.map(who => enrolled(admin, who.name)) }
+  Pair { customer, admin, machines: Who.all.map(who => enrolled(admin, who.name)) }
 }
 
 fn Pair.check_in(edit self, who: Who, report: Report) {
@@ -199,8 +211,14 @@ fn Pair.use(edit self, who: Who, place: Place, book: Book, features: [Feature]) 
   if @model.seat(who, place) == :absent {
     expect reply.status() == 409 and reply.text_at("error") == "not_joined"
   } else if @model.editors(place).has(who) and refused.is_empty() {
-    expect reply.status() == 204
-    for feature in features { _ = @model.used.push_unique((place, book, feature)) }
+    added = features.filter(feature => not @model.used.has((place, book, feature)))
+    if added.is_empty() or @model.spent + added.size <= @model.quota {
+      expect reply.status() == 204
+      for feature in added { @model.used.push((place, book, feature)) }
+      @model.spent += added.size
+    } else {
+      expect reply.status() == 409 and reply.text_at("error") == "quota"
+    }
   } else {
     expect reply.status() == 409 and reply.text_at("error") == "not_writable"
     expect words_at(reply, "refused") == written(refused)
@@ -227,6 +245,12 @@ fn Pair.replace(edit self, who: Who) {
   @model.served_with[Int(who)] = none
 }
 
+fn Pair.set_quota(edit self, uses: Int) {
+  @model.quota = uses
+  @compare_quota(set_quota(@customer.name, uses))
+  @compare_quota(team().get("/customers/{@customer}/quota"))
+}
+
 fn Pair.act(edit self, action: Action) {
   match action {
     :check_in(who, report) => @check_in(who, report)
@@ -239,7 +263,12 @@ fn Pair.act(edit self, action: Action) {
     :retire(who) => @set_retired(who, true)
     :reinstate(who) => @set_retired(who, false)
     :replace(who) => @replace(who)
+    :set_quota(uses) => @set_quota(uses)
   }
+}
+
+fn Pair.compare_quota(self, reply: Reply) {
+  expect json.decode<Quota>(reply.body) == Quota { uses: @model.quota, spent: @model.spent }
 }
 
 fn Pair.compare_summary(self, place: Place, sent: Str) {
@@ -290,6 +319,7 @@ fn World.take_step(edit self, step: Step) {
 
   for pair in @pairs {
     for place in Place.all { pair.compare_workspace(place) }
+    pair.compare_quota(pair.admin.get("/quota"))
   }
 
   models = @pairs.map(pair => copy pair.model)
@@ -370,6 +400,33 @@ test "whatever a retired installation reports, only an upgrade brings it back" (
     for report in later {
       world.take_step(:act(:acme, :retire(:a)))
       world.take_step(:act(:acme, :check_in(:a, report)))
+    }
+  })
+}
+
+// Quotas are small and everything is writable, so most lists meet one.
+test "however quotas are set, just the lists that would add a use past one are refused" {
+  set_time_limit(120s)
+  var rng = random.new(each(1..=6))
+  with_server(() => {
+    var world = World()
+    world.publish(Feature.all)
+    for edit pair in world.pairs {
+      pair.check_in(:a, Report { supports: [true; 4], seats: [:editing; 2] })
+    }
+
+    for _ in 0..40 {
+      (place, book) = (pick(edit rng, Place.all), pick(edit rng, Book.all))
+      action: Action = match rng.below(8) {
+        0..=2 => :use(:a, place, book, pick(edit rng, Feature.all))
+        3 => :use_all(:a, place, book)
+        4 | 5 => :release_oldest
+        else => :set_quota(1 + rng.below(6))
+      }
+
+      world.take_step(
+        if rng.below(10) == 0 { :crash } else { :act(pick(edit rng, Customer.all), action) }
+      )
     }
   })
 }
