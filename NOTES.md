@@ -2,11 +2,6 @@
 
 ## Open questions about the spec
 
-- **What should a customer do once its 1,000,000 uses are spent?** Today it can do nothing. Released
-  uses count, so no workbook of its can start to use a formula again until the quota is raised in
-  the code. 50,000 workbooks with 20 functions each get there, and one installation's key can in ten
-  seconds. If a release made room, a customer could recover, but nothing would bound the releases,
-  which are kept for good in memory that all customers share.
 - **Does silence end "active"?** The spec gives no time limit, so it doesn't. A laptop that's offline
   may still be editing, and counts until an administrator retires or removes it.
 - **Does checking in undo retirement?** Only if the installation has been upgraded, which means that
@@ -37,6 +32,8 @@
 6. The formula team is never told that a behavior is no longer needed while a workbook uses it, or
    while installations have no newer one to agree on.
 7. No customer sees or changes another's data, and no installation speaks for another.
+8. Only the formula team changes a quota, and doing so changes no use, no release and no other
+   customer.
 
 ## Other rules
 
@@ -63,6 +60,10 @@
   of now, so a behavior can become needed again. It names no customer.
 - A check-in and a use ignore `idempotency-key`, and are judged afresh each time.
 - A request has at most 2,000 behaviors, and a check-in 100 workspaces, or it gets 400.
-- The catalog holds 2,000 behaviors. A customer has up to 100,000 installations, 500 different sets
-  of supported behaviors among them, and 1,000,000 uses, counting released ones. Past those, a write
-  gets 409 `quota`. The set that a retired installation had when it was retired counts too.
+- The catalog holds 2,000 behaviors. A customer has up to 100,000 installations, and 500 different
+  sets of supported behaviors among them. Past those, a write gets 409 `quota`. The set that a
+  retired installation had when it was retired counts too.
+- A customer's quota of uses is 1,000,000 until the formula team sets it, which it may do before the
+  customer has an administrator. Released uses go on counting, so only the team can make room.
+- That quota may be set below what's spent. It refuses only a list that would add a use, with 409
+  `quota` and word that the vendor can raise it. Saving what's recorded, and releasing, still work.

@@ -49,6 +49,8 @@ Each but `GET /healthz` takes a bearer token. A `key` is shown only once.
 | Team | `POST /behaviors` | Publishes `{behaviors}` |
 | Team | `GET /behaviors?status=` | Lists each as `current`, `needed` or `no_longer_needed`, with how many `workbooks` use it, and how many installations are `waiting` for its `successor` |
 | Team | `POST /customers/:customer/administrators` | Takes `{name}`, and returns an `id` and a `key`. `GET` lists them, and `DELETE …/:id` dismisses one |
+| Team | `PUT /customers/:customer/quota` | Takes `{uses}`, from 1 to 10,000,000, and returns `{uses, spent}`, as `GET` does. `spent` includes released uses |
+| Administrator | `GET /quota` | Returns its own customer's `{uses, spent}` |
 | Administrator | `POST /installations` | Takes `{name}`, and returns an `id` and a `key`. `GET` lists them, and `DELETE …/:id` removes one for good |
 | Administrator | `POST /installations/:id/retire` | Makes it read-only, so that it holds nothing back. `…/reinstate` undoes that, and so does an upgrade |
 | Administrator | `POST /workspaces/:workspace/workbooks/:workbook/releases` | Takes `{behaviors, reason}` that the workbook no longer uses |

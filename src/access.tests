@@ -2,23 +2,22 @@
 // another customer is sent: rows, counts, refusals, ids and cursors.
 import server/scenarios { Reply, TestClient, hour, move_clock }
 import server/two_worlds
-import ./helpers { Machine, administrator, enrolled, publish, release, with_quotas }
+import ./helpers { Machine, administrator, enrolled, publish, release, set_quota, with_quotas }
 import ./quotas { Quotas }
 
 with scenarios
 
 // Each customer has room for just one more of everything, so a shared quota would show.
-fn with_tight_quotas(scene: fn()) {
-  with_quotas(Quotas { installations: 4, builds: 3, uses: 5 }, scene)
-}
+fn with_tight_quotas(scene: fn()) { with_quotas(Quotas { installations: 4, builds: 3 }, scene) }
 
 const lists: List<Text> = ["/installations", "/uses", "/releases", "/workspaces/budget/holdouts"]
 
-data Customer { admin: TestClient, modern: Machine, dated: Machine }
+data Customer { name: Text, admin: TestClient, modern: Machine, dated: Machine }
 
 // Customers get the same workspaces, workbooks and builds, and two pages in each list.
 fn set_up(name: Str) -> Customer {
   admin = administrator(name)
+  _ = set_quota(name, 5)
   (modern, dated) = (enrolled(admin, "{name}-modern"), enrolled(admin, "{name}-dated"))
   _ = modern.check_in("LET@1 ROUND@1 SUM@1", edits: "budget sales")
   for machine in [dated, enrolled(admin, "{name}-twin")] {
@@ -27,10 +26,18 @@ fn set_up(name: Str) -> Customer {
 
   for workbook in ["q1", "q2"] { _ = modern.use("budget", workbook, "ROUND@1 SUM@1") }
   for workbook in ["q1", "q2"] { _ = release(admin, "budget", workbook, "ROUND@1") }
-  Customer { admin, modern, dated }
+  Customer { name, admin, modern, dated }
 }
 
-type Secret = enrollment | new_build | new_workspace | use | release | retirement | removal
+type Secret =
+  | enrollment
+  | new_build
+  | new_workspace
+  | use
+  | release
+  | retirement
+  | removal
+  | new_quota
 
 fn Customer.make(self, secret: Secret) -> Reply {
   match secret {
@@ -41,6 +48,7 @@ fn Customer.make(self, secret: Secret) -> Reply {
     :release => release(@admin, "budget", "q1", "SUM@1")
     :retirement => @admin.post("{@dated.path()}/retire", "")
     :removal => @admin.delete(@dated.path())
+    :new_quota => set_quota(@name, 1)
   }
 }
 
@@ -95,6 +103,7 @@ const writes: List<Text> = [
   "POST /behaviors",
   "POST /customers/:customer/administrators",
   "DELETE /customers/:customer/administrators/:id",
+  "PUT /customers/:customer/quota",
   "POST /installations",
   "DELETE /installations/:id",
   "POST /installations/:id/retire",

@@ -27,6 +27,7 @@ fn add_routes(edit router: http.Router<Text>) {
   usage.add_routes(edit router)
   holdouts.add_routes(edit router)
   releases.add_routes(edit router)
+  quotas.add_routes(edit router)
   router.health("/healthz", () => true)
 }
 

@@ -3,7 +3,7 @@ import json
 import server/access_test { Customer }
 import server/request_search
 import server/scenarios { as_user }
-import ./helpers { administrator, enrolled, publish, release, team, with_server }
+import ./helpers { administrator, enrolled, publish, release, set_quota, team, with_server }
 
 with scenarios
 
@@ -29,6 +29,7 @@ fn set_up_customer(name: Str) -> Customer {
   _ = dated.check_in("ROUND@1 ROUND@2", edits: workspace)
   _ = modern.use(workspace, workbook, "ROUND@1 ROUND@2")
   _ = release(admin, workspace, workbook, "ROUND@1")
+  _ = set_quota(name, 1_000)
   _ = admin.get("/workspaces/{workspace}")
   _ = admin.get("/workspaces/{workspace}/holdouts")
 

@@ -8,7 +8,7 @@ import ./helpers {
 with scenarios
 
 // These are the numbers that NOTES.md promises. slow/limits.sh reaches them.
-expect Quotas {} == Quotas { installations: 100_000, builds: 500, uses: 1_000_000 }
+expect Quotas {} == Quotas { installations: 100_000, builds: 500 }
 
 fn is_over_quota(reply: Reply) -> Bool {
   reply.status() == 409 and reply.text_at("error") == "quota"
@@ -79,8 +79,9 @@ test "a refused check-in leaves the last one as it was" {
 }
 
 test "each customer has its own quota of uses, which stops neither a repeat nor a release" {
-  with_quotas(Quotas { uses: 2 }, () => {
+  with_server(() => {
     _ = publish("LET@1 SUM@1")
+    for customer in ["acme", "globex"] { _ = set_quota(customer, 2) }
     ann = administrator("acme")
     (laptop, stranger) = (enrolled(ann, "laptop"), enrolled(administrator("globex"), "stranger"))
     for machine in [laptop, stranger] { _ = machine.check_in("LET@1 SUM@1", edits: "budget sales") }
@@ -88,7 +89,7 @@ test "each customer has its own quota of uses, which stops neither a repeat nor 
     expect laptop.use("budget", "q1", "SUM@1").status() == 204
     expect is_over_quota(laptop.use("sales", "q1", "LET@1 SUM@1"))
     expect words_at(ann.get("/workspaces/sales"), "requires") == ""
-    expect laptop.use("sales", "q1", "LET@1").status() == 204
+    expect laptop.use("sales", "q1", "LET@1 LET@1").status() == 204
     expect laptop.use("sales", "q1", "LET@1").status() == 204
     expect stranger.use("budget", "q1", "LET@1 SUM@1").status() == 204
 
@@ -135,5 +136,19 @@ test "only the team sets a quota, from 1 to 10,000,000, and no installation sees
 
     expect modern.client.get("/quota").status() == 403
     expect team().get("/customers/acme/quota").body == `{"uses":10000000,"spent":0}`
+  })
+}
+
+test "of several who record a use at once, only one gets the last place" {
+  with_server(() => {
+    (ann, _, modern) = acme_with("SUM@1")
+    _ = set_quota("acme", 1)
+    _ = modern.check_in("SUM@1", edits: "budget")
+    replies = simulate(only: [], () => {
+      tasks.map([1, 2, 3], quarter => modern.use("budget", "q{quarter}", "SUM@1"))
+    })
+
+    expect replies.map(reply => reply.status()).sorted() == [204, 409, 409]
+    expect ann.get("/quota").body == `{"uses":1,"spent":1}`
   })
 }

@@ -113,6 +113,9 @@ pub UseIndexes is store.Indexes<UseKey, Use> {
 // It keeps the administrator's name, since their account may be removed.
 pub data Release { by: Text, by_name: Text, at: Moment, reason: Text }
 
+// How many uses a customer may ever record.
+pub type UseQuota = Int where 1 <= it <= 10_000_000
+
 pub type State {
   // The behaviors that the formula team has published, and when.
   pub catalog: store.Table<Text, Moment> = store.Table(),
@@ -128,6 +131,9 @@ pub type State {
 
   // By the key of the use that ended, and then its id, since the same use can begin again.
   pub releases: store.Table<(Text, Text, Text, Text, Text), Release> = store.Table(),
+
+  // By customer, for those whose quota the formula team has set.
+  pub quotas: store.Table<Text, UseQuota> = store.Table(),
 }
 
 pub State is store.Tables
@@ -164,6 +170,13 @@ pub fn State.installation(self, customer: Str, id: Str) -> Installation {
   error.found(@installations.get((customer, id)))
 }
 
+pub fn State.quota(self, customer: Str) -> Int { @quotas.get(customer) else 1_000_000 }
+
+// Released uses count too. They're kept for good, and a release is never refused for lack of room.
+pub fn State.spent(self, customer: Str) -> Int {
+  @uses.count_under(customer) + @releases.count_under(customer)
+}
+
 pub State is saved_state.Stored {
   // A key may be revoked while a request that used it is still running.
   fn check_caller(self, user: saved_state.AppUser, _now: Moment) {
@@ -174,7 +187,7 @@ pub State is saved_state.Stored {
 
   fn rules(before: State, after: State, edit tx: Tx) {
     // A new table won't compile until it's listed here, as a reminder to give it rules.
-    State { catalog, accounts, installations, profiles, uses, releases } = after
+    State { catalog, accounts, installations, profiles, uses, releases, quotas } = after
     administers = before.customer_of(tx.user_id, :administrator)
     installed_at = before.customer_of(tx.user_id, :installation)
 
@@ -277,5 +290,17 @@ pub State is saved_state.Stored {
       }),
     )
     proved require releases_are_fixed
+
+    tx.guard_rule(
+      "only the formula team changes a quota",
+      quotas.all_changes(before.quotas, (_, _, _) => tx.role == team_role),
+    )
+
+    within_quota = tx.keeps_rule(
+      "no use is added past its customer's quota",
+      uses.all_changes(before.uses, (_, _, now) => now is none)
+        or (installed_at is some(customer) and after.spent(customer) <= before.quota(customer)),
+    )
+    proved require within_quota
   }
 }

@@ -168,3 +168,19 @@ test "a release has its maker's name, and a reason" {
 test "a release is never erased" {
   expect not is_allowed("ann", state => state.releases.remove(("acme", "budget", sum, "q1", "1")))
 }
+
+test "only the team changes a quota" {
+  caller = each("team:fran", "ann", "laptop")
+  expect is_allowed(caller, state => state.quotas.put("acme", 1)) == (caller == "team:fran")
+}
+
+test "no use is added past the quota, where a released one counts" {
+  quota = each(1, 2, 3)
+  var before = sample()
+  before.quotas.put("acme", quota)
+  is_added = is_allowed_from(before, "laptop", state => {
+    state.uses.insert(("acme", "budget", sum, "q2"), first_use)
+  })
+
+  expect is_added == (quota == 3)
+}

@@ -10,7 +10,6 @@ import ./floor { Instructions }
 import ./ids
 import ./names { Id }
 import ./paging { Listing, Paging, listing }
-import ./quotas
 import ./standing
 import ./state { State, Use, UseKey, database }
 import ./workspaces
@@ -35,14 +34,10 @@ data Refusal is Json {
 // editor can join between them.
 fn add_uses(caller: SignedIn<Text>, workspace: Id, workbook: Id, new: NewUses) -> Response {
   behaviors: List<Text> = new.behaviors.map(it => "{it}")
-  max_uses = quotas.given().uses
   database.change(caller, (state, tx) => {
     customer = access.customer_of(state, tx.user_id, :installation)
     first = Use { id: ids.new(tx.now), by: tx.user_id, at: tx.now }
     record(edit state, customer, workspace, workbook, behaviors, first)
-    if state.uses.count_under(customer) + state.releases.count_under(customer) > max_uses {
-      fail error.conflict("a customer's workbooks have at most {max_uses} uses", code: "quota")
-    }
   }) catch Refusal(refusal) {
     return http.json(409, json.encode(refusal))
   }
@@ -73,12 +68,37 @@ fn record(
         and behaviors.has(key.2))
   }
 
+  // The quota refuses only a list that adds a use.
+  claim succeeds
+    == (may_write_list(old state, customer, first.by, workspace, behaviors)
+      and (state.spent(customer) <= state.quota(customer) or every behavior in behaviors {
+        (old state).uses.row((customer, workspace, behavior, workbook)) is not none
+      }))
+
   check_writable(state, customer, first.by, workspace, behaviors)
-  for behavior in behaviors {
-    if not state.uses.has((customer, workspace, behavior, workbook)) {
-      state.uses.insert((customer, workspace, behavior, workbook), first)
-    }
+  new = behaviors.filter(behavior => not state.uses.has((customer, workspace, behavior, workbook)))
+  for behavior in new {
+    state.uses.put((customer, workspace, behavior, workbook), first)
   }
+
+  quota = state.quota(customer)
+  if not new.is_empty() and state.spent(customer) > quota {
+    fail error.conflict(
+      "this would pass the customer's quota of {quota} uses, but the vendor can raise it",
+      code: "quota",
+    )
+  }
+}
+
+spec fn may_write_list(
+  state: State,
+  customer: Str,
+  id: Str,
+  workspace: Str,
+  behaviors: [Text],
+) -> Bool {
+  workspaces.active_profile(state, customer, workspace, id) is not none
+    and every behavior in behaviors { workspaces.is_enabled(state, customer, workspace, behavior) }
 }
 
 fn check_writable(state: State, customer: Str, id: Str, workspace: Str, behaviors: [Text]) {
@@ -96,11 +116,7 @@ fn check_writable(state: State, customer: Str, id: Str, workspace: Str, behavior
   }
 
   // Nothing else is refused.
-  claim succeeds
-    == (workspaces.active_profile(state, customer, workspace, id) is not none
-      and every behavior in behaviors {
-        workspaces.is_enabled(state, customer, workspace, behavior)
-      })
+  claim succeeds == may_write_list(state, customer, id, workspace, behaviors)
 
   loaded = workspaces.load(state, customer, workspace)
   if standing.may_write_all(state, customer, workspace, id, loaded, behaviors) { return }

@@ -122,6 +122,9 @@ try:
         refusal = call(modern["key"], "POST", f"{path}/workbooks/last/uses", {"behaviors": FLOOR}, 409)
         assert refusal["error"] == "quota"
         call(admin, "POST", f"{path}/workbooks/0/releases", {"behaviors": FLOOR, "reason": "gone"}, 204)
+        quota = call(TEAM, "PUT", "/customers/acme/quota", {"uses": 10_000_000}, label="quota")
+        assert quota == {"uses": 10_000_000, "spent": 1_000_000 - room % len(FLOOR)}
+        call(modern["key"], "POST", f"{path}/workbooks/last/uses", {"behaviors": FLOOR}, 204)
 
     server.terminate()
     assert server.wait(30) == 0, "the server didn't stop cleanly"
