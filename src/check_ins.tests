@@ -1,5 +1,5 @@
-import server/scenarios { stored_rows }
-import ./helpers { administrator, enrolled, publish, with_server, words_at }
+import server/scenarios { Reply, power_loss, start, stored_rows }
+import ./helpers { acme_with, administrator, enrolled, publish, with_server, words_at }
 
 with scenarios
 
@@ -98,5 +98,46 @@ test "a repeated check-in gets a fresh answer" {
     _ = publish("LET@1")
     expect words_at(laptop.check_in("LET@1", edits: "budget"), "workspaces.budget.writable")
       == "LET@1"
+  })
+}
+
+fn is_stale(reply: Reply, highest: Int) -> Bool {
+  reply.status() == 409
+    and reply.text_at("error") == "stale"
+    and reply.int_at("sequence") == highest
+}
+
+test "a late check-in doesn't hide a rollback, even after a restart" {
+  with_server(() => {
+    (_, dated, modern) = acme_with("ROUND@1 ROUND@2 SUM@1 XLOOKUP@1")
+    _ = modern.check_in("SUM@1 XLOOKUP@1", edits: "budget")
+    expect dated.check_in("SUM@1", edits: "budget", sequence: 8).status() == 200
+    expect is_stale(dated.check_in("SUM@1 XLOOKUP@1", edits: "budget", sequence: 7), 8)
+
+    power_loss()
+    start([])
+    expect is_stale(dated.check_in("SUM@1 XLOOKUP@1", edits: "budget", sequence: 8), 8)
+    refusal = modern.use("budget", "q1", "XLOOKUP@1")
+    expect refusal.status() == 409 and refusal.text_at("error") == "not_writable"
+
+    expect dated.check_in("SUM@1 XLOOKUP@1", edits: "budget", sequence: 9).status() == 200
+    expect modern.use("budget", "q1", "XLOOKUP@1").status() == 204
+  })
+}
+
+test "a check-in without a number is taken, and each installation keeps its own highest" {
+  with_server(() => {
+    (_, dated, modern) = acme_with("ROUND@1 ROUND@2 SUM@1 XLOOKUP@1")
+    expect dated.check_in("SUM@1", edits: "budget", sequence: 8).status() == 200
+    unnumbered = dated.check_in("SUM@1 ROUND@1", edits: "budget")
+    expect words_at(unnumbered, "workspaces.budget.writable") == "ROUND@1 SUM@1"
+    expect is_stale(dated.check_in("SUM@1", edits: "budget", sequence: 8), 8)
+    expect dated.check_in("SUM@1", edits: "budget", sequence: 0).status() == 400
+    expect modern.check_in("SUM@1", edits: "budget", sequence: 1).status() == 200
+
+    largest = 9_007_199_254_740_991
+    expect modern.check_in("SUM@1", sequence: largest + 1).status() == 400
+    expect modern.check_in("SUM@1", sequence: largest).status() == 200
+    expect is_stale(modern.check_in("SUM@1", sequence: largest), largest)
   })
 }

@@ -45,11 +45,12 @@ pub fn enrolled(admin: TestClient, name: Str) -> Machine {
 
 pub fn Machine.path(self) -> Text { "/installations/{@id}" }
 
-pub fn Machine.check_in(self, supports: Str, edits: Str = "", views: Str = "") -> Reply {
+pub fn Machine.check_in(self, supports: Str, edits: Str = "", views: Str = "", sequence: Int? = none) -> Reply {
   var workspaces = json.object()
   for workspace in edits.words() { workspaces = workspaces.put(workspace, "editor") }
   for workspace in views.words() { workspaces = workspaces.put(workspace, "viewer") }
-  body = json.object().put("supports", list(supports)).object("workspaces", workspaces)
+  var body = json.object().put("supports", list(supports)).object("workspaces", workspaces)
+  if sequence is some(number) { body = body.put("sequence", number) }
   @client.post("/check-in", body.finish())
 }
 
