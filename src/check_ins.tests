@@ -1,3 +1,4 @@
+import tasks
 import server/scenarios { Reply, power_loss, start, stored_rows }
 import ./helpers { acme_with, administrator, enrolled, publish, with_server, words_at }
 
@@ -139,5 +140,27 @@ test "a check-in without a number is taken, and each installation keeps its own 
     expect modern.check_in("SUM@1", sequence: largest + 1).status() == 400
     expect modern.check_in("SUM@1", sequence: largest).status() == 200
     expect is_stale(modern.check_in("SUM@1", sequence: largest), largest)
+  })
+}
+
+test "of several check-ins that race, the one with the highest number stands" {
+  with_server(() => {
+    (ann, dated, _) = acme_with("ROUND@1 ROUND@2 ROUND@3")
+    replies = simulate(only: [], () => {
+      tasks.map([3, 1, 3, 2], n => dated.check_in("ROUND@{n}", edits: "budget", sequence: n))
+    })
+
+    expect [replies[0].status(), replies[2].status()].sorted() == [200, 409]
+    expect words_at(ann.get("/workspaces/budget"), "enabled") == "ROUND@3"
+  })
+}
+
+test "whatever fails, a check-in's number is kept exactly if the check-in is" {
+  with_server(() => {
+    (ann, dated, _) = acme_with("SUM@1 XLOOKUP@1")
+    rollback = simulate(() => dated.check_in("SUM@1", edits: "budget", sequence: 8))
+    is_kept = words_at(ann.get("/workspaces/budget"), "enabled") == "SUM@1"
+    expect is_kept or rollback.end is not :status(200)
+    expect is_stale(dated.check_in("SUM@1 XLOOKUP@1", edits: "budget", sequence: 7), 8) == is_kept
   })
 }

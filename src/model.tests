@@ -28,6 +28,7 @@ const silent = Report { supports: [false; 4], seats: [:absent; 2] }
 
 type Action =
   | check_in(Who, Report)
+  | numbered_check_in(Who, Report, Small)
   | use(Who, Place, Book, Feature)
   | use_all(Who, Place, Book)  // everything that the installation may write
   | release_oldest
@@ -44,6 +45,7 @@ data Model {
   published: List<Feature> = [],
   reports: [Report; 4] = [silent; 4],
   retired: [Bool; 4] = [false; 4],
+  accepted: List<(Who, Int)> = [],  // the number of every check-in that was taken
 
   // Each one's last check-in while it was in service, or its first if it never has been.
   served_with: [Report?; 4] = [none; 4],
@@ -181,8 +183,26 @@ fn Pair.new(customer: Customer) -> Pair {
   Pair { customer, admin, machines: Who.all.map(who => enrolled(admin, who.name)) }
 }
 
-fn Pair.check_in(edit self, who: Who, report: Report) {
+fn Pair.check_in(edit self, who: Who, report: Report, sequence: Int? = none) {
   supports = Feature.all.filter(feature => report.supports[Int(feature)])
+  reply = @machines[Int(who)].check_in(
+    written(supports),
+    edits: places_with(report, :editing),
+    views: places_with(report, :viewing),
+    sequence,
+  )
+
+  if sequence is some(number) {
+    as_high = @model.accepted.filter(it => it.0 == who and it.1 >= number).map(it => it.1)
+    if as_high.max() is some(highest) {
+      expect reply.status() == 409 and reply.text_at("error") == "stale"
+      expect reply.int_at("sequence") == highest
+      return
+    }
+
+    @model.accepted.push((who, number))
+  }
+
   if @model.is_upgrade(who, supports) { @model.retired[Int(who)] = false }
   if not @model.retired[Int(who)] or @model.served_with[Int(who)] is none {
     @model.served_with[Int(who)] = report
@@ -190,11 +210,6 @@ fn Pair.check_in(edit self, who: Who, report: Report) {
 
   @model.reports[Int(who)] = report
 
-  reply = @machines[Int(who)].check_in(
-    written(supports),
-    edits: places_with(report, :editing),
-    views: places_with(report, :viewing),
-  )
   standings = json.decode<Map<Text, json.RawJson>>(reply.json_at("workspaces"))
   expect standings.size == report.seats.count(seat => seat != :absent)
   for place in Place.all {
@@ -243,6 +258,7 @@ fn Pair.replace(edit self, who: Who) {
   @model.reports[Int(who)] = silent
   @model.retired[Int(who)] = false
   @model.served_with[Int(who)] = none
+  @model.accepted.retain(it => it.0 != who)
 }
 
 fn Pair.set_quota(edit self, uses: Int) {
@@ -254,6 +270,7 @@ fn Pair.set_quota(edit self, uses: Int) {
 fn Pair.act(edit self, action: Action) {
   match action {
     :check_in(who, report) => @check_in(who, report)
+    :numbered_check_in(who, report, number) => @check_in(who, report, number)
     :use(who, place, book, feature) => @use(who, place, book, [feature])
     :use_all(who, place, book) => @use(who, place, book, @model.writable(who, place))
     :release_oldest => if not @model.used.is_empty() {
@@ -427,6 +444,28 @@ test "however quotas are set, just the lists that would add a use past one are r
       world.take_step(
         if rng.below(10) == 0 { :crash } else { :act(pick(edit rng, Customer.all), action) }
       )
+    }
+  })
+}
+
+type Interruption = nothing | unnumbered(Report) | retirement | reinstatement | crash
+
+test "in whatever order check-ins arrive, and whatever comes between, a late one changes nothing" (
+  arrivals: [(Report, Small, Interruption); 5],
+) {
+  set_time_limit(120s)
+  with_server(() => {
+    var world = World()
+    world.publish(Feature.all)
+    for (report, number, interruption) in arrivals {
+      world.take_step(:act(:acme, :numbered_check_in(:a, report, number)))
+      world.take_step(match interruption {
+        :nothing => continue
+        :unnumbered(other) => :act(:acme, :check_in(:a, other))
+        :retirement => :act(:acme, :retire(:a))
+        :reinstatement => :act(:acme, :reinstate(:a))
+        :crash => :crash
+      })
     }
   })
 }
