@@ -10,9 +10,6 @@
   One that had never checked in is compared with its first check-in. An upgraded one may still hold
   something back, and one that lies about its build has to be removed. An administrator can also
   reinstate it.
-- **Which of two check-ins is the later?** The one that arrives last. If an installation gives up on
-  a check-in, is rolled back and sends another, the first could still arrive and overstate what it
-  supports until its next. A sequence number in the request would settle that.
 - **May a requirement be lowered at all?** "Never silently" is taken to allow it in the open: an
   administrator releases a workbook's use and gives a reason, which is kept. Without that, no old
   behavior could ever stop being needed.
@@ -34,6 +31,8 @@
 7. No customer sees or changes another's data, and no installation speaks for another.
 8. Only the formula team changes a quota, and doing so changes no use, no release and no other
    customer.
+9. A numbered check-in never replaces one from the same installation with a number as high, even
+   after a restart.
 
 ## Other rules
 
@@ -48,6 +47,9 @@
   unless they all have it.
 - A check-in or a workspace's summary names at most 10 holdouts, and counts them all.
 - A check-in replaces the last one, so leaving a workspace out leaves it.
+- A check-in's `sequence` has to be higher than every one accepted from that installation, or it
+  gets 409 `stale` and changes nothing. A refused check-in doesn't use up its number. One whose
+  `sequence` is missing or null is taken whenever it arrives, and the highest stays.
 - Workspaces and workbooks need no creating, and belong to one customer. Any of its installations
   may join any workspace, since sharing is decided elsewhere.
 - Ids of customers, workspaces and workbooks have 1 to 100 letters, digits, dashes, dots and

@@ -55,7 +55,7 @@ Each but `GET /healthz` takes a bearer token. A `key` is shown only once.
 | Administrator | `POST /installations/:id/retire` | Makes it read-only, so that it holds nothing back. `…/reinstate` undoes that, and so does an upgrade |
 | Administrator | `POST /workspaces/:workspace/workbooks/:workbook/releases` | Takes `{behaviors, reason}` that the workbook no longer uses |
 | Administrator | `GET /uses?workspace=`, `GET /releases?workspace=` | Lists what workbooks use, and what has been released, by whom and why |
-| Installation | `POST /check-in` | Takes `{supports, workspaces}`, each workspace as `editor` or `viewer`, and returns instructions for each |
+| Installation | `POST /check-in` | Takes `{supports, workspaces}`, each workspace as `editor` or `viewer`, and an optional `sequence`. Returns instructions for each workspace, or 409 `stale` with the highest `sequence` so far |
 | Installation | `POST /workspaces/:workspace/workbooks/:workbook/uses` | Records `{behaviors}` and returns 204, or 409 with those `refused` and fresh instructions |
 | Administrator, or one of its installations | `GET /workspaces/:workspace` | Shows what it `requires`, what's `enabled`, and what's `held_back` |
 | The same | `GET /workspaces/:workspace/holdouts` | Lists every holdout, and what it `lacks` |
@@ -66,6 +66,10 @@ A list is `{items, next}`. Pass `next` as `?from=` for the following page, and `
 The service never sees a workbook, so it relies on each installation to do these things:
 
 - Check in before it edits, and again after its build changes. It sends one check-in at a time.
+- Give each check-in, even a retry, a higher `sequence` than the last, from 1 to
+  9,007,199,254,740,991. If it loses count, `stale` tells it where to go on from. A check-in without
+  one is always taken, since a rolled-back machine may not send any. So a late one can still replace
+  a newer one if either has no number.
 - Stay read-only where it's told to, or if that check-in fails.
 - Send a workbook's uses **before** each save, and save only after a 204. `writable` was true when
   it was sent, but an older editor may have joined since.

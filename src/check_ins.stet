@@ -2,7 +2,7 @@
 import error
 import format
 import json { Json }
-import server/http { Request, SignedIn }
+import server/http { Request, Response, SignedIn }
 import server/saved_state { Tx }
 import server/verbs { Verbs }
 import ./access
@@ -21,8 +21,17 @@ pub fn add_routes(edit router: http.Router<Text>) { router.write("POST /check-in
 
 type Workspaces = Map<Id, Role> where it.size <= 100, "must have at most 100 workspaces"
 
+// The limit is the largest whole number that every JSON reader keeps exact.
+type Sequence = Int where 1 <= it <= 9_007_199_254_740_991
+
 // It replaces the last one, so an installation leaves a workspace by leaving it out.
-data CheckIn is Json { supports: Behaviors, workspaces: Workspaces }
+data CheckIn is Json { supports: Behaviors, workspaces: Workspaces, sequence: Sequence? }
+
+data Stale is Json {
+  error: Text = "stale",
+  message: Text = "a check-in with a sequence at least as high has been accepted",
+  sequence: Int,
+}
 
 spec fn CheckIn.supports_just(self, behaviors: Set<Text>) -> Bool {
   every behavior: Text {
@@ -90,9 +99,14 @@ data Answer is Json { workspaces: Map<Text, Standing> }
 
 // The answer is worked out after the change, so that other writers don't wait for it. It's never
 // stored for a repeat, which could then be told to write something that's no longer enabled.
-fn check_in(caller: SignedIn<Text>, request: Request, report: CheckIn) -> Answer {
-  database.change(caller, (state, tx) => save(edit state, edit tx, report, quotas.given().builds))
-  database.read(request, state => answer(state, caller.id))
+fn check_in(caller: SignedIn<Text>, request: Request, report: CheckIn) -> Response {
+  database.change(caller, (state, tx) => {
+    save(edit state, edit tx, report, quotas.given().builds)
+  }) catch Stale(refusal) {
+    return http.json(409, json.encode(refusal))
+  }
+
+  http.json_of(200, database.read(request, state => answer(state, caller.id)))
 }
 
 fn save(edit state: State, edit tx: Tx, report: CheckIn, max_profiles: Int) {
@@ -106,10 +120,26 @@ fn save(edit state: State, edit tx: Tx, report: CheckIn, max_profiles: Int) {
       and saved.is_retired == stays_retired(old state, customer, tx.user_id, report)
       and (old state).installations.row((customer, tx.user_id)) is some(was)
       and (not saved.is_retired or saved.retired_with == was.baseline())
+      and saved.highest_sequence == (report.sequence else was.highest_sequence)
+  }
+
+  // A numbered check-in never replaces one with a number as high, and no other is called stale.
+  claim if (old state).customer_of(tx.user_id, :installation) is some(customer)
+      and (old state).installations.row((customer, tx.user_id)) is some(was) {
+    if report.sequence is some(number) and number <= was.highest_sequence {
+      (fails Stale { sequence, .. } and sequence == was.highest_sequence)
+        and identical(state, old state)
+    } else {
+      never fails Stale { .. }
+    }
   }
 
   customer = access.customer_of(state, tx.user_id, :installation)
   previous = state.installation(customer, tx.user_id)
+  if report.sequence is some(number) and number <= previous.highest_sequence {
+    fail Stale { sequence: previous.highest_sequence }
+  }
+
   is_retired = retirement_holds(state, customer, tx.user_id, report)
   supports = report.behaviors()
   profile_id = if previous.profile_id is some(id)
@@ -124,6 +154,7 @@ fn save(edit state: State, edit tx: Tx, report: CheckIn, max_profiles: Int) {
     profile_id,
     workspaces: report.roles(),
     last_check_in: tx.now,
+    highest_sequence: report.sequence else previous.highest_sequence,
     is_retired,
     retired_with: if is_retired { previous.baseline() } else { none },
   })

@@ -28,6 +28,8 @@ test "a malformed check-in is refused" {
       `{"supports":[],"workspaces":{"a/b":"editor"}}`,
       `{"supports":[],"workspaces":{"budget":"owner"}}`,
       `{"supports":[],"workspaces":{"budget":"editor","budget":"viewer"}}`,
+      `{"supports":[],"workspaces":{},"sequence":1.5}`,
+      `{"supports":[],"workspaces":{},"sequence":"1"}`,
     ] {
       expect laptop.client.post("/check-in", body).status() == 400
     }

@@ -45,7 +45,13 @@ pub fn enrolled(admin: TestClient, name: Str) -> Machine {
 
 pub fn Machine.path(self) -> Text { "/installations/{@id}" }
 
-pub fn Machine.check_in(self, supports: Str, edits: Str = "", views: Str = "", sequence: Int? = none) -> Reply {
+pub fn Machine.check_in(
+  self,
+  supports: Str,
+  edits: Str = "",
+  views: Str = "",
+  sequence: Int? = none,
+) -> Reply {
   var workspaces = json.object()
   for workspace in edits.words() { workspaces = workspaces.put(workspace, "editor") }
   for workspace in views.words() { workspaces = workspaces.put(workspace, "viewer") }

@@ -60,8 +60,7 @@ test "a refused check-in leaves the last one as it was" {
     ann = administrator("acme")
     (modern, dated, twin) = (enrolled(ann, "modern"), enrolled(ann, "dated"), enrolled(ann, "twin"))
     _ = modern.check_in("LET@1 SUM@1", edits: "budget")
-    _ = dated.check_in("SUM@1", edits: "budget")
-    _ = twin.check_in("SUM@1", edits: "budget")
+    for machine in [dated, twin] { _ = machine.check_in("SUM@1", edits: "budget", sequence: 8) }
     _ = ann.post("{twin.path()}/retire", "")
     before = stored_rows()
     wait(60s)
@@ -69,12 +68,15 @@ test "a refused check-in leaves the last one as it was" {
     // If one were saved, it would leave the workspace, change its build, and end any retirement.
     machine = if each(false, true) { twin } else { dated }
     expect is_over_quota(machine.check_in("LET@1 ROUND@1 SUM@1", edits: "sales"))
+    expect is_over_quota(machine.check_in("LET@1 ROUND@1 SUM@1", edits: "sales", sequence: 9))
+    expect machine.check_in("LET@1 SUM@1", edits: "sales", sequence: 8).text_at("error") == "stale"
     expect machine.check_in("LET@1 SUM@1 round@1", edits: "sales").status() == 400
     expect machine.check_in("LET@1 SUM@1", edits: "sales a/b").status() == 400
     expect stored_rows() == before
 
     shown = ann.get("/workspaces/budget")
     expect words_at(shown, "held_back") == "LET@1" and shown.int_at("holdout_count") == 1
+    expect machine.check_in("LET@1 SUM@1", edits: "sales", sequence: 9).status() == 200
   })
 }
 

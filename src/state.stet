@@ -28,6 +28,7 @@ pub data Installation {
   profile_id: Text? = none,
   workspaces: Map<Text, Role> = Map(),
   last_check_in: Moment? = none,
+  highest_sequence: Int = 0,  // of its check-ins, or 0 if none has had a number
   is_retired: Bool = false,
 
   // The profile that it was retired with, which its next check-in copies here from `profile_id`.
@@ -226,6 +227,15 @@ pub State is saved_state.Stored {
       }),
     )
     proved require own_installations
+
+    sequences_only_rise = tx.keeps_rule(
+      "an installation's highest sequence never falls",
+      installations.all_changes(before.installations, (_, was, now) => {
+        (earlier, later) = (was else return true, now else return true)
+        earlier.highest_sequence <= later.highest_sequence
+      }),
+    )
+    proved require sequences_only_rise
 
     profiles_are_fixed = tx.keeps_rule(
       "a profile is never edited, and is only added or removed by its own customer",

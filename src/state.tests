@@ -76,6 +76,17 @@ test "an installation is changed only by itself and its customer's administrator
   expect is_changed == (caller is "ann" | "laptop")
 }
 
+test "an installation's highest sequence never falls" {
+  var before = sample()
+  _ = before.installations.update(("acme", "laptop"), row => { row.highest_sequence = 8 })
+  next = each(7, 8, 9)
+  is_changed = is_allowed_from(before, each("ann", "laptop"), state => {
+    _ = state.installations.update(("acme", "laptop"), row => { row.highest_sequence = next })
+  })
+
+  expect is_changed == (next >= 8)
+}
+
 test "a profile stays as it is while an installation has it" {
   empty = Frozen.of(Set<Text>())
   expect is_allowed("phone", state => state.profiles.insert(("acme", "q"), empty))
