@@ -123,6 +123,17 @@ fn save(edit state: State, edit tx: Tx, report: CheckIn, max_profiles: Int) {
       and saved.highest_sequence == (report.sequence else was.highest_sequence)
   }
 
+  // A retired installation's check-in takes no function's newest enabled revision from anyone.
+  claim if succeeds
+      and (old state).customer_of(tx.user_id, :installation) is some(customer)
+      and (old state).installations.row((customer, tx.user_id))?.is_retired == true {
+    every name: Text, behavior: Text {
+      if workspaces.is_newest_enabled(old state, customer, name, behavior) {
+        workspaces.is_enabled(state, customer, name, behavior)
+      }
+    }
+  }
+
   // A numbered check-in never replaces one with a number as high, and no other is called stale.
   claim if (old state).customer_of(tx.user_id, :installation) is some(customer)
       and (old state).installations.row((customer, tx.user_id)) is some(was) {

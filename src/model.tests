@@ -67,7 +67,9 @@ fn Model.seat(self, who: Who, place: Place) -> Seat { @reports[Int(who)].seats[I
 fn Model.is_upgrade(self, who: Who, supports: [Feature]) -> Bool {
   before = @served_with[Int(who)] else return false
   had = Feature.all.filter(feature => before.supports[Int(feature)])
-  supports.any(feature => not had.any(known => known == feature or known.corrects(feature)))
+  supports.any(feature => {
+    @published.has(feature) and not had.any(known => known == feature or known.corrects(feature))
+  })
 }
 
 fn Model.required(self, place: Place) -> List<Feature> {
@@ -82,9 +84,19 @@ fn Model.editors(self, place: Place) -> List<Who> {
   })
 }
 
-fn Model.writable(self, who: Who, place: Place) -> List<Feature> {
+fn Model.enabled(self, place: Place) -> List<Feature> {
   editors = @editors(place)
-  @published.filter(feature => editors.has(who) and editors.all(editor => @has(editor, feature)))
+  @published.filter(feature => not editors.is_empty() and editors.all(it => @has(it, feature)))
+}
+
+fn Model.writable(self, who: Who, place: Place) -> List<Feature> {
+  if @editors(place).has(who) { @enabled(place) } else { [] }
+}
+
+fn Model.would_disable(self, who: Who, place: Place) -> List<Feature>? {
+  if not @retired[Int(who)] or @seat(who, place) != :editing { return none }
+  enabled = @enabled(place)
+  @lacking(who, enabled.filter(feature => not enabled.any(other => other.corrects(feature))))
 }
 
 fn Model.held_back(self, place: Place) -> List<Feature> {
@@ -116,6 +128,7 @@ fn Model.waiting(self, feature: Feature, next: Feature) -> Int {
 
 // What the server sends. These aren't its own types, so a field that it renamed would be noticed.
 data Told is Json { read_only: Bool, reason: Text?, lacks: List<Text>, writable: List<Text> }
+data Warning is Json { would_disable: List<Text>? }
 data Named is Json { id: Text, name: Text }
 data Summary is Json { held_back: List<Text>, holdout_count: Int, holdouts: List<Named> }
 data Holdout is Json { id: Text, name: Text, lacks: List<Text> }
@@ -203,12 +216,17 @@ fn Pair.check_in(edit self, who: Who, report: Report, sequence: Int? = none) {
     @model.accepted.push((who, number))
   }
 
-  if @model.is_upgrade(who, supports) { @model.retired[Int(who)] = false }
+  @model.reports[Int(who)] = report
+  losses = Place.all.filter_map(place => @model.would_disable(who, place))
+  if @model.is_upgrade(who, supports)
+      and not losses.is_empty()
+      and losses.all(it => it.is_empty()) {
+    @model.retired[Int(who)] = false
+  }
+
   if not @model.retired[Int(who)] or @model.served_with[Int(who)] is none {
     @model.served_with[Int(who)] = report
   }
-
-  @model.reports[Int(who)] = report
 
   standings = json.decode<Map<Text, json.RawJson>>(reply.json_at("workspaces"))
   expect standings.size == report.seats.count(seat => seat != :absent)
@@ -216,6 +234,8 @@ fn Pair.check_in(edit self, who: Who, report: Report, sequence: Int? = none) {
     if @model.seat(who, place) == :absent { continue }
     standing = reply.json_at("workspaces.{place}")
     expect json.decode<Told>(standing) == @model.told(who, place)
+    expect json.decode<Warning>(standing).would_disable
+      == @model.would_disable(who, place).map(features => texts(features))
     @compare_summary(place, standing)
   }
 }
@@ -238,6 +258,7 @@ fn Pair.use(edit self, who: Who, place: Place, book: Book, features: [Feature]) 
     expect reply.status() == 409 and reply.text_at("error") == "not_writable"
     expect words_at(reply, "refused") == written(refused)
     expect json.decode<Told>(reply.body) == @model.told(who, place)
+    expect not reply.contains("would_disable")
   }
 }
 
@@ -299,9 +320,8 @@ fn Pair.compare_summary(self, place: Place, sent: Str) {
 
 fn Pair.compare_workspace(self, place: Place) {
   shown = @admin.get("/workspaces/{place}")
-  enabled = @model.editors(place).first().map(who => @model.writable(who, place)) else []
   expect words_at(shown, "requires") == written(@model.required(place))
-  expect words_at(shown, "enabled") == written(enabled)
+  expect words_at(shown, "enabled") == written(@model.enabled(place))
   @compare_summary(place, shown.body)
 
   listed = all_pages<Holdout>(@admin, "/workspaces/{place}/holdouts?")
@@ -370,15 +390,20 @@ test "the server agrees with a plain model" (
 fn pick<T: Copy>(edit rng: random.Rng, choices: [T]) -> T { choices[rng.below(choices.size)] }
 
 // Most installations edit, and have most behaviors, so that floors get raised.
-fn likely_step(edit rng: random.Rng) -> Step {
-  (who, feature) = (pick(edit rng, Who.all), pick(edit rng, Feature.all))
-  (place, book) = (pick(edit rng, Place.all), pick(edit rng, Book.all))
+fn likely_report(edit rng: random.Rng) -> Report {
   var report = silent
   for edit supports in report.supports { supports = rng.below(4) > 0 }
   for edit seat in report.seats {
     seat = pick(edit rng, [Seat.editing, :editing, :viewing, :absent])
   }
 
+  report
+}
+
+fn likely_step(edit rng: random.Rng) -> Step {
+  (who, feature) = (pick(edit rng, Who.all), pick(edit rng, Feature.all))
+  (place, book) = (pick(edit rng, Place.all), pick(edit rng, Book.all))
+  report = likely_report(edit rng)
   action: Action = match rng.below(20) {
     0..=6 => :check_in(who, report)
     7..=9 => :use(who, place, book, feature)
@@ -417,6 +442,37 @@ test "whatever a retired installation reports, only an upgrade brings it back" (
     for report in later {
       world.take_step(:act(:acme, :retire(:a)))
       world.take_step(:act(:acme, :check_in(:a, report)))
+    }
+  })
+}
+
+// It's retired with little, so most of its check-ins are upgrades, and the others decide.
+test "among other editors, a retired installation is back just when it would disable nothing" {
+  set_time_limit(120s)
+  var rng = random.new(each(1..=6))
+  with_server(() => {
+    var world = World()
+    late = pick(edit rng, Feature.all)
+    world.publish(Feature.all.filter(feature => feature != late))
+    for _ in 0..15 {
+      (other, place) = (pick(edit rng, [Who.b, :c, :d]), pick(edit rng, Place.all))
+      var dated = silent
+      dated.supports[rng.below(4)] = true
+      actions: List<Action> = [
+        :check_in(other, likely_report(edit rng)),
+        if rng.below(2) == 0 {
+          :use(other, place, :q1, pick(edit rng, Feature.all))
+        } else {
+          :release_oldest
+        },
+        :reinstate(:a),
+        :check_in(:a, dated),
+        :retire(:a),
+        :check_in(:a, likely_report(edit rng)),
+        :check_in(:a, likely_report(edit rng)),
+      ]
+
+      for action in actions { world.pairs[0].act(action) }
     }
   })
 }

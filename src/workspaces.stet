@@ -70,6 +70,12 @@ pub spec fn is_enabled(state: State, customer: Str, workspace: Str, behavior: St
   }
 }
 
+pub spec fn is_newest_enabled(state: State, customer: Str, workspace: Str, behavior: Str) -> Bool {
+  is_enabled(state, customer, workspace, behavior) and not any other: Text {
+    is_enabled(state, customer, workspace, other) and corrects(other, behavior)
+  }
+}
+
 pub spec fn is_held_back(state: State, customer: Str, workspace: Str, behavior: Str) -> Bool {
   is_offered(state, customer, workspace, behavior)
     and not is_enabled(state, customer, workspace, behavior)
