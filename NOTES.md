@@ -4,12 +4,6 @@
 
 - **Does silence end "active"?** The spec gives no time limit, so it doesn't. A laptop that's offline
   may still be editing, and counts until an administrator retires or removes it.
-- **Does checking in undo retirement?** Only if the installation has been upgraded, which means that
-  it reports a function that it didn't have when it was retired, or a later revision than it had
-  then, published or not. Otherwise a straggler that's still running would undo its own retirement.
-  One that had never checked in is compared with its first check-in. An upgraded one may still hold
-  something back, and one that lies about its build has to be removed. An administrator can also
-  reinstate it.
 - **May a requirement be lowered at all?** "Never silently" is taken to allow it in the open: an
   administrator releases a workbook's use and gives a reason, which is kept. Without that, no old
   behavior could ever stop being needed.
@@ -33,6 +27,8 @@
    customer.
 9. A numbered check-in never replaces one from the same installation with a number as high, even
    after a restart.
+10. The check-in that ends a retirement takes no function's newest enabled revision away from the
+    other editors.
 
 ## Other rules
 
@@ -50,6 +46,15 @@
 - A check-in's `sequence` has to be higher than every one accepted from that installation, or it
   gets 409 `stale` and changes nothing. A refused check-in doesn't use up its number. One whose
   `sequence` is missing or null is taken whenever it arrives, and the highest stays.
+- A check-in ends retirement exactly if it's an upgrade, asks to edit at least one workspace, and
+  has the newest enabled revision of each enabled function in every one that it asks to edit. That's
+  judged with it still retired. An administrator can also reinstate it.
+- An upgrade has a published behavior whose function the installation didn't have when it was
+  retired, or had only in earlier revisions. One that had never checked in is compared with its
+  first check-in. Publishing ends no retirement by itself.
+- While it stays retired, a check-in's answer has `would_disable` for each workspace that it asks to
+  edit. That's the newest enabled revisions that it doesn't support, in the order of `lacks`, and
+  may be empty. The field is absent everywhere else.
 - Workspaces and workbooks need no creating, and belong to one customer. Any of its installations
   may join any workspace, since sharing is decided elsewhere.
 - Ids of customers, workspaces and workbooks have 1 to 100 letters, digits, dashes, dots and

@@ -38,7 +38,8 @@ Once it's listening, this retires a straggler, which then comes back:
     post $admin /installations/$(echo "$enrolled" | field id)/retire ''
     post $new /workspaces/budget/workbooks/q1/uses '{"behaviors": ["XLOOKUP@1"]}'
     post $old /check-in '{"supports": ["SUM@1"], "workspaces": {"budget": "editor"}}'
-    # "read_only":true,"reason":"retired","lacks":["XLOOKUP@1"],"writable":[]
+    # "read_only":true,"reason":"retired","lacks":["XLOOKUP@1"],"writable":[],
+    # "would_disable":["XLOOKUP@1"]
 
 ## Routes
 
@@ -52,7 +53,7 @@ Each but `GET /healthz` takes a bearer token. A `key` is shown only once.
 | Team | `PUT /customers/:customer/quota` | Takes `{uses}`, from 1 to 10,000,000, and returns `{uses, spent}`, as `GET` does. `spent` includes released uses |
 | Administrator | `GET /quota` | Returns its own customer's `{uses, spent}` |
 | Administrator | `POST /installations` | Takes `{name}`, and returns an `id` and a `key`. `GET` lists them, and `DELETE …/:id` removes one for good |
-| Administrator | `POST /installations/:id/retire` | Makes it read-only, so that it holds nothing back. `…/reinstate` undoes that, and so does an upgrade |
+| Administrator | `POST /installations/:id/retire` | Makes it read-only, so that it holds nothing back. `…/reinstate` undoes that, and so can an upgrade (below) |
 | Administrator | `POST /workspaces/:workspace/workbooks/:workbook/releases` | Takes `{behaviors, reason}` that the workbook no longer uses |
 | Administrator | `GET /uses?workspace=`, `GET /releases?workspace=` | Lists what workbooks use, and what has been released, by whom and why |
 | Installation | `POST /check-in` | Takes `{supports, workspaces}`, each workspace as `editor` or `viewer`, and an optional `sequence`. Returns instructions for each workspace, or 409 `stale` with the highest `sequence` so far |
@@ -74,6 +75,12 @@ The service never sees a workbook, so it relies on each installation to do these
 - Send a workbook's uses **before** each save, and save only after a 204. `writable` was true when
   it was sent, but an older editor may have joined since.
 
+A retired installation comes back by itself when it checks in with a published behavior that's newer
+than it was retired with, asks to edit somewhere, and has the newest enabled revision of each
+function wherever it asks to edit. Until then, `would_disable` lists those that it's missing. Once
+back, it may join other workspaces as any editor may, and so disable what no workbook there uses
+yet. One that lies about what it supports has to be removed.
+
 ## What's proved
 
 The numbers are those of the rules in NOTES.md. The proofs take the store library at its word, and
@@ -93,13 +100,17 @@ say nothing of a request that panics or runs out of time.
 **Of the functions that today's routes call,** for any stored rows:
 
 - A workspace's floor is exactly the published behaviors that its workbooks have on record (2).
-- A check-in that's accepted is saved as it was sent. It ends retirement exactly if it has a
-  function that the build on record from the retirement doesn't, or a later revision of one. While
-  the installation stays retired, no check-in changes that record.
+- A check-in that's accepted is saved as it was sent. It ends retirement exactly as described
+  above, going by the build on record from the retirement. While the installation stays retired, no
+  check-in changes that record.
+- After a retired installation's check-in, each function's newest enabled revision is still enabled,
+  in every workspace (10). That takes it as given that each installation's build is stored, which is
+  checked on every change.
 - Its answer covers just the workspaces that the installation has joined. In each, it's read-only
   exactly if it isn't an active editor, and `lacks` is exactly what it's missing from the floor (3).
   An active editor's `writable` is exactly the published behaviors that all active editors support,
-  and anyone else's is empty (1).
+  and anyone else's is empty (1). `would_disable` is there exactly if it's retired and asks to edit,
+  and has just the newest enabled revisions that it doesn't support.
 - A list of uses passes its check exactly if it comes from an active editor and all of it is
   enabled. Each is then recorded, and no other use is. A quota may still refuse the whole change.
 - What's held back is exactly each function's newest published behavior that some active editors

@@ -6,13 +6,13 @@ import server/http { Request, Response, SignedIn }
 import server/saved_state { Tx }
 import server/verbs { Verbs }
 import ./access
-import ./behavior { is_as_new, is_upgrade }
 import ./catalog { Behaviors }
 import ./floor { Instructions, Role }
 import ./holdouts
 import ./names { Id }
 import ./profiles
 import ./quotas
+import ./retirement
 import ./standing
 import ./state { Installation, State, database }
 import ./workspaces
@@ -61,37 +61,16 @@ fn CheckIn.roles(self) -> Map<Text, Role> {
   roles
 }
 
-// Whether it's retired, and reports nothing newer than it had then. One that had never checked in
-// has nothing to compare with.
-spec fn stays_retired(state: State, customer: Str, id: Str, report: CheckIn) -> Bool {
-  installation = state.installations.row((customer, id)) else return false
-  profile_id = installation.baseline() else return installation.is_retired
-  installation.is_retired
-    and state.profiles.row((customer, profile_id)) is some(profile)
-    and every behavior in report.supports {
-      any known: Text { profile.has(known) and is_as_new(known, behavior) }
-    }
-}
-
-// Only an upgrade ends retirement, or a straggler would undo it just by running.
-fn retirement_holds(state: State, customer: Str, id: Str, report: CheckIn) -> Bool {
-  claim if succeeds { result == stays_retired(state, customer, id, report) }
-
-  installation = state.installation(customer, id)
-  if not installation.is_retired { return false }
-  profile_id = installation.baseline() else return true
-  had = profiles.get(state, customer, profile_id)
-  not is_upgrade(report.supports.map(it => "{it}"), had.keys())
-}
-
 data Standing is Json {
   instructions: format.Flat<Instructions>,
+  would_disable: List<Text>?,  // only where a retired installation asks to edit
   summary: format.Flat<holdouts.Summary>,
 }
 
 spec fn Standing.is_right(self, state: State, customer: Str, name: Str, id: Str) -> Bool {
   opaque
   standing.is_told_right(@instructions.value, state, customer, name, id)
+    and retirement.is_warned_right(@would_disable, state, customer, name, id)
     and @summary.value.is_right(state, customer, name)
 }
 
@@ -117,8 +96,16 @@ fn save(edit state: State, edit tx: Tx, report: CheckIn, max_profiles: Int) {
       and state.profiles.row((customer, profile_id)) is some(profile)
       and report.supports_just(profile.value)
       and report.joins_just(saved.workspaces)
-      and saved.is_retired == stays_retired(old state, customer, tx.user_id, report)
       and (old state).installations.row((customer, tx.user_id)) is some(was)
+      and saved.is_retired
+        == (was.is_retired
+          and not retirement.earns_return(
+            old state,
+            customer,
+            tx.user_id,
+            report.behaviors(),
+            report.roles(),
+          ))
       and (not saved.is_retired or saved.retired_with == was.baseline())
       and saved.highest_sequence == (report.sequence else was.highest_sequence)
   }
@@ -126,12 +113,9 @@ fn save(edit state: State, edit tx: Tx, report: CheckIn, max_profiles: Int) {
   // A retired installation's check-in takes no function's newest enabled revision from anyone.
   claim if succeeds
       and (old state).customer_of(tx.user_id, :installation) is some(customer)
-      and (old state).installations.row((customer, tx.user_id))?.is_retired == true {
-    every name: Text, behavior: Text {
-      if workspaces.is_newest_enabled(old state, customer, name, behavior) {
-        workspaces.is_enabled(state, customer, name, behavior)
-      }
-    }
+      and (old state).installations.row((customer, tx.user_id))?.is_retired == true
+      and profiles.are_kept(old state, customer) {
+    retirement.takes_nothing_away(old state, state, customer)
   }
 
   // A numbered check-in never replaces one with a number as high, and no other is called stale.
@@ -151,8 +135,9 @@ fn save(edit state: State, edit tx: Tx, report: CheckIn, max_profiles: Int) {
     fail Stale { sequence: previous.highest_sequence }
   }
 
-  is_retired = retirement_holds(state, customer, tx.user_id, report)
-  supports = report.behaviors()
+  (supports, roles) = (report.behaviors(), report.roles())
+  is_retired =
+    previous.is_retired and not retirement.ends(state, customer, tx.user_id, supports, roles)
   profile_id = if previous.profile_id is some(id)
       and profiles.get(state, customer, id).value == supports {
     copy id
@@ -163,7 +148,7 @@ fn save(edit state: State, edit tx: Tx, report: CheckIn, max_profiles: Int) {
   state.installations.put((customer, tx.user_id), Installation {
     ..previous,
     profile_id,
-    workspaces: report.roles(),
+    workspaces: roles,
     last_check_in: tx.now,
     highest_sequence: report.sequence else previous.highest_sequence,
     is_retired,
@@ -171,6 +156,13 @@ fn save(edit state: State, edit tx: Tx, report: CheckIn, max_profiles: Int) {
   })
 
   profiles.remove_unused(edit state, customer, previous)
+  prove if previous.is_retired and profiles.are_kept(old state, customer) {
+    retirement.takes_nothing_away(old state, state, customer)
+  } by {
+    prove retirement.leaves_the_rest(old state, state, customer, tx.user_id)
+    retirement.return_is_harmless(old state, state, customer, tx.user_id, supports, report.roles())
+  }
+
   if state.profiles.count_under(customer) > max_profiles {
     fail error.conflict("a customer has at most {max_profiles} different builds", code: "quota")
   }
@@ -189,16 +181,25 @@ fn answer(state: State, id: Str) -> Answer {
   customer = access.customer_of(state, id, :installation)
   installation = state.installation(customer, id)
   published = state.published()
+  warnings = retirement.warnings(state, customer, id)
   var standings = Map<Text, Standing>()
   for name, _ in installation.workspaces {
-    standings[name] = standing_in(state, customer, name, id, published)
+    standings[name] = standing_in(state, customer, name, id, published, warnings.get(name))
   }
 
   Answer { workspaces: standings }
 }
 
-fn standing_in(state: State, customer: Str, name: Str, id: Str, published: [Text]) -> Standing {
+fn standing_in(
+  state: State,
+  customer: Str,
+  name: Str,
+  id: Str,
+  published: [Text],
+  take would_disable: List<Text>?,
+) -> Standing {
   proved require state.is_catalog(published)
+  proved require retirement.is_warned_right(would_disable, state, customer, name, id)
   claim result.is_right(state, customer, name, id)
 
   workspace = workspaces.load(state, customer, name)
@@ -206,5 +207,5 @@ fn standing_in(state: State, customer: Str, name: Str, id: Str, published: [Text
     else panic("an installation has a profile once it has checked in")
 
   summary = holdouts.summary(state, customer, name, workspace, published)
-  Standing { instructions: format.Flat(instructions), summary: format.Flat(summary) }
+  Standing { instructions: format.Flat(instructions), would_disable, summary: format.Flat(summary) }
 }

@@ -58,13 +58,14 @@ test "the profile that an installation was retired with is kept just until it's 
   with_server(() => {
     ann = administrator("acme")
     laptop = enrolled(ann, "laptop")
+    _ = publish("SUM@2")
     _ = laptop.check_in("LET@1 SUM@1")
     _ = ann.post("{laptop.path()}/retire", "")
     for supports in ["LET@1 SUM@1", "SUM@1", "LET@1"] { _ = laptop.check_in(supports) }
     expect stored_rows("profiles").size == 2
 
     (reply, left) = match each(0..3) {
-      0 => (laptop.check_in("SUM@2"), 1)
+      0 => (laptop.check_in("SUM@2", edits: "budget"), 1)
       1 => (ann.post("{laptop.path()}/reinstate", ""), 1)
       else => (ann.delete(laptop.path()), 0)
     }

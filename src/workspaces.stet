@@ -186,7 +186,7 @@ pub fn candidates(state: State, customer: Str, workspace: Str) -> List<(Text, Pr
   profiles_of(state, customer).filter(((id, _)) => is_candidate(state, customer, workspace, id))
 }
 
-fn profiles_of(state: State, customer: Str) -> List<(Text, Profile)> {
+pub fn profiles_of(state: State, customer: Str) -> List<(Text, Profile)> {
   claim every (id, profile) in result {
     identical(state.profiles.row((customer, id)), some(profile))
   }
@@ -202,7 +202,7 @@ fn profiles_of(state: State, customer: Str) -> List<(Text, Profile)> {
   rows.map((((_, id), profile)) => (copy id, copy profile))
 }
 
-fn is_candidate(state: State, customer: Str, workspace: Str, profile_id: Str) -> Bool {
+pub fn is_candidate(state: State, customer: Str, workspace: Str, profile_id: Str) -> Bool {
   claim result == any id: Text { edits_with(state, customer, workspace, id, profile_id) }
 
   state.installations.count_by(it => it.editing, (customer, workspace, profile_id)) > 0

@@ -1,0 +1,142 @@
+// Works out what's enabled in many workspaces at once, quickly enough to do inside a change. With
+// 100 workspaces and 500 builds, `workspaces.load` would take seconds, since it looks each behavior
+// up in each build again for every workspace. Here that's done once, and the answers are kept in a
+// grid, which has a row for each build and a column for each published behavior.
+import ./floor { Profile }
+import ./state { State }
+import ./workspaces {
+  active_profile, edits_with, is_candidate, is_enabled, is_required, meets_floor,
+}
+
+data Row { profile_id: Text, columns: List<Bool> }
+
+spec fn Row.shows(self, profile: Profile, published: [Text]) -> Bool {
+  @columns.size == published.size
+    and every at in 0..published.size { @columns[at] == profile.has(published[at]) }
+}
+
+spec fn are_right(rows: [Row], state: State, customer: Str, published: [Text]) -> Bool {
+  every row in rows {
+    state.profiles.row((customer, row.profile_id)) is some(profile)
+      and row.shows(profile, published)
+  }
+}
+
+// Whether each of the workspace's active editors has a row.
+spec fn cover(rows: [Row], state: State, customer: Str, name: Str) -> Bool {
+  every id: Text {
+    if active_profile(state, customer, name, id) is not none {
+      any row in rows { edits_with(state, customer, name, id, row.profile_id) }
+    }
+  }
+}
+
+pub spec fn is_all_enabled(behaviors: [Text], state: State, customer: Str, name: Str) -> Bool {
+  opaque
+  every behavior: Text {
+    behaviors.has(behavior) == is_enabled(state, customer, name, behavior)
+  }
+}
+
+// Each list is in the catalog's order.
+pub fn enabled_in_each(state: State, customer: Str, names: [Text]) -> Map<Text, List<Text>> {
+  claim every name: Text { result.has(name) == names.has(name) }
+  claim every name, enabled in result { is_all_enabled(enabled, state, customer, name) }
+
+  published = state.published()
+  rows = rows_for(state, customer, names, published)
+  var enabled = Map<Text, List<Text>>()
+  for name in names {
+    enabled[name] = enabled_in(state, customer, name, published, rows)
+  }
+
+  enabled
+}
+
+fn rows_for(state: State, customer: Str, names: [Text], published: [Text]) -> List<Row> {
+  claim are_right(result, state, customer, published)
+  claim every name in names { cover(result, state, customer, name) }
+
+  workspaces.profiles_of(state, customer)
+    .filter(((id, _)) => names.any(name => is_candidate(state, customer, name, id)))
+    .map(((id, profile)) => Row { profile_id: id, columns: published.map(it => profile.has(it)) })
+}
+
+fn enabled_in(
+  state: State,
+  customer: Str,
+  name: Str,
+  published: [Text],
+  rows: [Row],
+) -> List<Text> {
+  proved require state.is_catalog(published) and are_right(rows, state, customer, published)
+  proved require cover(rows, state, customer, name)
+  claim is_all_enabled(result, state, customer, name)
+
+  editors = active_rows(state, customer, name, published, rows)
+  if editors.is_empty() { return [] }
+  shared_by_all(editors, published)
+}
+
+fn active_rows(
+  state: State,
+  customer: Str,
+  name: Str,
+  published: [Text],
+  rows: [Row],
+) -> List<Row> {
+  proved require state.is_catalog(published) and are_right(rows, state, customer, published)
+  proved require cover(rows, state, customer, name)
+  claim every row in result {
+    any id: Text {
+      active_profile(state, customer, name, id) is some(profile) and row.shows(profile, published)
+    }
+  }
+
+  claim every id: Text {
+    if active_profile(state, customer, name, id) is some(profile) {
+      any row in result { row.shows(profile, published) }
+    }
+  }
+
+  floor = published.map(behavior => state.uses.count_under((customer, name, behavior)) > 0)
+  prove every row in rows {
+    if state.profiles.row((customer, row.profile_id)) is some(profile) {
+      row.has_all(floor) == meets_floor(state, customer, name, profile)
+    }
+  }
+
+  rows.filter(row => is_candidate(state, customer, name, row.profile_id) and row.has_all(floor))
+}
+
+fn Row.has_all(self, wanted: [Bool]) -> Bool {
+  require @columns.size == wanted.size
+  claim result == every at in 0..wanted.size { @columns[at] or not wanted[at] }
+
+  for at, is_wanted in wanted {
+    if is_wanted and not @columns[at] { return false }
+  }
+
+  true
+}
+
+fn shared_by_all(rows: [Row], published: [Text]) -> List<Text> {
+  proved require every row in rows { row.columns.size == published.size }
+  claim every behavior: Text {
+    result.has(behavior) == any at in 0..published.size {
+      published[at] == behavior and every row in rows { row.columns[at] }
+    }
+  }
+
+  // Going by row, and not by column, keeps each one in the processor's cache.
+  var is_shared = List.filled(published.size, true)
+  for done, row in rows {
+    invariant is_shared.size == published.size and every at in 0..published.size {
+      is_shared[at] == every earlier in rows[..done] { earlier.columns[at] }
+    }
+
+    is_shared = List.filled_by(published.size, at => is_shared[at] and row.columns[at])
+  }
+
+  List.filled_by(published.size, at => at).filter(at => is_shared[at]).map(at => copy published[at])
+}

@@ -1,0 +1,227 @@
+// When a check-in brings a retired installation back.
+import ./behavior { corrects, is_as_new, is_upgrade, newest }
+import ./floor { Role }
+import ./grid
+import ./profiles
+import ./state { State }
+import ./workspaces { active_profile, is_enabled, is_newest_enabled, is_required }
+
+// One that had never checked in has nothing to compare with.
+spec fn is_upgraded(state: State, customer: Str, id: Str, supports: Set<Text>) -> Bool {
+  opaque
+  installation = state.installations.row((customer, id)) else return false
+  profile_id = installation.baseline() else return false
+  had = state.profiles.row((customer, profile_id)) else return false
+  any behavior: Text {
+    supports.has(behavior)
+      and state.catalog.row(behavior) is not none
+      and not any known: Text { had.has(known) and is_as_new(known, behavior) }
+  }
+}
+
+spec fn disables_nothing(
+  state: State,
+  customer: Str,
+  supports: Set<Text>,
+  roles: Map<Text, Role>,
+) -> Bool {
+  every name: Text, behavior: Text {
+    if roles.get(name) == :editor and is_newest_enabled(state, customer, name, behavior) {
+      supports.has(behavior)
+    }
+  }
+}
+
+// `state` has the installation still retired.
+pub spec fn earns_return(
+  state: State,
+  customer: Str,
+  id: Str,
+  supports: Set<Text>,
+  roles: Map<Text, Role>,
+) -> Bool {
+  opaque
+  is_upgraded(state, customer, id, supports)
+    and (any name: Text { roles.get(name) == :editor })
+    and disables_nothing(state, customer, supports, roles)
+}
+
+// It takes an upgrade, or a straggler would undo its retirement just by running. Nor may it take
+// away what its retirement enabled.
+pub fn ends(
+  state: State,
+  customer: Str,
+  id: Str,
+  supports: Set<Text>,
+  roles: Map<Text, Role>,
+) -> Bool {
+  claim if succeeds { result == earns_return(state, customer, id, supports, roles) }
+
+  if not has_upgraded(state, customer, id, supports) { return false }
+  losses = would_disable(state, customer, supports, roles)
+  prove every name, lost in losses {
+    if not lost.is_empty() {
+      is_newest_enabled(state, customer, name, lost[0]) and not supports.has(lost[0])
+    }
+  }
+
+  prove if not losses.is_empty() { roles.get(losses.keys()[0]) == :editor }
+  not losses.is_empty() and losses.all((_, lost) => lost.is_empty())
+}
+
+fn has_upgraded(state: State, customer: Str, id: Str, supports: Set<Text>) -> Bool {
+  claim if succeeds { result == is_upgraded(state, customer, id, supports) }
+
+  profile_id = state.installation(customer, id).baseline() else return false
+  had = profiles.get(state, customer, profile_id)
+  is_upgrade(supports.keys().filter(behavior => state.catalog.has(behavior)), had.keys())
+}
+
+spec fn is_all_lost(
+  lost: [Text],
+  state: State,
+  customer: Str,
+  name: Str,
+  supports: Set<Text>,
+) -> Bool {
+  opaque
+  every behavior: Text {
+    lost.has(behavior)
+      == (is_newest_enabled(state, customer, name, behavior) and not supports.has(behavior))
+  }
+}
+
+// For each workspace that it asks to edit, the newest enabled revisions that it doesn't support.
+fn would_disable(
+  state: State,
+  customer: Str,
+  supports: Set<Text>,
+  roles: Map<Text, Role>,
+) -> Map<Text, List<Text>> {
+  claim every name: Text { result.has(name) == (roles.get(name) == :editor) }
+  claim every name, lost in result { is_all_lost(lost, state, customer, name, supports) }
+
+  edited = roles.keys().filter(name => roles.get(name) == :editor)
+  var losses = Map<Text, List<Text>>()
+  for name, enabled in grid.enabled_in_each(state, customer, edited) {
+    lost = newest_lacking(enabled, supports)
+    prove is_all_lost(lost, state, customer, name, supports)
+    losses[name] = lost
+  }
+
+  losses
+}
+
+fn newest_lacking(enabled: [Text], supports: Set<Text>) -> List<Text> {
+  claim every behavior: Text {
+    result.has(behavior)
+      == (enabled.has(behavior)
+        and not supports.has(behavior)
+        and not any other: Text { enabled.has(other) and corrects(other, behavior) })
+  }
+
+  newest(enabled).filter(behavior => not supports.has(behavior))
+}
+
+pub spec fn is_warned_right(
+  warning: List<Text>?,
+  state: State,
+  customer: Str,
+  name: Str,
+  id: Str,
+) -> Bool {
+  opaque
+  installation = state.installations.row((customer, id)) else return false
+  if not installation.is_retired or installation.workspaces.get(name) != :editor {
+    return warning is none
+  }
+
+  warning is some(lost)
+    and installation.profile_id is some(profile_id)
+    and state.profiles.row((customer, profile_id)) is some(profile)
+    and is_all_lost(lost, state, customer, name, profile.value)
+}
+
+// What a check-in's answer gives as `would_disable`, by workspace.
+pub fn warnings(state: State, customer: Str, id: Str) -> Map<Text, List<Text>> {
+  claim if succeeds {
+    every name: Text { is_warned_right(result.get(name), state, customer, name, id) }
+  }
+
+  installation = state.installation(customer, id)
+  if not installation.is_retired { return Map() }
+  profile_id = installation.profile_id else panic("it has a profile once it has checked in")
+  profile = profiles.get(state, customer, profile_id)
+  would_disable(state, customer, profile.value, installation.workspaces)
+}
+
+// Whether each function's newest enabled revision, in each workspace, is still enabled.
+pub spec fn takes_nothing_away(before: State, after: State, customer: Str) -> Bool {
+  opaque
+  every name: Text, behavior: Text {
+    if is_newest_enabled(before, customer, name, behavior) {
+      is_enabled(after, customer, name, behavior)
+    }
+  }
+}
+
+// Whether the catalog, the uses, and the customer's other installations and their profiles are as
+// they were.
+pub spec fn leaves_the_rest(before: State, after: State, customer: Str, id: Str) -> Bool {
+  opaque
+  identical(after.catalog, before.catalog)
+    and identical(after.uses, before.uses)
+    and every other: Text {
+      if other != id {
+        identical(
+          after.installations.row((customer, other)),
+          before.installations.row((customer, other)),
+        )
+          and (before.installations.row((customer, other))?.profile_id is not some(kept)
+            or identical(
+              after.profiles.row((customer, kept)),
+              before.profiles.row((customer, kept)),
+            ))
+      }
+    }
+}
+
+pub proof fn return_is_harmless(
+  before: State,
+  after: State,
+  customer: Str,
+  id: Str,
+  supports: Set<Text>,
+  roles: Map<Text, Role>,
+) {
+  require leaves_the_rest(before, after, customer, id)
+  require before.installations.row((customer, id))?.is_retired == true
+  require after.installations.row((customer, id)) is some(saved)
+    and (saved.is_retired or earns_return(before, customer, id, supports, roles))
+    and identical(saved.workspaces, roles)
+    and saved.profile_id is some(profile_id)
+    and after.profiles.row((customer, profile_id)) is some(profile)
+    and every behavior: Text { profile.has(behavior) == supports.has(behavior) }
+  claim takes_nothing_away(before, after, customer)
+
+  prove every name: Text, behavior: Text {
+    is_required(after, customer, name, behavior) == is_required(before, customer, name, behavior)
+  }
+
+  prove every name: Text, other: Text {
+    if other != id {
+      identical(
+        active_profile(after, customer, name, other),
+        active_profile(before, customer, name, other),
+      )
+    }
+  }
+
+  prove every name: Text { active_profile(before, customer, name, id) is none }
+  prove every name: Text, behavior: Text {
+    if is_newest_enabled(before, customer, name, behavior)
+        and active_profile(after, customer, name, id) is some(profile) {
+      profile.has(behavior)
+    }
+  }
+}
