@@ -1,6 +1,6 @@
 import json { Json }
 import server/scenarios
-import ./helpers { administrator, enrolled, publish, with_server, words_at }
+import ./helpers { acme_with, administrator, enrolled, publish, with_server, words_at }
 
 with scenarios
 
@@ -123,5 +123,20 @@ test "whatever is reported between pages, whoever stays in a list is on just one
     }
 
     expect machines.all(machine => listed.count(row => row.id == machine.id) == 1)
+  })
+}
+
+test "a holdout in five workspaces is listed in each" {
+  with_server(() => {
+    (ann, dated, modern) = acme_with("ROUND@1 ROUND@2 SUM@1 XLOOKUP@1")
+    workspaces = "w1 w2 w3 w4 w5"
+    _ = dated.check_in("SUM@1", edits: workspaces)
+    _ = modern.check_in("SUM@1 XLOOKUP@1", edits: workspaces)
+    for name in workspaces.words() {
+      expect ann.get("/workspaces/{name}").int_at("holdout_count") == 1
+      listed = ann.get("/workspaces/{name}/holdouts")
+      expect listed.int_at("items.size") == 1 and listed.text_at("items.0.id") == dated.id
+      expect words_at(listed, "items.0.lacks") == "XLOOKUP@1"
+    }
   })
 }
