@@ -116,7 +116,8 @@ say nothing of a request that panics or runs out of time.
 - What's held back is exactly each function's newest published behavior that some active editors
   have, unless they all do. A holdout is an active editor who lacks one of those. A summary counts
   exactly the holdouts, and names them all, or ten different ones. Each row in the list of holdouts
-  is one, with exactly what it lacks (5).
+  is one, with exactly what it lacks. Every holdout is in the index that the list is read from, and
+  makes a row (5). Cutting those into pages is only tested.
 - A row of the team's report says `no_longer_needed` exactly if no customer's workbook uses the
   behavior, and there's one published correction that every unretired installation with it also
   has. Its `successor` is then such a correction. It says `current` exactly if no correction is

@@ -1,5 +1,5 @@
 // Steps for scenes, which run the real server on a simulated network, disk and clock.
-import json
+import json { Json }
 import server/scenarios { Reply, TestClient, as_user }
 import ./main
 import ./quotas { Quotas }
@@ -63,6 +63,17 @@ pub fn Machine.check_in(
 // The list of texts at this path in a reply, written as one string.
 pub fn words_at(reply: Reply, path: Str) -> Text {
   json.decode<List<Text>>(reply.json_at(path)).join(" ")
+}
+
+// Reads a whole list. `path` ends with ? or &.
+pub fn all_pages<T: Json + Owned>(client: TestClient, path: Str, limit: Int = 2) -> List<T> {
+  var items = List<T>(), from = ""
+  loop {
+    page = client.get("{path}limit={limit}&from={from}")
+    items.append(json.decode<List<T>>(page.json_at("items")))
+    if page.json_at("next") == "null" { return items }
+    from = page.text_at("next")
+  }
 }
 
 pub fn Machine.use(self, workspace: Str, workbook: Str, behaviors: Str) -> Reply {

@@ -2,13 +2,14 @@
 import format
 import json { Json }
 import server/http { Request, SignedIn }
+import server/store
 import server/verbs { Verbs }
 import ./access
 import ./editors { Named, count_editors, edits_with_any, name_editors }
 import ./floor { Profile, Workspace, supports_all }
 import ./names { Id }
 import ./paging { Listing, Paging, listing }
-import ./state { State, database }
+import ./state { Installation, State, database }
 import ./workspaces { active_profile, is_held_back, is_loaded }
 
 pub fn add_routes(edit router: http.Router<Text>) {
@@ -206,6 +207,7 @@ fn page_of_editors(
   profile_ids: Set<Text>,
   held_back: [Text],
 ) -> Listing<Holdout> {
+  proved require picks_holdouts(profile_ids, state, customer, name)
   claim every holdout in result.items {
     state.installations.row((customer, holdout.id)) is some(editor)
       and (editor.name, editor.last_check_in) == (holdout.name, holdout.last_check_in)
@@ -217,17 +219,50 @@ fn page_of_editors(
       }
   }
 
-  rows = state.installations.all_with_key(it => it.editor_of, (customer, name))
-  listing(rows.page(wanted.from, wanted.limit, ((owner, id), editor) => {
-    // The walk has none of these, but a proof doesn't know which rows an index's range has.
-    if owner != customer or editor.is_retired or editor.workspaces.get(name) != :editor {
-      return none
-    }
-
-    profile_id = try editor.profile_id
-    if not profile_ids.has(profile_id) { return none }
-    profile = try state.profiles.get((customer, profile_id))
-    lacks = held_back.filter(behavior => not profile.has(behavior))
-    Holdout { id, name: editor.name, last_check_in: editor.last_check_in, lacks }
+  rows = walk_editors(state, customer, name)
+  listing(rows.page(wanted.from, wanted.limit, (key, editor) => {
+    row_for(state, customer, name, key, editor, profile_ids, held_back)
   }))
+}
+
+type Walk = store.Iter<(Text, Text), Installation, store.InMemory, store.ByIndex<(Text, Text)>>
+
+fn walk_editors(state: State, customer: Str, name: Str) -> Walk {
+  // No holdout is missing, or cut off by a limit.
+  claim result.rows_allowed() == u32.max_value()
+  claim every id: Text {
+    if is_holdout(state, customer, name, id) { result.rows_left().get((customer, id)) is not none }
+  }
+
+  state.installations.all_with_key(it => it.editor_of, (customer, name))
+}
+
+fn row_for(
+  state: State,
+  customer: Str,
+  name: Str,
+  key: (Text, Text),
+  editor: Installation,
+  profile_ids: Set<Text>,
+  held_back: [Text],
+) -> Holdout? {
+  // No holdout is skipped.
+  claim if picks_holdouts(profile_ids, state, customer, name)
+      and identical(state.installations.row(key), some(editor))
+      and key.0 == customer
+      and is_holdout(state, customer, name, key.1) {
+    result?.id == key.1
+  }
+
+  // The walk has none of these, but a proof doesn't know which rows an index's range has.
+  (owner, id) = key
+  if owner != customer or editor.is_retired or editor.workspaces.get(name) != :editor {
+    return none
+  }
+
+  profile_id = try editor.profile_id
+  if not profile_ids.has(profile_id) { return none }
+  profile = try state.profiles.get((customer, profile_id))
+  lacks = held_back.filter(behavior => not profile.has(behavior))
+  Holdout { id, name: editor.name, last_check_in: editor.last_check_in, lacks }
 }

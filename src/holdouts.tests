@@ -1,6 +1,7 @@
 import json { Json }
+import random
 import server/scenarios
-import ./helpers { acme_with, administrator, enrolled, publish, with_server, words_at }
+import ./helpers { acme_with, administrator, all_pages, enrolled, publish, with_server, words_at }
 
 with scenarios
 
@@ -137,6 +138,58 @@ test "a holdout in five workspaces is listed in each" {
       listed = ann.get("/workspaces/{name}/holdouts")
       expect listed.int_at("items.size") == 1 and listed.text_at("items.0.id") == dated.id
       expect words_at(listed, "items.0.lacks") == "XLOOKUP@1"
+    }
+  })
+}
+
+data Expected is Json { id: Text, lacks: List<Text> }
+
+// Mostly small, and sometimes the most that's allowed.
+fn size_up_to(edit rng: random.Rng, most: Int) -> Int {
+  match rng.below(4) {
+    0 => most
+    1 => 1 + rng.below(most)
+    else => 1 + rng.below(min(most, 8))
+  }
+}
+
+// The model has four installations and two workspaces, so it misses whatever takes more.
+test "the list has every holdout, however many workspaces, builds and pages there are" {
+  set_time_limit(120s)
+  var rng = random.new(each(1, 2))
+  with_server(() => {
+    behaviors = List.filled_by(30, i => "F{i.zero_pad(2)}@1")
+    workspaces = List.filled_by(100, i => "w{i}")
+    (ann, _, modern) = acme_with(behaviors.join(" "))
+    _ = modern.check_in(behaviors.join(" "), edits: workspaces.join(" "))
+
+    // Since one editor has everything, any other who lacks something is a holdout.
+    var expected = List.filled(workspaces.size, List<Expected>())
+    for i in 0..300 {
+      machine = enrolled(ann, "n".repeat(size_up_to(edit rng, 200)))
+      (count, odds) = (size_up_to(edit rng, workspaces.size), size_up_to(edit rng, 30))
+      lacks = behaviors.filter(_ => rng.below(30) < odds)
+      viewed = rng.below(count * 10)
+      edited = List.filled_by(count, at => at).filter(at => at != viewed)
+      reply = machine.check_in(
+        behaviors.filter(behavior => not lacks.has(behavior)).join(" "),
+        edits: edited.map(at => "w{at}").join(" "),
+        views: if viewed < count { "w{viewed}" } else { "" },
+        sequence: if i % 2 == 0 { some(i + 1) } else { none },
+      )
+      expect reply.status() == 200
+
+      if i % 10 < 2 { _ = ann.post("{machine.path()}/retire", "") }
+      if i % 10 == 1 { _ = ann.post("{machine.path()}/reinstate", "") }
+      if i % 10 == 0 or lacks.is_empty() { continue }
+      for at in edited { expected[at].push(Expected { id: machine.id, lacks }) }
+    }
+
+    expect expected[0].size > 200  // which is more than the largest page
+    for at, name in workspaces {
+      limit = if at == 0 { 200 } else { size_up_to(edit rng, 200) }
+      expect all_pages<Expected>(ann, "/workspaces/{name}/holdouts?", limit) == expected[at]
+      expect ann.get("/workspaces/{name}").int_at("holdout_count") == expected[at].size
     }
   })
 }

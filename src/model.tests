@@ -3,7 +3,8 @@ import json { Json }
 import random
 import server/scenarios { Reply, TestClient, kill, start }
 import ./helpers {
-  Machine, administrator, enrolled, publish, release, set_quota, team, with_server, words_at,
+  Machine, administrator, all_pages, enrolled, publish, release, set_quota, team, with_server,
+  words_at,
 }
 
 with scenarios
@@ -170,17 +171,6 @@ fn demand(models: [Model], published: [Feature], feature: Feature) -> Demand {
 
 fn places_with(report: Report, seat: Seat) -> Text {
   Place.all.filter(place => report.seats[Int(place)] == seat).map(place => "{place}").join(" ")
-}
-
-// Reads a list two rows at a time. `path` ends with ? or &.
-fn all_pages<T: Json + Owned>(client: TestClient, path: Str) -> List<T> {
-  var items = List<T>(), from = ""
-  loop {
-    page = client.get("{path}limit=2&from={from}")
-    items.append(json.decode<List<T>>(page.json_at("items")))
-    if page.json_at("next") == "null" { return items }
-    from = page.text_at("next")
-  }
 }
 
 // A customer's clients, and its model. Each method takes a step in both, or compares the two.

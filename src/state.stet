@@ -76,6 +76,15 @@ pub InstallationIndexes is store.Indexes<(Text, Text), Installation> {
             and installation.workspaces.get(workspace) == :editor))
     }
 
+    claim every customer: Text, workspace: Text {
+      @editor_of.has((customer, workspace))
+        == ((old @editor_of).has((customer, workspace))
+          or (key.0 == customer
+            and installation.profile_id is not none
+            and not installation.is_retired
+            and installation.workspaces.get(workspace) == :editor))
+    }
+
     if installation.retired_with is some(id) { @profile.add((key.0, id)) }
     profile_id = installation.profile_id else return
     @profile.add((key.0, profile_id))
@@ -87,6 +96,14 @@ pub InstallationIndexes is store.Indexes<(Text, Text), Installation> {
           == ((old @editing).has((customer, name, id))
             or (key.0 == customer
               and profile_id == id
+              and not _rest.has(name)
+              and installation.workspaces.get(name) == :editor))
+      }
+
+      invariant every customer: Text, name: Text {
+        @editor_of.has((customer, name))
+          == ((old @editor_of).has((customer, name))
+            or (key.0 == customer
               and not _rest.has(name)
               and installation.workspaces.get(name) == :editor))
       }
