@@ -51,9 +51,19 @@ def in_parallel(step, items):
         return list(pool.map(step, items))
 
 
-def check_in(machine, supports, workspaces, **options):
+def check_in(machine, supports, workspaces, sequence=None, **options):
     body = {"supports": supports, "workspaces": dict.fromkeys(workspaces, "editor")}
+    if sequence:
+        body["sequence"] = sequence
     return call(machine["key"], "POST", "/check-in", body, **options)
+
+
+def holdouts(workspace):
+    ids, cursor = [], ""
+    while cursor is not None:
+        page = call(admin, "GET", f"/workspaces/{workspace}/holdouts?limit=200&from={cursor}")
+        ids, cursor = ids + [row["id"] for row in page["items"]], page["next"]
+    return ids
 
 
 def enroll(_=None):
@@ -97,6 +107,20 @@ try:
         assert answer[workspace]["writable"] == writable
         assert answer[workspace]["held_back"] == held_back
         assert answer[workspace]["holdout_count"] == len(stragglers)
+
+    for workspace in [WORKSPACES[0], WORKSPACES[-1]]:
+        assert holdouts(workspace) == sorted(machine["id"] for machine in stragglers)
+
+    # Whether it's back is decided inside a change, which is stopped after a second.
+    returner = crowd[-1]
+    call(admin, "POST", f"/installations/{returner['id']}/retire")
+    newest = list({behavior.split("@")[0]: behavior for behavior in writable}.values())
+    answer = check_in(returner, ["SUM@1"], WORKSPACES, label="stay retired")["workspaces"]
+    assert all(answer[workspace]["would_disable"] == newest for workspace in WORKSPACES)
+    upgrade = [behavior for behavior in BEHAVIORS if behavior != held_back[-1]]
+    answer = check_in(returner, upgrade, WORKSPACES, 2**53 - 1, label="come back")["workspaces"]
+    assert all(answer[workspace]["writable"] == writable for workspace in WORKSPACES)
+    assert check_in(returner, BEHAVIORS, WORKSPACES, 1, status=409)["sequence"] == 2**53 - 1
 
     path = f"/workspaces/{WORKSPACES[0]}"
     assert call(admin, "GET", path, label="workspace")["requires"] == FLOOR
