@@ -17,7 +17,10 @@ import ./standing
 import ./state { Installation, State, database }
 import ./workspaces
 
-pub fn add_routes(edit router: http.Router<Text>) { router.write("POST /check-in", check_in) }
+pub fn add_routes(edit router: http.Router<Text>) {
+  // A change usually gets 1 s. At every limit at once, deciding on a retirement can take that long.
+  router.with(http.Options { cpu: 3s }, group => group.write("POST /check-in", check_in))
+}
 
 type Workspaces = Map<Id, Role> where it.size <= 100, "must have at most 100 workspaces"
 

@@ -99,7 +99,12 @@ fn active_rows(
     }
   }
 
-  floor = published.map(behavior => state.uses.count_under((customer, name, behavior)) > 0)
+  // Asking the store is the slow part, and what every build has can put none below the floor.
+  is_shared = shared_columns(rows, published.size)
+  floor = List.filled_by(published.size, at => {
+    not is_shared[at] and state.uses.count_under((customer, name, published[at])) > 0
+  })
+
   prove every row in rows {
     if state.profiles.row((customer, row.profile_id)) is some(profile) {
       row.has_all(floor) == meets_floor(state, customer, name, profile)
@@ -120,6 +125,26 @@ fn Row.has_all(self, wanted: [Bool]) -> Bool {
   true
 }
 
+// For each column, whether every row has it.
+fn shared_columns(rows: [Row], width: Size) -> List<Bool> {
+  proved require every row in rows { row.columns.size == width }
+  claim result.size == width and every at in 0..width {
+    result[at] == every row in rows { row.columns[at] }
+  }
+
+  // Going by row, and not by column, keeps each one in the processor's cache.
+  var is_shared = List.filled(width, true)
+  for done, row in rows {
+    invariant is_shared.size == width and every at in 0..width {
+      is_shared[at] == every earlier in rows[..done] { earlier.columns[at] }
+    }
+
+    is_shared = List.filled_by(width, at => is_shared[at] and row.columns[at])
+  }
+
+  is_shared
+}
+
 fn shared_by_all(rows: [Row], published: [Text]) -> List<Text> {
   proved require every row in rows { row.columns.size == published.size }
   claim every behavior: Text {
@@ -128,15 +153,6 @@ fn shared_by_all(rows: [Row], published: [Text]) -> List<Text> {
     }
   }
 
-  // Going by row, and not by column, keeps each one in the processor's cache.
-  var is_shared = List.filled(published.size, true)
-  for done, row in rows {
-    invariant is_shared.size == published.size and every at in 0..published.size {
-      is_shared[at] == every earlier in rows[..done] { earlier.columns[at] }
-    }
-
-    is_shared = List.filled_by(published.size, at => is_shared[at] and row.columns[at])
-  }
-
+  is_shared = shared_columns(rows, published.size)
   List.filled_by(published.size, at => at).filter(at => is_shared[at]).map(at => copy published[at])
 }
