@@ -2,13 +2,7 @@
 
 ## Open questions about the spec
 
-- **Does silence end "active"?** The spec gives no time limit, so it doesn't. A laptop that's offline
-  may still be editing, and counts until an administrator retires or removes it.
-- **May a requirement be lowered at all?** "Never silently" is taken to allow it in the open: an
-  administrator releases a workbook's use and gives a reason, which is kept. Without that, no old
-  behavior could ever stop being needed.
-- **Does a correction stand in for the behavior that it corrects?** No. They give different answers,
-  so a workbook that uses `ROUND@1` needs `ROUND@1`, even from an installation that has `ROUND@2`.
+None.
 
 ## Rules that must always hold
 
@@ -34,6 +28,12 @@
 
 - A behavior is a name of up to 64 capitals, digits, dots and underscores that begins with a letter,
   then `@`, then a revision from 1 to 999999. A higher revision is newer.
+- A correction doesn't stand in for the behavior that it corrects. A workbook that uses `ROUND@1`
+  needs `ROUND@1`, even from an installation that has `ROUND@2`.
+- Silence doesn't end "active". An editor that's offline counts until an administrator retires or
+  removes it.
+- A floor is lowered only in the open, when an administrator releases a workbook's use and gives a
+  reason, which is kept.
 - Only a published behavior is enabled. One that's reported earlier is remembered, and counts from
   when it's published. Nothing is ever unpublished.
 - Every revision that all active editors share is writable, so an old workbook can keep its own.

@@ -96,6 +96,7 @@ say nothing of a request that panics or runs out of time.
 - An installation's row is changed only by itself or by its customer's administrators. A customer's
   builds are never edited, and only it adds or removes them. No account moves to another customer
   (7).
+- No use is added past its customer's quota. An installation's highest `sequence` never falls (9).
 
 **Of the functions that today's routes call,** for any stored rows:
 
@@ -103,6 +104,9 @@ say nothing of a request that panics or runs out of time.
 - A check-in that's accepted is saved as it was sent. It ends retirement exactly as described
   above, going by the build on record from the retirement. While the installation stays retired, no
   check-in changes that record.
+- A check-in is refused as `stale`, with the highest number on record and nothing changed, exactly
+  if it has a number that's no higher. An accepted one's number goes on record, and one without a
+  number leaves the record as it was (9).
 - After a retired installation's check-in, each function's newest enabled revision is still enabled,
   in every workspace (10). That takes it as given that each installation's build is stored, which is
   checked on every change.
@@ -112,7 +116,9 @@ say nothing of a request that panics or runs out of time.
   and anyone else's is empty (1). `would_disable` is there exactly if it's retired and asks to edit,
   and has just the newest enabled revisions that it doesn't support.
 - A list of uses passes its check exactly if it comes from an active editor and all of it is
-  enabled. Each is then recorded, and no other use is. A quota may still refuse the whole change.
+  enabled. Each is then recorded, and no other use is. The quota refuses the whole list exactly if
+  it adds a use, and leaves more spent than the quota allows.
+- Setting a quota changes that customer's quota and nothing else that's stored (8).
 - What's held back is exactly each function's newest published behavior that some active editors
   have, unless they all do. A holdout is an active editor who lacks one of those. A summary counts
   exactly the holdouts, and names them all, or ten different ones. Each row in the list of holdouts
@@ -130,8 +136,8 @@ say nothing of a request that panics or runs out of time.
 
 These aren't proved, but the store refuses a change that breaks one:
 
-- Only the formula team publishes, and gives out or revokes administrators' keys. Only a customer's
-  administrators do so for its installations.
+- Only the formula team publishes, changes a quota (8), and gives out or revokes administrators'
+  keys. Only a customer's administrators do so for its installations.
 - A build is kept while an installation has it.
 
 ## What's only tested
@@ -149,10 +155,12 @@ These aren't proved, but the store refuses a change that breaks one:
   write's refusal. src/access.tests compares every byte that a customer is sent, with and without
   another's action. Nothing checks how long a reply takes, or what the shared disk and memory show
   when they fill.
-- The quotas, at small sizes by src/quotas.tests and at their real ones by slow/limits.sh, and that
-  a refused check-in saves nothing.
-- That an acknowledged use survives crashes and disk faults, and a race with an older editor.
+- The quotas, at small sizes by src/quotas.tests and at their default ones by slow/limits.sh. That
+  includes how `spent` is counted, and that a refused check-in saves nothing.
+- That an acknowledged use or `sequence` survives crashes, disk faults and races.
 - Speed, by the scripts in test/ and slow/. On four cores, a check-in with 2,000 behaviors and 100
-  workspaces took 8 to 13 s when each workspace had about 500 different builds among its editors.
-  With 16 of those at once, most were saved but then got 500. A page of the team's report took about
-  2 s with 10,000 customers who shared ten builds. It grows with the number of different builds.
+  workspaces took 8 to 27 s when each workspace had about 500 different builds among its editors.
+  With 16 of those at once, most were saved but then got 500. Deciding whether such a check-in ends
+  a retirement held up every other write for up to 1 s. A page of the team's report took about 2 s
+  with 10,000 customers who shared ten builds. It grows with the number of different builds. A
+  customer with 10,000,000 uses took 2.4 GB of memory, and the server then took 50 s to start.
