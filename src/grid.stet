@@ -4,9 +4,7 @@
 // grid, which has a row for each build and a column for each published behavior.
 import ./floor { Profile }
 import ./state { State }
-import ./workspaces {
-  active_profile, edits_with, is_candidate, is_enabled, is_required, meets_floor,
-}
+import ./workspaces { active_profile, edits_with, is_candidate, is_enabled, meets_floor }
 
 data Row { profile_id: Text, columns: List<Bool> }
 
@@ -134,11 +132,7 @@ fn shared_columns(rows: [Row], width: Size) -> List<Bool> {
 
   // Going by row, and not by column, keeps each one in the processor's cache.
   var is_shared = List.filled(width, true)
-  for done, row in rows {
-    invariant is_shared.size == width and every at in 0..width {
-      is_shared[at] == every earlier in rows[..done] { earlier.columns[at] }
-    }
-
+  for row in rows {
     is_shared = List.filled_by(width, at => is_shared[at] and row.columns[at])
   }
 

@@ -4,7 +4,7 @@ import ./floor { Role }
 import ./grid
 import ./profiles
 import ./state { State }
-import ./workspaces { active_profile, is_enabled, is_newest_enabled, is_required }
+import ./workspaces { active_profile, is_enabled, is_newest_enabled }
 
 // One that had never checked in has nothing to compare with.
 spec fn is_upgraded(state: State, customer: Str, id: Str, supports: Set<Text>) -> Bool {
@@ -104,9 +104,7 @@ fn would_disable(
   edited = roles.keys().filter(name => roles.get(name) == :editor)
   var losses = Map<Text, List<Text>>()
   for name, enabled in grid.enabled_in_each(state, customer, edited) {
-    lost = newest_lacking(enabled, supports)
-    prove is_all_lost(lost, state, customer, name, supports)
-    losses[name] = lost
+    losses[name] = newest_lacking(enabled, supports)
   }
 
   losses
@@ -204,24 +202,12 @@ pub proof fn return_is_harmless(
     and every behavior: Text { profile.has(behavior) == supports.has(behavior) }
   claim takes_nothing_away(before, after, customer)
 
-  prove every name: Text, behavior: Text {
-    is_required(after, customer, name, behavior) == is_required(before, customer, name, behavior)
-  }
-
   prove every name: Text, other: Text {
     if other != id {
       identical(
         active_profile(after, customer, name, other),
         active_profile(before, customer, name, other),
       )
-    }
-  }
-
-  prove every name: Text { active_profile(before, customer, name, id) is none }
-  prove every name: Text, behavior: Text {
-    if is_newest_enabled(before, customer, name, behavior)
-        and active_profile(after, customer, name, id) is some(profile) {
-      profile.has(behavior)
     }
   }
 }
