@@ -69,7 +69,7 @@ The service never sees a workbook, so it relies on each installation to do these
 - Check in before it edits, and again after its build changes. It sends one check-in at a time.
 - Give each check-in, even a retry, a higher `sequence` than the last, from 1 to
   9,007,199,254,740,991. If it loses count, `stale` tells it where to go on from. A check-in without
-  one is always taken, since a rolled-back machine may not send any. So a late one can still replace
+  one is never stale, since a rolled-back machine may not send any. So a late one can still replace
   a newer one if either has no number.
 - Stay read-only where it's told to, or if that check-in fails.
 - Send a workbook's uses **before** each save, and save only after a 204. `writable` was true when
@@ -110,11 +110,11 @@ say nothing of a request that panics or runs out of time.
 - After a retired installation's check-in, each function's newest enabled revision is still enabled,
   in every workspace (10). That takes it as given that each installation's build is stored, which is
   checked on every change.
-- Its answer covers just the workspaces that the installation has joined. In each, it's read-only
-  exactly if it isn't an active editor, and `lacks` is exactly what it's missing from the floor (3).
-  An active editor's `writable` is exactly the published behaviors that all active editors support,
-  and anyone else's is empty (1). `would_disable` is there exactly if it's retired and asks to edit,
-  and has just the newest enabled revisions that it doesn't support.
+- A check-in's answer covers just the workspaces that the installation has joined. In each, it's
+  read-only exactly if it isn't an active editor, and `lacks` is exactly what it's missing from the
+  floor (3). An active editor's `writable` is exactly the published behaviors that all active
+  editors support, and anyone else's is empty (1). `would_disable` is there exactly if it's retired
+  and asks to edit, and has just the newest enabled revisions that it doesn't support.
 - A list of uses passes its check exactly if it comes from an active editor and all of it is
   enabled. Each is then recorded, and no other use is. The quota refuses the whole list exactly if
   it adds a use, and leaves more spent than the quota allows.
@@ -156,7 +156,8 @@ These aren't proved, but the store refuses a change that breaks one:
   another's action. Nothing checks how long a reply takes, or what the shared disk and memory show
   when they fill.
 - The quotas, at small sizes by src/quotas.tests and at their default ones by slow/limits.sh. That
-  includes how `spent` is counted, and that a refused check-in saves nothing.
+  includes the default of 1,000,000 uses, how `spent` is counted, and that a refused check-in saves
+  nothing.
 - That an acknowledged use or `sequence` survives crashes, disk faults and races.
 - Speed, by the scripts in test/ and slow/. On four cores, a check-in with 2,000 behaviors and 100
   workspaces took 8 to 27 s when each workspace had about 500 different builds among its editors.

@@ -135,6 +135,8 @@ test "a check-in without a number is taken, and each installation keeps its own 
     expect dated.check_in("SUM@1", edits: "budget", sequence: 8).status() == 200
     unnumbered = dated.check_in("SUM@1 ROUND@1", edits: "budget")
     expect words_at(unnumbered, "workspaces.budget.writable") == "ROUND@1 SUM@1"
+    with_null = `{"supports":[],"workspaces":{},"sequence":null}`
+    expect dated.client.post("/check-in", with_null).status() == 200
     expect is_stale(dated.check_in("SUM@1", edits: "budget", sequence: 8), 8)
     expect dated.check_in("SUM@1", edits: "budget", sequence: 0).status() == 400
     expect modern.check_in("SUM@1", edits: "budget", sequence: 1).status() == 200
