@@ -14,8 +14,8 @@ None.
    exactly what it lacks.
 4. Starting to use a formula never locks an active editor out.
 5. Those who are named as holding a function back are exactly the active editors who lack it.
-6. The formula team is never told that a behavior is no longer needed while a workbook uses it, or
-   while installations have no newer one to agree on.
+6. The formula team is never told that a behavior is no longer needed while a workbook uses it, while
+   an open rollout names it, or while installations have no newer one to agree on.
 7. No customer sees or changes another's data, and no installation speaks for another.
 8. Only the formula team changes a quota, and doing so changes no use, no release and no other
    customer.
@@ -23,6 +23,13 @@ None.
    after a restart.
 10. The check-in that ends a retirement takes no function's newest enabled revision away from the
     other editors.
+11. Announcing a rollout changes nothing that anyone may write. Enforcing one never takes editing
+    from more installations than the administrator allowed, or from anyone in a workspace that it
+    doesn't cover.
+12. While a rollout is enforced, every active editor of a covered workspace supports all its
+    behaviors, whoever joins, rolls back or is reinstated.
+13. A rollout's requirement ends only by a withdrawal that records who and why. That never lowers
+    what a workbook or another enforced rollout requires.
 
 ## Other rules
 
@@ -32,8 +39,9 @@ None.
   needs `ROUND@1`, even from an installation that has `ROUND@2`.
 - Silence doesn't end "active". An editor that's offline counts until an administrator retires or
   removes it.
-- A floor is lowered only in the open, when an administrator releases a workbook's use and gives a
-  reason, which is kept.
+- A workspace's floor is what its workbooks use, and the behaviors of each enforced rollout that
+  covers it. It's lowered only in the open, when an administrator releases a workbook's use or
+  withdraws a rollout, and gives a reason, which is kept.
 - Only a published behavior is enabled. One that's reported earlier is remembered, and counts from
   when it's published. Nothing is ever unpublished.
 - Every revision that all active editors share is writable, so an old workbook can keep its own.
@@ -59,9 +67,9 @@ None.
   may join any workspace, since sharing is decided elsewhere.
 - Ids of customers, workspaces and workbooks have 1 to 100 letters, digits, dashes, dots and
   underscores, don't begin with a dot, and are compared exactly. A name has up to 200 bytes, and a
-  release's reason up to 500.
-- Installations and administrators are listed in the order they were added. So is the list of
-  holdouts, where a change of build between two pages moves nobody.
+  reason up to 500.
+- Installations, administrators and rollouts are listed in the order they were added. So are
+  holdouts and stragglers, where a change of build between two pages moves nobody.
 - A list of uses or releases is saved whole or not at all. Releasing what isn't in use gets 409.
 - The team's report counts viewers, and installations in no workspace, but not the retired. It's as
   of now, so a behavior can become needed again. It names no customer.
@@ -74,3 +82,17 @@ None.
   customer has an administrator. Released uses go on counting, so only the team can make room.
 - That quota may be set below what's spent. It refuses only a list that would add a use, with 409
   `quota` and word that the vendor can raise it. Saving what's recorded, and releasing, still work.
+- A rollout takes 1 to 100 behaviors and 1 to 1,000 workspaces, counted before repeats are dropped.
+  If `workspaces` is missing or null, it covers all the customer's, present and future. Its lists,
+  and a straggler's, are in byte order.
+- A rollout is open until it's withdrawn, which it may be before it's enforced. A customer has up to
+  20 open and 10,000 in all, and past those gets 409 `quota`. An unpublished behavior gets 409
+  `not_published` first. Rollouts spend no uses.
+- A straggler counts towards `max_stragglers` even if it's already read-only, and stays one after
+  the rollout is enforced. The limit holds for that moment, so later arrivals may pass it. A
+  withdrawn rollout has no stragglers.
+- Enforcing a rollout that isn't `announced`, or withdrawing one twice, gets 409 `wrong_status`,
+  however many stragglers it has.
+- Only `GET /rollouts/:id` and `too_many_stragglers` have `straggler_count`.
+- `upcoming` has just the rollouts that are still `announced` and have the installation as a
+  straggler, oldest first. It's absent if there are none, so a retired installation never gets it.
