@@ -2,15 +2,21 @@
 // another customer is sent: rows, counts, refusals, ids and cursors.
 import server/scenarios { Reply, TestClient, hour, move_clock }
 import server/two_worlds
-import ./helpers { Machine, administrator, enrolled, publish, release, set_quota, with_quotas }
+import ./helpers {
+  Machine, administrator, announce, enrolled, publish, release, set_quota, with_quotas,
+}
 import ./quotas { Quotas }
 
 with scenarios
 
 // Each customer has room for just one more of everything, so a shared quota would show.
-fn with_tight_quotas(scene: fn()) { with_quotas(Quotas { installations: 4, builds: 3 }, scene) }
+fn with_tight_quotas(scene: fn()) {
+  with_quotas(Quotas { installations: 4, builds: 3, open_rollouts: 3, rollouts: 3 }, scene)
+}
 
-const lists: List<Text> = ["/installations", "/uses", "/releases", "/workspaces/budget/holdouts"]
+const lists: List<Text> = [
+  "/installations", "/uses", "/releases", "/workspaces/budget/holdouts", "/rollouts",
+]
 
 data Customer { name: Text, admin: TestClient, modern: Machine, dated: Machine }
 
@@ -26,6 +32,7 @@ fn set_up(name: Str) -> Customer {
 
   for workbook in ["q1", "q2"] { _ = modern.use("budget", workbook, "ROUND@1 SUM@1") }
   for workbook in ["q1", "q2"] { _ = release(admin, "budget", workbook, "ROUND@1") }
+  for _ in 0..2 { _ = announce(admin, "LET@1") }
   Customer { name, admin, modern, dated }
 }
 
@@ -38,6 +45,7 @@ type Secret =
   | retirement
   | removal
   | new_quota
+  | announcement
 
 fn Customer.make(self, secret: Secret) -> Reply {
   match secret {
@@ -49,6 +57,7 @@ fn Customer.make(self, secret: Secret) -> Reply {
     :retirement => @admin.post("{@dated.path()}/retire", "")
     :removal => @admin.delete(@dated.path())
     :new_quota => set_quota(@name, 1)
+    :announcement => announce(@admin, "LET@1", "budget")
   }
 }
 
@@ -111,6 +120,7 @@ const writes: List<Text> = [
   "POST /check-in",
   "POST /workspaces/:workspace/workbooks/:workbook/uses",
   "POST /workspaces/:workspace/workbooks/:workbook/releases",
+  "POST /rollouts",
 ]
 
 // Made-up writes take two more runs for each route, so they're left to the next test.

@@ -86,6 +86,17 @@ pub fn release(admin: TestClient, workspace: Str, workbook: Str, behaviors: Str)
   admin.post("/workspaces/{workspace}/workbooks/{workbook}/releases", body)
 }
 
+pub fn announce(
+  admin: TestClient,
+  behaviors: Str,
+  workspaces: Str? = none,
+  name: Str = "Lookups",
+) -> Reply {
+  var body = json.object().put("name", name).put("behaviors", list(behaviors))
+  if workspaces is some(words) { body = body.put("workspaces", list(words)) }
+  admin.post("/rollouts", body.finish())
+}
+
 pub fn set_quota(customer: Str, uses: Int) -> Reply {
   team().put("/customers/{customer}/quota", json.object().put("uses", uses).finish())
 }
@@ -95,4 +106,18 @@ pub fn acme_with(behaviors: Str) -> (TestClient, Machine, Machine) {
   _ = publish(behaviors)
   admin = administrator("acme")
   (admin, enrolled(admin, "Old"), enrolled(admin, "New"))
+}
+
+pub const old_two = "ROUND@1 SUM@1"
+pub const all_four = "ROUND@1 ROUND@2 SUM@1 XLOOKUP@1"
+
+// The scene gets acme's administrator, editors of budget and sales with `old_two` and `all_four`,
+// and the id of a rollout of XLOOKUP@1 in budget, which has been announced.
+pub fn with_rollout(scene: fn(TestClient, Machine, Machine, Text)) {
+  with_server(() => {
+    (ann, dated, modern) = acme_with(all_four)
+    _ = dated.check_in(old_two, edits: "budget sales")
+    _ = modern.check_in(all_four, edits: "budget sales")
+    scene(ann, dated, modern, announce(ann, "XLOOKUP@1", "budget").text_at("id"))
+  })
 }

@@ -15,6 +15,7 @@ import ./check_ins
 import ./usage
 import ./holdouts
 import ./releases
+import ./rollouts
 import ./privacy
 import ./quotas { Quotas }
 import ./state { database, team_role }
@@ -27,6 +28,7 @@ fn add_routes(edit router: http.Router<Text>) {
   usage.add_routes(edit router)
   holdouts.add_routes(edit router)
   releases.add_routes(edit router)
+  rollouts.add_routes(edit router)
   quotas.add_routes(edit router)
   router.health("/healthz", () => true)
 }

@@ -3,7 +3,9 @@ import json
 import server/access_test { Customer }
 import server/request_search
 import server/scenarios { as_user }
-import ./helpers { administrator, enrolled, publish, release, set_quota, team, with_server }
+import ./helpers {
+  administrator, announce, enrolled, publish, release, set_quota, team, with_server,
+}
 
 with scenarios
 
@@ -30,6 +32,7 @@ fn set_up_customer(name: Str) -> Customer {
   _ = modern.use(workspace, workbook, "ROUND@1 ROUND@2")
   _ = release(admin, workspace, workbook, "ROUND@1")
   _ = set_quota(name, 1_000)
+  _ = announce(admin, "LET@1", workspace, "{name}-rollout")
   _ = admin.get("/workspaces/{workspace}")
   _ = admin.get("/workspaces/{workspace}/holdouts")
 

@@ -9,7 +9,12 @@ import ./state { State, UseQuota, database }
 
 // These are the same for every customer. They're given to the server, so that a test can reach
 // small ones.
-pub data Quotas { installations: Int = 100_000, builds: Int = 500 }
+pub data Quotas {
+  installations: Int = 100_000,
+  builds: Int = 500,
+  open_rollouts: Int = 20,
+  rollouts: Int = 10_000,
+}
 
 pub fn given() -> Quotas { settings.Given<Quotas>.get().value }
 

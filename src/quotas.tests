@@ -1,14 +1,15 @@
 import tasks
 import server/scenarios { Reply, power_loss, start, stored_rows, wait }
 import ./helpers {
-  acme_with, administrator, enrolled, publish, release, set_quota, team, with_quotas, with_server,
-  words_at,
+  acme_with, administrator, announce, enrolled, publish, release, set_quota, team, with_quotas,
+  with_server, words_at,
 }
 
 with scenarios
 
 // These are the numbers that NOTES.md promises. slow/limits.sh reaches them.
-expect Quotas {} == Quotas { installations: 100_000, builds: 500 }
+expect Quotas {}
+  == Quotas { installations: 100_000, builds: 500, open_rollouts: 20, rollouts: 10_000 }
 
 fn is_over_quota(reply: Reply) -> Bool {
   reply.status() == 409 and reply.text_at("error") == "quota"
@@ -152,5 +153,15 @@ test "of several who record a use at once, only one gets the last place" {
 
     expect replies.map(reply => reply.status()).sorted() == [204, 409, 409]
     expect ann.get("/quota").body == `{"uses":1,"spent":1}`
+  })
+}
+
+test "of several rollouts announced at once, only one gets a customer's last place" {
+  with_quotas(each(Quotas { open_rollouts: 1 }, Quotas { rollouts: 1 }), () => {
+    (ann, _, _) = acme_with("SUM@1")
+    replies = simulate(only: [], () => tasks.map([1, 2, 3], _ => announce(ann, "SUM@1")))
+    expect replies.count(reply => reply.status() == 201) == 1
+    expect replies.count(reply => is_over_quota(reply)) == 2
+    expect announce(administrator("globex"), "SUM@1").status() == 201
   })
 }

@@ -134,6 +134,24 @@ pub data Release { by: Text, by_name: Text, at: Moment, reason: Text }
 // How many uses a customer may ever record.
 pub type UseQuota = Int where 1 <= it <= 10_000_000
 
+pub type RolloutStatus = | announced
+
+// Behaviors that an administrator wants every editor of some workspaces to have.
+pub data Rollout {
+  name: Text,
+  behaviors: List<Text>,           // in byte order, each once
+  workspaces: Frozen<Set<Text>>?,  // or none for all the customer's, present and future
+  status: RolloutStatus,
+}
+
+pub data RolloutIndexes {
+  open: store.Index<Text>,  // by customer
+}
+
+pub RolloutIndexes is store.Indexes<(Text, Text), Rollout> {
+  fn add_keys(edit self, key: (Text, Text), _rollout: Rollout) { @open.add(key.0) }
+}
+
 pub type State {
   // The behaviors that the formula team has published, and when.
   pub catalog: store.Table<Text, Moment> = store.Table(),
@@ -152,6 +170,9 @@ pub type State {
 
   // By customer, for those whose quota the formula team has set.
   pub quotas: store.Table<Text, UseQuota> = store.Table(),
+
+  // By customer and id.
+  pub rollouts: store.Table<(Text, Text), Rollout, store.InMemory, RolloutIndexes> = store.Table(),
 }
 
 pub State is store.Tables
@@ -188,6 +209,11 @@ pub fn State.installation(self, customer: Str, id: Str) -> Installation {
   error.found(@installations.get((customer, id)))
 }
 
+// Fails with 404 if the customer has no such rollout.
+pub fn State.rollout(self, customer: Str, id: Str) -> Rollout {
+  error.found(@rollouts.get((customer, id)))
+}
+
 pub fn State.quota(self, customer: Str) -> Int { @quotas.get(customer) else 1_000_000 }
 
 // Released uses count too. They're kept for good, and a release is never refused for lack of room.
@@ -205,7 +231,7 @@ pub State is saved_state.Stored {
 
   fn rules(before: State, after: State, edit tx: Tx) {
     // A new table won't compile until it's listed here, as a reminder to give it rules.
-    State { catalog, accounts, installations, profiles, uses, releases, quotas } = after
+    State { catalog, accounts, installations, profiles, uses, releases, quotas, rollouts } = after
     administers = before.customer_of(tx.user_id, :administrator)
     installed_at = before.customer_of(tx.user_id, :installation)
 
@@ -329,5 +355,30 @@ pub State is saved_state.Stored {
         or (installed_at is some(customer) and after.spent(customer) <= before.quota(customer)),
     )
     proved require within_quota
+
+    own_rollouts = tx.keeps_rule(
+      "a rollout is changed only by its customer's administrators",
+      rollouts.all_changes(before.rollouts, ((customer, _), _, _) => administers == customer),
+    )
+    proved require own_rollouts
+
+    rollouts_begin_announced = tx.keeps_rule(
+      "a new rollout is only announced, and its behaviors are published",
+      rollouts.all_changes(before.rollouts, (_, was, now) => {
+        new = now else return true
+        was is not none
+          or (new.status is :announced and new.behaviors.all(behavior => catalog.has(behavior)))
+      }),
+    )
+    proved require rollouts_begin_announced
+
+    rollouts_are_kept = tx.keeps_rule(
+      "a rollout is never erased, and only its status changes",
+      rollouts.all_changes(before.rollouts, (_, was, now) => {
+        earlier = was else return true
+        now is some(later) and later == Rollout { ..earlier, status: later.status }
+      }),
+    )
+    proved require rollouts_are_kept
   }
 }

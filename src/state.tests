@@ -195,3 +195,34 @@ test "no use is added past the quota, where a released one counts" {
 
   expect is_added == (quota == 3)
 }
+
+const rolled: (Text, Text) = ("acme", "r")
+
+fn sums(status: RolloutStatus) -> Rollout {
+  Rollout { name: "Sums", behaviors: [sum], workspaces: none, status }
+}
+
+fn sample_with(rollout: Rollout) -> State {
+  var state = sample()
+  state.rollouts.insert(rolled, rollout)
+  state
+}
+
+test "a rollout is announced by its customer's administrator, for published behaviors" {
+  (caller, behavior) = (each("ann", "gus", "laptop", "team:fran"), each(sum, round))
+  new = Rollout { ..sums(:announced), behaviors: [behavior] }
+  expect is_allowed(caller, state => state.rollouts.insert(rolled, new))
+    == (caller == "ann" and behavior == sum)
+}
+
+test "a rollout is never erased or reworded" {
+  first = sums(:announced)
+  expect not is_allowed_from(sample_with(first), "ann", state => state.rollouts.remove(rolled))
+
+  edited = each(
+    Rollout { ..first, name: "Other" },
+    Rollout { ..first, behaviors: [] },
+    Rollout { ..first, workspaces: Frozen.of(Set.of<Text>(["sales"])) },
+  )
+  expect not is_allowed_from(sample_with(first), "ann", state => state.rollouts.put(rolled, edited))
+}

@@ -1,0 +1,102 @@
+// An administrator's routes for rolling behaviors out to the editors of some workspaces.
+import error
+import json { Json }
+import server/http { Request, Response, SignedIn }
+import server/verbs { Verbs }
+import ./access
+import ./behavior { Behavior }
+import ./ids
+import ./names { Id, Name }
+import ./paging { Listing, Paging, listing }
+import ./quotas { Quotas }
+import ./state { Rollout, State, database }
+
+pub fn add_routes(edit router: http.Router<Text>) {
+  router.write("POST /rollouts", announce_rollout)
+  router.read("GET /rollouts", list_rollouts)
+  router.read("GET /rollouts/:id", show_rollout)
+}
+
+data RolloutView is Json {
+  id: Text,
+  status: Text,
+  name: Text,
+  behaviors: List<Text>,
+  workspaces: List<Text>?,
+}
+
+fn view(id: Str, rollout: Rollout) -> RolloutView {
+  RolloutView {
+    id,
+    status: rollout.status.name,
+    name: rollout.name,
+    behaviors: rollout.behaviors,
+    workspaces: rollout.workspaces.map(covered => covered.keys().sorted()),
+  }
+}
+
+type Behaviors = List<Behavior> where 1 <= it.size <= 100, "must have 1 to 100 behaviors"
+type Workspaces = List<Id> where 1 <= it.size <= 1_000, "must have 1 to 1,000 workspaces"
+
+data NewRollout is Json { name: Name, behaviors: Behaviors, workspaces: Workspaces? }
+
+fn NewRollout.announced(self) -> Rollout {
+  Rollout {
+    name: @name,
+    behaviors: Set.of(@behaviors.map(it => "{it}")).keys().sorted(),
+    workspaces: @workspaces.map(covered => Frozen.of(Set.of(covered.map(it => "{it}")))),
+    status: :announced,
+  }
+}
+
+fn announce_rollout(caller: SignedIn<Text>, request: Request, new: NewRollout) -> Response {
+  database.write(request, caller, (state, tx) => {
+    customer = access.customer_of(state, tx.user_id, :administrator)
+    last = state.rollouts.all().under(customer).reversed().limit(1).keys()
+    (id, rollout) = (ids.after(last.first()?.1, tx.now), new.announced())
+    add(edit state, customer, id, rollout, quotas.given())
+    http.json_of(201, view(id, rollout))
+  })
+}
+
+fn add(edit state: State, customer: Str, id: Str, rollout: Rollout, limits: Quotas) {
+  if not rollout.behaviors.all(behavior => state.catalog.has(behavior)) {
+    fail error.conflict("not all of those behaviors are published", code: "not_published")
+  }
+
+  if state.rollouts.count_under(customer) >= limits.rollouts {
+    fail error.conflict("a customer has at most {limits.rollouts} rollouts in all", code: "quota")
+  }
+
+  if state.rollouts.count_by(it => it.open, customer) >= limits.open_rollouts {
+    fail error.conflict(
+      "a customer has at most {limits.open_rollouts} open rollouts",
+      code: "quota",
+    )
+  }
+
+  state.rollouts.insert((customer, id), rollout)
+}
+
+fn list_rollouts(caller: SignedIn<Text>, request: Request, wanted: Paging) -> Listing<RolloutView> {
+  database.read(request, state => page_of_rollouts(state, caller.id, wanted))
+}
+
+fn page_of_rollouts(state: State, caller_id: Str, wanted: Paging) -> Listing<RolloutView> {
+  claim if succeeds {
+    state.customer_of(caller_id, :administrator) is some(customer) and every item in result.items {
+      state.rollouts.row((customer, item.id)) is some(row) and identical(item, view(item.id, row))
+    }
+  }
+
+  customer = access.customer_of(state, caller_id, :administrator)
+  rows = state.rollouts.all().under(customer)
+  listing(rows.page(wanted.from, wanted.limit, ((_, id), row) => some(view(id, row))))
+}
+
+fn show_rollout(caller: SignedIn<Text>, request: Request, id: Str) -> RolloutView {
+  database.read(request, state => {
+    customer = access.customer_of(state, caller.id, :administrator)
+    view(id, state.rollout(customer, id))
+  })
+}
