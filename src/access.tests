@@ -3,7 +3,7 @@
 import server/scenarios { Reply, TestClient, hour, move_clock }
 import server/two_worlds
 import ./helpers {
-  Machine, administrator, announce, enrolled, publish, release, set_quota, with_quotas,
+  Machine, administrator, announce, enrolled, publish, release, set_quota, with_quotas, withdraw,
 }
 import ./quotas { Quotas }
 
@@ -18,7 +18,7 @@ const lists: List<Text> = [
   "/installations", "/uses", "/releases", "/workspaces/budget/holdouts", "/rollouts",
 ]
 
-data Customer { name: Text, admin: TestClient, modern: Machine, dated: Machine }
+data Customer { name: Text, admin: TestClient, modern: Machine, dated: Machine, rollout: Text }
 
 // Customers get the same workspaces, workbooks and builds, and two pages in each list.
 fn set_up(name: Str) -> Customer {
@@ -32,8 +32,8 @@ fn set_up(name: Str) -> Customer {
 
   for workbook in ["q1", "q2"] { _ = modern.use("budget", workbook, "ROUND@1 SUM@1") }
   for workbook in ["q1", "q2"] { _ = release(admin, "budget", workbook, "ROUND@1") }
-  for _ in 0..2 { _ = announce(admin, "LET@1") }
-  Customer { name, admin, modern, dated }
+  _ = announce(admin, "LET@1", "budget")
+  Customer { name, admin, modern, dated, rollout: announce(admin, "LET@1").text_at("id") }
 }
 
 type Secret =
@@ -46,6 +46,7 @@ type Secret =
   | removal
   | new_quota
   | announcement
+  | withdrawal
 
 fn Customer.make(self, secret: Secret) -> Reply {
   match secret {
@@ -58,6 +59,7 @@ fn Customer.make(self, secret: Secret) -> Reply {
     :removal => @admin.delete(@dated.path())
     :new_quota => set_quota(@name, 1)
     :announcement => announce(@admin, "LET@1", "budget")
+    :withdrawal => withdraw(@admin, @rollout)
   }
 }
 
@@ -121,6 +123,7 @@ const writes: List<Text> = [
   "POST /workspaces/:workspace/workbooks/:workbook/uses",
   "POST /workspaces/:workspace/workbooks/:workbook/releases",
   "POST /rollouts",
+  "POST /rollouts/:id/withdraw",
 ]
 
 // Made-up writes take two more runs for each route, so they're left to the next test.

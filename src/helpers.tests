@@ -97,6 +97,10 @@ pub fn announce(
   admin.post("/rollouts", body.finish())
 }
 
+pub fn withdraw(admin: TestClient, id: Str, reason: Str = "Too soon") -> Reply {
+  admin.post("/rollouts/{id}/withdraw", json.object().put("reason", reason).finish())
+}
+
 pub fn set_quota(customer: Str, uses: Int) -> Reply {
   team().put("/customers/{customer}/quota", json.object().put("uses", uses).finish())
 }

@@ -2,7 +2,7 @@ import tasks
 import server/scenarios { Reply, power_loss, start, stored_rows, wait }
 import ./helpers {
   acme_with, administrator, announce, enrolled, publish, release, set_quota, team, with_quotas,
-  with_server, words_at,
+  with_server, withdraw, with_rollout, words_at,
 }
 
 with scenarios
@@ -163,5 +163,26 @@ test "of several rollouts announced at once, only one gets a customer's last pla
     expect replies.count(reply => reply.status() == 201) == 1
     expect replies.count(reply => is_over_quota(reply)) == 2
     expect announce(administrator("globex"), "SUM@1").status() == 201
+  })
+}
+
+test "a customer has 20 open rollouts, and withdrawing one makes room" {
+  with_rollout((ann, _, _, first) => {
+    for _ in 0..19 { expect announce(ann, "SUM@1").status() == 201 }
+    expect is_over_quota(announce(ann, "SUM@1"))
+    expect announce(ann, "LET@1").text_at("error") == "not_published"
+    _ = withdraw(ann, first)
+    expect announce(ann, "SUM@1").status() == 201
+  })
+}
+
+test "withdrawn rollouts count towards a customer's total" {
+  with_quotas(Quotas { rollouts: 2 }, () => {
+    (ann, _, _) = acme_with("SUM@1")
+    for _ in 0..2 {
+      expect withdraw(ann, announce(ann, "SUM@1").text_at("id")).status() == 200
+    }
+
+    expect is_over_quota(announce(ann, "SUM@1"))
   })
 }

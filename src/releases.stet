@@ -6,7 +6,7 @@ import server/http { Request, Response, SignedIn }
 import server/verbs { Verbs }
 import ./access
 import ./catalog { Behaviors }
-import ./names { Id }
+import ./names { Id, Reason }
 import ./paging { Listing, Paging, listing }
 import ./state { Release, State, database }
 import ./usage { InWorkspace }
@@ -15,8 +15,6 @@ pub fn add_routes(edit router: http.Router<Text>) {
   router.write("POST /workspaces/:workspace/workbooks/:workbook/releases", release_uses)
   router.read("GET /releases", list_releases)
 }
-
-type Reason = Text where not it.is_blank() and it.size <= 500, "must be 1 to 500 bytes"
 
 data NewRelease is Json { behaviors: Behaviors, reason: Reason }
 

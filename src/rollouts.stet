@@ -6,15 +6,16 @@ import server/verbs { Verbs }
 import ./access
 import ./behavior { Behavior }
 import ./ids
-import ./names { Id, Name }
+import ./names { Id, Name, Reason }
 import ./paging { Listing, Paging, listing }
 import ./quotas { Quotas }
-import ./state { Rollout, State, database }
+import ./state { Rollout, State, Withdrawal, database }
 
 pub fn add_routes(edit router: http.Router<Text>) {
   router.write("POST /rollouts", announce_rollout)
   router.read("GET /rollouts", list_rollouts)
   router.read("GET /rollouts/:id", show_rollout)
+  router.write("POST /rollouts/:id/withdraw", withdraw_rollout)
 }
 
 data RolloutView is Json {
@@ -23,6 +24,7 @@ data RolloutView is Json {
   name: Text,
   behaviors: List<Text>,
   workspaces: List<Text>?,
+  withdrawal: Withdrawal?,
 }
 
 fn view(id: Str, rollout: Rollout) -> RolloutView {
@@ -32,6 +34,7 @@ fn view(id: Str, rollout: Rollout) -> RolloutView {
     name: rollout.name,
     behaviors: rollout.behaviors,
     workspaces: rollout.workspaces.map(covered => covered.keys().sorted()),
+    withdrawal: if rollout.status is :withdrawn(withdrawal) { withdrawal } else { none },
   }
 }
 
@@ -76,6 +79,32 @@ fn add(edit state: State, customer: Str, id: Str, rollout: Rollout, limits: Quot
   }
 
   state.rollouts.insert((customer, id), rollout)
+}
+
+data NewWithdrawal is Json { reason: Reason }
+
+fn withdraw_rollout(
+  caller: SignedIn<Text>,
+  request: Request,
+  id: Str,
+  new: NewWithdrawal,
+) -> Response {
+  database.write(request, caller, (state, tx) => {
+    customer = access.customer_of(state, tx.user_id, :administrator)
+    by_name = state.accounts.get(tx.user_id)?.name else panic("the caller has an account")
+    withdrawal = Withdrawal { by: tx.user_id, by_name, at: tx.now, reason: new.reason }
+    mark_withdrawn(edit state, customer, id, withdrawal)
+    http.json_of(200, view(id, state.rollout(customer, id)))
+  })
+}
+
+fn mark_withdrawn(edit state: State, customer: Str, id: Str, withdrawal: Withdrawal) {
+  rollout = state.rollout(customer, id)
+  if rollout.status is :withdrawn(_) {
+    fail error.conflict("the rollout is already withdrawn", code: "wrong_status")
+  }
+
+  state.rollouts.put((customer, id), Rollout { ..rollout, status: :withdrawn(withdrawal) })
 }
 
 fn list_rollouts(caller: SignedIn<Text>, request: Request, wanted: Paging) -> Listing<RolloutView> {

@@ -1,5 +1,5 @@
-import server/scenarios { hour, move_clock }
-import ./helpers { administrator, all_pages, announce, team, with_rollout, words_at }
+import server/scenarios { hour, move_clock, power_loss, start }
+import ./helpers { administrator, all_pages, announce, team, with_rollout, withdraw, words_at }
 
 with scenarios
 
@@ -65,6 +65,31 @@ test "a rollout is only for its customer's administrators" {
 
     for (client, status) in [(gus, 404), (modern.client, 403), (team(), 403)] {
       expect client.get("/rollouts/{id}").status() == status
+      expect withdraw(client, id).status() == status
     }
+  })
+}
+
+test "a withdrawal takes a reason, is final, and outlasts its administrator" {
+  with_rollout((ann, _, _, id) => {
+    administrators = "/customers/acme/administrators"
+    ann_id = team().get(administrators).text_at("items.0.id")
+    expect withdraw(ann, id, " ").status() == 400
+    expect not ann.get("/rollouts/{id}").contains("withdrawal")
+
+    withdrawn = withdraw(ann, id, "Too soon")
+    expect withdrawn.status() == 200 and withdrawn.text_at("status") == "withdrawn"
+    expect withdrawn.text_at("withdrawal.by") == ann_id
+    expect withdrawn.text_at("withdrawal.by_name") == "acme-administrator"
+    expect withdrawn.text_at("withdrawal.at").starts_with("2027-03-01T09:")
+    expect withdrawn.text_at("withdrawal.reason") == "Too soon"
+
+    again = withdraw(ann, id, "Too late")
+    expect again.status() == 409 and again.text_at("error") == "wrong_status"
+
+    expect team().delete("{administrators}/{ann_id}").status() == 204
+    power_loss()
+    start([])
+    expect administrator("acme").get("/rollouts").json_at("items.0") == withdrawn.body
   })
 }

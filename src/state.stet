@@ -134,7 +134,10 @@ pub data Release { by: Text, by_name: Text, at: Moment, reason: Text }
 // How many uses a customer may ever record.
 pub type UseQuota = Int where 1 <= it <= 10_000_000
 
-pub type RolloutStatus = | announced
+// Like a release, it keeps the administrator's name.
+pub data Withdrawal { by: Text, by_name: Text, at: Moment, reason: Text }
+
+pub type RolloutStatus = announced | withdrawn(Withdrawal)
 
 // Behaviors that an administrator wants every editor of some workspaces to have.
 pub data Rollout {
@@ -149,7 +152,10 @@ pub data RolloutIndexes {
 }
 
 pub RolloutIndexes is store.Indexes<(Text, Text), Rollout> {
-  fn add_keys(edit self, key: (Text, Text), _rollout: Rollout) { @open.add(key.0) }
+  fn add_keys(edit self, key: (Text, Text), rollout: Rollout) {
+    if rollout.status is :withdrawn(_) { return }
+    @open.add(key.0)
+  }
 }
 
 pub type State {
@@ -380,5 +386,19 @@ pub State is saved_state.Stored {
       }),
     )
     proved require rollouts_are_kept
+
+    rollouts_end_on_record = tx.keeps_rule(
+      "a rollout ends only with a withdrawal, which names who made it and why, and is final",
+      rollouts.all_changes(before.rollouts, (_, was, now) => {
+        (earlier, later) = (was else return true, now else return true)
+        match (earlier.status, later.status) {
+          (:announced, :withdrawn(withdrawal)) => withdrawal.by == tx.user_id
+            and before.accounts.get(tx.user_id)?.name == withdrawal.by_name
+            and not withdrawal.reason.is_blank()
+          else => earlier.status == later.status
+        }
+      }),
+    )
+    proved require rollouts_end_on_record
   }
 }

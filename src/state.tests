@@ -226,3 +226,37 @@ test "a rollout is never erased or reworded" {
   )
   expect not is_allowed_from(sample_with(first), "ann", state => state.rollouts.put(rolled, edited))
 }
+
+const anns_withdrawal = Withdrawal {
+  by: "ann",
+  by_name: "ann",
+  at: Moment.epoch(),
+  reason: "early",
+}
+
+fn may_move(caller: Str, from: RolloutStatus, to: RolloutStatus) -> Bool {
+  is_allowed_from(sample_with(sums(from)), caller, state => state.rollouts.put(rolled, sums(to)))
+}
+
+test "a withdrawal is by the customer's administrator, in their own name, with a reason" {
+  from = RolloutStatus.announced
+  expect may_move("ann", from, :withdrawn(anns_withdrawal))
+  expect not may_move("gus", from, :withdrawn(Withdrawal {
+    ..anns_withdrawal,
+    by: "gus",
+    by_name: "gus",
+  }))
+
+  forged = each(
+    Withdrawal { ..anns_withdrawal, by: "gus" },
+    Withdrawal { ..anns_withdrawal, by_name: "gus" },
+    Withdrawal { ..anns_withdrawal, reason: " " },
+  )
+  expect not may_move("ann", from, :withdrawn(forged))
+}
+
+test "a withdrawal is never undone or reworded" {
+  reworded = Withdrawal { ..anns_withdrawal, reason: "late" }
+  to = each(RolloutStatus.announced, :withdrawn(reworded))
+  expect not may_move("ann", :withdrawn(anns_withdrawal), to)
+}
