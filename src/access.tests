@@ -14,11 +14,18 @@ fn with_tight_quotas(scene: fn()) {
   with_quotas(Quotas { installations: 4, builds: 3, open_rollouts: 3, rollouts: 3 }, scene)
 }
 
-const lists: List<Text> = [
-  "/installations", "/uses", "/releases", "/workspaces/budget/holdouts", "/rollouts",
-]
-
 data Customer { name: Text, admin: TestClient, modern: Machine, dated: Machine, rollout: Text }
+
+fn Customer.lists(self) -> List<Text> {
+  [
+    "/installations",
+    "/uses",
+    "/releases",
+    "/workspaces/budget/holdouts",
+    "/rollouts",
+    "/rollouts/{@rollout}/stragglers",
+  ]
+}
 
 // Customers get the same workspaces, workbooks and builds, and two pages in each list.
 fn set_up(name: Str) -> Customer {
@@ -86,7 +93,7 @@ fn compare_worlds(owner_name: Str, outsider_name: Str, secrets: [Secret], except
   two_worlds.run(with_tight_quotas, worlds => {
     _ = publish("LET@1 ROUND@1 SUM@1")
     (owner, outsider) = (set_up(owner_name), set_up(outsider_name))
-    stolen = lists.map(list => owner.admin.get("{list}?limit=1").text_at("next"))
+    stolen = owner.lists().map(list => owner.admin.get("{list}?limit=1").text_at("next"))
 
     // Ids that had to keep rising would now be a plain count of everyone's writes.
     move_clock(-hour)
@@ -96,7 +103,7 @@ fn compare_worlds(owner_name: Str, outsider_name: Str, secrets: [Secret], except
       () => owner.make_all(secrets),
     )
 
-    for i, list in lists {
+    for i, list in outsider.lists() {
       for cursor in ["", stolen[i][..]] { read_from(outsider.admin, list, cursor) }
     }
 

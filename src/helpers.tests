@@ -97,6 +97,10 @@ pub fn announce(
   admin.post("/rollouts", body.finish())
 }
 
+pub fn straggler_count(admin: TestClient, id: Str) -> Int {
+  admin.get("/rollouts/{id}").int_at("straggler_count")
+}
+
 pub fn withdraw(admin: TestClient, id: Str, reason: Str = "Too soon") -> Reply {
   admin.post("/rollouts/{id}/withdraw", json.object().put("reason", reason).finish())
 }

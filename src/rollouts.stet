@@ -1,5 +1,6 @@
 // An administrator's routes for rolling behaviors out to the editors of some workspaces.
 import error
+import format
 import json { Json }
 import server/http { Request, Response, SignedIn }
 import server/verbs { Verbs }
@@ -10,11 +11,13 @@ import ./names { Id, Name, Reason }
 import ./paging { Listing, Paging, listing }
 import ./quotas { Quotas }
 import ./state { Rollout, State, Withdrawal, database }
+import ./stragglers { Straggler }
 
 pub fn add_routes(edit router: http.Router<Text>) {
   router.write("POST /rollouts", announce_rollout)
   router.read("GET /rollouts", list_rollouts)
   router.read("GET /rollouts/:id", show_rollout)
+  router.read("GET /rollouts/:id/stragglers", list_stragglers)
   router.write("POST /rollouts/:id/withdraw", withdraw_rollout)
 }
 
@@ -123,9 +126,25 @@ fn page_of_rollouts(state: State, caller_id: Str, wanted: Paging) -> Listing<Rol
   listing(rows.page(wanted.from, wanted.limit, ((_, id), row) => some(view(id, row))))
 }
 
-fn show_rollout(caller: SignedIn<Text>, request: Request, id: Str) -> RolloutView {
+data Progress is Json { rollout: format.Flat<RolloutView>, straggler_count: Int }
+
+fn show_rollout(caller: SignedIn<Text>, request: Request, id: Str) -> Progress {
   database.read(request, state => {
     customer = access.customer_of(state, caller.id, :administrator)
-    view(id, state.rollout(customer, id))
+    rollout = state.rollout(customer, id)
+    straggler_count = stragglers.all_of(state, customer, rollout).size
+    Progress { rollout: format.Flat(view(id, rollout)), straggler_count }
+  })
+}
+
+fn list_stragglers(
+  caller: SignedIn<Text>,
+  request: Request,
+  id: Str,
+  wanted: Paging,
+) -> Listing<Straggler> {
+  database.read(request, state => {
+    customer = access.customer_of(state, caller.id, :administrator)
+    stragglers.page(state, customer, state.rollout(customer, id), wanted)
   })
 }

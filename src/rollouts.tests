@@ -65,6 +65,7 @@ test "a rollout is only for its customer's administrators" {
 
     for (client, status) in [(gus, 404), (modern.client, 403), (team(), 403)] {
       expect client.get("/rollouts/{id}").status() == status
+      expect client.get("/rollouts/{id}/stragglers").status() == status
       expect withdraw(client, id).status() == status
     }
   })

@@ -147,6 +147,13 @@ pub data Rollout {
   status: RolloutStatus,
 }
 
+pub fn Rollout.covers(self, workspace: Str) -> Bool {
+  // Other claims call this, so only this one would notice a mistake in it.
+  claim result == (@workspaces is none or (@workspaces is some(named) and named.has(workspace)))
+
+  @workspaces is not some(covered) or covered.has(workspace)
+}
+
 pub data RolloutIndexes {
   open: store.Index<Text>,  // by customer
 }

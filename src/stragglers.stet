@@ -1,0 +1,113 @@
+// Who isn't ready for a rollout.
+import format
+import json { Json }
+import ./floor { Profile, lacking, supports_all }
+import ./paging { Listing, Paging, listing }
+import ./state { Installation, Rollout, State }
+import ./workspaces { asks_to_edit }
+
+// It counts even if it's already read-only in every workspace that the rollout covers.
+pub spec fn is_straggler(state: State, customer: Str, rollout: Rollout, id: Str) -> Bool {
+  installation = state.installations.row((customer, id)) else return false
+  profile_id = installation.profile_id else return false
+  profile = state.profiles.row((customer, profile_id)) else return false
+  rollout.status is not :withdrawn(_)
+    and not supports_all(profile, rollout.behaviors)
+    and any name: Text { asks_to_edit(installation, name) and rollout.covers(name) }
+}
+
+// The ids of the customer's profiles that would make an editor a straggler.
+fn profiles_behind(state: State, customer: Str, rollout: Rollout) -> Set<Text> {
+  if rollout.status is :withdrawn(_) { return Set() }
+  Set.of(
+    workspaces.profiles_of(state, customer)
+      .filter(((_, profile)) => not lacking(profile, rollout.behaviors).is_empty())
+      .map(((id, _)) => copy id)
+  )
+}
+
+fn edits_covered(installation: Installation, rollout: Rollout) -> Bool {
+  installation.workspaces.any((name, role) => role == :editor and rollout.covers(name))
+}
+
+// Their ids. This runs inside a change, so it visits only the installations whose build is behind.
+pub fn all_of(state: State, customer: Str, rollout: Rollout) -> Set<Text> {
+  claim every id: Text { result.has(id) == is_straggler(state, customer, rollout, id) }
+
+  var ids = Set<Text>()
+  for profile_id in profiles_behind(state, customer, rollout) {
+    for row in state.installations.all_with_key(it => it.unretired, (customer, profile_id)) {
+      if edits_covered(row.value(), rollout) { ids.add(row.key().1) }
+    }
+  }
+
+  ids
+}
+
+// The rollout's behaviors that a straggler lacks, and the covered workspaces that it asks to edit.
+pub data Shortfall { lacks: List<Text>, workspaces: List<Text> }
+pub Shortfall is Json
+
+spec fn Shortfall.is_right(self, state: State, customer: Str, rollout: Rollout, id: Str) -> Bool {
+  installation = state.installations.row((customer, id)) else return false
+  profile_id = installation.profile_id else return false
+  profile = state.profiles.row((customer, profile_id)) else return false
+  lacks_exactly = every behavior: Text {
+    @lacks.has(behavior) == (rollout.behaviors.has(behavior) and not profile.has(behavior))
+  }
+
+  edits_exactly = every name: Text {
+    @workspaces.has(name) == (asks_to_edit(installation, name) and rollout.covers(name))
+  }
+
+  is_straggler(state, customer, rollout, id) and lacks_exactly and edits_exactly
+}
+
+// Returns none unless the installation is a straggler.
+fn shortfall(state: State, customer: Str, rollout: Rollout, id: Str) -> Shortfall? {
+  claim if result is some(found) {
+    found.is_right(state, customer, rollout, id)
+  } else {
+    not is_straggler(state, customer, rollout, id)
+  }
+
+  installation = try state.installations.get((customer, id))
+  if installation.is_retired or rollout.status is :withdrawn(_) { return none }
+  profile = try state.profiles.get((customer, try installation.profile_id))
+  lacks = lacking(profile, rollout.behaviors)
+  roles = installation.workspaces
+  edited = roles.keys().filter(name => roles.get(name) == :editor and rollout.covers(name))
+  if lacks.is_empty() or edited.is_empty() { return none }
+  Shortfall { lacks, workspaces: edited.sorted() }
+}
+
+pub data Straggler {
+  id: Text,
+  name: Text,
+  last_check_in: Moment?,
+  shortfall: format.Flat<Shortfall>,
+}
+
+pub Straggler is Json
+
+pub fn page(state: State, customer: Str, rollout: Rollout, wanted: Paging) -> Listing<Straggler> {
+  claim every item in result.items {
+    item.shortfall.value.is_right(state, customer, rollout, item.id)
+      and state.installations.row((customer, item.id)) is some(row)
+      and (row.name, row.last_check_in) == (item.name, item.last_check_in)
+  }
+
+  behind = profiles_behind(state, customer, rollout)
+  rows = state.installations.all().under(customer)
+  listing(rows.page(wanted.from, wanted.limit, ((_, id), row) => {
+    // A page may pass over every installation, so rule out the others cheaply.
+    if not behind.has(try row.profile_id) or not edits_covered(row, rollout) { return none }
+    found = try shortfall(state, customer, rollout, id)
+    some(Straggler {
+      id,
+      name: row.name,
+      last_check_in: row.last_check_in,
+      shortfall: format.Flat(found),
+    })
+  }))
+}
