@@ -15,6 +15,7 @@ import ./quotas
 import ./retirement
 import ./standing
 import ./state { Installation, State, database }
+import ./stragglers { Upcoming, is_all_upcoming }
 import ./workspaces
 
 pub fn add_routes(edit router: http.Router<Text>) {
@@ -77,7 +78,7 @@ spec fn Standing.is_right(self, state: State, customer: Str, name: Str, id: Str)
     and @summary.value.is_right(state, customer, name)
 }
 
-data Answer is Json { workspaces: Map<Text, Standing> }
+data Answer is Json { workspaces: Map<Text, Standing>, upcoming: List<Upcoming>? }
 
 // The answer is worked out after the change, so that other writers don't wait for it. It's never
 // stored for a repeat, which could then be told to write something that's no longer enabled.
@@ -181,6 +182,14 @@ fn answer(state: State, id: Str) -> Answer {
       and every name, found in result.workspaces { found.is_right(state, customer, name, id) }
   }
 
+  claim if succeeds and state.customer_of(id, :installation) is some(customer) {
+    if result.upcoming is some(sent) {
+      not sent.is_empty() and is_all_upcoming(sent, state, customer, id)
+    } else {
+      is_all_upcoming([], state, customer, id)
+    }
+  }
+
   customer = access.customer_of(state, id, :installation)
   installation = state.installation(customer, id)
   published = state.published()
@@ -190,7 +199,8 @@ fn answer(state: State, id: Str) -> Answer {
     standings[name] = standing_in(state, customer, name, id, published, warnings.get(name))
   }
 
-  Answer { workspaces: standings }
+  upcoming = stragglers.upcoming(state, customer, id)
+  Answer { workspaces: standings, upcoming: if upcoming.is_empty() { none } else { upcoming } }
 }
 
 fn standing_in(

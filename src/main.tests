@@ -32,7 +32,8 @@ fn set_up_customer(name: Str) -> Customer {
   _ = modern.use(workspace, workbook, "ROUND@1 ROUND@2")
   _ = release(admin, workspace, workbook, "ROUND@1")
   _ = set_quota(name, 1_000)
-  _ = announce(admin, "LET@1", workspace, "{name}-rollout")
+  rollout = announce(admin, "LET@1", workspace, "{name}-rollout").text_at("id")
+  _ = admin.get("/rollouts/{rollout}/stragglers")
   _ = admin.get("/workspaces/{workspace}")
   _ = admin.get("/workspaces/{workspace}/holdouts")
 

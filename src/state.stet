@@ -227,6 +227,19 @@ pub fn State.rollout(self, customer: Str, id: Str) -> Rollout {
   error.found(@rollouts.get((customer, id)))
 }
 
+// Each with its id, oldest first.
+pub fn State.open_rollouts(self, customer: Str) -> List<(Text, Rollout)> {
+  claim every (id, rollout) in result { identical(@rollouts.row((customer, id)), some(rollout)) }
+  claim every id: Text {
+    if @rollouts.row((customer, id)) is some(rollout) and rollout.status is not :withdrawn(_) {
+      any found in result { identical(found, (id, rollout)) }
+    }
+  }
+
+  rows = @rollouts.all_with_key(it => it.open, customer).to_list()
+  rows.map((((_, id), rollout)) => (copy id, copy rollout))
+}
+
 pub fn State.quota(self, customer: Str) -> Int { @quotas.get(customer) else 1_000_000 }
 
 // Released uses count too. They're kept for good, and a release is never refused for lack of room.
