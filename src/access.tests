@@ -3,7 +3,8 @@
 import server/scenarios { Reply, TestClient, hour, move_clock }
 import server/two_worlds
 import ./helpers {
-  Machine, administrator, announce, enrolled, publish, release, set_quota, with_quotas, withdraw,
+  Machine, administrator, announce, enforce, enrolled, publish, release, set_quota, with_quotas,
+  withdraw,
 }
 import ./quotas { Quotas }
 
@@ -53,6 +54,7 @@ type Secret =
   | removal
   | new_quota
   | announcement
+  | enforcement
   | withdrawal
 
 fn Customer.make(self, secret: Secret) -> Reply {
@@ -66,6 +68,7 @@ fn Customer.make(self, secret: Secret) -> Reply {
     :removal => @admin.delete(@dated.path())
     :new_quota => set_quota(@name, 1)
     :announcement => announce(@admin, "LET@1", "budget")
+    :enforcement => enforce(@admin, @rollout, 2)
     :withdrawal => withdraw(@admin, @rollout)
   }
 }
@@ -130,6 +133,7 @@ const writes: List<Text> = [
   "POST /workspaces/:workspace/workbooks/:workbook/uses",
   "POST /workspaces/:workspace/workbooks/:workbook/releases",
   "POST /rollouts",
+  "POST /rollouts/:id/enforce",
   "POST /rollouts/:id/withdraw",
 ]
 

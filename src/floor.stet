@@ -12,7 +12,7 @@ pub Role is Json
 pub type ReadOnlyReason = lacks_behaviors | retired | viewer
 
 pub type Workspace {
-  pub readonly floor: List<Text>,       // the behaviors that its workbooks use
+  pub readonly floor: List<Text>,       // what its workbooks and enforced rollouts require
   pub readonly editors: List<Profile>,  // its active editors' profiles
 }
   // Every active editor can calculate every workbook.

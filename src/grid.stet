@@ -99,8 +99,11 @@ fn active_rows(
 
   // Asking the store is the slow part, and what every build has can put none below the floor.
   is_shared = shared_columns(rows, published.size)
+  enforced = workspaces.enforced_in(state, customer, name)
   floor = List.filled_by(published.size, at => {
-    not is_shared[at] and state.uses.count_under((customer, name, published[at])) > 0
+    not is_shared[at]
+      and (enforced.has(published[at])
+        or state.uses.count_under((customer, name, published[at])) > 0)
   })
 
   prove every row in rows {

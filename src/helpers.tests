@@ -101,6 +101,10 @@ pub fn straggler_count(admin: TestClient, id: Str) -> Int {
   admin.get("/rollouts/{id}").int_at("straggler_count")
 }
 
+pub fn enforce(admin: TestClient, id: Str, max_stragglers: Int) -> Reply {
+  admin.post("/rollouts/{id}/enforce", json.object().put("max_stragglers", max_stragglers).finish())
+}
+
 pub fn withdraw(admin: TestClient, id: Str, reason: Str = "Too soon") -> Reply {
   admin.post("/rollouts/{id}/withdraw", json.object().put("reason", reason).finish())
 }

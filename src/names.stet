@@ -9,7 +9,7 @@ pub type Id = Text
 // A label for people to read.
 pub type Name = Text where not it.is_blank() and it.size <= 200, "must be 1 to 200 bytes"
 
-// Why an administrator lowered a floor.
+// Why an administrator released a use or withdrew a rollout.
 pub type Reason = Text where not it.is_blank() and it.size <= 500, "must be 1 to 500 bytes"
 
 fn is_id(text: Str) -> Bool {

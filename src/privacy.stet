@@ -12,6 +12,7 @@ spec fn look_alike(a: State, b: State, customer: Str) -> Bool {
     and (every id: Text {
       identical(a.installations.row((customer, id)), b.installations.row((customer, id)))
         and identical(a.profiles.row((customer, id)), b.profiles.row((customer, id)))
+        and identical(a.rollouts.row((customer, id)), b.rollouts.row((customer, id)))
     })
     and every key: UseKey { key.0 != customer or a.uses.row(key) == b.uses.row(key) }
 }

@@ -1,5 +1,5 @@
-// The one way to lower a floor. An administrator says that a workbook no longer uses some
-// behaviors, as when it has been deleted or moved to a correction, and the record of that is kept.
+// The one way to end a use. An administrator says that a workbook no longer uses some behaviors, as
+// when it has been deleted or moved to a correction, and the record of that is kept.
 import error
 import json { Json }
 import server/http { Request, Response, SignedIn }

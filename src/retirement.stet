@@ -163,12 +163,13 @@ pub spec fn takes_nothing_away(before: State, after: State, customer: Str) -> Bo
   }
 }
 
-// Whether the catalog, the uses, and the customer's other installations and their profiles are as
-// they were.
+// Whether the catalog, the uses, the rollouts, and the customer's other installations and their
+// profiles are as they were.
 pub spec fn leaves_the_rest(before: State, after: State, customer: Str, id: Str) -> Bool {
   opaque
   identical(after.catalog, before.catalog)
     and identical(after.uses, before.uses)
+    and identical(after.rollouts, before.rollouts)
     and every other: Text {
       if other != id {
         identical(

@@ -18,6 +18,7 @@ pub fn add_routes(edit router: http.Router<Text>) {
   router.read("GET /rollouts", list_rollouts)
   router.read("GET /rollouts/:id", show_rollout)
   router.read("GET /rollouts/:id/stragglers", list_stragglers)
+  router.write("POST /rollouts/:id/enforce", enforce_rollout)
   router.write("POST /rollouts/:id/withdraw", withdraw_rollout)
 }
 
@@ -82,6 +83,44 @@ fn add(edit state: State, customer: Str, id: Str, rollout: Rollout, limits: Quot
   }
 
   state.rollouts.insert((customer, id), rollout)
+}
+
+type MaxStragglers = Int where 0 <= it <= 100_000
+
+data Enforcement is Json { max_stragglers: MaxStragglers }
+
+data TooMany is Json {
+  error: Text = "too_many_stragglers",
+  message: Text = "the rollout has more stragglers than that",
+  straggler_count: Int,
+}
+
+// The count and the new status are one change, so no straggler can join between them.
+fn enforce_rollout(
+  caller: SignedIn<Text>,
+  request: Request,
+  id: Str,
+  terms: Enforcement,
+) -> Response {
+  database.write(request, caller, (state, tx) => {
+    customer = access.customer_of(state, tx.user_id, :administrator)
+    mark_enforced(edit state, customer, id, terms.max_stragglers) catch TooMany(refusal) {
+      return http.json(409, json.encode(refusal))
+    }
+
+    http.json_of(200, view(id, state.rollout(customer, id)))
+  })
+}
+
+fn mark_enforced(edit state: State, customer: Str, id: Str, max_stragglers: Int) {
+  rollout = state.rollout(customer, id)
+  if rollout.status is not :announced {
+    fail error.conflict("only an announced rollout can be enforced", code: "wrong_status")
+  }
+
+  straggler_count = stragglers.all_of(state, customer, rollout).size
+  if straggler_count > max_stragglers { fail TooMany { straggler_count } }
+  state.rollouts.put((customer, id), Rollout { ..rollout, status: :enforced })
 }
 
 data NewWithdrawal is Json { reason: Reason }

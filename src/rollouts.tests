@@ -1,5 +1,8 @@
-import server/scenarios { hour, move_clock, power_loss, start }
-import ./helpers { administrator, all_pages, announce, team, with_rollout, withdraw, words_at }
+import server/scenarios { Reply, TestClient, hour, move_clock, power_loss, start }
+import ./helpers {
+  administrator, all_four, all_pages, announce, enforce, enrolled, old_two, release,
+  straggler_count, team, with_rollout, withdraw, words_at,
+}
 
 with scenarios
 
@@ -66,6 +69,7 @@ test "a rollout is only for its customer's administrators" {
     for (client, status) in [(gus, 404), (modern.client, 403), (team(), 403)] {
       expect client.get("/rollouts/{id}").status() == status
       expect client.get("/rollouts/{id}/stragglers").status() == status
+      expect enforce(client, id, 1).status() == status
       expect withdraw(client, id).status() == status
     }
   })
@@ -92,5 +96,146 @@ test "a withdrawal takes a reason, is final, and outlasts its administrator" {
     power_loss()
     start([])
     expect administrator("acme").get("/rollouts").json_at("items.0") == withdrawn.body
+  })
+}
+
+fn budget_requires(admin: TestClient) -> Text {
+  words_at(admin.get("/workspaces/budget"), "requires")
+}
+
+// Whether a check-in's answer makes it read-only there, for lacking just these.
+fn falls_short(answer: Reply, workspace: Str, lacks: Str) -> Bool {
+  answer.json_at("workspaces.{workspace}.read_only") == "true"
+    and answer.text_at("workspaces.{workspace}.reason") == "lacks_behaviors"
+    and words_at(answer, "workspaces.{workspace}.lacks") == lacks
+}
+
+test "a rollout is enforced once, and only with no more stragglers than were allowed" {
+  with_rollout((ann, _, _, id) => {
+    expect ann.post("/rollouts/{id}/enforce", `{}`).status() == 400
+    for limit in [-1, 100_001] { expect enforce(ann, id, limit).status() == 400 }
+
+    refusal = enforce(ann, id, 0)
+    expect refusal.status() == 409 and refusal.text_at("error") == "too_many_stragglers"
+    expect refusal.int_at("straggler_count") == 1
+    expect ann.get("/rollouts/{id}").text_at("status") == "announced" and budget_requires(ann) == ""
+
+    enforced = enforce(ann, id, each(1, 100_000))
+    expect enforced.status() == 200 and enforced.text_at("status") == "enforced"
+
+    again = enforce(ann, id, 0)
+    expect again.status() == 409 and again.text_at("error") == "wrong_status"
+    _ = withdraw(ann, id)
+    expect enforce(ann, id, 1).text_at("error") == "wrong_status"
+  })
+}
+
+test "an enforced rollout is part of the floor in just its workspaces, and isn't a use" {
+  with_rollout((ann, dated, _, id) => {
+    _ = enforce(ann, id, 1)
+    power_loss()
+    start([])
+
+    budget = ann.get("/workspaces/budget")
+    expect words_at(budget, "requires") == "XLOOKUP@1" and words_at(budget, "enabled") == all_four
+    expect budget.int_at("holdout_count") == 0
+
+    answer = dated.check_in(old_two, edits: "budget sales")
+    expect falls_short(answer, "budget", "XLOOKUP@1") and not answer.contains("upcoming")
+    expect words_at(answer, "workspaces.sales.writable") == old_two
+    expect answer.int_at("workspaces.sales.holdout_count") == 1
+    expect answer.text_at("workspaces.sales.holdouts.0.id") == dated.id
+    expect straggler_count(ann, id) == 1
+    expect ann.get("/uses").int_at("items.size") == 0 and ann.get("/quota").int_at("spent") == 0
+  })
+}
+
+test "a straggler edits again when it upgrades, and not once it rolls back or is reinstated" {
+  with_rollout((ann, dated, modern, id) => {
+    _ = enforce(ann, id, 1)
+    upgraded = dated.check_in("{old_two} XLOOKUP@1", edits: "budget sales")
+    expect words_at(upgraded, "workspaces.budget.writable") == "ROUND@1 SUM@1 XLOOKUP@1"
+    expect straggler_count(ann, id) == 0
+    expect falls_short(dated.check_in(old_two, edits: "budget sales"), "budget", "XLOOKUP@1")
+
+    _ = ann.post("{dated.path()}/retire", "")
+    expect straggler_count(ann, id) == 0
+    _ = ann.post("{dated.path()}/reinstate", "")
+    expect straggler_count(ann, id) == 1
+    expect dated.use("budget", "q1", "SUM@1").text_at("reason") == "lacks_behaviors"
+    expect modern.use("budget", "q1", "XLOOKUP@1").status() == 204
+    expect modern.use("sales", "q1", "XLOOKUP@1").text_at("error") == "not_writable"
+  })
+}
+
+test "a release lifts no rollout, and a withdrawal lifts no use and no other rollout" {
+  with_rollout((ann, dated, modern, first) => {
+    second = announce(ann, "ROUND@2 XLOOKUP@1", "budget").text_at("id")
+    for id in [first, second] { expect enforce(ann, id, 1).status() == 200 }
+    expect modern.use("budget", "q1", "ROUND@2 XLOOKUP@1").status() == 204
+    expect release(ann, "budget", "q1", "XLOOKUP@1").status() == 204
+
+    _ = withdraw(ann, second, "Too soon")
+    expect straggler_count(ann, second) == 0 and budget_requires(ann) == "ROUND@2 XLOOKUP@1"
+    _ = withdraw(ann, first, "Not wanted")
+    expect budget_requires(ann) == "ROUND@2"
+    expect falls_short(dated.check_in(old_two, edits: "budget sales"), "budget", "ROUND@2")
+    _ = release(ann, "budget", "q1", "ROUND@2")
+    expect words_at(dated.check_in(old_two, edits: "budget sales"), "workspaces.budget.writable")
+      == old_two
+    expect withdraw(ann, first).text_at("error") == "wrong_status"
+
+    power_loss()
+    start([])
+    listed = ann.get("/rollouts")
+    expect listed.text_at("items.0.id") == first and listed.text_at("items.1.id") == second
+    expect listed.text_at("items.0.withdrawal.reason") == "Not wanted"
+    expect listed.text_at("items.1.withdrawal.reason") == "Too soon"
+  })
+}
+
+test "a rollout without workspaces covers its customer's future ones, and no other customer's" {
+  with_rollout((ann, _, _, _) => {
+    id = announce(ann, "XLOOKUP@1").text_at("id")
+    expect enforce(ann, id, 1).status() == 200
+    expect falls_short(
+      enrolled(ann, "third").check_in("SUM@1", edits: "fresh"),
+      "fresh",
+      "XLOOKUP@1",
+    )
+    expect words_at(ann.get("/workspaces/fresh"), "enabled") == ""
+    expect straggler_count(ann, id) == 2
+
+    other = enrolled(administrator("globex"), "other").check_in("SUM@1", edits: "budget")
+    expect words_at(other, "workspaces.budget.writable") == "SUM@1"
+      and not other.contains("upcoming")
+  })
+}
+
+test "a retired installation isn't a straggler, and comes back by the usual rule" {
+  with_rollout((ann, dated, _, id) => {
+    _ = ann.post("{dated.path()}/retire", "")
+    expect enforce(ann, id, 0).status() == 200
+
+    partly = dated.check_in("{old_two} ROUND@2", edits: "budget sales")
+    back = dated.check_in(all_four, edits: "budget sales")
+    for (name, lacks) in [("budget", "XLOOKUP@1"), ("sales", "")] {
+      expect partly.text_at("workspaces.{name}.reason") == "retired"
+      expect words_at(partly, "workspaces.{name}.would_disable") == "XLOOKUP@1"
+      expect words_at(partly, "workspaces.{name}.lacks") == lacks
+      expect words_at(back, "workspaces.{name}.writable") == all_four
+    }
+  })
+}
+
+test "a return from retirement can't disable what enforcing a rollout enabled" {
+  with_rollout((ann, _, _, id) => {
+    third = enrolled(ann, "third")
+    _ = third.check_in("SUM@1")
+    _ = ann.post("{third.path()}/retire", "")
+    _ = enforce(ann, id, 1)
+
+    answer = third.check_in("{old_two} XLOOKUP@1", edits: "budget")
+    expect words_at(answer, "workspaces.budget.would_disable") == "ROUND@2"
   })
 }

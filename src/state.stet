@@ -137,7 +137,7 @@ pub type UseQuota = Int where 1 <= it <= 10_000_000
 // Like a release, it keeps the administrator's name.
 pub data Withdrawal { by: Text, by_name: Text, at: Moment, reason: Text }
 
-pub type RolloutStatus = announced | withdrawn(Withdrawal)
+pub type RolloutStatus = announced | enforced | withdrawn(Withdrawal)
 
 // Behaviors that an administrator wants every editor of some workspaces to have.
 pub data Rollout {
@@ -412,7 +412,8 @@ pub State is saved_state.Stored {
       rollouts.all_changes(before.rollouts, (_, was, now) => {
         (earlier, later) = (was else return true, now else return true)
         match (earlier.status, later.status) {
-          (:announced, :withdrawn(withdrawal)) => withdrawal.by == tx.user_id
+          (:announced, :enforced) => true
+          (:announced | :enforced, :withdrawn(withdrawal)) => withdrawal.by == tx.user_id
             and before.accounts.get(tx.user_id)?.name == withdrawal.by_name
             and not withdrawal.reason.is_blank()
           else => earlier.status == later.status

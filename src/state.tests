@@ -239,7 +239,7 @@ fn may_move(caller: Str, from: RolloutStatus, to: RolloutStatus) -> Bool {
 }
 
 test "a withdrawal is by the customer's administrator, in their own name, with a reason" {
-  from = RolloutStatus.announced
+  from = each(RolloutStatus.announced, :enforced)
   expect may_move("ann", from, :withdrawn(anns_withdrawal))
   expect not may_move("gus", from, :withdrawn(Withdrawal {
     ..anns_withdrawal,
@@ -257,6 +257,13 @@ test "a withdrawal is by the customer's administrator, in their own name, with a
 
 test "a withdrawal is never undone or reworded" {
   reworded = Withdrawal { ..anns_withdrawal, reason: "late" }
-  to = each(RolloutStatus.announced, :withdrawn(reworded))
+  to = each(RolloutStatus.announced, :enforced, :withdrawn(reworded))
   expect not may_move("ann", :withdrawn(anns_withdrawal), to)
+}
+
+test "a rollout is enforced only after it's announced, and never goes back" {
+  expect may_move("ann", :announced, :enforced)
+  expect not may_move(each("gus", "laptop", "team:fran"), :announced, :enforced)
+  expect not may_move("ann", :enforced, :announced)
+  expect not is_allowed("ann", state => state.rollouts.insert(rolled, sums(:enforced)))
 }

@@ -1,4 +1,4 @@
-// Which workbooks use which behaviors. Their uses make up a workspace's floor.
+// Which workbooks use which behaviors. Their uses are part of a workspace's floor.
 import error
 import format
 import json { Json }

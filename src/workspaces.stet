@@ -4,10 +4,21 @@ import ./behavior { corrects }
 import ./floor { Profile, Workspace, supports_all }
 import ./state { Installation, State }
 
-// Whether a workbook in the workspace uses the behavior.
+// Whether an enforced rollout that covers the workspace names the behavior.
+pub spec fn is_enforced(state: State, customer: Str, workspace: Str, behavior: Str) -> Bool {
+  any id: Text {
+    state.rollouts.row((customer, id)) is some(rollout)
+      and rollout.status is :enforced
+      and rollout.covers(workspace)
+      and rollout.behaviors.has(behavior)
+  }
+}
+
+// Whether a workbook in the workspace uses the behavior, or a rollout enforces it there.
 pub spec fn is_required(state: State, customer: Str, workspace: Str, behavior: Str) -> Bool {
   state.catalog.row(behavior) is not none
-    and state.uses.count_in(:under((customer, workspace, behavior))) > 0
+    and (state.uses.count_in(:under((customer, workspace, behavior))) > 0
+      or is_enforced(state, customer, workspace, behavior))
 }
 
 // One workbook is enough. `State.rules` sees to it that a use is of a published behavior.
@@ -156,15 +167,31 @@ pub fn load(state: State, customer: Str, workspace: Str) -> Workspace {
   Workspace(floor, profiles)
 }
 
-// Only a published behavior can be used, and it stays published, so this misses none.
+// Only a published behavior can be used or rolled out, and it stays published, so this misses none.
 fn floor_of(state: State, customer: Str, workspace: Str) -> List<Text> {
   claim every behavior: Text {
     result.has(behavior) == is_required(state, customer, workspace, behavior)
   }
 
-  state.catalog.all()
-    .keys()
-    .filter(behavior => state.uses.count_under((customer, workspace, behavior)) > 0)
+  enforced = enforced_in(state, customer, workspace)
+  state.catalog.all().keys().filter(behavior => {
+    enforced.has(behavior) or state.uses.count_under((customer, workspace, behavior)) > 0
+  })
+}
+
+pub fn enforced_in(state: State, customer: Str, workspace: Str) -> Set<Text> {
+  claim every behavior: Text {
+    result.has(behavior) == is_enforced(state, customer, workspace, behavior)
+  }
+
+  var enforced = Set<Text>()
+  for (_, rollout) in state.open_rollouts(customer) {
+    if rollout.status is :enforced and rollout.covers(workspace) {
+      enforced.extend(rollout.behaviors)
+    }
+  }
+
+  enforced
 }
 
 // The profiles of those who ask to edit the workspace, each with its id.
