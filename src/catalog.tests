@@ -1,5 +1,8 @@
 import server/scenarios { anonymous, stored_rows }
-import ./helpers { administrator, enrolled, publish, release, team, with_server }
+import ./helpers {
+  administrator, all_four, announce, enforce, enrolled, publish, release, team, with_rollout,
+  with_server, withdraw,
+}
 
 with scenarios
 
@@ -43,5 +46,30 @@ test "an old behavior is needed until no customer's workbooks or installations d
     _ = gus.post("{dated.path()}/reinstate", "")
     expect team().get(unneeded).int_at("items.size") == 0
     expect ann.get("/behaviors").status() == 403
+  })
+}
+
+test "an old behavior is needed while any customer's open rollout names it" {
+  with_rollout((ann, dated, _, _) => {
+    _ = dated.check_in(all_four, edits: "budget sales")
+    first = team().get("/behaviors")
+    expect first.text_at("items.0.behavior") == "ROUND@1"
+    expect first.text_at("items.0.status") == "no_longer_needed"
+    expect first.int_at("items.0.rollouts") == 0
+    expect first.text_at("items.3.status") == "current" and first.int_at("items.3.rollouts") == 1
+
+    at_acme = announce(ann, "ROUND@1", "sales").text_at("id")
+    named = team().get("/behaviors")
+    expect named.text_at("items.0.status") == "needed" and named.int_at("items.0.rollouts") == 1
+    expect named.int_at("items.0.workbooks") == 0 and named.int_at("items.0.waiting") == 0
+
+    gus = administrator("globex")
+    at_globex = announce(gus, "ROUND@1 ROUND@1").text_at("id")
+    expect enforce(gus, at_globex, 0).status() == 200
+    expect team().get("/behaviors?status=needed").int_at("items.0.rollouts") == 2
+
+    _ = withdraw(ann, at_acme)
+    _ = withdraw(gus, at_globex)
+    expect team().get("/behaviors").body == first.body
   })
 }

@@ -9,6 +9,15 @@ spec fn is_used(state: State, behavior: Str) -> Bool {
   any key: UseKey { key.2 == behavior and state.uses.row(key) is not none }
 }
 
+// Whether any customer's open rollout names it.
+spec fn is_rolled_out(state: State, behavior: Str) -> Bool {
+  any key: (Text, Text) {
+    state.rollouts.row(key) is some(rollout)
+      and rollout.status is not :withdrawn(_)
+      and rollout.behaviors.has(behavior)
+  }
+}
+
 // What an installation supports, or none if it's retired or has never checked in.
 spec fn profile_in_service(state: State, customer: Str, id: Str) -> Profile? {
   installation = try state.installations.row((customer, id))
@@ -34,6 +43,7 @@ pub spec fn is_right(found: Demand, state: State, behavior: Str) -> Bool {
   }
 
   is_unneeded = not is_used(state, behavior)
+    and not is_rolled_out(state, behavior)
     and any next: Text { is_agreed_on(state, next, behavior) }
   (found.status == :current) == not is_corrected
     and (found.status == :no_longer_needed) == is_unneeded
@@ -54,6 +64,8 @@ pub fn demand_for(state: State, behavior: Str, published: [Text], builds: [Build
 
   workbooks = state.uses.count_by(it => it.behavior, behavior)
   prove (workbooks == 0) == not is_used(state, behavior)
+  rollouts = state.rollouts.count_by(it => it.behavior, behavior)
+  prove (rollouts == 0) == not is_rolled_out(state, behavior)
   prove if state.is_catalog(published)
       and published.has(behavior)
       and are_in_service(builds, state) {
@@ -63,7 +75,7 @@ pub fn demand_for(state: State, behavior: Str, published: [Text], builds: [Build
     }
   }
 
-  demand.assess(behavior, newer, workbooks, builds)
+  demand.assess(behavior, newer, workbooks, rollouts, builds)
 }
 
 // Whether they have the same published behaviors.

@@ -67,15 +67,30 @@ pub type Status = current | needed | no_longer_needed
 
 // `successor` is the newer behavior that the fewest are waiting for, and `waiting` is how many
 // installations have this one and not that.
-pub data Demand { status: Status, workbooks: Int, successor: Text? = none, waiting: Int? = none }
+pub data Demand {
+  status: Status,
+  workbooks: Int,
+  rollouts: Int,
+  successor: Text? = none,
+  waiting: Int? = none,
+}
+
 pub Demand is Json
 
 // It isn't enough that each installation has some newer behavior. Two with different ones could
 // only agree on the old one, so they all have to have the same.
-pub fn assess(behavior: Str, newer: [Text], workbooks: Int, builds: [Build]) -> Demand {
+pub fn assess(
+  behavior: Str,
+  newer: [Text],
+  workbooks: Int,
+  rollouts: Int,
+  builds: [Build],
+) -> Demand {
   claim (result.status == :current) == newer.is_empty()
   claim (result.status == :no_longer_needed)
-    == (workbooks == 0 and any next in newer { can_replace(next, behavior, builds) })
+    == (workbooks == 0
+      and rollouts == 0
+      and any next in newer { can_replace(next, behavior, builds) })
 
   // Dropping it would leave nobody who shares it today without a behavior to share.
   claim if result.status == :no_longer_needed {
@@ -83,11 +98,12 @@ pub fn assess(behavior: Str, newer: [Text], workbooks: Int, builds: [Build]) -> 
   }
 
   successor = newer.min_by(next => count_waiting(next, behavior, builds))
-    else return Demand { status: :current, workbooks }
+    else return Demand { status: :current, workbooks, rollouts }
 
   waiting = count_waiting(successor, behavior, builds)
-  status: Status = if workbooks == 0 and waiting == 0 { :no_longer_needed } else { :needed }
-  Demand { status, workbooks, successor, waiting }
+  is_unneeded = workbooks == 0 and rollouts == 0 and waiting == 0
+  status: Status = if is_unneeded { :no_longer_needed } else { :needed }
+  Demand { status, workbooks, rollouts, successor, waiting }
 }
 
 pub spec fn can_replace(next: Str, behavior: Str, builds: [Build]) -> Bool {

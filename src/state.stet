@@ -154,14 +154,29 @@ pub fn Rollout.covers(self, workspace: Str) -> Bool {
   @workspaces is not some(covered) or covered.has(workspace)
 }
 
+// These leave out the withdrawn.
 pub data RolloutIndexes {
-  open: store.Index<Text>,  // by customer
+  open: store.Index<Text>,      // by customer
+  behavior: store.Index<Text>,  // by each that it names
 }
 
 pub RolloutIndexes is store.Indexes<(Text, Text), Rollout> {
   fn add_keys(edit self, key: (Text, Text), rollout: Rollout) {
+    claim every customer: Text {
+      @open.has(customer)
+        == ((old @open).has(customer)
+          or (rollout.status is not :withdrawn(_) and key.0 == customer))
+    }
+
+    claim every named: Text {
+      @behavior.has(named)
+        == ((old @behavior).has(named)
+          or (rollout.status is not :withdrawn(_) and rollout.behaviors.has(named)))
+    }
+
     if rollout.status is :withdrawn(_) { return }
     @open.add(key.0)
+    for behavior in rollout.behaviors { @behavior.add(behavior) }
   }
 }
 
