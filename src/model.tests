@@ -3,8 +3,8 @@ import json { Json }
 import random
 import server/scenarios { Reply, TestClient, kill, start }
 import ./helpers {
-  Machine, administrator, all_pages, enrolled, publish, release, set_quota, team, with_server,
-  words_at,
+  Machine, administrator, all_pages, announce, enforce, enrolled, publish, release, set_quota, team,
+  with_server, straggler_count, withdraw, words_at,
 }
 
 with scenarios
@@ -27,6 +27,15 @@ data Report { supports: [Bool; 4], seats: [Seat; 2] }
 
 const silent = Report { supports: [false; 4], seats: [:absent; 2] }
 
+type Few = Int where 0 <= it <= 3
+
+// Either list may have a repeat. Without places, it covers them all.
+data Plan { features: [Feature; 2], places: [Place; 2]? }
+
+type Stage = announced | enforced | withdrawn
+
+data Rollout { id: Text, name: Text, plan: Plan, stage: Stage = :announced }
+
 type Action =
   | check_in(Who, Report)
   | numbered_check_in(Who, Report, Small)
@@ -37,6 +46,9 @@ type Action =
   | reinstate(Who)
   | replace(Who)  // removes it, and enrolls another
   | set_quota(Small)
+  | announce(Plan)
+  | enforce(age: Few, max_stragglers: Few)  // The newest rollout's age is 0.
+  | withdraw(age: Few)
 
 type Step = act(Customer, Action) | publish(Feature) | crash
 type Steps = List<Step> where it.size <= 16
@@ -53,6 +65,7 @@ data Model {
   used: List<(Place, Book, Feature)> = [],
   quota: Int = 1_000_000,
   spent: Int = 0,  // how many uses have ever begun
+  rollouts: List<Rollout> = [],
 }
 
 fn texts(features: [Feature]) -> List<Text> { features.map(feature => "{feature.text}") }
@@ -73,8 +86,18 @@ fn Model.is_upgrade(self, who: Who, supports: [Feature]) -> Bool {
   })
 }
 
+fn Rollout.features(self) -> List<Feature> { Feature.all.filter(it => @plan.features.has(it)) }
+
+fn Rollout.places(self) -> List<Place> {
+  Place.all.filter(place => @plan.places is not some(named) or named.has(place))
+}
+
 fn Model.required(self, place: Place) -> List<Feature> {
-  Feature.all.filter(feature => @used.any(use => use.0 == place and use.2 == feature))
+  enforced = @rollouts.filter(it => it.stage == :enforced and it.places().has(place))
+  Feature.all.filter(feature => {
+    @used.any(use => use.0 == place and use.2 == feature)
+      or enforced.any(rollout => rollout.features().has(feature))
+  })
 }
 
 fn Model.editors(self, place: Place) -> List<Who> {
@@ -133,12 +156,17 @@ data Warning is Json { would_disable: List<Text>? }
 data Named is Json { id: Text, name: Text }
 data Summary is Json { held_back: List<Text>, holdout_count: Int, holdouts: List<Named> }
 data Holdout is Json { id: Text, name: Text, lacks: List<Text> }
+
+// A straggler in a rollout's list, or a rollout in a straggler's `upcoming`.
+data Behind is Json { id: Text, name: Text, lacks: List<Text>, workspaces: List<Text> }
+data Listed is Json { id: Text, status: Text, behaviors: List<Text>, workspaces: List<Text>? }
 data Quota is Json { uses: Int, spent: Int }
 
 data Demand is Json {
   behavior: Text,
   status: Text,
   workbooks: Int,
+  rollouts: Int,
   successor: Text?,
   waiting: Int?,
 }
@@ -152,8 +180,25 @@ fn Model.told(self, who: Who, place: Place) -> Told {
   }
 }
 
+fn names(places: [Place]) -> List<Text> { places.map(place => "{place}") }
+
+// Returns none unless it's one of the rollout's stragglers.
+fn Model.behind(self, who: Who, rollout: Rollout) -> Behind? {
+  lacks = @lacking(who, rollout.features())
+  edited = rollout.places().filter(place => @seat(who, place) == :editing)
+  if rollout.stage == :withdrawn or @retired[Int(who)] or lacks.is_empty() or edited.is_empty() {
+    return none
+  }
+
+  Behind { id: rollout.id, name: rollout.name, lacks: texts(lacks), workspaces: names(edited) }
+}
+
 fn demand(models: [Model], published: [Feature], feature: Feature) -> Demand {
   workbooks = models.sum(model => model.used.count(use => use.2 == feature))
+  rollouts = models.sum(model => {
+    model.rollouts.count(it => it.stage != :withdrawn and it.features().has(feature))
+  })
+
   choices = published
     .filter(next => next.corrects(feature))
     .map(next => (next, models.sum(model => model.waiting(feature, next))))
@@ -161,12 +206,13 @@ fn demand(models: [Model], published: [Feature], feature: Feature) -> Demand {
     behavior: feature.text,
     status: "current",
     workbooks,
+    rollouts,
     successor: none,
     waiting: none,
   }
 
-  status = if workbooks == 0 and waiting == 0 { "no_longer_needed" } else { "needed" }
-  Demand { behavior: feature.text, status, workbooks, successor: next.text, waiting }
+  status = if workbooks + rollouts + waiting == 0 { "no_longer_needed" } else { "needed" }
+  Demand { behavior: feature.text, status, workbooks, rollouts, successor: next.text, waiting }
 }
 
 fn places_with(report: Report, seat: Seat) -> Text {
@@ -216,6 +262,14 @@ fn Pair.check_in(edit self, who: Who, report: Report, sequence: Int? = none) {
 
   if not @model.retired[Int(who)] or @model.served_with[Int(who)] is none {
     @model.served_with[Int(who)] = report
+  }
+
+  upcoming =
+    @model.rollouts.filter(it => it.stage == :announced).filter_map(it => @model.behind(who, it))
+  if upcoming.is_empty() {
+    expect not reply.contains("upcoming")
+  } else {
+    expect json.decode<List<Behind>>(reply.json_at("upcoming")) == upcoming
   }
 
   standings = json.decode<Map<Text, json.RawJson>>(reply.json_at("workspaces"))
@@ -278,6 +332,41 @@ fn Pair.set_quota(edit self, uses: Int) {
   @compare_quota(team().get("/customers/{@customer}/quota"))
 }
 
+fn Pair.announce(edit self, plan: Plan) {
+  name = "rollout {@model.rollouts.size}"
+  places = plan.places.map(it => names(it).join(" "))
+  reply = announce(@admin, written(plan.features), places, name)
+  if plan.features.all(feature => @model.published.has(feature)) {
+    @model.rollouts.push(Rollout { id: reply.text_at("id"), name, plan })
+  } else {
+    expect reply.status() == 409 and reply.text_at("error") == "not_published"
+  }
+}
+
+fn Pair.enforce(edit self, age: Int, max_stragglers: Int) {
+  at = @model.rollouts.size - 1 - age
+  rollout = @model.rollouts.get(at) else return
+  count = Who.all.count(who => @model.behind(who, rollout) is not none)
+  reply = enforce(@admin, rollout.id, max_stragglers)
+  if rollout.stage != :announced {
+    expect reply.status() == 409 and reply.text_at("error") == "wrong_status"
+  } else if count > max_stragglers {
+    expect reply.status() == 409 and reply.text_at("error") == "too_many_stragglers"
+    expect reply.int_at("straggler_count") == count
+  } else {
+    expect reply.status() == 200
+    @model.rollouts[at].stage = :enforced
+  }
+}
+
+fn Pair.withdraw(edit self, age: Int) {
+  at = @model.rollouts.size - 1 - age
+  rollout = @model.rollouts.get(at) else return
+  expect withdraw(@admin, rollout.id).status()
+    == if rollout.stage == :withdrawn { 409 } else { 200 }
+  @model.rollouts[at].stage = :withdrawn
+}
+
 fn Pair.act(edit self, action: Action) {
   match action {
     :check_in(who, report) => @check_in(who, report)
@@ -292,6 +381,9 @@ fn Pair.act(edit self, action: Action) {
     :reinstate(who) => @set_retired(who, false)
     :replace(who) => @replace(who)
     :set_quota(uses) => @set_quota(uses)
+    :announce(plan) => @announce(plan)
+    :enforce(age, max_stragglers) => @enforce(age, max_stragglers)
+    :withdraw(age) => @withdraw(age)
   }
 }
 
@@ -322,6 +414,26 @@ fn Pair.compare_workspace(self, place: Place) {
   })
 }
 
+fn Pair.compare_rollouts(self) {
+  expect all_pages<Listed>(@admin, "/rollouts?") == @model.rollouts.map(rollout => Listed {
+    id: rollout.id,
+    status: rollout.stage.name,
+    behaviors: texts(rollout.features()),
+    workspaces: rollout.plan.places.map(_ => names(rollout.places())),
+  })
+
+  for rollout in @model.rollouts {
+    stragglers = Who.all.filter_map(who => {
+      @model.behind(who, rollout)
+        .map(it => Behind { ..it, id: @machines[Int(who)].id, name: who.name })
+    })
+
+    listed = all_pages<Behind>(@admin, "/rollouts/{rollout.id}/stragglers?")
+    expect listed.sorted_by(it => it.name[..]) == stragglers
+    expect straggler_count(@admin, rollout.id) == stragglers.size
+  }
+}
+
 type World { pairs: List<Pair>, published: List<Feature> = [] }
 
 fn World.new() -> World {
@@ -347,6 +459,7 @@ fn World.take_step(edit self, step: Step) {
   for pair in @pairs {
     for place in Place.all { pair.compare_workspace(place) }
     pair.compare_quota(pair.admin.get("/quota"))
+    pair.compare_rollouts()
   }
 
   models = @pairs.map(pair => copy pair.model)
@@ -490,6 +603,35 @@ test "however quotas are set, just the lists that would add a use past one are r
       world.take_step(
         if rng.below(10) == 0 { :crash } else { :act(pick(edit rng, Customer.all), action) }
       )
+    }
+  })
+}
+
+fn rollout_action(edit rng: random.Rng) -> Action {
+  features = [pick(edit rng, Feature.all), pick(edit rng, Feature.all)]
+  places = [pick(edit rng, Place.all), pick(edit rng, Place.all)]
+  match rng.below(10) {
+    0 | 1 => :announce(Plan { features, places })
+    2 => :announce(Plan { features, places: none })
+    3..=7 => :enforce(rng.below(2), rng.below(4))
+    else => :withdraw(rng.below(4))
+  }
+}
+
+test "the server agrees with the model while rollouts come and go" {
+  set_time_limit(120s)
+  var rng = random.new(each(1..=8))
+  with_server(() => {
+    var world = World()
+    late = pick(edit rng, Feature.all)
+    world.publish(Feature.all.filter(feature => feature != late))
+    for edit pair in world.pairs {
+      for who in Who.all { pair.check_in(who, likely_report(edit rng)) }
+    }
+
+    for _ in 0..50 {
+      world.take_step(:act(pick(edit rng, Customer.all), rollout_action(edit rng)))
+      world.take_step(likely_step(edit rng))
     }
   })
 }

@@ -1,3 +1,4 @@
+import tasks
 import server/scenarios { Reply, TestClient, hour, move_clock, power_loss, start }
 import ./helpers {
   administrator, all_four, all_pages, announce, enforce, enrolled, old_two, release,
@@ -237,5 +238,41 @@ test "a return from retirement can't disable what enforcing a rollout enabled" {
 
     answer = third.check_in("{old_two} XLOOKUP@1", edits: "budget")
     expect words_at(answer, "workspaces.budget.would_disable") == "ROUND@2"
+  })
+}
+
+test "when enforcing races a straggler's arrival, no more lose editing than were allowed" {
+  with_rollout((ann, _, _, id) => {
+    late = enrolled(ann, "late")
+    (enforced, joined) = simulate(only: [], () => {
+      tasks.all(() => enforce(ann, id, 1), () => late.check_in("SUM@1", edits: "budget"))
+    })
+
+    expect enforced.status() == if falls_short(joined, "budget", "XLOOKUP@1") { 200 } else { 409 }
+  })
+}
+
+test "when enforcing races two withdrawals, one of those stands, and nothing is required" {
+  with_rollout((ann, _, _, id) => {
+    (_, withdrawals) = simulate(only: [], () => {
+      tasks.all(
+        () => enforce(ann, id, 1),
+        () => tasks.map([1, 2], n => withdraw(ann, id, "reason {n}")),
+      )
+    })
+
+    expect withdrawals.map(reply => reply.status()).sorted() == [200, 409]
+    kept = ann.get("/rollouts").json_at("items.0")
+    expect withdrawals.any(reply => reply.body == kept) and budget_requires(ann) == ""
+  })
+}
+
+test "whatever fails, an acknowledged status is kept, and the floor goes with it" {
+  with_rollout((ann, _, _, id) => {
+    (enforced, withdrawn) = simulate(() => (enforce(ann, id, 1), withdraw(ann, id)))
+    status = ann.get("/rollouts/{id}").text_at("status")
+    if enforced.end is :status(200) { expect status != "announced" }
+    if withdrawn.end is :status(200) { expect status == "withdrawn" }
+    expect budget_requires(ann) == if status == "enforced" { "XLOOKUP@1" } else { "" }
   })
 }
