@@ -6,6 +6,10 @@ import ./paging { Listing, Paging, listing }
 import ./state { Installation, Rollout, State }
 import ./workspaces { asks_to_edit }
 
+spec fn is_covered(installation: Installation, rollout: Rollout) -> Bool {
+  any name: Text { asks_to_edit(installation, name) and rollout.covers(name) }
+}
+
 // It counts even if it's already read-only in every workspace that the rollout covers.
 pub spec fn is_straggler(state: State, customer: Str, rollout: Rollout, id: Str) -> Bool {
   installation = state.installations.row((customer, id)) else return false
@@ -13,11 +17,22 @@ pub spec fn is_straggler(state: State, customer: Str, rollout: Rollout, id: Str)
   profile = state.profiles.row((customer, profile_id)) else return false
   rollout.status is not :withdrawn(_)
     and not supports_all(profile, rollout.behaviors)
-    and any name: Text { asks_to_edit(installation, name) and rollout.covers(name) }
+    and is_covered(installation, rollout)
+}
+
+spec fn are_behind(profile_ids: Set<Text>, state: State, customer: Str, rollout: Rollout) -> Bool {
+  every id: Text {
+    profile_ids.has(id)
+      == (rollout.status is not :withdrawn(_)
+        and state.profiles.row((customer, id)) is some(profile)
+        and not supports_all(profile, rollout.behaviors))
+  }
 }
 
 // The ids of the customer's profiles that would make an editor a straggler.
 fn profiles_behind(state: State, customer: Str, rollout: Rollout) -> Set<Text> {
+  claim are_behind(result, state, customer, rollout)
+
   if rollout.status is :withdrawn(_) { return Set() }
   Set.of(
     workspaces.profiles_of(state, customer)
@@ -27,18 +42,52 @@ fn profiles_behind(state: State, customer: Str, rollout: Rollout) -> Set<Text> {
 }
 
 fn edits_covered(installation: Installation, rollout: Rollout) -> Bool {
-  installation.workspaces.any((name, role) => role == :editor and rollout.covers(name))
+  claim result == is_covered(installation, rollout)
+
+  not installation.is_retired
+    and installation.workspaces.any((name, role) => role == :editor and rollout.covers(name))
 }
 
 // Their ids. This runs inside a change, so it visits only the installations whose build is behind.
 pub fn all_of(state: State, customer: Str, rollout: Rollout) -> Set<Text> {
   claim every id: Text { result.has(id) == is_straggler(state, customer, rollout, id) }
 
+  behind = profiles_behind(state, customer, rollout)
   var ids = Set<Text>()
-  for profile_id in profiles_behind(state, customer, rollout) {
-    for row in state.installations.all_with_key(it => it.unretired, (customer, profile_id)) {
-      if edits_covered(row.value(), rollout) { ids.add(row.key().1) }
+  for profile_id in behind {
+    invariant every id: Text {
+      ids.has(id)
+        == (is_straggler(state, customer, rollout, id)
+          and state.installations.row((customer, id))?.profile_id is some(done)
+          and not _rest.has(done))
     }
+
+    ids.add_all(covered_editors(state, customer, rollout, profile_id))
+  }
+
+  ids
+}
+
+// The ids of those who ask to edit a covered workspace with this profile.
+fn covered_editors(state: State, customer: Str, rollout: Rollout, profile_id: Str) -> Set<Text> {
+  claim every id: Text {
+    result.has(id)
+      == (state.installations.row((customer, id)) is some(installation)
+        and installation.profile_id == profile_id
+        and is_covered(installation, rollout))
+  }
+
+  var ids = Set<Text>()
+  for row in state.installations.all_with_key(it => it.unretired, (customer, profile_id)) {
+    invariant every id: Text {
+      ids.has(id)
+        == (state.installations.row((customer, id)) is some(installation)
+          and installation.profile_id == profile_id
+          and is_covered(installation, rollout)
+          and _rest.rows_left().get((customer, id)) is none)
+    }
+
+    if edits_covered(row.value(), rollout) { ids.add(row.key().1) }
   }
 
   ids

@@ -184,8 +184,15 @@ pub fn enforced_in(state: State, customer: Str, workspace: Str) -> Set<Text> {
     result.has(behavior) == is_enforced(state, customer, workspace, behavior)
   }
 
+  rollouts = state.open_rollouts(customer)
   var enforced = Set<Text>()
-  for (_, rollout) in state.open_rollouts(customer) {
+  for at, (_, rollout) in rollouts {
+    invariant every behavior: Text {
+      enforced.has(behavior) == any (_, seen) in rollouts[..at] {
+        seen.status is :enforced and seen.covers(workspace) and seen.behaviors.has(behavior)
+      }
+    }
+
     if rollout.status is :enforced and rollout.covers(workspace) {
       enforced.extend(rollout.behaviors)
     }
