@@ -10,8 +10,10 @@ import ./ids
 import ./names { Id, Name, Reason }
 import ./paging { Listing, Paging, listing }
 import ./quotas { Quotas }
+import ./standing { is_unaffected, same_floor_affects_nobody }
 import ./state { Rollout, State, Withdrawal, database }
 import ./stragglers { Straggler }
+import ./workspaces { active_profile, is_required }
 
 pub fn add_routes(edit router: http.Router<Text>) {
   router.write("POST /rollouts", announce_rollout)
@@ -67,6 +69,13 @@ fn announce_rollout(caller: SignedIn<Text>, request: Request, new: NewRollout) -
 }
 
 fn add(edit state: State, customer: Str, id: Str, rollout: Rollout, limits: Quotas) {
+  proved require rollout.status is :announced
+
+  // Announcing changes nothing that anyone may write.
+  claim every owner: Text, name: Text { is_unaffected(old state, state, owner, name) } by {
+    same_floor_affects_nobody(old state, state, owner, name)
+  }
+
   if not rollout.behaviors.all(behavior => state.catalog.has(behavior)) {
     fail error.conflict("not all of those behaviors are published", code: "not_published")
   }
@@ -113,6 +122,36 @@ fn enforce_rollout(
 }
 
 fn mark_enforced(edit state: State, customer: Str, id: Str, max_stragglers: Int) {
+  claim succeeds
+    == ((old state).rollouts.row((customer, id)) is some(was)
+      and was.status is :announced
+      and stragglers.all_of(old state, customer, was).size <= max_stragglers)
+  claim if succeeds {
+    state.rollouts.row((customer, id))?.status == :enforced
+  } else {
+    identical(state, old state)
+  }
+
+  // Whoever loses editing, anywhere, is one of the stragglers that were counted.
+  claim every owner: Text, name: Text, editor: Text {
+    if active_profile(old state, owner, name, editor) is not none
+        and active_profile(state, owner, name, editor) is none {
+      owner == customer
+        and (old state).rollouts.row((customer, id)) is some(was)
+        and stragglers.is_straggler(old state, customer, was, editor)
+    }
+  }
+
+  // Nothing changes in a workspace that it doesn't cover.
+  claim every owner: Text, name: Text {
+    if (old state).rollouts.row((customer, id)) is some(was)
+        and (owner != customer or not was.covers(name)) {
+      is_unaffected(old state, state, owner, name)
+    }
+  } by {
+    same_floor_affects_nobody(old state, state, owner, name)
+  }
+
   rollout = state.rollout(customer, id)
   if rollout.status is not :announced {
     fail error.conflict("only an announced rollout can be enforced", code: "wrong_status")
@@ -141,6 +180,28 @@ fn withdraw_rollout(
 }
 
 fn mark_withdrawn(edit state: State, customer: Str, id: Str, withdrawal: Withdrawal) {
+  claim succeeds
+    == ((old state).rollouts.row((customer, id)) is some(was) and was.status is not :withdrawn(_))
+  claim if succeeds {
+    state.rollouts.row((customer, id))?.status == :withdrawn(withdrawal)
+  }
+
+  // It never lowers what a workbook or another enforced rollout requires.
+  claim every owner: Text, name: Text, behavior: Text {
+    if is_required(old state, owner, name, behavior)
+        and not is_required(state, owner, name, behavior) {
+      (every workbook: Text {
+        (old state).uses.row((owner, name, behavior, workbook)) is none
+      })
+        and every other: Text {
+          if (old state).rollouts.row((owner, other)) is some(kept)
+              and (owner != customer or other != id) {
+            not (kept.status is :enforced and kept.covers(name) and kept.behaviors.has(behavior))
+          }
+        }
+    }
+  }
+
   rollout = state.rollout(customer, id)
   if rollout.status is :withdrawn(_) {
     fail error.conflict("the rollout is already withdrawn", code: "wrong_status")

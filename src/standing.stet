@@ -8,6 +8,31 @@ pub spec fn may_write(state: State, customer: Str, name: Str, id: Str, behavior:
     and is_enabled(state, customer, name, behavior)
 }
 
+// Whether the workspace has the same active editors in both, and they may write the same.
+pub spec fn is_unaffected(before: State, after: State, customer: Str, name: Str) -> Bool {
+  opaque
+  (every id: Text {
+    identical(active_profile(after, customer, name, id), active_profile(before, customer, name, id))
+  })
+    and every id: Text, behavior: Text {
+      may_write(after, customer, name, id, behavior)
+        == may_write(before, customer, name, id, behavior)
+    }
+}
+
+pub proof fn same_floor_affects_nobody(before: State, after: State, customer: Str, name: Str) {
+  require identical(after, State { ..before, rollouts: after.rollouts })
+  require every behavior: Text {
+    is_required(after, customer, name, behavior) == is_required(before, customer, name, behavior)
+  }
+
+  claim is_unaffected(before, after, customer, name)
+
+  prove every id: Text {
+    identical(active_profile(after, customer, name, id), active_profile(before, customer, name, id))
+  }
+}
+
 pub spec fn is_told_right(
   told: Instructions,
   state: State,

@@ -7,6 +7,7 @@ import ./state { Installation, Rollout, State }
 import ./workspaces { asks_to_edit }
 
 spec fn is_covered(installation: Installation, rollout: Rollout) -> Bool {
+  opaque
   any name: Text { asks_to_edit(installation, name) and rollout.covers(name) }
 }
 
@@ -21,6 +22,7 @@ pub spec fn is_straggler(state: State, customer: Str, rollout: Rollout, id: Str)
 }
 
 spec fn are_behind(profile_ids: Set<Text>, state: State, customer: Str, rollout: Rollout) -> Bool {
+  opaque
   every id: Text {
     profile_ids.has(id)
       == (rollout.status is not :withdrawn(_)
@@ -139,26 +141,44 @@ pub data Straggler {
 
 pub Straggler is Json
 
+spec fn Straggler.is_right(self, state: State, customer: Str, rollout: Rollout) -> Bool {
+  opaque
+  @shortfall.value.is_right(state, customer, rollout, @id)
+    and state.installations.row((customer, @id)) is some(row)
+    and (row.name, row.last_check_in) == (@name, @last_check_in)
+}
+
 pub fn page(state: State, customer: Str, rollout: Rollout, wanted: Paging) -> Listing<Straggler> {
-  claim every item in result.items {
-    item.shortfall.value.is_right(state, customer, rollout, item.id)
-      and state.installations.row((customer, item.id)) is some(row)
-      and (row.name, row.last_check_in) == (item.name, item.last_check_in)
-  }
+  claim every item in result.items { item.is_right(state, customer, rollout) }
 
   behind = profiles_behind(state, customer, rollout)
   rows = state.installations.all().under(customer)
   listing(rows.page(wanted.from, wanted.limit, ((_, id), row) => {
-    // A page may pass over every installation, so rule out the others cheaply.
-    if not behind.has(try row.profile_id) or not edits_covered(row, rollout) { return none }
-    found = try shortfall(state, customer, rollout, id)
-    some(Straggler {
-      id,
-      name: row.name,
-      last_check_in: row.last_check_in,
-      shortfall: format.Flat(found),
-    })
+    row_for(state, customer, rollout, id, row, behind)
   }))
+}
+
+fn row_for(
+  state: State,
+  customer: Str,
+  rollout: Rollout,
+  id: Str,
+  row: Installation,
+  behind: Set<Text>,
+) -> Straggler? {
+  claim if identical(state.installations.row((customer, id)), some(row))
+      and are_behind(behind, state, customer, rollout) {
+    if result is some(item) {
+      item.id == id and item.is_right(state, customer, rollout)
+    } else {
+      not is_straggler(state, customer, rollout, id)
+    }
+  }
+
+  // A page may pass over every installation, so rule out the others cheaply.
+  if not behind.has(try row.profile_id) or not edits_covered(row, rollout) { return none }
+  found = try shortfall(state, customer, rollout, id)
+  Straggler { id, name: row.name, last_check_in: row.last_check_in, shortfall: format.Flat(found) }
 }
 
 // A straggler's warning of a rollout, whose id and name these are.

@@ -2,7 +2,7 @@
 // there's nothing to go stale, and a workspace that nobody has mentioned is just empty.
 import ./behavior { corrects }
 import ./floor { Profile, Workspace, supports_all }
-import ./state { Installation, State }
+import ./state { Installation, Rollout, State }
 
 // Whether an enforced rollout that covers the workspace names the behavior.
 pub spec fn is_enforced(state: State, customer: Str, workspace: Str, behavior: Str) -> Bool {
@@ -65,6 +65,25 @@ pub spec fn active_profile(state: State, customer: Str, workspace: Str, id: Str)
     profile
   } else {
     none
+  }
+}
+
+// This holds of any rows, however they came about. `State.rules` sees to it that a rollout's
+// behaviors are published.
+pub proof fn editors_meet_rollout(
+  state: State,
+  customer: Str,
+  workspace: Str,
+  rollout_id: Str,
+  rollout: Rollout,
+) {
+  require identical(state.rollouts.row((customer, rollout_id)), some(rollout))
+  require rollout.status is :enforced and rollout.covers(workspace)
+  require every behavior in rollout.behaviors { state.catalog.row(behavior) is not none }
+  claim every id: Text {
+    if active_profile(state, customer, workspace, id) is some(profile) {
+      supports_all(profile, rollout.behaviors)
+    }
   }
 }
 
