@@ -20,8 +20,12 @@ pub fn add_routes(edit router: http.Router<Text>) {
   router.read("GET /rollouts", list_rollouts)
   router.read("GET /rollouts/:id", show_rollout)
   router.read("GET /rollouts/:id/stragglers", list_stragglers)
-  router.write("POST /rollouts/:id/enforce", enforce_rollout)
   router.write("POST /rollouts/:id/withdraw", withdraw_rollout)
+
+  // A change usually gets 1 s. At every limit at once, counting the stragglers can take that long.
+  router.with(http.Options { cpu: 3s }, group => {
+    group.write("POST /rollouts/:id/enforce", enforce_rollout)
+  })
 }
 
 data RolloutView is Json {

@@ -18,6 +18,7 @@ TEAM = "the-formula-teams-test-token"
 BEHAVIORS = [f"F{i // 2:063}@{999_998 + i % 2}" for i in range(2000)]
 WORKSPACES = [f"{i:0100}" for i in range(100)]
 FLOOR, OPTIONAL = BEHAVIORS[:1000], BEHAVIORS[1001::2]
+ROLLED_OUT = BEHAVIORS[1000:1200:2]
 
 connections = threading.local()
 
@@ -96,6 +97,12 @@ try:
         call(modern["key"], "POST", path, {"behaviors": FLOOR}, 204)
     in_parallel(lambda it: call(admin, "POST", f"/installations/{it['id']}/reinstate"), stragglers)
 
+    covered = [f"{i:0100}" for i in range(1000)]
+    rollout = {"name": "n" * 200, "behaviors": ROLLED_OUT, "workspaces": covered}
+    for _ in range(20):
+        announced = call(admin, "POST", "/rollouts", rollout, 201)
+        call(admin, "POST", f"/rollouts/{announced['id']}/enforce", {"max_stragglers": 0})
+
     server.kill()
     server.wait()
     server = start()
@@ -123,7 +130,7 @@ try:
     assert check_in(returner, BEHAVIORS, WORKSPACES, 1, status=409)["sequence"] == 2**53 - 1
 
     path = f"/workspaces/{WORKSPACES[0]}"
-    assert call(admin, "GET", path, label="workspace")["requires"] == FLOOR
+    assert call(admin, "GET", path, label="workspace")["requires"] == FLOOR + ROLLED_OUT
     call(modern["key"], "POST", f"{path}/workbooks/q2/uses", {"behaviors": BEHAVIORS}, 409)
     call(modern["key"], "POST", f"{path}/workbooks/q2/uses", {"behaviors": writable}, 204, "use")
     release = {"behaviors": writable, "reason": "r" * 500}
