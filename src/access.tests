@@ -145,5 +145,6 @@ test "a customer can't tell that another has done any one thing" {
 
 test "no write tells a customer what another has done" {
   set_time_limit(5m)
-  compare_worlds("acme", "acme2", [:enrollment, :new_build, :use, :retirement], except: [])
+  secrets: List<Secret> = [:enrollment, :new_build, :use, :retirement, :announcement, :enforcement]
+  compare_worlds("acme", "acme2", secrets, except: [])
 }

@@ -1,4 +1,4 @@
-// The ids of accounts, profiles and uses, which customers see in replies and in pages' cursors.
+// The ids of accounts, profiles, uses and rollouts, which customers see in replies and in cursors.
 import codec
 
 const time_digits = 14
