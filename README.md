@@ -10,6 +10,10 @@ workbook uses it, it becomes part of the workspace's **floor**, and an installat
 read-only there. An active editor is one that asks to edit, isn't retired, and meets the floor. A
 **build** is the set of behaviors that an installation supports.
 
+An administrator can also raise floors, by announcing a **rollout** of some behaviors and later
+enforcing it. Its **stragglers** are the unretired installations that ask to edit a workspace that
+it covers, and lack any of those behaviors.
+
 ## Running it
 
     stet build
@@ -20,7 +24,7 @@ read-only there. An active editor is one that asks to edit, isn't retired, and m
 `HOST` and `PORT` (127.0.0.1 and 8080), and keeps its data in the folder `DATA` (data). It speaks
 plain HTTP, so put TLS in front of it, and list the names that it answers to in `HOSTS`.
 
-Once it's listening, this retires a straggler, which then comes back:
+Once it's listening, this retires an old machine, which then comes back:
 
     post() { curl -s "127.0.0.1:8080$2" -H "Authorization: Bearer $1" --json "$3"; echo; }
     field() { python3 -c "import json, sys; print(json.load(sys.stdin)['$1'])"; }
@@ -41,6 +45,18 @@ Once it's listening, this retires a straggler, which then comes back:
     # "read_only":true,"reason":"retired","lacks":["XLOOKUP@1"],"writable":[],
     # "would_disable":["XLOOKUP@1"]
 
+A rollout warns it first, and then makes it read-only in just the workspaces named:
+
+    post $admin /installations/$(echo "$enrolled" | field id)/reinstate ''
+    lookups='{"name": "Lookups", "behaviors": ["XLOOKUP@1"], "workspaces": ["sales"]}'
+    rollout=$(post $admin /rollouts "$lookups" | field id)
+    post $old /check-in '{"supports": ["SUM@1"], "workspaces": {"sales": "editor"}}'
+    # "writable":["SUM@1"], and the rollout is in "upcoming"
+
+    post $admin /rollouts/$rollout/enforce '{"max_stragglers": 1}'
+    post $old /check-in '{"supports": ["SUM@1"], "workspaces": {"sales": "editor"}}'
+    # "read_only":true,"reason":"lacks_behaviors","lacks":["XLOOKUP@1"]
+
 ## Routes
 
 Each but `GET /healthz` takes a bearer token. A `key` is shown only once.
@@ -48,7 +64,7 @@ Each but `GET /healthz` takes a bearer token. A `key` is shown only once.
 | Caller | Route | What it does |
 |-|-|-|
 | Team | `POST /behaviors` | Publishes `{behaviors}` |
-| Team | `GET /behaviors?status=` | Lists each as `current`, `needed` or `no_longer_needed`, with how many `workbooks` use it, and how many installations are `waiting` for its `successor` |
+| Team | `GET /behaviors?status=` | Lists each as `current`, `needed` or `no_longer_needed`, with how many `workbooks` use it, how many open `rollouts` name it, and how many installations are `waiting` for its `successor` |
 | Team | `POST /customers/:customer/administrators` | Takes `{name}`, and returns an `id` and a `key`. `GET` lists them, and `DELETE …/:id` dismisses one |
 | Team | `PUT /customers/:customer/quota` | Takes `{uses}`, from 1 to 10,000,000, and returns `{uses, spent}`, as `GET` does. `spent` includes released uses |
 | Administrator | `GET /quota` | Returns its own customer's `{uses, spent}` |
@@ -56,7 +72,11 @@ Each but `GET /healthz` takes a bearer token. A `key` is shown only once.
 | Administrator | `POST /installations/:id/retire` | Makes it read-only, so that it holds nothing back. `…/reinstate` undoes that, and so can an upgrade (below) |
 | Administrator | `POST /workspaces/:workspace/workbooks/:workbook/releases` | Takes `{behaviors, reason}` that the workbook no longer uses |
 | Administrator | `GET /uses?workspace=`, `GET /releases?workspace=` | Lists what workbooks use, and what has been released, by whom and why |
-| Installation | `POST /check-in` | Takes `{supports, workspaces}`, each workspace as `editor` or `viewer`, and an optional `sequence`. Returns instructions for each workspace, or 409 `stale` with the highest `sequence` so far |
+| Administrator | `POST /rollouts` | Takes `{name, behaviors, workspaces}`, and returns those with an `id` and the `status` `announced`. Without `workspaces` it covers them all. `GET` lists them, and `GET …/:id` shows one with its `straggler_count` |
+| Administrator | `GET /rollouts/:id/stragglers` | Lists each straggler, what it `lacks`, and the covered `workspaces` that it asks to edit |
+| Administrator | `POST /rollouts/:id/enforce` | Takes `{max_stragglers}`, from 0 to 100,000, and adds the behaviors to each covered floor. If there are more, it returns 409 `too_many_stragglers` with the `straggler_count` |
+| Administrator | `POST /rollouts/:id/withdraw` | Takes `{reason}`, and ends the rollout for good. It keeps `withdrawal: {by, by_name, at, reason}` |
+| Installation | `POST /check-in` | Takes `{supports, workspaces}`, each workspace as `editor` or `viewer`, and an optional `sequence`. Returns instructions for each workspace and any `upcoming` rollouts that it isn't ready for, or 409 `stale` with the highest `sequence` so far |
 | Installation | `POST /workspaces/:workspace/workbooks/:workbook/uses` | Records `{behaviors}` and returns 204, or 409 with those `refused` and fresh instructions |
 | Administrator, or one of its installations | `GET /workspaces/:workspace` | Shows what it `requires`, what's `enabled`, and what's `held_back` |
 | The same | `GET /workspaces/:workspace/holdouts` | Lists every holdout, and what it `lacks` |
@@ -97,10 +117,24 @@ say nothing of a request that panics or runs out of time.
   builds are never edited, and only it adds or removes them. No account moves to another customer
   (7).
 - No use is added past its customer's quota. An installation's highest `sequence` never falls (9).
+- A rollout is changed only by its customer's administrators (7). It begins as announced, with
+  published behaviors. It's never erased, and only its status changes. It stops being enforced only
+  by a withdrawal, which is final, and has a reason and the id and name of whoever made it (13).
 
 **Of the functions that today's routes call,** for any stored rows:
 
-- A workspace's floor is exactly the published behaviors that its workbooks have on record (2).
+- A workspace's floor is exactly the published behaviors that its workbooks have on record (2), and
+  those of the enforced rollouts that cover it. So every active editor supports those (12).
+- Announcing a rollout changes no workspace's active editors, and nothing that they may write. Nor
+  does enforcing one, in a workspace that it doesn't cover. Whoever loses editing is one of its
+  stragglers. It's enforced exactly if it's announced and has no more of those than were allowed,
+  and otherwise nothing changes (11).
+- Any open rollout can be withdrawn, and that lowers nothing that a workbook or another enforced
+  rollout requires (13).
+- Each row in a rollout's list of stragglers is one, with exactly what it lacks and where, and every
+  straggler that the list comes to makes a row. That its pages reach them all is only tested. A
+  check-in's `upcoming` has exactly the announced rollouts whose straggler it is, with the same two
+  lists, and is absent if there are none.
 - A check-in that's accepted is saved as it was sent. It ends retirement exactly as described
   above, going by the build on record from the retirement. While the installation stays retired, no
   check-in changes that record.
@@ -125,10 +159,10 @@ say nothing of a request that panics or runs out of time.
   is one, with exactly what it lacks. Every holdout is in the index that the list is read from, and
   makes a row (5). Cutting those into pages is only tested.
 - A row of the team's report says `no_longer_needed` exactly if no customer's workbook uses the
-  behavior, and there's one published correction that every unretired installation with it also
-  has. Its `successor` is then such a correction. It says `current` exactly if no correction is
-  published (6).
-- Each row in a list of installations, uses, releases or holdouts is one of the customer's own.
+  behavior, no open rollout names it, and there's one published correction that every unretired
+  installation with it also has. Its `successor` is then such a correction. It says `current`
+  exactly if no correction is published (6).
+- Each row in a list of installations, uses, releases, rollouts or holdouts is the customer's own.
   Other customers' rows make no difference to what a workspace requires, enables or holds back, to
   who its holdouts are, or to whether and in what words a caller is refused a look at it (7).
 
@@ -144,24 +178,26 @@ These aren't proved, but the store refuses a change that breaks one:
 
 - That a key signs in the right caller, and that the routes pass those functions the right values
   and send their answers.
-- That a valid check-in is accepted.
+- That a valid check-in or rollout is accepted, and that a rollout is saved and shown as it was sent.
 - That a list's pages leave nobody out, even if builds change between them, that its filter is
   followed, and the order of everything.
-- An answer's `reason`, a refused use's body, and the team's `workbooks`, `waiting` and other
-  `successor`s.
+- An answer's `reason`, a refused use's body, and the team's `workbooks`, `rollouts`, `waiting` and
+  other `successor`s.
 - That retiring, reinstating, removing and releasing do what was asked. src/model.tests compares
   these and the answers with a plain model of two customers, through late publishing and crashes.
 - That nothing else gives away another customer's data, such as an id, a cursor, a quota or a
   write's refusal. src/access.tests compares every byte that a customer is sent, with and without
   another's action. Nothing checks how long a reply takes, or what the shared disk and memory show
   when they fill.
-- The quotas, at small sizes by src/quotas.tests and at their default ones by slow/limits.sh. That
-  includes the default of 1,000,000 uses, how `spent` is counted, and that a refused check-in saves
-  nothing.
-- That an acknowledged use or `sequence` survives crashes, disk faults and races.
+- The quotas, at small sizes by src/quotas.tests and at their default ones by slow/limits.sh and
+  slow/rollouts.sh. That includes the default of 1,000,000 uses, how `spent` is counted, and that a
+  refused check-in saves nothing.
+- That an acknowledged use, `sequence` or rollout's status survives crashes, disk faults and races.
 - Speed, by the scripts in test/ and slow/. On four cores, a check-in with 2,000 behaviors and 100
   workspaces took 8 to 27 s when each workspace had about 500 different builds among its editors.
   With 16 of those at once, most were saved but then got 500. Deciding whether such a check-in ends
   a retirement held up every other write for up to 1 s. A page of the team's report took about 2 s
   with 10,000 customers who shared ten builds. It grows with the number of different builds. A
   customer with 10,000,000 uses took 2.4 GB of memory, and the server then took 50 s to start.
+  Enforcing a rollout, or refusing to, held up every other write for 0.9 s when it had 100,000
+  stragglers that each edit 100 workspaces, and under 0.1 s when most edit one.
