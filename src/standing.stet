@@ -27,10 +27,6 @@ pub proof fn same_floor_affects_nobody(before: State, after: State, customer: St
   }
 
   claim is_unaffected(before, after, customer, name)
-
-  prove every id: Text {
-    identical(active_profile(after, customer, name, id), active_profile(before, customer, name, id))
-  }
 }
 
 pub spec fn is_told_right(

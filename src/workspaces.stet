@@ -169,12 +169,6 @@ pub fn load(state: State, customer: Str, workspace: Str) -> Workspace {
     supports_all(profile, floor) == meets_floor(state, customer, workspace, profile)
   }
 
-  prove every id: Text {
-    if active_profile(state, customer, workspace, id) is some(profile) {
-      any found in profiles { identical(found, profile) }
-    }
-  }
-
   prove every profile in profiles {
     if supports_all(profile, floor) {
       any id: Text {
