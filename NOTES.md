@@ -2,7 +2,16 @@
 
 ## Open questions about the spec
 
-None.
+The ticket for `PUT /rollouts/:id/workspaces` replaces any open rollout's list. For some changes to
+an enforced one, that would break a rule below that the ticket doesn't name, so those are refused.
+
+- Should an enforced rollout be able to drop a workspace? That would end its requirement there with
+  no record of who or why (13), so it gets 409 `would_lower_floor`. Allowing it would take a reason
+  in the request, and a record.
+- Should adding workspaces to an enforced rollout take a `max_stragglers` of its own? With no limit,
+  it could take editing from more than were allowed (11). So it's held to the number that the
+  rollout was enforced with. That limits the stragglers at that moment, and isn't a running total:
+  one that has since upgraded or left makes room for another.
 
 ## Rules that must always hold
 
@@ -30,6 +39,9 @@ None.
     behaviors, whoever joins, rolls back or is reinstated.
 13. A rollout's requirement ends only by a withdrawal that records who and why. That never lowers
     what a workbook or another enforced rollout requires.
+14. Changing the workspaces of a rollout that's only announced changes nothing that anyone may
+    write.
+15. A rollout's id, name and behaviors never change, and a withdrawn rollout never changes at all.
 
 ## Other rules
 
@@ -93,6 +105,15 @@ None.
   withdrawn rollout has no stragglers.
 - Enforcing a rollout that isn't `announced`, or withdrawing one twice, gets 409 `wrong_status`,
   however many stragglers it has.
+- An open rollout's workspaces can be replaced, by a list that follows the rules for announcing. It
+  keeps its status and its place, and counts towards no quota. The list that it already has, in any
+  order, gets 200 and changes nothing. A withdrawn one gets 409 `wrong_status`, whatever the list.
+- An enforced rollout has to keep every workspace that it covers, even one that's empty or has the
+  same floor without it, or it gets 409 `would_lower_floor`. So one that covers all can't go back to
+  a list. That comes before `too_many_stragglers`.
+- Adding workspaces to an enforced rollout gets 409 `too_many_stragglers` exactly if an active editor
+  would lose editing, and the whole new list has more stragglers than it was enforced with. A
+  rollout that was enforced before that number was kept counts as enforced with 0.
 - Only `GET /rollouts/:id` and `too_many_stragglers` have `straggler_count`.
 - `upcoming` has just the rollouts that are still `announced` and have the installation as a
   straggler, oldest first. It's absent if there are none, so a retired installation never gets it.
