@@ -3,8 +3,8 @@
 import server/scenarios { Reply, TestClient, hour, move_clock }
 import server/two_worlds
 import ./helpers {
-  Machine, administrator, announce, enforce, enrolled, publish, release, set_quota, with_quotas,
-  withdraw,
+  Machine, administrator, announce, enforce, enrolled, publish, release, set_quota, set_workspaces,
+  with_quotas, withdraw,
 }
 import ./quotas { Quotas }
 
@@ -54,6 +54,7 @@ type Secret =
   | removal
   | new_quota
   | announcement
+  | new_coverage
   | enforcement
   | withdrawal
 
@@ -68,6 +69,7 @@ fn Customer.make(self, secret: Secret) -> Reply {
     :removal => @admin.delete(@dated.path())
     :new_quota => set_quota(@name, 1)
     :announcement => announce(@admin, "LET@1", "budget")
+    :new_coverage => set_workspaces(@admin, @rollout, "budget merger")
     :enforcement => enforce(@admin, @rollout, 2)
     :withdrawal => withdraw(@admin, @rollout)
   }
@@ -133,6 +135,7 @@ const writes: List<Text> = [
   "POST /workspaces/:workspace/workbooks/:workbook/uses",
   "POST /workspaces/:workspace/workbooks/:workbook/releases",
   "POST /rollouts",
+  "PUT /rollouts/:id/workspaces",
   "POST /rollouts/:id/enforce",
   "POST /rollouts/:id/withdraw",
 ]
@@ -145,6 +148,14 @@ test "a customer can't tell that another has done any one thing" {
 
 test "no write tells a customer what another has done" {
   set_time_limit(5m)
-  secrets: List<Secret> = [:enrollment, :new_build, :use, :retirement, :announcement, :enforcement]
+  secrets: List<Secret> = [
+    :enrollment,
+    :new_build,
+    :use,
+    :retirement,
+    :announcement,
+    :new_coverage,
+    :enforcement,
+  ]
   compare_worlds("acme", "acme2", secrets, except: [])
 }

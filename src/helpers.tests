@@ -97,6 +97,12 @@ pub fn announce(
   admin.post("/rollouts", body.finish())
 }
 
+pub fn set_workspaces(admin: TestClient, id: Str, workspaces: Str?) -> Reply {
+  var body = json.object()
+  if workspaces is some(words) { body = body.put("workspaces", list(words)) }
+  admin.put("/rollouts/{id}/workspaces", body.finish())
+}
+
 pub fn straggler_count(admin: TestClient, id: Str) -> Int {
   admin.get("/rollouts/{id}").int_at("straggler_count")
 }
@@ -126,10 +132,14 @@ pub const all_four = "ROUND@1 ROUND@2 SUM@1 XLOOKUP@1"
 // The scene gets acme's administrator, editors of budget and sales with `old_two` and `all_four`,
 // and the id of a rollout of XLOOKUP@1 in budget, which has been announced.
 pub fn with_rollout(scene: fn(TestClient, Machine, Machine, Text)) {
+  with_rollout_in("budget", scene)
+}
+
+pub fn with_rollout_in(workspaces: Str, scene: fn(TestClient, Machine, Machine, Text)) {
   with_server(() => {
     (ann, dated, modern) = acme_with(all_four)
     _ = dated.check_in(old_two, edits: "budget sales")
     _ = modern.check_in(all_four, edits: "budget sales")
-    scene(ann, dated, modern, announce(ann, "XLOOKUP@1", "budget").text_at("id"))
+    scene(ann, dated, modern, announce(ann, "XLOOKUP@1", workspaces).text_at("id"))
   })
 }

@@ -1,8 +1,8 @@
 import tasks
 import server/scenarios { Reply, power_loss, start, stored_rows, wait }
 import ./helpers {
-  acme_with, administrator, announce, enrolled, publish, release, set_quota, team, with_quotas,
-  with_server, withdraw, with_rollout, words_at,
+  acme_with, administrator, announce, enrolled, publish, release, set_quota, set_workspaces, team,
+  with_quotas, with_server, withdraw, with_rollout, with_rollout_in, words_at,
 }
 
 with scenarios
@@ -184,5 +184,25 @@ test "withdrawn rollouts count towards a customer's total" {
     }
 
     expect is_over_quota(announce(ann, "SUM@1"))
+  })
+}
+
+test "with 20 rollouts open, one's workspaces can change, which moves and spends nothing" {
+  with_rollout_in("bugdet", (ann, _, _, first) => {
+    others = List.filled_by(19, _ => announce(ann, "SUM@1", "sales").body)
+    changed = set_workspaces(ann, first, "budget")
+    expect changed.status() == 200
+    expect ann.get("/rollouts").json_at("items") == "[{changed.body},{others.join(",")}]"
+
+    report = team().get("/behaviors")
+    expect report.text_at("items.3.behavior") == "XLOOKUP@1"
+    expect report.int_at("items.3.rollouts") == 1 and ann.get("/quota").int_at("spent") == 0
+  })
+}
+
+test "a customer with all the rollouts that it may ever have can still change one's workspaces" {
+  with_quotas(Quotas { rollouts: 1 }, () => {
+    (ann, _, _) = acme_with("SUM@1")
+    expect set_workspaces(ann, announce(ann, "SUM@1").text_at("id"), "budget").status() == 200
   })
 }

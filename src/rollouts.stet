@@ -21,6 +21,7 @@ pub fn add_routes(edit router: http.Router<Text>) {
   router.read("GET /rollouts/:id", show_rollout)
   router.read("GET /rollouts/:id/stragglers", list_stragglers)
   router.write("POST /rollouts/:id/withdraw", withdraw_rollout)
+  router.write("PUT /rollouts/:id/workspaces", change_workspaces)
 
   // A change usually gets 1 s. At every limit at once, counting the stragglers can take that long.
   router.with(http.Options { cpu: 3s }, group => {
@@ -51,13 +52,17 @@ fn view(id: Str, rollout: Rollout) -> RolloutView {
 type Behaviors = List<Behavior> where 1 <= it.size <= 100, "must have 1 to 100 behaviors"
 type Workspaces = List<Id> where 1 <= it.size <= 1_000, "must have 1 to 1,000 workspaces"
 
+fn coverage_of(listed: Workspaces?) -> Frozen<Set<Text>>? {
+  listed.map(covered => Frozen.of(Set.of(covered.map(it => "{it}"))))
+}
+
 data NewRollout is Json { name: Name, behaviors: Behaviors, workspaces: Workspaces? }
 
 fn NewRollout.announced(self) -> Rollout {
   Rollout {
     name: @name,
     behaviors: Set.of(@behaviors.map(it => "{it}")).keys().sorted(),
-    workspaces: @workspaces.map(covered => Frozen.of(Set.of(covered.map(it => "{it}")))),
+    workspaces: coverage_of(@workspaces),
     status: :announced,
   }
 }
@@ -164,6 +169,31 @@ fn mark_enforced(edit state: State, customer: Str, id: Str, max_stragglers: Int)
   straggler_count = stragglers.all_of(state, customer, rollout).size
   if straggler_count > max_stragglers { fail TooMany { straggler_count } }
   state.rollouts.put((customer, id), Rollout { ..rollout, status: :enforced })
+}
+
+data NewWorkspaces is Json { workspaces: Workspaces? }
+
+fn change_workspaces(
+  caller: SignedIn<Text>,
+  request: Request,
+  id: Str,
+  new: NewWorkspaces,
+) -> Response {
+  database.write(request, caller, (state, tx) => {
+    customer = access.customer_of(state, tx.user_id, :administrator)
+    set_coverage(edit state, customer, id, coverage_of(new.workspaces))
+    http.json_of(200, view(id, state.rollout(customer, id)))
+  })
+}
+
+fn set_coverage(edit state: State, customer: Str, id: Str, covered: Frozen<Set<Text>>?) {
+  rollout = state.rollout(customer, id)
+  if rollout.status is not :announced {
+    fail error.conflict("only an announced rollout can be changed", code: "wrong_status")
+  }
+
+  if covered == rollout.workspaces { return }
+  state.rollouts.put((customer, id), Rollout { ..rollout, workspaces: covered })
 }
 
 data NewWithdrawal is Json { reason: Reason }

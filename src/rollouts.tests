@@ -1,8 +1,8 @@
 import tasks
-import server/scenarios { Reply, TestClient, hour, move_clock, power_loss, start }
+import server/scenarios { Reply, TestClient, hour, move_clock, power_loss, start, stored_rows }
 import ./helpers {
-  administrator, all_four, all_pages, announce, enforce, enrolled, old_two, release,
-  straggler_count, team, with_rollout, withdraw, words_at,
+  administrator, all_four, all_pages, announce, enforce, enrolled, old_two, release, set_workspaces,
+  straggler_count, team, with_rollout, with_rollout_in, withdraw, words_at,
 }
 
 with scenarios
@@ -100,9 +100,11 @@ test "a withdrawal takes a reason, is final, and outlasts its administrator" {
   })
 }
 
-fn budget_requires(admin: TestClient) -> Text {
-  words_at(admin.get("/workspaces/budget"), "requires")
+fn required_in(admin: TestClient, workspace: Str) -> Text {
+  words_at(admin.get("/workspaces/{workspace}"), "requires")
 }
+
+fn budget_requires(admin: TestClient) -> Text { required_in(admin, "budget") }
 
 // Whether a check-in's answer makes it read-only there, for lacking just these.
 fn falls_short(answer: Reply, workspace: Str, lacks: Str) -> Bool {
@@ -274,5 +276,99 @@ test "whatever fails, an acknowledged status is kept, and the floor goes with it
     if enforced.end is :status(200) { expect status != "announced" }
     if withdrawn.end is :status(200) { expect status == "withdrawn" }
     expect budget_requires(ann) == if status == "enforced" { "XLOOKUP@1" } else { "" }
+  })
+}
+
+test "a corrected rollout keeps its id, and warns the new workspaces' editors after a restart" {
+  with_rollout_in("bugdet", (ann, dated, _, id) => {
+    expect straggler_count(ann, id) == 0
+    changed = set_workspaces(ann, id, "sales budget sales")
+    expect changed.status() == 200 and words_at(changed, "workspaces") == "budget sales"
+    expect changed.text_at("id") == id and changed.text_at("status") == "announced"
+    expect changed.text_at("name") == "Lookups" and words_at(changed, "behaviors") == "XLOOKUP@1"
+
+    power_loss()
+    start([])
+    expect ann.get("/rollouts").json_at("items.0") == changed.body
+    listed = ann.get("/rollouts/{id}/stragglers")
+    expect straggler_count(ann, id) == 1 and listed.int_at("items.size") == 1
+    expect listed.text_at("items.0.id") == dated.id
+    expect words_at(listed, "items.0.lacks") == "XLOOKUP@1"
+    expect words_at(listed, "items.0.workspaces") == "budget sales"
+
+    warned = dated.check_in(old_two, edits: "budget sales")
+    expect warned.text_at("upcoming.0.id") == id
+    expect words_at(warned, "upcoming.0.workspaces") == "budget sales"
+    for name in ["budget", "sales"] {
+      expect words_at(warned, "workspaces.{name}.writable") == old_two
+    }
+  })
+}
+
+test "a workspace that an announced rollout has dropped gets no warning, and no floor" {
+  with_rollout_in("bugdet", (ann, dated, _, id) => {
+    for covered in ["budget sales", "sales"] { _ = set_workspaces(ann, id, covered) }
+    warned = dated.check_in(old_two, edits: "budget sales")
+    expect warned.text_at("upcoming.0.id") == id
+    expect words_at(warned, "upcoming.0.workspaces") == "sales"
+
+    _ = set_workspaces(ann, id, "labs")
+    expect not dated.check_in(old_two, edits: "budget sales").contains("upcoming")
+    expect straggler_count(ann, id) == 0 and enforce(ann, id, 0).status() == 200
+    expect required_in(ann, "labs") == "XLOOKUP@1"
+    for name in ["budget", "bugdet", "sales"] { expect required_in(ann, name) == "" }
+  })
+}
+
+test "an announced rollout can go to all workspaces, and back to a list" {
+  with_rollout_in("bugdet", (ann, dated, _, id) => {
+    everywhere = ann.put("/rollouts/{id}/workspaces", each(`{}`, `{"workspaces":null}`))
+    expect everywhere.status() == 200 and not everywhere.contains("workspaces")
+    listed = ann.get("/rollouts/{id}/stragglers")
+    expect listed.int_at("items.size") == 1 and listed.text_at("items.0.id") == dated.id
+    expect words_at(listed, "items.0.workspaces") == "budget sales"
+
+    _ = set_workspaces(ann, id, "budget")
+    expect has_too_many(enforce(ann, id, 0), 1) and enforce(ann, id, 1).status() == 200
+    answer = dated.check_in(old_two, edits: "budget sales")
+    expect falls_short(answer, "budget", "XLOOKUP@1")
+    expect words_at(answer, "workspaces.sales.writable") == old_two
+  })
+}
+
+fn is_conflict(reply: Reply, code: Str) -> Bool {
+  reply.status() == 409 and reply.text_at("error") == code
+}
+
+fn has_too_many(reply: Reply, count: Int) -> Bool {
+  is_conflict(reply, "too_many_stragglers") and reply.int_at("straggler_count") == count
+}
+
+test "sending the workspaces that a rollout already has changes nothing" {
+  with_rollout_in("budget sales", (ann, _, _, id) => {
+    (shown, rows) = (ann.get("/rollouts").json_at("items.0"), stored_rows("rollouts"))
+    again = set_workspaces(ann, id, "sales budget sales")
+    expect again.status() == 200 and again.body == shown and stored_rows("rollouts") == rows
+  })
+}
+
+test "new workspaces take a valid list, the customer's administrator, and an open rollout" {
+  with_rollout_in("bugdet", (ann, _, modern, id) => {
+    for invalid in ["", ".x", numbered("w", 1_001)[..], "w ".repeat(1_001)[..]] {
+      expect set_workspaces(ann, id, invalid).status() == 400
+    }
+
+    for (client, status) in [(modern.client, 403), (team(), 403), (administrator("globex"), 404)] {
+      expect set_workspaces(client, id, "budget").status() == status
+    }
+
+    expect words_at(ann.get("/rollouts/{id}"), "workspaces") == "bugdet"
+    withdrawn = withdraw(ann, id)
+    for covered in ["budget", "bugdet"] {
+      expect is_conflict(set_workspaces(ann, id, covered), "wrong_status")
+    }
+
+    expect ann.get("/rollouts").json_at("items.0") == withdrawn.body
+    expect withdrawn.contains("withdrawal") and words_at(withdrawn, "workspaces") == "bugdet"
   })
 }

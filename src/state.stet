@@ -414,10 +414,14 @@ pub State is saved_state.Stored {
     proved require rollouts_begin_announced
 
     rollouts_are_kept = tx.keeps_rule(
-      "a rollout is never erased, and only its status changes",
+      "a rollout is never erased, and only its status or an announced one's workspaces change",
       rollouts.all_changes(before.rollouts, (_, was, now) => {
         earlier = was else return true
-        now is some(later) and later == Rollout { ..earlier, status: later.status }
+        later = now else return false
+        match (earlier.status, later.status) {
+          (:announced, :announced) => later == Rollout { ..earlier, workspaces: later.workspaces }
+          else => later == Rollout { ..earlier, status: later.status }
+        }
       }),
     )
     proved require rollouts_are_kept

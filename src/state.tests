@@ -216,14 +216,10 @@ test "a rollout is announced by its customer's administrator, for published beha
 }
 
 test "a rollout is never erased or reworded" {
-  first = sums(:announced)
+  first = sums(each(RolloutStatus.announced, :enforced, :withdrawn(anns_withdrawal)))
   expect not is_allowed_from(sample_with(first), "ann", state => state.rollouts.remove(rolled))
 
-  edited = each(
-    Rollout { ..first, name: "Other" },
-    Rollout { ..first, behaviors: [] },
-    Rollout { ..first, workspaces: Frozen.of(Set.of<Text>(["sales"])) },
-  )
+  edited = each(Rollout { ..first, name: "Other" }, Rollout { ..first, behaviors: [] })
   expect not is_allowed_from(sample_with(first), "ann", state => state.rollouts.put(rolled, edited))
 }
 
@@ -234,8 +230,12 @@ const anns_withdrawal = Withdrawal {
   reason: "early",
 }
 
+fn may_replace(caller: Str, from: Rollout, to: Rollout) -> Bool {
+  is_allowed_from(sample_with(from), caller, state => state.rollouts.put(rolled, to))
+}
+
 fn may_move(caller: Str, from: RolloutStatus, to: RolloutStatus) -> Bool {
-  is_allowed_from(sample_with(sums(from)), caller, state => state.rollouts.put(rolled, sums(to)))
+  may_replace(caller, sums(from), sums(to))
 }
 
 test "a withdrawal is by the customer's administrator, in their own name, with a reason" {
@@ -266,4 +266,18 @@ test "a rollout is enforced only after it's announced, and never goes back" {
   expect not may_move(each("gus", "laptop", "team:fran"), :announced, :enforced)
   expect not may_move("ann", :enforced, :announced)
   expect not is_allowed("ann", state => state.rollouts.insert(rolled, sums(:enforced)))
+}
+
+fn sums_in(covered: [Text], status: RolloutStatus) -> Rollout {
+  Rollout { ..sums(status), workspaces: Frozen.of(Set.of(covered)) }
+}
+
+test "its administrators change an announced rollout's workspaces, and nobody a withdrawn one's" {
+  caller = each("ann", "gus", "laptop", "team:fran")
+  expect may_replace(caller, sums(:announced), sums_in(["sales"], :announced)) == (caller == "ann")
+
+  withdrawn = RolloutStatus.withdrawn(anns_withdrawal)
+  from = each(withdrawn, :announced, :enforced)
+  expect not may_replace(caller, sums(from), sums_in(["sales"], withdrawn))
+  expect not may_replace(caller, sums_in(["sales"], from), sums(withdrawn))
 }
