@@ -136,7 +136,9 @@ fn mark_enforced(edit state: State, customer: Str, id: Str, max_stragglers: Int)
       and was.status is :announced
       and stragglers.all_of(old state, customer, was).size <= max_stragglers)
   claim if succeeds {
-    state.rollouts.row((customer, id))?.status == :enforced
+    state.rollouts.row((customer, id)) is some(now)
+      and now.status is :enforced
+      and now.max_stragglers == max_stragglers
   } else {
     identical(state, old state)
   }
@@ -168,7 +170,7 @@ fn mark_enforced(edit state: State, customer: Str, id: Str, max_stragglers: Int)
 
   straggler_count = stragglers.all_of(state, customer, rollout).size
   if straggler_count > max_stragglers { fail TooMany { straggler_count } }
-  state.rollouts.put((customer, id), Rollout { ..rollout, status: :enforced })
+  state.rollouts.put((customer, id), Rollout { ..rollout, status: :enforced, max_stragglers })
 }
 
 data NewWorkspaces is Json { workspaces: Workspaces? }

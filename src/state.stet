@@ -145,6 +145,9 @@ pub data Rollout {
   behaviors: List<Text>,           // in byte order, each once
   workspaces: Frozen<Set<Text>>?,  // or none for all the customer's, present and future
   status: RolloutStatus,
+
+  // How many were allowed when it was enforced. It's 0 if that was before the number was kept.
+  max_stragglers: Int = 0,
 }
 
 pub fn Rollout.covers(self, workspace: Str) -> Bool {
@@ -414,12 +417,14 @@ pub State is saved_state.Stored {
     proved require rollouts_begin_announced
 
     rollouts_are_kept = tx.keeps_rule(
-      "a rollout is never erased, and only its status or an announced one's workspaces change",
+      "a rollout is never erased, and is only enforced, withdrawn, or given workspaces while open",
       rollouts.all_changes(before.rollouts, (_, was, now) => {
         earlier = was else return true
         later = now else return false
         match (earlier.status, later.status) {
           (:announced, :announced) => later == Rollout { ..earlier, workspaces: later.workspaces }
+          (:announced, :enforced) => later
+            == Rollout { ..earlier, status: :enforced, max_stragglers: later.max_stragglers }
           else => later == Rollout { ..earlier, status: later.status }
         }
       }),

@@ -281,3 +281,12 @@ test "its administrators change an announced rollout's workspaces, and nobody a 
   expect not may_replace(caller, sums(from), sums_in(["sales"], withdrawn))
   expect not may_replace(caller, sums_in(["sales"], from), sums(withdrawn))
 }
+
+test "the number of stragglers that was allowed is set by enforcing, and never changes" {
+  enforced = Rollout { ..sums(:enforced), max_stragglers: 1 }
+  expect may_replace("ann", sums(:announced), enforced)
+  expect not may_replace("ann", sums(:announced), Rollout { ..enforced, status: :announced })
+
+  status = each(RolloutStatus.enforced, :withdrawn(anns_withdrawal))
+  expect not may_replace("ann", enforced, Rollout { ..enforced, status, max_stragglers: 2 })
+}
