@@ -4,7 +4,7 @@ import server/access_test { Customer }
 import server/request_search
 import server/scenarios { as_user }
 import ./helpers {
-  administrator, announce, enrolled, publish, release, set_quota, team, with_server,
+  administrator, announce, enrolled, publish, release, set_quota, set_workspaces, team, with_server,
 }
 
 with scenarios
@@ -33,6 +33,7 @@ fn set_up_customer(name: Str) -> Customer {
   _ = release(admin, workspace, workbook, "ROUND@1")
   _ = set_quota(name, 1_000)
   rollout = announce(admin, "LET@1", workspace, "{name}-rollout").text_at("id")
+  _ = set_workspaces(admin, rollout, "{workspace} {name}-labs")
   _ = admin.get("/rollouts/{rollout}/stragglers")
   _ = admin.get("/workspaces/{workspace}")
   _ = admin.get("/workspaces/{workspace}/holdouts")

@@ -21,11 +21,11 @@ pub fn add_routes(edit router: http.Router<Text>) {
   router.read("GET /rollouts/:id", show_rollout)
   router.read("GET /rollouts/:id/stragglers", list_stragglers)
   router.write("POST /rollouts/:id/withdraw", withdraw_rollout)
-  router.write("PUT /rollouts/:id/workspaces", change_workspaces)
 
   // A change usually gets 1 s. At every limit at once, counting the stragglers can take that long.
   router.with(http.Options { cpu: 3s }, group => {
     group.write("POST /rollouts/:id/enforce", enforce_rollout)
+    group.write("PUT /rollouts/:id/workspaces", change_workspaces)
   })
 }
 
@@ -183,19 +183,42 @@ fn change_workspaces(
 ) -> Response {
   database.write(request, caller, (state, tx) => {
     customer = access.customer_of(state, tx.user_id, :administrator)
-    set_coverage(edit state, customer, id, coverage_of(new.workspaces))
+    set_coverage(edit state, customer, id, coverage_of(new.workspaces)) catch TooMany(refusal) {
+      return http.json(409, json.encode(refusal))
+    }
+
     http.json_of(200, view(id, state.rollout(customer, id)))
   })
 }
 
 fn set_coverage(edit state: State, customer: Str, id: Str, covered: Frozen<Set<Text>>?) {
   rollout = state.rollout(customer, id)
-  if rollout.status is not :announced {
-    fail error.conflict("only an announced rollout can be changed", code: "wrong_status")
+  if rollout.status is :withdrawn(_) {
+    fail error.conflict("a withdrawn rollout can't be changed", code: "wrong_status")
   }
 
   if covered == rollout.workspaces { return }
-  state.rollouts.put((customer, id), Rollout { ..rollout, workspaces: covered })
+  changed = Rollout { ..rollout, workspaces: covered }
+  if rollout.status is :enforced { check_widening(state, customer, rollout, changed) }
+  state.rollouts.put((customer, id), changed)
+}
+
+// A new list mustn't be a way around a withdrawal's record, or around the limit on stragglers.
+fn check_widening(state: State, customer: Str, enforced: Rollout, changed: Rollout) {
+  if not changed.covers_all_of(enforced) {
+    fail error.conflict(
+      "an enforced rollout can't drop a workspace, so enforce a narrower one and withdraw this",
+      code: "would_lower_floor",
+    )
+  }
+
+  straggler_count = stragglers.all_of(state, customer, changed).size
+  if straggler_count > enforced.max_stragglers
+      and stragglers.any_is_active(state, customer, changed) {
+    message =
+      "that makes more stragglers than the {enforced.max_stragglers} that this rollout allows"
+    fail TooMany { message, straggler_count }
+  }
 }
 
 data NewWithdrawal is Json { reason: Reason }

@@ -346,7 +346,11 @@ fn has_too_many(reply: Reply, count: Int) -> Bool {
 
 test "sending the workspaces that a rollout already has changes nothing" {
   with_rollout_in("budget sales", (ann, _, _, id) => {
+    if each(false, true) { expect enforce(ann, id, 1).status() == 200 }
+    _ = enrolled(ann, "late").check_in(old_two, edits: "budget")
     (shown, rows) = (ann.get("/rollouts").json_at("items.0"), stored_rows("rollouts"))
+    expect rows.size == 1
+
     again = set_workspaces(ann, id, "sales budget sales")
     expect again.status() == 200 and again.body == shown and stored_rows("rollouts") == rows
   })
@@ -370,5 +374,87 @@ test "new workspaces take a valid list, the customer's administrator, and an ope
 
     expect ann.get("/rollouts").json_at("items.0") == withdrawn.body
     expect withdrawn.contains("withdrawal") and words_at(withdrawn, "workspaces") == "bugdet"
+  })
+}
+
+test "a workspace that's added to an enforced rollout has its floor, until it's withdrawn" {
+  with_rollout_in("bugdet", (ann, dated, modern, id) => {
+    _ = modern.check_in(all_four, edits: "budget sales labs")
+    _ = set_workspaces(ann, id, "budget")
+    _ = enforce(ann, id, 1)
+    widened = set_workspaces(ann, id, "budget labs")
+    expect widened.status() == 200 and widened.text_at("status") == "enforced"
+    again = set_workspaces(ann, id, "budget labs")
+    expect again.status() == 200 and again.body == widened.body
+
+    power_loss()
+    start([])
+    expect required_in(ann, "labs") == "XLOOKUP@1"
+    ready = modern.check_in(all_four, edits: "budget sales labs")
+    expect words_at(ready, "workspaces.labs.writable") == all_four
+    behind = dated.check_in(old_two, edits: "budget sales labs")
+    expect falls_short(behind, "labs", "XLOOKUP@1")
+    expect words_at(behind, "workspaces.sales.writable") == old_two
+
+    _ = withdraw(ann, id)
+    for name in ["budget", "labs"] { expect required_in(ann, name) == "" }
+  })
+}
+
+test "an enforced rollout drops no workspace, even an empty one or one that a workbook holds up" {
+  with_rollout_in("budget labs sales", (ann, _, modern, id) => {
+    enforced = enforce(ann, id, 1)
+    expect modern.use("sales", "q1", "XLOOKUP@1").status() == 204
+    for covered in ["labs sales", "budget sales", "budget labs", "fresh labs payroll sales"] {
+      expect is_conflict(set_workspaces(ann, id, covered), "would_lower_floor")
+    }
+
+    expect ann.get("/rollouts").json_at("items.0") == enforced.body
+    expect set_workspaces(ann, id, none).status() == 200
+    expect is_conflict(set_workspaces(ann, id, "budget labs sales"), "would_lower_floor")
+    for name in ["budget", "fresh"] { expect required_in(ann, name) == "XLOOKUP@1" }
+  })
+}
+
+test "adding workspaces is held to the number that was allowed, where a straggler counts once" {
+  with_rollout((ann, dated, _, id) => {
+    _ = enrolled(ann, "third").check_in(old_two, edits: "sales")
+    allowed = each(1, 2)
+    enforced = enforce(ann, id, allowed)
+    power_loss()
+    start([])
+
+    widened = set_workspaces(ann, id, each(some("budget sales"), none))
+    answer = dated.check_in(old_two, edits: "budget sales")
+    if allowed == 2 {
+      expect widened.status() == 200 and falls_short(answer, "sales", "XLOOKUP@1")
+    } else {
+      expect has_too_many(widened, 2) and ann.get("/rollouts").json_at("items.0") == enforced.body
+      expect words_at(answer, "workspaces.sales.writable") == old_two
+    }
+  })
+}
+
+test "a straggler that arrived after a rollout was enforced loses no editing past the limit" {
+  with_rollout_in("labs", (ann, dated, _, id) => {
+    _ = enforce(ann, id, 0)
+    _ = dated.check_in(old_two, edits: "labs sales")
+    expect straggler_count(ann, id) == 1 and has_too_many(set_workspaces(ann, id, "labs sales"), 1)
+  })
+}
+
+test "a workspace in which nobody would lose editing can be added, however many are behind" {
+  with_rollout_in("labs", (ann, dated, modern, id) => {
+    _ = enforce(ann, id, 0)
+    _ = dated.check_in(old_two)
+    _ = match each(0..3) {
+      0 => modern.use("sales", "q1", "ROUND@2")
+      1 => enforce(ann, announce(ann, "ROUND@2", "sales").text_at("id"), 0)
+      else => enforce(ann, announce(ann, "ROUND@2").text_at("id"), 0)
+    }
+
+    _ = dated.check_in(old_two, edits: "labs sales payroll", views: "budget")
+    expect set_workspaces(ann, id, "budget labs sales").status() == 200
+    expect straggler_count(ann, id) == 1
   })
 }

@@ -157,6 +157,11 @@ pub fn Rollout.covers(self, workspace: Str) -> Bool {
   @workspaces is not some(covered) or covered.has(workspace)
 }
 
+pub fn Rollout.covers_all_of(self, other: Rollout) -> Bool {
+  covered = @workspaces else return true
+  other.workspaces is some(named) and named.all(name => covered.has(name))
+}
+
 // These leave out the withdrawn.
 pub data RolloutIndexes {
   open: store.Index<Text>,      // by customer
@@ -422,7 +427,8 @@ pub State is saved_state.Stored {
         earlier = was else return true
         later = now else return false
         match (earlier.status, later.status) {
-          (:announced, :announced) => later == Rollout { ..earlier, workspaces: later.workspaces }
+          (:announced, :announced) | (:enforced, :enforced) => later
+            == Rollout { ..earlier, workspaces: later.workspaces }
           (:announced, :enforced) => later
             == Rollout { ..earlier, status: :enforced, max_stragglers: later.max_stragglers }
           else => later == Rollout { ..earlier, status: later.status }
@@ -445,5 +451,14 @@ pub State is saved_state.Stored {
       }),
     )
     proved require rollouts_end_on_record
+
+    enforced_only_widen = tx.keeps_rule(
+      "an enforced rollout never drops a workspace",
+      rollouts.all_changes(before.rollouts, (_, was, now) => {
+        (earlier, later) = (was else return true, now else return true)
+        earlier.status is not :enforced or later.covers_all_of(earlier)
+      }),
+    )
+    proved require enforced_only_widen
   }
 }

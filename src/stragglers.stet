@@ -95,6 +95,48 @@ fn covered_editors(state: State, customer: Str, rollout: Rollout, profile_id: St
   ids
 }
 
+// Whether some straggler is still an active editor of a covered workspace, and so has editing to
+// lose. This runs inside a change, where it would be too slow to work out each workspace's floor.
+pub fn any_is_active(state: State, customer: Str, rollout: Rollout) -> Bool {
+  workspaces.profiles_of(state, customer).any(((id, profile)) => {
+    not lacking(profile, rollout.behaviors).is_empty()
+      and any_is_active_with(state, customer, rollout, id, profile)
+  })
+}
+
+fn any_is_active_with(
+  state: State,
+  customer: Str,
+  rollout: Rollout,
+  profile_id: Str,
+  profile: Profile,
+) -> Bool {
+  missing = lacking(profile, state.published())
+  unmet = enforcing_any(state, customer, missing)
+  if unmet.any(other => other.workspaces is none) { return false }
+
+  var read_only_in = Set<Text>()
+  for row in state.installations.all_with_key(it => it.unretired, (customer, profile_id)) {
+    for name, role in row.value().workspaces {
+      if role != :editor or read_only_in.has(name) or not rollout.covers(name) { continue }
+      falls_short = unmet.any(other => other.covers(name))
+        or missing.any(behavior => state.uses.count_under((customer, name, behavior)) > 0)
+      if not falls_short { return true }
+      read_only_in.add(name)
+    }
+  }
+
+  false
+}
+
+// The enforced rollouts that name any of these.
+fn enforcing_any(state: State, customer: Str, behaviors: [Text]) -> List<Rollout> {
+  named = Set.of(behaviors)
+  state.open_rollouts(customer)
+    .map(((_, rollout)) => copy rollout)
+    .filter(rollout => rollout.status is :enforced and rollout.behaviors.any(it => named.has(it)))
+}
+
 // The rollout's behaviors that a straggler lacks, and the covered workspaces that it asks to edit.
 pub data Shortfall { lacks: List<Text>, workspaces: List<Text> }
 pub Shortfall is Json
