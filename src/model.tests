@@ -3,8 +3,8 @@ import json { Json }
 import random
 import server/scenarios { Reply, TestClient, kill, start }
 import ./helpers {
-  Machine, administrator, all_pages, announce, enforce, enrolled, publish, release, set_quota, team,
-  with_server, straggler_count, withdraw, words_at,
+  Machine, administrator, all_pages, announce, enforce, enrolled, publish, release, set_quota,
+  set_workspaces, team, with_server, straggler_count, withdraw, words_at,
 }
 
 with scenarios
@@ -34,7 +34,7 @@ data Plan { features: [Feature; 2], places: [Place; 2]? }
 
 type Stage = announced | enforced | withdrawn
 
-data Rollout { id: Text, name: Text, plan: Plan, stage: Stage = :announced }
+data Rollout { id: Text, name: Text, plan: Plan, stage: Stage = :announced, allowed: Int = 0 }
 
 type Action =
   | check_in(Who, Report)
@@ -49,6 +49,7 @@ type Action =
   | announce(Plan)
   | enforce(age: Few, max_stragglers: Few)  // The newest rollout's age is 0.
   | withdraw(age: Few)
+  | set_places(age: Few, places: [Place; 2]?)
 
 type Step = act(Customer, Action) | publish(Feature) | crash
 type Steps = List<Step> where it.size <= 16
@@ -356,6 +357,7 @@ fn Pair.enforce(edit self, age: Int, max_stragglers: Int) {
   } else {
     expect reply.status() == 200
     @model.rollouts[at].stage = :enforced
+    @model.rollouts[at].allowed = max_stragglers
   }
 }
 
@@ -365,6 +367,32 @@ fn Pair.withdraw(edit self, age: Int) {
   expect withdraw(@admin, rollout.id).status()
     == if rollout.stage == :withdrawn { 409 } else { 200 }
   @model.rollouts[at].stage = :withdrawn
+}
+
+fn Pair.set_places(edit self, age: Int, places: [Place; 2]?) {
+  at = @model.rollouts.size - 1 - age
+  was = @model.rollouts.get(at) else return
+  var next = @model
+  next.rollouts[at].plan.places = places
+  changed = next.rollouts[at]
+
+  drops_some = (was.plan.places is none and places is not none)
+    or was.places().any(place => not changed.places().has(place))
+  locks_out = Place.all.any(place => next.editors(place) != @model.editors(place))
+  count = Who.all.count(who => next.behind(who, changed) is not none)
+
+  reply = set_workspaces(@admin, was.id, places.map(it => names(it).join(" ")))
+  if was.stage == :withdrawn {
+    expect reply.status() == 409 and reply.text_at("error") == "wrong_status"
+  } else if was.stage == :enforced and drops_some {
+    expect reply.status() == 409 and reply.text_at("error") == "would_lower_floor"
+  } else if locks_out and count > was.allowed {
+    expect reply.status() == 409 and reply.text_at("error") == "too_many_stragglers"
+    expect reply.int_at("straggler_count") == count
+  } else {
+    expect reply.status() == 200
+    @model = next
+  }
 }
 
 fn Pair.act(edit self, action: Action) {
@@ -384,6 +412,7 @@ fn Pair.act(edit self, action: Action) {
     :announce(plan) => @announce(plan)
     :enforce(age, max_stragglers) => @enforce(age, max_stragglers)
     :withdraw(age) => @withdraw(age)
+    :set_places(age, places) => @set_places(age, places)
   }
 }
 
@@ -631,6 +660,38 @@ test "the server agrees with the model while rollouts come and go" {
 
     for _ in 0..50 {
       world.take_step(:act(pick(edit rng, Customer.all), rollout_action(edit rng)))
+      world.take_step(likely_step(edit rng))
+    }
+  })
+}
+
+// Each rollout is enforced in one workspace with few to spare, so that adding the other is close.
+test "the server agrees with the model while rollouts' workspaces change" {
+  set_time_limit(120s)
+  var rng = random.new(each(1..=8))
+  with_server(() => {
+    var world = World()
+    world.publish(Feature.all)
+    for who in Who.all { world.pairs[0].check_in(who, likely_report(edit rng)) }
+
+    for _ in 0..10 {
+      (feature, place) = (pick(edit rng, Feature.all), pick(edit rng, Place.all))
+      actions: List<Action> = [
+        :announce(Plan { features: [feature; 2], places: none }),
+        :set_places(0, [place; 2]),
+        :enforce(0, rng.below(2)),
+        :check_in(pick(edit rng, Who.all), likely_report(edit rng)),
+        if rng.below(2) == 0 {
+          :use_all(pick(edit rng, Who.all), place, :q1)
+        } else {
+          :release_oldest
+        },
+        :set_places(0, if rng.below(3) == 0 { none } else { [:budget, :sales] }),
+        :withdraw(rng.below(2)),
+        :set_places(rng.below(4), [pick(edit rng, Place.all); 2]),
+      ]
+
+      for action in actions { world.take_step(:act(:acme, action)) }
       world.take_step(likely_step(edit rng))
     }
   })

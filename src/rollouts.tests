@@ -458,3 +458,51 @@ test "a workspace in which nobody would lose editing can be added, however many 
     expect straggler_count(ann, id) == 1
   })
 }
+
+test "when new workspaces race enforcing, just one of them is taken, and nobody loses editing" {
+  with_rollout_in("labs", (ann, _, _, id) => {
+    (enforced, changed) = simulate(only: [], () => {
+      tasks.all(() => enforce(ann, id, 0), () => set_workspaces(ann, id, "budget labs"))
+    })
+
+    expect [enforced.status(), changed.status()].sorted() == [200, 409]
+    expect budget_requires(ann) == ""
+  })
+}
+
+test "when adding a workspace races a straggler's arrival, no more lose editing than were allowed" {
+  with_rollout((ann, _, _, id) => {
+    _ = enforce(ann, id, 1)
+    late = enrolled(ann, "late")
+    (widened, joined) = simulate(only: [], () => {
+      tasks.all(
+        () => set_workspaces(ann, id, "budget labs"),
+        () => late.check_in("SUM@1", edits: "labs"),
+      )
+    })
+
+    expect widened.status() == if falls_short(joined, "labs", "XLOOKUP@1") { 200 } else { 409 }
+  })
+}
+
+test "when new workspaces race a withdrawal, the rollout stays as it was withdrawn" {
+  with_rollout((ann, _, _, id) => {
+    (changed, withdrawn) = simulate(only: [], () => {
+      tasks.all(() => set_workspaces(ann, id, "sales"), () => withdraw(ann, id))
+    })
+
+    expect ann.get("/rollouts").json_at("items.0") == withdrawn.body
+    expect changed.status() == if words_at(withdrawn, "workspaces") == "sales" { 200 } else { 409 }
+  })
+}
+
+test "whatever fails, acknowledged workspaces are kept, and the floors go with them" {
+  with_rollout((ann, _, _, id) => {
+    _ = enforce(ann, id, 1)
+    widened = simulate(() => set_workspaces(ann, id, "budget labs"))
+    covered = words_at(ann.get("/rollouts/{id}"), "workspaces")
+    if widened.end is :status(200) { expect covered == "budget labs" }
+    expect budget_requires(ann) == "XLOOKUP@1"
+    expect required_in(ann, "labs") == if covered == "budget" { "" } else { "XLOOKUP@1" }
+  })
+}
