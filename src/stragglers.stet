@@ -98,10 +98,13 @@ fn covered_editors(state: State, customer: Str, rollout: Rollout, profile_id: St
 // Whether some straggler is still an active editor of a covered workspace, and so has editing to
 // lose. This runs inside a change, where it would be too slow to work out each workspace's floor.
 pub fn any_is_active(state: State, customer: Str, rollout: Rollout) -> Bool {
-  workspaces.profiles_of(state, customer).any(((id, profile)) => {
-    not lacking(profile, rollout.behaviors).is_empty()
-      and any_is_active_with(state, customer, rollout, id, profile)
-  })
+  var known_uses = Map<Text, Text>()
+  for (id, profile) in workspaces.profiles_of(state, customer) {
+    if lacking(profile, rollout.behaviors).is_empty() { continue }
+    if any_is_active_with(state, customer, rollout, id, profile, edit known_uses) { return true }
+  }
+
+  false
 }
 
 fn any_is_active_with(
@@ -110,8 +113,9 @@ fn any_is_active_with(
   rollout: Rollout,
   profile_id: Str,
   profile: Profile,
+  edit known_uses: Map<Text, Text>,
 ) -> Bool {
-  missing = lacking(profile, state.published())
+  missing = Set.of(lacking(profile, state.published()))
   unmet = enforcing_any(state, customer, missing)
   if unmet.any(other => other.workspaces is none) { return false }
 
@@ -120,7 +124,7 @@ fn any_is_active_with(
     for name, role in row.value().workspaces {
       if role != :editor or read_only_in.has(name) or not rollout.covers(name) { continue }
       falls_short = unmet.any(other => other.covers(name))
-        or missing.any(behavior => state.uses.count_under((customer, name, behavior)) > 0)
+        or uses_any(state, customer, name, missing, edit known_uses)
       if not falls_short { return true }
       read_only_in.add(name)
     }
@@ -130,11 +134,32 @@ fn any_is_active_with(
 }
 
 // The enforced rollouts that name any of these.
-fn enforcing_any(state: State, customer: Str, behaviors: [Text]) -> List<Rollout> {
-  named = Set.of(behaviors)
+fn enforcing_any(state: State, customer: Str, behaviors: Set<Text>) -> List<Rollout> {
   state.open_rollouts(customer)
     .map(((_, rollout)) => copy rollout)
-    .filter(rollout => rollout.status is :enforced and rollout.behaviors.any(it => named.has(it)))
+    .filter(
+      rollout => rollout.status is :enforced and rollout.behaviors.any(it => behaviors.has(it))
+    )
+}
+
+// `known_uses` has the behavior that was last found in each workspace. Old builds tend to lack the
+// same ones, so trying that first saves most of the searches.
+fn uses_any(
+  state: State,
+  customer: Str,
+  name: Str,
+  behaviors: Set<Text>,
+  edit known_uses: Map<Text, Text>,
+) -> Bool {
+  if known_uses.get(name) is some(used) and behaviors.has(used) { return true }
+  for behavior in behaviors {
+    if state.uses.count_under((customer, name, behavior)) > 0 {
+      known_uses[name] = behavior
+      return true
+    }
+  }
+
+  false
 }
 
 // The rollout's behaviors that a straggler lacks, and the covered workspaces that it asks to edit.

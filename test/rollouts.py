@@ -48,8 +48,8 @@ def all_ids(path):
     return ids
 
 
-def check_in(machine, workspaces, **options):
-    body = {"supports": [], "workspaces": dict.fromkeys(workspaces, "editor")}
+def check_in(machine, workspaces, supports=(), **options):
+    body = {"supports": supports, "workspaces": dict.fromkeys(workspaces, "editor")}
     return call(machine["key"], "POST", "/check-in", body, **options)
 
 
@@ -61,6 +61,10 @@ def add_straggler(_):
 
 def announce(body=LARGEST, **options):
     return call(admin, "POST", "/rollouts", body, 201, **options)["id"]
+
+
+def set_workspaces(rollout, workspaces, **options):
+    return call(admin, "PUT", f"/rollouts/{rollout}/workspaces", {"workspaces": workspaces}, **options)
 
 
 def withdraw(rollout, **options):
@@ -103,8 +107,32 @@ try:
     assert call(admin, "GET", f"/workspaces/{COVERED[0]}")["requires"] == BEHAVIORS
     assert call(TEAM, "GET", "/behaviors", label="report")["items"][0]["rollouts"] == 20
 
+    # They're all read-only in the added workspace already, which takes a second look at each.
+    call(admin, "POST", f"/rollouts/{elsewhere}/enforce", {"max_stragglers": 1})
+    assert set_workspaces(elsewhere, COVERED, label="widen")["workspaces"] == COVERED
+    refusal = set_workspaces(elsewhere, None, status=409, label="refuse to widen")
+    assert refusal["straggler_count"] == INSTALLATIONS
+    others = [f"{i:0100}" for i in range(1000, 2000)]
+    assert set_workspaces(announced[1], others[::-1], label="replace")["workspaces"] == others
+
     withdraw(announced[0], label="withdraw")
     call(admin, "POST", "/rollouts", LARGEST, 409 if ROLLOUTS == 10_000 else 201)
+
+    # Another customer's 60 builds each lack nearly all of a full catalog, and its workbooks use just
+    # the last behavior. Searching for that again for each build would run out of time.
+    catalog = [f"F{i:063}@999999" for i in range(2000)]
+    call(TEAM, "POST", "/behaviors", {"behaviors": catalog}, 204)
+    admin = call(TEAM, "POST", "/customers/globex/administrators", {"name": "Gus"}, 201)["key"]
+    fleet = [call(admin, "POST", "/installations", {"name": "n"}, 201) for _ in range(60)]
+    check_in(fleet[0], COVERED[:100], catalog)
+    for workspace in COVERED[:100]:
+        path = f"/workspaces/{workspace}/workbooks/q1/uses"
+        call(fleet[0]["key"], "POST", path, {"behaviors": catalog[-1:]}, 204)
+    narrow = announce({**LARGEST, "workspaces": COVERED[:1]})
+    call(admin, "POST", f"/rollouts/{narrow}/enforce", {"max_stragglers": 0})
+    for machine, behavior in zip(fleet, catalog):
+        check_in(machine, COVERED[:100], [behavior])
+    set_workspaces(narrow, None, label="widen over old builds")
 finally:
     server.kill()
     server.wait()
