@@ -191,7 +191,59 @@ fn change_workspaces(
   })
 }
 
+spec fn may_become(state: State, customer: Str, was: Rollout, changed: Rollout) -> Bool {
+  is_harmless = not any name: Text, id: Text {
+    stragglers.has_editing_to_lose(state, customer, changed, name, id)
+  }
+
+  match was.status {
+    :announced => true
+    :enforced => changed.workspaces == was.workspaces
+      or (changed.covers_all_of(was)
+        and (is_harmless or stragglers.all_of(state, customer, changed).size <= was.max_stragglers))
+    :withdrawn(_) => false
+  }
+}
+
 fn set_coverage(edit state: State, customer: Str, id: Str, covered: Frozen<Set<Text>>?) {
+  claim succeeds
+    == ((old state).rollouts.row((customer, id)) is some(was)
+      and may_become(old state, customer, was, Rollout { ..was, workspaces: covered }))
+  claim if succeeds {
+    (old state).rollouts.row((customer, id)) is some(was)
+      and state.rollouts.row((customer, id)) == Rollout { ..was, workspaces: covered }
+  } else {
+    identical(state, old state)
+  }
+
+  claim state.rollouts.differs_only_at((old state).rollouts, (customer, id))
+  claim identical(state, State { ..old state, rollouts: state.rollouts })
+
+  // If it's only announced, nothing changes that anyone may write.
+  claim every owner: Text, name: Text {
+    if (old state).rollouts.row((customer, id))?.status == :announced {
+      is_unaffected(old state, state, owner, name)
+    }
+  } by {
+    same_floor_affects_nobody(old state, state, owner, name)
+  }
+
+  // No floor is lowered.
+  claim every owner: Text, name: Text, behavior: Text {
+    if is_required(old state, owner, name, behavior) { is_required(state, owner, name, behavior) }
+  }
+
+  // Whoever loses editing, anywhere, is one of no more stragglers than were allowed.
+  claim every owner: Text, name: Text, editor: Text {
+    if active_profile(old state, owner, name, editor) is not none
+        and active_profile(state, owner, name, editor) is none {
+      owner == customer
+        and state.rollouts.row((customer, id)) is some(now)
+        and stragglers.is_straggler(old state, customer, now, editor)
+        and stragglers.all_of(old state, customer, now).size <= now.max_stragglers
+    }
+  }
+
   rollout = state.rollout(customer, id)
   if rollout.status is :withdrawn(_) {
     fail error.conflict("a withdrawn rollout can't be changed", code: "wrong_status")

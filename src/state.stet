@@ -158,6 +158,12 @@ pub fn Rollout.covers(self, workspace: Str) -> Bool {
 }
 
 pub fn Rollout.covers_all_of(self, other: Rollout) -> Bool {
+  // A rule and a route both call this, so only this claim would notice a mistake in it.
+  claim result
+    == ((@workspaces is none or other.workspaces is not none) and every name: Text {
+      if other.covers(name) { @covers(name) }
+    })
+
   covered = @workspaces else return true
   other.workspaces is some(named) and named.all(name => covered.has(name))
 }

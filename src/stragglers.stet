@@ -4,7 +4,7 @@ import json { Json }
 import ./floor { Profile, lacking, supports_all }
 import ./paging { Listing, Paging, listing }
 import ./state { Installation, Rollout, State }
-import ./workspaces { asks_to_edit }
+import ./workspaces { active_profile, asks_to_edit, edits_with, is_enforced, meets_floor }
 
 spec fn is_covered(installation: Installation, rollout: Rollout) -> Bool {
   opaque
@@ -95,11 +95,35 @@ fn covered_editors(state: State, customer: Str, rollout: Rollout, profile_id: St
   ids
 }
 
-// Whether some straggler is still an active editor of a covered workspace, and so has editing to
-// lose. This runs inside a change, where it would be too slow to work out each workspace's floor.
+// Whether it's an active editor of a covered workspace, and lacks some of the rollout.
+pub spec fn has_editing_to_lose(
+  state: State,
+  customer: Str,
+  rollout: Rollout,
+  name: Str,
+  id: Str,
+) -> Bool {
+  rollout.covers(name)
+    and active_profile(state, customer, name, id) is some(profile)
+    and not supports_all(profile, rollout.behaviors)
+}
+
+// This runs inside a change, where it would be too slow to work out each workspace's floor.
 pub fn any_is_active(state: State, customer: Str, rollout: Rollout) -> Bool {
+  claim result
+    == any name: Text, id: Text { has_editing_to_lose(state, customer, rollout, name, id) }
+
   var known_uses = Map<Text, Text>()
-  for (id, profile) in workspaces.profiles_of(state, customer) {
+  profiles = workspaces.profiles_of(state, customer)
+  for at, (id, profile) in profiles {
+    invariant are_used(known_uses, state, customer)
+    invariant every (done, _) in profiles[..at] {
+      every name: Text, editor: Text {
+        not (edits_with(state, customer, name, editor, done)
+          and has_editing_to_lose(state, customer, rollout, name, editor))
+      }
+    }
+
     if lacking(profile, rollout.behaviors).is_empty() { continue }
     if any_is_active_with(state, customer, rollout, id, profile, edit known_uses) { return true }
   }
@@ -115,13 +139,40 @@ fn any_is_active_with(
   profile: Profile,
   edit known_uses: Map<Text, Text>,
 ) -> Bool {
+  proved require are_used(known_uses, state, customer)
+  claim are_used(known_uses, state, customer)
+  claim result == any name: Text, id: Text {
+    edits_with(state, customer, name, id, profile_id)
+      and rollout.covers(name)
+      and meets_floor(state, customer, name, profile)
+  }
+
   missing = Set.of(lacking(profile, state.published()))
   unmet = enforcing_any(state, customer, missing)
   if unmet.any(other => other.workspaces is none) { return false }
 
   var read_only_in = Set<Text>()
   for row in state.installations.all_with_key(it => it.unretired, (customer, profile_id)) {
-    for name, role in row.value().workspaces {
+    invariant are_used(known_uses, state, customer)
+    invariant every name in read_only_in { not meets_floor(state, customer, name, profile) }
+    invariant every name: Text, id: Text {
+      if edits_with(state, customer, name, id, profile_id)
+          and rollout.covers(name)
+          and _rest.rows_left().get((customer, id)) is none {
+        not meets_floor(state, customer, name, profile)
+      }
+    }
+
+    roles = row.value().workspaces
+    for name, role in roles {
+      invariant are_used(known_uses, state, customer)
+      invariant every seen in read_only_in { not meets_floor(state, customer, seen, profile) }
+      invariant every seen: Text {
+        if roles.get(seen) == :editor and rollout.covers(seen) and not _rest.has(seen) {
+          not meets_floor(state, customer, seen, profile)
+        }
+      }
+
       if role != :editor or read_only_in.has(name) or not rollout.covers(name) { continue }
       falls_short = unmet.any(other => other.covers(name))
         or uses_any(state, customer, name, missing, edit known_uses)
@@ -135,11 +186,27 @@ fn any_is_active_with(
 
 // The enforced rollouts that name any of these.
 fn enforcing_any(state: State, customer: Str, behaviors: Set<Text>) -> List<Rollout> {
+  claim every name: Text {
+    (any rollout in result { rollout.covers(name) }) == any behavior: Text {
+      behaviors.has(behavior) and is_enforced(state, customer, name, behavior)
+    }
+  }
+
   state.open_rollouts(customer)
     .map(((_, rollout)) => copy rollout)
     .filter(
       rollout => rollout.status is :enforced and rollout.behaviors.any(it => behaviors.has(it))
     )
+}
+
+spec fn is_used(state: State, customer: Str, name: Str, behavior: Str) -> Bool {
+  state.uses.count_in(:under((customer, name, behavior))) > 0
+}
+
+spec fn are_used(known_uses: Map<Text, Text>, state: State, customer: Str) -> Bool {
+  every name: Text {
+    if known_uses.get(name) is some(behavior) { is_used(state, customer, name, behavior) }
+  }
 }
 
 // `known_uses` has the behavior that was last found in each workspace. Old builds tend to lack the
@@ -151,6 +218,12 @@ fn uses_any(
   behaviors: Set<Text>,
   edit known_uses: Map<Text, Text>,
 ) -> Bool {
+  proved require are_used(known_uses, state, customer)
+  claim are_used(known_uses, state, customer)
+  claim result == any behavior: Text {
+    behaviors.has(behavior) and is_used(state, customer, name, behavior)
+  }
+
   if known_uses.get(name) is some(used) and behaviors.has(used) { return true }
   for behavior in behaviors {
     if state.uses.count_under((customer, name, behavior)) > 0 {
