@@ -12,7 +12,10 @@ read-only there. An active editor is one that asks to edit, isn't retired, and m
 
 An administrator can also raise floors, by announcing a **rollout** of some behaviors and later
 enforcing it. Its **stragglers** are the unretired installations that ask to edit a workspace that
-it covers, and lack any of those behaviors.
+it covers, and lack any of those behaviors. Its workspaces can be replaced freely while it's only
+announced. Once it's enforced they can only be added to, and that takes editing from nobody unless
+its stragglers stay within the number that it was enforced with. To cover fewer, enforce a narrower
+rollout, and then withdraw this one.
 
 ## Running it
 
@@ -75,6 +78,7 @@ Each but `GET /healthz` takes a bearer token. A `key` is shown only once.
 | Administrator | `POST /rollouts` | Takes `{name, behaviors, workspaces}`, and returns those with an `id` and the `status` `announced`. Without `workspaces` it covers them all. `GET` lists them, and `GET …/:id` shows one with its `straggler_count` |
 | Administrator | `GET /rollouts/:id/stragglers` | Lists each straggler, what it `lacks`, and the covered `workspaces` that it asks to edit |
 | Administrator | `POST /rollouts/:id/enforce` | Takes `{max_stragglers}`, from 0 to 100,000, and adds the behaviors to each covered floor. If there are more, it returns 409 `too_many_stragglers` with the `straggler_count` |
+| Administrator | `PUT /rollouts/:id/workspaces` | Takes `{workspaces}` as announcing does, replaces an open rollout's list, and returns the rollout. An enforced one gets 409 `would_lower_floor` if it would drop a workspace, and 409 `too_many_stragglers` if someone would lose editing and it would have more than its `max_stragglers` |
 | Administrator | `POST /rollouts/:id/withdraw` | Takes `{reason}`, and ends the rollout for good. It keeps `withdrawal: {by, by_name, at, reason}` |
 | Installation | `POST /check-in` | Takes `{supports, workspaces}`, each workspace as `editor` or `viewer`, and an optional `sequence`. Returns instructions for each workspace and any `upcoming` rollouts that it isn't ready for, or 409 `stale` with the highest `sequence` so far |
 | Installation | `POST /workspaces/:workspace/workbooks/:workbook/uses` | Records `{behaviors}` and returns 204, or 409 with those `refused` and fresh instructions |
@@ -118,8 +122,10 @@ say nothing of a request that panics or runs out of time.
   (7).
 - No use is added past its customer's quota. An installation's highest `sequence` never falls (9).
 - A rollout is changed only by its customer's administrators (7). It begins as announced, with
-  published behaviors. It's never erased, and only its status changes. It stops being enforced only
-  by a withdrawal, which is final, and has a reason and the id and name of whoever made it (13).
+  published behaviors. It's never erased, its id, name and behaviors never change, and nor does
+  anything of a withdrawn one (15). An enforced one never drops a workspace, and keeps the number of
+  stragglers that it was allowed. It stops being enforced only by a withdrawal, which is final, and
+  has a reason and the id and name of whoever made it (13).
 
 **Of the functions that today's routes call,** for any stored rows:
 
@@ -129,6 +135,12 @@ say nothing of a request that panics or runs out of time.
   does enforcing one, in a workspace that it doesn't cover. Whoever loses editing is one of its
   stragglers. It's enforced exactly if it's announced and has no more of those than were allowed,
   and otherwise nothing changes (11).
+- An announced rollout takes any new workspaces, and that changes no workspace's active editors, and
+  nothing that they may write (14). An enforced one takes them exactly if they include those that it
+  has, and either nobody would lose editing, or it would have no more stragglers than it was
+  enforced with. Whoever loses editing is one of those (11), and no floor is lowered (13). That's of
+  each change, and not a total over several. Nothing else that's stored changes, and a refusal
+  changes nothing.
 - Any open rollout can be withdrawn, and that lowers nothing that a workbook or another enforced
   rollout requires (13).
 - Each row in a rollout's list of stragglers is one, with exactly what it lacks and where, and every
@@ -178,7 +190,8 @@ These aren't proved, but the store refuses a change that breaks one:
 
 - That a key signs in the right caller, and that the routes pass those functions the right values
   and send their answers.
-- That a valid check-in or rollout is accepted, and that a rollout is saved and shown as it was sent.
+- That a valid check-in or rollout is accepted, and that a rollout and its new workspaces are saved
+  and shown as they were sent.
 - That a list's pages leave nobody out, even if builds change between them, that its filter is
   followed, and the order of everything.
 - An answer's `reason`, a refused use's body, and the team's `workbooks`, `rollouts`, `waiting` and
@@ -192,7 +205,8 @@ These aren't proved, but the store refuses a change that breaks one:
 - The quotas, at small sizes by src/quotas.tests and at their default ones by slow/limits.sh and
   slow/rollouts.sh. That includes the default of 1,000,000 uses, how `spent` is counted, and that a
   refused check-in saves nothing.
-- That an acknowledged use, `sequence` or rollout's status survives crashes, disk faults and races.
+- That an acknowledged use, `sequence` or change to a rollout survives crashes, disk faults and
+  races.
 - Speed, by the scripts in test/ and slow/. On four cores, a check-in with 2,000 behaviors and 100
   workspaces took 8 to 27 s when each workspace had about 500 different builds among its editors.
   With 16 of those at once, most were saved but then got 500. Deciding whether such a check-in ends
@@ -200,4 +214,8 @@ These aren't proved, but the store refuses a change that breaks one:
   with 10,000 customers who shared ten builds. It grows with the number of different builds. A
   customer with 10,000,000 uses took 2.4 GB of memory, and the server then took 50 s to start.
   Enforcing a rollout, or refusing to, held up every other write for 0.9 s when it had 100,000
-  stragglers that each edit 100 workspaces, and under 0.1 s when most edit one.
+  stragglers that each edit 100 workspaces, and under 0.1 s when most edit one. Adding a workspace
+  to it took 1.2 s in the larger case. Adding 1,000 took 1.3 s when 499 builds that lack nearly all
+  of a full catalog were already read-only in each, because of its workbooks. That grows with the
+  number of such workspaces, so going to all of them can pass the route's 3 s of CPU time. It then
+  gets 422 `over_cpu` and changes nothing, and a new rollout does the job.
