@@ -290,3 +290,11 @@ test "the number of stragglers that was allowed is set by enforcing, and never c
   status = each(RolloutStatus.enforced, :withdrawn(anns_withdrawal))
   expect not may_replace("ann", enforced, Rollout { ..enforced, status, max_stragglers: 2 })
 }
+
+test "an enforced rollout may gain workspaces, and never drops one" {
+  budget = sums_in(["budget"], :enforced)
+  wider = each(sums_in(["budget", "sales"], :enforced), sums(:enforced))
+  expect may_replace("ann", budget, wider) and not may_replace("ann", wider, budget)
+  expect not may_replace("ann", budget, sums_in(["labs", "sales"], :enforced))
+  expect not may_replace("ann", sums_in(["budget"], :announced), wider)
+}
