@@ -108,7 +108,13 @@ yet. One that lies about what it supports has to be removed.
 ## What's proved
 
 The numbers are those of the rules in NOTES.md. The proofs take the store library at its word, and
-say nothing of a request that panics or runs out of time.
+say nothing of a request that panics or runs out of time. Two more limits apply throughout:
+
+- The rules go by each installation's last **accepted** check-in. If a machine is rolled back and
+  its check-in is refused, as at the quota of builds, it still counts as having its newer build. A
+  colleague can then start to use something that it can't calculate.
+- For a list that comes in pages, the proofs cover the rows that it shows. That it leaves none out
+  is only tested.
 
 **Of every change that any route saves,** including a route that's added later:
 
@@ -117,15 +123,15 @@ say nothing of a request that panics or runs out of time.
   editor out (4).
 - No use ends without a release that has the id and name of the customer's administrator who made
   it, and a reason. No release is changed or erased, and nothing is unpublished (2).
-- An installation's row is changed only by itself or by its customer's administrators. A customer's
-  builds are never edited, and only it adds or removes them. No account moves to another customer
+- An installation's record is changed only by itself or by its customer's administrators. No
+  customer changes another's builds, and no installation or administrator moves to another customer
   (7).
 - No use is added past its customer's quota. An installation's highest `sequence` never falls (9).
 - A rollout is changed only by its customer's administrators (7). It begins as announced, with
-  published behaviors. It's never erased, its id, name and behaviors never change, and nor does
-  anything of a withdrawn one (15). An enforced one never drops a workspace, and keeps the number of
-  stragglers that it was allowed. It stops being enforced only by a withdrawal, which is final, and
-  has a reason and the id and name of whoever made it (13).
+  published behaviors. It's never erased, and its id, name and behaviors never change. A withdrawn
+  one never changes at all (15).
+- An enforced rollout never drops a workspace, and keeps its `max_stragglers`. It ends only by a
+  withdrawal, which has a reason and the id and name of whoever made it (13).
 
 **Of the functions that today's routes call,** for any stored rows:
 
@@ -136,17 +142,18 @@ say nothing of a request that panics or runs out of time.
   stragglers. It's enforced exactly if it's announced and has no more of those than were allowed,
   and otherwise nothing changes (11).
 - An announced rollout takes any new workspaces, and that changes no workspace's active editors, and
-  nothing that they may write (14). An enforced one takes them exactly if they include those that it
-  has, and either nobody would lose editing, or it would have no more stragglers than it was
-  enforced with. Whoever loses editing is one of those (11), and no floor is lowered (13). That's of
-  each change, and not a total over several. Nothing else that's stored changes, and a refusal
-  changes nothing.
+  nothing that they may write (14).
+- An enforced rollout takes a new list exactly if that keeps all its workspaces, and either nobody
+  would lose editing, or its stragglers would be within its `max_stragglers`. Only those stragglers
+  lose editing (11). Each change is judged alone, so over several, more than `max_stragglers` can
+  lose editing.
+- Changing a rollout's workspaces lowers no floor (13), and changes nothing else that's stored. A
+  refusal changes nothing.
 - Any open rollout can be withdrawn, and that lowers nothing that a workbook or another enforced
   rollout requires (13).
-- Each row in a rollout's list of stragglers is one, with exactly what it lacks and where, and every
-  straggler that the list comes to makes a row. That its pages reach them all is only tested. A
-  check-in's `upcoming` has exactly the announced rollouts whose straggler it is, with the same two
-  lists, and is absent if there are none.
+- Everyone in a rollout's list of stragglers is one, and is shown with exactly what it lacks and
+  where. A check-in's `upcoming` gives the same for exactly the announced rollouts that have it as a
+  straggler, and is absent if there are none.
 - A check-in that's accepted is saved as it was sent. It ends retirement exactly as described
   above, going by the build on record from the retirement. While the installation stays retired, no
   check-in changes that record.
@@ -167,9 +174,8 @@ say nothing of a request that panics or runs out of time.
 - Setting a quota changes that customer's quota and nothing else that's stored (8).
 - What's held back is exactly each function's newest published behavior that some active editors
   have, unless they all do. A holdout is an active editor who lacks one of those. A summary counts
-  exactly the holdouts, and names them all, or ten different ones. Each row in the list of holdouts
-  is one, with exactly what it lacks. Every holdout is in the index that the list is read from, and
-  makes a row (5). Cutting those into pages is only tested.
+  exactly the holdouts, and names them all, or ten different ones. Everyone in the full list of
+  holdouts is one, and is shown with exactly what it lacks (5).
 - A row of the team's report says `no_longer_needed` exactly if no customer's workbook uses the
   behavior, no open rollout names it, and there's one published correction that every unretired
   installation with it also has. Its `successor` is then such a correction. It says `current`
@@ -194,8 +200,8 @@ These aren't proved, but the store refuses a change that breaks one:
   and shown as they were sent.
 - That a list's pages leave nobody out, even if builds change between them, that its filter is
   followed, and the order of everything.
-- An answer's `reason`, a refused use's body, and the team's `workbooks`, `rollouts`, `waiting` and
-  other `successor`s.
+- An answer's `reason`, a refused use's body, the `straggler_count` that's shown, and the team's
+  `workbooks`, `rollouts`, `waiting` and other `successor`s.
 - That retiring, reinstating, removing and releasing do what was asked. src/model.tests compares
   these and the answers with a plain model of two customers, through late publishing and crashes.
 - That nothing else gives away another customer's data, such as an id, a cursor, a quota or a
