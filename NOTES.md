@@ -1,18 +1,5 @@
 # Notes
 
-## Open questions about the spec
-
-The ticket for `PUT /rollouts/:id/workspaces` replaces any open rollout's list. For some changes to
-an enforced one, that would break a rule below that the ticket doesn't name, so those are refused.
-
-- Should an enforced rollout be able to drop a workspace? That would end its requirement there with
-  no record of who or why (13), so it gets 409 `would_lower_floor`. Allowing it would take a reason
-  in the request, and a record.
-- Should adding workspaces to an enforced rollout take a `max_stragglers` of its own? With no limit,
-  it could take editing from more than were allowed (11). So it's held to the number that the
-  rollout was enforced with. That limits the stragglers at that moment, and isn't a running total:
-  one that has since upgraded or left makes room for another.
-
 ## Rules that must always hold
 
 1. Nobody is told to write a formula that another active editor of the workspace can't calculate in
@@ -32,13 +19,15 @@ an enforced one, that would break a rule below that the ticket doesn't name, so 
    after a restart.
 10. The check-in that ends a retirement takes no function's newest enabled revision away from the
     other editors.
-11. Announcing a rollout changes nothing that anyone may write. Enforcing one never takes editing
-    from more installations than the administrator allowed, or from anyone in a workspace that it
-    doesn't cover.
+11. Announcing a rollout changes nothing that anyone may write. Enforcing one, or adding workspaces
+    to it afterwards, takes editing only from its stragglers, and only in workspaces that it covers.
+    Its `max_stragglers` limits the stragglers at each change that takes editing away. It isn't a
+    running total, so one that has since upgraded or left makes room for another.
 12. While a rollout is enforced, every active editor of a covered workspace supports all its
     behaviors, whoever joins, rolls back or is reinstated.
-13. A rollout's requirement ends only by a withdrawal that records who and why. That never lowers
-    what a workbook or another enforced rollout requires.
+13. A rollout's requirement ends only by a withdrawal that records who and why, so an enforced
+    rollout can't drop a workspace. A withdrawal never lowers what a workbook or another enforced
+    rollout requires.
 14. Changing the workspaces of a rollout that's only announced changes nothing that anyone may
     write.
 15. A rollout's id, name and behaviors never change, and a withdrawn rollout never changes at all.
