@@ -1,8 +1,10 @@
+import json { Json }
 import tasks
-import server/scenarios { Reply, power_loss, start, stored_rows, wait }
+import server/scenarios { Reply, TestClient, power_loss, start, stored_rows, wait }
 import ./helpers {
-  acme_with, administrator, announce, enrolled, publish, release, set_quota, set_workspaces, team,
-  with_quotas, with_server, withdraw, with_rollout, with_rollout_in, words_at,
+  Machine, acme_with, administrator, all_four, all_pages, announce, enrolled, old_two, publish,
+  release, set_quota, set_workspaces, team, with_quotas, with_server, withdraw, with_rollout,
+  with_rollout_in, words_at,
 }
 
 with scenarios
@@ -78,6 +80,86 @@ test "a refused check-in leaves the last one as it was" {
     shown = ann.get("/workspaces/budget")
     expect words_at(shown, "held_back") == "LET@1" and shown.int_at("holdout_count") == 1
     expect machine.check_in("LET@1 SUM@1", edits: "sales", sequence: 9).status() == 200
+  })
+}
+
+// The scene gets the administrator of a customer with 500 builds, two editors of budget with
+// `all_four`, and the one installation that also has ADDIN1@1.
+fn with_500_builds(scene: fn(TestClient, Machine, Machine, Machine)) {
+  with_server(() => {
+    (ann, a, b) = acme_with(all_four)
+    for machine in [a, b] { _ = machine.check_in(all_four, edits: "budget") }
+    others = List.filled_by(499, i => enrolled(ann, "pc{i}"))
+    for i, machine in others {
+      expect machine.check_in("{all_four} ADDIN{i + 1}@1").status() == 200
+    }
+
+    scene(ann, a, b, others[0])
+  })
+}
+
+test "at 500 builds a rollback is accepted and counts, and nothing else adds a build" {
+  set_time_limit(120s)
+  with_500_builds((ann, a, b, other) => {
+    rollback = a.check_in(old_two, edits: "budget")
+    expect rollback.status() == 200 and words_at(rollback, "workspaces.budget.writable") == old_two
+    refusal = b.use("budget", "q1", "XLOOKUP@1")
+    expect refusal.status() == 409 and refusal.text_at("error") == "not_writable"
+    report = team().get("/behaviors")
+    expect report.text_at("items.0.behavior") == "ROUND@1"
+    expect report.text_at("items.0.status") == "needed" and report.int_at("items.0.waiting") == 1
+
+    power_loss()
+    start([])
+    expect b.check_in(all_four, edits: "budget").status() == 200
+    expect other.check_in("{all_four} ADDIN500@1", edits: "budget").status() == 200
+
+    new = enrolled(ann, "new")
+    expect is_over_quota(new.check_in("SUM@1", edits: "budget"))
+    expect new.check_in(old_two, edits: "budget").status() == 200
+    expect is_over_quota(new.check_in("{old_two} ADDIN501@1", edits: "budget"))
+  })
+}
+
+const lacks_nothing = `{"read_only":true,"lacks":[],"writable":[]}`
+
+test "a check-in that's refused at 500 builds is told what it lacks" {
+  set_time_limit(120s)
+  with_500_builds((ann, a, b, _) => {
+    expect b.use("budget", "q1", "XLOOKUP@1").status() == 204
+    rollback = a.check_in(old_two, edits: "budget")
+    expect rollback.status() == 200 and rollback.json_at("workspaces.budget.read_only") == "true"
+    expect rollback.text_at("workspaces.budget.reason") == "lacks_behaviors"
+    expect words_at(rollback, "workspaces.budget.lacks") == "XLOOKUP@1"
+
+    new = enrolled(ann, "new")
+    refusal = new.check_in("SUM@1", edits: "budget", views: "sales", sequence: 5)
+    expect is_over_quota(refusal) and refusal.json_at("workspaces.sales") == lacks_nothing
+    expect refusal.json_at("workspaces.budget")
+      == `{"read_only":true,"lacks":["XLOOKUP@1"],"writable":[]}`
+    expect all_pages<Listed>(ann, "/installations?", 200)
+      .has(Listed { id: new.id, workspaces: Map() })
+    expect new.check_in(all_four, edits: "budget", sequence: 5).status() == 200
+  })
+}
+
+data Listed is Json { id: Text, workspaces: Map<Text, Text> }
+
+test "rollbacks add builds up to 600" {
+  set_time_limit(120s)
+  with_500_builds((ann, _, _, _) => {
+    machines = List.filled_by(101, i => enrolled(ann, "new{i}"))
+    for machine in machines {
+      expect machine.check_in(all_four, edits: "budget").status() == 200
+    }
+
+    for i, machine in machines[..100] {
+      expect machine.check_in("SUM@1 OWN{i + 1}@1", edits: "budget").status() == 200
+    }
+
+    refusal = machines[100].check_in("SUM@1 OWN101@1", edits: "budget")
+    expect is_over_quota(refusal) and refusal.json_at("workspaces.budget") == lacks_nothing
+    expect machines[100].check_in("SUM@1 OWN1@1", edits: "budget").status() == 200
   })
 }
 
