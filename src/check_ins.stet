@@ -11,7 +11,7 @@ import ./floor { Instructions, Role }
 import ./holdouts
 import ./names { Id }
 import ./profiles
-import ./quotas
+import ./quotas { Quotas }
 import ./retirement
 import ./standing
 import ./state { Installation, State, database }
@@ -84,7 +84,7 @@ data Answer is Json { workspaces: Map<Text, Standing>, upcoming: List<Upcoming>?
 // stored for a repeat, which could then be told to write something that's no longer enabled.
 fn check_in(caller: SignedIn<Text>, request: Request, report: CheckIn) -> Response {
   database.change(caller, (state, tx) => {
-    save(edit state, edit tx, report, quotas.given().builds)
+    save(edit state, edit tx, report, quotas.given())
   }) catch Stale(refusal) {
     return http.json(409, json.encode(refusal))
   }
@@ -92,7 +92,19 @@ fn check_in(caller: SignedIn<Text>, request: Request, report: CheckIn) -> Respon
   http.json_of(200, database.read(request, state => answer(state, caller.id)))
 }
 
-fn save(edit state: State, edit tx: Tx, report: CheckIn, max_profiles: Int) {
+// Whether it leaves out a published behavior that the installation's last accepted one had.
+spec fn CheckIn.is_rollback(self, state: State, customer: Str, was: Installation) -> Bool {
+  opaque
+  profile_id = was.profile_id else return false
+  had = state.profiles.row((customer, profile_id)) else return false
+  any behavior: Text {
+    had.has(behavior)
+      and state.catalog.row(behavior) is not none
+      and not any sent in @supports { sent == behavior }
+  }
+}
+
+fn save(edit state: State, edit tx: Tx, report: CheckIn, limits: Quotas) {
   claim if succeeds {
     (old state).customer_of(tx.user_id, :installation) is some(customer)
       and state.installations.row((customer, tx.user_id)) is some(saved)
@@ -133,6 +145,20 @@ fn save(edit state: State, edit tx: Tx, report: CheckIn, max_profiles: Int) {
     }
   }
 
+  // Any other is accepted, unless it raises the number of builds and leaves too many for its kind.
+  claim if (old state).customer_of(tx.user_id, :installation) is some(customer)
+      and (old state).installations.row((customer, tx.user_id)) is some(was)
+      and (report.sequence is not some(number) or number > was.highest_sequence) {
+    succeeds
+      == (state.profiles.count_under(customer) <= (old state).profiles.count_under(customer)
+        or state.profiles.count_under(customer)
+          <= if report.is_rollback(old state, customer, was) {
+            limits.builds_for_rollbacks
+          } else {
+            limits.builds
+          })
+  }
+
   customer = access.customer_of(state, tx.user_id, :installation)
   previous = state.installation(customer, tx.user_id)
   if report.sequence is some(number) and number <= previous.highest_sequence {
@@ -167,8 +193,8 @@ fn save(edit state: State, edit tx: Tx, report: CheckIn, max_profiles: Int) {
     retirement.return_is_harmless(old state, state, customer, tx.user_id, supports, report.roles())
   }
 
-  if state.profiles.count_under(customer) > max_profiles {
-    fail error.conflict("a customer has at most {max_profiles} different builds", code: "quota")
+  if state.profiles.count_under(customer) > limits.builds {
+    fail error.conflict("a customer has at most {limits.builds} different builds", code: "quota")
   }
 }
 

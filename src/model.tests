@@ -4,8 +4,9 @@ import random
 import server/scenarios { Reply, TestClient, kill, start }
 import ./helpers {
   Machine, administrator, all_pages, announce, enforce, enrolled, publish, release, set_quota,
-  set_workspaces, team, with_server, straggler_count, withdraw, words_at,
+  set_workspaces, team, with_quotas, with_server, straggler_count, withdraw, words_at,
 }
+import ./quotas { Quotas }
 
 with scenarios
 
@@ -67,6 +68,8 @@ data Model {
   quota: Int = 1_000_000,
   spent: Int = 0,  // how many uses have ever begun
   rollouts: List<Rollout> = [],
+  max_builds: Int = 500,
+  max_builds_for_rollbacks: Int = 600,
 }
 
 fn texts(features: [Feature]) -> List<Text> { features.map(feature => "{feature.text}") }
@@ -85,6 +88,16 @@ fn Model.is_upgrade(self, who: Who, supports: [Feature]) -> Bool {
   supports.any(feature => {
     @published.has(feature) and not had.any(known => known == feature or known.corrects(feature))
   })
+}
+
+fn Model.build_count(self) -> Int {
+  var builds = List<[Bool; 4]>()
+  for who in Who.all {
+    served_with = @served_with[Int(who)] else continue
+    for report in [served_with, @reports[Int(who)]] { _ = builds.push_unique(report.supports) }
+  }
+
+  builds.size
 }
 
 fn Rollout.features(self) -> List<Feature> { Feature.all.filter(it => @plan.features.has(it)) }
@@ -242,6 +255,7 @@ fn Pair.check_in(edit self, who: Who, report: Report, sequence: Int? = none) {
     sequence,
   )
 
+  before = copy @model
   if sequence is some(number) {
     as_high = @model.accepted.filter(it => it.0 == who and it.1 >= number).map(it => it.1)
     if as_high.max() is some(highest) {
@@ -263,6 +277,20 @@ fn Pair.check_in(edit self, who: Who, report: Report, sequence: Int? = none) {
 
   if not @model.retired[Int(who)] or @model.served_with[Int(who)] is none {
     @model.served_with[Int(who)] = report
+  }
+
+  is_rollback = @model.published.any(it => before.has(who, it) and not supports.has(it))
+  most = if is_rollback { @model.max_builds_for_rollbacks } else { @model.max_builds }
+  if @model.build_count() > before.build_count() and @model.build_count() > most {
+    @model = before
+    expect reply.status() == 409 and reply.text_at("error") == "quota"
+    named = Place.all.filter(place => report.seats[Int(place)] != :absent)
+    expect json.decode<Map<Text, Told>>(reply.json_at("workspaces")) == Map.of(named, place => {
+      lacks = texts(@model.required(place).filter(feature => not supports.has(feature)))
+      ("{place}", Told { read_only: true, reason: none, lacks, writable: [] })
+    })
+
+    return
   }
 
   upcoming =
@@ -632,6 +660,25 @@ test "however quotas are set, just the lists that would add a use past one are r
       world.take_step(
         if rng.below(10) == 0 { :crash } else { :act(pick(edit rng, Customer.all), action) }
       )
+    }
+  })
+}
+
+// Four installations soon have two builds, and with a retirement they can pass three.
+test "at the quota of builds, just the right check-ins are refused, and told what they lack" {
+  set_time_limit(120s)
+  var rng = random.new(each(1..=8))
+  with_quotas(Quotas { builds: 2, builds_for_rollbacks: 3 }, () => {
+    var world = World()
+    for edit pair in world.pairs {
+      pair.model = Model { max_builds: 2, max_builds_for_rollbacks: 3 }
+    }
+
+    world.publish([:let_1, :round_2])
+    for _ in 0..80 {
+      (who, report) = (pick(edit rng, Who.all), likely_report(edit rng))
+      world.take_step(:act(:acme, :numbered_check_in(who, report, 1 + rng.below(6))))
+      world.take_step(likely_step(edit rng))
     }
   })
 }

@@ -5,13 +5,16 @@ import server/http { Request, Response, SignedIn }
 import server/verbs { Verbs }
 import ./access { Team }
 import ./names { Id }
-import ./state { State, UseQuota, database }
+import ./state { State, UseQuota, database, max_builds }
+
+pub type BuildQuota = Int where it <= max_builds
 
 // These are the same for every customer. They're given to the server, so that a test can reach
 // small ones.
 pub data Quotas {
   installations: Int = 100_000,
-  builds: Int = 500,
+  builds: BuildQuota = 500,
+  builds_for_rollbacks: BuildQuota = max_builds,
   open_rollouts: Int = 20,
   rollouts: Int = 10_000,
 }

@@ -10,8 +10,13 @@ import ./helpers {
 with scenarios
 
 // These are the numbers that NOTES.md promises. slow/limits.sh reaches them.
-expect Quotas {}
-  == Quotas { installations: 100_000, builds: 500, open_rollouts: 20, rollouts: 10_000 }
+expect Quotas {} == Quotas {
+  installations: 100_000,
+  builds: 500,
+  builds_for_rollbacks: 600,
+  open_rollouts: 20,
+  rollouts: 10_000,
+}
 
 fn is_over_quota(reply: Reply) -> Bool {
   reply.status() == 409 and reply.text_at("error") == "quota"

@@ -116,6 +116,9 @@ pub InstallationIndexes is store.Indexes<(Text, Text), Installation> {
   }
 }
 
+// The most profiles that a customer ever has.
+pub const max_builds = 600
+
 // A customer, a workspace, a behavior and a workbook.
 pub type UseKey = (Text, Text, Text, Text)
 
@@ -342,6 +345,14 @@ pub State is saved_state.Stored {
       }),
     )
     proved require profiles_are_fixed
+
+    builds_are_limited = tx.keeps_rule(
+      "no customer has more than 600 builds",
+      profiles.all_changes(before.profiles, ((customer, _), _, _) => {
+        profiles.count_under(customer) <= max(max_builds, before.profiles.count_under(customer))
+      }),
+    )
+    proved require builds_are_limited
 
     tx.guard_rule(
       "a profile is kept while an installation has it",

@@ -101,6 +101,17 @@ test "a profile stays as it is while an installation has it" {
   expect not is_allowed("laptop", state => state.installations.put(("acme", "laptop"), retired))
 }
 
+test "no customer has more than 600 builds" {
+  added = each(599, 600)
+  is_added = is_allowed("phone", state => {
+    for i in 0..added {
+      state.profiles.insert(("acme", "{i}"), Frozen.of(Set<Text>()))
+    }
+  })
+
+  expect is_added == (added == 599)
+}
+
 test "a use is of a published behavior, by the customer's own installation" {
   expect is_allowed("laptop", state => state.uses.insert(("acme", "budget", sum, "q2"), first_use))
   expect not is_allowed(
