@@ -31,6 +31,10 @@
 14. Changing the workspaces of a rollout that's only announced changes nothing that anyone may
     write.
 15. A rollout's id, name and behaviors never change, and a withdrawn rollout never changes at all.
+16. No customer has more than 600 builds, and while it has fewer, no rollback is refused for that
+    quota.
+17. A check-in that's refused for that quota changes nothing, and is still told exactly what it
+    lacks.
 
 ## Other rules
 
@@ -76,9 +80,16 @@
   of now, so a behavior can become needed again. It names no customer.
 - A check-in and a use ignore `idempotency-key`, and are judged afresh each time.
 - A request has at most 2,000 behaviors, and a check-in 100 workspaces, or it gets 400.
-- The catalog holds 2,000 behaviors. A customer has up to 100,000 installations, and 500 different
-  sets of supported behaviors among them. Past those, a write gets 409 `quota`. The set that a
-  retired installation had when it was retired counts too.
+- The catalog holds 2,000 behaviors, and a customer has up to 100,000 installations. Past those, a
+  write gets 409 `quota`.
+- A customer's builds are the different sets of supported behaviors among its installations,
+  published or not. The set that a retired installation had when it was retired counts too.
+- A rollback is a check-in that leaves out a published behavior that the installation's last
+  accepted one had. A check-in gets 409 `quota` exactly if it would raise its customer's number of
+  builds, and leave more than 600 for a rollback, or more than 500 for any other. `stale` comes
+  first.
+- That refusal has `workspaces`, with each that the check-in named. Each has just `read_only` as
+  true, an empty `writable`, and what the build just sent `lacks` there, so it has no `reason`.
 - A customer's quota of uses is 1,000,000 until the formula team sets it, which it may do before the
   customer has an administrator. Released uses go on counting, so only the team can make room.
 - That quota may be set below what's spent. It refuses only a list that would add a use, with 409

@@ -80,7 +80,7 @@ Each but `GET /healthz` takes a bearer token. A `key` is shown only once.
 | Administrator | `POST /rollouts/:id/enforce` | Takes `{max_stragglers}`, from 0 to 100,000, and adds the behaviors to each covered floor. If there are more, it returns 409 `too_many_stragglers` with the `straggler_count` |
 | Administrator | `PUT /rollouts/:id/workspaces` | Takes `{workspaces}` as announcing does, replaces an open rollout's list, and returns the rollout. An enforced one gets 409 `would_lower_floor` if it would drop a workspace, and 409 `too_many_stragglers` if someone would lose editing and it would have more than its `max_stragglers` |
 | Administrator | `POST /rollouts/:id/withdraw` | Takes `{reason}`, and ends the rollout for good. It keeps `withdrawal: {by, by_name, at, reason}` |
-| Installation | `POST /check-in` | Takes `{supports, workspaces}`, each workspace as `editor` or `viewer`, and an optional `sequence`. Returns instructions for each workspace and any `upcoming` rollouts that it isn't ready for, or 409 `stale` with the highest `sequence` so far |
+| Installation | `POST /check-in` | Takes `{supports, workspaces}`, each workspace as `editor` or `viewer`, and an optional `sequence`. Returns instructions for each workspace and any `upcoming` rollouts that it isn't ready for, or 409 `stale` with the highest `sequence` so far. If it would add a build past its customer's 500, or 600 for a rollback, it returns 409 `quota` with read-only instructions for each of the `workspaces` |
 | Installation | `POST /workspaces/:workspace/workbooks/:workbook/uses` | Records `{behaviors}` and returns 204, or 409 with those `refused` and fresh instructions |
 | Administrator, or one of its installations | `GET /workspaces/:workspace` | Shows what it `requires`, what's `enabled`, and what's `held_back` |
 | The same | `GET /workspaces/:workspace/holdouts` | Lists every holdout, and what it `lacks` |
@@ -111,7 +111,7 @@ The numbers are those of the rules in NOTES.md. The proofs take the store librar
 say nothing of a request that panics or runs out of time. Two more limits apply throughout:
 
 - The rules go by each installation's last **accepted** check-in. If a machine is rolled back and
-  its check-in is refused, as at the quota of builds, it still counts as having its newer build. A
+  its check-in is refused, as it can be at 600 builds, it still counts as having its newer build. A
   colleague can then start to use something that it can't calculate.
 - For a list that comes in pages, the proofs cover the rows that it shows. That it leaves none out
   is only tested.
@@ -126,7 +126,8 @@ say nothing of a request that panics or runs out of time. Two more limits apply 
 - An installation's record is changed only by itself or by its customer's administrators. No
   customer changes another's builds, and no installation or administrator moves to another customer
   (7).
-- No use is added past its customer's quota. An installation's highest `sequence` never falls (9).
+- No use is added past its customer's quota, and no build past 600 (16). An installation's highest
+  `sequence` never falls (9).
 - A rollout is changed only by its customer's administrators (7). It begins as announced, with
   published behaviors. It's never erased, and its id, name and behaviors never change. A withdrawn
   one never changes at all (15).
@@ -160,6 +161,10 @@ say nothing of a request that panics or runs out of time. Two more limits apply 
 - A check-in is refused as `stale`, with the highest number on record and nothing changed, exactly
   if it has a number that's no higher. An accepted one's number goes on record, and one without a
   number leaves the record as it was (9).
+- Any other check-in is refused exactly if it raises its customer's number of builds, and leaves
+  more than the quota for rollbacks if it's one, or than the usual quota if it isn't (16). The
+  refusal covers just the workspaces that were named. In each it's read-only with nothing writable,
+  and `lacks` is exactly what the build just sent is missing from the floor (17).
 - After a retired installation's check-in, each function's newest enabled revision is still enabled,
   in every workspace (10). That takes it as given that each installation's build is stored, which is
   checked on every change.
@@ -196,8 +201,8 @@ These aren't proved, but the store refuses a change that breaks one:
 
 - That a key signs in the right caller, and that the routes pass those functions the right values
   and send their answers.
-- That a valid check-in or rollout is accepted, and that a rollout and its new workspaces are saved
-  and shown as they were sent.
+- That a valid rollout is accepted, and that it and its new workspaces are saved and shown as they
+  were sent.
 - That a list's pages leave nobody out, even if builds change between them, that its filter is
   followed, and the order of everything.
 - An answer's `reason`, a refused use's body, the `straggler_count` that's shown, and the team's
@@ -210,7 +215,7 @@ These aren't proved, but the store refuses a change that breaks one:
   when they fill.
 - The quotas, at small sizes by src/quotas.tests and at their default ones by slow/limits.sh and
   slow/rollouts.sh. That includes the default of 1,000,000 uses, how `spent` is counted, and that a
-  refused check-in saves nothing.
+  refused check-in saves nothing (17).
 - That an acknowledged use, `sequence` or change to a rollout survives crashes, disk faults and
   races.
 - Speed, by the scripts in test/ and slow/. On four cores, a check-in with 2,000 behaviors and 100

@@ -16,7 +16,7 @@ import ./retirement
 import ./standing
 import ./state { Installation, State, database }
 import ./stragglers { Upcoming, is_all_upcoming }
-import ./workspaces
+import ./workspaces { is_required }
 
 pub fn add_routes(edit router: http.Router<Text>) {
   // A change usually gets 1 s. At every limit at once, deciding on a retirement can take that long.
@@ -36,6 +36,8 @@ data Stale is Json {
   message: Text = "a check-in with a sequence at least as high has been accepted",
   sequence: Int,
 }
+
+data TooManyBuilds { limit: Int }
 
 spec fn CheckIn.supports_just(self, behaviors: Set<Text>) -> Bool {
   every behavior: Text {
@@ -85,8 +87,13 @@ data Answer is Json { workspaces: Map<Text, Standing>, upcoming: List<Upcoming>?
 fn check_in(caller: SignedIn<Text>, request: Request, report: CheckIn) -> Response {
   database.change(caller, (state, tx) => {
     save(edit state, edit tx, report, quotas.given())
-  }) catch Stale(refusal) {
-    return http.json(409, json.encode(refusal))
+  }) catch failure {
+    return http.json(409, match failure {
+      Stale(refusal) => json.encode(refusal)
+      TooManyBuilds(over) =>
+        json.encode(database.read(request, state => refuse(state, caller.id, report, over.limit)))
+      error.Error(other) => fail other
+    })
   }
 
   http.json_of(200, database.read(request, state => answer(state, caller.id)))
@@ -102,6 +109,11 @@ spec fn CheckIn.is_rollback(self, state: State, customer: Str, was: Installation
       and state.catalog.row(behavior) is not none
       and not any sent in @supports { sent == behavior }
   }
+}
+
+fn drops_published(state: State, customer: Str, was: Installation, supports: Set<Text>) -> Bool {
+  had = profiles.get(state, customer, was.profile_id else return false)
+  had.any(behavior => not supports.has(behavior) and state.catalog.has(behavior))
 }
 
 fn save(edit state: State, edit tx: Tx, report: CheckIn, limits: Quotas) {
@@ -166,6 +178,8 @@ fn save(edit state: State, edit tx: Tx, report: CheckIn, limits: Quotas) {
   }
 
   (supports, roles) = (report.behaviors(), report.roles())
+  builds_before = state.profiles.count_under(customer)
+  is_rollback = drops_published(state, customer, previous, supports)
   is_retired =
     previous.is_retired and not retirement.ends(state, customer, tx.user_id, supports, roles)
   profile_id = if previous.profile_id is some(id)
@@ -193,9 +207,52 @@ fn save(edit state: State, edit tx: Tx, report: CheckIn, limits: Quotas) {
     retirement.return_is_harmless(old state, state, customer, tx.user_id, supports, report.roles())
   }
 
-  if state.profiles.count_under(customer) > limits.builds {
-    fail error.conflict("a customer has at most {limits.builds} different builds", code: "quota")
+  // A rollback gets more room, since one that's refused goes on counting with its newer build.
+  limit = if is_rollback { limits.builds_for_rollbacks } else { limits.builds }
+  if state.profiles.count_under(customer) > max(builds_before, limit) {
+    fail TooManyBuilds { limit }
   }
+}
+
+data OverQuota is Json { error: Text = "quota", message: Text, workspaces: Map<Text, Instructions> }
+
+// It goes by the build that was just sent, since the one on record isn't what the machine has.
+fn refuse(state: State, id: Str, report: CheckIn, limit: Int) -> OverQuota {
+  claim if succeeds {
+    state.customer_of(id, :installation) is some(customer)
+      and (every name: Text { result.workspaces.has(name) == report.roles().has(name) })
+      and every name, told in result.workspaces {
+        is_turned_away(told, state, customer, name, report.behaviors())
+      }
+  }
+
+  customer = access.customer_of(state, id, :installation)
+  supports = report.behaviors()
+  var told = Map<Text, Instructions>()
+  for name, _ in report.roles() { told[name] = turn_away(state, customer, name, supports) }
+  message = "this would leave the customer with more than {limit} different builds"
+  OverQuota { message, workspaces: told }
+}
+
+spec fn is_turned_away(
+  told: Instructions,
+  state: State,
+  customer: Str,
+  name: Str,
+  supports: Set<Text>,
+) -> Bool {
+  opaque
+  told.read_only and told.writable.is_empty() and every behavior: Text {
+    told.lacks.has(behavior)
+      == (is_required(state, customer, name, behavior) and not supports.has(behavior))
+  }
+}
+
+fn turn_away(state: State, customer: Str, name: Str, supports: Set<Text>) -> Instructions {
+  claim is_turned_away(result, state, customer, name, supports)
+
+  lacks = workspaces.floor_of(state, customer, name).filter(behavior => not supports.has(behavior))
+  Instructions { read_only: true, reason: none, lacks, writable: [] }
 }
 
 fn answer(state: State, id: Str) -> Answer {

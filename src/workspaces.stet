@@ -181,7 +181,7 @@ pub fn load(state: State, customer: Str, workspace: Str) -> Workspace {
 }
 
 // Only a published behavior can be used or rolled out, and it stays published, so this misses none.
-fn floor_of(state: State, customer: Str, workspace: Str) -> List<Text> {
+pub fn floor_of(state: State, customer: Str, workspace: Str) -> List<Text> {
   claim every behavior: Text {
     result.has(behavior) == is_required(state, customer, workspace, behavior)
   }

@@ -144,6 +144,9 @@ try:
     if BUILDS == 500:
         assert check_in(crowd[0], [], [], status=409)["error"] == "quota"
         check_in(stragglers[0], [], [])  # Its old build makes room for its new one.
+        add_ins = [f"A{behavior[1:]}" for behavior in BEHAVIORS]
+        refusal = check_in(crowd[0], add_ins, WORKSPACES, status=409, label="over quota")
+        assert all(refusal["workspaces"][name]["lacks"] == FLOOR + ROLLED_OUT for name in WORKSPACES)
     if INSTALLATIONS == 100_000:
         call(admin, "POST", "/installations", {"name": "one more"}, 409)
 
