@@ -1,5 +1,5 @@
 #!/usr/bin/env python3
-"""Sends the built server an office's check-ins all at once. Each has to get its instructions."""
+"""Sends the built server hundreds of check-ins at once. Each has to get its instructions."""
 import http.client
 import json
 import os
@@ -80,6 +80,17 @@ try:
 
     for at_once in [300, 600, 600, 600]:
         burst("one office", office, at_once, 200, writable=BEHAVIORS[:570], holdout_count=570)
+
+    # It's the same if they come from many customers, and there are more than the server runs at once.
+    others = [(enroll(n, 1)[0], editing(BEHAVIORS[:570])) for n in range(300)]
+    burst("many customers", others + office, 900, 200, writable=BEHAVIORS[:570])
+
+    # A refusal has instructions too. These 480 builds fill the office's quota.
+    for n, key in enumerate(enroll("acme", 480)):
+        call(key, "/check-in", {"supports": [f"ADDIN{n}@1"], "workspaces": {}}, 200)
+    call(TEAM, "/behaviors", {"behaviors": [f"G{i}@1" for i in range(1400)]}, 204)
+    newcomers = [(key, editing(BEHAVIORS[1:])) for key in enroll("acme", 600)]
+    burst("refusals", newcomers, 600, 409, read_only=True, lacks=BEHAVIORS[:1])
 finally:
     server.kill()
     server.wait()
