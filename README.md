@@ -218,15 +218,24 @@ These aren't proved, but the store refuses a change that breaks one:
   refused check-in saves nothing (17).
 - That an acknowledged use, `sequence` or change to a rollout survives crashes, disk faults and
   races.
-- Speed, by the scripts in test/ and slow/. On four cores, a check-in with 2,000 behaviors and 100
-  workspaces took 8 to 27 s when each workspace had about 500 different builds among its editors.
-  With 16 of those at once, most were saved but then got 500. Deciding whether such a check-in ends
-  a retirement held up every other write for up to 1 s. A page of the team's report took about 2 s
-  with 10,000 customers who shared ten builds. It grows with the number of different builds. A
-  customer with 10,000,000 uses took 2.4 GB of memory, and the server then took 50 s to start.
-  Enforcing a rollout, or refusing to, held up every other write for 0.9 s when it had 100,000
+- Speed, by the scripts in test/ and slow/.
+
+## Speed
+
+These were measured on four cores.
+
+- A check-in with 2,000 behaviors and 100 workspaces took 8 to 27 s when each workspace had about
+  500 different builds among its editors, and 16 of those at once took 43 s. Deciding whether such a
+  check-in ends a retirement held up every other write for up to 1 s.
+- In a burst, check-ins wait their turn. With 600 behaviors and 20 workspaces, 600 at once were all
+  answered in 2 s, and 2,700 in 9 s. One that waits 30 s to start gets 503, and isn't saved.
+- A page of the team's report took about 2 s with 10,000 customers who shared ten builds. It grows
+  with the number of different builds.
+- A customer with 10,000,000 uses took 2.4 GB of memory, and the server then took 50 s to start.
+- Enforcing a rollout, or refusing to, held up every other write for 0.9 s when it had 100,000
   stragglers that each edit 100 workspaces, and under 0.1 s when most edit one. Adding a workspace
-  to it took 1.2 s in the larger case. Adding 1,000 took 1.3 s when 499 builds that lack nearly all
-  of a full catalog were already read-only in each, because of its workbooks. That grows with the
-  number of such workspaces, so going to all of them can pass the route's 3 s of CPU time. It then
-  gets 422 `over_cpu` and changes nothing, and a new rollout does the job.
+  to it took 1.2 s in the larger case.
+- Adding 1,000 took 1.3 s when 499 builds that lack nearly all of a full catalog were already
+  read-only in each, because of its workbooks. That grows with the number of such workspaces, so
+  going to all of them can pass the route's 3 s of CPU time. It then gets 422 `over_cpu` and changes
+  nothing, and a new rollout does the job.

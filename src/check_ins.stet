@@ -88,15 +88,25 @@ fn check_in(caller: SignedIn<Text>, request: Request, report: CheckIn) -> Respon
   database.change(caller, (state, tx) => {
     save(edit state, edit tx, report, quotas.given())
   }) catch failure {
-    return http.json(409, match failure {
-      Stale(refusal) => json.encode(refusal)
-      TooManyBuilds(over) =>
-        json.encode(database.read(request, state => refuse(state, caller.id, report, over.limit)))
+    return match failure {
+      Stale(refusal) => http.json(409, json.encode(refusal))
+      TooManyBuilds(over) => respond(request, state => {
+        http.json(409, json.encode(refuse(state, caller.id, report, over.limit)))
+      })
       error.Error(other) => fail other
-    })
+    }
   }
 
-  http.json_of(200, database.read(request, state => answer(state, caller.id)))
+  respond(request, state => http.json_of(200, answer(state, caller.id)))
+}
+
+// When many are waiting, `database.read` cancels some, and their machines would stay read-only.
+// This takes turns with the other requests too, but isn't canceled to make room for them.
+fn respond(request: Request, reply: pure fn(State) -> Response fails error.Error) -> Response {
+  state = database.state()
+  request.run_time_sliced(() => reply(state.value) catch failure {
+    http.coded_errors(request, failure)
+  })
 }
 
 // Whether it leaves out a published behavior that the installation's last accepted one had.
