@@ -6,6 +6,7 @@ Seeing that nobody loses editing is done inside a change, so every other custome
 import http.client
 import json
 import os
+import random
 import subprocess
 import time
 from concurrent.futures import ThreadPoolExecutor
@@ -62,6 +63,18 @@ try:
     assert server.stdout.readline(), "the server didn't start"
     call(TEAM, "POST", "/behaviors", {"behaviors": OTHERS + LOOKUPS}, 204)
     widen("alternating", LOOKUPS, [[OTHERS[n], LOOKUPS[1 - n % 2]] for n in range(200)])
+
+    # The time mustn't depend on which uses each build lacks, or on the order of the builds. The uses
+    # come late in the catalog, so that a search passes over much that no workbook has.
+    rng = random.Random(1)
+    for use_count, most_lacked in [(3, 1), (200, 1), (800, 20)]:
+        used = rng.sample(OTHERS[1000:], use_count)
+        builds = [
+            rng.sample(OTHERS[:1000], rng.randrange(100))
+            + rng.sample(used, use_count - rng.randint(1, most_lacked))
+            for _ in range(200)
+        ]
+        widen(f"uses-{use_count}", used, builds)
 finally:
     server.kill()
     server.wait()
