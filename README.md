@@ -235,7 +235,11 @@ These were measured on four cores.
 - Enforcing a rollout, or refusing to, held up every other write for 0.9 s when it had 100,000
   stragglers that each edit 100 workspaces, and under 0.1 s when most edit one. Adding a workspace
   to it took 1.2 s in the larger case.
-- Adding 1,000 took 1.3 s when 499 builds that lack nearly all of a full catalog were already
-  read-only in each, because of its workbooks. That grows with the number of such workspaces, so
-  going to all of them can pass the route's 3 s of CPU time. It then gets 422 `over_cpu` and changes
-  nothing, and a new rollout does the job.
+- Adding workspaces where about 500 old builds were already read-only took 0.04 s for 10,000 that
+  each had two uses, and under 0.5 s for 1,000 to 50,000 that had 1,000,000 uses between them.
+- **A larger change of an enforced rollout's workspaces can still run out of time.** The work grows
+  with the workspaces in which its stragglers are already read-only, and with the uses there. So
+  going to all workspaces can pass the route's 3 s of CPU time if there are hundreds of thousands of
+  those, or if a raised quota lets them have several million uses. A list can come close only if it
+  has such uses and nearly 100,000 stragglers that each edit 100 workspaces. It then gets 422
+  `over_cpu`, or 413 if it runs out of memory first, and changes nothing. A new rollout does the job.

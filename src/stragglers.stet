@@ -1,9 +1,11 @@
 // Who isn't ready for a rollout.
+import bitset { BitSet }
 import format
 import json { Json }
 import ./floor { Profile, lacking, supports_all }
 import ./paging { Listing, Paging, listing }
 import ./state { Installation, Rollout, State }
+import ./use_search { Findings, uses_any }
 import ./workspaces { active_profile, asks_to_edit, edits_with, is_enforced, meets_floor }
 
 spec fn is_covered(installation: Installation, rollout: Rollout) -> Bool {
@@ -113,10 +115,11 @@ pub fn any_is_active(state: State, customer: Str, rollout: Rollout) -> Bool {
   claim result
     == any name: Text, id: Text { has_editing_to_lose(state, customer, rollout, name, id) }
 
-  var known_uses = Map<Text, Text>()
+  var findings = Map<Text, Findings>()
+  published = state.published()
   profiles = workspaces.profiles_of(state, customer)
   for at, (id, profile) in profiles {
-    invariant are_used(known_uses, state, customer)
+    invariant use_search.are_right(findings, state, customer, published)
     invariant every (done, _) in profiles[..at] {
       every name: Text, editor: Text {
         not (edits_with(state, customer, name, editor, done)
@@ -125,7 +128,9 @@ pub fn any_is_active(state: State, customer: Str, rollout: Rollout) -> Bool {
     }
 
     if lacking(profile, rollout.behaviors).is_empty() { continue }
-    if any_is_active_with(state, customer, rollout, id, profile, edit known_uses) { return true }
+    if any_is_active_with(state, customer, rollout, id, profile, published, edit findings) {
+      return true
+    }
   }
 
   false
@@ -137,23 +142,25 @@ fn any_is_active_with(
   rollout: Rollout,
   profile_id: Str,
   profile: Profile,
-  edit known_uses: Map<Text, Text>,
+  published: [Text],
+  edit findings: Map<Text, Findings>,
 ) -> Bool {
-  proved require are_used(known_uses, state, customer)
-  claim are_used(known_uses, state, customer)
+  proved require state.is_catalog(published)
+  proved require use_search.are_right(findings, state, customer, published)
+  claim use_search.are_right(findings, state, customer, published)
   claim result == any name: Text, id: Text {
     edits_with(state, customer, name, id, profile_id)
       and rollout.covers(name)
       and meets_floor(state, customer, name, profile)
   }
 
-  missing = Set.of(lacking(profile, state.published()))
-  unmet = enforcing_any(state, customer, missing)
+  unmet = unmet_rollouts(state, customer, profile)
   if unmet.any(other => other.workspaces is none) { return false }
 
+  missing = positions_lacking(profile, published)
   var read_only_in = Set<Text>()
   for row in state.installations.all_with_key(it => it.unretired, (customer, profile_id)) {
-    invariant are_used(known_uses, state, customer)
+    invariant use_search.are_right(findings, state, customer, published)
     invariant every name in read_only_in { not meets_floor(state, customer, name, profile) }
     invariant every name: Text, id: Text {
       if edits_with(state, customer, name, id, profile_id)
@@ -164,8 +171,14 @@ fn any_is_active_with(
     }
 
     roles = row.value().workspaces
+    spec editor = row.key().1
+    prove row.key().0 == customer
+    prove every name: Text {
+      if roles.get(name) == :editor { edits_with(state, customer, name, editor, profile_id) }
+    }
+
     for name, role in roles {
-      invariant are_used(known_uses, state, customer)
+      invariant use_search.are_right(findings, state, customer, published)
       invariant every seen in read_only_in { not meets_floor(state, customer, seen, profile) }
       invariant every seen: Text {
         if roles.get(seen) == :editor and rollout.covers(seen) and not _rest.has(seen) {
@@ -175,7 +188,9 @@ fn any_is_active_with(
 
       if role != :editor or read_only_in.has(name) or not rollout.covers(name) { continue }
       falls_short = unmet.any(other => other.covers(name))
-        or uses_any(state, customer, name, missing, edit known_uses)
+        or uses_any(state, customer, name, published, missing, edit findings)
+      prove falls_short == not meets_floor(state, customer, name, profile)
+      prove edits_with(state, customer, name, editor, profile_id)
       if not falls_short { return true }
       read_only_in.add(name)
     }
@@ -184,55 +199,37 @@ fn any_is_active_with(
   false
 }
 
-// The enforced rollouts that name any of these.
-fn enforcing_any(state: State, customer: Str, behaviors: Set<Text>) -> List<Rollout> {
+fn positions_lacking(profile: Profile, published: [Text]) -> BitSet {
+  claim every at: Int {
+    result.has(at) == (0 <= at < published.size and not profile.has(published[at]))
+  }
+
+  var missing = BitSet()
+  for done, behavior in published {
+    invariant every at: Int {
+      missing.has(at) == (0 <= at < done and not profile.has(published[at]))
+    }
+
+    if not profile.has(behavior) { missing.add(done) }
+  }
+
+  missing
+}
+
+// The enforced rollouts that name a published behavior which the profile lacks.
+fn unmet_rollouts(state: State, customer: Str, profile: Profile) -> List<Rollout> {
   claim every name: Text {
     (any rollout in result { rollout.covers(name) }) == any behavior: Text {
-      behaviors.has(behavior) and is_enforced(state, customer, name, behavior)
+      not profile.has(behavior)
+        and state.catalog.row(behavior) is not none
+        and is_enforced(state, customer, name, behavior)
     }
   }
 
-  state.open_rollouts(customer)
-    .map(((_, rollout)) => copy rollout)
-    .filter(
-      rollout => rollout.status is :enforced and rollout.behaviors.any(it => behaviors.has(it))
-    )
-}
-
-spec fn is_used(state: State, customer: Str, name: Str, behavior: Str) -> Bool {
-  state.uses.count_in(:under((customer, name, behavior))) > 0
-}
-
-spec fn are_used(known_uses: Map<Text, Text>, state: State, customer: Str) -> Bool {
-  every name: Text {
-    if known_uses.get(name) is some(behavior) { is_used(state, customer, name, behavior) }
-  }
-}
-
-// `known_uses` has the behavior that was last found in each workspace. Old builds tend to lack the
-// same ones, so trying that first saves most of the searches.
-fn uses_any(
-  state: State,
-  customer: Str,
-  name: Str,
-  behaviors: Set<Text>,
-  edit known_uses: Map<Text, Text>,
-) -> Bool {
-  proved require are_used(known_uses, state, customer)
-  claim are_used(known_uses, state, customer)
-  claim result == any behavior: Text {
-    behaviors.has(behavior) and is_used(state, customer, name, behavior)
-  }
-
-  if known_uses.get(name) is some(used) and behaviors.has(used) { return true }
-  for behavior in behaviors {
-    if state.uses.count_under((customer, name, behavior)) > 0 {
-      known_uses[name] = behavior
-      return true
-    }
-  }
-
-  false
+  state.open_rollouts(customer).map(((_, rollout)) => copy rollout).filter(rollout => {
+    rollout.status is :enforced
+      and rollout.behaviors.any(it => not profile.has(it) and state.catalog.has(it))
+  })
 }
 
 // The rollout's behaviors that a straggler lacks, and the covered workspaces that it asks to edit.

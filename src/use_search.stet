@@ -1,0 +1,110 @@
+// Finds whether a workspace's workbooks use something that a build lacks, for many builds in turn.
+// That's done inside a change, so it remembers the store's answers, and never asks about the same
+// behavior in the same workspace twice. A behavior goes by its position in `published`.
+import bitset { BitSet }
+import ./state { State }
+
+// What the searches so far have found in one workspace.
+pub data Findings { used: BitSet = BitSet(), unused: BitSet = BitSet() }
+
+pub spec fn is_used(state: State, customer: Str, name: Str, published: [Text], at: Int) -> Bool {
+  0 <= at < published.size and state.uses.count_in(:under((customer, name, published[at]))) > 0
+}
+
+spec fn Findings.is_right(self, state: State, customer: Str, name: Str, published: [Text]) -> Bool {
+  (every at: Int {
+    not @used.has(at) or is_used(state, customer, name, published, at)
+  })
+    and every at: Int {
+      not @unused.has(at) or not is_used(state, customer, name, published, at)
+    }
+}
+
+pub spec fn are_right(
+  findings: Map<Text, Findings>,
+  state: State,
+  customer: Str,
+  published: [Text],
+) -> Bool {
+  opaque
+  every name: Text {
+    if findings.get(name) is some(found) { found.is_right(state, customer, name, published) }
+  }
+}
+
+pub fn uses_any(
+  state: State,
+  customer: Str,
+  name: Str,
+  published: [Text],
+  wanted: BitSet,
+  edit findings: Map<Text, Findings>,
+) -> Bool {
+  proved require are_right(findings, state, customer, published)
+  claim are_right(findings, state, customer, published)
+  claim result == any at: Int {
+    wanted.has(at) and is_used(state, customer, name, published, at)
+  }
+
+  findings.get_or_insert(name, Findings {}).search(state, customer, name, published, wanted)
+}
+
+fn Findings.search(
+  edit self,
+  state: State,
+  customer: Str,
+  name: Str,
+  published: [Text],
+  wanted: BitSet,
+) -> Bool {
+  proved require @is_right(state, customer, name, published)
+  claim @is_right(state, customer, name, published)
+  claim result == any at: Int {
+    wanted.has(at) and is_used(state, customer, name, published, at)
+  }
+
+  if @used.has_any(wanted) { return true }
+  var unknown = copy wanted
+  unknown.remove_all(@unused)
+
+  // Reading all of a few uses is quicker than asking about many behaviors.
+  if state.uses.count_under((customer, name)) < unknown.count() {
+    @read_uses(state, customer, name, published)
+    if @used.has_any(wanted) { return true }
+  }
+
+  while unknown.first_from(0) is some(next) {
+    invariant @is_right(state, customer, name, published)
+    invariant every at: Int { unknown.has(at) == (wanted.has(at) and not @unused.has(at)) }
+
+    if state.uses.count_under((customer, name, published[next])) > 0 {
+      @used.add(next)
+      return true
+    }
+
+    @unused.add(next)
+    unknown.remove(next)
+  }
+
+  false
+}
+
+// `published` has to be in order, or this finds fewer and the search is slower.
+fn Findings.read_uses(edit self, state: State, customer: Str, name: Str, published: [Text]) {
+  proved require @is_right(state, customer, name, published)
+  claim @is_right(state, customer, name, published) and identical(@unused, old @unused)
+
+  keys = state.uses.all().under((customer, name)).keys()
+  prove every key in keys {
+    key.0 == customer and key.1 == name and state.uses.row(key) is not none
+  }
+
+  for (_, _, behavior, workbook) in keys {
+    invariant @is_right(state, customer, name, published)
+
+    prove state.uses.row((customer, name, behavior, workbook)) is not none
+    prove state.uses.count_in(:under((customer, name, behavior))) > 0
+    at = published.partition_point(it => it < behavior)
+    if published.get(at) == behavior { @used.add(at) }
+  }
+}
