@@ -1,8 +1,11 @@
+import random
+import tasks
 import server/scenarios { anonymous, stored_rows }
 import ./helpers {
   administrator, all_four, announce, enforce, enrolled, publish, release, team, with_rollout,
   with_server, withdraw,
 }
+import ./state { Installation }
 
 with scenarios
 
@@ -72,4 +75,45 @@ test "an old behavior is needed while any customer's open rollout names it" {
     _ = withdraw(gus, at_globex)
     expect team().get("/behaviors").body == first.body
   })
+}
+
+// Returns the state, and what each installation supports. A few builds have many installations, and
+// some come again at another customer.
+fn varied_fleet(edit rng: random.Rng, behaviors: [Text], builds: Int) -> (State, List<List<Text>>) {
+  var state = State {}, fleet = List<List<Text>>()
+  for behavior in behaviors { state.catalog.insert(behavior, Moment.epoch()) }
+  for n in 0..builds {
+    supports = if n % 10 == 9 {
+      copy fleet[rng.below(fleet.size)]
+    } else {
+      List.filled_by(rng.below(60), _ => copy behaviors[rng.below(1 + rng.below(behaviors.size))])
+    }
+
+    state.profiles.insert(("{n}", "p"), Frozen.of(Set.of(supports)))
+    for i in 0..if n % 100 == 0 { 1 + rng.below(70) } else { 1 } {
+      state.installations.insert(("{n}", "{i}"), Installation { name: "pc", profile_id: "p" })
+      fleet.push(supports)
+    }
+  }
+
+  (state, fleet)
+}
+
+test "whatever the catalog and the builds, a page is ready in time, with 1 KB for each build" {
+  set_time_limit(120s)
+  (revisions, builds) = (each(4, 100, 2_000), 10_000)
+  var rng = random.new(revisions)
+  behaviors = List.filled_by(2_000, i => "F{i / revisions}@{1 + i % revisions}")
+  (state, fleet) = varied_fleet(edit rng, behaviors, builds)
+
+  limits = tasks.Limits { cpu: :total(20s), memory: builds * 1_000 }
+  for status in demand.Status.all {
+    page = tasks.isolated(limits, () => report(state, status, Paging { limit: 200 }))
+    for item in page.items {
+      found = item.demand.value
+      expect found.status == status
+      next = found.successor else continue
+      expect found.waiting == fleet.count(it => it.has(item.behavior) and not it.has(next))
+    }
+  }
 }
