@@ -184,7 +184,8 @@ say nothing of a request that panics or runs out of time. Two more limits apply 
 - A row of the team's report says `no_longer_needed` exactly if no customer's workbook uses the
   behavior, no open rollout names it, and there's one published correction that every unretired
   installation with it also has. Its `successor` is then such a correction. It says `current`
-  exactly if no correction is published (6).
+  exactly if no correction is published (6). That takes it as given that `waiting` comes to at least
+  1 when a build is waiting, which is checked on every call.
 - Each row in a list of installations, uses, releases, rollouts or holdouts is the customer's own.
   Other customers' rows make no difference to what a workspace requires, enables or holds back, to
   who its holdouts are, or to whether and in what words a caller is refused a look at it (7).
@@ -229,8 +230,9 @@ These were measured on four cores.
   check-in ends a retirement held up every other write for up to 1 s.
 - In a burst, check-ins wait their turn. With 600 behaviors and 20 workspaces, 600 at once were all
   answered in 2 s, and 2,700 in 9 s. One that waits 30 s to start gets 503, and isn't saved.
-- A page of the team's report took about 2 s with 10,000 customers who shared ten builds. It grows
-  with the number of different builds.
+- A page of the team's report took about 2 s with 10,000 customers who shared ten builds, and
+  4.5 s when all 140,000 of their builds were different, with or without a filter. It reads every
+  customer's builds, so at about a million it would pass a request's 30 s.
 - A customer with 10,000,000 uses took 2.4 GB of memory, and the server then took 50 s to start.
 - Enforcing a rollout, or refusing to, held up every other write for 0.9 s when it had 100,000
   stragglers that each edit 100 workspaces, and under 0.1 s when most edit one. Adding a workspace

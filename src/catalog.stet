@@ -2,12 +2,14 @@
 import error
 import format
 import json { Json }
+import system
 import server/http { Request, Response }
 import server/verbs { Verbs }
 import ./access { Team }
 import ./behavior { Behavior }
 import ./census { builds_in_service, demand_for, is_right }
-import ./demand { Build, Demand }
+import ./demand { Demand }
+import ./fleet { Fleet }
 import ./paging { Listing, Paging, listing }
 import ./state { State, database }
 
@@ -17,7 +19,11 @@ pub type Behaviors = List<Behavior> where it.size <= max_behaviors
 
 pub fn add_routes(edit router: http.Router<Text>) {
   router.write("POST /behaviors", add_behaviors)
-  router.read("GET /behaviors", list_behaviors)
+
+  // The report needs less for each build than the store does, but no quota limits the customers.
+  router.with(http.Options { memory: system.no_limit }, group => {
+    group.read("GET /behaviors", list_behaviors)
+  })
 }
 
 data Catalog is Json { behaviors: Behaviors }
@@ -54,9 +60,9 @@ fn report(state: State, status: demand.Status?, wanted: Paging) -> Listing<Behav
   claim every item in result.items { is_right(item.demand.value, state, item.behavior) }
 
   published = state.published()
-  builds = builds_in_service(state, published)
+  fleet = Fleet(builds_in_service(state, published), published)
   listing(state.catalog.all().page(wanted.from, wanted.limit, (behavior, published_at) => {
-    view(state, behavior, published_at, published, builds, status)
+    view(state, behavior, published_at, published, fleet, status)
   }))
 }
 
@@ -66,10 +72,10 @@ fn view(
   behavior: Str,
   published_at: Moment,
   published: [Text],
-  builds: [Build],
+  fleet: Fleet,
   status: demand.Status?,
 ) -> BehaviorView? {
-  found = demand_for(state, behavior, published, builds)
+  found = demand_for(state, behavior, published, fleet)
   if status is some(only) and only != found.status { return none }
   BehaviorView { behavior, published_at, demand: format.Flat(found) }
 }

@@ -1,6 +1,7 @@
 // Gathers what demand.stet needs to know from every customer's rows.
 import ./behavior { corrects, is_newer }
 import ./demand { Build, Demand, Positive }
+import ./fleet { Fleet }
 import ./floor { Profile }
 import ./state { State, UseKey }
 
@@ -50,10 +51,10 @@ pub spec fn is_right(found: Demand, state: State, behavior: Str) -> Bool {
     and (not is_unneeded or (found.successor is some(next) and is_agreed_on(state, next, behavior)))
 }
 
-pub fn demand_for(state: State, behavior: Str, published: [Text], builds: [Build]) -> Demand {
+pub fn demand_for(state: State, behavior: Str, published: [Text], fleet: Fleet) -> Demand {
   claim if state.is_catalog(published)
       and published.has(behavior)
-      and are_in_service(builds, state) {
+      and are_in_service(fleet.builds, state) {
     is_right(result, state, behavior)
   }
 
@@ -68,14 +69,14 @@ pub fn demand_for(state: State, behavior: Str, published: [Text], builds: [Build
   prove (rollouts == 0) == not is_rolled_out(state, behavior)
   prove if state.is_catalog(published)
       and published.has(behavior)
-      and are_in_service(builds, state) {
+      and are_in_service(fleet.builds, state) {
     every next: Text {
       is_agreed_on(state, next, behavior)
-        == (newer.has(next) and demand.can_replace(next, behavior, builds))
+        == (newer.has(next) and demand.can_replace(next, behavior, fleet.builds))
     }
   }
 
-  demand.assess(behavior, newer, workbooks, rollouts, builds)
+  demand.assess(behavior, newer, workbooks, rollouts, fleet)
 }
 
 // Whether they have the same published behaviors.

@@ -1,5 +1,6 @@
 // Whether an old behavior is still needed, on plain values.
 import json { Json }
+import ./fleet { Fleet }
 import ./floor { Profile }
 
 pub type Positive = Int where it >= 1
@@ -27,7 +28,7 @@ pub fn merge_alike(builds: [Build], published: [Text]) -> List<Build> {
     }
   }
 
-  var merged = Map<List<Bool>, Build>()
+  var merged = Map<List<u8>, Build>()
   for at, build in builds {
     invariant every key, found in merged {
       key == checklist(found.profile, published)
@@ -55,12 +56,45 @@ pub fn merge_alike(builds: [Build], published: [Text]) -> List<Build> {
   merged.values()
 }
 
-fn checklist(profile: Profile, behaviors: [Text]) -> List<Bool> {
-  behaviors.map(behavior => profile.has(behavior))
+// Which of the behaviors the profile has. There's one for each different build, so it's packed.
+fn checklist(profile: Profile, behaviors: [Text]) -> List<u8> {
+  List.filled_by(behaviors.size.ceil_div(8), at => eight_checks(profile, behaviors, 8 * at))
+}
+
+fn eight_checks(profile: Profile, behaviors: [Text], first: Int) -> u8 {
+  claim every bit in 0..8 {
+    (((result >> bit) & 1) == 1) == has_at(profile, behaviors, first + bit)
+  }
+
+  var byte: u8 = 0
+  for bit in 0..8 {
+    invariant every other in 0..8 {
+      (((byte >> other) & 1) == 1) == (other < bit and has_at(profile, behaviors, first + other))
+    }
+
+    if behaviors.get(first + bit) is some(behavior) and profile.has(behavior) {
+      byte |= u8(1) << bit
+    }
+  }
+
+  byte
+}
+
+spec fn has_at(profile: Profile, behaviors: [Text], at: Int) -> Bool {
+  0 <= at < behaviors.size and profile.has(behaviors[at])
 }
 
 proof fn same_checklist(a: Profile, b: Profile, behaviors: [Text]) {
-  claim if agree_on(a, b, behaviors) { checklist(a, behaviors) == checklist(b, behaviors) }
+  claim agree_on(a, b, behaviors) == (checklist(a, behaviors) == checklist(b, behaviors))
+
+  if checklist(a, behaviors) == checklist(b, behaviors) {
+    prove every at in 0..behaviors.size { a.has(behaviors[at]) == b.has(behaviors[at]) } by {
+      prove checklist(a, behaviors)[at / 8] == eight_checks(a, behaviors, 8 * (at / 8))
+      prove checklist(b, behaviors)[at / 8] == eight_checks(b, behaviors, 8 * (at / 8))
+      prove has_at(a, behaviors, 8 * (at / 8) + at % 8)
+        == has_at(b, behaviors, 8 * (at / 8) + at % 8)
+    }
+  }
 }
 
 pub type Status = current | needed | no_longer_needed
@@ -79,28 +113,22 @@ pub Demand is Json
 
 // It isn't enough that each installation has some newer behavior. Two with different ones could
 // only agree on the old one, so they all have to have the same.
-pub fn assess(
-  behavior: Str,
-  newer: [Text],
-  workbooks: Int,
-  rollouts: Int,
-  builds: [Build],
-) -> Demand {
+pub fn assess(behavior: Str, newer: [Text], workbooks: Int, rollouts: Int, fleet: Fleet) -> Demand {
   claim (result.status == :current) == newer.is_empty()
   claim (result.status == :no_longer_needed)
     == (workbooks == 0
       and rollouts == 0
-      and any next in newer { can_replace(next, behavior, builds) })
+      and any next in newer { can_replace(next, behavior, fleet.builds) })
 
   // Dropping it would leave nobody who shares it today without a behavior to share.
   claim if result.status == :no_longer_needed {
-    result.successor is some(next) and newer.has(next) and can_replace(next, behavior, builds)
+    result.successor is some(next) and newer.has(next) and can_replace(next, behavior, fleet.builds)
   }
 
-  successor = newer.min_by(next => count_waiting(next, behavior, builds))
+  successor = newer.min_by(next => fleet.count_waiting(next, behavior))
     else return Demand { status: :current, workbooks, rollouts }
 
-  waiting = count_waiting(successor, behavior, builds)
+  waiting = fleet.count_waiting(successor, behavior)
   is_unneeded = workbooks == 0 and rollouts == 0 and waiting == 0
   status: Status = if is_unneeded { :no_longer_needed } else { :needed }
   Demand { status, workbooks, rollouts, successor, waiting }
@@ -110,15 +138,4 @@ pub spec fn can_replace(next: Str, behavior: Str, builds: [Build]) -> Bool {
   every build in builds {
     if build.profile.has(behavior) { build.profile.has(next) }
   }
-}
-
-fn count_waiting(next: Str, behavior: Str, builds: [Build]) -> Int {
-  claim result >= 0 and (result == 0) == can_replace(next, behavior, builds)
-
-  var count = 0
-  for build in builds {
-    if build.profile.has(behavior) and not build.profile.has(next) { count += build.installations }
-  }
-
-  count
 }

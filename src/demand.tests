@@ -2,21 +2,23 @@ fn build(words: Str, installations: Positive) -> Build {
   Build { profile: Frozen.of(Set.of(words.words().map(word => "{word}"))), installations }
 }
 
+fn fleet_of(take builds: List<Build>) -> Fleet { Fleet(builds, ["R@1", "R@2", "R@3"]) }
+
 test "an old behavior is needed until its installations share one newer behavior" {
   newer: List<Text> = ["R@2", "R@3"]
-  expect assess("R@1", newer, 0, 0, [build("R@1 R@2", 5), build("R@1 R@3", 7)])
+  expect assess("R@1", newer, 0, 0, fleet_of([build("R@1 R@2", 5), build("R@1 R@3", 7)]))
     == Demand { status: :needed, workbooks: 0, rollouts: 0, successor: "R@3", waiting: 5 }
-  expect assess("R@1", newer, 0, 0, [
+  expect assess("R@1", newer, 0, 0, fleet_of([
     build("R@1 R@2", 5),
     build("R@1 R@2 R@3", 7),
     build("SUM@1", 1),
-  ])
+  ]))
     == Demand { status: :no_longer_needed, workbooks: 0, rollouts: 0, successor: "R@2", waiting: 0 }
 }
 
-expect assess("R@1", ["R@2"], 1, 0, []).status == :needed
-expect assess("R@1", ["R@2"], 0, 1, []).status == :needed
-expect assess("R@1", [], 0, 0, []).status == :current
+expect assess("R@1", ["R@2"], 1, 0, fleet_of([])).status == :needed
+expect assess("R@1", ["R@2"], 0, 1, fleet_of([])).status == :needed
+expect assess("R@1", [], 0, 0, fleet_of([])).status == :current
 
 test "builds are merged if they differ only in order or in what isn't published" {
   builds = [build("R@1 R@2", 5), build("R@1", 1), build("BETA@1 R@2 R@1", 7)]
