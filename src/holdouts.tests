@@ -1,7 +1,9 @@
 import json { Json }
 import random
 import server/scenarios
-import ./helpers { acme_with, administrator, all_pages, enrolled, publish, with_server, words_at }
+import ./helpers {
+  acme_with, administrator, all_four, all_pages, enrolled, old_two, publish, with_server, words_at,
+}
 
 with scenarios
 
@@ -44,6 +46,33 @@ test "a summary names ten holdouts, and the list has them all" {
 
     next = ann.get("/workspaces/budget/holdouts?limit=8").text_at("next")
     expect ann.get("/workspaces/budget/holdouts?limit=8&from={next}").int_at("items.size") == 4
+  })
+}
+
+fn names_at(reply: scenarios.Reply, path: Str) -> Text {
+  json.decode<List<Named>>(reply.json_at(path)).map(it => copy it.name).join(" ")
+}
+
+test "a summary names the first ten holdouts, in the order that they were enrolled" {
+  with_server(() => {
+    _ = publish(all_four)
+    ann = administrator("acme")
+    for (name, build) in [("A", "SUM@1"), ("B", old_two), ("C", "SUM@1")] {
+      _ = enrolled(ann, name).check_in(build, edits: "w")
+    }
+
+    modern = enrolled(ann, "N")
+    expect names_at(modern.check_in(all_four, edits: "w"), "workspaces.w.holdouts") == "A B C"
+    expect names_at(ann.get("/workspaces/w"), "holdouts") == "A B C"
+
+    machines = List.filled_by(12, i => enrolled(ann, "H{i + 1}"))
+    for i, machine in reverse machines {
+      _ = machine.check_in(if i % 2 == 0 { "SUM@1" } else { old_two }, edits: "v")
+    }
+
+    reply = modern.check_in(all_four, edits: "v")
+    expect reply.int_at("workspaces.v.holdout_count") == 12
+    expect names_at(reply, "workspaces.v.holdouts") == "H1 H2 H3 H4 H5 H6 H7 H8 H9 H10"
   })
 }
 
