@@ -84,6 +84,18 @@ proof fn one_more_profile(state: State, customer: Str, name: Str, done: [Text], 
     == editors_among(state, customer, name, done) + editors_among(state, customer, name, [id])
 }
 
+pub spec fn are_by_id(editors: [Named]) -> Bool {
+  every j in 0..editors.size {
+    every i in 0..j { editors[i].id < editors[j].id }
+  }
+}
+
+// Whether the list has this id, or else is filled with earlier ones.
+pub spec fn has_or_ends_before(editors: [Named], room: Int, id: Str) -> Bool {
+  (any named in editors { named.id == id })
+    or (editors.size == room and every named in editors { named.id < id })
+}
+
 pub fn name_editors(state: State, customer: Str, name: Str, profile_ids: Set<Text>) -> List<Named> {
   claim every named in result {
     edits_with_any(state, customer, name, named.id, profile_ids)

@@ -5,7 +5,9 @@ import server/http { Request, SignedIn }
 import server/store
 import server/verbs { Verbs }
 import ./access
-import ./editors { Named, count_editors, edits_with_any, name_editors }
+import ./editors {
+  Named, are_by_id, count_editors, edits_with_any, has_or_ends_before, name_editors,
+}
 import ./floor { Profile, Workspace, supports_all }
 import ./names { Id }
 import ./paging { Listing, Paging, listing }
@@ -40,11 +42,10 @@ pub spec fn Summary.is_right(self, state: State, customer: Str, name: Str) -> Bo
       and state.installations.row((customer, named.id))?.name == named.name
   }
 
-  names_each_once = @holdouts.size <= 10 and @holdouts.all_distinct(named => named.id)
-  names_all_if_room = @holdouts.size == 10 or every id: Text {
-    if is_holdout(state, customer, name, id) {
-      any named in @holdouts { named.id == id }
-    }
+  // The full list is in the order of ids too.
+  is_in_order = @holdouts.size <= 10 and are_by_id(@holdouts)
+  names_the_first_ten = every id: Text {
+    if is_holdout(state, customer, name, id) { has_or_ends_before(@holdouts, 10, id) }
   }
 
   // The store's counts stop at 2^50.
@@ -55,8 +56,8 @@ pub spec fn Summary.is_right(self, state: State, customer: Str, name: Str) -> Bo
 
   is_all_held_back(@held_back, state, customer, name)
     and names_only_holdouts
-    and names_each_once
-    and names_all_if_room
+    and is_in_order
+    and names_the_first_ten
     and counts_all
 }
 

@@ -218,7 +218,10 @@ test "the list has every holdout, however many workspaces, builds and pages ther
     for at, name in workspaces {
       limit = if at == 0 { 200 } else { size_up_to(edit rng, 200) }
       expect all_pages<Expected>(ann, "/workspaces/{name}/holdouts?", limit) == expected[at]
-      expect ann.get("/workspaces/{name}").int_at("holdout_count") == expected[at].size
+      shown = ann.get("/workspaces/{name}")
+      expect shown.int_at("holdout_count") == expected[at].size
+      expect json.decode<List<Listed>>(shown.json_at("holdouts"))
+        == expected[at].first_items(10).map(it => Listed { id: it.id })
     }
   })
 }

@@ -58,6 +58,7 @@ type Steps = List<Step> where it.size <= 16
 // One customer. Nothing but the catalog can affect it.
 data Model {
   published: List<Feature> = [],
+  enrolled: List<Who> = [:a, :b, :c, :d],  // oldest first
   reports: [Report; 4] = [silent; 4],
   retired: [Bool; 4] = [false; 4],
   accepted: List<(Who, Int)> = [],  // the number of every check-in that was taken
@@ -115,7 +116,7 @@ fn Model.required(self, place: Place) -> List<Feature> {
 }
 
 fn Model.editors(self, place: Place) -> List<Who> {
-  Who.all.filter(who => {
+  @enrolled.filter(who => {
     @seat(who, place) == :editing
       and not @retired[Int(who)]
       and @required(place).all(feature => @has(who, feature))
@@ -353,6 +354,7 @@ fn Pair.replace(edit self, who: Who) {
   @model.retired[Int(who)] = false
   @model.served_with[Int(who)] = none
   @model.accepted.retain(it => it.0 != who)
+  @model.enrolled = @model.enrolled.filter(it => it != who) + [who]
 }
 
 fn Pair.set_quota(edit self, uses: Int) {
@@ -453,7 +455,7 @@ fn Pair.compare_summary(self, place: Place, sent: Str) {
   holdouts = @model.holdouts(place)
   expect summary.held_back == texts(@model.held_back(place))
   expect summary.holdout_count == holdouts.size
-  expect summary.holdouts.sorted_by(it => it.name[..])
+  expect summary.holdouts
     == holdouts.map(who => Named { id: @machines[Int(who)].id, name: who.name })
 }
 
@@ -464,7 +466,7 @@ fn Pair.compare_workspace(self, place: Place) {
   @compare_summary(place, shown.body)
 
   listed = all_pages<Holdout>(@admin, "/workspaces/{place}/holdouts?")
-  expect listed.sorted_by(it => it.name[..]) == @model.holdouts(place).map(who => Holdout {
+  expect listed == @model.holdouts(place).map(who => Holdout {
     id: @machines[Int(who)].id,
     name: who.name,
     lacks: texts(@model.lacking(who, @model.held_back(place))),
@@ -480,13 +482,13 @@ fn Pair.compare_rollouts(self) {
   })
 
   for rollout in @model.rollouts {
-    stragglers = Who.all.filter_map(who => {
+    stragglers = @model.enrolled.filter_map(who => {
       @model.behind(who, rollout)
         .map(it => Behind { ..it, id: @machines[Int(who)].id, name: who.name })
     })
 
     listed = all_pages<Behind>(@admin, "/rollouts/{rollout.id}/stragglers?")
-    expect listed.sorted_by(it => it.name[..]) == stragglers
+    expect listed == stragglers
     expect straggler_count(@admin, rollout.id) == stragglers.size
   }
 }
