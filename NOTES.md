@@ -35,6 +35,7 @@
     quota.
 17. A check-in that's refused for that quota changes nothing, and is still told exactly what it
     lacks.
+18. A summary's holdouts are the first ten of the full list, or all of them if there are fewer.
 
 ## Other rules
 
@@ -54,7 +55,7 @@
 - An editor that meets the floor may join at any time, and so disable what no workbook uses yet.
 - What's held back is, for each function, the newest published behavior that any active editor has,
   unless they all have it.
-- A check-in or a workspace's summary names at most 10 holdouts, and counts them all.
+- A check-in or a workspace's summary counts all the holdouts, and names the first ten in order.
 - A check-in replaces the last one, so leaving a workspace out leaves it.
 - A check-in's `sequence` has to be higher than every one accepted from that installation, or it
   gets 409 `stale` and changes nothing. A refused check-in doesn't use up its number. One whose

@@ -179,8 +179,8 @@ say nothing of a request that panics or runs out of time. Two more limits apply 
 - Setting a quota changes that customer's quota and nothing else that's stored (8).
 - What's held back is exactly each function's newest published behavior that some active editors
   have, unless they all do. A holdout is an active editor who lacks one of those. A summary counts
-  exactly the holdouts, and names them all, or ten different ones. Everyone in the full list of
-  holdouts is one, and is shown with exactly what it lacks (5).
+  exactly the holdouts, and names the first ten in the order of their ids, or all if there are fewer
+  (18). Everyone in the full list of holdouts is one, and is shown with exactly what it lacks (5).
 - A row of the team's report says `no_longer_needed` exactly if no customer's workbook uses the
   behavior, no open rollout names it, and there's one published correction that every unretired
   installation with it also has. Its `successor` is then such a correction. It says `current`
@@ -205,7 +205,8 @@ These aren't proved, but the store refuses a change that breaks one:
 - That a valid rollout is accepted, and that it and its new workspaces are saved and shown as they
   were sent.
 - That a list's pages leave nobody out, even if builds change between them, that its filter is
-  followed, and the order of everything.
+  followed, and the order of everything but a summary's holdouts. That includes that ids are in the
+  order of enrollment, and that the full list of holdouts goes by them (18).
 - An answer's `reason`, a refused use's body, the `straggler_count` that's shown, and the team's
   `workbooks`, `rollouts`, `waiting` and other `successor`s.
 - That retiring, reinstating, removing and releasing do what was asked. src/model.tests compares
@@ -219,7 +220,7 @@ These aren't proved, but the store refuses a change that breaks one:
   refused check-in saves nothing (17).
 - That an acknowledged use, `sequence` or change to a rollout survives crashes, disk faults and
   races.
-- Speed, by the scripts in test/ and slow/.
+- Speed, and that a burst of check-ins is answered, by the scripts in test/ and slow/.
 
 ## Speed
 

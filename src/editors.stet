@@ -102,53 +102,94 @@ pub fn name_editors(state: State, customer: Str, name: Str, profile_ids: Set<Tex
       and state.installations.row((customer, named.id))?.name == named.name
   }
 
-  claim result.size <= max_named and result.all_distinct(named => named.id)
-  claim result.size == max_named or every id: Text {
+  claim result.size <= max_named and are_by_id(result)
+  claim every id: Text {
     if edits_with_any(state, customer, name, id, profile_ids) {
-      any named in result { named.id == id }
+      has_or_ends_before(result, max_named, id)
     }
   }
 
-  var editors = List<Named>()
-  for profile_id in profile_ids {
-    invariant every named in editors {
-      state.installations.row((customer, named.id))?.profile_id is some(done)
-        and not _rest.has(done)
-    }
+  ids = first_ids(state, customer, name, profile_ids)
+  ids.map(id => Named {
+    id,
+    name: state.installations.get((customer, id))?.name else panic("an editor is an installation"),
+  })
+}
 
-    invariant editors.size == max_named or every id: Text, done: Text {
+spec fn are_rising(ids: [Text]) -> Bool {
+  every j in 0..ids.size {
+    every i in 0..j { ids[i] < ids[j] }
+  }
+}
+
+// Whether it's listed, or there's no room for it.
+spec fn is_placed(id: Str, ids: [Text]) -> Bool {
+  ids.has(id) or (ids.size == max_named and ids[max_named - 1] < id)
+}
+
+fn first_ids(state: State, customer: Str, name: Str, profile_ids: Set<Text>) -> List<Text> {
+  claim result.size <= max_named and are_rising(result)
+  claim every id in result { edits_with_any(state, customer, name, id, profile_ids) }
+  claim every id: Text {
+    if edits_with_any(state, customer, name, id, profile_ids) { is_placed(id, result) }
+  }
+
+  // Whoever is among the first of all is among the first with its own profile.
+  var ids = List<Text>()
+  for profile_id in profile_ids {
+    invariant ids.size <= max_named and are_rising(ids)
+    invariant every id in ids { edits_with_any(state, customer, name, id, profile_ids) }
+    invariant every id: Text, done: Text {
       if edits_with(state, customer, name, id, done)
           and profile_ids.has(done)
           and not _rest.has(done) {
-        any named in editors { named.id == id }
+        is_placed(id, ids)
       }
     }
 
-    editors.append(first_editors(state, customer, name, profile_id, max_named - editors.size))
+    ids = first_of_both(ids, first_ids_with(state, customer, name, profile_id))
   }
 
-  editors
+  ids
 }
 
-fn first_editors(
-  state: State,
-  customer: Str,
-  name: Str,
-  profile_id: Str,
-  limit: Size,
-) -> List<Named> {
-  claim result.size <= limit and result.all_distinct(named => named.id)
-  claim every named in result {
-    edits_with(state, customer, name, named.id, profile_id)
-      and state.installations.row((customer, named.id))?.name == named.name
-  }
-
-  claim result.size == limit or every id: Text {
-    if edits_with(state, customer, name, id, profile_id) {
-      any named in result { named.id == id }
-    }
+fn first_ids_with(state: State, customer: Str, name: Str, profile_id: Str) -> List<Text> {
+  claim result.size <= max_named and are_rising(result)
+  claim every id in result { edits_with(state, customer, name, id, profile_id) }
+  claim every id: Text {
+    if edits_with(state, customer, name, id, profile_id) { is_placed(id, result) }
   }
 
   rows = state.installations.all_with_key(it => it.editing, (customer, name, profile_id))
-  rows.limit(limit).to_list().map((((_, id), editor)) => Named { id, name: editor.name })
+  keys = rows.limit(max_named).keys()
+  prove every key in keys {
+    key.0 == customer and edits_with(state, customer, name, key.1, profile_id)
+  }
+
+  keys.map(((_, id)) => copy id)
+}
+
+fn first_of_both(a: [Text], b: [Text]) -> List<Text> {
+  proved require are_rising(a) and are_rising(b)
+  claim result.size <= max_named and are_rising(result)
+  claim every id in result { a.has(id) or b.has(id) }
+  claim every id: Text {
+    if is_placed(id, a) or is_placed(id, b) { is_placed(id, result) }
+  }
+
+  var ids = List<Text>(), i = 0, j = 0
+  while ids.size < max_named and (i < a.size or j < b.size) {
+    invariant 0 <= i <= a.size and 0 <= j <= b.size and max(i, j) <= ids.size <= max_named
+    invariant are_rising(ids) and every id in ids { a.has(id) or b.has(id) }
+    invariant every at in 0..i { ids.has(a[at]) }
+    invariant every at in 0..j { ids.has(b[at]) }
+    invariant every id in ids { (i == a.size or id < a[i]) and (j == b.size or id < b[j]) }
+
+    next = if j == b.size or (i < a.size and a[i] < b[j]) { a[i] } else { b[j] }
+    if i < a.size and a[i] == next { i += 1 }
+    if j < b.size and b[j] == next { j += 1 }
+    ids.push(next)
+  }
+
+  ids
 }
