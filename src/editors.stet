@@ -137,8 +137,6 @@ fn first_ids(state: State, customer: Str, name: Str, profile_ids: Set<Text>) -> 
   // Whoever is among the first of all is among the first with its own profile.
   var ids = List<Text>()
   for profile_id in profile_ids {
-    invariant ids.size <= max_named and are_rising(ids)
-    invariant every id in ids { edits_with_any(state, customer, name, id, profile_ids) }
     invariant every id: Text, done: Text {
       if edits_with(state, customer, name, id, done)
           and profile_ids.has(done)
@@ -179,8 +177,6 @@ fn first_of_both(a: [Text], b: [Text]) -> List<Text> {
 
   var ids = List<Text>(), i = 0, j = 0
   while ids.size < max_named and (i < a.size or j < b.size) {
-    invariant 0 <= i <= a.size and 0 <= j <= b.size and max(i, j) <= ids.size <= max_named
-    invariant are_rising(ids) and every id in ids { a.has(id) or b.has(id) }
     invariant every at in 0..i { ids.has(a[at]) }
     invariant every at in 0..j { ids.has(b[at]) }
     invariant every id in ids { (i == a.size or id < a[i]) and (j == b.size or id < b[j]) }

@@ -205,12 +205,8 @@ fn positions_lacking(profile: Profile, published: [Text]) -> BitSet {
   }
 
   var missing = BitSet()
-  for done, behavior in published {
-    invariant every at: Int {
-      missing.has(at) == (0 <= at < done and not profile.has(published[at]))
-    }
-
-    if not profile.has(behavior) { missing.add(done) }
+  for at, behavior in published {
+    if not profile.has(behavior) { missing.add(at) }
   }
 
   missing

@@ -74,7 +74,6 @@ fn Findings.search(
   }
 
   while unknown.first_from(0) is some(next) {
-    invariant @is_right(state, customer, name, published)
     invariant every at: Int { unknown.has(at) == (wanted.has(at) and not @unused.has(at)) }
 
     if state.uses.count_under((customer, name, published[next])) > 0 {
@@ -100,8 +99,6 @@ fn Findings.read_uses(edit self, state: State, customer: Str, name: Str, publish
   }
 
   for (_, _, behavior, workbook) in keys {
-    invariant @is_right(state, customer, name, published)
-
     prove state.uses.row((customer, name, behavior, workbook)) is not none
     prove state.uses.count_in(:under((customer, name, behavior))) > 0
     at = published.partition_point(it => it < behavior)
