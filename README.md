@@ -237,12 +237,13 @@ These were measured on four cores.
 - A customer with 10,000,000 uses took 2.4 GB of memory, and the server then took 50 s to start.
 - Enforcing a rollout, or refusing to, held up every other write for 0.9 s when it had 100,000
   stragglers that each edit 100 workspaces, and under 0.1 s when most edit one. Adding a workspace
-  to it took 1.2 s in the larger case.
+  to it took up to 1.5 s in the larger case.
 - Adding workspaces where about 500 old builds were already read-only took 0.04 s for 10,000 that
   each had two uses, and under 0.5 s for 1,000 to 50,000 that had 1,000,000 uses between them.
 - **A larger change of an enforced rollout's workspaces can still run out of time.** The work grows
-  with the workspaces in which its stragglers are already read-only, and with the uses there. So
-  going to all workspaces can pass the route's 3 s of CPU time if there are hundreds of thousands of
-  those, or if a raised quota lets them have several million uses. A list can come close only if it
-  has such uses and nearly 100,000 stragglers that each edit 100 workspaces. It then gets 422
-  `over_cpu`, or 413 if it runs out of memory first, and changes nothing. A new rollout does the job.
+  with the stragglers, the workspaces in which they're already read-only, and the uses there. Going
+  by the times above, a change to all workspaces can pass the route's 3 s of CPU time if there are
+  hundreds of thousands of those, or if a raised quota lets them have several million uses. So can a
+  list of 1,000 that each have thousands of uses, with nearly 100,000 stragglers that each edit 100.
+  It then gets 422 `over_cpu`, or 413 if it runs out of memory first, and changes nothing. A new
+  rollout does the job.
