@@ -138,8 +138,8 @@ say nothing of a request that panics or runs out of time. Two more limits apply 
 
 - A workspace's floor is exactly the published behaviors that its workbooks have on record (2), and
   those of the enforced rollouts that cover it. So every active editor supports those (12).
-- Announcing a rollout changes no workspace's active editors, and nothing that they may write. Nor
-  does enforcing one, in a workspace that it doesn't cover. Whoever loses editing is one of its
+- Announcing a rollout changes no workspace's active editors, and nothing that they may write (14).
+  Nor does enforcing one, in a workspace that it doesn't cover. Whoever loses editing is one of its
   stragglers. It's enforced exactly if it's announced and has no more of those than were allowed,
   and otherwise nothing changes (11).
 - An announced rollout takes any new workspaces, and that changes no workspace's active editors, and
@@ -164,7 +164,7 @@ say nothing of a request that panics or runs out of time. Two more limits apply 
 - Any other check-in is refused exactly if it raises its customer's number of builds, and leaves
   more than the quota for rollbacks if it's one, or than the usual quota if it isn't (16). The
   refusal covers just the workspaces that were named. In each it's read-only with nothing writable,
-  and `lacks` is exactly what the build just sent is missing from the floor (17).
+  and `lacks` is exactly what the build just sent is missing from the floor (16).
 - After a retired installation's check-in, each function's newest enabled revision is still enabled,
   in every workspace (10). That takes it as given that each installation's build is stored, which is
   checked on every change.
@@ -180,7 +180,7 @@ say nothing of a request that panics or runs out of time. Two more limits apply 
 - What's held back is exactly each function's newest published behavior that some active editors
   have, unless they all do. A holdout is an active editor who lacks one of those. A summary counts
   exactly the holdouts, and names the first ten in the order of their ids, or all if there are fewer
-  (18). Everyone in the full list of holdouts is one, and is shown with exactly what it lacks (5).
+  (17). Everyone in the full list of holdouts is one, and is shown with exactly what it lacks (5).
 - A row of the team's report says `no_longer_needed` exactly if no customer's workbook uses the
   behavior, no open rollout names it, and there's one published correction that every unretired
   installation with it also has. Its `successor` is then such a correction. It says `current`
@@ -206,7 +206,7 @@ These aren't proved, but the store refuses a change that breaks one:
   were sent.
 - That a list's pages leave nobody out, even if builds change between them, that its filter is
   followed, and the order of everything but a summary's holdouts. That includes that ids are in the
-  order of enrollment, and that the full list of holdouts goes by them (18).
+  order of enrollment, and that the full list of holdouts goes by them (17).
 - An answer's `reason`, a refused use's body, the `straggler_count` that's shown, and the team's
   `workbooks`, `rollouts`, `waiting` and other `successor`s.
 - That retiring, reinstating, removing and releasing do what was asked. src/model.tests compares
@@ -217,7 +217,7 @@ These aren't proved, but the store refuses a change that breaks one:
   when they fill.
 - The quotas, at small sizes by src/quotas.tests and at their default ones by slow/limits.sh and
   slow/rollouts.sh. That includes the default of 1,000,000 uses, how `spent` is counted, and that a
-  refused check-in saves nothing (17).
+  refused check-in saves nothing (16).
 - That an acknowledged use, `sequence` or change to a rollout survives crashes, disk faults and
   races.
 - Speed, and that a burst of check-ins is answered, by the scripts in test/ and slow/.
