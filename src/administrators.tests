@@ -1,5 +1,5 @@
-import server/scenarios { anonymous, move_clock }
-import ./helpers { administrator, team, with_server }
+import server/scenarios { anonymous, as_user, move_clock }
+import ./helpers { administrator, all_four, enrolled, publish, team, with_server }
 
 with scenarios
 
@@ -18,6 +18,24 @@ test "an administrator's key works until they're dismissed, and not on the team'
     expect team().delete("/customers/globex/administrators/{id}").status() == 404
     expect team().delete("{path}/{id}").status() == 204
     expect ann.get(path).status() == 401
+  })
+}
+
+test "an installation keeps its key when the administrator who enrolled it is dismissed" {
+  with_server(() => {
+    _ = publish(all_four)
+    path = "/customers/acme/administrators"
+    ann = administrator("acme")
+    appointed = team().post(path, `{"name":"Eve"}`)
+    eve = as_user("eve").with_login(appointed, "key")
+    laptop = enrolled(eve, "laptop")
+
+    expect team().delete("{path}/{appointed.text_at("id")}").status() == 204
+    expect eve.get("/installations").status() == 401
+    expect laptop.check_in(all_four).status() == 200
+
+    expect ann.delete(laptop.path()).status() == 204
+    expect laptop.check_in(all_four).status() == 401
   })
 }
 

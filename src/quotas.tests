@@ -2,9 +2,9 @@ import json { Json }
 import tasks
 import server/scenarios { Reply, TestClient, power_loss, start, stored_rows, wait }
 import ./helpers {
-  Machine, acme_with, administrator, all_four, all_pages, announce, enrolled, old_two, publish,
-  release, set_quota, set_workspaces, team, with_quotas, with_server, withdraw, with_rollout,
-  with_rollout_in, words_at,
+  Machine, acme_with, administrator, all_four, all_pages, announce, enforce, enrolled, old_two,
+  publish, release, set_quota, set_workspaces, team, with_quotas, with_server, withdraw,
+  with_rollout, with_rollout_in, words_at,
 }
 
 with scenarios
@@ -127,6 +127,7 @@ test "at 500 builds a rollback is accepted and counts, and nothing else adds a b
 }
 
 const lacks_nothing = `{"read_only":true,"lacks":[],"writable":[]}`
+const lacks_xlookup = `{"read_only":true,"lacks":["XLOOKUP@1"],"writable":[]}`
 
 test "a check-in that's refused at 500 builds is told what it lacks" {
   set_time_limit(120s)
@@ -140,8 +141,7 @@ test "a check-in that's refused at 500 builds is told what it lacks" {
     new = enrolled(ann, "new")
     refusal = new.check_in("SUM@1", edits: "budget", views: "sales", sequence: 5)
     expect is_over_quota(refusal) and refusal.json_at("workspaces.sales") == lacks_nothing
-    expect refusal.json_at("workspaces.budget")
-      == `{"read_only":true,"lacks":["XLOOKUP@1"],"writable":[]}`
+    expect refusal.json_at("workspaces.budget") == lacks_xlookup
     expect all_pages<Listed>(ann, "/installations?", 200)
       .has(Listed { id: new.id, workspaces: Map() })
     expect new.check_in(all_four, edits: "budget", sequence: 5).status() == 200
@@ -149,6 +149,40 @@ test "a check-in that's refused at 500 builds is told what it lacks" {
 }
 
 data Listed is Json { id: Text, workspaces: Map<Text, Text> }
+
+test "leaving out an add-in is a rollback only once the add-in is published" {
+  set_time_limit(120s)
+  with_500_builds((ann, _, _, _) => {
+    new = enrolled(ann, "new")
+    expect new.check_in("{all_four} ADDIN1@1").status() == 200
+    expect is_over_quota(new.check_in("{all_four} ADDIN500@1"))
+    _ = publish("ADDIN1@1")
+    expect new.check_in("{all_four} ADDIN500@1").status() == 200
+  })
+}
+
+test "the build that an installation was retired with counts until it's reinstated" {
+  set_time_limit(120s)
+  with_500_builds((ann, _, _, other) => {
+    _ = ann.post("{other.path()}/retire", "")
+    expect is_over_quota(other.check_in("{all_four} ADDIN500@1"))
+    _ = ann.post("{other.path()}/reinstate", "")
+    expect other.check_in("{all_four} ADDIN500@1").status() == 200
+  })
+}
+
+test "a refused check-in lacks what's enforced, and isn't warned of what's only announced" {
+  set_time_limit(120s)
+  with_500_builds((ann, _, _, _) => {
+    expect enforce(ann, announce(ann, "XLOOKUP@1", "budget").text_at("id"), 0).status() == 200
+    expect announce(ann, "ROUND@2").status() == 201
+
+    refusal = enrolled(ann, "new").check_in("SUM@1", edits: "budget sales")
+    expect is_over_quota(refusal) and not refusal.contains("upcoming")
+    expect refusal.json_at("workspaces.budget") == lacks_xlookup
+    expect refusal.json_at("workspaces.sales") == lacks_nothing
+  })
+}
 
 test "rollbacks add builds up to 600" {
   set_time_limit(120s)

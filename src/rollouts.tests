@@ -1,8 +1,9 @@
 import tasks
 import server/scenarios { Reply, TestClient, hour, move_clock, power_loss, start, stored_rows }
 import ./helpers {
-  administrator, all_four, all_pages, announce, enforce, enrolled, old_two, release, set_workspaces,
-  straggler_count, team, with_rollout, with_rollout_in, withdraw, words_at,
+  acme_with, administrator, all_four, all_pages, announce, enforce, enrolled, old_two, release,
+  set_workspaces, straggler_count, team, with_rollout, with_rollout_in, with_server, withdraw,
+  words_at,
 }
 
 with scenarios
@@ -432,6 +433,25 @@ test "adding workspaces is held to the number that was allowed, where a straggle
       expect has_too_many(widened, 2) and ann.get("/rollouts").json_at("items.0") == enforced.body
       expect words_at(answer, "workspaces.sales.writable") == old_two
     }
+  })
+}
+
+test "a straggler that upgrades makes room to add a workspace, whose editors get no warning" {
+  with_server(() => {
+    (ann, a, b) = acme_with(all_four)
+    _ = a.check_in(old_two, edits: "budget")
+    _ = b.check_in(old_two, edits: "sales")
+    id = announce(ann, "XLOOKUP@1", "budget").text_at("id")
+    expect enforce(ann, id, 1).status() == 200
+    expect has_too_many(set_workspaces(ann, id, "budget sales"), 2)
+
+    _ = a.check_in(all_four, edits: "budget")
+    unwarned = b.check_in(old_two, edits: "sales")
+    expect unwarned.json_at("workspaces.sales.read_only") == "false"
+    expect not unwarned.contains("upcoming")
+
+    expect set_workspaces(ann, id, "budget sales").status() == 200
+    expect falls_short(b.check_in(old_two, edits: "sales"), "sales", "XLOOKUP@1")
   })
 }
 

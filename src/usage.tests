@@ -1,6 +1,9 @@
 import tasks
 import server/scenarios { power_loss, start }
-import ./helpers { administrator, enrolled, publish, with_server, words_at }
+import ./helpers {
+  Machine, acme_with, administrator, all_four, enrolled, old_two, publish, release, with_server,
+  words_at,
+}
 
 with scenarios
 
@@ -43,6 +46,22 @@ test "a use is refused whole if an older editor has joined since the check-in" {
     expect reply.status() == 409 and reply.text_at("error") == "not_writable"
     expect words_at(reply, "refused") == "LET@1"
     expect ann.get("/uses").int_at("items.size") == 0
+  })
+}
+
+test "a repeated use is judged afresh, even with the same idempotency key" {
+  with_server(() => {
+    (ann, dated, modern) = acme_with(all_four)
+    _ = modern.check_in(all_four, edits: "budget")
+    keyed = Machine { ..modern, client: modern.client.with_header("idempotency-key", "k") }
+    expect keyed.use("budget", "q1", "XLOOKUP@1").status() == 204
+    expect release(ann, "budget", "q1", "XLOOKUP@1").status() == 204
+    _ = dated.check_in(old_two, edits: "budget")
+
+    repeat = keyed.use("budget", "q1", "XLOOKUP@1")
+    expect repeat.status() == 409 and repeat.text_at("error") == "not_writable"
+    expect words_at(repeat, "refused") == "XLOOKUP@1"
+    expect ann.get("/quota").int_at("spent") == 1
   })
 }
 
