@@ -7,7 +7,7 @@ import server/http { Request, Response }
 import server/verbs { Verbs }
 import ./access { Team }
 import ./behavior { Behavior }
-import ./census { builds_in_service, demand_for, is_right }
+import ./census { cohorts_in_service, demand_for, is_right }
 import ./demand { Demand }
 import ./fleet { Fleet }
 import ./paging { Listing, Paging, listing }
@@ -60,7 +60,7 @@ fn report(state: State, status: demand.Status?, wanted: Paging) -> Listing<Behav
   claim every item in result.items { is_right(item.demand.value, state, item.behavior) }
 
   published = state.published()
-  fleet = Fleet(builds_in_service(state, published), published)
+  fleet = Fleet(cohorts_in_service(state, published), published)
   listing(state.catalog.all().page(wanted.from, wanted.limit, (behavior, published_at) => {
     view(state, behavior, published_at, published, fleet, status)
   }))

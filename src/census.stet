@@ -1,6 +1,6 @@
 // Gathers what demand.stet needs to know from every customer's rows.
 import ./behavior { corrects, is_newer }
-import ./demand { Build, Demand, Positive }
+import ./demand { Cohort, Demand, Positive }
 import ./fleet { Fleet }
 import ./floor { Profile }
 import ./state { State, UseKey }
@@ -54,7 +54,7 @@ pub spec fn is_right(found: Demand, state: State, behavior: Str) -> Bool {
 pub fn demand_for(state: State, behavior: Str, published: [Text], fleet: Fleet) -> Demand {
   claim if state.is_catalog(published)
       and published.has(behavior)
-      and are_in_service(fleet.builds, state) {
+      and are_in_service(fleet.cohorts, state) {
     is_right(result, state, behavior)
   }
 
@@ -69,10 +69,10 @@ pub fn demand_for(state: State, behavior: Str, published: [Text], fleet: Fleet) 
   prove (rollouts == 0) == not is_rolled_out(state, behavior)
   prove if state.is_catalog(published)
       and published.has(behavior)
-      and are_in_service(fleet.builds, state) {
+      and are_in_service(fleet.cohorts, state) {
     every next: Text {
       is_agreed_on(state, next, behavior)
-        == (newer.has(next) and demand.can_replace(next, behavior, fleet.builds))
+        == (newer.has(next) and demand.can_replace(next, behavior, fleet.cohorts))
     }
   }
 
@@ -87,21 +87,21 @@ spec fn are_alike(state: State, a: Profile, b: Profile) -> Bool {
 }
 
 // Whether there's one like each installation that isn't retired, and no other.
-pub spec fn are_in_service(builds: [Build], state: State) -> Bool {
+pub spec fn are_in_service(cohorts: [Cohort], state: State) -> Bool {
   overlooks_nobody = every customer: Text, id: Text {
     if profile_in_service(state, customer, id) is some(profile) {
-      any build in builds { are_alike(state, build.profile, profile) }
+      any cohort in cohorts { are_alike(state, cohort.profile, profile) }
     }
   }
 
-  overlooks_nobody and every build in builds {
+  overlooks_nobody and every cohort in cohorts {
     any customer: Text, id: Text {
-      identical(profile_in_service(state, customer, id), some(build.profile))
+      identical(profile_in_service(state, customer, id), some(cohort.profile))
     }
   }
 }
 
-pub fn builds_in_service(state: State, published: [Text]) -> List<Build> {
+pub fn cohorts_in_service(state: State, published: [Text]) -> List<Cohort> {
   proved require state.is_catalog(published)
   claim are_in_service(result, state)
 
@@ -110,27 +110,27 @@ pub fn builds_in_service(state: State, published: [Text]) -> List<Build> {
     every j in 0..i { not are_alike(state, result[i].profile, result[j].profile) }
   }
 
-  demand.merge_alike(customers_builds(state), published)
+  demand.merge_alike(customers_cohorts(state), published)
 }
 
-fn customers_builds(state: State) -> List<Build> {
+fn customers_cohorts(state: State) -> List<Cohort> {
   claim are_in_service(result, state)
 
   rows = state.profiles.all().to_list()
-  var builds = List<Build>()
+  var cohorts = List<Cohort>()
   for at, (key, profile) in rows {
     invariant every row in rows[..at] {
       if is_in_service(state, row.0) {
-        any build in builds { identical(build.profile, row.1) }
+        any cohort in cohorts { identical(cohort.profile, row.1) }
       }
     }
 
     if Positive.of(count_in_service(state, key)) is some(installations) {
-      builds.push(Build { profile, installations })
+      cohorts.push(Cohort { profile, installations })
     }
   }
 
-  builds
+  cohorts
 }
 
 spec fn is_in_service(state: State, profile_key: (Text, Text)) -> Bool {

@@ -6,20 +6,20 @@ import ./floor { Profile }
 pub type Positive = Int where it >= 1
 
 // A profile, and how many installations that aren't retired have it.
-pub data Build { profile: Profile, installations: Positive }
+pub data Cohort { profile: Profile, installations: Positive }
 
 pub spec fn agree_on(a: Profile, b: Profile, behaviors: [Text]) -> Bool {
   every behavior in behaviors { a.has(behavior) == b.has(behavior) }
 }
 
-// Makes one build of those that have the same published behaviors, with all their installations.
-pub fn merge_alike(builds: [Build], published: [Text]) -> List<Build> {
-  claim every build in builds {
-    any merged in result { agree_on(merged.profile, build.profile, published) }
+// Makes one cohort of those that have the same published behaviors, with all their installations.
+pub fn merge_alike(cohorts: [Cohort], published: [Text]) -> List<Cohort> {
+  claim every cohort in cohorts {
+    any merged in result { agree_on(merged.profile, cohort.profile, published) }
   }
 
   claim every merged in result {
-    any build in builds { identical(build.profile, merged.profile) }
+    any cohort in cohorts { identical(cohort.profile, merged.profile) }
   }
 
   claim every i in 0..result.size {
@@ -28,20 +28,20 @@ pub fn merge_alike(builds: [Build], published: [Text]) -> List<Build> {
     }
   }
 
-  var merged = Map<List<u8>, Build>()
-  for at, build in builds {
+  var merged = Map<List<u8>, Cohort>()
+  for at, cohort in cohorts {
     invariant every key, found in merged {
       key == checklist(found.profile, published)
-        and any seen in builds { identical(seen.profile, found.profile) }
+        and any seen in cohorts { identical(seen.profile, found.profile) }
     }
 
-    invariant every seen in builds[..at] { merged.has(checklist(seen.profile, published)) }
+    invariant every seen in cohorts[..at] { merged.has(checklist(seen.profile, published)) }
 
-    key = checklist(build.profile, published)
+    key = checklist(cohort.profile, published)
     if edit merged.get(key) is some(found) {
-      found.installations += build.installations
+      found.installations += cohort.installations
     } else {
-      merged[key] = build
+      merged[key] = cohort
     }
   }
 
@@ -118,11 +118,13 @@ pub fn assess(behavior: Str, newer: [Text], workbooks: Int, rollouts: Int, fleet
   claim (result.status == :no_longer_needed)
     == (workbooks == 0
       and rollouts == 0
-      and any next in newer { can_replace(next, behavior, fleet.builds) })
+      and any next in newer { can_replace(next, behavior, fleet.cohorts) })
 
   // Dropping it would leave nobody who shares it today without a behavior to share.
   claim if result.status == :no_longer_needed {
-    result.successor is some(next) and newer.has(next) and can_replace(next, behavior, fleet.builds)
+    result.successor is some(next)
+      and newer.has(next)
+      and can_replace(next, behavior, fleet.cohorts)
   }
 
   successor = newer.min_by(next => fleet.count_waiting(next, behavior))
@@ -134,8 +136,8 @@ pub fn assess(behavior: Str, newer: [Text], workbooks: Int, rollouts: Int, fleet
   Demand { status, workbooks, rollouts, successor, waiting }
 }
 
-pub spec fn can_replace(next: Str, behavior: Str, builds: [Build]) -> Bool {
-  every build in builds {
-    if build.profile.has(behavior) { build.profile.has(next) }
+pub spec fn can_replace(next: Str, behavior: Str, cohorts: [Cohort]) -> Bool {
+  every cohort in cohorts {
+    if cohort.profile.has(behavior) { cohort.profile.has(next) }
   }
 }

@@ -1,17 +1,17 @@
-fn build(words: Str, installations: Positive) -> Build {
-  Build { profile: Frozen.of(Set.of(words.words().map(word => "{word}"))), installations }
+fn cohort(words: Str, installations: Positive) -> Cohort {
+  Cohort { profile: Frozen.of(Set.of(words.words().map(word => "{word}"))), installations }
 }
 
-fn fleet_of(take builds: List<Build>) -> Fleet { Fleet(builds, ["R@1", "R@2", "R@3"]) }
+fn fleet_of(take cohorts: List<Cohort>) -> Fleet { Fleet(cohorts, ["R@1", "R@2", "R@3"]) }
 
 test "an old behavior is needed until its installations share one newer behavior" {
   newer: List<Text> = ["R@2", "R@3"]
-  expect assess("R@1", newer, 0, 0, fleet_of([build("R@1 R@2", 5), build("R@1 R@3", 7)]))
+  expect assess("R@1", newer, 0, 0, fleet_of([cohort("R@1 R@2", 5), cohort("R@1 R@3", 7)]))
     == Demand { status: :needed, workbooks: 0, rollouts: 0, successor: "R@3", waiting: 5 }
   expect assess("R@1", newer, 0, 0, fleet_of([
-    build("R@1 R@2", 5),
-    build("R@1 R@2 R@3", 7),
-    build("SUM@1", 1),
+    cohort("R@1 R@2", 5),
+    cohort("R@1 R@2 R@3", 7),
+    cohort("SUM@1", 1),
   ]))
     == Demand { status: :no_longer_needed, workbooks: 0, rollouts: 0, successor: "R@2", waiting: 0 }
 }
@@ -20,7 +20,7 @@ expect assess("R@1", ["R@2"], 1, 0, fleet_of([])).status == :needed
 expect assess("R@1", ["R@2"], 0, 1, fleet_of([])).status == :needed
 expect assess("R@1", [], 0, 0, fleet_of([])).status == :current
 
-test "builds are merged if they differ only in order or in what isn't published" {
-  builds = [build("R@1 R@2", 5), build("R@1", 1), build("BETA@1 R@2 R@1", 7)]
-  expect merge_alike(builds, ["R@1", "R@2"]) == [build("R@1 R@2", 12), build("R@1", 1)]
+test "cohorts are merged if they differ only in order or in what isn't published" {
+  cohorts = [cohort("R@1 R@2", 5), cohort("R@1", 1), cohort("BETA@1 R@2 R@1", 7)]
+  expect merge_alike(cohorts, ["R@1", "R@2"]) == [cohort("R@1 R@2", 12), cohort("R@1", 1)]
 }
