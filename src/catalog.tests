@@ -89,9 +89,9 @@ fn varied_fleet(edit rng: random.Rng, behaviors: [Text], builds: Int) -> (State,
       List.filled_by(rng.below(60), _ => copy behaviors[rng.below(1 + rng.below(behaviors.size))])
     }
 
-    state.profiles.insert(("{n}", "p"), Frozen.of(Set.of(supports)))
+    state.builds.insert(("{n}", "p"), Frozen.of(Set.of(supports)))
     for i in 0..if n % 100 == 0 { 1 + rng.below(70) } else { 1 } {
-      state.installations.insert(("{n}", "{i}"), Installation { name: "pc", profile_id: "p" })
+      state.installations.insert(("{n}", "{i}"), Installation { name: "pc", build_id: "p" })
       fleet.push(supports)
     }
   }

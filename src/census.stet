@@ -2,7 +2,7 @@
 import ./behavior { corrects, is_newer }
 import ./demand { Cohort, Demand, Positive }
 import ./fleet { Fleet }
-import ./floor { Profile }
+import ./floor { Build }
 import ./state { State, UseKey }
 
 // Whether any customer's workbook uses it.
@@ -20,10 +20,10 @@ spec fn is_rolled_out(state: State, behavior: Str) -> Bool {
 }
 
 // What an installation supports, or none if it's retired or has never checked in.
-spec fn profile_in_service(state: State, customer: Str, id: Str) -> Profile? {
+spec fn build_in_service(state: State, customer: Str, id: Str) -> Build? {
   installation = try state.installations.row((customer, id))
-  profile = try state.profiles.row((customer, try installation.profile_id))
-  if installation.is_retired { none } else { profile }
+  build = try state.builds.row((customer, try installation.build_id))
+  if installation.is_retired { none } else { build }
 }
 
 // Whether `next` is a published correction that every installation with `behavior` also has.
@@ -31,8 +31,8 @@ spec fn is_agreed_on(state: State, next: Str, behavior: Str) -> Bool {
   state.catalog.row(next) is not none
     and corrects(next, behavior)
     and every customer: Text, id: Text {
-      if profile_in_service(state, customer, id) is some(profile) and profile.has(behavior) {
-        profile.has(next)
+      if build_in_service(state, customer, id) is some(build) and build.has(behavior) {
+        build.has(next)
       }
     }
 }
@@ -80,7 +80,7 @@ pub fn demand_for(state: State, behavior: Str, published: [Text], fleet: Fleet) 
 }
 
 // Whether they have the same published behaviors.
-spec fn are_alike(state: State, a: Profile, b: Profile) -> Bool {
+spec fn are_alike(state: State, a: Build, b: Build) -> Bool {
   every behavior: Text {
     if state.catalog.row(behavior) is not none { a.has(behavior) == b.has(behavior) }
   }
@@ -89,14 +89,14 @@ spec fn are_alike(state: State, a: Profile, b: Profile) -> Bool {
 // Whether there's one like each installation that isn't retired, and no other.
 pub spec fn are_in_service(cohorts: [Cohort], state: State) -> Bool {
   overlooks_nobody = every customer: Text, id: Text {
-    if profile_in_service(state, customer, id) is some(profile) {
-      any cohort in cohorts { are_alike(state, cohort.profile, profile) }
+    if build_in_service(state, customer, id) is some(build) {
+      any cohort in cohorts { are_alike(state, cohort.build, build) }
     }
   }
 
   overlooks_nobody and every cohort in cohorts {
     any customer: Text, id: Text {
-      identical(profile_in_service(state, customer, id), some(cohort.profile))
+      identical(build_in_service(state, customer, id), some(cohort.build))
     }
   }
 }
@@ -107,7 +107,7 @@ pub fn cohorts_in_service(state: State, published: [Text]) -> List<Cohort> {
 
   // Each row of a report goes through them all, so more customers on a build mustn't add to them.
   claim every i in 0..result.size {
-    every j in 0..i { not are_alike(state, result[i].profile, result[j].profile) }
+    every j in 0..i { not are_alike(state, result[i].build, result[j].build) }
   }
 
   demand.merge_alike(customers_cohorts(state), published)
@@ -116,33 +116,33 @@ pub fn cohorts_in_service(state: State, published: [Text]) -> List<Cohort> {
 fn customers_cohorts(state: State) -> List<Cohort> {
   claim are_in_service(result, state)
 
-  rows = state.profiles.all().to_list()
+  rows = state.builds.all().to_list()
   var cohorts = List<Cohort>()
-  for at, (key, profile) in rows {
+  for at, (key, build) in rows {
     invariant every row in rows[..at] {
       if is_in_service(state, row.0) {
-        any cohort in cohorts { identical(cohort.profile, row.1) }
+        any cohort in cohorts { identical(cohort.build, row.1) }
       }
     }
 
     if Positive.of(count_in_service(state, key)) is some(installations) {
-      cohorts.push(Cohort { profile, installations })
+      cohorts.push(Cohort { build, installations })
     }
   }
 
   cohorts
 }
 
-spec fn is_in_service(state: State, profile_key: (Text, Text)) -> Bool {
+spec fn is_in_service(state: State, build_key: (Text, Text)) -> Bool {
   any id: Text {
-    state.installations.row((profile_key.0, id)) is some(installation)
+    state.installations.row((build_key.0, id)) is some(installation)
       and not installation.is_retired
-      and installation.profile_id == profile_key.1
+      and installation.build_id == build_key.1
   }
 }
 
-fn count_in_service(state: State, profile_key: (Text, Text)) -> Int {
-  claim (result > 0) == is_in_service(state, profile_key)
+fn count_in_service(state: State, build_key: (Text, Text)) -> Int {
+  claim (result > 0) == is_in_service(state, build_key)
 
-  state.installations.count_by(it => it.unretired, profile_key)
+  state.installations.count_by(it => it.unretired, build_key)
 }

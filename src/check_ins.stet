@@ -10,7 +10,7 @@ import ./catalog { Behaviors }
 import ./floor { Instructions, Role }
 import ./holdouts
 import ./names { Id }
-import ./profiles
+import ./builds
 import ./quotas { Quotas }
 import ./retirement
 import ./standing
@@ -112,8 +112,8 @@ fn respond(request: Request, reply: pure fn(State) -> Response fails error.Error
 // Whether it leaves out a published behavior that the installation's last accepted one had.
 spec fn CheckIn.is_rollback(self, state: State, customer: Str, was: Installation) -> Bool {
   opaque
-  profile_id = was.profile_id else return false
-  had = state.profiles.row((customer, profile_id)) else return false
+  build_id = was.build_id else return false
+  had = state.builds.row((customer, build_id)) else return false
   any behavior: Text {
     had.has(behavior)
       and state.catalog.row(behavior) is not none
@@ -122,7 +122,7 @@ spec fn CheckIn.is_rollback(self, state: State, customer: Str, was: Installation
 }
 
 fn drops_published(state: State, customer: Str, was: Installation, supports: Set<Text>) -> Bool {
-  had = profiles.get(state, customer, was.profile_id else return false)
+  had = builds.get(state, customer, was.build_id else return false)
   had.any(behavior => not supports.has(behavior) and state.catalog.has(behavior))
 }
 
@@ -130,9 +130,9 @@ fn save(edit state: State, edit tx: Tx, report: CheckIn, limits: Quotas) {
   claim if succeeds {
     (old state).customer_of(tx.user_id, :installation) is some(customer)
       and state.installations.row((customer, tx.user_id)) is some(saved)
-      and saved.profile_id is some(profile_id)
-      and state.profiles.row((customer, profile_id)) is some(profile)
-      and report.supports_just(profile.value)
+      and saved.build_id is some(build_id)
+      and state.builds.row((customer, build_id)) is some(build)
+      and report.supports_just(build.value)
       and report.joins_just(saved.workspaces)
       and (old state).installations.row((customer, tx.user_id)) is some(was)
       and saved.is_retired
@@ -152,7 +152,7 @@ fn save(edit state: State, edit tx: Tx, report: CheckIn, limits: Quotas) {
   claim if succeeds
       and (old state).customer_of(tx.user_id, :installation) is some(customer)
       and (old state).installations.row((customer, tx.user_id))?.is_retired == true
-      and profiles.are_kept(old state, customer) {
+      and builds.are_kept(old state, customer) {
     retirement.takes_nothing_away(old state, state, customer)
   }
 
@@ -172,8 +172,8 @@ fn save(edit state: State, edit tx: Tx, report: CheckIn, limits: Quotas) {
       and (old state).installations.row((customer, tx.user_id)) is some(was)
       and (report.sequence is not some(number) or number > was.highest_sequence) {
     succeeds
-      == (state.profiles.count_under(customer) <= (old state).profiles.count_under(customer)
-        or state.profiles.count_under(customer)
+      == (state.builds.count_under(customer) <= (old state).builds.count_under(customer)
+        or state.builds.count_under(customer)
           <= if report.is_rollback(old state, customer, was) {
             limits.builds_for_rollbacks
           } else {
@@ -188,20 +188,20 @@ fn save(edit state: State, edit tx: Tx, report: CheckIn, limits: Quotas) {
   }
 
   (supports, roles) = (report.behaviors(), report.roles())
-  builds_before = state.profiles.count_under(customer)
+  builds_before = state.builds.count_under(customer)
   is_rollback = drops_published(state, customer, previous, supports)
   is_retired =
     previous.is_retired and not retirement.ends(state, customer, tx.user_id, supports, roles)
-  profile_id = if previous.profile_id is some(id)
-      and profiles.get(state, customer, id).value == supports {
+  build_id = if previous.build_id is some(id)
+      and builds.get(state, customer, id).value == supports {
     copy id
   } else {
-    profiles.find_or_add(edit state, tx.now, customer, supports)
+    builds.find_or_add(edit state, tx.now, customer, supports)
   }
 
   state.installations.put((customer, tx.user_id), Installation {
     ..previous,
-    profile_id,
+    build_id,
     workspaces: roles,
     last_check_in: tx.now,
     highest_sequence: report.sequence else previous.highest_sequence,
@@ -209,8 +209,8 @@ fn save(edit state: State, edit tx: Tx, report: CheckIn, limits: Quotas) {
     retired_with: if is_retired { previous.baseline() } else { none },
   })
 
-  profiles.remove_unused(edit state, customer, previous)
-  prove if previous.is_retired and profiles.are_kept(old state, customer) {
+  builds.remove_unused(edit state, customer, previous)
+  prove if previous.is_retired and builds.are_kept(old state, customer) {
     retirement.takes_nothing_away(old state, state, customer)
   } by {
     prove retirement.leaves_the_rest(old state, state, customer, tx.user_id)
@@ -219,9 +219,7 @@ fn save(edit state: State, edit tx: Tx, report: CheckIn, limits: Quotas) {
 
   // A rollback gets more room, since one that's refused goes on counting with its newer build.
   limit = if is_rollback { limits.builds_for_rollbacks } else { limits.builds }
-  if state.profiles.count_under(customer) > max(builds_before, limit) {
-    fail TooManyBuilds { limit }
-  }
+  if state.builds.count_under(customer) > max(builds_before, limit) { fail TooManyBuilds { limit } }
 }
 
 data OverQuota is Json { error: Text = "quota", message: Text, workspaces: Map<Text, Instructions> }
@@ -310,7 +308,7 @@ fn standing_in(
 
   workspace = workspaces.load(state, customer, name)
   instructions = standing.instructions(state, customer, name, id, workspace, published)
-    else panic("an installation has a profile once it has checked in")
+    else panic("an installation has a build once it has checked in")
 
   summary = holdouts.summary(state, customer, name, workspace, published)
   Standing { instructions: format.Flat(instructions), would_disable, summary: format.Flat(summary) }

@@ -38,23 +38,25 @@ test "a malformed check-in is refused" {
   })
 }
 
-test "a profile is shared, and is kept only while an installation has it" {
+fn stored_builds() -> Int { stored_rows("profiles").size }
+
+test "a build is shared, and is kept only while an installation has it" {
   with_server(() => {
     ann = administrator("acme")
     (laptop, desktop) = (enrolled(ann, "laptop"), enrolled(ann, "desktop"))
     _ = laptop.check_in("SUM@1 LET@1")
     _ = desktop.check_in("LET@1 SUM@1 SUM@1")
-    expect stored_rows("profiles").size == 1
+    expect stored_builds() == 1
 
     _ = laptop.check_in("SUM@1")
     _ = laptop.check_in("LET@1")
-    expect stored_rows("profiles").size == 2
+    expect stored_builds() == 2
     _ = ann.delete(desktop.path())
-    expect stored_rows("profiles").size == 1
+    expect stored_builds() == 1
   })
 }
 
-test "the profile that an installation was retired with is kept just until it's back or gone" {
+test "the build that an installation was retired with is kept just until it's back or gone" {
   with_server(() => {
     ann = administrator("acme")
     laptop = enrolled(ann, "laptop")
@@ -62,7 +64,7 @@ test "the profile that an installation was retired with is kept just until it's 
     _ = laptop.check_in("LET@1 SUM@1")
     _ = ann.post("{laptop.path()}/retire", "")
     for supports in ["LET@1 SUM@1", "SUM@1", "LET@1"] { _ = laptop.check_in(supports) }
-    expect stored_rows("profiles").size == 2
+    expect stored_builds() == 2
 
     (reply, left) = match each(0..3) {
       0 => (laptop.check_in("SUM@2", edits: "budget"), 1)
@@ -70,7 +72,7 @@ test "the profile that an installation was retired with is kept just until it's 
       else => (ann.delete(laptop.path()), 0)
     }
 
-    expect reply.status() < 300 and stored_rows("profiles").size == left
+    expect reply.status() < 300 and stored_builds() == left
   })
 }
 

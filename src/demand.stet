@@ -1,43 +1,41 @@
 // Whether an old behavior is still needed, on plain values.
 import json { Json }
 import ./fleet { Fleet }
-import ./floor { Profile }
+import ./floor { Build }
 
 pub type Positive = Int where it >= 1
 
-// A profile, and how many installations that aren't retired have it.
-pub data Cohort { profile: Profile, installations: Positive }
+// A build, and how many installations that aren't retired have it.
+pub data Cohort { build: Build, installations: Positive }
 
-pub spec fn agree_on(a: Profile, b: Profile, behaviors: [Text]) -> Bool {
+pub spec fn agree_on(a: Build, b: Build, behaviors: [Text]) -> Bool {
   every behavior in behaviors { a.has(behavior) == b.has(behavior) }
 }
 
 // Makes one cohort of those that have the same published behaviors, with all their installations.
 pub fn merge_alike(cohorts: [Cohort], published: [Text]) -> List<Cohort> {
   claim every cohort in cohorts {
-    any merged in result { agree_on(merged.profile, cohort.profile, published) }
+    any merged in result { agree_on(merged.build, cohort.build, published) }
   }
 
   claim every merged in result {
-    any cohort in cohorts { identical(cohort.profile, merged.profile) }
+    any cohort in cohorts { identical(cohort.build, merged.build) }
   }
 
   claim every i in 0..result.size {
-    every j in 0..i {
-      not agree_on(result[i].profile, result[j].profile, published)
-    }
+    every j in 0..i { not agree_on(result[i].build, result[j].build, published) }
   }
 
   var merged = Map<List<u8>, Cohort>()
   for at, cohort in cohorts {
     invariant every key, found in merged {
-      key == checklist(found.profile, published)
-        and any seen in cohorts { identical(seen.profile, found.profile) }
+      key == checklist(found.build, published)
+        and any seen in cohorts { identical(seen.build, found.build) }
     }
 
-    invariant every seen in cohorts[..at] { merged.has(checklist(seen.profile, published)) }
+    invariant every seen in cohorts[..at] { merged.has(checklist(seen.build, published)) }
 
-    key = checklist(cohort.profile, published)
+    key = checklist(cohort.build, published)
     if edit merged.get(key) is some(found) {
       found.installations += cohort.installations
     } else {
@@ -47,44 +45,42 @@ pub fn merge_alike(cohorts: [Cohort], published: [Text]) -> List<Cohort> {
 
   prove every i in 0..merged.size {
     every j in 0..i {
-      not agree_on(merged.values()[i].profile, merged.values()[j].profile, published)
+      not agree_on(merged.values()[i].build, merged.values()[j].build, published)
     }
   } by {
-    same_checklist(merged.values()[i].profile, merged.values()[j].profile, published)
+    same_checklist(merged.values()[i].build, merged.values()[j].build, published)
   }
 
   merged.values()
 }
 
-// Which of the behaviors the profile has. There's one for each different build, so it's packed.
-fn checklist(profile: Profile, behaviors: [Text]) -> List<u8> {
-  List.filled_by(behaviors.size.ceil_div(8), at => eight_checks(profile, behaviors, 8 * at))
+// Which of the behaviors the build has. There's one for each cohort, so it's packed.
+fn checklist(build: Build, behaviors: [Text]) -> List<u8> {
+  List.filled_by(behaviors.size.ceil_div(8), at => eight_checks(build, behaviors, 8 * at))
 }
 
-fn eight_checks(profile: Profile, behaviors: [Text], first: Int) -> u8 {
+fn eight_checks(build: Build, behaviors: [Text], first: Int) -> u8 {
   claim every bit in 0..8 {
-    (((result >> bit) & 1) == 1) == has_at(profile, behaviors, first + bit)
+    (((result >> bit) & 1) == 1) == has_at(build, behaviors, first + bit)
   }
 
   var byte: u8 = 0
   for bit in 0..8 {
     invariant every other in 0..8 {
-      (((byte >> other) & 1) == 1) == (other < bit and has_at(profile, behaviors, first + other))
+      (((byte >> other) & 1) == 1) == (other < bit and has_at(build, behaviors, first + other))
     }
 
-    if behaviors.get(first + bit) is some(behavior) and profile.has(behavior) {
-      byte |= u8(1) << bit
-    }
+    if behaviors.get(first + bit) is some(behavior) and build.has(behavior) { byte |= u8(1) << bit }
   }
 
   byte
 }
 
-spec fn has_at(profile: Profile, behaviors: [Text], at: Int) -> Bool {
-  0 <= at < behaviors.size and profile.has(behaviors[at])
+spec fn has_at(build: Build, behaviors: [Text], at: Int) -> Bool {
+  0 <= at < behaviors.size and build.has(behaviors[at])
 }
 
-proof fn same_checklist(a: Profile, b: Profile, behaviors: [Text]) {
+proof fn same_checklist(a: Build, b: Build, behaviors: [Text]) {
   claim agree_on(a, b, behaviors) == (checklist(a, behaviors) == checklist(b, behaviors))
 
   if checklist(a, behaviors) == checklist(b, behaviors) {
@@ -138,6 +134,6 @@ pub fn assess(behavior: Str, newer: [Text], workbooks: Int, rollouts: Int, fleet
 
 pub spec fn can_replace(next: Str, behavior: Str, cohorts: [Cohort]) -> Bool {
   every cohort in cohorts {
-    if cohort.profile.has(behavior) { cohort.profile.has(next) }
+    if cohort.build.has(behavior) { cohort.build.has(next) }
   }
 }

@@ -1,5 +1,5 @@
 fn cohort(words: Str, installations: Positive) -> Cohort {
-  Cohort { profile: Frozen.of(Set.of(words.words().map(word => "{word}"))), installations }
+  Cohort { build: Frozen.of(Set.of(words.words().map(word => "{word}"))), installations }
 }
 
 fn fleet_of(take cohorts: List<Cohort>) -> Fleet { Fleet(cohorts, ["R@1", "R@2", "R@3"]) }

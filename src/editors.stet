@@ -1,4 +1,4 @@
-// Counts and names those who ask to edit a workspace with one of some profiles.
+// Counts and names those who ask to edit a workspace with one of some builds.
 import json { Json }
 import ./state { Installation, State }
 import ./workspaces { asks_to_edit, edits_with }
@@ -13,32 +13,32 @@ pub spec fn edits_with_any(
   customer: Str,
   name: Str,
   id: Str,
-  profile_ids: Set<Text>,
+  build_ids: Set<Text>,
 ) -> Bool {
   state.installations.row((customer, id)) is some(editor)
     and asks_to_edit(editor, name)
-    and editor.profile_id is some(profile_id)
-    and profile_ids.has(profile_id)
+    and editor.build_id is some(build_id)
+    and build_ids.has(build_id)
 }
 
-pub fn count_editors(state: State, customer: Str, name: Str, profile_ids: Set<Text>) -> Int {
+pub fn count_editors(state: State, customer: Str, name: Str, build_ids: Set<Text>) -> Int {
   // The store's counts stop at 2^50.
   claim if state.installations.entries().size <= 1 << 50 {
     result == state.installations.entries().count(
-      row => row.0.0 == customer and edits_with_any(state, customer, name, row.0.1, profile_ids)
+      row => row.0.0 == customer and edits_with_any(state, customer, name, row.0.1, build_ids)
     )
   }
 
-  ids = profile_ids.keys()
+  ids = build_ids.keys()
   var count = 0
   for at, id in ids {
     invariant if state.installations.entries().size <= 1 << 50 {
       count == editors_among(state, customer, name, ids[..at])
     }
 
-    proof one_more_profile(state, customer, name, ids[..at], id)
+    proof one_more_build(state, customer, name, ids[..at], id)
     prove ids[..at + 1] == ids[..at] + [id]
-    count += count_with_profile(state, customer, name, id)
+    count += count_with_build(state, customer, name, id)
   }
 
   count
@@ -48,19 +48,19 @@ spec fn is_among(
   row: ((Text, Text), Installation),
   customer: Str,
   name: Str,
-  profile_ids: [Text],
+  build_ids: [Text],
 ) -> Bool {
   row.0.0 == customer
     and asks_to_edit(row.1, name)
-    and row.1.profile_id is some(id)
-    and profile_ids.has(id)
+    and row.1.build_id is some(id)
+    and build_ids.has(id)
 }
 
-spec fn editors_among(state: State, customer: Str, name: Str, profile_ids: [Text]) -> Int {
-  state.installations.entries().count(row => is_among(row, customer, name, profile_ids))
+spec fn editors_among(state: State, customer: Str, name: Str, build_ids: [Text]) -> Int {
+  state.installations.entries().count(row => is_among(row, customer, name, build_ids))
 }
 
-fn count_with_profile(state: State, customer: Str, name: Str, id: Str) -> Int {
+fn count_with_build(state: State, customer: Str, name: Str, id: Str) -> Int {
   claim result == min(editors_among(state, customer, name, [id]), 1 << 50)
 
   count = state.installations.count_by(it => it.editing, (customer, name, id))
@@ -78,7 +78,7 @@ fn count_with_profile(state: State, customer: Str, name: Str, id: Str) -> Int {
   count
 }
 
-proof fn one_more_profile(state: State, customer: Str, name: Str, done: [Text], id: Text) {
+proof fn one_more_build(state: State, customer: Str, name: Str, done: [Text], id: Text) {
   require not done.has(id)
   claim editors_among(state, customer, name, done + [id])
     == editors_among(state, customer, name, done) + editors_among(state, customer, name, [id])
@@ -96,20 +96,20 @@ pub spec fn has_or_ends_before(editors: [Named], room: Int, id: Str) -> Bool {
     or (editors.size == room and every named in editors { named.id < id })
 }
 
-pub fn name_editors(state: State, customer: Str, name: Str, profile_ids: Set<Text>) -> List<Named> {
+pub fn name_editors(state: State, customer: Str, name: Str, build_ids: Set<Text>) -> List<Named> {
   claim every named in result {
-    edits_with_any(state, customer, name, named.id, profile_ids)
+    edits_with_any(state, customer, name, named.id, build_ids)
       and state.installations.row((customer, named.id))?.name == named.name
   }
 
   claim result.size <= max_named and are_by_id(result)
   claim every id: Text {
-    if edits_with_any(state, customer, name, id, profile_ids) {
+    if edits_with_any(state, customer, name, id, build_ids) {
       has_or_ends_before(result, max_named, id)
     }
   }
 
-  ids = first_ids(state, customer, name, profile_ids)
+  ids = first_ids(state, customer, name, build_ids)
   ids.map(id => Named {
     id,
     name: state.installations.get((customer, id))?.name else panic("an editor is an installation"),
@@ -127,41 +127,41 @@ spec fn is_placed(id: Str, ids: [Text]) -> Bool {
   ids.has(id) or (ids.size == max_named and ids[max_named - 1] < id)
 }
 
-fn first_ids(state: State, customer: Str, name: Str, profile_ids: Set<Text>) -> List<Text> {
+fn first_ids(state: State, customer: Str, name: Str, build_ids: Set<Text>) -> List<Text> {
   claim result.size <= max_named and are_rising(result)
-  claim every id in result { edits_with_any(state, customer, name, id, profile_ids) }
+  claim every id in result { edits_with_any(state, customer, name, id, build_ids) }
   claim every id: Text {
-    if edits_with_any(state, customer, name, id, profile_ids) { is_placed(id, result) }
+    if edits_with_any(state, customer, name, id, build_ids) { is_placed(id, result) }
   }
 
-  // Whoever is among the first of all is among the first with its own profile.
+  // Whoever is among the first of all is among the first with its own build.
   var ids = List<Text>()
-  for profile_id in profile_ids {
+  for build_id in build_ids {
     invariant every id: Text, done: Text {
       if edits_with(state, customer, name, id, done)
-          and profile_ids.has(done)
+          and build_ids.has(done)
           and not _rest.has(done) {
         is_placed(id, ids)
       }
     }
 
-    ids = first_of_both(ids, first_ids_with(state, customer, name, profile_id))
+    ids = first_of_both(ids, first_ids_with(state, customer, name, build_id))
   }
 
   ids
 }
 
-fn first_ids_with(state: State, customer: Str, name: Str, profile_id: Str) -> List<Text> {
+fn first_ids_with(state: State, customer: Str, name: Str, build_id: Str) -> List<Text> {
   claim result.size <= max_named and are_rising(result)
-  claim every id in result { edits_with(state, customer, name, id, profile_id) }
+  claim every id in result { edits_with(state, customer, name, id, build_id) }
   claim every id: Text {
-    if edits_with(state, customer, name, id, profile_id) { is_placed(id, result) }
+    if edits_with(state, customer, name, id, build_id) { is_placed(id, result) }
   }
 
-  rows = state.installations.all_with_key(it => it.editing, (customer, name, profile_id))
+  rows = state.installations.all_with_key(it => it.editing, (customer, name, build_id))
   keys = rows.limit(max_named).keys()
   prove every key in keys {
-    key.0 == customer and edits_with(state, customer, name, key.1, profile_id)
+    key.0 == customer and edits_with(state, customer, name, key.1, build_id)
   }
 
   keys.map(((_, id)) => copy id)

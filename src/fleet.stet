@@ -16,7 +16,7 @@ pub type Fleet {
 spec fn lists_just(having: Map<Text, BitSet>, cohorts: [Cohort], count: Int) -> Bool {
   every behavior: Text, at: Int {
     if having.get(behavior) is some(found) {
-      found.has(at) == (0 <= at < min(count, cohorts.size) and cohorts[at].profile.has(behavior))
+      found.has(at) == (0 <= at < min(count, cohorts.size) and cohorts[at].build.has(behavior))
     }
   }
 }
@@ -45,17 +45,17 @@ fn add_cohort(edit having: Map<Text, BitSet>, position: Size, cohort: Cohort) {
   claim every behavior: Text, at: Int {
     if having.get(behavior) is some(now) {
       (old having).get(behavior) is some(was)
-        and now.has(at) == (was.has(at) or (at == position and cohort.profile.has(behavior)))
+        and now.has(at) == (was.has(at) or (at == position and cohort.build.has(behavior)))
     }
   }
 
-  for next in cohort.profile.value {
+  for next in cohort.build.value {
     invariant every behavior: Text, at: Int {
       if having.get(behavior) is some(now) {
         (old having).get(behavior) is some(was)
           and now.has(at)
             == (was.has(at)
-              or (at == position and cohort.profile.has(behavior) and not _rest.has(behavior)))
+              or (at == position and cohort.build.has(behavior) and not _rest.has(behavior)))
       }
     }
 

@@ -2,8 +2,8 @@
 import json { Json }
 import ./behavior { corrects, newest }
 
-// The behaviors that an installation can calculate. Those on the same build share one.
-pub type Profile = Frozen<Set<Text>>
+// The behaviors that an installation can calculate.
+pub type Build = Frozen<Set<Text>>
 
 // What an installation says that it does in a workspace.
 pub type Role = editor | viewer
@@ -12,43 +12,43 @@ pub Role is Json
 pub type ReadOnlyReason = lacks_behaviors | retired | viewer
 
 pub type Workspace {
-  pub readonly floor: List<Text>,       // what its workbooks and enforced rollouts require
-  pub readonly editors: List<Profile>,  // its active editors' profiles
+  pub readonly floor: List<Text>,     // what its workbooks and enforced rollouts require
+  pub readonly editors: List<Build>,  // its active editors' builds
 }
   // Every active editor can calculate every workbook.
   claim every editor in @editors { supports_all(editor, @floor) }
 
-pub spec fn supports_all(profile: Profile, behaviors: [Text]) -> Bool {
-  every behavior in behaviors { profile.has(behavior) }
+pub spec fn supports_all(build: Build, behaviors: [Text]) -> Bool {
+  every behavior in behaviors { build.has(behavior) }
 }
 
-fn has_all(profile: Profile, behaviors: [Text]) -> Bool {
-  behaviors.all(behavior => profile.has(behavior))
+fn has_all(build: Build, behaviors: [Text]) -> Bool {
+  behaviors.all(behavior => build.has(behavior))
 }
 
-pub fn lacking(profile: Profile, wanted: [Text]) -> List<Text> {
-  claim every behavior in wanted { profile.has(behavior) or result.has(behavior) }
-  claim every behavior in result { wanted.has(behavior) and not profile.has(behavior) }
-  claim result.is_empty() == supports_all(profile, wanted)
+pub fn lacking(build: Build, wanted: [Text]) -> List<Text> {
+  claim every behavior in wanted { build.has(behavior) or result.has(behavior) }
+  claim every behavior in result { wanted.has(behavior) and not build.has(behavior) }
+  claim result.is_empty() == supports_all(build, wanted)
 
-  wanted.filter(behavior => not profile.has(behavior))
+  wanted.filter(behavior => not build.has(behavior))
 }
 
 // `candidates` are those who ask to edit and aren't retired. One that's below the floor is
 // read-only, so it has no say in what the others may write.
-pub fn Workspace.new(take floor: List<Text>, candidates: [Profile]) -> Workspace {
+pub fn Workspace.new(take floor: List<Text>, candidates: [Build]) -> Workspace {
   claim result.floor == old floor
-  claim every profile in candidates {
-    if supports_all(profile, result.floor) {
-      any editor in result.editors { identical(editor, profile) }
+  claim every build in candidates {
+    if supports_all(build, result.floor) {
+      any editor in result.editors { identical(editor, build) }
     }
   }
 
   claim every editor in result.editors {
-    any profile in candidates { identical(editor, profile) }
+    any build in candidates { identical(editor, build) }
   }
 
-  editors = candidates.filter(profile => has_all(profile, floor))
+  editors = candidates.filter(build => has_all(build, floor))
   Workspace { floor, editors }
 }
 
@@ -65,7 +65,7 @@ pub fn Workspace.enabled(self, published: [Text]) -> List<Text> {
 
   if @editors.is_empty() { return [] }
 
-  // Going by profile, and not by behavior, keeps each one in the processor's cache.
+  // Going by build, and not by behavior, keeps each one in the processor's cache.
   var common = copy published
   for editor in @editors { common.retain(behavior => editor.has(behavior)) }
   common
@@ -103,11 +103,11 @@ fn Workspace.wanted(self, published: [Text]) -> List<Text> {
   newest(offered)
 }
 
-// `profile` is a candidate's.
-pub fn Workspace.is_holdout(self, profile: Profile, held_back: [Text]) -> Bool {
-  claim result == (supports_all(profile, @floor) and not supports_all(profile, held_back))
+// `build` is a candidate's.
+pub fn Workspace.is_holdout(self, build: Build, held_back: [Text]) -> Bool {
+  claim result == (supports_all(build, @floor) and not supports_all(build, held_back))
 
-  not has_all(profile, held_back) and has_all(profile, @floor)
+  not has_all(build, held_back) and has_all(build, @floor)
 }
 
 // What one installation is told about one workspace.
@@ -123,12 +123,12 @@ pub Instructions is Json
 pub fn Workspace.instructions(
   self,
   published: [Text],
-  profile: Profile,
+  build: Build,
   role: Role,
   is_retired: Bool,
 ) -> Instructions {
-  claim result.read_only == (is_retired or role == :viewer or not supports_all(profile, @floor))
-  claim result.lacks == lacking(profile, @floor)
+  claim result.read_only == (is_retired or role == :viewer or not supports_all(build, @floor))
+  claim result.lacks == lacking(build, @floor)
   claim if result.read_only {
     result.writable.is_empty()
   } else {
@@ -140,7 +140,7 @@ pub fn Workspace.instructions(
     every editor in @editors { editor.has(behavior) }
   }
 
-  lacks = lacking(profile, @floor)
+  lacks = lacking(build, @floor)
   reason = read_only_reason(is_retired, role, not lacks.is_empty())
   writable: List<Text> = if reason is none { @enabled(published) } else { [] }
   Instructions { read_only: reason is not none, reason, lacks, writable }

@@ -1,8 +1,8 @@
 fn list(words: Str) -> List<Text> { words.words().map(word => "{word}") }
-fn profile_of(words: Str) -> Profile { Frozen.of(Set.of(list(words))) }
+fn build_of(words: Str) -> Build { Frozen.of(Set.of(list(words))) }
 
 fn workspace_of(floor: Str, candidates: [Str]) -> Workspace {
-  Workspace(list(floor), candidates.map(words => profile_of(words)))
+  Workspace(list(floor), candidates.map(words => build_of(words)))
 }
 
 const catalog = list("LET@1 ROUND@1 ROUND@2 ROUND@10 SUM@1")
@@ -23,7 +23,7 @@ test "an installation below the floor holds nothing back" {
 
 test "a correction doesn't stand in for the behavior that a workbook uses" {
   workspace = workspace_of("LET@1 ROUND@1 SUM@1", ["LET@1 ROUND@1 SUM@1"])
-  expect workspace.instructions(catalog, profile_of("ROUND@2 SUM@1"), :editor, false)
+  expect workspace.instructions(catalog, build_of("ROUND@2 SUM@1"), :editor, false)
     == Instructions {
       read_only: true,
       reason: :lacks_behaviors,
@@ -33,10 +33,10 @@ test "a correction doesn't stand in for the behavior that a workbook uses" {
 }
 
 test "viewers and the retired are read-only even if they lack nothing" {
-  (workspace, profile) = (workspace_of("SUM@1", ["SUM@1"]), profile_of("SUM@1"))
-  expect workspace.instructions(catalog, profile, :editor, false).writable == list("SUM@1")
-  expect workspace.instructions(catalog, profile, :viewer, false).reason == :viewer
-  expect workspace.instructions(catalog, profile, :editor, true).reason == :retired
+  (workspace, build) = (workspace_of("SUM@1", ["SUM@1"]), build_of("SUM@1"))
+  expect workspace.instructions(catalog, build, :editor, false).writable == list("SUM@1")
+  expect workspace.instructions(catalog, build, :viewer, false).reason == :viewer
+  expect workspace.instructions(catalog, build, :editor, true).reason == :retired
 }
 
 test "what's held back is the newest behavior that some editors have and others don't" {

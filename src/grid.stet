@@ -2,29 +2,28 @@
 // 100 workspaces and 500 builds, `workspaces.load` would take seconds, since it looks each behavior
 // up in each build again for every workspace. Here that's done once, and the answers are kept in a
 // grid, which has a row for each build and a column for each published behavior.
-import ./floor { Profile }
+import ./floor { Build }
 import ./state { State }
-import ./workspaces { active_profile, edits_with, is_candidate, is_enabled, meets_floor }
+import ./workspaces { active_build, edits_with, is_candidate, is_enabled, meets_floor }
 
-data Row { profile_id: Text, columns: List<Bool> }
+data Row { build_id: Text, columns: List<Bool> }
 
-spec fn Row.shows(self, profile: Profile, published: [Text]) -> Bool {
+spec fn Row.shows(self, build: Build, published: [Text]) -> Bool {
   @columns.size == published.size
-    and every at in 0..published.size { @columns[at] == profile.has(published[at]) }
+    and every at in 0..published.size { @columns[at] == build.has(published[at]) }
 }
 
 spec fn are_right(rows: [Row], state: State, customer: Str, published: [Text]) -> Bool {
   every row in rows {
-    state.profiles.row((customer, row.profile_id)) is some(profile)
-      and row.shows(profile, published)
+    state.builds.row((customer, row.build_id)) is some(build) and row.shows(build, published)
   }
 }
 
 // Whether each of the workspace's active editors has a row.
 spec fn cover(rows: [Row], state: State, customer: Str, name: Str) -> Bool {
   every id: Text {
-    if active_profile(state, customer, name, id) is not none {
-      any row in rows { edits_with(state, customer, name, id, row.profile_id) }
+    if active_build(state, customer, name, id) is not none {
+      any row in rows { edits_with(state, customer, name, id, row.build_id) }
     }
   }
 }
@@ -55,9 +54,9 @@ fn rows_for(state: State, customer: Str, names: [Text], published: [Text]) -> Li
   claim are_right(result, state, customer, published)
   claim every name in names { cover(result, state, customer, name) }
 
-  workspaces.profiles_of(state, customer)
+  workspaces.builds_of(state, customer)
     .filter(((id, _)) => names.any(name => is_candidate(state, customer, name, id)))
-    .map(((id, profile)) => Row { profile_id: id, columns: published.map(it => profile.has(it)) })
+    .map(((id, build)) => Row { build_id: id, columns: published.map(it => build.has(it)) })
 }
 
 fn enabled_in(
@@ -87,13 +86,13 @@ fn active_rows(
   proved require cover(rows, state, customer, name)
   claim every row in result {
     any id: Text {
-      active_profile(state, customer, name, id) is some(profile) and row.shows(profile, published)
+      active_build(state, customer, name, id) is some(build) and row.shows(build, published)
     }
   }
 
   claim every id: Text {
-    if active_profile(state, customer, name, id) is some(profile) {
-      any row in result { row.shows(profile, published) }
+    if active_build(state, customer, name, id) is some(build) {
+      any row in result { row.shows(build, published) }
     }
   }
 
@@ -107,12 +106,12 @@ fn active_rows(
   })
 
   prove every row in rows {
-    if state.profiles.row((customer, row.profile_id)) is some(profile) {
-      row.has_all(floor) == meets_floor(state, customer, name, profile)
+    if state.builds.row((customer, row.build_id)) is some(build) {
+      row.has_all(floor) == meets_floor(state, customer, name, build)
     }
   }
 
-  rows.filter(row => is_candidate(state, customer, name, row.profile_id) and row.has_all(floor))
+  rows.filter(row => is_candidate(state, customer, name, row.build_id) and row.has_all(floor))
 }
 
 fn Row.has_all(self, wanted: [Bool]) -> Bool {

@@ -8,11 +8,11 @@ import ./access
 import ./editors {
   Named, are_by_id, count_editors, edits_with_any, has_or_ends_before, name_editors,
 }
-import ./floor { Profile, Workspace, supports_all }
+import ./floor { Build, Workspace, supports_all }
 import ./names { Id }
 import ./paging { Listing, Paging, listing }
 import ./state { Installation, State, database }
-import ./workspaces { active_profile, is_held_back, is_loaded }
+import ./workspaces { active_build, is_held_back, is_loaded }
 
 pub fn add_routes(edit router: http.Router<Text>) {
   router.read("GET /workspaces/:workspace", show_workspace)
@@ -24,8 +24,8 @@ pub Summary is Json
 
 // An active editor who lacks something that's held back.
 pub spec fn is_holdout(state: State, customer: Str, name: Str, id: Str) -> Bool {
-  active_profile(state, customer, name, id) is some(profile) and any behavior: Text {
-    is_held_back(state, customer, name, behavior) and not profile.has(behavior)
+  active_build(state, customer, name, id) is some(build) and any behavior: Text {
+    is_held_back(state, customer, name, behavior) and not build.has(behavior)
   }
 }
 
@@ -72,24 +72,24 @@ pub fn summary(
   claim result.is_right(state, customer, name)
 
   held_back = workspace.held_back(published)
-  profile_ids = holdout_profiles(state, customer, name, workspace, held_back)
+  build_ids = holdout_builds(state, customer, name, workspace, held_back)
   Summary {
     held_back,
-    holdout_count: count_editors(state, customer, name, profile_ids),
-    holdouts: name_editors(state, customer, name, profile_ids),
+    holdout_count: count_editors(state, customer, name, build_ids),
+    holdouts: name_editors(state, customer, name, build_ids),
   }
 }
 
-// Whether an installation that asks to edit is a holdout exactly if it has one of these profiles.
-spec fn picks_holdouts(profile_ids: Set<Text>, state: State, customer: Str, name: Str) -> Bool {
+// Whether an installation that asks to edit is a holdout exactly if it has one of these builds.
+spec fn picks_holdouts(build_ids: Set<Text>, state: State, customer: Str, name: Str) -> Bool {
   opaque
   every id: Text {
-    is_holdout(state, customer, name, id) == edits_with_any(state, customer, name, id, profile_ids)
+    is_holdout(state, customer, name, id) == edits_with_any(state, customer, name, id, build_ids)
   }
 }
 
-// The ids of the holdouts' profiles.
-fn holdout_profiles(
+// The ids of the holdouts' builds.
+fn holdout_builds(
   state: State,
   customer: Str,
   name: Str,
@@ -102,18 +102,18 @@ fn holdout_profiles(
 
   candidates = workspaces.candidates(state, customer, name)
   var ids = Set<Text>()
-  for at, (id, profile) in candidates {
-    invariant every profile_id: Text {
-      ids.has(profile_id) == any found in candidates[..at] {
-        found.0 == profile_id and workspace.is_holdout(found.1, held_back)
+  for at, (id, build) in candidates {
+    invariant every build_id: Text {
+      ids.has(build_id) == any found in candidates[..at] {
+        found.0 == build_id and workspace.is_holdout(found.1, held_back)
       }
     }
 
-    if workspace.is_holdout(profile, held_back) { ids.add(id) }
+    if workspace.is_holdout(build, held_back) { ids.add(id) }
   }
 
-  prove every profile: Profile {
-    supports_all(profile, workspace.floor) == workspaces.meets_floor(state, customer, name, profile)
+  prove every build: Build {
+    supports_all(build, workspace.floor) == workspaces.meets_floor(state, customer, name, build)
   }
 
   prove every id: Text {
@@ -166,10 +166,10 @@ spec fn Holdout.is_right(self, state: State, customer: Str, name: Str) -> Bool {
   is_holdout(state, customer, name, @id)
     and state.installations.row((customer, @id)) is some(editor)
     and (editor.name, editor.last_check_in) == (@name, @last_check_in)
-    and active_profile(state, customer, name, @id) is some(profile)
+    and active_build(state, customer, name, @id) is some(build)
     and every behavior: Text {
       @lacks.has(behavior)
-        == (is_held_back(state, customer, name, behavior) and not profile.has(behavior))
+        == (is_held_back(state, customer, name, behavior) and not build.has(behavior))
     }
 }
 
@@ -195,34 +195,34 @@ fn page_of_holdouts(state: State, customer: Str, name: Str, wanted: Paging) -> L
   (loaded, published) = (workspaces.load(state, customer, name), state.published())
   proof workspaces.agrees_with_rows(loaded, state, customer, name, published)
   held_back = loaded.held_back(published)
-  profile_ids = holdout_profiles(state, customer, name, loaded, held_back)
-  page_of_editors(state, customer, name, wanted, profile_ids, held_back)
+  build_ids = holdout_builds(state, customer, name, loaded, held_back)
+  page_of_editors(state, customer, name, wanted, build_ids, held_back)
 }
 
-// Those who ask to edit with one of these profiles.
+// Those who ask to edit with one of these builds.
 fn page_of_editors(
   state: State,
   customer: Str,
   name: Str,
   wanted: Paging,
-  profile_ids: Set<Text>,
+  build_ids: Set<Text>,
   held_back: [Text],
 ) -> Listing<Holdout> {
-  proved require picks_holdouts(profile_ids, state, customer, name)
+  proved require picks_holdouts(build_ids, state, customer, name)
   claim every holdout in result.items {
     state.installations.row((customer, holdout.id)) is some(editor)
       and (editor.name, editor.last_check_in) == (holdout.name, holdout.last_check_in)
-      and edits_with_any(state, customer, name, holdout.id, profile_ids)
-      and editor.profile_id is some(profile_id)
-      and state.profiles.row((customer, profile_id)) is some(profile)
+      and edits_with_any(state, customer, name, holdout.id, build_ids)
+      and editor.build_id is some(build_id)
+      and state.builds.row((customer, build_id)) is some(build)
       and every behavior: Text {
-        holdout.lacks.has(behavior) == (held_back.has(behavior) and not profile.has(behavior))
+        holdout.lacks.has(behavior) == (held_back.has(behavior) and not build.has(behavior))
       }
   }
 
   rows = walk_editors(state, customer, name)
   listing(rows.page(wanted.from, wanted.limit, (key, editor) => {
-    row_for(state, customer, name, key, editor, profile_ids, held_back)
+    row_for(state, customer, name, key, editor, build_ids, held_back)
   }))
 }
 
@@ -244,11 +244,11 @@ fn row_for(
   name: Str,
   key: (Text, Text),
   editor: Installation,
-  profile_ids: Set<Text>,
+  build_ids: Set<Text>,
   held_back: [Text],
 ) -> Holdout? {
   // No holdout is skipped.
-  claim if picks_holdouts(profile_ids, state, customer, name)
+  claim if picks_holdouts(build_ids, state, customer, name)
       and identical(state.installations.row(key), some(editor))
       and key.0 == customer
       and is_holdout(state, customer, name, key.1) {
@@ -261,9 +261,9 @@ fn row_for(
     return none
   }
 
-  profile_id = try editor.profile_id
-  if not profile_ids.has(profile_id) { return none }
-  profile = try state.profiles.get((customer, profile_id))
-  lacks = held_back.filter(behavior => not profile.has(behavior))
+  build_id = try editor.build_id
+  if not build_ids.has(build_id) { return none }
+  build = try state.builds.get((customer, build_id))
+  lacks = held_back.filter(behavior => not build.has(behavior))
   Holdout { id, name: editor.name, last_check_in: editor.last_check_in, lacks }
 }

@@ -1,4 +1,4 @@
-// The ids of accounts, profiles, uses and rollouts, which customers see in replies and in cursors.
+// The ids of accounts, builds, uses and rollouts, which customers see in replies and in cursors.
 import codec
 
 const time_digits = 14

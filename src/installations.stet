@@ -10,7 +10,7 @@ import ./floor { Role }
 import ./ids
 import ./names { Name }
 import ./paging { Listing, Paging, listing }
-import ./profiles
+import ./builds
 import ./quotas
 import ./state { Account, Installation, State, database }
 
@@ -114,7 +114,7 @@ fn set_retired(caller: SignedIn<Text>, request: Request, id: Str, is_retired: Bo
     }
 
     state.installations.put((customer, id), installation)
-    profiles.remove_unused(edit state, customer, previous)
+    builds.remove_unused(edit state, customer, previous)
     http.json_of(200, view(id, installation))
   })
 }
@@ -126,7 +126,7 @@ fn remove(caller: SignedIn<Text>, request: Request, id: Str) -> Response {
     installation = state.installation(customer, id)
     state.accounts.remove(id)
     state.installations.remove((customer, id))
-    profiles.remove_unused(edit state, customer, installation)
+    builds.remove_unused(edit state, customer, installation)
     http.empty(204)
   })
 }

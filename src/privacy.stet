@@ -4,14 +4,14 @@ import error
 import ./access
 import ./holdouts { is_holdout }
 import ./state { State, UseKey }
-import ./workspaces { active_profile, is_enabled, is_held_back, is_offered, is_required }
+import ./workspaces { active_build, is_enabled, is_held_back, is_offered, is_required }
 
 // The two have the same catalog, and the same rows of this customer. Any others may differ.
 spec fn look_alike(a: State, b: State, customer: Str) -> Bool {
   (every behavior: Text { a.catalog.row(behavior) == b.catalog.row(behavior) })
     and (every id: Text {
       identical(a.installations.row((customer, id)), b.installations.row((customer, id)))
-        and identical(a.profiles.row((customer, id)), b.profiles.row((customer, id)))
+        and identical(a.builds.row((customer, id)), b.builds.row((customer, id)))
         and identical(a.rollouts.row((customer, id)), b.rollouts.row((customer, id)))
     })
     and every key: UseKey { key.0 != customer or a.uses.row(key) == b.uses.row(key) }
@@ -27,7 +27,7 @@ pub proof fn others_change_no_workspace(a: State, b: State, customer: Str, name:
   }
 
   claim every id: Text {
-    identical(active_profile(a, customer, name, id), active_profile(b, customer, name, id))
+    identical(active_build(a, customer, name, id), active_build(b, customer, name, id))
       and is_holdout(a, customer, name, id) == is_holdout(b, customer, name, id)
   }
 
@@ -36,7 +36,7 @@ pub proof fn others_change_no_workspace(a: State, b: State, customer: Str, name:
   }
 
   prove every id: Text {
-    identical(active_profile(a, customer, name, id), active_profile(b, customer, name, id))
+    identical(active_build(a, customer, name, id), active_build(b, customer, name, id))
   }
 }
 

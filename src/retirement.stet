@@ -2,16 +2,16 @@
 import ./behavior { corrects, is_as_new, is_upgrade, newest }
 import ./floor { Role }
 import ./grid
-import ./profiles
+import ./builds
 import ./state { State }
-import ./workspaces { active_profile, is_enabled, is_newest_enabled }
+import ./workspaces { active_build, is_enabled, is_newest_enabled }
 
 // One that had never checked in has nothing to compare with.
 spec fn is_upgraded(state: State, customer: Str, id: Str, supports: Set<Text>) -> Bool {
   opaque
   installation = state.installations.row((customer, id)) else return false
-  profile_id = installation.baseline() else return false
-  had = state.profiles.row((customer, profile_id)) else return false
+  build_id = installation.baseline() else return false
+  had = state.builds.row((customer, build_id)) else return false
   any behavior: Text {
     supports.has(behavior)
       and state.catalog.row(behavior) is not none
@@ -72,8 +72,8 @@ pub fn ends(
 fn has_upgraded(state: State, customer: Str, id: Str, supports: Set<Text>) -> Bool {
   claim if succeeds { result == is_upgraded(state, customer, id, supports) }
 
-  profile_id = state.installation(customer, id).baseline() else return false
-  had = profiles.get(state, customer, profile_id)
+  build_id = state.installation(customer, id).baseline() else return false
+  had = builds.get(state, customer, build_id)
   is_upgrade(supports.keys().filter(behavior => state.catalog.has(behavior)), had.keys())
 }
 
@@ -135,9 +135,9 @@ pub spec fn is_warned_right(
   }
 
   warning is some(lost)
-    and installation.profile_id is some(profile_id)
-    and state.profiles.row((customer, profile_id)) is some(profile)
-    and is_all_lost(lost, state, customer, name, profile.value)
+    and installation.build_id is some(build_id)
+    and state.builds.row((customer, build_id)) is some(build)
+    and is_all_lost(lost, state, customer, name, build.value)
 }
 
 // What a check-in's answer gives as `would_disable`, by workspace.
@@ -148,9 +148,9 @@ pub fn warnings(state: State, customer: Str, id: Str) -> Map<Text, List<Text>> {
 
   installation = state.installation(customer, id)
   if not installation.is_retired { return Map() }
-  profile_id = installation.profile_id else panic("it has a profile once it has checked in")
-  profile = profiles.get(state, customer, profile_id)
-  would_disable(state, customer, profile.value, installation.workspaces)
+  build_id = installation.build_id else panic("it has a build once it has checked in")
+  build = builds.get(state, customer, build_id)
+  would_disable(state, customer, build.value, installation.workspaces)
 }
 
 // Whether each function's newest enabled revision, in each workspace, is still enabled.
@@ -164,7 +164,7 @@ pub spec fn takes_nothing_away(before: State, after: State, customer: Str) -> Bo
 }
 
 // Whether the catalog, the uses, the rollouts, and the customer's other installations and their
-// profiles are as they were.
+// builds are as they were.
 pub spec fn leaves_the_rest(before: State, after: State, customer: Str, id: Str) -> Bool {
   opaque
   identical(after.catalog, before.catalog)
@@ -176,11 +176,8 @@ pub spec fn leaves_the_rest(before: State, after: State, customer: Str, id: Str)
           after.installations.row((customer, other)),
           before.installations.row((customer, other)),
         )
-          and (before.installations.row((customer, other))?.profile_id is not some(kept)
-            or identical(
-              after.profiles.row((customer, kept)),
-              before.profiles.row((customer, kept)),
-            ))
+          and (before.installations.row((customer, other))?.build_id is not some(kept)
+            or identical(after.builds.row((customer, kept)), before.builds.row((customer, kept))))
       }
     }
 }
@@ -198,16 +195,16 @@ pub proof fn return_is_harmless(
   require after.installations.row((customer, id)) is some(saved)
     and (saved.is_retired or earns_return(before, customer, id, supports, roles))
     and identical(saved.workspaces, roles)
-    and saved.profile_id is some(profile_id)
-    and after.profiles.row((customer, profile_id)) is some(profile)
-    and every behavior: Text { profile.has(behavior) == supports.has(behavior) }
+    and saved.build_id is some(build_id)
+    and after.builds.row((customer, build_id)) is some(build)
+    and every behavior: Text { build.has(behavior) == supports.has(behavior) }
   claim takes_nothing_away(before, after, customer)
 
   prove every name: Text, other: Text {
     if other != id {
       identical(
-        active_profile(after, customer, name, other),
-        active_profile(before, customer, name, other),
+        active_build(after, customer, name, other),
+        active_build(before, customer, name, other),
       )
     }
   }

@@ -13,7 +13,7 @@ import ./quotas { Quotas }
 import ./standing { is_unaffected, same_floor_affects_nobody }
 import ./state { Rollout, State, Withdrawal, database }
 import ./stragglers { Straggler }
-import ./workspaces { active_profile, is_required }
+import ./workspaces { active_build, is_required }
 
 pub fn add_routes(edit router: http.Router<Text>) {
   router.write("POST /rollouts", announce_rollout)
@@ -145,8 +145,8 @@ fn mark_enforced(edit state: State, customer: Str, id: Str, max_stragglers: Int)
 
   // Whoever loses editing, anywhere, is one of the stragglers that were counted.
   claim every owner: Text, name: Text, editor: Text {
-    if active_profile(old state, owner, name, editor) is not none
-        and active_profile(state, owner, name, editor) is none {
+    if active_build(old state, owner, name, editor) is not none
+        and active_build(state, owner, name, editor) is none {
       owner == customer
         and (old state).rollouts.row((customer, id)) is some(was)
         and stragglers.is_straggler(old state, customer, was, editor)
@@ -235,8 +235,8 @@ fn set_coverage(edit state: State, customer: Str, id: Str, covered: Frozen<Set<T
 
   // Whoever loses editing, anywhere, is one of no more stragglers than were allowed.
   claim every owner: Text, name: Text, editor: Text {
-    if active_profile(old state, owner, name, editor) is not none
-        and active_profile(state, owner, name, editor) is none {
+    if active_build(old state, owner, name, editor) is not none
+        and active_build(state, owner, name, editor) is none {
       owner == customer
         and state.rollouts.row((customer, id)) is some(now)
         and stragglers.is_straggler(old state, customer, now, editor)

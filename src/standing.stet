@@ -1,10 +1,10 @@
 // What one stored installation may write in one workspace.
 import ./floor { Instructions, Workspace, supports_all }
 import ./state { State, UseKey }
-import ./workspaces { active_profile, is_enabled, is_loaded, is_required, meets_floor }
+import ./workspaces { active_build, is_enabled, is_loaded, is_required, meets_floor }
 
 pub spec fn may_write(state: State, customer: Str, name: Str, id: Str, behavior: Str) -> Bool {
-  active_profile(state, customer, name, id) is not none
+  active_build(state, customer, name, id) is not none
     and is_enabled(state, customer, name, behavior)
 }
 
@@ -12,7 +12,7 @@ pub spec fn may_write(state: State, customer: Str, name: Str, id: Str, behavior:
 pub spec fn is_unaffected(before: State, after: State, customer: Str, name: Str) -> Bool {
   opaque
   (every id: Text {
-    identical(active_profile(after, customer, name, id), active_profile(before, customer, name, id))
+    identical(active_build(after, customer, name, id), active_build(before, customer, name, id))
   })
     and every id: Text, behavior: Text {
       may_write(after, customer, name, id, behavior)
@@ -37,18 +37,18 @@ pub spec fn is_told_right(
   id: Str,
 ) -> Bool {
   installation = state.installations.row((customer, id)) else return false
-  profile_id = installation.profile_id else return false
-  profile = state.profiles.row((customer, profile_id)) else return false
+  build_id = installation.build_id else return false
+  build = state.builds.row((customer, build_id)) else return false
   lacks_exactly = every behavior: Text {
     told.lacks.has(behavior)
-      == (is_required(state, customer, name, behavior) and not profile.has(behavior))
+      == (is_required(state, customer, name, behavior) and not build.has(behavior))
   }
 
   writes_exactly = every behavior: Text {
     told.writable.has(behavior) == may_write(state, customer, name, id, behavior)
   }
 
-  told.read_only == (active_profile(state, customer, name, id) is none)
+  told.read_only == (active_build(state, customer, name, id) is none)
     and lacks_exactly
     and writes_exactly
 }
@@ -66,27 +66,26 @@ pub fn instructions(
   claim if result is some(told) {
     is_told_right(told, state, customer, name, id)
   } else {
-    active_profile(state, customer, name, id) is none
+    active_build(state, customer, name, id) is none
   }
 
   installation = try state.installations.get((customer, id))
   role = try installation.workspaces.get(name)
-  profile = try state.profiles.get((customer, try installation.profile_id))
-  prove supports_all(profile, workspace.floor) == meets_floor(state, customer, name, profile)
-  workspace.instructions(published, profile, role, installation.is_retired)
+  build = try state.builds.get((customer, try installation.build_id))
+  prove supports_all(build, workspace.floor) == meets_floor(state, customer, name, build)
+  workspace.instructions(published, build, role, installation.is_retired)
 }
 
 fn is_active(state: State, customer: Str, name: Str, id: Str, workspace: Workspace) -> Bool {
   proved require is_loaded(workspace, state, customer, name)
-  claim result == (active_profile(state, customer, name, id) is not none)
+  claim result == (active_build(state, customer, name, id) is not none)
 
   installation = state.installations.get((customer, id)) else return false
-  profile =
-    state.profiles.get((customer, installation.profile_id else return false)) else return false
-  prove supports_all(profile, workspace.floor) == meets_floor(state, customer, name, profile)
+  build = state.builds.get((customer, installation.build_id else return false)) else return false
+  prove supports_all(build, workspace.floor) == meets_floor(state, customer, name, build)
   not installation.is_retired
     and installation.workspaces.get(name) == :editor
-    and workspace.floor.all(behavior => profile.has(behavior))
+    and workspace.floor.all(behavior => build.has(behavior))
 }
 
 // This is quicker than `instructions`, since it looks at just these behaviors.
@@ -100,7 +99,7 @@ pub fn may_write_all(
 ) -> Bool {
   proved require is_loaded(workspace, state, customer, name)
   claim result
-    == (active_profile(state, customer, name, id) is not none
+    == (active_build(state, customer, name, id) is not none
       and every behavior in behaviors { is_enabled(state, customer, name, behavior) })
 
   floor = Set.of(workspace.floor)
@@ -122,8 +121,8 @@ pub spec fn could_write_all(before: State, after: State, customer: Str, id: Str)
 
 pub spec fn locks_nobody_out(before: State, after: State) -> Bool {
   every customer: Text, name: Text, id: Text {
-    if active_profile(before, customer, name, id) is not none {
-      active_profile(after, customer, name, id) is not none
+    if active_build(before, customer, name, id) is not none {
+      active_build(after, customer, name, id) is not none
     }
   }
 }

@@ -2,7 +2,7 @@
 import error
 import server/saved_state { Tx }
 import server/store
-import ./floor { Profile, Role }
+import ./floor { Build, Role }
 import ./standing
 
 // The formula team's rank, as the server library knows it. Everyone else has 0.
@@ -25,22 +25,22 @@ pub AccountIndexes is store.Indexes<Text, Account> {
 // Its id is its account's.
 pub data Installation {
   name: Text,
-  profile_id: Text? = none,
+  build_id: Text? = none,
   workspaces: Map<Text, Role> = Map(),
   last_check_in: Moment? = none,
   highest_sequence: Int = 0,  // of its check-ins, or 0 if none has had a number
   is_retired: Bool = false,
 
-  // The profile that it was retired with, which its next check-in copies here from `profile_id`.
+  // The build that it was retired with, which its next check-in copies here from `build_id`.
   retired_with: Text? = none,
 } where is_retired or retired_with is none
 
-// The profile that a retired installation has to improve on, or none if it has never checked in.
+// The build that a retired installation has to improve on, or none if it has never checked in.
 pub fn Installation.baseline(self) -> Text? {
   // Other claims call this, so only this one would notice a mistake in it.
-  claim result == if @retired_with is none { @profile_id } else { @retired_with }
+  claim result == if @retired_with is none { @build_id } else { @retired_with }
 
-  @retired_with else @profile_id
+  @retired_with else @build_id
 }
 
 pub fn Installation.reinstated(self) -> Installation {
@@ -48,30 +48,30 @@ pub fn Installation.reinstated(self) -> Installation {
 }
 
 pub data InstallationIndexes {
-  profile: store.Index<(Text, Text)>,    // by customer, and each profile that it refers to
-  unretired: store.Index<(Text, Text)>,  // by customer and profile, without the retired
+  build: store.Index<(Text, Text)>,      // by customer, and each build that it refers to
+  unretired: store.Index<(Text, Text)>,  // by customer and build, without the retired
 
-  // Those who ask to edit and aren't retired, by customer, workspace and profile.
+  // Those who ask to edit and aren't retired, by customer, workspace and build.
   editing: store.Index<(Text, Text, Text)>,
 
-  // The same without the profile, for a list in which a new build mustn't move a row.
+  // The same without the build, for a list in which a new build mustn't move a row.
   editor_of: store.Index<(Text, Text)>,
 }
 
 pub InstallationIndexes is store.Indexes<(Text, Text), Installation> {
   fn add_keys(edit self, key: (Text, Text), installation: Installation) {
-    claim if installation.profile_id is some(id) { @profile.has((key.0, id)) }
+    claim if installation.build_id is some(id) { @build.has((key.0, id)) }
     claim every customer: Text, id: Text {
       @unretired.has((customer, id))
         == ((old @unretired).has((customer, id))
-          or (key.0 == customer and installation.profile_id == id and not installation.is_retired))
+          or (key.0 == customer and installation.build_id == id and not installation.is_retired))
     }
 
     claim every customer: Text, workspace: Text, id: Text {
       @editing.has((customer, workspace, id))
         == ((old @editing).has((customer, workspace, id))
           or (key.0 == customer
-            and installation.profile_id == id
+            and installation.build_id == id
             and not installation.is_retired
             and installation.workspaces.get(workspace) == :editor))
     }
@@ -80,22 +80,22 @@ pub InstallationIndexes is store.Indexes<(Text, Text), Installation> {
       @editor_of.has((customer, workspace))
         == ((old @editor_of).has((customer, workspace))
           or (key.0 == customer
-            and installation.profile_id is not none
+            and installation.build_id is not none
             and not installation.is_retired
             and installation.workspaces.get(workspace) == :editor))
     }
 
-    if installation.retired_with is some(id) { @profile.add((key.0, id)) }
-    profile_id = installation.profile_id else return
-    @profile.add((key.0, profile_id))
+    if installation.retired_with is some(id) { @build.add((key.0, id)) }
+    build_id = installation.build_id else return
+    @build.add((key.0, build_id))
     if installation.is_retired { return }
-    @unretired.add((key.0, profile_id))
+    @unretired.add((key.0, build_id))
     for workspace, role in installation.workspaces {
       invariant every customer: Text, name: Text, id: Text {
         @editing.has((customer, name, id))
           == ((old @editing).has((customer, name, id))
             or (key.0 == customer
-              and profile_id == id
+              and build_id == id
               and not _rest.has(name)
               and installation.workspaces.get(name) == :editor))
       }
@@ -109,14 +109,14 @@ pub InstallationIndexes is store.Indexes<(Text, Text), Installation> {
       }
 
       if role is :editor {
-        @editing.add((key.0, workspace, profile_id))
+        @editing.add((key.0, workspace, build_id))
         @editor_of.add((key.0, workspace))
       }
     }
   }
 }
 
-// The most profiles that a customer ever has.
+// The most builds that a customer ever has.
 pub const max_builds = 600
 
 // A customer, a workspace, a behavior and a workbook.
@@ -206,7 +206,7 @@ pub type State {
   // By customer and id.
   pub installations: store.Table<(Text, Text), Installation, store.InMemory, InstallationIndexes> =
     store.Table(),
-  pub profiles: store.Table<(Text, Text), Profile> = store.Table(),
+  pub builds: store.Table<(Text, Text), Build> = store.Table(),
 
   pub uses: store.Table<UseKey, Use, store.InMemory, UseIndexes> = store.Table(),
 
@@ -220,7 +220,9 @@ pub type State {
   pub rollouts: store.Table<(Text, Text), Rollout, store.InMemory, RolloutIndexes> = store.Table(),
 }
 
-pub State is store.Tables
+// A build was once called a profile. Existing data has these two names, so the store keeps them.
+pub State is store.Tables { builds as "profiles" }
+pub Installation is store.Row { build_id as "profile_id" }
 
 pub const database = saved_state.Database<State>.new()
 
@@ -289,7 +291,7 @@ pub State is saved_state.Stored {
 
   fn rules(before: State, after: State, edit tx: Tx) {
     // A new table won't compile until it's listed here, as a reminder to give it rules.
-    State { catalog, accounts, installations, profiles, uses, releases, quotas, rollouts } = after
+    State { catalog, accounts, installations, builds, uses, releases, quotas, rollouts } = after
     administers = before.customer_of(tx.user_id, :administrator)
     installed_at = before.customer_of(tx.user_id, :installation)
 
@@ -338,30 +340,30 @@ pub State is saved_state.Stored {
     )
     proved require sequences_only_rise
 
-    profiles_are_fixed = tx.keeps_rule(
-      "a profile is never edited, and is only added or removed by its own customer",
-      profiles.all_changes(before.profiles, ((customer, _), was, now) => {
+    builds_are_fixed = tx.keeps_rule(
+      "a build is never edited, and is only added or removed by its own customer",
+      builds.all_changes(before.builds, ((customer, _), was, now) => {
         (was is none or now is none) and (administers == customer or installed_at == customer)
       }),
     )
-    proved require profiles_are_fixed
+    proved require builds_are_fixed
 
     builds_are_limited = tx.keeps_rule(
       "no customer has more than 600 builds",
-      profiles.all_changes(before.profiles, ((customer, _), _, _) => {
-        profiles.count_under(customer) <= max(max_builds, before.profiles.count_under(customer))
+      builds.all_changes(before.builds, ((customer, _), _, _) => {
+        builds.count_under(customer) <= max(max_builds, before.builds.count_under(customer))
       }),
     )
     proved require builds_are_limited
 
     tx.guard_rule(
-      "a profile is kept while an installation has it",
-      profiles.all_changes(before.profiles, (key, _, now) => {
-        now is not none or installations.count_by(it => it.profile, key) == 0
+      "a build is kept while an installation has it",
+      builds.all_changes(before.builds, (key, _, now) => {
+        now is not none or installations.count_by(it => it.build, key) == 0
       })
         and installations.all_changes(before.installations, ((customer, _), _, now) => {
-          (now?.profile_id is not some(id) or profiles.has((customer, id)))
-            and (now?.retired_with is not some(kept) or profiles.has((customer, kept)))
+          (now?.build_id is not some(id) or builds.has((customer, id)))
+            and (now?.retired_with is not some(kept) or builds.has((customer, kept)))
         }),
     )
 

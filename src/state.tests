@@ -15,8 +15,8 @@ fn released_by(by: Str) -> Release {
   Release { by, by_name: by, at: Moment.epoch(), reason: "deleted" }
 }
 
-fn joined(name: Str, profile_id: Str, workspace: Text, role: Role) -> Installation {
-  Installation { name, profile_id, workspaces: Map.of_pairs([(workspace, role)]) }
+fn joined(name: Str, build_id: Str, workspace: Text, role: Role) -> Installation {
+  Installation { name, build_id, workspaces: Map.of_pairs([(workspace, role)]) }
 }
 
 fn sample() -> State {
@@ -27,7 +27,7 @@ fn sample() -> State {
   state.accounts.insert("laptop", account("acme", :installation, "laptop"))
   state.accounts.insert("phone", account("acme", :installation, "phone"))
   state.installations.insert(("acme", "laptop"), joined("laptop", "p", "budget", :editor))
-  state.profiles.insert(("acme", "p"), Frozen.of(Set.of<Text>([sum])))
+  state.builds.insert(("acme", "p"), Frozen.of(Set.of<Text>([sum])))
   state.uses.insert(used, first_use)
   state.releases.insert(("acme", "budget", sum, "q1", "1"), released_by("ann"))
   state
@@ -87,26 +87,24 @@ test "an installation's highest sequence never falls" {
   expect is_changed == (next >= 8)
 }
 
-test "a profile stays as it is while an installation has it" {
+test "a build stays as it is while an installation has it" {
   empty = Frozen.of(Set<Text>())
-  expect is_allowed("phone", state => state.profiles.insert(("acme", "q"), empty))
-  expect not is_allowed("gus", state => state.profiles.insert(("acme", "q"), empty))
-  expect not is_allowed("laptop", state => state.profiles.put(("acme", "p"), empty))
-  expect not is_allowed("laptop", state => state.profiles.remove(("acme", "p")))
+  expect is_allowed("phone", state => state.builds.insert(("acme", "q"), empty))
+  expect not is_allowed("gus", state => state.builds.insert(("acme", "q"), empty))
+  expect not is_allowed("laptop", state => state.builds.put(("acme", "p"), empty))
+  expect not is_allowed("laptop", state => state.builds.remove(("acme", "p")))
 
-  dangling = Installation { name: "laptop", profile_id: "q" }
+  dangling = Installation { name: "laptop", build_id: "q" }
   expect not is_allowed("laptop", state => state.installations.put(("acme", "laptop"), dangling))
 
-  retired = Installation { name: "laptop", profile_id: "p", is_retired: true, retired_with: "q" }
+  retired = Installation { name: "laptop", build_id: "p", is_retired: true, retired_with: "q" }
   expect not is_allowed("laptop", state => state.installations.put(("acme", "laptop"), retired))
 }
 
 test "no customer has more than 600 builds" {
   added = each(599, 600)
   is_added = is_allowed("phone", state => {
-    for i in 0..added {
-      state.profiles.insert(("acme", "{i}"), Frozen.of(Set<Text>()))
-    }
+    for i in 0..added { state.builds.insert(("acme", "{i}"), Frozen.of(Set<Text>())) }
   })
 
   expect is_added == (added == 599)
@@ -133,8 +131,8 @@ test "a use names the installation that recorded it" {
 fn with_phone(take phone: Installation) -> State {
   var state = sample()
   state.catalog.insert(round, Moment.epoch())
-  state.profiles.insert(("acme", "both"), Frozen.of(Set.of<Text>([sum, round])))
-  state.profiles.insert(("acme", "round"), Frozen.of(Set.of<Text>([round])))
+  state.builds.insert(("acme", "both"), Frozen.of(Set.of<Text>([sum, round])))
+  state.builds.insert(("acme", "round"), Frozen.of(Set.of<Text>([round])))
   state.installations.put(("acme", "laptop"), joined("laptop", "both", "budget", :editor))
   state.installations.insert(("acme", "phone"), phone)
   state

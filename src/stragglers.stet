@@ -2,11 +2,11 @@
 import bitset { BitSet }
 import format
 import json { Json }
-import ./floor { Profile, lacking, supports_all }
+import ./floor { Build, lacking, supports_all }
 import ./paging { Listing, Paging, listing }
 import ./state { Installation, Rollout, State }
 import ./use_search { Findings, uses_any }
-import ./workspaces { active_profile, asks_to_edit, edits_with, is_enforced, meets_floor }
+import ./workspaces { active_build, asks_to_edit, edits_with, is_enforced, meets_floor }
 
 spec fn is_covered(installation: Installation, rollout: Rollout) -> Bool {
   opaque
@@ -16,31 +16,31 @@ spec fn is_covered(installation: Installation, rollout: Rollout) -> Bool {
 // It counts even if it's already read-only in every workspace that the rollout covers.
 pub spec fn is_straggler(state: State, customer: Str, rollout: Rollout, id: Str) -> Bool {
   installation = state.installations.row((customer, id)) else return false
-  profile_id = installation.profile_id else return false
-  profile = state.profiles.row((customer, profile_id)) else return false
+  build_id = installation.build_id else return false
+  build = state.builds.row((customer, build_id)) else return false
   rollout.status is not :withdrawn(_)
-    and not supports_all(profile, rollout.behaviors)
+    and not supports_all(build, rollout.behaviors)
     and is_covered(installation, rollout)
 }
 
-spec fn are_behind(profile_ids: Set<Text>, state: State, customer: Str, rollout: Rollout) -> Bool {
+spec fn are_behind(build_ids: Set<Text>, state: State, customer: Str, rollout: Rollout) -> Bool {
   opaque
   every id: Text {
-    profile_ids.has(id)
+    build_ids.has(id)
       == (rollout.status is not :withdrawn(_)
-        and state.profiles.row((customer, id)) is some(profile)
-        and not supports_all(profile, rollout.behaviors))
+        and state.builds.row((customer, id)) is some(build)
+        and not supports_all(build, rollout.behaviors))
   }
 }
 
-// The ids of the customer's profiles that would make an editor a straggler.
-fn profiles_behind(state: State, customer: Str, rollout: Rollout) -> Set<Text> {
+// The ids of the customer's builds that would make an editor a straggler.
+fn builds_behind(state: State, customer: Str, rollout: Rollout) -> Set<Text> {
   claim are_behind(result, state, customer, rollout)
 
   if rollout.status is :withdrawn(_) { return Set() }
   Set.of(
-    workspaces.profiles_of(state, customer)
-      .filter(((_, profile)) => not lacking(profile, rollout.behaviors).is_empty())
+    workspaces.builds_of(state, customer)
+      .filter(((_, build)) => not lacking(build, rollout.behaviors).is_empty())
       .map(((id, _)) => copy id)
   )
 }
@@ -56,37 +56,37 @@ fn edits_covered(installation: Installation, rollout: Rollout) -> Bool {
 pub fn all_of(state: State, customer: Str, rollout: Rollout) -> Set<Text> {
   claim every id: Text { result.has(id) == is_straggler(state, customer, rollout, id) }
 
-  behind = profiles_behind(state, customer, rollout)
+  behind = builds_behind(state, customer, rollout)
   var ids = Set<Text>()
-  for profile_id in behind {
+  for build_id in behind {
     invariant every id: Text {
       ids.has(id)
         == (is_straggler(state, customer, rollout, id)
-          and state.installations.row((customer, id))?.profile_id is some(done)
+          and state.installations.row((customer, id))?.build_id is some(done)
           and not _rest.has(done))
     }
 
-    ids.add_all(covered_editors(state, customer, rollout, profile_id))
+    ids.add_all(covered_editors(state, customer, rollout, build_id))
   }
 
   ids
 }
 
-// The ids of those who ask to edit a covered workspace with this profile.
-fn covered_editors(state: State, customer: Str, rollout: Rollout, profile_id: Str) -> Set<Text> {
+// The ids of those who ask to edit a covered workspace with this build.
+fn covered_editors(state: State, customer: Str, rollout: Rollout, build_id: Str) -> Set<Text> {
   claim every id: Text {
     result.has(id)
       == (state.installations.row((customer, id)) is some(installation)
-        and installation.profile_id == profile_id
+        and installation.build_id == build_id
         and is_covered(installation, rollout))
   }
 
   var ids = Set<Text>()
-  for row in state.installations.all_with_key(it => it.unretired, (customer, profile_id)) {
+  for row in state.installations.all_with_key(it => it.unretired, (customer, build_id)) {
     invariant every id: Text {
       ids.has(id)
         == (state.installations.row((customer, id)) is some(installation)
-          and installation.profile_id == profile_id
+          and installation.build_id == build_id
           and is_covered(installation, rollout)
           and _rest.rows_left().get((customer, id)) is none)
     }
@@ -106,8 +106,8 @@ pub spec fn has_editing_to_lose(
   id: Str,
 ) -> Bool {
   rollout.covers(name)
-    and active_profile(state, customer, name, id) is some(profile)
-    and not supports_all(profile, rollout.behaviors)
+    and active_build(state, customer, name, id) is some(build)
+    and not supports_all(build, rollout.behaviors)
 }
 
 // This runs inside a change, where it would be too slow to work out each workspace's floor.
@@ -117,18 +117,18 @@ pub fn any_is_active(state: State, customer: Str, rollout: Rollout) -> Bool {
 
   var findings = Map<Text, Findings>()
   published = state.published()
-  profiles = workspaces.profiles_of(state, customer)
-  for at, (id, profile) in profiles {
+  builds = workspaces.builds_of(state, customer)
+  for at, (id, build) in builds {
     invariant use_search.are_right(findings, state, customer, published)
-    invariant every (done, _) in profiles[..at] {
+    invariant every (done, _) in builds[..at] {
       every name: Text, editor: Text {
         not (edits_with(state, customer, name, editor, done)
           and has_editing_to_lose(state, customer, rollout, name, editor))
       }
     }
 
-    if lacking(profile, rollout.behaviors).is_empty() { continue }
-    if any_is_active_with(state, customer, rollout, id, profile, published, edit findings) {
+    if lacking(build, rollout.behaviors).is_empty() { continue }
+    if any_is_active_with(state, customer, rollout, id, build, published, edit findings) {
       return true
     }
   }
@@ -140,8 +140,8 @@ fn any_is_active_with(
   state: State,
   customer: Str,
   rollout: Rollout,
-  profile_id: Str,
-  profile: Profile,
+  build_id: Str,
+  build: Build,
   published: [Text],
   edit findings: Map<Text, Findings>,
 ) -> Bool {
@@ -149,24 +149,24 @@ fn any_is_active_with(
   proved require use_search.are_right(findings, state, customer, published)
   claim use_search.are_right(findings, state, customer, published)
   claim result == any name: Text, id: Text {
-    edits_with(state, customer, name, id, profile_id)
+    edits_with(state, customer, name, id, build_id)
       and rollout.covers(name)
-      and meets_floor(state, customer, name, profile)
+      and meets_floor(state, customer, name, build)
   }
 
-  unmet = unmet_rollouts(state, customer, profile)
+  unmet = unmet_rollouts(state, customer, build)
   if unmet.any(other => other.workspaces is none) { return false }
 
-  missing = positions_lacking(profile, published)
+  missing = positions_lacking(build, published)
   var read_only_in = Set<Text>()
-  for row in state.installations.all_with_key(it => it.unretired, (customer, profile_id)) {
+  for row in state.installations.all_with_key(it => it.unretired, (customer, build_id)) {
     invariant use_search.are_right(findings, state, customer, published)
-    invariant every name in read_only_in { not meets_floor(state, customer, name, profile) }
+    invariant every name in read_only_in { not meets_floor(state, customer, name, build) }
     invariant every name: Text, id: Text {
-      if edits_with(state, customer, name, id, profile_id)
+      if edits_with(state, customer, name, id, build_id)
           and rollout.covers(name)
           and _rest.rows_left().get((customer, id)) is none {
-        not meets_floor(state, customer, name, profile)
+        not meets_floor(state, customer, name, build)
       }
     }
 
@@ -174,23 +174,23 @@ fn any_is_active_with(
     spec editor = row.key().1
     prove row.key().0 == customer
     prove every name: Text {
-      if roles.get(name) == :editor { edits_with(state, customer, name, editor, profile_id) }
+      if roles.get(name) == :editor { edits_with(state, customer, name, editor, build_id) }
     }
 
     for name, role in roles {
       invariant use_search.are_right(findings, state, customer, published)
-      invariant every seen in read_only_in { not meets_floor(state, customer, seen, profile) }
+      invariant every seen in read_only_in { not meets_floor(state, customer, seen, build) }
       invariant every seen: Text {
         if roles.get(seen) == :editor and rollout.covers(seen) and not _rest.has(seen) {
-          not meets_floor(state, customer, seen, profile)
+          not meets_floor(state, customer, seen, build)
         }
       }
 
       if role != :editor or read_only_in.has(name) or not rollout.covers(name) { continue }
       falls_short = unmet.any(other => other.covers(name))
         or uses_any(state, customer, name, published, missing, edit findings)
-      prove falls_short == not meets_floor(state, customer, name, profile)
-      prove edits_with(state, customer, name, editor, profile_id)
+      prove falls_short == not meets_floor(state, customer, name, build)
+      prove edits_with(state, customer, name, editor, build_id)
       if not falls_short { return true }
       read_only_in.add(name)
     }
@@ -199,24 +199,24 @@ fn any_is_active_with(
   false
 }
 
-fn positions_lacking(profile: Profile, published: [Text]) -> BitSet {
+fn positions_lacking(build: Build, published: [Text]) -> BitSet {
   claim every at: Int {
-    result.has(at) == (0 <= at < published.size and not profile.has(published[at]))
+    result.has(at) == (0 <= at < published.size and not build.has(published[at]))
   }
 
   var missing = BitSet()
   for at, behavior in published {
-    if not profile.has(behavior) { missing.add(at) }
+    if not build.has(behavior) { missing.add(at) }
   }
 
   missing
 }
 
-// The enforced rollouts that name a published behavior which the profile lacks.
-fn unmet_rollouts(state: State, customer: Str, profile: Profile) -> List<Rollout> {
+// The enforced rollouts that name a published behavior which the build lacks.
+fn unmet_rollouts(state: State, customer: Str, build: Build) -> List<Rollout> {
   claim every name: Text {
     (any rollout in result { rollout.covers(name) }) == any behavior: Text {
-      not profile.has(behavior)
+      not build.has(behavior)
         and state.catalog.row(behavior) is not none
         and is_enforced(state, customer, name, behavior)
     }
@@ -224,7 +224,7 @@ fn unmet_rollouts(state: State, customer: Str, profile: Profile) -> List<Rollout
 
   state.open_rollouts(customer).map(((_, rollout)) => copy rollout).filter(rollout => {
     rollout.status is :enforced
-      and rollout.behaviors.any(it => not profile.has(it) and state.catalog.has(it))
+      and rollout.behaviors.any(it => not build.has(it) and state.catalog.has(it))
   })
 }
 
@@ -234,10 +234,10 @@ pub Shortfall is Json
 
 spec fn Shortfall.is_right(self, state: State, customer: Str, rollout: Rollout, id: Str) -> Bool {
   installation = state.installations.row((customer, id)) else return false
-  profile_id = installation.profile_id else return false
-  profile = state.profiles.row((customer, profile_id)) else return false
+  build_id = installation.build_id else return false
+  build = state.builds.row((customer, build_id)) else return false
   lacks_exactly = every behavior: Text {
-    @lacks.has(behavior) == (rollout.behaviors.has(behavior) and not profile.has(behavior))
+    @lacks.has(behavior) == (rollout.behaviors.has(behavior) and not build.has(behavior))
   }
 
   edits_exactly = every name: Text {
@@ -257,8 +257,8 @@ fn shortfall(state: State, customer: Str, rollout: Rollout, id: Str) -> Shortfal
 
   installation = try state.installations.get((customer, id))
   if installation.is_retired or rollout.status is :withdrawn(_) { return none }
-  profile = try state.profiles.get((customer, try installation.profile_id))
-  lacks = lacking(profile, rollout.behaviors)
+  build = try state.builds.get((customer, try installation.build_id))
+  lacks = lacking(build, rollout.behaviors)
   roles = installation.workspaces
   edited = roles.keys().filter(name => roles.get(name) == :editor and rollout.covers(name))
   if lacks.is_empty() or edited.is_empty() { return none }
@@ -284,7 +284,7 @@ spec fn Straggler.is_right(self, state: State, customer: Str, rollout: Rollout) 
 pub fn page(state: State, customer: Str, rollout: Rollout, wanted: Paging) -> Listing<Straggler> {
   claim every item in result.items { item.is_right(state, customer, rollout) }
 
-  behind = profiles_behind(state, customer, rollout)
+  behind = builds_behind(state, customer, rollout)
   rows = state.installations.all().under(customer)
   listing(rows.page(wanted.from, wanted.limit, ((_, id), row) => {
     row_for(state, customer, rollout, id, row, behind)
@@ -309,7 +309,7 @@ fn row_for(
   }
 
   // A page may pass over every installation, so rule out the others cheaply.
-  if not behind.has(try row.profile_id) or not edits_covered(row, rollout) { return none }
+  if not behind.has(try row.build_id) or not edits_covered(row, rollout) { return none }
   found = try shortfall(state, customer, rollout, id)
   Straggler { id, name: row.name, last_check_in: row.last_check_in, shortfall: format.Flat(found) }
 }

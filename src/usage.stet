@@ -97,7 +97,7 @@ spec fn may_write_list(
   workspace: Str,
   behaviors: [Text],
 ) -> Bool {
-  workspaces.active_profile(state, customer, workspace, id) is not none
+  workspaces.active_build(state, customer, workspace, id) is not none
     and every behavior in behaviors { workspaces.is_enabled(state, customer, workspace, behavior) }
 }
 
@@ -109,7 +109,7 @@ fn check_writable(state: State, customer: Str, id: Str, workspace: Str, behavior
   // Starting to use a behavior never locks an active editor out.
   claim if succeeds {
     every other: Text {
-      if workspaces.active_profile(state, customer, workspace, other) is some(supported) {
+      if workspaces.active_build(state, customer, workspace, other) is some(supported) {
         every behavior in behaviors { supported.has(behavior) }
       }
     }

@@ -1,7 +1,7 @@
 // Works a workspace out from the stored rows. Nothing about one is stored apart from those, so
 // there's nothing to go stale, and a workspace that nobody has mentioned is just empty.
 import ./behavior { corrects }
-import ./floor { Profile, Workspace, supports_all }
+import ./floor { Build, Workspace, supports_all }
 import ./state { Installation, Rollout, State }
 
 // Whether an enforced rollout that covers the workspace names the behavior.
@@ -43,26 +43,26 @@ pub spec fn edits_with(
   customer: Str,
   workspace: Str,
   id: Str,
-  profile_id: Str,
+  build_id: Str,
 ) -> Bool {
   state.installations.row((customer, id)) is some(installation)
     and asks_to_edit(installation, workspace)
-    and installation.profile_id == profile_id
+    and installation.build_id == build_id
 }
 
-pub spec fn meets_floor(state: State, customer: Str, workspace: Str, profile: Profile) -> Bool {
+pub spec fn meets_floor(state: State, customer: Str, workspace: Str, build: Build) -> Bool {
   every behavior: Text {
-    if is_required(state, customer, workspace, behavior) { profile.has(behavior) }
+    if is_required(state, customer, workspace, behavior) { build.has(behavior) }
   }
 }
 
 // What an installation supports, or none unless it's an active editor of the workspace.
-pub spec fn active_profile(state: State, customer: Str, workspace: Str, id: Str) -> Profile? {
+pub spec fn active_build(state: State, customer: Str, workspace: Str, id: Str) -> Build? {
   opaque
   installation = try state.installations.row((customer, id))
-  profile = try state.profiles.row((customer, try installation.profile_id))
-  if asks_to_edit(installation, workspace) and meets_floor(state, customer, workspace, profile) {
-    profile
+  build = try state.builds.row((customer, try installation.build_id))
+  if asks_to_edit(installation, workspace) and meets_floor(state, customer, workspace, build) {
+    build
   } else {
     none
   }
@@ -81,8 +81,8 @@ pub proof fn editors_meet_rollout(
   require rollout.status is :enforced and rollout.covers(workspace)
   require every behavior in rollout.behaviors { state.catalog.row(behavior) is not none }
   claim every id: Text {
-    if active_profile(state, customer, workspace, id) is some(profile) {
-      supports_all(profile, rollout.behaviors)
+    if active_build(state, customer, workspace, id) is some(build) {
+      supports_all(build, rollout.behaviors)
     }
   }
 }
@@ -90,13 +90,13 @@ pub proof fn editors_meet_rollout(
 // Whether it's published, and some active editor supports it.
 pub spec fn is_offered(state: State, customer: Str, workspace: Str, behavior: Str) -> Bool {
   state.catalog.row(behavior) is not none and any id: Text {
-    active_profile(state, customer, workspace, id) is some(profile) and profile.has(behavior)
+    active_build(state, customer, workspace, id) is some(build) and build.has(behavior)
   }
 }
 
 pub spec fn is_enabled(state: State, customer: Str, workspace: Str, behavior: Str) -> Bool {
   is_offered(state, customer, workspace, behavior) and every id: Text {
-    if active_profile(state, customer, workspace, id) is some(profile) { profile.has(behavior) }
+    if active_build(state, customer, workspace, id) is some(build) { build.has(behavior) }
   }
 }
 
@@ -114,21 +114,21 @@ pub spec fn is_held_back(state: State, customer: Str, workspace: Str, behavior: 
     }
 }
 
-// Whether `loaded` has just the workspace's floor, and just its active editors' profiles.
+// Whether `loaded` has just the workspace's floor, and just its active editors' builds.
 pub spec fn is_loaded(loaded: Workspace, state: State, customer: Str, workspace: Str) -> Bool {
   has_floor = every behavior: Text {
     loaded.floor.has(behavior) == is_required(state, customer, workspace, behavior)
   }
 
   overlooks_nobody = every id: Text {
-    if active_profile(state, customer, workspace, id) is some(profile) {
-      any editor in loaded.editors { identical(editor, profile) }
+    if active_build(state, customer, workspace, id) is some(build) {
+      any editor in loaded.editors { identical(editor, build) }
     }
   }
 
   counts_nobody_else = every editor in loaded.editors {
     any id: Text {
-      identical(active_profile(state, customer, workspace, id), some(editor))
+      identical(active_build(state, customer, workspace, id), some(editor))
     }
   }
 
@@ -164,20 +164,20 @@ pub fn load(state: State, customer: Str, workspace: Str) -> Workspace {
   claim is_loaded(result, state, customer, workspace)
 
   floor = floor_of(state, customer, workspace)
-  profiles = candidates(state, customer, workspace).map(((_, profile)) => copy profile)
-  prove every profile: Profile {
-    supports_all(profile, floor) == meets_floor(state, customer, workspace, profile)
+  builds = candidates(state, customer, workspace).map(((_, build)) => copy build)
+  prove every build: Build {
+    supports_all(build, floor) == meets_floor(state, customer, workspace, build)
   }
 
-  prove every profile in profiles {
-    if supports_all(profile, floor) {
+  prove every build in builds {
+    if supports_all(build, floor) {
       any id: Text {
-        identical(active_profile(state, customer, workspace, id), some(profile))
+        identical(active_build(state, customer, workspace, id), some(build))
       }
     }
   }
 
-  Workspace(floor, profiles)
+  Workspace(floor, builds)
 }
 
 // Only a published behavior can be used or rolled out, and it stays published, so this misses none.
@@ -214,43 +214,41 @@ pub fn enforced_in(state: State, customer: Str, workspace: Str) -> Set<Text> {
   enforced
 }
 
-// The profiles of those who ask to edit the workspace, each with its id.
-pub fn candidates(state: State, customer: Str, workspace: Str) -> List<(Text, Profile)> {
+// The builds of those who ask to edit the workspace, each with its id.
+pub fn candidates(state: State, customer: Str, workspace: Str) -> List<(Text, Build)> {
   claim every id: Text {
     if state.installations.row((customer, id)) is some(installation)
         and asks_to_edit(installation, workspace)
-        and installation.profile_id is some(profile_id)
-        and state.profiles.row((customer, profile_id)) is some(profile) {
-      any found in result { identical(found, (profile_id, profile)) }
+        and installation.build_id is some(build_id)
+        and state.builds.row((customer, build_id)) is some(build) {
+      any found in result { identical(found, (build_id, build)) }
     }
   }
 
-  claim every (profile_id, profile) in result {
-    identical(state.profiles.row((customer, profile_id)), some(profile))
-      and any id: Text { edits_with(state, customer, workspace, id, profile_id) }
+  claim every (build_id, build) in result {
+    identical(state.builds.row((customer, build_id)), some(build))
+      and any id: Text { edits_with(state, customer, workspace, id, build_id) }
   }
 
-  profiles_of(state, customer).filter(((id, _)) => is_candidate(state, customer, workspace, id))
+  builds_of(state, customer).filter(((id, _)) => is_candidate(state, customer, workspace, id))
 }
 
-pub fn profiles_of(state: State, customer: Str) -> List<(Text, Profile)> {
-  claim every (id, profile) in result {
-    identical(state.profiles.row((customer, id)), some(profile))
-  }
+pub fn builds_of(state: State, customer: Str) -> List<(Text, Build)> {
+  claim every (id, build) in result { identical(state.builds.row((customer, id)), some(build)) }
 
   claim every id: Text {
-    if state.profiles.row((customer, id)) is some(profile) {
-      any found in result { identical(found, (id, profile)) }
+    if state.builds.row((customer, id)) is some(build) {
+      any found in result { identical(found, (id, build)) }
     }
   }
 
-  rows = state.profiles.all().under(customer).to_list()
+  rows = state.builds.all().under(customer).to_list()
   prove every row in rows { row.0.0 == customer }
-  rows.map((((_, id), profile)) => (copy id, copy profile))
+  rows.map((((_, id), build)) => (copy id, copy build))
 }
 
-pub fn is_candidate(state: State, customer: Str, workspace: Str, profile_id: Str) -> Bool {
-  claim result == any id: Text { edits_with(state, customer, workspace, id, profile_id) }
+pub fn is_candidate(state: State, customer: Str, workspace: Str, build_id: Str) -> Bool {
+  claim result == any id: Text { edits_with(state, customer, workspace, id, build_id) }
 
-  state.installations.count_by(it => it.editing, (customer, workspace, profile_id)) > 0
+  state.installations.count_by(it => it.editing, (customer, workspace, build_id)) > 0
 }
