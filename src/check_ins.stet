@@ -23,13 +23,13 @@ pub fn add_routes(edit router: http.Router<Text>) {
   router.with(http.Options { cpu: 3s }, group => group.write("POST /check-in", check_in))
 }
 
-type Workspaces = Map<Id, Role> where it.size <= 100, "must have at most 100 workspaces"
+type WorkspaceRoles = Map<Id, Role> where it.size <= 100, "must have at most 100 workspaces"
 
 // The limit is the largest whole number that every JSON reader keeps exact.
 type Sequence = Int where 1 <= it <= 9_007_199_254_740_991
 
 // It replaces the last one, so an installation leaves a workspace by leaving it out.
-data CheckIn is Json { supports: Behaviors, workspaces: Workspaces, sequence: Sequence? }
+data CheckIn is Json { supports: Behaviors, workspaces: WorkspaceRoles, sequence: Sequence? }
 
 data Stale is Json {
   error: Text = "stale",
@@ -54,16 +54,17 @@ fn CheckIn.behaviors(self) -> Set<Text> {
 }
 
 spec fn CheckIn.joins_just(self, roles: Map<Text, Role>) -> Bool {
-  (every name, role in @workspaces { roles.get(name) == role }) and every name, _ in roles {
-    any sent, _ in @workspaces { sent == name }
-  }
+  (every workspace, role in @workspaces { roles.get(workspace) == role })
+    and every workspace, _ in roles {
+      any sent, _ in @workspaces { sent == workspace }
+    }
 }
 
 fn CheckIn.roles(self) -> Map<Text, Role> {
   claim @joins_just(result)
 
   var roles = Map<Text, Role>()
-  for name, role in @workspaces { roles[name] = role }
+  for workspace, role in @workspaces { roles[workspace] = role }
   roles
 }
 
@@ -73,11 +74,11 @@ data Standing is Json {
   summary: format.Flat<holdouts.Summary>,
 }
 
-spec fn Standing.is_right(self, state: State, customer: Str, name: Str, id: Str) -> Bool {
+spec fn Standing.is_right(self, state: State, customer: Str, workspace: Str, id: Str) -> Bool {
   opaque
-  standing.is_told_right(@instructions.value, state, customer, name, id)
-    and retirement.is_warned_right(@would_disable, state, customer, name, id)
-    and @summary.value.is_right(state, customer, name)
+  standing.is_told_right(@instructions.value, state, customer, workspace, id)
+    and retirement.is_warned_right(@would_disable, state, customer, workspace, id)
+    and @summary.value.is_right(state, customer, workspace)
 }
 
 data Answer is Json { workspaces: Map<Text, Standing>, upcoming: List<Upcoming>? }
@@ -228,16 +229,21 @@ data OverQuota is Json { error: Text = "quota", message: Text, workspaces: Map<T
 fn refuse(state: State, id: Str, report: CheckIn, limit: Int) -> OverQuota {
   claim if succeeds {
     state.customer_of(id, :installation) is some(customer)
-      and (every name: Text { result.workspaces.has(name) == report.roles().has(name) })
-      and every name, told in result.workspaces {
-        is_turned_away(told, state, customer, name, report.behaviors())
+      and (every workspace: Text {
+        result.workspaces.has(workspace) == report.roles().has(workspace)
+      })
+      and every workspace, told in result.workspaces {
+        is_turned_away(told, state, customer, workspace, report.behaviors())
       }
   }
 
   customer = access.customer_of(state, id, :installation)
   supports = report.behaviors()
   var told = Map<Text, Instructions>()
-  for name, _ in report.roles() { told[name] = turn_away(state, customer, name, supports) }
+  for workspace, _ in report.roles() {
+    told[workspace] = turn_away(state, customer, workspace, supports)
+  }
+
   message = "this would leave the customer with more than {limit} different builds"
   OverQuota { message, workspaces: told }
 }
@@ -246,20 +252,21 @@ spec fn is_turned_away(
   told: Instructions,
   state: State,
   customer: Str,
-  name: Str,
+  workspace: Str,
   supports: Set<Text>,
 ) -> Bool {
   opaque
   told.read_only and told.writable.is_empty() and every behavior: Text {
     told.lacks.has(behavior)
-      == (is_required(state, customer, name, behavior) and not supports.has(behavior))
+      == (is_required(state, customer, workspace, behavior) and not supports.has(behavior))
   }
 }
 
-fn turn_away(state: State, customer: Str, name: Str, supports: Set<Text>) -> Instructions {
-  claim is_turned_away(result, state, customer, name, supports)
+fn turn_away(state: State, customer: Str, workspace: Str, supports: Set<Text>) -> Instructions {
+  claim is_turned_away(result, state, customer, workspace, supports)
 
-  lacks = workspaces.floor_of(state, customer, name).filter(behavior => not supports.has(behavior))
+  lacks =
+    workspaces.floor_of(state, customer, workspace).filter(behavior => not supports.has(behavior))
   Instructions { read_only: true, reason: none, lacks, writable: [] }
 }
 
@@ -267,10 +274,12 @@ fn answer(state: State, id: Str) -> Answer {
   claim if succeeds {
     state.customer_of(id, :installation) is some(customer)
       and state.installations.row((customer, id)) is some(installation)
-      and (every name: Text {
-        result.workspaces.has(name) == installation.workspaces.has(name)
+      and (every workspace: Text {
+        result.workspaces.has(workspace) == installation.workspaces.has(workspace)
       })
-      and every name, found in result.workspaces { found.is_right(state, customer, name, id) }
+      and every workspace, found in result.workspaces {
+        found.is_right(state, customer, workspace, id)
+      }
   }
 
   claim if succeeds and state.customer_of(id, :installation) is some(customer) {
@@ -286,8 +295,9 @@ fn answer(state: State, id: Str) -> Answer {
   published = state.published()
   warnings = retirement.warnings(state, customer, id)
   var standings = Map<Text, Standing>()
-  for name, _ in installation.workspaces {
-    standings[name] = standing_in(state, customer, name, id, published, warnings.get(name))
+  for workspace, _ in installation.workspaces {
+    standings[workspace] =
+      standing_in(state, customer, workspace, id, published, warnings.get(workspace))
   }
 
   upcoming = stragglers.upcoming(state, customer, id)
@@ -297,19 +307,19 @@ fn answer(state: State, id: Str) -> Answer {
 fn standing_in(
   state: State,
   customer: Str,
-  name: Str,
+  workspace: Str,
   id: Str,
   published: [Text],
   take would_disable: List<Text>?,
 ) -> Standing {
   proved require state.is_catalog(published)
-  proved require retirement.is_warned_right(would_disable, state, customer, name, id)
-  claim result.is_right(state, customer, name, id)
+  proved require retirement.is_warned_right(would_disable, state, customer, workspace, id)
+  claim result.is_right(state, customer, workspace, id)
 
-  workspace = workspaces.load(state, customer, name)
-  instructions = standing.instructions(state, customer, name, id, workspace, published)
+  loaded = workspaces.load(state, customer, workspace)
+  instructions = standing.instructions(state, customer, workspace, id, loaded, published)
     else panic("an installation has a build once it has checked in")
 
-  summary = holdouts.summary(state, customer, name, workspace, published)
+  summary = holdouts.summary(state, customer, workspace, loaded, published)
   Standing { instructions: format.Flat(instructions), would_disable, summary: format.Flat(summary) }
 }

@@ -11,21 +11,21 @@ pub data Named is Json { id: Text, name: Text }
 pub spec fn edits_with_any(
   state: State,
   customer: Str,
-  name: Str,
+  workspace: Str,
   id: Str,
   build_ids: Set<Text>,
 ) -> Bool {
   state.installations.row((customer, id)) is some(editor)
-    and asks_to_edit(editor, name)
+    and asks_to_edit(editor, workspace)
     and editor.build_id is some(build_id)
     and build_ids.has(build_id)
 }
 
-pub fn count_editors(state: State, customer: Str, name: Str, build_ids: Set<Text>) -> Int {
+pub fn count_editors(state: State, customer: Str, workspace: Str, build_ids: Set<Text>) -> Int {
   // The store's counts stop at 2^50.
   claim if state.installations.entries().size <= 1 << 50 {
     result == state.installations.entries().count(
-      row => row.0.0 == customer and edits_with_any(state, customer, name, row.0.1, build_ids)
+      row => row.0.0 == customer and edits_with_any(state, customer, workspace, row.0.1, build_ids)
     )
   }
 
@@ -33,12 +33,12 @@ pub fn count_editors(state: State, customer: Str, name: Str, build_ids: Set<Text
   var count = 0
   for at, id in ids {
     invariant if state.installations.entries().size <= 1 << 50 {
-      count == editors_among(state, customer, name, ids[..at])
+      count == editors_among(state, customer, workspace, ids[..at])
     }
 
-    proof one_more_build(state, customer, name, ids[..at], id)
+    proof one_more_build(state, customer, workspace, ids[..at], id)
     prove ids[..at + 1] == ids[..at] + [id]
-    count += count_with_build(state, customer, name, id)
+    count += count_with_build(state, customer, workspace, id)
   }
 
   count
@@ -47,41 +47,43 @@ pub fn count_editors(state: State, customer: Str, name: Str, build_ids: Set<Text
 spec fn is_among(
   row: ((Text, Text), Installation),
   customer: Str,
-  name: Str,
+  workspace: Str,
   build_ids: [Text],
 ) -> Bool {
   row.0.0 == customer
-    and asks_to_edit(row.1, name)
+    and asks_to_edit(row.1, workspace)
     and row.1.build_id is some(id)
     and build_ids.has(id)
 }
 
-spec fn editors_among(state: State, customer: Str, name: Str, build_ids: [Text]) -> Int {
-  state.installations.entries().count(row => is_among(row, customer, name, build_ids))
+spec fn editors_among(state: State, customer: Str, workspace: Str, build_ids: [Text]) -> Int {
+  state.installations.entries().count(row => is_among(row, customer, workspace, build_ids))
 }
 
-fn count_with_build(state: State, customer: Str, name: Str, id: Str) -> Int {
-  claim result == min(editors_among(state, customer, name, [id]), 1 << 50)
+fn count_with_build(state: State, customer: Str, workspace: Str, id: Str) -> Int {
+  claim result == min(editors_among(state, customer, workspace, [id]), 1 << 50)
 
-  count = state.installations.count_by(it => it.editing, (customer, name, id))
+  count = state.installations.count_by(it => it.editing, (customer, workspace, id))
 
   // The index and the table have the same editors, each once, so neither has more than the other.
-  spec indexed = state.installations.rows_with(it => it.editing, (customer, name, id)).keys()
-  spec rows = state.installations.entries().filter(row => is_among(row, customer, name, [id]))
+  spec indexed = state.installations.rows_with(it => it.editing, (customer, workspace, id)).keys()
+  spec rows = state.installations.entries().filter(row => is_among(row, customer, workspace, [id]))
   prove state.installations.entries().all_distinct(row => row.0)
   proof pigeonhole(rows, row => row.0, indexed)
   prove every key in indexed {
-    state.installations.row(key) is some(editor) and is_among((key, editor), customer, name, [id])
+    state.installations.row(key) is some(editor)
+      and is_among((key, editor), customer, workspace, [id])
   }
 
   proof pigeonhole(indexed, key => key, rows.map(row => row.0))
   count
 }
 
-proof fn one_more_build(state: State, customer: Str, name: Str, done: [Text], id: Text) {
+proof fn one_more_build(state: State, customer: Str, workspace: Str, done: [Text], id: Text) {
   require not done.has(id)
-  claim editors_among(state, customer, name, done + [id])
-    == editors_among(state, customer, name, done) + editors_among(state, customer, name, [id])
+  claim editors_among(state, customer, workspace, done + [id])
+    == editors_among(state, customer, workspace, done)
+      + editors_among(state, customer, workspace, [id])
 }
 
 pub spec fn are_by_id(editors: [Named]) -> Bool {
@@ -96,20 +98,25 @@ pub spec fn has_or_ends_before(editors: [Named], room: Int, id: Str) -> Bool {
     or (editors.size == room and every named in editors { named.id < id })
 }
 
-pub fn name_editors(state: State, customer: Str, name: Str, build_ids: Set<Text>) -> List<Named> {
+pub fn name_editors(
+  state: State,
+  customer: Str,
+  workspace: Str,
+  build_ids: Set<Text>,
+) -> List<Named> {
   claim every named in result {
-    edits_with_any(state, customer, name, named.id, build_ids)
+    edits_with_any(state, customer, workspace, named.id, build_ids)
       and state.installations.row((customer, named.id))?.name == named.name
   }
 
   claim result.size <= max_named and are_by_id(result)
   claim every id: Text {
-    if edits_with_any(state, customer, name, id, build_ids) {
+    if edits_with_any(state, customer, workspace, id, build_ids) {
       has_or_ends_before(result, max_named, id)
     }
   }
 
-  ids = first_ids(state, customer, name, build_ids)
+  ids = first_ids(state, customer, workspace, build_ids)
   ids.map(id => Named {
     id,
     name: state.installations.get((customer, id))?.name else panic("an editor is an installation"),
@@ -127,41 +134,41 @@ spec fn is_placed(id: Str, ids: [Text]) -> Bool {
   ids.has(id) or (ids.size == max_named and ids[max_named - 1] < id)
 }
 
-fn first_ids(state: State, customer: Str, name: Str, build_ids: Set<Text>) -> List<Text> {
+fn first_ids(state: State, customer: Str, workspace: Str, build_ids: Set<Text>) -> List<Text> {
   claim result.size <= max_named and are_rising(result)
-  claim every id in result { edits_with_any(state, customer, name, id, build_ids) }
+  claim every id in result { edits_with_any(state, customer, workspace, id, build_ids) }
   claim every id: Text {
-    if edits_with_any(state, customer, name, id, build_ids) { is_placed(id, result) }
+    if edits_with_any(state, customer, workspace, id, build_ids) { is_placed(id, result) }
   }
 
   // Whoever is among the first of all is among the first with its own build.
   var ids = List<Text>()
   for build_id in build_ids {
     invariant every id: Text, done: Text {
-      if edits_with(state, customer, name, id, done)
+      if edits_with(state, customer, workspace, id, done)
           and build_ids.has(done)
           and not _rest.has(done) {
         is_placed(id, ids)
       }
     }
 
-    ids = first_of_both(ids, first_ids_with(state, customer, name, build_id))
+    ids = first_of_both(ids, first_ids_with(state, customer, workspace, build_id))
   }
 
   ids
 }
 
-fn first_ids_with(state: State, customer: Str, name: Str, build_id: Str) -> List<Text> {
+fn first_ids_with(state: State, customer: Str, workspace: Str, build_id: Str) -> List<Text> {
   claim result.size <= max_named and are_rising(result)
-  claim every id in result { edits_with(state, customer, name, id, build_id) }
+  claim every id in result { edits_with(state, customer, workspace, id, build_id) }
   claim every id: Text {
-    if edits_with(state, customer, name, id, build_id) { is_placed(id, result) }
+    if edits_with(state, customer, workspace, id, build_id) { is_placed(id, result) }
   }
 
-  rows = state.installations.all_with_key(it => it.editing, (customer, name, build_id))
+  rows = state.installations.all_with_key(it => it.editing, (customer, workspace, build_id))
   keys = rows.limit(max_named).keys()
   prove every key in keys {
-    key.0 == customer and edits_with(state, customer, name, key.1, build_id)
+    key.0 == customer and edits_with(state, customer, workspace, key.1, build_id)
   }
 
   keys.map(((_, id)) => copy id)

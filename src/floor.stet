@@ -11,6 +11,7 @@ pub Role is Json
 
 pub type ReadOnlyReason = lacks_behaviors | retired | viewer
 
+// In every module, a variable of this type is called `loaded`, and `workspace` is a workspace's id.
 pub type Workspace {
   pub readonly floor: List<Text>,     // what its workbooks and enforced rollouts require
   pub readonly editors: List<Build>,  // its active editors' builds

@@ -22,21 +22,20 @@ test "an installation below the floor holds nothing back" {
 }
 
 test "a correction doesn't stand in for the behavior that a workbook uses" {
-  workspace = workspace_of("LET@1 ROUND@1 SUM@1", ["LET@1 ROUND@1 SUM@1"])
-  expect workspace.instructions(catalog, build_of("ROUND@2 SUM@1"), :editor, false)
-    == Instructions {
-      read_only: true,
-      reason: :lacks_behaviors,
-      lacks: list("LET@1 ROUND@1"),
-      writable: [],
-    }
+  loaded = workspace_of("LET@1 ROUND@1 SUM@1", ["LET@1 ROUND@1 SUM@1"])
+  expect loaded.instructions(catalog, build_of("ROUND@2 SUM@1"), :editor, false) == Instructions {
+    read_only: true,
+    reason: :lacks_behaviors,
+    lacks: list("LET@1 ROUND@1"),
+    writable: [],
+  }
 }
 
 test "viewers and the retired are read-only even if they lack nothing" {
-  (workspace, build) = (workspace_of("SUM@1", ["SUM@1"]), build_of("SUM@1"))
-  expect workspace.instructions(catalog, build, :editor, false).writable == list("SUM@1")
-  expect workspace.instructions(catalog, build, :viewer, false).reason == :viewer
-  expect workspace.instructions(catalog, build, :editor, true).reason == :retired
+  (loaded, build) = (workspace_of("SUM@1", ["SUM@1"]), build_of("SUM@1"))
+  expect loaded.instructions(catalog, build, :editor, false).writable == list("SUM@1")
+  expect loaded.instructions(catalog, build, :viewer, false).reason == :viewer
+  expect loaded.instructions(catalog, build, :editor, true).reason == :retired
 }
 
 test "what's held back is the newest behavior that some editors have and others don't" {

@@ -20,57 +20,57 @@ spec fn are_right(rows: [Row], state: State, customer: Str, published: [Text]) -
 }
 
 // Whether each of the workspace's active editors has a row.
-spec fn cover(rows: [Row], state: State, customer: Str, name: Str) -> Bool {
+spec fn cover(rows: [Row], state: State, customer: Str, workspace: Str) -> Bool {
   every id: Text {
-    if active_build(state, customer, name, id) is not none {
-      any row in rows { edits_with(state, customer, name, id, row.build_id) }
+    if active_build(state, customer, workspace, id) is not none {
+      any row in rows { edits_with(state, customer, workspace, id, row.build_id) }
     }
   }
 }
 
-pub spec fn is_all_enabled(behaviors: [Text], state: State, customer: Str, name: Str) -> Bool {
+pub spec fn is_all_enabled(behaviors: [Text], state: State, customer: Str, workspace: Str) -> Bool {
   opaque
   every behavior: Text {
-    behaviors.has(behavior) == is_enabled(state, customer, name, behavior)
+    behaviors.has(behavior) == is_enabled(state, customer, workspace, behavior)
   }
 }
 
 // Each list is in the catalog's order.
-pub fn enabled_in_each(state: State, customer: Str, names: [Text]) -> Map<Text, List<Text>> {
-  claim every name: Text { result.has(name) == names.has(name) }
-  claim every name, enabled in result { is_all_enabled(enabled, state, customer, name) }
+pub fn enabled_in_each(state: State, customer: Str, edited: [Text]) -> Map<Text, List<Text>> {
+  claim every workspace: Text { result.has(workspace) == edited.has(workspace) }
+  claim every workspace, enabled in result { is_all_enabled(enabled, state, customer, workspace) }
 
   published = state.published()
-  rows = rows_for(state, customer, names, published)
+  rows = rows_for(state, customer, edited, published)
   var enabled = Map<Text, List<Text>>()
-  for name in names {
-    enabled[name] = enabled_in(state, customer, name, published, rows)
+  for workspace in edited {
+    enabled[workspace] = enabled_in(state, customer, workspace, published, rows)
   }
 
   enabled
 }
 
-fn rows_for(state: State, customer: Str, names: [Text], published: [Text]) -> List<Row> {
+fn rows_for(state: State, customer: Str, edited: [Text], published: [Text]) -> List<Row> {
   claim are_right(result, state, customer, published)
-  claim every name in names { cover(result, state, customer, name) }
+  claim every workspace in edited { cover(result, state, customer, workspace) }
 
   workspaces.builds_of(state, customer)
-    .filter(((id, _)) => names.any(name => is_candidate(state, customer, name, id)))
+    .filter(((id, _)) => edited.any(workspace => is_candidate(state, customer, workspace, id)))
     .map(((id, build)) => Row { build_id: id, columns: published.map(it => build.has(it)) })
 }
 
 fn enabled_in(
   state: State,
   customer: Str,
-  name: Str,
+  workspace: Str,
   published: [Text],
   rows: [Row],
 ) -> List<Text> {
   proved require state.is_catalog(published) and are_right(rows, state, customer, published)
-  proved require cover(rows, state, customer, name)
-  claim is_all_enabled(result, state, customer, name)
+  proved require cover(rows, state, customer, workspace)
+  claim is_all_enabled(result, state, customer, workspace)
 
-  editors = active_rows(state, customer, name, published, rows)
+  editors = active_rows(state, customer, workspace, published, rows)
   if editors.is_empty() { return [] }
   shared_by_all(editors, published)
 }
@@ -78,40 +78,40 @@ fn enabled_in(
 fn active_rows(
   state: State,
   customer: Str,
-  name: Str,
+  workspace: Str,
   published: [Text],
   rows: [Row],
 ) -> List<Row> {
   proved require state.is_catalog(published) and are_right(rows, state, customer, published)
-  proved require cover(rows, state, customer, name)
+  proved require cover(rows, state, customer, workspace)
   claim every row in result {
     any id: Text {
-      active_build(state, customer, name, id) is some(build) and row.shows(build, published)
+      active_build(state, customer, workspace, id) is some(build) and row.shows(build, published)
     }
   }
 
   claim every id: Text {
-    if active_build(state, customer, name, id) is some(build) {
+    if active_build(state, customer, workspace, id) is some(build) {
       any row in result { row.shows(build, published) }
     }
   }
 
   // Asking the store is the slow part, and what every build has can put none below the floor.
   is_shared = shared_columns(rows, published.size)
-  enforced = workspaces.enforced_in(state, customer, name)
+  enforced = workspaces.enforced_in(state, customer, workspace)
   floor = List.filled_by(published.size, at => {
     not is_shared[at]
       and (enforced.has(published[at])
-        or state.uses.count_under((customer, name, published[at])) > 0)
+        or state.uses.count_under((customer, workspace, published[at])) > 0)
   })
 
   prove every row in rows {
     if state.builds.row((customer, row.build_id)) is some(build) {
-      row.has_all(floor) == meets_floor(state, customer, name, build)
+      row.has_all(floor) == meets_floor(state, customer, workspace, build)
     }
   }
 
-  rows.filter(row => is_candidate(state, customer, name, row.build_id) and row.has_all(floor))
+  rows.filter(row => is_candidate(state, customer, workspace, row.build_id) and row.has_all(floor))
 }
 
 fn Row.has_all(self, wanted: [Bool]) -> Bool {

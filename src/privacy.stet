@@ -18,43 +18,49 @@ spec fn look_alike(a: State, b: State, customer: Str) -> Bool {
 }
 
 // The claims on instructions, summaries and the check on a use say what they are in these terms.
-pub proof fn others_change_no_workspace(a: State, b: State, customer: Str, name: Str) {
+pub proof fn others_change_no_workspace(a: State, b: State, customer: Str, workspace: Str) {
   require look_alike(a, b, customer)
   claim every behavior: Text {
-    is_required(a, customer, name, behavior) == is_required(b, customer, name, behavior)
-      and is_enabled(a, customer, name, behavior) == is_enabled(b, customer, name, behavior)
-      and is_held_back(a, customer, name, behavior) == is_held_back(b, customer, name, behavior)
+    is_required(a, customer, workspace, behavior) == is_required(b, customer, workspace, behavior)
+      and is_enabled(a, customer, workspace, behavior)
+        == is_enabled(b, customer, workspace, behavior)
+      and is_held_back(a, customer, workspace, behavior)
+        == is_held_back(b, customer, workspace, behavior)
   }
 
   claim every id: Text {
-    identical(active_build(a, customer, name, id), active_build(b, customer, name, id))
-      and is_holdout(a, customer, name, id) == is_holdout(b, customer, name, id)
+    identical(active_build(a, customer, workspace, id), active_build(b, customer, workspace, id))
+      and is_holdout(a, customer, workspace, id) == is_holdout(b, customer, workspace, id)
   }
 
   prove every behavior: Text {
-    is_required(a, customer, name, behavior) == is_required(b, customer, name, behavior)
+    is_required(a, customer, workspace, behavior) == is_required(b, customer, workspace, behavior)
   }
 
   prove every id: Text {
-    identical(active_build(a, customer, name, id), active_build(b, customer, name, id))
+    identical(active_build(a, customer, workspace, id), active_build(b, customer, workspace, id))
   }
 }
 
 type Outcome = admitted(Text) | refused(error.Error)
 
-fn outcome_of(state: State, caller_id: Str, name: Str) -> Outcome {
-  :admitted(access.customer_for_workspace(state, caller_id, name) catch refusal {
+fn outcome_of(state: State, caller_id: Str, workspace: Str) -> Outcome {
+  :admitted(access.customer_for_workspace(state, caller_id, workspace) catch refusal {
     return :refused(refusal)
   })
 }
 
 // Nor do they change whether a caller may see a workspace, or the words of a refusal.
-pub fn others_change_no_refusal(a: State, b: State, caller_id: Str, name: Str) -> ProofOnly<Bool>
-    fails nothing {
+pub fn others_change_no_refusal(
+  a: State,
+  b: State,
+  caller_id: Str,
+  workspace: Str,
+) -> ProofOnly<Bool> fails nothing {
   claim result
 
   account = a.accounts.get(caller_id) else return proof_only(true)
-  (first, second) = (outcome_of(a, caller_id, name), outcome_of(b, caller_id, name))
+  (first, second) = (outcome_of(a, caller_id, workspace), outcome_of(b, caller_id, workspace))
   proof_only(
     not (look_alike(a, b, account.customer) and identical(b.accounts.row(caller_id), some(account)))
       or identical(first, second)

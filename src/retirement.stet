@@ -25,8 +25,8 @@ spec fn disables_nothing(
   supports: Set<Text>,
   roles: Map<Text, Role>,
 ) -> Bool {
-  every name: Text, behavior: Text {
-    if roles.get(name) == :editor and is_newest_enabled(state, customer, name, behavior) {
+  every workspace: Text, behavior: Text {
+    if roles.get(workspace) == :editor and is_newest_enabled(state, customer, workspace, behavior) {
       supports.has(behavior)
     }
   }
@@ -42,7 +42,7 @@ pub spec fn earns_return(
 ) -> Bool {
   opaque
   is_upgraded(state, customer, id, supports)
-    and (any name: Text { roles.get(name) == :editor })
+    and (any workspace: Text { roles.get(workspace) == :editor })
     and disables_nothing(state, customer, supports, roles)
 }
 
@@ -59,9 +59,9 @@ pub fn ends(
 
   if not has_upgraded(state, customer, id, supports) { return false }
   losses = would_disable(state, customer, supports, roles)
-  prove every name, lost in losses {
+  prove every workspace, lost in losses {
     if not lost.is_empty() {
-      is_newest_enabled(state, customer, name, lost[0]) and not supports.has(lost[0])
+      is_newest_enabled(state, customer, workspace, lost[0]) and not supports.has(lost[0])
     }
   }
 
@@ -81,13 +81,13 @@ spec fn is_all_lost(
   lost: [Text],
   state: State,
   customer: Str,
-  name: Str,
+  workspace: Str,
   supports: Set<Text>,
 ) -> Bool {
   opaque
   every behavior: Text {
     lost.has(behavior)
-      == (is_newest_enabled(state, customer, name, behavior) and not supports.has(behavior))
+      == (is_newest_enabled(state, customer, workspace, behavior) and not supports.has(behavior))
   }
 }
 
@@ -98,13 +98,13 @@ fn would_disable(
   supports: Set<Text>,
   roles: Map<Text, Role>,
 ) -> Map<Text, List<Text>> {
-  claim every name: Text { result.has(name) == (roles.get(name) == :editor) }
-  claim every name, lost in result { is_all_lost(lost, state, customer, name, supports) }
+  claim every workspace: Text { result.has(workspace) == (roles.get(workspace) == :editor) }
+  claim every workspace, lost in result { is_all_lost(lost, state, customer, workspace, supports) }
 
-  edited = roles.keys().filter(name => roles.get(name) == :editor)
+  edited = roles.keys().filter(workspace => roles.get(workspace) == :editor)
   var losses = Map<Text, List<Text>>()
-  for name, enabled in grid.enabled_in_each(state, customer, edited) {
-    losses[name] = newest_lacking(enabled, supports)
+  for workspace, enabled in grid.enabled_in_each(state, customer, edited) {
+    losses[workspace] = newest_lacking(enabled, supports)
   }
 
   losses
@@ -125,25 +125,27 @@ pub spec fn is_warned_right(
   warning: List<Text>?,
   state: State,
   customer: Str,
-  name: Str,
+  workspace: Str,
   id: Str,
 ) -> Bool {
   opaque
   installation = state.installations.row((customer, id)) else return false
-  if not installation.is_retired or installation.workspaces.get(name) != :editor {
+  if not installation.is_retired or installation.workspaces.get(workspace) != :editor {
     return warning is none
   }
 
   warning is some(lost)
     and installation.build_id is some(build_id)
     and state.builds.row((customer, build_id)) is some(build)
-    and is_all_lost(lost, state, customer, name, build.value)
+    and is_all_lost(lost, state, customer, workspace, build.value)
 }
 
 // What a check-in's answer gives as `would_disable`, by workspace.
 pub fn warnings(state: State, customer: Str, id: Str) -> Map<Text, List<Text>> {
   claim if succeeds {
-    every name: Text { is_warned_right(result.get(name), state, customer, name, id) }
+    every workspace: Text {
+      is_warned_right(result.get(workspace), state, customer, workspace, id)
+    }
   }
 
   installation = state.installation(customer, id)
@@ -156,9 +158,9 @@ pub fn warnings(state: State, customer: Str, id: Str) -> Map<Text, List<Text>> {
 // Whether each function's newest enabled revision, in each workspace, is still enabled.
 pub spec fn takes_nothing_away(before: State, after: State, customer: Str) -> Bool {
   opaque
-  every name: Text, behavior: Text {
-    if is_newest_enabled(before, customer, name, behavior) {
-      is_enabled(after, customer, name, behavior)
+  every workspace: Text, behavior: Text {
+    if is_newest_enabled(before, customer, workspace, behavior) {
+      is_enabled(after, customer, workspace, behavior)
     }
   }
 }
@@ -200,11 +202,11 @@ pub proof fn return_is_harmless(
     and every behavior: Text { build.has(behavior) == supports.has(behavior) }
   claim takes_nothing_away(before, after, customer)
 
-  prove every name: Text, other: Text {
+  prove every workspace: Text, other: Text {
     if other != id {
       identical(
-        active_build(after, customer, name, other),
-        active_build(before, customer, name, other),
+        active_build(after, customer, workspace, other),
+        active_build(before, customer, workspace, other),
       )
     }
   }

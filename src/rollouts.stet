@@ -49,14 +49,14 @@ fn view(id: Str, rollout: Rollout) -> RolloutView {
   }
 }
 
-type Behaviors = List<Behavior> where 1 <= it.size <= 100, "must have 1 to 100 behaviors"
-type Workspaces = List<Id> where 1 <= it.size <= 1_000, "must have 1 to 1,000 workspaces"
+type RolloutBehaviors = List<Behavior> where 1 <= it.size <= 100, "must have 1 to 100 behaviors"
+type RolloutWorkspaces = List<Id> where 1 <= it.size <= 1_000, "must have 1 to 1,000 workspaces"
 
-fn coverage_of(listed: Workspaces?) -> Frozen<Set<Text>>? {
+fn coverage_of(listed: RolloutWorkspaces?) -> Frozen<Set<Text>>? {
   listed.map(covered => Frozen.of(Set.of(covered.map(it => "{it}"))))
 }
 
-data NewRollout is Json { name: Name, behaviors: Behaviors, workspaces: Workspaces? }
+data NewRollout is Json { name: Name, behaviors: RolloutBehaviors, workspaces: RolloutWorkspaces? }
 
 fn NewRollout.announced(self) -> Rollout {
   Rollout {
@@ -81,8 +81,10 @@ fn add(edit state: State, customer: Str, id: Str, rollout: Rollout, limits: Quot
   proved require rollout.status is :announced
 
   // Announcing changes nothing that anyone may write.
-  claim every owner: Text, name: Text { is_unaffected(old state, state, owner, name) } by {
-    same_floor_affects_nobody(old state, state, owner, name)
+  claim every owner: Text, workspace: Text {
+    is_unaffected(old state, state, owner, workspace)
+  } by {
+    same_floor_affects_nobody(old state, state, owner, workspace)
   }
 
   if not rollout.behaviors.all(behavior => state.catalog.has(behavior)) {
@@ -144,23 +146,23 @@ fn mark_enforced(edit state: State, customer: Str, id: Str, max_stragglers: Int)
   }
 
   // Whoever loses editing, anywhere, is one of the stragglers that were counted.
-  claim every owner: Text, name: Text, editor: Text {
-    if active_build(old state, owner, name, editor) is not none
-        and active_build(state, owner, name, editor) is none {
+  claim every owner: Text, workspace: Text, editor_id: Text {
+    if active_build(old state, owner, workspace, editor_id) is not none
+        and active_build(state, owner, workspace, editor_id) is none {
       owner == customer
         and (old state).rollouts.row((customer, id)) is some(was)
-        and stragglers.is_straggler(old state, customer, was, editor)
+        and stragglers.is_straggler(old state, customer, was, editor_id)
     }
   }
 
   // Nothing changes in a workspace that it doesn't cover.
-  claim every owner: Text, name: Text {
+  claim every owner: Text, workspace: Text {
     if (old state).rollouts.row((customer, id)) is some(was)
-        and (owner != customer or not was.covers(name)) {
-      is_unaffected(old state, state, owner, name)
+        and (owner != customer or not was.covers(workspace)) {
+      is_unaffected(old state, state, owner, workspace)
     }
   } by {
-    same_floor_affects_nobody(old state, state, owner, name)
+    same_floor_affects_nobody(old state, state, owner, workspace)
   }
 
   rollout = state.rollout(customer, id)
@@ -173,7 +175,7 @@ fn mark_enforced(edit state: State, customer: Str, id: Str, max_stragglers: Int)
   state.rollouts.put((customer, id), Rollout { ..rollout, status: :enforced, max_stragglers })
 }
 
-data NewWorkspaces is Json { workspaces: Workspaces? }
+data NewWorkspaces is Json { workspaces: RolloutWorkspaces? }
 
 fn change_workspaces(
   caller: SignedIn<Text>,
@@ -192,8 +194,8 @@ fn change_workspaces(
 }
 
 spec fn may_become(state: State, customer: Str, was: Rollout, changed: Rollout) -> Bool {
-  is_harmless = not any name: Text, id: Text {
-    stragglers.has_editing_to_lose(state, customer, changed, name, id)
+  is_harmless = not any workspace: Text, id: Text {
+    stragglers.has_editing_to_lose(state, customer, changed, workspace, id)
   }
 
   match was.status {
@@ -220,26 +222,28 @@ fn set_coverage(edit state: State, customer: Str, id: Str, covered: Frozen<Set<T
   claim identical(state, State { ..old state, rollouts: state.rollouts })
 
   // If it's only announced, nothing changes that anyone may write.
-  claim every owner: Text, name: Text {
+  claim every owner: Text, workspace: Text {
     if (old state).rollouts.row((customer, id))?.status == :announced {
-      is_unaffected(old state, state, owner, name)
+      is_unaffected(old state, state, owner, workspace)
     }
   } by {
-    same_floor_affects_nobody(old state, state, owner, name)
+    same_floor_affects_nobody(old state, state, owner, workspace)
   }
 
   // No floor is lowered.
-  claim every owner: Text, name: Text, behavior: Text {
-    if is_required(old state, owner, name, behavior) { is_required(state, owner, name, behavior) }
+  claim every owner: Text, workspace: Text, behavior: Text {
+    if is_required(old state, owner, workspace, behavior) {
+      is_required(state, owner, workspace, behavior)
+    }
   }
 
   // Whoever loses editing, anywhere, is one of no more stragglers than were allowed.
-  claim every owner: Text, name: Text, editor: Text {
-    if active_build(old state, owner, name, editor) is not none
-        and active_build(state, owner, name, editor) is none {
+  claim every owner: Text, workspace: Text, editor_id: Text {
+    if active_build(old state, owner, workspace, editor_id) is not none
+        and active_build(state, owner, workspace, editor_id) is none {
       owner == customer
         and state.rollouts.row((customer, id)) is some(now)
-        and stragglers.is_straggler(old state, customer, now, editor)
+        and stragglers.is_straggler(old state, customer, now, editor_id)
         and stragglers.all_of(old state, customer, now).size <= now.max_stragglers
     }
   }
@@ -298,16 +302,18 @@ fn mark_withdrawn(edit state: State, customer: Str, id: Str, withdrawal: Withdra
   }
 
   // It never lowers what a workbook or another enforced rollout requires.
-  claim every owner: Text, name: Text, behavior: Text {
-    if is_required(old state, owner, name, behavior)
-        and not is_required(state, owner, name, behavior) {
+  claim every owner: Text, workspace: Text, behavior: Text {
+    if is_required(old state, owner, workspace, behavior)
+        and not is_required(state, owner, workspace, behavior) {
       (every workbook: Text {
-        (old state).uses.row((owner, name, behavior, workbook)) is none
+        (old state).uses.row((owner, workspace, behavior, workbook)) is none
       })
         and every other: Text {
           if (old state).rollouts.row((owner, other)) is some(kept)
               and (owner != customer or other != id) {
-            not (kept.status is :enforced and kept.covers(name) and kept.behaviors.has(behavior))
+            not (kept.status is :enforced
+              and kept.covers(workspace)
+              and kept.behaviors.has(behavior))
           }
         }
     }

@@ -3,37 +3,41 @@ import ./floor { Instructions, Workspace, supports_all }
 import ./state { State, UseKey }
 import ./workspaces { active_build, is_enabled, is_loaded, is_required, meets_floor }
 
-pub spec fn may_write(state: State, customer: Str, name: Str, id: Str, behavior: Str) -> Bool {
-  active_build(state, customer, name, id) is not none
-    and is_enabled(state, customer, name, behavior)
+pub spec fn may_write(state: State, customer: Str, workspace: Str, id: Str, behavior: Str) -> Bool {
+  active_build(state, customer, workspace, id) is not none
+    and is_enabled(state, customer, workspace, behavior)
 }
 
 // Whether the workspace has the same active editors in both, and they may write the same.
-pub spec fn is_unaffected(before: State, after: State, customer: Str, name: Str) -> Bool {
+pub spec fn is_unaffected(before: State, after: State, customer: Str, workspace: Str) -> Bool {
   opaque
   (every id: Text {
-    identical(active_build(after, customer, name, id), active_build(before, customer, name, id))
+    identical(
+      active_build(after, customer, workspace, id),
+      active_build(before, customer, workspace, id),
+    )
   })
     and every id: Text, behavior: Text {
-      may_write(after, customer, name, id, behavior)
-        == may_write(before, customer, name, id, behavior)
+      may_write(after, customer, workspace, id, behavior)
+        == may_write(before, customer, workspace, id, behavior)
     }
 }
 
-pub proof fn same_floor_affects_nobody(before: State, after: State, customer: Str, name: Str) {
+pub proof fn same_floor_affects_nobody(before: State, after: State, customer: Str, workspace: Str) {
   require identical(after, State { ..before, rollouts: after.rollouts })
   require every behavior: Text {
-    is_required(after, customer, name, behavior) == is_required(before, customer, name, behavior)
+    is_required(after, customer, workspace, behavior)
+      == is_required(before, customer, workspace, behavior)
   }
 
-  claim is_unaffected(before, after, customer, name)
+  claim is_unaffected(before, after, customer, workspace)
 }
 
 pub spec fn is_told_right(
   told: Instructions,
   state: State,
   customer: Str,
-  name: Str,
+  workspace: Str,
   id: Str,
 ) -> Bool {
   installation = state.installations.row((customer, id)) else return false
@@ -41,14 +45,14 @@ pub spec fn is_told_right(
   build = state.builds.row((customer, build_id)) else return false
   lacks_exactly = every behavior: Text {
     told.lacks.has(behavior)
-      == (is_required(state, customer, name, behavior) and not build.has(behavior))
+      == (is_required(state, customer, workspace, behavior) and not build.has(behavior))
   }
 
   writes_exactly = every behavior: Text {
-    told.writable.has(behavior) == may_write(state, customer, name, id, behavior)
+    told.writable.has(behavior) == may_write(state, customer, workspace, id, behavior)
   }
 
-  told.read_only == (active_build(state, customer, name, id) is none)
+  told.read_only == (active_build(state, customer, workspace, id) is none)
     and lacks_exactly
     and writes_exactly
 }
@@ -57,56 +61,56 @@ pub spec fn is_told_right(
 pub fn instructions(
   state: State,
   customer: Str,
-  name: Str,
+  workspace: Str,
   id: Str,
-  workspace: Workspace,
+  loaded: Workspace,
   published: [Text],
 ) -> Instructions? {
-  proved require is_loaded(workspace, state, customer, name) and state.is_catalog(published)
+  proved require is_loaded(loaded, state, customer, workspace) and state.is_catalog(published)
   claim if result is some(told) {
-    is_told_right(told, state, customer, name, id)
+    is_told_right(told, state, customer, workspace, id)
   } else {
-    active_build(state, customer, name, id) is none
+    active_build(state, customer, workspace, id) is none
   }
 
   installation = try state.installations.get((customer, id))
-  role = try installation.workspaces.get(name)
+  role = try installation.workspaces.get(workspace)
   build = try state.builds.get((customer, try installation.build_id))
-  prove supports_all(build, workspace.floor) == meets_floor(state, customer, name, build)
-  workspace.instructions(published, build, role, installation.is_retired)
+  prove supports_all(build, loaded.floor) == meets_floor(state, customer, workspace, build)
+  loaded.instructions(published, build, role, installation.is_retired)
 }
 
-fn is_active(state: State, customer: Str, name: Str, id: Str, workspace: Workspace) -> Bool {
-  proved require is_loaded(workspace, state, customer, name)
-  claim result == (active_build(state, customer, name, id) is not none)
+fn is_active(state: State, customer: Str, workspace: Str, id: Str, loaded: Workspace) -> Bool {
+  proved require is_loaded(loaded, state, customer, workspace)
+  claim result == (active_build(state, customer, workspace, id) is not none)
 
   installation = state.installations.get((customer, id)) else return false
   build = state.builds.get((customer, installation.build_id else return false)) else return false
-  prove supports_all(build, workspace.floor) == meets_floor(state, customer, name, build)
+  prove supports_all(build, loaded.floor) == meets_floor(state, customer, workspace, build)
   not installation.is_retired
-    and installation.workspaces.get(name) == :editor
-    and workspace.floor.all(behavior => build.has(behavior))
+    and installation.workspaces.get(workspace) == :editor
+    and loaded.floor.all(behavior => build.has(behavior))
 }
 
 // This is quicker than `instructions`, since it looks at just these behaviors.
 pub fn may_write_all(
   state: State,
   customer: Str,
-  name: Str,
+  workspace: Str,
   id: Str,
-  workspace: Workspace,
+  loaded: Workspace,
   behaviors: [Text],
 ) -> Bool {
-  proved require is_loaded(workspace, state, customer, name)
+  proved require is_loaded(loaded, state, customer, workspace)
   claim result
-    == (active_build(state, customer, name, id) is not none
-      and every behavior in behaviors { is_enabled(state, customer, name, behavior) })
+    == (active_build(state, customer, workspace, id) is not none
+      and every behavior in behaviors { is_enabled(state, customer, workspace, behavior) })
 
-  floor = Set.of(workspace.floor)
+  floor = Set.of(loaded.floor)
   new = behaviors.filter(behavior => not floor.has(behavior))
-  is_active(state, customer, name, id, workspace)
+  is_active(state, customer, workspace, id, loaded)
     and new.all(behavior => state.catalog.has(behavior))
-    and workspace.editors.all(editor => new.all(behavior => editor.has(behavior)))
+    and loaded.editors.all(editor => new.all(behavior => editor.has(behavior)))
 }
 
 // Whether the installation could write each use that's in `after` and not in `before`.
@@ -120,9 +124,9 @@ pub spec fn could_write_all(before: State, after: State, customer: Str, id: Str)
 }
 
 pub spec fn locks_nobody_out(before: State, after: State) -> Bool {
-  every customer: Text, name: Text, id: Text {
-    if active_build(before, customer, name, id) is not none {
-      active_build(after, customer, name, id) is not none
+  every customer: Text, workspace: Text, id: Text {
+    if active_build(before, customer, workspace, id) is not none {
+      active_build(after, customer, workspace, id) is not none
     }
   }
 }
@@ -134,26 +138,36 @@ pub fn adds_only_writable(before: State, after: State, customer: Str, id: Str) -
 
   if after.uses.all_changes(before.uses, (_, _, now) => now is none) { return true }
   joined = before.installations.get((customer, id))?.workspaces else Map()
-  after.uses.all_changes(before.uses, ((_, name, _, _), _, now) => now is none or joined.has(name))
-    and joined.keys().all(name => adds_only_writable_in(before, after, customer, name, id))
+  after.uses.all_changes(
+    before.uses,
+    ((_, workspace, _, _), _, now) => now is none or joined.has(workspace),
+  )
+    and joined.keys()
+      .all(workspace => adds_only_writable_in(before, after, customer, workspace, id))
 }
 
-fn adds_only_writable_in(before: State, after: State, customer: Str, name: Str, id: Str) -> Bool {
+fn adds_only_writable_in(
+  before: State,
+  after: State,
+  customer: Str,
+  workspace: Str,
+  id: Str,
+) -> Bool {
   claim if could_write_all(before, after, customer, id) { result }
 
   // Working out a workspace is slow, so only do it for one that has gained a use.
-  if after.uses.count_under((customer, name)) == before.uses.count_under((customer, name))
-      or after.uses.all_changes(before.uses, (key, _, now) => now is none or key.1 != name) {
+  if after.uses.count_under((customer, workspace)) == before.uses.count_under((customer, workspace))
+      or after.uses.all_changes(before.uses, (key, _, now) => now is none or key.1 != workspace) {
     return true
   }
 
-  workspace = workspaces.load(before, customer, name)
-  floor = Set.of(workspace.floor)
-  is_active(before, customer, name, id, workspace)
+  loaded = workspaces.load(before, customer, workspace)
+  floor = Set.of(loaded.floor)
+  is_active(before, customer, workspace, id, loaded)
     and after.uses.all_changes(before.uses, ((_, changed, behavior, _), _, now) => {
       now is none
-        or changed != name
+        or changed != workspace
         or floor.has(behavior)
-        or workspace.editors.all(editor => editor.has(behavior))
+        or loaded.editors.all(editor => editor.has(behavior))
     })
 }

@@ -91,21 +91,21 @@ pub InstallationIndexes is store.Indexes<(Text, Text), Installation> {
     if installation.is_retired { return }
     @unretired.add((key.0, build_id))
     for workspace, role in installation.workspaces {
-      invariant every customer: Text, name: Text, id: Text {
-        @editing.has((customer, name, id))
-          == ((old @editing).has((customer, name, id))
+      invariant every customer: Text, seen: Text, id: Text {
+        @editing.has((customer, seen, id))
+          == ((old @editing).has((customer, seen, id))
             or (key.0 == customer
               and build_id == id
-              and not _rest.has(name)
-              and installation.workspaces.get(name) == :editor))
+              and not _rest.has(seen)
+              and installation.workspaces.get(seen) == :editor))
       }
 
-      invariant every customer: Text, name: Text {
-        @editor_of.has((customer, name))
-          == ((old @editor_of).has((customer, name))
+      invariant every customer: Text, seen: Text {
+        @editor_of.has((customer, seen))
+          == ((old @editor_of).has((customer, seen))
             or (key.0 == customer
-              and not _rest.has(name)
-              and installation.workspaces.get(name) == :editor))
+              and not _rest.has(seen)
+              and installation.workspaces.get(seen) == :editor))
       }
 
       if role is :editor {
@@ -163,12 +163,12 @@ pub fn Rollout.covers(self, workspace: Str) -> Bool {
 pub fn Rollout.covers_all_of(self, other: Rollout) -> Bool {
   // A rule and a route both call this, so only this claim would notice a mistake in it.
   claim result
-    == ((@workspaces is none or other.workspaces is not none) and every name: Text {
-      if other.covers(name) { @covers(name) }
+    == ((@workspaces is none or other.workspaces is not none) and every workspace: Text {
+      if other.covers(workspace) { @covers(workspace) }
     })
 
   covered = @workspaces else return true
-  other.workspaces is some(named) and named.all(name => covered.has(name))
+  other.workspaces is some(named) and named.all(workspace => covered.has(workspace))
 }
 
 // These leave out the withdrawn.

@@ -10,7 +10,9 @@ import ./workspaces { active_build, asks_to_edit, edits_with, is_enforced, meets
 
 spec fn is_covered(installation: Installation, rollout: Rollout) -> Bool {
   opaque
-  any name: Text { asks_to_edit(installation, name) and rollout.covers(name) }
+  any workspace: Text {
+    asks_to_edit(installation, workspace) and rollout.covers(workspace)
+  }
 }
 
 // It counts even if it's already read-only in every workspace that the rollout covers.
@@ -49,7 +51,9 @@ fn edits_covered(installation: Installation, rollout: Rollout) -> Bool {
   claim result == is_covered(installation, rollout)
 
   not installation.is_retired
-    and installation.workspaces.any((name, role) => role == :editor and rollout.covers(name))
+    and installation.workspaces.any(
+      (workspace, role) => role == :editor and rollout.covers(workspace)
+    )
 }
 
 // Their ids. This runs inside a change, so it visits only the installations whose build is behind.
@@ -102,18 +106,19 @@ pub spec fn has_editing_to_lose(
   state: State,
   customer: Str,
   rollout: Rollout,
-  name: Str,
+  workspace: Str,
   id: Str,
 ) -> Bool {
-  rollout.covers(name)
-    and active_build(state, customer, name, id) is some(build)
+  rollout.covers(workspace)
+    and active_build(state, customer, workspace, id) is some(build)
     and not supports_all(build, rollout.behaviors)
 }
 
 // This runs inside a change, where it would be too slow to work out each workspace's floor.
 pub fn any_is_active(state: State, customer: Str, rollout: Rollout) -> Bool {
-  claim result
-    == any name: Text, id: Text { has_editing_to_lose(state, customer, rollout, name, id) }
+  claim result == any workspace: Text, id: Text {
+    has_editing_to_lose(state, customer, rollout, workspace, id)
+  }
 
   var findings = Map<Text, Findings>()
   published = state.published()
@@ -121,9 +126,9 @@ pub fn any_is_active(state: State, customer: Str, rollout: Rollout) -> Bool {
   for at, (id, build) in builds {
     invariant use_search.are_right(findings, state, customer, published)
     invariant every (done, _) in builds[..at] {
-      every name: Text, editor: Text {
-        not (edits_with(state, customer, name, editor, done)
-          and has_editing_to_lose(state, customer, rollout, name, editor))
+      every workspace: Text, editor: Text {
+        not (edits_with(state, customer, workspace, editor, done)
+          and has_editing_to_lose(state, customer, rollout, workspace, editor))
       }
     }
 
@@ -148,10 +153,10 @@ fn any_is_active_with(
   proved require state.is_catalog(published)
   proved require use_search.are_right(findings, state, customer, published)
   claim use_search.are_right(findings, state, customer, published)
-  claim result == any name: Text, id: Text {
-    edits_with(state, customer, name, id, build_id)
-      and rollout.covers(name)
-      and meets_floor(state, customer, name, build)
+  claim result == any workspace: Text, id: Text {
+    edits_with(state, customer, workspace, id, build_id)
+      and rollout.covers(workspace)
+      and meets_floor(state, customer, workspace, build)
   }
 
   unmet = unmet_rollouts(state, customer, build)
@@ -161,23 +166,25 @@ fn any_is_active_with(
   var read_only_in = Set<Text>()
   for row in state.installations.all_with_key(it => it.unretired, (customer, build_id)) {
     invariant use_search.are_right(findings, state, customer, published)
-    invariant every name in read_only_in { not meets_floor(state, customer, name, build) }
-    invariant every name: Text, id: Text {
-      if edits_with(state, customer, name, id, build_id)
-          and rollout.covers(name)
+    invariant every workspace in read_only_in { not meets_floor(state, customer, workspace, build) }
+    invariant every workspace: Text, id: Text {
+      if edits_with(state, customer, workspace, id, build_id)
+          and rollout.covers(workspace)
           and _rest.rows_left().get((customer, id)) is none {
-        not meets_floor(state, customer, name, build)
+        not meets_floor(state, customer, workspace, build)
       }
     }
 
     roles = row.value().workspaces
     spec editor = row.key().1
     prove row.key().0 == customer
-    prove every name: Text {
-      if roles.get(name) == :editor { edits_with(state, customer, name, editor, build_id) }
+    prove every workspace: Text {
+      if roles.get(workspace) == :editor {
+        edits_with(state, customer, workspace, editor, build_id)
+      }
     }
 
-    for name, role in roles {
+    for workspace, role in roles {
       invariant use_search.are_right(findings, state, customer, published)
       invariant every seen in read_only_in { not meets_floor(state, customer, seen, build) }
       invariant every seen: Text {
@@ -186,13 +193,16 @@ fn any_is_active_with(
         }
       }
 
-      if role != :editor or read_only_in.has(name) or not rollout.covers(name) { continue }
-      falls_short = unmet.any(other => other.covers(name))
-        or uses_any(state, customer, name, published, missing, edit findings)
-      prove falls_short == not meets_floor(state, customer, name, build)
-      prove edits_with(state, customer, name, editor, build_id)
+      if role != :editor or read_only_in.has(workspace) or not rollout.covers(workspace) {
+        continue
+      }
+
+      falls_short = unmet.any(other => other.covers(workspace))
+        or uses_any(state, customer, workspace, published, missing, edit findings)
+      prove falls_short == not meets_floor(state, customer, workspace, build)
+      prove edits_with(state, customer, workspace, editor, build_id)
       if not falls_short { return true }
-      read_only_in.add(name)
+      read_only_in.add(workspace)
     }
   }
 
@@ -214,11 +224,11 @@ fn positions_lacking(build: Build, published: [Text]) -> BitSet {
 
 // The enforced rollouts that name a published behavior which the build lacks.
 fn unmet_rollouts(state: State, customer: Str, build: Build) -> List<Rollout> {
-  claim every name: Text {
-    (any rollout in result { rollout.covers(name) }) == any behavior: Text {
+  claim every workspace: Text {
+    (any rollout in result { rollout.covers(workspace) }) == any behavior: Text {
       not build.has(behavior)
         and state.catalog.row(behavior) is not none
-        and is_enforced(state, customer, name, behavior)
+        and is_enforced(state, customer, workspace, behavior)
     }
   }
 
@@ -240,8 +250,9 @@ spec fn Shortfall.is_right(self, state: State, customer: Str, rollout: Rollout, 
     @lacks.has(behavior) == (rollout.behaviors.has(behavior) and not build.has(behavior))
   }
 
-  edits_exactly = every name: Text {
-    @workspaces.has(name) == (asks_to_edit(installation, name) and rollout.covers(name))
+  edits_exactly = every workspace: Text {
+    @workspaces.has(workspace)
+      == (asks_to_edit(installation, workspace) and rollout.covers(workspace))
   }
 
   is_straggler(state, customer, rollout, id) and lacks_exactly and edits_exactly
@@ -260,7 +271,8 @@ fn shortfall(state: State, customer: Str, rollout: Rollout, id: Str) -> Shortfal
   build = try state.builds.get((customer, try installation.build_id))
   lacks = lacking(build, rollout.behaviors)
   roles = installation.workspaces
-  edited = roles.keys().filter(name => roles.get(name) == :editor and rollout.covers(name))
+  edited =
+    roles.keys().filter(workspace => roles.get(workspace) == :editor and rollout.covers(workspace))
   if lacks.is_empty() or edited.is_empty() { return none }
   Shortfall { lacks, workspaces: edited.sorted() }
 }

@@ -7,16 +7,28 @@ import ./state { State }
 // What the searches so far have found in one workspace.
 pub data Findings { used: BitSet = BitSet(), unused: BitSet = BitSet() }
 
-pub spec fn is_used(state: State, customer: Str, name: Str, published: [Text], at: Int) -> Bool {
-  0 <= at < published.size and state.uses.count_in(:under((customer, name, published[at]))) > 0
+pub spec fn is_used(
+  state: State,
+  customer: Str,
+  workspace: Str,
+  published: [Text],
+  at: Int,
+) -> Bool {
+  0 <= at < published.size and state.uses.count_in(:under((customer, workspace, published[at]))) > 0
 }
 
-spec fn Findings.is_right(self, state: State, customer: Str, name: Str, published: [Text]) -> Bool {
+spec fn Findings.is_right(
+  self,
+  state: State,
+  customer: Str,
+  workspace: Str,
+  published: [Text],
+) -> Bool {
   (every at: Int {
-    not @used.has(at) or is_used(state, customer, name, published, at)
+    not @used.has(at) or is_used(state, customer, workspace, published, at)
   })
     and every at: Int {
-      not @unused.has(at) or not is_used(state, customer, name, published, at)
+      not @unused.has(at) or not is_used(state, customer, workspace, published, at)
     }
 }
 
@@ -27,15 +39,17 @@ pub spec fn are_right(
   published: [Text],
 ) -> Bool {
   opaque
-  every name: Text {
-    if findings.get(name) is some(found) { found.is_right(state, customer, name, published) }
+  every workspace: Text {
+    if findings.get(workspace) is some(found) {
+      found.is_right(state, customer, workspace, published)
+    }
   }
 }
 
 pub fn uses_any(
   state: State,
   customer: Str,
-  name: Str,
+  workspace: Str,
   published: [Text],
   wanted: BitSet,
   edit findings: Map<Text, Findings>,
@@ -43,24 +57,25 @@ pub fn uses_any(
   proved require are_right(findings, state, customer, published)
   claim are_right(findings, state, customer, published)
   claim result == any at: Int {
-    wanted.has(at) and is_used(state, customer, name, published, at)
+    wanted.has(at) and is_used(state, customer, workspace, published, at)
   }
 
-  findings.get_or_insert(name, Findings {}).search(state, customer, name, published, wanted)
+  findings.get_or_insert(workspace, Findings {})
+    .search(state, customer, workspace, published, wanted)
 }
 
 fn Findings.search(
   edit self,
   state: State,
   customer: Str,
-  name: Str,
+  workspace: Str,
   published: [Text],
   wanted: BitSet,
 ) -> Bool {
-  proved require @is_right(state, customer, name, published)
-  claim @is_right(state, customer, name, published)
+  proved require @is_right(state, customer, workspace, published)
+  claim @is_right(state, customer, workspace, published)
   claim result == any at: Int {
-    wanted.has(at) and is_used(state, customer, name, published, at)
+    wanted.has(at) and is_used(state, customer, workspace, published, at)
   }
 
   if @used.has_any(wanted) { return true }
@@ -68,15 +83,15 @@ fn Findings.search(
   unknown.remove_all(@unused)
 
   // Reading all of a few uses is quicker than asking about many behaviors.
-  if state.uses.count_under((customer, name)) < unknown.count() {
-    @read_uses(state, customer, name, published)
+  if state.uses.count_under((customer, workspace)) < unknown.count() {
+    @read_uses(state, customer, workspace, published)
     if @used.has_any(wanted) { return true }
   }
 
   while unknown.first_from(0) is some(next) {
     invariant every at: Int { unknown.has(at) == (wanted.has(at) and not @unused.has(at)) }
 
-    if state.uses.count_under((customer, name, published[next])) > 0 {
+    if state.uses.count_under((customer, workspace, published[next])) > 0 {
       @used.add(next)
       return true
     }
@@ -89,18 +104,18 @@ fn Findings.search(
 }
 
 // `published` has to be in order, or this finds fewer and the search is slower.
-fn Findings.read_uses(edit self, state: State, customer: Str, name: Str, published: [Text]) {
-  proved require @is_right(state, customer, name, published)
-  claim @is_right(state, customer, name, published) and identical(@unused, old @unused)
+fn Findings.read_uses(edit self, state: State, customer: Str, workspace: Str, published: [Text]) {
+  proved require @is_right(state, customer, workspace, published)
+  claim @is_right(state, customer, workspace, published) and identical(@unused, old @unused)
 
-  keys = state.uses.all().under((customer, name)).keys()
+  keys = state.uses.all().under((customer, workspace)).keys()
   prove every key in keys {
-    key.0 == customer and key.1 == name and state.uses.row(key) is not none
+    key.0 == customer and key.1 == workspace and state.uses.row(key) is not none
   }
 
   for (_, _, behavior, workbook) in keys {
-    prove state.uses.row((customer, name, behavior, workbook)) is not none
-    prove state.uses.count_in(:under((customer, name, behavior))) > 0
+    prove state.uses.row((customer, workspace, behavior, workbook)) is not none
+    prove state.uses.count_in(:under((customer, workspace, behavior))) > 0
     at = published.partition_point(it => it < behavior)
     if published.get(at) == behavior { @used.add(at) }
   }
