@@ -5,32 +5,15 @@ The arguments are how many customers, functions and revisions there are. The def
 revisions, since that makes as much work as many more customers would. slow/varied.sh passes a large
 vendor's numbers.
 """
-import http.client
-import json
-import os
-import subprocess
 import sys
-import threading
-import time
-from concurrent.futures import ThreadPoolExecutor
+
+from harness import (
+    TEAM, administrator, all_pages, call, check_in, enroll, in_parallel, publish, running_server,
+)
 
 CUSTOMERS, FUNCTIONS, REVISIONS = map(int, sys.argv[1:] or (1500, 15, 133))
-TEAM = "the-formula-teams-test-token"
 EACH = 14  # installations of one customer
 BUILDS = CUSTOMERS * EACH
-
-connections = threading.local()
-
-
-def call(key, method, path, body=None, status=200):
-    if not hasattr(connections, "open"):
-        connections.open = http.client.HTTPConnection("127.0.0.1", int(os.environ["PORT"]), 120)
-    headers = {"authorization": f"Bearer {key}", "content-type": "application/json"}
-    connections.open.request(method, path, body and json.dumps(body), headers)
-    reply = connections.open.getresponse()
-    text = reply.read()
-    assert reply.status == status, (method, path, reply.status, text[:300])
-    return json.loads(text) if text else None
 
 
 def name(function, revision):
@@ -39,12 +22,11 @@ def name(function, revision):
 
 def add_customer(customer):
     """Installation n has revision 1 of every function, and revision 2 for each bit that's set in n."""
-    admin = call(TEAM, "POST", f"/customers/{customer}/administrators", {"name": "Ann"}, 201)["key"]
+    admin = administrator(customer)
     first = [name(f, 1) for f in range(FUNCTIONS)]
     for n in range(customer * EACH, (customer + 1) * EACH):
-        machine = call(admin, "POST", "/installations", {"name": "laptop"}, 201)
         supports = first + [name(f, 2) for f in range(FUNCTIONS) if n >> f & 1]
-        call(machine["key"], "POST", "/check-in", {"supports": supports, "workspaces": {}})
+        check_in(enroll(admin), supports)
 
 
 def expected(function, revision):
@@ -64,38 +46,20 @@ def expected(function, revision):
     return behavior, status, successor, waiting[successor]
 
 
-def page(query):
-    began = time.monotonic()
-    found = call(TEAM, "GET", f"/behaviors?{query}")
-    print(f"{query[:40]}: {time.monotonic() - began:.2f} s", flush=True)
-    fields = ["behavior", "status", "successor", "waiting"]
-    return [tuple(map(row.get, fields)) for row in found["items"]], found["next"]
+def as_rows(items):
+    return [tuple(map(item.get, ["behavior", "status", "successor", "waiting"])) for item in items]
 
 
 def report(status):
-    rows, cursor = [], ""
-    while cursor is not None:
-        more, cursor = page(f"limit=200&status={status}&from={cursor}")
-        rows += more
-    return rows
+    return as_rows(all_pages(TEAM, "/behaviors", f"status={status}", label=status or "all"))
 
 
-settings = {**os.environ, "TEAM_TOKENS": f"fran:{TEAM}"}
-server = subprocess.Popen(
-    [os.environ["PROGRAM"]], env=settings, stdout=subprocess.PIPE, stderr=open("server.log", "a")
-)
-try:
-    assert server.stdout.readline(), "the server didn't start"
+with running_server():
     rows = sorted(expected(f, r) for f in range(FUNCTIONS) for r in range(1, REVISIONS + 1))
-    call(TEAM, "POST", "/behaviors", {"behaviors": [row[0] for row in rows]}, 204)
-    with ThreadPoolExecutor(8) as pool:
-        list(pool.map(add_customer, range(CUSTOMERS)))
+    publish([row[0] for row in rows])
+    in_parallel(add_customer, range(CUSTOMERS))
 
-    connections.__dict__.clear()  # The server may have closed it as idle.
-    assert page("limit=1")[0] == rows[:1]
+    assert as_rows(call(TEAM, "GET", "/behaviors?limit=1", label="one row")["items"]) == rows[:1]
     assert report("") == rows
     for status in ["current", "needed", "no_longer_needed"]:
         assert report(status) == [row for row in rows if row[1] == status]
-finally:
-    server.kill()
-    server.wait()
