@@ -15,7 +15,7 @@ import ./quotas { Quotas }
 import ./retirement
 import ./standing
 import ./state { Installation, State, database }
-import ./stragglers { Upcoming, is_all_upcoming }
+import ./upcoming { Upcoming, is_all_upcoming, upcoming_for }
 import ./workspaces { is_required }
 
 pub fn add_routes(edit router: http.Router<Text>) {
@@ -300,7 +300,7 @@ fn answer(state: State, id: Str) -> Answer {
       standing_in(state, customer, workspace, id, published, warnings.get(workspace))
   }
 
-  upcoming = stragglers.upcoming(state, customer, id)
+  upcoming = upcoming_for(state, customer, id)
   Answer { workspaces: standings, upcoming: if upcoming.is_empty() { none } else { upcoming } }
 }
 

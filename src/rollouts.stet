@@ -12,7 +12,8 @@ import ./paging { Listing, Paging, listing }
 import ./quotas { Quotas }
 import ./standing { is_unaffected, same_floor_affects_nobody }
 import ./state { Rollout, State, Withdrawal, database }
-import ./stragglers { Straggler }
+import ./straggler_list { Straggler }
+import ./stragglers
 import ./workspaces { active_build, is_required }
 
 pub fn add_routes(edit router: http.Router<Text>) {
@@ -362,6 +363,6 @@ fn list_stragglers(
 ) -> Listing<Straggler> {
   database.read(request, state => {
     customer = access.customer_of(state, caller.id, :administrator)
-    stragglers.page(state, customer, state.rollout(customer, id), wanted)
+    straggler_list.page(state, customer, state.rollout(customer, id), wanted)
   })
 }

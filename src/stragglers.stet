@@ -1,9 +1,7 @@
-// Who isn't ready for a rollout.
+// Who isn't ready for a rollout, and what each of them lacks.
 import bitset { BitSet }
-import format
 import json { Json }
 import ./floor { Build, lacking, supports_all }
-import ./paging { Listing, Paging, listing }
 import ./state { Installation, Rollout, State }
 import ./use_search { Findings, uses_any }
 import ./workspaces { active_build, asks_to_edit, edits_with, is_enforced, meets_floor }
@@ -25,7 +23,12 @@ pub spec fn is_straggler(state: State, customer: Str, rollout: Rollout, id: Str)
     and is_covered(installation, rollout)
 }
 
-spec fn are_behind(build_ids: Set<Text>, state: State, customer: Str, rollout: Rollout) -> Bool {
+pub spec fn are_behind(
+  build_ids: Set<Text>,
+  state: State,
+  customer: Str,
+  rollout: Rollout,
+) -> Bool {
   opaque
   every id: Text {
     build_ids.has(id)
@@ -36,7 +39,7 @@ spec fn are_behind(build_ids: Set<Text>, state: State, customer: Str, rollout: R
 }
 
 // The ids of the customer's builds that would make an editor a straggler.
-fn builds_behind(state: State, customer: Str, rollout: Rollout) -> Set<Text> {
+pub fn builds_behind(state: State, customer: Str, rollout: Rollout) -> Set<Text> {
   claim are_behind(result, state, customer, rollout)
 
   if rollout.status is :withdrawn(_) { return Set() }
@@ -47,7 +50,7 @@ fn builds_behind(state: State, customer: Str, rollout: Rollout) -> Set<Text> {
   )
 }
 
-fn edits_covered(installation: Installation, rollout: Rollout) -> Bool {
+pub fn edits_covered(installation: Installation, rollout: Rollout) -> Bool {
   claim result == is_covered(installation, rollout)
 
   not installation.is_retired
@@ -242,7 +245,13 @@ fn unmet_rollouts(state: State, customer: Str, build: Build) -> List<Rollout> {
 pub data Shortfall { lacks: List<Text>, workspaces: List<Text> }
 pub Shortfall is Json
 
-spec fn Shortfall.is_right(self, state: State, customer: Str, rollout: Rollout, id: Str) -> Bool {
+pub spec fn Shortfall.is_right(
+  self,
+  state: State,
+  customer: Str,
+  rollout: Rollout,
+  id: Str,
+) -> Bool {
   installation = state.installations.row((customer, id)) else return false
   build_id = installation.build_id else return false
   build = state.builds.row((customer, build_id)) else return false
@@ -259,7 +268,7 @@ spec fn Shortfall.is_right(self, state: State, customer: Str, rollout: Rollout, 
 }
 
 // Returns none unless the installation is a straggler.
-fn shortfall(state: State, customer: Str, rollout: Rollout, id: Str) -> Shortfall? {
+pub fn shortfall(state: State, customer: Str, rollout: Rollout, id: Str) -> Shortfall? {
   claim if result is some(found) {
     found.is_right(state, customer, rollout, id)
   } else {
@@ -275,84 +284,4 @@ fn shortfall(state: State, customer: Str, rollout: Rollout, id: Str) -> Shortfal
     roles.keys().filter(workspace => roles.get(workspace) == :editor and rollout.covers(workspace))
   if lacks.is_empty() or edited.is_empty() { return none }
   Shortfall { lacks, workspaces: edited.sorted() }
-}
-
-pub data Straggler {
-  id: Text,
-  name: Text,
-  last_check_in: Moment?,
-  shortfall: format.Flat<Shortfall>,
-}
-
-pub Straggler is Json
-
-spec fn Straggler.is_right(self, state: State, customer: Str, rollout: Rollout) -> Bool {
-  opaque
-  @shortfall.value.is_right(state, customer, rollout, @id)
-    and state.installations.row((customer, @id)) is some(row)
-    and (row.name, row.last_check_in) == (@name, @last_check_in)
-}
-
-pub fn page(state: State, customer: Str, rollout: Rollout, wanted: Paging) -> Listing<Straggler> {
-  claim every item in result.items { item.is_right(state, customer, rollout) }
-
-  behind = builds_behind(state, customer, rollout)
-  rows = state.installations.all().under(customer)
-  listing(rows.page(wanted.from, wanted.limit, ((_, id), row) => {
-    row_for(state, customer, rollout, id, row, behind)
-  }))
-}
-
-fn row_for(
-  state: State,
-  customer: Str,
-  rollout: Rollout,
-  id: Str,
-  row: Installation,
-  behind: Set<Text>,
-) -> Straggler? {
-  claim if identical(state.installations.row((customer, id)), some(row))
-      and are_behind(behind, state, customer, rollout) {
-    if result is some(item) {
-      item.id == id and item.is_right(state, customer, rollout)
-    } else {
-      not is_straggler(state, customer, rollout, id)
-    }
-  }
-
-  // A page may pass over every installation, so rule out the others cheaply.
-  if not behind.has(try row.build_id) or not edits_covered(row, rollout) { return none }
-  found = try shortfall(state, customer, rollout, id)
-  Straggler { id, name: row.name, last_check_in: row.last_check_in, shortfall: format.Flat(found) }
-}
-
-// A straggler's warning of a rollout, whose id and name these are.
-pub data Upcoming { id: Text, name: Text, shortfall: format.Flat<Shortfall> }
-pub Upcoming is Json
-
-pub spec fn is_all_upcoming(warnings: [Upcoming], state: State, customer: Str, id: Str) -> Bool {
-  each_is_right = every warning in warnings {
-    state.rollouts.row((customer, warning.id)) is some(rollout)
-      and rollout.status is :announced
-      and rollout.name == warning.name
-      and warning.shortfall.value.is_right(state, customer, rollout, id)
-  }
-
-  each_is_right and every rollout_id: Text {
-    if state.rollouts.row((customer, rollout_id)) is some(rollout)
-        and rollout.status is :announced
-        and is_straggler(state, customer, rollout, id) {
-      any warning in warnings { warning.id == rollout_id }
-    }
-  }
-}
-
-pub fn upcoming(state: State, customer: Str, id: Str) -> List<Upcoming> {
-  claim is_all_upcoming(result, state, customer, id)
-
-  state.open_rollouts(customer).filter_map(((rollout_id, rollout)) => {
-    if rollout.status is not :announced { return none }
-    found = try shortfall(state, customer, rollout, id)
-    some(Upcoming { id: rollout_id, name: rollout.name, shortfall: format.Flat(found) })
-  })
 }
