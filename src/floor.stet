@@ -1,4 +1,5 @@
 // The rules of one workspace, on plain values: who may edit it, and what they may write.
+import bitset { BitSet }
 import json { Json }
 import ./behavior { corrects, newest }
 
@@ -33,6 +34,25 @@ pub fn lacking(build: Build, wanted: [Text]) -> List<Text> {
   claim result.is_empty() == supports_all(build, wanted)
 
   wanted.filter(behavior => not build.has(behavior))
+}
+
+pub spec fn are_positions_lacking(positions: BitSet, build: Build, published: [Text]) -> Bool {
+  every at: Int {
+    positions.has(at) == (0 <= at < published.size and not build.has(published[at]))
+  }
+}
+
+// What the build lacks, as positions in `published`. Code that holds one build up against many
+// workspaces uses this, so that it looks each behavior up only once.
+pub fn positions_lacking(build: Build, published: [Text]) -> BitSet {
+  claim are_positions_lacking(result, build, published)
+
+  var positions = BitSet()
+  for at, behavior in published {
+    if not build.has(behavior) { positions.add(at) }
+  }
+
+  positions
 }
 
 // `candidates` are those who ask to edit and aren't retired. One that's below the floor is

@@ -7,6 +7,7 @@ import server/verbs { Verbs }
 import ./access
 import ./behavior { Behavior }
 import ./ids
+import ./lockouts
 import ./names { Id, Name, Reason }
 import ./paging { Listing, Paging, listing }
 import ./quotas { Quotas }
@@ -196,7 +197,7 @@ fn change_workspaces(
 
 spec fn may_become(state: State, customer: Str, was: Rollout, changed: Rollout) -> Bool {
   is_harmless = not any workspace: Text, id: Text {
-    stragglers.has_editing_to_lose(state, customer, changed, workspace, id)
+    lockouts.has_editing_to_lose(state, customer, changed, workspace, id)
   }
 
   match was.status {
@@ -271,7 +272,7 @@ fn check_widening(state: State, customer: Str, enforced: Rollout, changed: Rollo
 
   straggler_count = stragglers.all_of(state, customer, changed).size
   if straggler_count > enforced.max_stragglers
-      and stragglers.any_is_active(state, customer, changed) {
+      and lockouts.would_anyone_lose_editing(state, customer, changed) {
     message =
       "that makes more stragglers than the {enforced.max_stragglers} that this rollout allows"
     fail TooMany { message, straggler_count }
