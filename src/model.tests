@@ -24,9 +24,9 @@ type Book = q1 | q2
 type Seat = editing | viewing | absent
 type Small = Int where 1 <= it <= 6
 
-data Report { supports: [Bool; 4], seats: [Seat; 2] }
+data CheckIn { supports: [Bool; 4], seats: [Seat; 2] }
 
-const silent = Report { supports: [false; 4], seats: [:absent; 2] }
+const silent = CheckIn { supports: [false; 4], seats: [:absent; 2] }
 
 type Few = Int where 0 <= it <= 3
 
@@ -38,8 +38,8 @@ type Stage = announced | enforced | withdrawn
 data Rollout { id: Text, name: Text, plan: Plan, stage: Stage = :announced, allowed: Int = 0 }
 
 type Action =
-  | check_in(Who, Report)
-  | numbered_check_in(Who, Report, Small)
+  | check_in(Who, CheckIn)
+  | numbered_check_in(Who, CheckIn, Small)
   | use(Who, Place, Book, Feature)
   | use_all(Who, Place, Book)  // everything that the installation may write
   | release_oldest
@@ -59,12 +59,12 @@ type Steps = List<Step> where it.size <= 16
 data Model {
   published: List<Feature> = [],
   enrolled: List<Who> = [:a, :b, :c, :d],  // oldest first
-  reports: [Report; 4] = [silent; 4],
+  check_ins: [CheckIn; 4] = [silent; 4],
   retired: [Bool; 4] = [false; 4],
   accepted: List<(Who, Int)> = [],  // the number of every check-in that was taken
 
   // Each one's last check-in while it was in service, or its first if it never has been.
-  served_with: [Report?; 4] = [none; 4],
+  served_with: [CheckIn?; 4] = [none; 4],
   used: List<(Place, Book, Feature)> = [],
   quota: Int = 1_000_000,
   spent: Int = 0,  // how many uses have ever begun
@@ -80,8 +80,11 @@ fn Feature.corrects(self, other: Feature) -> Bool {
   @function == other.function and @revision > other.revision
 }
 
-fn Model.has(self, who: Who, feature: Feature) -> Bool { @reports[Int(who)].supports[Int(feature)] }
-fn Model.seat(self, who: Who, place: Place) -> Seat { @reports[Int(who)].seats[Int(place)] }
+fn Model.has(self, who: Who, feature: Feature) -> Bool {
+  @check_ins[Int(who)].supports[Int(feature)]
+}
+
+fn Model.seat(self, who: Who, place: Place) -> Seat { @check_ins[Int(who)].seats[Int(place)] }
 
 fn Model.is_upgrade(self, who: Who, supports: [Feature]) -> Bool {
   before = @served_with[Int(who)] else return false
@@ -95,7 +98,7 @@ fn Model.build_count(self) -> Int {
   var builds = List<[Bool; 4]>()
   for who in Who.all {
     served_with = @served_with[Int(who)] else continue
-    for report in [served_with, @reports[Int(who)]] { _ = builds.push_unique(report.supports) }
+    for sent in [served_with, @check_ins[Int(who)]] { _ = builds.push_unique(sent.supports) }
   }
 
   builds.size
@@ -230,8 +233,8 @@ fn demand(models: [Model], published: [Feature], feature: Feature) -> Demand {
   Demand { behavior: feature.text, status, workbooks, rollouts, successor: next.text, waiting }
 }
 
-fn places_with(report: Report, seat: Seat) -> Text {
-  Place.all.filter(place => report.seats[Int(place)] == seat).map(place => "{place}").join(" ")
+fn places_with(sent: CheckIn, seat: Seat) -> Text {
+  Place.all.filter(place => sent.seats[Int(place)] == seat).map(place => "{place}").join(" ")
 }
 
 // A customer's clients, and its model. Each method takes a step in both, or compares the two.
@@ -247,12 +250,12 @@ fn Pair.new(customer: Customer) -> Pair {
   Pair { customer, admin, machines: Who.all.map(who => enrolled(admin, who.name)) }
 }
 
-fn Pair.check_in(edit self, who: Who, report: Report, sequence: Int? = none) {
-  supports = Feature.all.filter(feature => report.supports[Int(feature)])
+fn Pair.check_in(edit self, who: Who, sent: CheckIn, sequence: Int? = none) {
+  supports = Feature.all.filter(feature => sent.supports[Int(feature)])
   reply = @machines[Int(who)].check_in(
     written(supports),
-    edits: places_with(report, :editing),
-    views: places_with(report, :viewing),
+    edits: places_with(sent, :editing),
+    views: places_with(sent, :viewing),
     sequence,
   )
 
@@ -268,7 +271,7 @@ fn Pair.check_in(edit self, who: Who, report: Report, sequence: Int? = none) {
     @model.accepted.push((who, number))
   }
 
-  @model.reports[Int(who)] = report
+  @model.check_ins[Int(who)] = sent
   losses = Place.all.filter_map(place => @model.would_disable(who, place))
   if @model.is_upgrade(who, supports)
       and not losses.is_empty()
@@ -277,7 +280,7 @@ fn Pair.check_in(edit self, who: Who, report: Report, sequence: Int? = none) {
   }
 
   if not @model.retired[Int(who)] or @model.served_with[Int(who)] is none {
-    @model.served_with[Int(who)] = report
+    @model.served_with[Int(who)] = sent
   }
 
   is_rollback = @model.published.any(it => before.has(who, it) and not supports.has(it))
@@ -285,7 +288,7 @@ fn Pair.check_in(edit self, who: Who, report: Report, sequence: Int? = none) {
   if @model.build_count() > before.build_count() and @model.build_count() > most {
     @model = before
     expect reply.status() == 409 and reply.text_at("error") == "quota"
-    named = Place.all.filter(place => report.seats[Int(place)] != :absent)
+    named = Place.all.filter(place => sent.seats[Int(place)] != :absent)
     expect json.decode<Map<Text, Told>>(reply.json_at("workspaces")) == Map.of(named, place => {
       lacks = texts(@model.required(place).filter(feature => not supports.has(feature)))
       ("{place}", Told { read_only: true, reason: none, lacks, writable: [] })
@@ -303,7 +306,7 @@ fn Pair.check_in(edit self, who: Who, report: Report, sequence: Int? = none) {
   }
 
   standings = json.decode<Map<Text, json.RawJson>>(reply.json_at("workspaces"))
-  expect standings.size == report.seats.count(seat => seat != :absent)
+  expect standings.size == sent.seats.count(seat => seat != :absent)
   for place in Place.all {
     if @model.seat(who, place) == :absent { continue }
     standing = reply.json_at("workspaces.{place}")
@@ -339,7 +342,7 @@ fn Pair.use(edit self, who: Who, place: Place, book: Book, features: [Feature]) 
 fn Pair.set_retired(edit self, who: Who, is_retired: Bool) {
   @model.retired[Int(who)] = is_retired
   if not is_retired and @model.served_with[Int(who)] is not none {
-    @model.served_with[Int(who)] = @model.reports[Int(who)]
+    @model.served_with[Int(who)] = @model.check_ins[Int(who)]
   }
 
   verb = if is_retired { "retire" } else { "reinstate" }
@@ -350,7 +353,7 @@ fn Pair.replace(edit self, who: Who) {
   removed = replace(edit @machines[Int(who)], enrolled(@admin, who.name))
   expect @admin.delete(removed.path()).status() == 204
   expect removed.check_in("", edits: "budget").status() == 401
-  @model.reports[Int(who)] = silent
+  @model.check_ins[Int(who)] = silent
   @model.retired[Int(who)] = false
   @model.served_with[Int(who)] = none
   @model.accepted.retain(it => it.0 != who)
@@ -427,8 +430,8 @@ fn Pair.set_places(edit self, age: Int, places: [Place; 2]?) {
 
 fn Pair.act(edit self, action: Action) {
   match action {
-    :check_in(who, report) => @check_in(who, report)
-    :numbered_check_in(who, report, number) => @check_in(who, report, number)
+    :check_in(who, sent) => @check_in(who, sent)
+    :numbered_check_in(who, sent, number) => @check_in(who, sent, number)
     :use(who, place, book, feature) => @use(who, place, book, [feature])
     :use_all(who, place, book) => @use(who, place, book, @model.writable(who, place))
     :release_oldest => if not @model.used.is_empty() {
@@ -530,7 +533,7 @@ fn World.take_step(edit self, step: Step) {
 
 test "the server agrees with a plain model" (
   late: [Bool; 4],
-  first: [[Report; 4]; 2],
+  first: [[CheckIn; 4]; 2],
   steps: Steps,
 ) {
   set_time_limit(120s)
@@ -544,7 +547,7 @@ test "the server agrees with a plain model" (
     for step in steps { world.take_step(step) }
     world.publish(Feature.all)
     for edit pair in world.pairs {
-      for who in Who.all { pair.check_in(who, pair.model.reports[Int(who)]) }
+      for who in Who.all { pair.check_in(who, pair.model.check_ins[Int(who)]) }
     }
   })
 }
@@ -552,22 +555,22 @@ test "the server agrees with a plain model" (
 fn pick<T: Copy>(edit rng: random.Rng, choices: [T]) -> T { choices[rng.below(choices.size)] }
 
 // Most installations edit, and have most behaviors, so that floors get raised.
-fn likely_report(edit rng: random.Rng) -> Report {
-  var report = silent
-  for edit supports in report.supports { supports = rng.below(4) > 0 }
-  for edit seat in report.seats {
+fn likely_check_in(edit rng: random.Rng) -> CheckIn {
+  var sent = silent
+  for edit supports in sent.supports { supports = rng.below(4) > 0 }
+  for edit seat in sent.seats {
     seat = pick(edit rng, [Seat.editing, :editing, :viewing, :absent])
   }
 
-  report
+  sent
 }
 
 fn likely_step(edit rng: random.Rng) -> Step {
   (who, feature) = (pick(edit rng, Who.all), pick(edit rng, Feature.all))
   (place, book) = (pick(edit rng, Place.all), pick(edit rng, Book.all))
-  report = likely_report(edit rng)
+  sent = likely_check_in(edit rng)
   action: Action = match rng.below(20) {
-    0..=6 => :check_in(who, report)
+    0..=6 => :check_in(who, sent)
     7..=9 => :use(who, place, book, feature)
     10 => :use_all(who, place, book)
     11..=13 => :release_oldest
@@ -593,17 +596,17 @@ test "the server agrees with the model through a long history" {
 }
 
 test "whatever a retired installation reports, only an upgrade brings it back" (
-  first: Report?,
-  later: [Report; 5],
+  first: CheckIn?,
+  later: [CheckIn; 5],
 ) {
   set_time_limit(120s)
   with_server(() => {
     var world = World()
     world.publish(Feature.all)
-    if first is some(report) { world.take_step(:act(:acme, :check_in(:a, report))) }
-    for report in later {
+    if first is some(sent) { world.take_step(:act(:acme, :check_in(:a, sent))) }
+    for sent in later {
       world.take_step(:act(:acme, :retire(:a)))
-      world.take_step(:act(:acme, :check_in(:a, report)))
+      world.take_step(:act(:acme, :check_in(:a, sent)))
     }
   })
 }
@@ -621,7 +624,7 @@ test "among other editors, a retired installation is back just when it would dis
       var dated = silent
       dated.supports[rng.below(4)] = true
       actions: List<Action> = [
-        :check_in(other, likely_report(edit rng)),
+        :check_in(other, likely_check_in(edit rng)),
         if rng.below(2) == 0 {
           :use(other, place, :q1, pick(edit rng, Feature.all))
         } else {
@@ -630,8 +633,8 @@ test "among other editors, a retired installation is back just when it would dis
         :reinstate(:a),
         :check_in(:a, dated),
         :retire(:a),
-        :check_in(:a, likely_report(edit rng)),
-        :check_in(:a, likely_report(edit rng)),
+        :check_in(:a, likely_check_in(edit rng)),
+        :check_in(:a, likely_check_in(edit rng)),
       ]
 
       for action in actions { world.pairs[0].act(action) }
@@ -647,7 +650,7 @@ test "however quotas are set, just the lists that would add a use past one are r
     var world = World()
     world.publish(Feature.all)
     for edit pair in world.pairs {
-      pair.check_in(:a, Report { supports: [true; 4], seats: [:editing; 2] })
+      pair.check_in(:a, CheckIn { supports: [true; 4], seats: [:editing; 2] })
     }
 
     for _ in 0..40 {
@@ -678,8 +681,8 @@ test "at the quota of builds, just the right check-ins are refused, and told wha
 
     world.publish([:let_1, :round_2])
     for _ in 0..80 {
-      (who, report) = (pick(edit rng, Who.all), likely_report(edit rng))
-      world.take_step(:act(:acme, :numbered_check_in(who, report, 1 + rng.below(6))))
+      (who, sent) = (pick(edit rng, Who.all), likely_check_in(edit rng))
+      world.take_step(:act(:acme, :numbered_check_in(who, sent, 1 + rng.below(6))))
       world.take_step(likely_step(edit rng))
     }
   })
@@ -704,7 +707,7 @@ test "the server agrees with the model while rollouts come and go" {
     late = pick(edit rng, Feature.all)
     world.publish(Feature.all.filter(feature => feature != late))
     for edit pair in world.pairs {
-      for who in Who.all { pair.check_in(who, likely_report(edit rng)) }
+      for who in Who.all { pair.check_in(who, likely_check_in(edit rng)) }
     }
 
     for _ in 0..50 {
@@ -721,7 +724,7 @@ test "the server agrees with the model while rollouts' workspaces change" {
   with_server(() => {
     var world = World()
     world.publish(Feature.all)
-    for who in Who.all { world.pairs[0].check_in(who, likely_report(edit rng)) }
+    for who in Who.all { world.pairs[0].check_in(who, likely_check_in(edit rng)) }
 
     for _ in 0..10 {
       (feature, place) = (pick(edit rng, Feature.all), pick(edit rng, Place.all))
@@ -729,7 +732,7 @@ test "the server agrees with the model while rollouts' workspaces change" {
         :announce(Plan { features: [feature; 2], places: none }),
         :set_places(0, [place; 2]),
         :enforce(0, rng.below(2)),
-        :check_in(pick(edit rng, Who.all), likely_report(edit rng)),
+        :check_in(pick(edit rng, Who.all), likely_check_in(edit rng)),
         if rng.below(2) == 0 {
           :use_all(pick(edit rng, Who.all), place, :q1)
         } else {
@@ -746,17 +749,17 @@ test "the server agrees with the model while rollouts' workspaces change" {
   })
 }
 
-type Interruption = nothing | unnumbered(Report) | retirement | reinstatement | crash
+type Interruption = nothing | unnumbered(CheckIn) | retirement | reinstatement | crash
 
 test "in whatever order check-ins arrive, and whatever comes between, a late one changes nothing" (
-  arrivals: [(Report, Small, Interruption); 5],
+  arrivals: [(CheckIn, Small, Interruption); 5],
 ) {
   set_time_limit(120s)
   with_server(() => {
     var world = World()
     world.publish(Feature.all)
-    for (report, number, interruption) in arrivals {
-      world.take_step(:act(:acme, :numbered_check_in(:a, report, number)))
+    for (sent, number, interruption) in arrivals {
+      world.take_step(:act(:acme, :numbered_check_in(:a, sent, number)))
       world.take_step(match interruption {
         :nothing => continue
         :unnumbered(other) => :act(:acme, :check_in(:a, other))
