@@ -19,7 +19,19 @@ pub fn get(state: State, customer: Str, id: Str) -> Build {
 }
 
 // Returns the id of the customer's build with just these behaviors, which it adds if there's none.
-pub fn find_or_add(edit state: State, now: Moment, customer: Str, behaviors: Set<Text>) -> Text {
+// Most check-ins have the same build as before, so it tries the installation's own first.
+pub fn id_for(
+  edit state: State,
+  now: Moment,
+  customer: Str,
+  previous: Installation,
+  behaviors: Set<Text>,
+) -> Text {
+  if previous.build_id is some(id) and get(state, customer, id).value == behaviors { return id }
+  find_or_add(edit state, now, customer, behaviors)
+}
+
+fn find_or_add(edit state: State, now: Moment, customer: Str, behaviors: Set<Text>) -> Text {
   claim state.builds.row((customer, result)) is some(build)
     and every behavior: Text { build.has(behavior) == behaviors.has(behavior) }
 

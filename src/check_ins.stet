@@ -18,14 +18,6 @@ pub fn add_routes(edit router: http.Router<Text>) {
   router.with(http.Options { cpu: 3s }, group => group.write("POST /check-in", check_in))
 }
 
-data Stale is Json {
-  error: Text = "stale",
-  message: Text = "a check-in with a sequence at least as high has been accepted",
-  sequence: Int,
-}
-
-data TooManyBuilds { limit: Int }
-
 // The answer is worked out after the change, so that other writers don't wait for it. It's never
 // stored for a repeat, which could then be told to write something that's no longer enabled.
 fn check_in(caller: SignedIn<Text>, request: Request, sent: CheckIn) -> Response {
@@ -53,24 +45,8 @@ fn respond(request: Request, reply: pure fn(State) -> Response fails error.Error
   })
 }
 
-// Whether it leaves out a published behavior that the installation's last accepted one had.
-spec fn is_rollback(sent: CheckIn, state: State, customer: Str, was: Installation) -> Bool {
-  opaque
-  build_id = was.build_id else return false
-  had = state.builds.row((customer, build_id)) else return false
-  any behavior: Text {
-    had.has(behavior)
-      and state.catalog.row(behavior) is not none
-      and not any listed in sent.supports { listed == behavior }
-  }
-}
-
-fn drops_published(state: State, customer: Str, was: Installation, supports: Set<Text>) -> Bool {
-  had = builds.get(state, customer, was.build_id else return false)
-  had.any(behavior => not supports.has(behavior) and state.catalog.has(behavior))
-}
-
 fn save(edit state: State, edit tx: Tx, sent: CheckIn, limits: Quotas) {
+  // An accepted check-in's build and workspaces are saved as they were sent.
   claim if succeeds {
     (old state).customer_of(tx.user_id, :installation) is some(customer)
       and state.installations.row((customer, tx.user_id)) is some(saved)
@@ -78,7 +54,21 @@ fn save(edit state: State, edit tx: Tx, sent: CheckIn, limits: Quotas) {
       and state.builds.row((customer, build_id)) is some(build)
       and sent.supports_just(build.value)
       and sent.joins_just(saved.workspaces)
+  }
+
+  // Its number goes on record. Without one, the highest stays.
+  claim if succeeds {
+    (old state).customer_of(tx.user_id, :installation) is some(customer)
       and (old state).installations.row((customer, tx.user_id)) is some(was)
+      and state.installations.row((customer, tx.user_id)) is some(saved)
+      and saved.highest_sequence == (sent.sequence else was.highest_sequence)
+  }
+
+  // It ends a retirement exactly if it has earned that. Until then, the build to improve on stays.
+  claim if succeeds {
+    (old state).customer_of(tx.user_id, :installation) is some(customer)
+      and (old state).installations.row((customer, tx.user_id)) is some(was)
+      and state.installations.row((customer, tx.user_id)) is some(saved)
       and saved.is_retired
         == (was.is_retired
           and not retirement.earns_return(
@@ -89,7 +79,6 @@ fn save(edit state: State, edit tx: Tx, sent: CheckIn, limits: Quotas) {
             sent.roles(),
           ))
       and (not saved.is_retired or saved.retired_with == was.baseline())
-      and saved.highest_sequence == (sent.sequence else was.highest_sequence)
   }
 
   // A retired installation's check-in takes no function's newest enabled revision from anyone.
@@ -127,22 +116,15 @@ fn save(edit state: State, edit tx: Tx, sent: CheckIn, limits: Quotas) {
 
   customer = access.customer_of(state, tx.user_id, :installation)
   previous = state.installation(customer, tx.user_id)
-  if sent.sequence is some(number) and number <= previous.highest_sequence {
-    fail Stale { sequence: previous.highest_sequence }
-  }
+  check_sequence(sent, previous)
 
   (supports, roles) = (sent.behaviors(), sent.roles())
   builds_before = state.builds.count_under(customer)
-  rolls_back = drops_published(state, customer, previous, supports)
+  limit = build_limit(state, customer, previous, supports, limits)
   is_retired =
     previous.is_retired and not retirement.ends(state, customer, tx.user_id, supports, roles)
-  build_id = if previous.build_id is some(id)
-      and builds.get(state, customer, id).value == supports {
-    copy id
-  } else {
-    builds.find_or_add(edit state, tx.now, customer, supports)
-  }
 
+  build_id = builds.id_for(edit state, tx.now, customer, previous, supports)
   state.installations.put((customer, tx.user_id), Installation {
     ..previous,
     build_id,
@@ -161,7 +143,59 @@ fn save(edit state: State, edit tx: Tx, sent: CheckIn, limits: Quotas) {
     retirement.return_is_harmless(old state, state, customer, tx.user_id, supports, sent.roles())
   }
 
-  // A rollback gets more room, since one that's refused goes on counting with its newer build.
-  limit = if rolls_back { limits.builds_for_rollbacks } else { limits.builds }
+  // This comes last, since the build that it gave up may make room. A failure undoes the change.
   if state.builds.count_under(customer) > max(builds_before, limit) { fail TooManyBuilds { limit } }
+}
+
+data Stale is Json {
+  error: Text = "stale",
+  message: Text = "a check-in with a sequence at least as high has been accepted",
+  sequence: Int,
+}
+
+fn check_sequence(sent: CheckIn, previous: Installation) {
+  if sent.sequence is some(number) and number <= previous.highest_sequence {
+    fail Stale { sequence: previous.highest_sequence }
+  }
+}
+
+data TooManyBuilds { limit: Int }
+
+// Whether it leaves out a published behavior that the installation's last accepted one had.
+spec fn is_rollback(sent: CheckIn, state: State, customer: Str, was: Installation) -> Bool {
+  opaque
+  build_id = was.build_id else return false
+  had = state.builds.row((customer, build_id)) else return false
+  any behavior: Text {
+    had.has(behavior)
+      and state.catalog.row(behavior) is not none
+      and not any listed in sent.supports { listed == behavior }
+  }
+}
+
+// A rollback gets more room, since one that's refused goes on counting with its newer build.
+fn build_limit(
+  state: State,
+  customer: Str,
+  was: Installation,
+  supports: Set<Text>,
+  limits: Quotas,
+) -> Int {
+  claim every sent: CheckIn {
+    if sent.supports_just(supports) {
+      result
+        == if is_rollback(sent, state, customer, was) {
+          limits.builds_for_rollbacks
+        } else {
+          limits.builds
+        }
+    }
+  }
+
+  had = builds.get(state, customer, was.build_id else return limits.builds)
+  if had.any(behavior => not supports.has(behavior) and state.catalog.has(behavior)) {
+    limits.builds_for_rollbacks
+  } else {
+    limits.builds
+  }
 }
