@@ -1,82 +1,13 @@
-// Gathers what demand.stet needs to know from every customer's rows.
-import ./behavior { corrects, is_newer }
-import ./demand { Cohort, Demand, Positive }
-import ./fleet { Fleet }
+// Reads every customer's builds for the team's report, and counts the installations with each.
+import ./cohorts { Cohort, Positive, merge_alike }
 import ./floor { Build }
-import ./state { State, UseKey }
-
-// Whether any customer's workbook uses it.
-spec fn is_used(state: State, behavior: Str) -> Bool {
-  any key: UseKey { key.2 == behavior and state.uses.row(key) is not none }
-}
-
-// Whether any customer's open rollout names it.
-spec fn is_rolled_out(state: State, behavior: Str) -> Bool {
-  any key: (Text, Text) {
-    state.rollouts.row(key) is some(rollout)
-      and rollout.status is not :withdrawn(_)
-      and rollout.behaviors.has(behavior)
-  }
-}
+import ./state { State }
 
 // What an installation supports, or none if it's retired or has never checked in.
-spec fn build_in_service(state: State, customer: Str, id: Str) -> Build? {
+pub spec fn build_in_service(state: State, customer: Str, id: Str) -> Build? {
   installation = try state.installations.row((customer, id))
   build = try state.builds.row((customer, try installation.build_id))
   if installation.is_retired { none } else { build }
-}
-
-// Whether `next` is a published correction that every installation with `behavior` also has.
-spec fn is_agreed_on(state: State, next: Str, behavior: Str) -> Bool {
-  state.catalog.row(next) is not none
-    and corrects(next, behavior)
-    and every customer: Text, id: Text {
-      if build_in_service(state, customer, id) is some(build) and build.has(behavior) {
-        build.has(next)
-      }
-    }
-}
-
-pub spec fn is_right(found: Demand, state: State, behavior: Str) -> Bool {
-  opaque
-  is_corrected = any next: Text {
-    state.catalog.row(next) is not none and corrects(next, behavior)
-  }
-
-  is_unneeded = not is_used(state, behavior)
-    and not is_rolled_out(state, behavior)
-    and any next: Text { is_agreed_on(state, next, behavior) }
-  (found.status == :current) == not is_corrected
-    and (found.status == :no_longer_needed) == is_unneeded
-    and (not is_unneeded or (found.successor is some(next) and is_agreed_on(state, next, behavior)))
-}
-
-pub fn demand_for(state: State, behavior: Str, published: [Text], fleet: Fleet) -> Demand {
-  claim if state.is_catalog(published)
-      and published.has(behavior)
-      and are_in_service(fleet.cohorts, state) {
-    is_right(result, state, behavior)
-  }
-
-  newer = published.filter(other => is_newer(other, behavior))
-  prove every next: Text {
-    newer.has(next) == (published.has(next) and corrects(next, behavior))
-  }
-
-  workbooks = state.uses.count_by(it => it.behavior, behavior)
-  prove (workbooks == 0) == not is_used(state, behavior)
-  rollouts = state.rollouts.count_by(it => it.behavior, behavior)
-  prove (rollouts == 0) == not is_rolled_out(state, behavior)
-  prove if state.is_catalog(published)
-      and published.has(behavior)
-      and are_in_service(fleet.cohorts, state) {
-    every next: Text {
-      is_agreed_on(state, next, behavior)
-        == (newer.has(next) and demand.can_replace(next, behavior, fleet.cohorts))
-    }
-  }
-
-  demand.assess(behavior, newer, workbooks, rollouts, fleet)
 }
 
 // Whether they have the same published behaviors.
@@ -110,7 +41,7 @@ pub fn cohorts_in_service(state: State, published: [Text]) -> List<Cohort> {
     every j in 0..i { not are_alike(state, result[i].build, result[j].build) }
   }
 
-  demand.merge_alike(customers_cohorts(state), published)
+  merge_alike(customers_cohorts(state), published)
 }
 
 fn customers_cohorts(state: State) -> List<Cohort> {

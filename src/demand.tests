@@ -1,6 +1,5 @@
-fn cohort(words: Str, installations: Positive) -> Cohort {
-  Cohort { build: Frozen.of(Set.of(words.words().map(word => "{word}"))), installations }
-}
+import ./cohorts { Cohort }
+import ./helpers { cohort }
 
 fn fleet_of(take cohorts: List<Cohort>) -> Fleet { Fleet(cohorts, ["R@1", "R@2", "R@3"]) }
 
@@ -19,8 +18,3 @@ test "an old behavior is needed until its installations share one newer behavior
 expect assess("R@1", ["R@2"], 1, 0, fleet_of([])).status == :needed
 expect assess("R@1", ["R@2"], 0, 1, fleet_of([])).status == :needed
 expect assess("R@1", [], 0, 0, fleet_of([])).status == :current
-
-test "cohorts are merged if they differ only in order or in what isn't published" {
-  cohorts = [cohort("R@1 R@2", 5), cohort("R@1", 1), cohort("BETA@1 R@2 R@1", 7)]
-  expect merge_alike(cohorts, ["R@1", "R@2"]) == [cohort("R@1 R@2", 12), cohort("R@1", 1)]
-}

@@ -1,7 +1,8 @@
-// Every customer's cohorts, arranged for the team's report. There may be hundreds of thousands, so
-// each takes one bit for each published behavior, and a count goes through them 64 at a time.
+// Counts the installations that have one behavior and not another, for the team's report. There may
+// be hundreds of thousands of cohorts, so it keeps a BitSet of cohorts for each behavior, and not
+// one of behaviors for each build. A count then goes through them 64 at a time.
 import bitset { BitSet }
-import ./demand { Cohort, Positive, can_replace }
+import ./cohorts { Cohort, Positive }
 
 pub type Fleet {
   pub readonly cohorts: List<Cohort>,
@@ -75,6 +76,12 @@ fn digits_of(cohorts: [Cohort]) -> List<BitSet> {
   }
 
   digits
+}
+
+pub spec fn can_replace(next: Str, behavior: Str, cohorts: [Cohort]) -> Bool {
+  every cohort in cohorts {
+    if cohort.build.has(behavior) { cohort.build.has(next) }
+  }
 }
 
 // How many installations have `behavior` and not `next`. Both have to be published.

@@ -1,5 +1,4 @@
-fn list(words: Str) -> List<Text> { words.words().map(word => "{word}") }
-fn build_of(words: Str) -> Build { Frozen.of(Set.of(list(words))) }
+import ./helpers { build_of, list }
 
 fn workspace_of(floor: Str, candidates: [Str]) -> Workspace {
   Workspace(list(floor), candidates.map(words => build_of(words)))

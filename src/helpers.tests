@@ -1,6 +1,8 @@
 // Steps for scenes, which run the real server on a simulated network, disk and clock.
 import json { Json }
 import server/scenarios { Reply, TestClient, as_user }
+import ./cohorts { Cohort, Positive }
+import ./floor { Build }
 import ./main
 import ./quotas { Quotas }
 
@@ -25,6 +27,12 @@ pub fn team() -> TestClient {
 
 // Scenes write a list as one string, such as "SUM@1 ROUND@2".
 pub fn list(words: Str) -> List<Text> { words.words().map(word => "{word}") }
+
+pub fn build_of(words: Str) -> Build { Frozen.of(Set.of(list(words))) }
+
+pub fn cohort(words: Str, installations: Positive) -> Cohort {
+  Cohort { build: build_of(words), installations }
+}
 
 pub fn publish(behaviors: Str) -> Reply {
   team().post("/behaviors", json.object().put("behaviors", list(behaviors)).finish())

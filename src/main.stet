@@ -9,6 +9,7 @@ import server/http
 import server/saved_state
 import ./access
 import ./catalog
+import ./report
 import ./administrators
 import ./installations
 import ./check_ins
@@ -22,6 +23,7 @@ import ./state { database, team_role }
 
 fn add_routes(edit router: http.Router<Text>) {
   catalog.add_routes(edit router)
+  report.add_routes(edit router)
   administrators.add_routes(edit router)
   installations.add_routes(edit router)
   check_ins.add_routes(edit router)
