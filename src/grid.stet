@@ -1,21 +1,18 @@
 // Works out what's enabled in many workspaces at once, quickly enough to do inside a change. With
 // 100 workspaces and 500 builds, `workspaces.load` would take seconds, since it looks each behavior
 // up in each build again for every workspace. Here that's done once, and the answers are kept in a
-// grid, which has a row for each build and a column for each published behavior.
-import ./floor { Build }
+// grid, which has a row for each build and a bit for each published behavior.
+import bitset { BitSet }
+import ./floor { are_positions_lacking, positions_lacking }
 import ./state { State }
-import ./workspaces { active_build, edits_with, is_candidate, is_enabled, meets_floor }
+import ./workspaces { active_build, edits_with, is_candidate, is_enabled, is_required, meets_floor }
 
-data Row { build_id: Text, columns: List<Bool> }
-
-spec fn Row.shows(self, build: Build, published: [Text]) -> Bool {
-  @columns.size == published.size
-    and every at in 0..published.size { @columns[at] == build.has(published[at]) }
-}
+data Row { build_id: Text, lacks: BitSet }
 
 spec fn are_right(rows: [Row], state: State, customer: Str, published: [Text]) -> Bool {
   every row in rows {
-    state.builds.row((customer, row.build_id)) is some(build) and row.shows(build, published)
+    state.builds.row((customer, row.build_id)) is some(build)
+      and are_positions_lacking(row.lacks, build, published)
   }
 }
 
@@ -56,7 +53,7 @@ fn rows_for(state: State, customer: Str, edited: [Text], published: [Text]) -> L
 
   workspaces.builds_of(state, customer)
     .filter(((id, _)) => edited.any(workspace => is_candidate(state, customer, workspace, id)))
-    .map(((id, build)) => Row { build_id: id, columns: published.map(it => build.has(it)) })
+    .map(((id, build)) => Row { build_id: id, lacks: positions_lacking(build, published) })
 }
 
 fn enabled_in(
@@ -86,69 +83,77 @@ fn active_rows(
   proved require cover(rows, state, customer, workspace)
   claim every row in result {
     any id: Text {
-      active_build(state, customer, workspace, id) is some(build) and row.shows(build, published)
+      active_build(state, customer, workspace, id) is some(build)
+        and are_positions_lacking(row.lacks, build, published)
     }
   }
 
   claim every id: Text {
     if active_build(state, customer, workspace, id) is some(build) {
-      any row in result { row.shows(build, published) }
+      any row in result { are_positions_lacking(row.lacks, build, published) }
     }
   }
 
   // Asking the store is the slow part, and what every build has can put none below the floor.
-  is_shared = shared_columns(rows, published.size)
-  enforced = workspaces.enforced_in(state, customer, workspace)
-  floor = List.filled_by(published.size, at => {
-    not is_shared[at]
-      and (enforced.has(published[at])
-        or state.uses.count_under((customer, workspace, published[at])) > 0)
-  })
-
+  floor = required_among(state, customer, workspace, published, lacked_by_any(rows))
   prove every row in rows {
     if state.builds.row((customer, row.build_id)) is some(build) {
-      row.has_all(floor) == meets_floor(state, customer, workspace, build)
+      row.lacks.has_any(floor) == not meets_floor(state, customer, workspace, build)
     }
   }
 
-  rows.filter(row => is_candidate(state, customer, workspace, row.build_id) and row.has_all(floor))
+  rows.filter(
+    row => is_candidate(state, customer, workspace, row.build_id) and not row.lacks.has_any(floor)
+  )
 }
 
-fn Row.has_all(self, wanted: [Bool]) -> Bool {
-  require @columns.size == wanted.size
-  claim result == every at in 0..wanted.size { @columns[at] or not wanted[at] }
-
-  for at, is_wanted in wanted {
-    if is_wanted and not @columns[at] { return false }
+fn required_among(
+  state: State,
+  customer: Str,
+  workspace: Str,
+  published: [Text],
+  positions: BitSet,
+) -> BitSet {
+  proved require state.is_catalog(published)
+  claim every at: Int {
+    result.has(at)
+      == (positions.has(at)
+        and 0 <= at < published.size
+        and is_required(state, customer, workspace, published[at]))
   }
 
-  true
+  enforced = workspaces.enforced_in(state, customer, workspace)
+  var required = BitSet()
+  for at, behavior in published {
+    if not positions.has(at) { continue }
+    if enforced.has(behavior) or state.uses.count_under((customer, workspace, behavior)) > 0 {
+      required.add(at)
+    }
+  }
+
+  required
 }
 
-// For each column, whether every row has it.
-fn shared_columns(rows: [Row], width: Size) -> List<Bool> {
-  proved require every row in rows { row.columns.size == width }
-  claim result.size == width and every at in 0..width {
-    result[at] == every row in rows { row.columns[at] }
+fn lacked_by_any(rows: [Row]) -> BitSet {
+  claim every at: Int {
+    result.has(at) == any row in rows { row.lacks.has(at) }
   }
 
-  // Going by row, and not by column, keeps each one in the processor's cache.
-  var is_shared = List.filled(width, true)
-  for row in rows {
-    is_shared = List.filled_by(width, at => is_shared[at] and row.columns[at])
-  }
-
-  is_shared
+  var lacked = BitSet()
+  for row in rows { lacked.add_all(row.lacks) }
+  lacked
 }
 
 fn shared_by_all(rows: [Row], published: [Text]) -> List<Text> {
-  proved require every row in rows { row.columns.size == published.size }
   claim every behavior: Text {
     result.has(behavior) == any at in 0..published.size {
-      published[at] == behavior and every row in rows { row.columns[at] }
+      published[at] == behavior and every row in rows { not row.lacks.has(at) }
     }
   }
 
-  is_shared = shared_columns(rows, published.size)
-  List.filled_by(published.size, at => at).filter(at => is_shared[at]).map(at => copy published[at])
+  lacked = lacked_by_any(rows)
+  List
+    .filled_by(published.size, at => at)
+    .filter(at => not lacked.has(at))
+    .map(at => copy published[at])
 }
