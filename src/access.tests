@@ -3,8 +3,8 @@
 import server/scenarios { Reply, TestClient, hour, move_clock }
 import server/two_worlds
 import ./helpers {
-  Machine, administrator, announce, enforce, enrolled, publish, release, set_quota, set_workspaces,
-  with_quotas, withdraw,
+  Machine, administrator, announce, enforce, enrolled, publish, reinstate, release, retire,
+  set_quota, set_workspaces, with_quotas, withdraw,
 }
 import ./quotas { Quotas }
 
@@ -65,7 +65,7 @@ fn Customer.make(self, secret: Secret) -> Reply {
     :new_workspace => @modern.check_in("LET@1 ROUND@1 SUM@1", edits: "budget sales merger")
     :use => @modern.use("sales", "q1", "LET@1")
     :release => release(@admin, "budget", "q1", "SUM@1")
-    :retirement => @admin.post("{@dated.path()}/retire", "")
+    :retirement => retire(@admin, @dated)
     :removal => @admin.delete(@dated.path())
     :new_quota => set_quota(@name, 1)
     :announcement => announce(@admin, "LET@1", "budget")
@@ -113,7 +113,7 @@ fn compare_worlds(owner_name: Str, outsider_name: Str, secrets: [Secret], except
     }
 
     // These need inputs that agree, which the writes that `two_worlds` makes up don't have.
-    expect outsider.admin.post("{owner.dated.path()}/reinstate", "").status() == 404
+    expect reinstate(outsider.admin, owner.dated).status() == 404
     expect outsider.modern.use("budget", "q3", "LET@1").status() == 409
     _ = outsider.make_all(Secret.all)
     expect release(outsider.admin, "sales", "q1", "LET@1").status() == 204

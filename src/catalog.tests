@@ -1,5 +1,5 @@
 import server/scenarios { anonymous, stored_rows }
-import ./helpers { publish, with_server }
+import ./helpers { is_over_quota, publish, with_server }
 
 with scenarios
 
@@ -16,7 +16,7 @@ test "the team publishes behaviors, and repeating one is harmless" {
 test "a batch that overfills the catalog is refused whole" {
   with_server(() => {
     expect publish(List.filled_by(1_999, i => "F{i}@1").join(" ")).status() == 204
-    expect publish("A@1 B@1").text_at("error") == "quota"
+    expect is_over_quota(publish("A@1 B@1"))
     expect publish("C@1").status() == 204
   })
 }

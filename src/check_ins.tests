@@ -1,6 +1,9 @@
 import tasks
 import server/scenarios { Reply, power_loss, start, stored_rows }
-import ./helpers { acme_with, administrator, enrolled, publish, with_server, words_at }
+import ./helpers {
+  acme_with, administrator, all_four, enrolled, is_conflict, is_stale, publish, reinstate, retire,
+  with_server, words_at,
+}
 
 with scenarios
 
@@ -62,13 +65,13 @@ test "the build that an installation was retired with is kept just until it's ba
     laptop = enrolled(ann, "laptop")
     _ = publish("SUM@2")
     _ = laptop.check_in("LET@1 SUM@1")
-    _ = ann.post("{laptop.path()}/retire", "")
+    _ = retire(ann, laptop)
     for supports in ["LET@1 SUM@1", "SUM@1", "LET@1"] { _ = laptop.check_in(supports) }
     expect stored_builds() == 2
 
     (reply, left) = match each(0..3) {
       0 => (laptop.check_in("SUM@2", edits: "budget"), 1)
-      1 => (ann.post("{laptop.path()}/reinstate", ""), 1)
+      1 => (reinstate(ann, laptop), 1)
       else => (ann.delete(laptop.path()), 0)
     }
 
@@ -107,15 +110,9 @@ test "a repeated check-in gets a fresh answer" {
   })
 }
 
-fn is_stale(reply: Reply, highest: Int) -> Bool {
-  reply.status() == 409
-    and reply.text_at("error") == "stale"
-    and reply.int_at("sequence") == highest
-}
-
 test "a late check-in doesn't hide a rollback, even after a restart" {
   with_server(() => {
-    (_, dated, modern) = acme_with("ROUND@1 ROUND@2 SUM@1 XLOOKUP@1")
+    (_, dated, modern) = acme_with(all_four)
     _ = modern.check_in("SUM@1 XLOOKUP@1", edits: "budget")
     expect dated.check_in("SUM@1", edits: "budget", sequence: 8).status() == 200
     expect is_stale(dated.check_in("SUM@1 XLOOKUP@1", edits: "budget", sequence: 7), 8)
@@ -124,7 +121,7 @@ test "a late check-in doesn't hide a rollback, even after a restart" {
     start([])
     expect is_stale(dated.check_in("SUM@1 XLOOKUP@1", edits: "budget", sequence: 8), 8)
     refusal = modern.use("budget", "q1", "XLOOKUP@1")
-    expect refusal.status() == 409 and refusal.text_at("error") == "not_writable"
+    expect is_conflict(refusal, "not_writable")
 
     expect dated.check_in("SUM@1 XLOOKUP@1", edits: "budget", sequence: 9).status() == 200
     expect modern.use("budget", "q1", "XLOOKUP@1").status() == 204
@@ -133,7 +130,7 @@ test "a late check-in doesn't hide a rollback, even after a restart" {
 
 test "a check-in without a number is taken, and each installation keeps its own highest" {
   with_server(() => {
-    (_, dated, modern) = acme_with("ROUND@1 ROUND@2 SUM@1 XLOOKUP@1")
+    (_, dated, modern) = acme_with(all_four)
     expect dated.check_in("SUM@1", edits: "budget", sequence: 8).status() == 200
     unnumbered = dated.check_in("SUM@1 ROUND@1", edits: "budget")
     expect words_at(unnumbered, "workspaces.budget.writable") == "ROUND@1 SUM@1"

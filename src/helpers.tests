@@ -1,4 +1,5 @@
-// Steps for scenes, which run the real server on a simulated network, disk and clock.
+// What the tests share. Most are scenes, which run the real server on a simulated network, disk and
+// clock.
 import json { Json }
 import server/scenarios { Reply, TestClient, as_user }
 import ./cohorts { Cohort, Positive }
@@ -53,6 +54,14 @@ pub fn enrolled(admin: TestClient, name: Str) -> Machine {
 
 pub fn Machine.path(self) -> Text { "/installations/{@id}" }
 
+pub fn retire(admin: TestClient, machine: Machine) -> Reply {
+  admin.post("{machine.path()}/retire", "")
+}
+
+pub fn reinstate(admin: TestClient, machine: Machine) -> Reply {
+  admin.post("{machine.path()}/reinstate", "")
+}
+
 pub fn Machine.check_in(
   self,
   supports: Str,
@@ -72,6 +81,10 @@ pub fn Machine.check_in(
 pub fn words_at(reply: Reply, path: Str) -> Text {
   json.decode<List<Text>>(reply.json_at(path)).join(" ")
 }
+
+// An installation, a holdout, a straggler or a rollout. Their `workspaces` differ in shape.
+pub data Listed { id: Text, name: Text, workspaces: json.RawJson? }
+pub Listed is Json
 
 // Reads a whole list. `path` ends with ? or &.
 pub fn all_pages<T: Json + Owned>(client: TestClient, path: Str, limit: Int = 2) -> List<T> {
@@ -125,6 +138,31 @@ pub fn withdraw(admin: TestClient, id: Str, reason: Str = "Too soon") -> Reply {
 
 pub fn set_quota(customer: Str, uses: Int) -> Reply {
   team().put("/customers/{customer}/quota", json.object().put("uses", uses).finish())
+}
+
+pub fn required_in(admin: TestClient, workspace: Str) -> Text {
+  words_at(admin.get("/workspaces/{workspace}"), "requires")
+}
+
+// Whether a check-in's answer makes it read-only there, for lacking just these.
+pub fn falls_short(answer: Reply, workspace: Str, lacks: Str) -> Bool {
+  answer.json_at("workspaces.{workspace}.read_only") == "true"
+    and answer.text_at("workspaces.{workspace}.reason") == "lacks_behaviors"
+    and words_at(answer, "workspaces.{workspace}.lacks") == lacks
+}
+
+pub fn is_conflict(reply: Reply, code: Str) -> Bool {
+  reply.status() == 409 and reply.text_at("error") == code
+}
+
+pub fn has_too_many(reply: Reply, count: Int) -> Bool {
+  is_conflict(reply, "too_many_stragglers") and reply.int_at("straggler_count") == count
+}
+
+pub fn is_over_quota(reply: Reply) -> Bool { is_conflict(reply, "quota") }
+
+pub fn is_stale(reply: Reply, highest: Int) -> Bool {
+  is_conflict(reply, "stale") and reply.int_at("sequence") == highest
 }
 
 // Publishes these, and returns acme's administrator and two installations that haven't checked in.

@@ -2,7 +2,8 @@ import json { Json }
 import random
 import server/scenarios
 import ./helpers {
-  acme_with, administrator, all_four, all_pages, enrolled, old_two, publish, with_server, words_at,
+  Listed, acme_with, administrator, all_four, all_pages, enrolled, old_two, publish, reinstate,
+  retire, with_server, words_at,
 }
 
 with scenarios
@@ -50,7 +51,7 @@ test "a summary names ten holdouts, and the list has them all" {
 }
 
 fn names_at(reply: scenarios.Reply, path: Str) -> Text {
-  json.decode<List<Named>>(reply.json_at(path)).map(it => copy it.name).join(" ")
+  json.decode<List<Listed>>(reply.json_at(path)).map(it => copy it.name).join(" ")
 }
 
 test "a summary names the first ten holdouts, in the order that they were enrolled" {
@@ -127,7 +128,6 @@ table OldBuild | supports: Str {
 }
 
 type Five = Int where 0 <= it < 5
-data Listed is Json { id: Text }
 
 test "whatever is reported between pages, whoever stays in a list is on just one of them" (
   first: [OldBuild; 5],
@@ -158,7 +158,7 @@ test "whatever is reported between pages, whoever stays in a list is on just one
 
 test "a holdout in five workspaces is listed in each" {
   with_server(() => {
-    (ann, dated, modern) = acme_with("ROUND@1 ROUND@2 SUM@1 XLOOKUP@1")
+    (ann, dated, modern) = acme_with(all_four)
     workspaces = "w1 w2 w3 w4 w5"
     _ = dated.check_in("SUM@1", edits: workspaces)
     _ = modern.check_in("SUM@1 XLOOKUP@1", edits: workspaces)
@@ -208,8 +208,8 @@ test "the list has every holdout, however many workspaces, builds and pages ther
       )
       expect reply.status() == 200
 
-      if i % 10 < 2 { _ = ann.post("{machine.path()}/retire", "") }
-      if i % 10 == 1 { _ = ann.post("{machine.path()}/reinstate", "") }
+      if i % 10 < 2 { _ = retire(ann, machine) }
+      if i % 10 == 1 { _ = reinstate(ann, machine) }
       if i % 10 == 0 or lacks.is_empty() { continue }
       for at in edited { expected[at].push(Expected { id: machine.id, lacks }) }
     }
@@ -220,8 +220,8 @@ test "the list has every holdout, however many workspaces, builds and pages ther
       expect all_pages<Expected>(ann, "/workspaces/{name}/holdouts?", limit) == expected[at]
       shown = ann.get("/workspaces/{name}")
       expect shown.int_at("holdout_count") == expected[at].size
-      expect json.decode<List<Listed>>(shown.json_at("holdouts"))
-        == expected[at].first_items(10).map(it => Listed { id: it.id })
+      expect json.decode<List<Listed>>(shown.json_at("holdouts")).map(it => copy it.id)
+        == expected[at].first_items(10).map(it => copy it.id)
     }
   })
 }

@@ -38,8 +38,8 @@ test "a straggler holds functions back until it's retired, and returns read-only
     move_clock(day * 1_000)
     expect modern.use("budget", "q1", "LET@1").status() == 409
 
-    expect modern.client.post("{dated.path()}/retire", "").status() == 403
-    expect ann.post("{dated.path()}/retire", "").json_at("retired") == "true"
+    expect helpers.retire(modern.client, dated).status() == 403
+    expect helpers.retire(ann, dated).json_at("retired") == "true"
     expect modern.use("budget", "q1", "LET@1").status() == 204
 
     returned = dated.check_in("SUM@1", edits: "budget")
@@ -47,7 +47,7 @@ test "a straggler holds functions back until it's retired, and returns read-only
     expect words_at(returned, "workspaces.budget.lacks") == "LET@1"
 
     // Reinstating it doesn't lower the floor.
-    expect ann.post("{dated.path()}/reinstate", "").json_at("retired") == "false"
+    expect helpers.reinstate(ann, dated).json_at("retired") == "false"
     reinstated = dated.check_in("SUM@1", edits: "budget")
     expect reinstated.text_at("workspaces.budget.reason") == "lacks_behaviors"
   })
@@ -59,7 +59,7 @@ test "checking in ends retirement only after an upgrade" {
     ann = administrator("acme")
     dated = enrolled(ann, "dated")
     _ = dated.check_in("ROUND@1 SUM@1", edits: "budget")
-    _ = ann.post("{dated.path()}/retire", "")
+    _ = helpers.retire(ann, dated)
 
     for supports in ["ROUND@1 SUM@1", "SUM@1"] {
       expect dated.check_in(supports, edits: "budget").text_at("workspaces.budget.reason")
@@ -79,10 +79,10 @@ test "a straggler doesn't end its own retirement by going back and forth, or by 
     (modern, dated) = (enrolled(ann, "modern"), enrolled(ann, "dated"))
     _ = modern.check_in("LET@1 ROUND@2 SUM@1", edits: "budget")
     _ = dated.check_in("ROUND@2 SUM@1", edits: "budget")
-    _ = ann.post("{dated.path()}/retire", "")
+    _ = helpers.retire(ann, dated)
 
     _ = dated.check_in(each("SUM@1", "ROUND@1 SUM@1"), edits: "budget")
-    expect ann.post("{dated.path()}/retire", "").status() == 200  // Repeating it changes nothing.
+    expect helpers.retire(ann, dated).status() == 200  // Repeating it changes nothing.
     _ = dated.check_in("ROUND@2 SUM@1", edits: "budget")
     expect modern.use("budget", "q1", "LET@1").status() == 204
 
@@ -96,7 +96,7 @@ test "an installation that's retired before its first check-in stays retired thr
     _ = publish("LET@1 SUM@1")
     ann = administrator("acme")
     spare = enrolled(ann, "spare")
-    _ = ann.post("{spare.path()}/retire", "")
+    _ = helpers.retire(ann, spare)
     expect spare.check_in("SUM@1", edits: "budget").json_at("workspaces.budget.read_only") == "true"
     expect spare.check_in("LET@1", edits: "budget").json_at("workspaces.budget.read_only")
       == "false"

@@ -3,8 +3,9 @@ import json { Json }
 import random
 import server/scenarios { Reply, TestClient, kill, start }
 import ./helpers {
-  Machine, administrator, all_pages, announce, enforce, enrolled, publish, release, set_quota,
-  set_workspaces, team, with_quotas, with_server, straggler_count, withdraw, words_at,
+  Machine, administrator, all_pages, announce, enforce, enrolled, has_too_many, is_conflict,
+  is_over_quota, is_stale, publish, reinstate, release, retire, set_quota, set_workspaces,
+  straggler_count, team, with_quotas, with_server, withdraw, words_at,
 }
 import ./quotas { Quotas }
 
@@ -177,7 +178,14 @@ data Holdout is Json { id: Text, name: Text, lacks: List<Text> }
 
 // A straggler in a rollout's list, or a rollout in a straggler's `upcoming`.
 data Behind is Json { id: Text, name: Text, lacks: List<Text>, workspaces: List<Text> }
-data Listed is Json { id: Text, status: Text, behaviors: List<Text>, workspaces: List<Text>? }
+
+data ListedRollout is Json {
+  id: Text,
+  status: Text,
+  behaviors: List<Text>,
+  workspaces: List<Text>?,
+}
+
 data Quota is Json { uses: Int, spent: Int }
 
 data Demand is Json {
@@ -263,8 +271,7 @@ fn Pair.check_in(edit self, who: Who, sent: CheckIn, sequence: Int? = none) {
   if sequence is some(number) {
     as_high = @model.accepted.filter(it => it.0 == who and it.1 >= number).map(it => it.1)
     if as_high.max() is some(highest) {
-      expect reply.status() == 409 and reply.text_at("error") == "stale"
-      expect reply.int_at("sequence") == highest
+      expect is_stale(reply, highest)
       return
     }
 
@@ -287,7 +294,7 @@ fn Pair.check_in(edit self, who: Who, sent: CheckIn, sequence: Int? = none) {
   most = if is_rollback { @model.max_builds_for_rollbacks } else { @model.max_builds }
   if @model.build_count() > before.build_count() and @model.build_count() > most {
     @model = before
-    expect reply.status() == 409 and reply.text_at("error") == "quota"
+    expect is_over_quota(reply)
     named = Place.all.filter(place => sent.seats[Int(place)] != :absent)
     expect json.decode<Map<Text, Told>>(reply.json_at("workspaces")) == Map.of(named, place => {
       lacks = texts(@model.required(place).filter(feature => not supports.has(feature)))
@@ -321,7 +328,7 @@ fn Pair.use(edit self, who: Who, place: Place, book: Book, features: [Feature]) 
   reply = @machines[Int(who)].use(place.name, book.name, written(features))
   refused = features.filter(feature => not @model.writable(who, place).has(feature))
   if @model.seat(who, place) == :absent {
-    expect reply.status() == 409 and reply.text_at("error") == "not_joined"
+    expect is_conflict(reply, "not_joined")
   } else if @model.editors(place).has(who) and refused.is_empty() {
     added = features.filter(feature => not @model.used.has((place, book, feature)))
     if added.is_empty() or @model.spent + added.size <= @model.quota {
@@ -329,10 +336,10 @@ fn Pair.use(edit self, who: Who, place: Place, book: Book, features: [Feature]) 
       for feature in added { @model.used.push((place, book, feature)) }
       @model.spent += added.size
     } else {
-      expect reply.status() == 409 and reply.text_at("error") == "quota"
+      expect is_over_quota(reply)
     }
   } else {
-    expect reply.status() == 409 and reply.text_at("error") == "not_writable"
+    expect is_conflict(reply, "not_writable")
     expect words_at(reply, "refused") == written(refused)
     expect json.decode<Told>(reply.body) == @model.told(who, place)
     expect not reply.contains("would_disable")
@@ -373,7 +380,7 @@ fn Pair.announce(edit self, plan: Plan) {
   if plan.features.all(feature => @model.published.has(feature)) {
     @model.rollouts.push(Rollout { id: reply.text_at("id"), name, plan })
   } else {
-    expect reply.status() == 409 and reply.text_at("error") == "not_published"
+    expect is_conflict(reply, "not_published")
   }
 }
 
@@ -383,10 +390,9 @@ fn Pair.enforce(edit self, age: Int, max_stragglers: Int) {
   count = Who.all.count(who => @model.behind(who, rollout) is not none)
   reply = enforce(@admin, rollout.id, max_stragglers)
   if rollout.stage != :announced {
-    expect reply.status() == 409 and reply.text_at("error") == "wrong_status"
+    expect is_conflict(reply, "wrong_status")
   } else if count > max_stragglers {
-    expect reply.status() == 409 and reply.text_at("error") == "too_many_stragglers"
-    expect reply.int_at("straggler_count") == count
+    expect has_too_many(reply, count)
   } else {
     expect reply.status() == 200
     @model.rollouts[at].stage = :enforced
@@ -416,12 +422,11 @@ fn Pair.set_places(edit self, age: Int, places: [Place; 2]?) {
 
   reply = set_workspaces(@admin, was.id, places.map(it => names(it).join(" ")))
   if was.stage == :withdrawn {
-    expect reply.status() == 409 and reply.text_at("error") == "wrong_status"
+    expect is_conflict(reply, "wrong_status")
   } else if was.stage == :enforced and drops_some {
-    expect reply.status() == 409 and reply.text_at("error") == "would_lower_floor"
+    expect is_conflict(reply, "would_lower_floor")
   } else if locks_out and count > was.allowed {
-    expect reply.status() == 409 and reply.text_at("error") == "too_many_stragglers"
-    expect reply.int_at("straggler_count") == count
+    expect has_too_many(reply, count)
   } else {
     expect reply.status() == 200
     @model = next
@@ -477,12 +482,13 @@ fn Pair.compare_workspace(self, place: Place) {
 }
 
 fn Pair.compare_rollouts(self) {
-  expect all_pages<Listed>(@admin, "/rollouts?") == @model.rollouts.map(rollout => Listed {
-    id: rollout.id,
-    status: rollout.stage.name,
-    behaviors: texts(rollout.features()),
-    workspaces: rollout.plan.places.map(_ => names(rollout.places())),
-  })
+  expect all_pages<ListedRollout>(@admin, "/rollouts?")
+    == @model.rollouts.map(rollout => ListedRollout {
+      id: rollout.id,
+      status: rollout.stage.name,
+      behaviors: texts(rollout.features()),
+      workspaces: rollout.plan.places.map(_ => names(rollout.places())),
+    })
 
   for rollout in @model.rollouts {
     stragglers = @model.enrolled.filter_map(who => {

@@ -1,25 +1,23 @@
-import json { Json }
 import tasks
 import server/scenarios { Reply, TestClient, power_loss, start, stored_rows, wait }
 import ./helpers {
-  Machine, acme_with, administrator, all_four, all_pages, announce, enforce, enrolled, old_two,
-  publish, release, set_quota, set_workspaces, team, with_quotas, with_server, withdraw,
-  with_rollout, with_rollout_in, words_at,
+  Listed, Machine, acme_with, administrator, all_four, all_pages, announce, enforce, enrolled,
+  is_conflict, is_over_quota, is_stale, old_two, publish, reinstate, release, required_in, retire,
+  set_quota, set_workspaces, team, with_quotas, with_rollout, with_rollout_in, with_server,
+  withdraw, words_at,
 }
 
 with scenarios
 
-// These are the numbers that NOTES.md promises. slow/limits.sh reaches them.
+// These are the numbers that NOTES.md promises. The tests below reach 500 and 600 builds and 20
+// open rollouts. It takes slow/limits.sh to reach 100,000 installations, and slow/rollouts.sh to
+// reach 10,000 rollouts.
 expect Quotas {} == Quotas {
   installations: 100_000,
   builds: 500,
   builds_for_rollbacks: 600,
   open_rollouts: 20,
   rollouts: 10_000,
-}
-
-fn is_over_quota(reply: Reply) -> Bool {
-  reply.status() == 409 and reply.text_at("error") == "quota"
 }
 
 test "each customer has its own quota of installations, and only removing one makes room" {
@@ -30,7 +28,7 @@ test "each customer has its own quota of installations, and only removing one ma
     expect is_over_quota(ann.post("/installations", spare))
     expect gus.post("/installations", spare).status() == 201
 
-    _ = ann.post("{laptop.path()}/retire", "")
+    _ = retire(ann, laptop)
     expect is_over_quota(ann.post("/installations", spare))
     _ = ann.delete(laptop.path())
     expect ann.post("/installations", spare).status() == 201
@@ -69,7 +67,7 @@ test "a refused check-in leaves the last one as it was" {
     (modern, dated, twin) = (enrolled(ann, "modern"), enrolled(ann, "dated"), enrolled(ann, "twin"))
     _ = modern.check_in("LET@1 SUM@1", edits: "budget")
     for machine in [dated, twin] { _ = machine.check_in("SUM@1", edits: "budget", sequence: 8) }
-    _ = ann.post("{twin.path()}/retire", "")
+    _ = retire(ann, twin)
     before = stored_rows()
     wait(60s)
 
@@ -77,7 +75,7 @@ test "a refused check-in leaves the last one as it was" {
     machine = if each(false, true) { twin } else { dated }
     expect is_over_quota(machine.check_in("LET@1 ROUND@1 SUM@1", edits: "sales"))
     expect is_over_quota(machine.check_in("LET@1 ROUND@1 SUM@1", edits: "sales", sequence: 9))
-    expect machine.check_in("LET@1 SUM@1", edits: "sales", sequence: 8).text_at("error") == "stale"
+    expect is_stale(machine.check_in("LET@1 SUM@1", edits: "sales", sequence: 8), 8)
     expect machine.check_in("LET@1 SUM@1 round@1", edits: "sales").status() == 400
     expect machine.check_in("LET@1 SUM@1", edits: "sales a/b").status() == 400
     expect stored_rows() == before
@@ -109,7 +107,7 @@ test "at 500 builds a rollback is accepted and counts, and nothing else adds a b
     rollback = a.check_in(old_two, edits: "budget")
     expect rollback.status() == 200 and words_at(rollback, "workspaces.budget.writable") == old_two
     refusal = b.use("budget", "q1", "XLOOKUP@1")
-    expect refusal.status() == 409 and refusal.text_at("error") == "not_writable"
+    expect is_conflict(refusal, "not_writable")
     report = team().get("/behaviors")
     expect report.text_at("items.0.behavior") == "ROUND@1"
     expect report.text_at("items.0.status") == "needed" and report.int_at("items.0.waiting") == 1
@@ -142,13 +140,11 @@ test "a check-in that's refused at 500 builds is told what it lacks" {
     refusal = new.check_in("SUM@1", edits: "budget", views: "sales", sequence: 5)
     expect is_over_quota(refusal) and refusal.json_at("workspaces.sales") == lacks_nothing
     expect refusal.json_at("workspaces.budget") == lacks_xlookup
-    expect all_pages<Listed>(ann, "/installations?", 200)
-      .has(Listed { id: new.id, workspaces: Map() })
+    listed = all_pages<Listed>(ann, "/installations?", 200)
+    expect listed.any(it => it.id == new.id and it.workspaces?.text() == `{}`)
     expect new.check_in(all_four, edits: "budget", sequence: 5).status() == 200
   })
 }
-
-data Listed is Json { id: Text, workspaces: Map<Text, Text> }
 
 test "leaving out an add-in is a rollback only once the add-in is published" {
   set_time_limit(120s)
@@ -164,9 +160,9 @@ test "leaving out an add-in is a rollback only once the add-in is published" {
 test "the build that an installation was retired with counts until it's reinstated" {
   set_time_limit(120s)
   with_500_builds((ann, _, _, other) => {
-    _ = ann.post("{other.path()}/retire", "")
+    _ = retire(ann, other)
     expect is_over_quota(other.check_in("{all_four} ADDIN500@1"))
-    _ = ann.post("{other.path()}/reinstate", "")
+    _ = reinstate(ann, other)
     expect other.check_in("{all_four} ADDIN500@1").status() == 200
   })
 }
@@ -212,7 +208,7 @@ test "each customer has its own quota of uses, which stops neither a repeat nor 
 
     expect laptop.use("budget", "q1", "SUM@1").status() == 204
     expect is_over_quota(laptop.use("sales", "q1", "LET@1 SUM@1"))
-    expect words_at(ann.get("/workspaces/sales"), "requires") == ""
+    expect required_in(ann, "sales") == ""
     expect laptop.use("sales", "q1", "LET@1 LET@1").status() == 204
     expect laptop.use("sales", "q1", "LET@1").status() == 204
     expect stranger.use("budget", "q1", "LET@1 SUM@1").status() == 204
@@ -224,10 +220,10 @@ test "each customer has its own quota of uses, which stops neither a repeat nor 
 
 test "the team can give a customer more room for uses, or less than it has spent" {
   with_server(() => {
-    (ann, _, modern) = acme_with("ROUND@1 ROUND@2 SUM@1 XLOOKUP@1")
+    (ann, _, modern) = acme_with(all_four)
     expect ann.get("/quota").body == `{"uses":1000000,"spent":0}`
     expect set_quota("acme", 2).status() == 200
-    _ = modern.check_in("ROUND@1 ROUND@2 SUM@1 XLOOKUP@1", edits: "budget")
+    _ = modern.check_in(all_four, edits: "budget")
     expect modern.use("budget", "q1", "SUM@1 ROUND@1").status() == 204
     expect is_over_quota(modern.use("budget", "q1", "XLOOKUP@1"))
     expect release(ann, "budget", "q1", "ROUND@1").status() == 204
@@ -291,7 +287,7 @@ test "a customer has 20 open rollouts, and withdrawing one makes room" {
   with_rollout((ann, _, _, first) => {
     for _ in 0..19 { expect announce(ann, "SUM@1").status() == 201 }
     expect is_over_quota(announce(ann, "SUM@1"))
-    expect announce(ann, "LET@1").text_at("error") == "not_published"
+    expect is_conflict(announce(ann, "LET@1"), "not_published")
     _ = withdraw(ann, first)
     expect announce(ann, "SUM@1").status() == 201
   })

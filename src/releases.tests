@@ -1,5 +1,7 @@
 import server/scenarios
-import ./helpers { administrator, enrolled, publish, release, with_server, words_at }
+import ./helpers {
+  administrator, enrolled, is_conflict, publish, release, required_in, with_server,
+}
 
 with scenarios
 
@@ -15,9 +17,9 @@ test "a requirement ends when its last workbook is released, and each release is
     _ = laptop.use("budget", "q1", "ROUND@2")
     _ = ann.delete(laptop.path())
     expect release(ann, "budget", "q1", "ROUND@1 ROUND@1").status() == 204
-    expect words_at(ann.get("/workspaces/budget"), "requires") == "ROUND@1 ROUND@2"
+    expect required_in(ann, "budget") == "ROUND@1 ROUND@2"
     expect release(ann, "budget", "q2", "ROUND@1").status() == 204
-    expect words_at(ann.get("/workspaces/budget"), "requires") == "ROUND@2"
+    expect required_in(ann, "budget") == "ROUND@2"
 
     listed = ann.get("/releases?workspace=budget")
     expect listed.int_at("items.size") == 2
@@ -39,8 +41,8 @@ test "a release takes the customer's administrator, a reason and behaviors that 
     expect ann.post(path, `{"behaviors":["SUM@1"],"reason":" "}`).status() == 400
     expect release(laptop.client, "budget", "q1", "SUM@1").status() == 403
     expect release(administrator("globex"), "budget", "q1", "SUM@1").status() == 409
-    expect release(ann, "budget", "q1", "SUM@1 LET@1").text_at("error") == "not_used"
-    expect words_at(ann.get("/workspaces/budget"), "requires") == "SUM@1"
+    expect is_conflict(release(ann, "budget", "q1", "SUM@1 LET@1"), "not_used")
+    expect required_in(ann, "budget") == "SUM@1"
     expect ann.get("/releases").int_at("items.size") == 0
   })
 }

@@ -2,8 +2,8 @@ import random
 import tasks
 import server/scenarios
 import ./helpers {
-  administrator, all_four, announce, enforce, enrolled, publish, release, team, with_rollout,
-  with_server, withdraw,
+  administrator, all_four, announce, enforce, enrolled, publish, reinstate, release, retire, team,
+  with_rollout, with_server, withdraw,
 }
 import ./state { Installation }
 
@@ -24,11 +24,11 @@ test "an old behavior is needed until no customer's workbooks or installations d
     expect listed.text_at("items.1.status") == "current"
 
     unneeded = "/behaviors?status=no_longer_needed"
-    _ = gus.post("{dated.path()}/retire", "")
+    _ = retire(gus, dated)
     expect team().get(unneeded).int_at("items.size") == 0
     _ = release(ann, "budget", "q1", "ROUND@1")
     expect team().get(unneeded).text_at("items.0.behavior") == "ROUND@1"
-    _ = gus.post("{dated.path()}/reinstate", "")
+    _ = reinstate(gus, dated)
     expect team().get(unneeded).int_at("items.size") == 0
     expect ann.get("/behaviors").status() == 403
   })

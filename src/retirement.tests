@@ -1,9 +1,7 @@
 import server/scenarios { Reply }
-import ./helpers { acme_with, publish, with_server, words_at }
+import ./helpers { acme_with, all_four, publish, retire, with_server, words_at }
 
 with scenarios
-
-const all_four = "ROUND@1 ROUND@2 SUM@1 XLOOKUP@1"
 
 fn is_retired(answer: Reply) -> Bool { answer.contains(`"reason":"retired"`) }
 
@@ -12,7 +10,7 @@ test "a small update doesn't undo a retirement, and so doesn't stop the others' 
     (ann, dated, modern) = acme_with(all_four)
     _ = dated.check_in("SUM@1", edits: "budget")
     _ = modern.check_in(all_four, edits: "budget")
-    _ = ann.post("{dated.path()}/retire", "")
+    _ = retire(ann, dated)
 
     _ = dated.check_in(each("MYADDIN@1 SUM@1", "ROUND@1 SUM@1"), edits: "budget")
     expect modern.use("budget", "q1", "XLOOKUP@1").status() == 204
@@ -24,7 +22,7 @@ test "a retired installation is told what it would disable, and is back once tha
     (ann, dated, modern) = acme_with(all_four)
     _ = dated.check_in("SUM@1", edits: "budget")
     _ = modern.check_in(all_four, edits: "budget")
-    _ = ann.post("{dated.path()}/retire", "")
+    _ = retire(ann, dated)
 
     partly = dated.check_in("SUM@1 ROUND@1", edits: "budget")
     expect is_retired(partly) and words_at(partly, "workspaces.budget.lacks") == ""
@@ -45,7 +43,7 @@ test "an add-in is an upgrade only once it's published, and at the next check-in
   with_server(() => {
     (ann, dated, modern) = acme_with(all_four)
     for machine in [dated, modern] { _ = machine.check_in("SUM@1", edits: "budget") }
-    _ = ann.post("{dated.path()}/retire", "")
+    _ = retire(ann, dated)
 
     early = dated.check_in("SUM@1 MYADDIN@1", edits: "budget")
     expect is_retired(early) and early.json_at("workspaces.budget.would_disable") == "[]"

@@ -1,9 +1,9 @@
 import tasks
 import server/scenarios { Reply, TestClient, hour, move_clock, power_loss, start, stored_rows }
 import ./helpers {
-  acme_with, administrator, all_four, all_pages, announce, enforce, enrolled, old_two, release,
-  set_workspaces, straggler_count, team, with_rollout, with_rollout_in, with_server, withdraw,
-  words_at,
+  Listed, acme_with, administrator, all_four, all_pages, announce, enforce, enrolled, falls_short,
+  has_too_many, is_conflict, old_two, reinstate, release, required_in, retire, set_workspaces,
+  straggler_count, team, with_rollout, with_rollout_in, with_server, withdraw, words_at,
 }
 
 with scenarios
@@ -36,15 +36,13 @@ test "a rollout takes a name, 1 to 100 published behaviors, and 1 to 1,000 works
     expect announce(ann, "SUM@1", name: " ").status() == 400
     for behaviors in ["SUM@1 LET@1", numbered("SUM@", 100)[..]] {
       refusal = announce(ann, behaviors)
-      expect refusal.status() == 409 and refusal.text_at("error") == "not_published"
+      expect is_conflict(refusal, "not_published")
     }
 
     expect ann.get("/rollouts").int_at("items.size") == 1
     expect announce(ann, "SUM@1", numbered("w", 1_000)).int_at("workspaces.size") == 1_000
   })
 }
-
-data Listed is Json { id: Text }
 
 test "rollouts are listed oldest first, even if the clock goes back" {
   with_rollout((ann, _, _, first) => {
@@ -92,7 +90,7 @@ test "a withdrawal takes a reason, is final, and outlasts its administrator" {
     expect withdrawn.text_at("withdrawal.reason") == "Too soon"
 
     again = withdraw(ann, id, "Too late")
-    expect again.status() == 409 and again.text_at("error") == "wrong_status"
+    expect is_conflict(again, "wrong_status")
 
     expect team().delete("{administrators}/{ann_id}").status() == 204
     power_loss()
@@ -101,36 +99,23 @@ test "a withdrawal takes a reason, is final, and outlasts its administrator" {
   })
 }
 
-fn required_in(admin: TestClient, workspace: Str) -> Text {
-  words_at(admin.get("/workspaces/{workspace}"), "requires")
-}
-
-fn budget_requires(admin: TestClient) -> Text { required_in(admin, "budget") }
-
-// Whether a check-in's answer makes it read-only there, for lacking just these.
-fn falls_short(answer: Reply, workspace: Str, lacks: Str) -> Bool {
-  answer.json_at("workspaces.{workspace}.read_only") == "true"
-    and answer.text_at("workspaces.{workspace}.reason") == "lacks_behaviors"
-    and words_at(answer, "workspaces.{workspace}.lacks") == lacks
-}
-
 test "a rollout is enforced once, and only with no more stragglers than were allowed" {
   with_rollout((ann, _, _, id) => {
     expect ann.post("/rollouts/{id}/enforce", `{}`).status() == 400
     for limit in [-1, 100_001] { expect enforce(ann, id, limit).status() == 400 }
 
     refusal = enforce(ann, id, 0)
-    expect refusal.status() == 409 and refusal.text_at("error") == "too_many_stragglers"
-    expect refusal.int_at("straggler_count") == 1
-    expect ann.get("/rollouts/{id}").text_at("status") == "announced" and budget_requires(ann) == ""
+    expect has_too_many(refusal, 1)
+    expect ann.get("/rollouts/{id}").text_at("status") == "announced"
+      and required_in(ann, "budget") == ""
 
     enforced = enforce(ann, id, each(1, 100_000))
     expect enforced.status() == 200 and enforced.text_at("status") == "enforced"
 
     again = enforce(ann, id, 0)
-    expect again.status() == 409 and again.text_at("error") == "wrong_status"
+    expect is_conflict(again, "wrong_status")
     _ = withdraw(ann, id)
-    expect enforce(ann, id, 1).text_at("error") == "wrong_status"
+    expect is_conflict(enforce(ann, id, 1), "wrong_status")
   })
 }
 
@@ -162,13 +147,13 @@ test "a straggler edits again when it upgrades, and not once it rolls back or is
     expect straggler_count(ann, id) == 0
     expect falls_short(dated.check_in(old_two, edits: "budget sales"), "budget", "XLOOKUP@1")
 
-    _ = ann.post("{dated.path()}/retire", "")
+    _ = retire(ann, dated)
     expect straggler_count(ann, id) == 0
-    _ = ann.post("{dated.path()}/reinstate", "")
+    _ = reinstate(ann, dated)
     expect straggler_count(ann, id) == 1
     expect dated.use("budget", "q1", "SUM@1").text_at("reason") == "lacks_behaviors"
     expect modern.use("budget", "q1", "XLOOKUP@1").status() == 204
-    expect modern.use("sales", "q1", "XLOOKUP@1").text_at("error") == "not_writable"
+    expect is_conflict(modern.use("sales", "q1", "XLOOKUP@1"), "not_writable")
   })
 }
 
@@ -180,14 +165,14 @@ test "a release lifts no rollout, and a withdrawal lifts no use and no other rol
     expect release(ann, "budget", "q1", "XLOOKUP@1").status() == 204
 
     _ = withdraw(ann, second, "Too soon")
-    expect straggler_count(ann, second) == 0 and budget_requires(ann) == "ROUND@2 XLOOKUP@1"
+    expect straggler_count(ann, second) == 0 and required_in(ann, "budget") == "ROUND@2 XLOOKUP@1"
     _ = withdraw(ann, first, "Not wanted")
-    expect budget_requires(ann) == "ROUND@2"
+    expect required_in(ann, "budget") == "ROUND@2"
     expect falls_short(dated.check_in(old_two, edits: "budget sales"), "budget", "ROUND@2")
     _ = release(ann, "budget", "q1", "ROUND@2")
     expect words_at(dated.check_in(old_two, edits: "budget sales"), "workspaces.budget.writable")
       == old_two
-    expect withdraw(ann, first).text_at("error") == "wrong_status"
+    expect is_conflict(withdraw(ann, first), "wrong_status")
 
     power_loss()
     start([])
@@ -218,7 +203,7 @@ test "a rollout without workspaces covers its customer's future ones, and no oth
 
 test "a retired installation isn't a straggler, and comes back by the usual rule" {
   with_rollout((ann, dated, _, id) => {
-    _ = ann.post("{dated.path()}/retire", "")
+    _ = retire(ann, dated)
     expect enforce(ann, id, 0).status() == 200
 
     partly = dated.check_in("{old_two} ROUND@2", edits: "budget sales")
@@ -236,7 +221,7 @@ test "a return from retirement can't disable what enforcing a rollout enabled" {
   with_rollout((ann, _, _, id) => {
     third = enrolled(ann, "third")
     _ = third.check_in("SUM@1")
-    _ = ann.post("{third.path()}/retire", "")
+    _ = retire(ann, third)
     _ = enforce(ann, id, 1)
 
     answer = third.check_in("{old_two} XLOOKUP@1", edits: "budget")
@@ -266,7 +251,7 @@ test "when enforcing races two withdrawals, one of those stands, and nothing is 
 
     expect withdrawals.map(reply => reply.status()).sorted() == [200, 409]
     kept = ann.get("/rollouts").json_at("items.0")
-    expect withdrawals.any(reply => reply.body == kept) and budget_requires(ann) == ""
+    expect withdrawals.any(reply => reply.body == kept) and required_in(ann, "budget") == ""
   })
 }
 
@@ -276,7 +261,7 @@ test "whatever fails, an acknowledged status is kept, and the floor goes with it
     status = ann.get("/rollouts/{id}").text_at("status")
     if enforced.end is :status(200) { expect status != "announced" }
     if withdrawn.end is :status(200) { expect status == "withdrawn" }
-    expect budget_requires(ann) == if status == "enforced" { "XLOOKUP@1" } else { "" }
+    expect required_in(ann, "budget") == if status == "enforced" { "XLOOKUP@1" } else { "" }
   })
 }
 
@@ -335,14 +320,6 @@ test "an announced rollout can go to all workspaces, and back to a list" {
     expect falls_short(answer, "budget", "XLOOKUP@1")
     expect words_at(answer, "workspaces.sales.writable") == old_two
   })
-}
-
-fn is_conflict(reply: Reply, code: Str) -> Bool {
-  reply.status() == 409 and reply.text_at("error") == code
-}
-
-fn has_too_many(reply: Reply, count: Int) -> Bool {
-  is_conflict(reply, "too_many_stragglers") and reply.int_at("straggler_count") == count
 }
 
 test "sending the workspaces that a rollout already has changes nothing" {
@@ -486,7 +463,7 @@ test "when new workspaces race enforcing, just one of them is taken, and nobody 
     })
 
     expect [enforced.status(), changed.status()].sorted() == [200, 409]
-    expect budget_requires(ann) == ""
+    expect required_in(ann, "budget") == ""
   })
 }
 
@@ -522,7 +499,7 @@ test "whatever fails, acknowledged workspaces are kept, and the floors go with t
     widened = simulate(() => set_workspaces(ann, id, "budget labs"))
     covered = words_at(ann.get("/rollouts/{id}"), "workspaces")
     if widened.end is :status(200) { expect covered == "budget labs" }
-    expect budget_requires(ann) == "XLOOKUP@1"
+    expect required_in(ann, "budget") == "XLOOKUP@1"
     expect required_in(ann, "labs") == if covered == "budget" { "" } else { "XLOOKUP@1" }
   })
 }

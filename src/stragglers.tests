@@ -1,7 +1,7 @@
 import server/scenarios
 import ./helpers {
-  all_four, all_pages, announce, enrolled, old_two, straggler_count, with_rollout, withdraw,
-  words_at,
+  Listed, all_four, all_pages, announce, enrolled, old_two, retire, straggler_count, with_rollout,
+  withdraw, words_at,
 }
 
 with scenarios
@@ -19,7 +19,7 @@ test "a straggler asks to edit a covered workspace, and lacks some of an open ro
     _ = match each(0..5) {
       0 => dated.check_in(old_two, edits: "sales", views: "budget")
       1 => dated.check_in("XLOOKUP@1", edits: "budget")
-      2 => ann.post("{dated.path()}/retire", "")
+      2 => retire(ann, dated)
       3 => ann.delete(dated.path())
       else => withdraw(ann, id)
     }
@@ -42,8 +42,6 @@ test "a straggler is listed once for all its workspaces, even where it's already
     expect words_at(listed, "items.0.workspaces") == "budget sales"
   })
 }
-
-data Listed is Json { name: Text }
 
 test "stragglers are listed in the order they were added, whatever their builds" {
   with_rollout((ann, _, _, id) => {

@@ -1,5 +1,5 @@
 import server/scenarios
-import ./helpers { all_four, announce, old_two, with_rollout, withdraw, words_at }
+import ./helpers { all_four, announce, old_two, retire, with_rollout, withdraw, words_at }
 
 with scenarios
 
@@ -31,7 +31,7 @@ test "warnings come oldest first, and stop with a withdrawal or a retirement" {
     one = dated.check_in(old_two, edits: "budget")
     expect one.int_at("upcoming.size") == 1 and one.text_at("upcoming.0.id") == second
 
-    _ = ann.post("{dated.path()}/retire", "")
+    _ = retire(ann, dated)
     expect not dated.check_in(old_two, edits: "budget").contains("upcoming")
   })
 }

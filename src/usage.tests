@@ -1,8 +1,8 @@
 import tasks
 import server/scenarios { power_loss, start }
 import ./helpers {
-  Machine, acme_with, administrator, all_four, enrolled, old_two, publish, release, with_server,
-  words_at,
+  Machine, acme_with, administrator, all_four, enrolled, is_conflict, old_two, publish, release,
+  with_server, words_at,
 }
 
 with scenarios
@@ -43,7 +43,7 @@ test "a use is refused whole if an older editor has joined since the check-in" {
     _ = dated.check_in("SUM@1", edits: "budget")
 
     reply = modern.use("budget", "q1", "SUM@1 LET@1")
-    expect reply.status() == 409 and reply.text_at("error") == "not_writable"
+    expect is_conflict(reply, "not_writable")
     expect words_at(reply, "refused") == "LET@1"
     expect ann.get("/uses").int_at("items.size") == 0
   })
@@ -59,7 +59,7 @@ test "a repeated use is judged afresh, even with the same idempotency key" {
     _ = dated.check_in(old_two, edits: "budget")
 
     repeat = keyed.use("budget", "q1", "XLOOKUP@1")
-    expect repeat.status() == 409 and repeat.text_at("error") == "not_writable"
+    expect is_conflict(repeat, "not_writable")
     expect words_at(repeat, "refused") == "XLOOKUP@1"
     expect ann.get("/quota").int_at("spent") == 1
   })
@@ -70,7 +70,7 @@ test "only an editor of the workspace uses a behavior, and only a published one"
     _ = publish("SUM@1")
     laptop = enrolled(administrator("acme"), "laptop")
     _ = laptop.check_in("BETA@1 SUM@1", edits: "budget", views: "sales")
-    expect laptop.use("payroll", "q1", "SUM@1").text_at("error") == "not_joined"
+    expect is_conflict(laptop.use("payroll", "q1", "SUM@1"), "not_joined")
     expect laptop.use("sales", "q1", "SUM@1").text_at("reason") == "viewer"
     expect words_at(laptop.use("budget", "q1", "BETA@1"), "refused") == "BETA@1"
   })
