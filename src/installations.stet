@@ -6,11 +6,11 @@ import server/auth
 import server/http { Request, Response, SignedIn }
 import server/verbs { Verbs }
 import ./access
+import ./builds
 import ./floor { Role }
 import ./ids
 import ./names { Name }
 import ./paging { Listing, Paging, listing }
-import ./builds
 import ./quotas
 import ./state { Account, Installation, State, database }
 

@@ -1,8 +1,8 @@
 // When a check-in brings a retired installation back.
 import ./behavior { corrects, is_as_new, is_upgrade, newest }
+import ./builds
 import ./floor { Role }
 import ./grid
-import ./builds
 import ./state { State }
 import ./workspaces { active_build, is_enabled, is_newest_enabled }
 
