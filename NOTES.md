@@ -63,7 +63,8 @@
   retired, or had only in earlier revisions. One that had never checked in is compared with its
   first check-in.
 - Whether a check-in ends a retirement goes by what's enabled with the installation still retired.
-- `would_disable` is in the same order as `lacks`, and may be empty.
+- `would_disable` is in the same order as `lacks`, and may be empty. `upcoming` is never empty.
+  Each is left out where it doesn't apply.
 
 ### Rollouts
 

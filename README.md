@@ -1,33 +1,41 @@
 # Formula Engine Capability Floor
 
-An HTTP service that decides when a customer's spreadsheet installations can start using new
-formulas, based on what everyone sharing their workbooks can calculate.
+A spreadsheet vendor ships new functions and corrects old ones, but its customers don't upgrade all
+their machines at once. If one person writes a formula that a colleague's machine can't calculate,
+their shared workbook breaks. This HTTP service prevents that. It tells each installation which
+formulas it may write in each shared workspace, and shows the customer's administrators who is
+holding the rest back. It also tells the vendor's formula team when an old behavior can be dropped.
 
-A **behavior** is one revision of a function, such as `ROUND@2`. The vendor's formula team publishes
-them. Installations check in with the behaviors that they support and the workspaces that they use.
-A behavior may be written in a workspace once every **active editor** there supports it. When a
-workbook uses it, it becomes part of the workspace's **floor**, and an installation that lacks it is
-read-only there. An active editor is one that asks to edit, isn't retired, and meets the floor. A
-**build** is the set of behaviors that an installation supports.
+## How it works
 
-An administrator can also raise floors, by announcing a **rollout** of some behaviors and later
-enforcing it. Its **stragglers** are the unretired installations that ask to edit a workspace that
-it covers, and lack any of those behaviors. Its workspaces can be replaced freely while it's only
-announced. Once it's enforced they can only be added to, and that takes editing from nobody unless
-its stragglers stay within the number that it was enforced with. To cover fewer, enforce a narrower
-rollout, and then withdraw this one.
+A **behavior** is one revision of a function, such as `ROUND@2`, and the formula team publishes each
+one. A **build** is the set of behaviors that an installation supports. An installation **checks
+in** with its build and the workspaces that it edits or views.
+
+A published behavior is **enabled** in a workspace once every active editor there supports it. When
+a workbook uses it, it becomes part of the workspace's **floor**, and an installation that lacks it
+is read-only there. An **active editor** is an installation that asks to edit, isn't retired, and
+meets the floor.
+
+For each function, the newest published behavior that any active editor has is **held back** until
+they all have it. The active editors who lack it are **holdouts**. An administrator can **retire** a
+holdout, which makes it read-only, or can raise the floor for everyone with a **rollout**.
 
 ## Running it
 
+Build the server and start it:
+
     stet build
     export TEAM_TOKEN=$(python3 -c 'import secrets; print(secrets.token_hex(16))')
-    TEAM_TOKENS=fran:$TEAM_TOKEN tmp/main &
+    TEAM_TOKENS=fran:$TEAM_TOKEN tmp/main 2> server.log &
+    curl -s --retry 10 --retry-connrefused 127.0.0.1:8080/healthz; echo
 
-`TEAM_TOKENS` lists the formula team as `name:token` pairs, with commas between them. It listens on
-`HOST` and `PORT` (127.0.0.1 and 8080), and keeps its data in the folder `DATA` (data). It speaks
-plain HTTP, so put TLS in front of it, and list the names that it answers to in `HOSTS`.
+`TEAM_TOKENS` lists the formula team as `name:token` pairs, with commas between them. The server
+listens on `HOST` and `PORT` (127.0.0.1 and 8080), and keeps its data in the folder `DATA` (data).
+It speaks plain HTTP, so put TLS in front of it, and list the names that it answers to in `HOSTS`.
 
-Once it's listening, this retires an old machine, which then comes back:
+Go on in the same shell. The team publishes two behaviors and appoints a customer's administrator,
+who enrolls two machines:
 
     post() { curl -s "127.0.0.1:8080$2" -H "Authorization: Bearer $1" --json "$3"; echo; }
     field() { python3 -c "import json, sys; print(json.load(sys.stdin)['$1'])"; }
@@ -37,20 +45,26 @@ Once it's listening, this retires an old machine, which then comes back:
     new=$(post $admin /installations '{"name": "New laptop"}' | field key)
     enrolled=$(post $admin /installations '{"name": "Old desktop"}')
     old=$(echo "$enrolled" | field key)
+    old_id=$(echo "$enrolled" | field id)
+
+Both ask to edit the workspace `budget`. The laptop is told not to write `XLOOKUP@1` yet:
 
     post $old /check-in '{"supports": ["SUM@1"], "workspaces": {"budget": "editor"}}'
     post $new /check-in '{"supports": ["SUM@1", "XLOOKUP@1"], "workspaces": {"budget": "editor"}}'
     # "writable":["SUM@1"],"held_back":["XLOOKUP@1"], and the old desktop is in "holdouts"
 
-    post $admin /installations/$(echo "$enrolled" | field id)/retire ''
+Once the desktop is retired, the laptop can use `XLOOKUP@1` in a workbook. When the desktop checks
+in again, it's told that it's read-only, and what it lacks:
+
+    post $admin /installations/$old_id/retire ''
     post $new /workspaces/budget/workbooks/q1/uses '{"behaviors": ["XLOOKUP@1"]}'
     post $old /check-in '{"supports": ["SUM@1"], "workspaces": {"budget": "editor"}}'
-    # "read_only":true,"reason":"retired","lacks":["XLOOKUP@1"],"writable":[],
-    # "would_disable":["XLOOKUP@1"]
+    # "read_only":true,"reason":"retired","lacks":["XLOOKUP@1"],"writable":[]
 
-A rollout warns it first, and then makes it read-only in just the workspaces named:
+A rollout is gentler. It warns the desktop first, and then makes it read-only in just the workspaces
+that it names:
 
-    post $admin /installations/$(echo "$enrolled" | field id)/reinstate ''
+    post $admin /installations/$old_id/reinstate ''
     lookups='{"name": "Lookups", "behaviors": ["XLOOKUP@1"], "workspaces": ["sales"]}'
     rollout=$(post $admin /rollouts "$lookups" | field id)
     post $old /check-in '{"supports": ["SUM@1"], "workspaces": {"sales": "editor"}}'
@@ -60,9 +74,12 @@ A rollout warns it first, and then makes it read-only in just the workspaces nam
     post $old /check-in '{"supports": ["SUM@1"], "workspaces": {"sales": "editor"}}'
     # "read_only":true,"reason":"lacks_behaviors","lacks":["XLOOKUP@1"]
 
+Stop the server with `kill $!`.
+
 ## Routes
 
-Each but `GET /healthz` takes a bearer token. A `key` is shown only once.
+Every route but `GET /healthz` takes a bearer token, which is a team member's token or a `key`. A
+`key` is shown only once. NOTES.md has the sizes, the quotas and the finer rules.
 
 | Caller | Route | What it does |
 |-|-|-|
@@ -72,15 +89,15 @@ Each but `GET /healthz` takes a bearer token. A `key` is shown only once.
 | Team | `PUT /customers/:customer/quota` | Takes `{uses}`, from 1 to 10,000,000, and returns `{uses, spent}`, as `GET` does. `spent` includes released uses |
 | Administrator | `GET /quota` | Returns its own customer's `{uses, spent}` |
 | Administrator | `POST /installations` | Takes `{name}`, and returns an `id` and a `key`. `GET` lists them, and `DELETE …/:id` removes one for good |
-| Administrator | `POST /installations/:id/retire` | Makes it read-only, so that it holds nothing back. `…/reinstate` undoes that, and so can an upgrade (below) |
+| Administrator | `POST /installations/:id/retire` | Makes it read-only, so that it holds nothing back. `…/reinstate` undoes that, and so can an upgrade |
 | Administrator | `POST /workspaces/:workspace/workbooks/:workbook/releases` | Takes `{behaviors, reason}` that the workbook no longer uses |
 | Administrator | `GET /uses?workspace=`, `GET /releases?workspace=` | Lists what workbooks use, and what has been released, by whom and why |
-| Administrator | `POST /rollouts` | Takes `{name, behaviors, workspaces}`, and returns those with an `id` and the `status` `announced`. Without `workspaces` it covers them all. `GET` lists them, and `GET …/:id` shows one with its `straggler_count` |
+| Administrator | `POST /rollouts` | Takes `{name, behaviors, workspaces}`, and returns those with an `id` and the `status` `announced`. Without `workspaces` it covers them all, present and future. `GET` lists them, and `GET …/:id` shows one with its `straggler_count` |
 | Administrator | `GET /rollouts/:id/stragglers` | Lists each straggler, what it `lacks`, and the covered `workspaces` that it asks to edit |
 | Administrator | `POST /rollouts/:id/enforce` | Takes `{max_stragglers}`, from 0 to 100,000, and adds the behaviors to each covered floor. If there are more, it returns 409 `too_many_stragglers` with the `straggler_count` |
 | Administrator | `PUT /rollouts/:id/workspaces` | Takes `{workspaces}` as announcing does, replaces an open rollout's list, and returns the rollout. An enforced one gets 409 `would_lower_floor` if it would drop a workspace, and 409 `too_many_stragglers` if someone would lose editing and it would have more than its `max_stragglers` |
 | Administrator | `POST /rollouts/:id/withdraw` | Takes `{reason}`, and ends the rollout for good. It keeps `withdrawal: {by, by_name, at, reason}` |
-| Installation | `POST /check-in` | Takes `{supports, workspaces}`, each workspace as `editor` or `viewer`, and an optional `sequence`. Returns instructions for each workspace and any `upcoming` rollouts that it isn't ready for, or 409 `stale` with the highest `sequence` so far. If it would add a build past its customer's 500, or 600 for a rollback, it returns 409 `quota` with read-only instructions for each of the `workspaces` |
+| Installation | `POST /check-in` | Takes `{supports, workspaces}`, each workspace as `editor` or `viewer`, and an optional `sequence`. Returns instructions for each workspace and any `upcoming` rollouts that it isn't ready for, or 409 `stale` with the highest `sequence` so far. If it would add a build past its customer's quota, it returns 409 `quota` with read-only instructions for each of the `workspaces` |
 | Installation | `POST /workspaces/:workspace/workbooks/:workbook/uses` | Records `{behaviors}` and returns 204, or 409 with those `refused` and fresh instructions |
 | Administrator, or one of its installations | `GET /workspaces/:workspace` | Shows what it `requires`, what's `enabled`, and what's `held_back` |
 | The same | `GET /workspaces/:workspace/holdouts` | Lists every holdout, and what it `lacks` |
@@ -88,143 +105,131 @@ Each but `GET /healthz` takes a bearer token. A `key` is shown only once.
 A list is `{items, next}`. Pass `next` as `?from=` for the following page, and `?limit=` for up to
 200 items. An error is `{error, message}`.
 
+### What each installation has to do
+
 The service never sees a workbook, so it relies on each installation to do these things:
 
-- Check in before it edits, and again after its build changes. It sends one check-in at a time.
-- Give each check-in, even a retry, a higher `sequence` than the last, from 1 to
-  9,007,199,254,740,991. If it loses count, `stale` tells it where to go on from. A check-in without
-  one is never stale, since a rolled-back machine may not send any. So a late one can still replace
-  a newer one if either has no number.
-- Stay read-only where it's told to, or if that check-in fails.
-- Send a workbook's uses **before** each save, and save only after a 204. `writable` was true when
-  it was sent, but an older editor may have joined since.
+- It checks in before it edits, and again after its build changes, and sends one check-in at a time.
+- It gives each check-in, even a retry, a higher `sequence` than the last, from 1 to
+  9,007,199,254,740,991. If it loses count, `stale` tells it where to go on from.
+- It stays read-only where it's told to, or if that check-in fails.
+- It sends a workbook's uses **before** each save, and saves only after a 204. `writable` was true
+  when it was sent, but an older editor may have joined since.
+
+An installation that lies about what it supports has to be removed.
+
+### Coming back from retirement
 
 A retired installation comes back by itself when it checks in with a published behavior that's newer
 than it was retired with, asks to edit somewhere, and has the newest enabled revision of each
-function wherever it asks to edit. Until then, `would_disable` lists those that it's missing. Once
-back, it may join other workspaces as any editor may, and so disable what no workbook there uses
-yet. One that lies about what it supports has to be removed.
+function wherever it asks to edit. Until then, each workspace that it asks to edit has
+`would_disable`, which lists those that it's missing.
 
-## What's proved
+### Rollouts
 
-The numbers are those of the rules in NOTES.md. The proofs take the store library at its word, and
-say nothing of a request that panics or runs out of time. Two more limits apply throughout:
+A rollout's **stragglers** are the unretired installations that ask to edit a workspace that it
+covers, and lack any of its behaviors. While it's only announced, their check-ins list it as
+`upcoming`. Enforcing it adds its behaviors to the floor of each covered workspace. It's **open**
+until it's withdrawn, which can happen before or after it's enforced.
 
-- The rules go by each installation's last **accepted** check-in. If a machine is rolled back and
-  its check-in is refused, as it can be at 600 builds, it still counts as having its newer build. A
-  colleague can then start to use something that it can't calculate.
-- For a list that comes in pages, the proofs cover the rows that it shows. That it leaves none out
-  is only tested.
+Its workspaces can be replaced freely while it's only announced. Once it's enforced they can only be
+added to. That's refused if someone would lose editing, and it would have more stragglers than the
+`max_stragglers` that it was enforced with. To cover fewer, enforce a narrower rollout, and then
+withdraw this one.
 
-**Of every change that any route saves,** including a route that's added later:
+## What's proved, and what's only tested
 
-- A new use is of a published behavior that every active editor of the workspace supports. It's
-  recorded by one of those editors, in its own name (1). No change to the uses locks an active
-  editor out (4).
-- No use ends without a release that has the id and name of the customer's administrator who made
-  it, and a reason. No release is changed or erased, and nothing is unpublished (2).
-- An installation's record is changed only by itself or by its customer's administrators. No
-  customer changes another's builds, and no installation or administrator moves to another customer
-  (7).
-- No use is added past its customer's quota, and no build past 600 (16). An installation's highest
-  `sequence` never falls (9).
-- A rollout is changed only by its customer's administrators (7). It begins as announced, with
-  published behaviors. It's never erased, and its id, name and behaviors never change. A withdrawn
-  one never changes at all (15).
-- An enforced rollout never drops a workspace, and keeps its `max_stragglers`. It ends only by a
-  withdrawal, which has a reason and the id and name of whoever made it (13).
+`stet prove --thorough` checks the proofs, and `stet test --thorough --scripts` runs the tests. The
+scripts in slow/ try the largest sizes, and are run by hand. The numbers below are those of the
+rules in NOTES.md, and `stet prove --list-claims` prints every claim exactly.
 
-**Of the functions that today's routes call,** for any stored rows:
+### Proved
 
-- A workspace's floor is exactly the published behaviors that its workbooks have on record (2), and
-  those of the enforced rollouts that cover it. So every active editor supports those (12).
-- Announcing a rollout changes no workspace's active editors, and nothing that they may write (14).
-  Nor does enforcing one, in a workspace that it doesn't cover. Whoever loses editing is one of its
-  stragglers. It's enforced exactly if it's announced and has no more of those than were allowed,
-  and otherwise nothing changes (11).
-- An announced rollout takes any new workspaces, and that changes no workspace's active editors, and
-  nothing that they may write (14).
-- An enforced rollout takes a new list exactly if that keeps all its workspaces, and either nobody
-  would lose editing, or its stragglers would be within its `max_stragglers`. Only those stragglers
-  lose editing (11). Each change is judged alone, so over several, more than `max_stragglers` can
-  lose editing.
-- Changing a rollout's workspaces lowers no floor (13), and changes nothing else that's stored. A
-  refusal changes nothing.
-- Any open rollout can be withdrawn, and that lowers nothing that a workbook or another enforced
-  rollout requires (13).
-- Everyone in a rollout's list of stragglers is one, and is shown with exactly what it lacks and
-  where. A check-in's `upcoming` gives the same for exactly the announced rollouts that have it as a
-  straggler, and is absent if there are none.
-- A check-in that's accepted is saved as it was sent. It ends retirement exactly as described
-  above, going by the build on record from the retirement. While the installation stays retired, no
-  check-in changes that record.
-- A check-in is refused as `stale`, with the highest number on record and nothing changed, exactly
-  if it has a number that's no higher. An accepted one's number goes on record, and one without a
-  number leaves the record as it was (9).
-- Any other check-in is refused exactly if it raises its customer's number of builds, and leaves
-  more than the quota for rollbacks if it's one, or than the usual quota if it isn't (16). The
-  refusal covers just the workspaces that were named. In each it's read-only with nothing writable,
-  and `lacks` is exactly what the build just sent is missing from the floor (16).
-- After a retired installation's check-in, each function's newest enabled revision is still enabled,
-  in every workspace (10). That takes it as given that each installation's build is stored, which is
-  checked on every change.
-- A check-in's answer covers just the workspaces that the installation has joined. In each, it's
-  read-only exactly if it isn't an active editor, and `lacks` is exactly what it's missing from the
-  floor (3). An active editor's `writable` is exactly the published behaviors that all active
-  editors support, and anyone else's is empty (1). `would_disable` is there exactly if it's retired
-  and asks to edit, and has just the newest enabled revisions that it doesn't support.
-- A list of uses passes its check exactly if it comes from an active editor and all of it is
-  enabled. Each is then recorded, and no other use is. The quota refuses the whole list exactly if
-  it adds a use, and leaves more spent than the quota allows.
-- Setting a quota changes that customer's quota and nothing else that's stored (8).
-- What's held back is exactly each function's newest published behavior that some active editors
-  have, unless they all do. A holdout is an active editor who lacks one of those. A summary counts
-  exactly the holdouts, and names the first ten in the order of their ids, or all if there are fewer
-  (17). Everyone in the full list of holdouts is one, and is shown with exactly what it lacks (5).
-- A row of the team's report says `no_longer_needed` exactly if no customer's workbook uses the
-  behavior, no open rollout names it, and there's one published correction that every unretired
-  installation with it also has. Its `successor` is then such a correction. It says `current`
-  exactly if no correction is published (6). That takes it as given that `waiting` comes to at least
-  1 when a build is waiting, which is checked on every call.
-- Each row in a list of installations, uses, releases, rollouts or holdouts is the customer's own.
-  Other customers' rows make no difference to what a workspace requires, enables or holds back, to
-  who its holdouts are, or to whether and in what words a caller is refused a look at it (7).
+The proofs take the store library at its word, and say nothing of a request that panics or runs out
+of time. They go by each installation's last accepted check-in.
 
-## What's checked on every change
+- **Nobody is told to write what another active editor can't calculate.** An active editor may write
+  exactly what's enabled, and anyone else is read-only. Each is told exactly what it lacks from the
+  floor. A list of uses is accepted exactly if it comes from an active editor, is all enabled, and
+  adds none past the quota. It never locks an active editor out (1, 3, 4).
+- **A floor is never silently lowered.** It's exactly what workbooks use and enforced rollouts
+  require. It falls only by a release or a withdrawal, whose record of who and why is never changed
+  or erased. Nothing is ever unpublished (2, 12, 13).
+- **The right installations are named.** A summary shows exactly what's held back, counts all the
+  holdouts, and names the first ten by id. Everyone who is listed as a holdout or a straggler is
+  one, and is shown with exactly what it lacks. An accepted check-in is warned of just the announced
+  rollouts that have it as a straggler (5, 17).
+- **A rollout takes editing only from its stragglers.** Announcing one, or changing its workspaces
+  before it's enforced, changes nothing that anyone may write. Enforcing it or adding workspaces is
+  refused only for the reasons given here and in NOTES.md. Its name and behaviors never change, and
+  a withdrawn one never changes at all (11, 14, 15).
+- **A valid check-in is saved as it was sent,** unless it's stale or over the quota of builds. A
+  stale one changes nothing, and one that's over the quota is still told exactly what it lacks. A
+  check-in ends a retirement exactly as described above, and that disables no function's newest
+  enabled revision (9, 10, 16).
+- **The team is told `no_longer_needed` only when it's true.** That's exactly when no workbook uses
+  the behavior, no open rollout names it, and all the unretired installations that have it share one
+  published correction (6).
+- **Customers are kept apart.** None changes another's installations, builds, uses or rollouts, and
+  no installation changes another's record. Each row in a customer's list is its own. Other
+  customers' rows make no difference to what a workspace requires, enables or holds back, to who its
+  holdouts are, or to who may see it (7).
+- **No use is added past its customer's quota, and no build past 600.** Setting a quota changes
+  nothing else (8, 16).
 
-These aren't proved, but the store refuses a change that breaks one:
+### Checked as it runs
+
+These aren't proved, but the server fails a request that would break one. The proofs about
+retirement and the team's report rely on the last two.
 
 - Only the formula team publishes, changes a quota (8), and gives out or revokes administrators'
-  keys. Only a customer's administrators do so for its installations.
+  keys. Only a customer's administrators give out or revoke its installations' keys.
 - A build is kept while an installation has it.
+- The team's `waiting` is at least 1 if any build lacks the `successor` of a behavior that it has.
 
-## What's only tested
+### Only tested
 
-- That a key signs in the right caller, and that the routes pass those functions the right values
-  and send their answers.
-- That a valid rollout is accepted, and that it and its new workspaces are saved and shown as they
-  were sent.
-- That a list's pages leave nobody out, even if builds change between them, that its filter is
-  followed, and the order of everything but a summary's holdouts. That includes that ids are in the
-  order of enrollment, and that the full list of holdouts goes by them (17).
-- An answer's `reason`, a refused use's body, the `straggler_count` that's shown, and the team's
-  `workbooks`, `rollouts`, `waiting` and other `successor`s.
-- That retiring, reinstating, removing and releasing do what was asked. src/model.tests compares
-  these and the answers with a plain model of two customers, through late publishing and crashes.
-- That nothing else gives away another customer's data, such as an id, a cursor, a quota or a
-  write's refusal. src/access.tests compares every byte that a customer is sent, with and without
-  another's action. Nothing checks how long a reply takes, or what the shared disk and memory show
-  when they fill.
-- The quotas, at small sizes by src/quotas.tests and at their default ones by slow/limits.sh and
-  slow/rollouts.sh. That includes the default of 1,000,000 uses, how `spent` is counted, and that a
-  refused check-in saves nothing (16).
-- That an acknowledged use, `sequence` or change to a rollout survives crashes, disk faults and
-  races.
-- Speed, and that a burst of check-ins is answered, by the scripts in test/ and slow/.
+- A key signs in the right caller, and the routes pass the proved functions the right values and
+  send their answers.
+- Retiring, reinstating, removing, releasing and announcing do what was asked. src/model.tests
+  compares the server with a plain model of two customers, through late publishing and crashes.
+- A list's pages leave nobody out, follow its filter, and come in the right order. That includes
+  that ids are in the order of enrollment, and that the full list of holdouts goes by them (17).
+- The details of an answer are right: its `reason`, a refused use's body, the `straggler_count`
+  that's shown, the team's counts, and the `successor` of a behavior that's still needed.
+- The quotas have their stated sizes, `spent` is counted correctly, and a check-in that's over the
+  quota saves nothing (16).
+- No id, cursor, quota or refusal gives away another customer's data. src/access.tests compares
+  every byte that a customer is sent, with and without another's action. Nothing checks how long a
+  reply takes, or what the shared disk and memory show when they fill.
+- An acknowledged use, `sequence` or change to a rollout survives crashes, disk faults and races.
+- The largest requests finish in time, and every check-in in a burst is answered.
 
-## Speed
+## Known limits
 
-These were measured on four cores.
+- `/healthz` says `ok` even while a failed data folder makes every write get 503.
+- Installations keep their keys when the administrator who enrolled them is dismissed, and no list
+  says who that was.
+- Adding workspaces to an enforced rollout warns nobody first.
+- Each change to a rollout is judged alone, so over several, more than `max_stragglers` can lose
+  editing.
+- One installation can spend its customer's whole quota of uses in seconds. Only the team can then
+  make room.
+- A customer has room for 500 builds, and for up to 600 through rollbacks. A **rollback** is a
+  check-in that leaves out a published behavior that the installation's last accepted one had. If
+  one is refused, the machine still counts as having its newer build, so a colleague can start to
+  use something that it can't calculate.
+- A check-in without a `sequence` is always taken as the latest, since a rolled-back machine may not
+  send any. So a late check-in can replace a newer one if either has no number.
+- An editor that meets the floor may join at any time, and so disable what no workbook there uses
+  yet. That includes one that has just come back from retirement.
+
+### Speed
+
+One customer's saves can hold up another's. With 300 at once, in a workspace with 498 builds and a
+floor of 1,900 behaviors, the wait was 8 to 21 s.
+
+The following times were measured on four cores.
 
 - A check-in with 2,000 behaviors and 100 workspaces took 8 to 27 s when each workspace had about
   500 different builds among its editors, and 16 of those at once took 43 s. Deciding whether such a
